@@ -1,0 +1,242 @@
+// Recognizes dates and times, without working out what they mean: nothing in a file says whether
+// 03/04 is in March or April.
+//
+// Each `after_` function reads something at the start of a text and returns what follows it, or
+// returns none if the text doesn't start that way.
+
+import unicode
+import ./blanks
+
+pub type Form = time | date | date_and_time
+
+// A date, a time or both, as they were written.
+pub data Stamp { text: Str, form: Form, rest: Str }
+
+const months: List<Text> = [
+  "january", "february", "march", "april", "may", "june", "july", "august", "september", "october",
+  "november", "december", "jan", "feb", "mar", "apr", "jun", "jul", "aug", "sep", "sept", "oct",
+  "nov", "dec",
+]
+
+const weekdays: List<Text> = [
+  "monday", "tuesday", "wednesday", "thursday", "friday", "saturday", "sunday",
+]
+
+// These are never a date by themselves, since Sun is also a surname.
+const short_weekdays: List<Text> = [
+  "mon", "tue", "tues", "wed", "thu", "thurs", "fri", "sat", "sun",
+]
+
+const relative_days: List<Text> = ["today", "yesterday"]
+const ordinal_endings: List<Text> = ["st", "nd", "rd", "th"]
+const words_for_at: List<Text> = ["at", "à", "às", "a las", "um", "om", "kl.", "klo", "-"]
+const zones: List<Text> = ["utc", "gmt"]
+
+const day_halves_after: List<Text> = [
+  "am",
+  "pm",
+  "a.m.",
+  "p.m.",
+  "a. m.",
+  "p. m.",
+  "a.\u{a0}m.",
+  "p.\u{a0}m.",
+  "vorm.",
+  "nachm.",
+  "ص",
+  "م",
+]
+
+const day_halves_before: List<Text> = [
+  "上午", "下午", "中午", "晚上", "凌晨", "清晨", "早上", "傍晚", "午前", "午後", "오전", "오후",
+]
+
+// Reads the longest stamp that starts the text.
+pub fn read(text: Str) -> Stamp? {
+  (form, rest) = try read_form(text)
+  Stamp { text: blanks.trim(blanks.before(text, rest)), form, rest }
+}
+
+fn read_form(text: Str) -> (Form, Str)? {
+  if after_date(text) is some(rest) {
+    // Only a date before it tells the time 21.41 from a number.
+    time = skip_at(rest)
+    end = after_time(time, ":") else after_time(time, ".") else return (:date, rest)
+    return (:date_and_time, end)
+  }
+
+  rest = try after_time(text, ":")
+  if after_numeric_date(skip_comma(rest)) is some(end) { return (:date_and_time, end) }
+  (:time, rest)
+}
+
+fn after_time(text: Str, separator: Str) -> Str? {
+  from text
+
+  start = if after_any(text, day_halves_before) is some(rest) { skip_space(rest) } else { text }
+
+  // An offset into a recording may count its minutes past 99.
+  (hour, after_hour) = try read_number(start, 1, 3)
+  var rest = try after_sixtieths(after_hour, separator)
+  if after_sixtieths(rest, separator) is some(after_seconds) {
+    rest = after_fraction(after_seconds) else after_seconds
+  }
+
+  if hour <= 12 {
+    rest = after_word(skip_space(rest), day_halves_after) else rest
+  }
+
+  after_zone(rest) else rest
+}
+
+fn after_sixtieths(text: Str, separator: Str) -> Str? {
+  from text
+
+  (count, rest) = try read_number(try text.strip_prefix(separator), 2, 2)
+  if count < 60 { rest } else { none }
+}
+
+fn after_fraction(text: Str) -> Str? {
+  digits = try (text.strip_prefix(".") else text.strip_prefix(","))
+  (try read_number(digits, 1, 9)).1
+}
+
+fn after_zone(text: Str) -> Str? {
+  if text.strip_prefix("+") is some(offset) {
+    return after_sixtieths((try read_number(offset, 2, 2)).1, ":")
+  }
+
+  after_word(text, ["z"]) else after_word(skip_space(text), zones)
+}
+
+fn after_date(text: Str) -> Str? {
+  after_weekday = after_word(text, weekdays)
+  day = after_weekday else after_word(text, short_weekdays)
+  start = if day is some(rest) { skip_comma(rest.trim_prefix(".")) } else { text }
+  if (after_numeric_date(start) else after_named_date(start) else after_cjk_date(start))
+      is some(rest) {
+    return after_trailing_weekday(rest) else rest
+  }
+
+  after_weekday else after_word(text, relative_days)
+}
+
+fn after_trailing_weekday(text: Str) -> Str? {
+  start = skip_space(text)
+  inside = start.strip_prefix("(") else return after_word(start, weekdays)
+  (try after_word(inside, short_weekdays)).strip_prefix(")")
+}
+
+// Reads 2021-01-05, 1/5/21, 05.01.2021, 2021. 1. 5. or 31/12.
+fn after_numeric_date(text: Str) -> Str? {
+  (first, after_first) = try read_number(text, 1, 4)
+  separator = after_first.first_bytes(1)
+  if separator is not "/" | "-" | "." { return none }
+  (second, after_second) = try read_number(try after_date_separator(after_first, separator), 1, 2)
+  if not (1 <= second <= 31) { return none }
+
+  if after_date_separator(after_second, separator) is some(last) {
+    rest = (try read_number(last, 1, 4)).1
+    return if separator == "." { rest.trim_prefix(".") } else { rest }
+  }
+
+  if separator == "/" and 1 <= first <= 31 { after_second } else { none }
+}
+
+fn after_date_separator(text: Str, separator: Str) -> Str? {
+  from text
+
+  rest = try text.strip_prefix(separator)
+  if separator == "." { skip_space(rest) } else { rest }
+}
+
+// Reads January 5th, 2021, 5 Jan 2021 or 05-Jan-21. The year is optional.
+fn after_named_date(text: Str) -> Str? {
+  rest = if after_month(text) is some(day) {
+    try after_day(skip_space(day))
+  } else {
+    month = try after_day(text)
+    if month.strip_prefix("-") is some(dashed) {
+      year = try (try after_month(dashed)).strip_prefix("-")
+      return (try read_number(year, 2, 4)).1
+    }
+
+    try after_month(skip_space(month.trim_prefix(".")).trim_prefix("of "))
+  }
+
+  if read_number(skip_comma(rest), 4, 4) is some((_, end)) { end } else { rest }
+}
+
+fn after_month(text: Str) -> Str? { (try after_word(text, months)).trim_prefix(".") }
+
+fn after_day(text: Str) -> Str? {
+  (day, rest) = try read_number(text, 1, 2)
+
+  // In "Theresa May 10:30", the 10 is an hour.
+  if not (1 <= day <= 31) or after_sixtieths(rest, ":") is not none { return none }
+  after_word(rest, ordinal_endings) else rest
+}
+
+fn after_cjk_date(text: Str) -> Str? {
+  month = try after_any((try read_number(text, 4, 4)).1, ["年", "년"])
+  day = try after_any((try read_number(skip_space(month), 1, 2)).1, ["月", "월"])
+  after_any((try read_number(skip_space(day), 1, 2)).1, ["日", "일"])
+}
+
+// Skips what stands between a date and its time.
+fn skip_at(text: Str) -> Str {
+  rest = skip_comma(text)
+  text.strip_prefix("T") else skip_space(after_word(rest, words_for_at) else rest)
+}
+
+fn skip_comma(text: Str) -> Str { skip_space(after_any(text, [",", "،"]) else text) }
+
+// Skips at most one space, as a wider gap separates fields.
+fn skip_space(text: Str) -> Str {
+  var rest = text
+  if rest.next_char() is some(' ' | '\u{a0}' | '\u{202f}') { rest } else { text }
+}
+
+// Reads a whole run of digits in any script, if it has from `fewest` to `most` of them.
+fn read_number(text: Str, fewest: Int, most: Int) -> (Int, Str)? {
+  var rest = text, value = 0, count = 0
+  loop {
+    var ahead = rest
+    c = ahead.next_char() else break
+    digit = unicode.digit_value(c) else break
+    if count == most { return none }
+    value = try (try value.checked_mul(10)).checked_add(digit)
+    count += 1
+    rest = ahead
+  }
+
+  // Right-to-left exports put a direction mark after each number.
+  if count >= fewest { (value, blanks.skip_invisible(rest)) } else { none }
+}
+
+// Reads one of `words` in either case, unless it's only the start of a longer word.
+fn after_word(text: Str, words: [Text]) -> Str? {
+  from text
+
+  first = (try text.get(0)).lower_ascii()
+  for word in words {
+    if word.get(0) != first or not text.first_bytes(word.size).equals_no_case_ascii(word) {
+      continue
+    }
+
+    rest = text.last_bytes(text.size - word.size)
+    if not (blanks.first_char(rest) is some(c) and unicode.is_letter(c)) { return rest }
+  }
+
+  none
+}
+
+fn after_any(text: Str, prefixes: [Text]) -> Str? {
+  from text
+
+  for prefix in prefixes {
+    if text.strip_prefix(prefix) is some(rest) { return rest }
+  }
+
+  none
+}

@@ -1,0 +1,81 @@
+fn expect_stamp(written: Str, form: Form) {
+  for rest in ["", "] Ann", " - Ann: hi", " Amy: hi", ": hi", "\tAnn"] {
+    line = "{written}{rest}"
+    stamp = read(line) else panic("no stamp in {line}")
+    expect (stamp.text, stamp.form, stamp.rest) == (written, form, rest)
+  }
+}
+
+test "times" {
+  expect_stamp(
+    each(
+      "0:03",
+      "21:41",
+      "105:09",
+      "01:02:03",
+      "00:00:01.250",
+      "9:41 PM",
+      "9:41pm",
+      "9:41\u{202f}AM",
+      "9:41 p. m.",
+      "下午9:41",
+      "오후 9:41",
+      "21:41 UTC",
+      "٩:٤١ م",
+    ),
+    :time,
+  )
+}
+
+test "dates" {
+  expect_stamp(
+    each(
+      "2021-01-05",
+      "1/5/21",
+      "05.01.2021",
+      "2021. 1. 5.",
+      "31/12",
+      "January 5th, 2021",
+      "Jan. 5",
+      "5 Jan 2021",
+      "5th of May",
+      "05-Jan-21",
+      "Tuesday, January 5",
+      "Tue Jan 05 2021",
+      "2021/01/05(Tue)",
+      "2021.01.05 Tuesday",
+      "2021年1月5日",
+      "Monday",
+      "Yesterday",
+    ),
+    :date,
+  )
+}
+
+test "dates with times" {
+  expect_stamp(
+    each(
+      "12/31/20, 9:41 PM",
+      "31.12.2020 klo 21.41",
+      "31/12/2020 à 21:41",
+      "2021-01-05T21:41:05Z",
+      "2021-01-05 21:41:05+01:00",
+      "Today at 9:41 PM",
+      "21:41, 31/12/2020",
+      "Jan 5 21:41",
+      "2021. 1. 5. 오후 9:41",
+      "٥\u{200f}/١\u{200f}/٢٠٢١، ٩:٤١ م",
+    ),
+    :date_and_time,
+  )
+}
+
+test "numbers and words that aren't stamps" {
+  expect read(
+    each("", "3", "3:1", "1:75", "1234:00", "3.14", "10-12", "Sun", "May 10:30", "Mondays")
+  ) is none
+}
+
+test "PM is a name after an hour that a 12-hour clock doesn't have" {
+  expect read("13:05 PM: hi")?.rest == " PM: hi"
+}
