@@ -1,0 +1,228 @@
+// A layout is the arrangement of name, time and punctuation that starts a turn. This module reads
+// one from a pattern, and decides whether a line fits it.
+
+import unicode
+import ./blanks
+import ./stamps { Form, Stamp }
+
+type Piece =
+  | mark(Text)   // exactly this text
+  | gap          // any blanks, or the end of the line
+  | tab          // blanks that include a tab
+  | indentation  // any blanks, or nothing
+  | stamp(Form)
+  | line_end
+
+pub type Layout {
+  pub readonly pattern: Text,
+  before_name: List<Piece>,
+  after_name: List<Piece>,
+  after_recipient: List<Piece>?,
+}
+
+Layout is Equal
+
+pub Layout is Shown {
+  fn text(self) -> Text { @pattern }
+}
+
+// The start of a line that fits a layout. `size` is its length in bytes.
+pub data Header { name: Str, recipient: Str?, stamp: Stamp?, size: Size }
+
+pub type PatternError = no_name | misplaced(placeholder: Text)
+
+pub PatternError is Shown {
+  fn text(self) -> Text {
+    match self {
+      :no_name => "the pattern has no NAME"
+      :misplaced(placeholder) => "{placeholder} is repeated or out of place in the pattern"
+    }
+  }
+}
+
+// DATETIME has to come before DATE, which it starts with.
+const placeholders: List<Text> = ["NAME", "RECIPIENT", "TEXT", "DATETIME", "DATE", "TIME"]
+
+const marker_characters = ascii_set("-<>*=!")
+
+// Reads a pattern such as "[TIME] NAME: TEXT". README.md gives the rules.
+pub fn Layout.new(pattern: Str) -> Layout fails PatternError {
+  var before_name: List<Piece>? = none, after_name: List<Piece>? = none
+  var pieces = List<Piece>(), has_stamp = false, has_text = false
+  for index, token in tokens(pattern) {
+    if has_text { fail :misplaced("TEXT") }
+
+    // Without something after it, nothing would say where a name ends.
+    is_touching_name = before_name is not none and pieces.is_empty()
+    match token {
+      "NAME" => {
+        if before_name is not none { fail :misplaced(token) }
+        before_name = replace(edit pieces, [])
+      }
+      "RECIPIENT" => {
+        if before_name is none or after_name is not none or is_touching_name {
+          fail :misplaced(token)
+        }
+
+        after_name = replace(edit pieces, [])
+      }
+      "TEXT" => {
+        if is_touching_name { fail :misplaced(token) }
+        has_text = true
+      }
+      "TIME" | "DATE" | "DATETIME" => {
+        if has_stamp { fail :misplaced(token) }
+        has_stamp = true
+        pieces.push(:stamp(form_of(token)))
+      }
+      else => pieces.push(punctuation(token, index == 0))
+    }
+  }
+
+  opening = before_name else fail :no_name
+  if not has_text { pieces.push(:line_end) }
+  match after_name {
+    some(link) => Layout {
+      pattern,
+      before_name: opening,
+      after_name: link,
+      after_recipient: pieces,
+    }
+    none => Layout { pattern, before_name: opening, after_name: pieces, after_recipient: none }
+  }
+}
+
+// Splits a pattern into placeholders, runs of blanks, and the marks between them.
+fn tokens(pattern: Str) -> List<Str> {
+  var found = List<Str>(), rest = pattern
+  while not rest.is_empty() {
+    after = after_token(rest)
+    found.push(blanks.before(rest, after))
+    rest = after
+  }
+
+  found
+}
+
+fn after_token(text: Str) -> Str {
+  if after_placeholder(text) is some(rest) { return rest }
+  if blanks.starts_blank(text) { return blanks.skip(text) }
+  var rest = text
+  while rest.next_char() is not none {
+    if blanks.starts_blank(rest) or after_placeholder(rest) is not none { break }
+  }
+
+  rest
+}
+
+fn after_placeholder(text: Str) -> Str? {
+  from text
+
+  text.strip_prefix(try placeholders.first_where(word => text.starts_with(word)))
+}
+
+table form_of(placeholder: Str) -> Form {
+  "DATETIME" => :date_and_time
+  "DATE"     => :date
+  else       => :time
+}
+
+fn punctuation(token: Str, is_first: Bool) -> Piece {
+  if not blanks.starts_blank(token) { return :mark(token) }
+  if is_first { :indentation } else if token.has('\t') { :tab } else { :gap }
+}
+
+// Returns true if the line starts with a header in this layout, whoever it names.
+pub fn Layout.fits(self, line: Str) -> Bool { @header(line) is not none }
+
+internal fn Layout.header(self, line: Str) -> Header? {
+  from line
+
+  opening = try read_pieces(blanks.skip_invisible(line), @before_name)
+  if @before_name.is_empty() and blanks.starts_blank(opening.rest) { return none }
+  (name, after_name) = try read_field(opening.rest, @after_name)
+  if starts_with_marker(name) or (@needs_capitals() and not is_in_capitals(name)) { return none }
+
+  var recipient: Str? = none, rest = after_name.rest, stamp = opening.stamp else after_name.stamp
+  if @after_recipient is some(closing) {
+    (field, after) = try read_field(rest, closing)
+    recipient = field
+    rest = after.rest
+    stamp = stamp else after.stamp
+  }
+
+  Header { name, recipient, stamp, size: blanks.before(line, rest).size }
+}
+
+// Every sentence ends with a period, and every line ends. So if nothing else marks a name, it has
+// to be in capitals, as in "Q. Where were you?".
+fn Layout.needs_capitals(self) -> Bool {
+  @before_name.all(piece => piece is :indentation)
+    and @after_name.all(piece => piece is :mark(".") | :gap | :line_end)
+}
+
+pub fn is_in_capitals(name: Str) -> Bool {
+  name.chars.any(c => unicode.is_upper(c)) and not name.chars.any(c => unicode.is_lower(c))
+}
+
+// Returns true if the first word is a bullet, or an ornament such as `***`, `-!-` or `-->`.
+pub fn starts_with_marker(text: Str) -> Bool {
+  rest = text.trim_start_chars(marker_characters)
+  rest.size < text.size and (rest.is_empty() or blanks.starts_blank(rest))
+}
+
+data Progress { rest: Str, stamp: Stamp? }
+
+// Reads the shortest name that `closing` follows. Blanks around the name aren't part of it.
+fn read_field(text: Str, closing: [Piece]) -> (Str, Progress)? {
+  from text
+
+  start = blanks.skip(text)
+  var rest = start
+  while rest.next_char() is some(c) {
+    // Trying again inside a run of blanks would take quadratic time.
+    if blanks.is_blank(c) { continue }
+    next = if closing.first() is some(:mark(_)) { blanks.skip(rest) } else { rest }
+    if read_pieces(next, closing) is some(after) { return (blanks.before(start, rest), after) }
+  }
+
+  none
+}
+
+fn read_pieces(text: Str, pieces: [Piece]) -> Progress? {
+  from text
+
+  var rest = text, stamp: Stamp? = none
+  for piece in pieces {
+    match piece {
+      :mark(mark) => rest = try blanks.skip_invisible(rest).strip_prefix(mark)
+      :indentation => rest = blanks.skip(rest)
+      :gap => {
+        if not (rest.is_empty() or blanks.starts_blank(rest)) { return none }
+        rest = blanks.skip(rest)
+      }
+      :tab => {
+        after = blanks.skip(rest)
+        if not blanks.before(rest, after).has('\t') { return none }
+        rest = after
+      }
+      :line_end => {
+        rest = blanks.skip(rest)
+        if not rest.is_empty() { return none }
+      }
+      :stamp(wanted) => {
+        found = try stamps.read(blanks.skip_invisible(rest))
+        if not accepts(wanted, found.form) { return none }
+        rest = found.rest
+        stamp = found
+      }
+    }
+  }
+
+  Progress { rest, stamp }
+}
+
+// TIME allows a date too, since some apps add one only to older messages.
+fn accepts(wanted: Form, found: Form) -> Bool {
+  wanted == found or (wanted == :time and found == :date_and_time)
+}

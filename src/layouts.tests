@@ -1,0 +1,53 @@
+// Returns the header's name and time, and the rest of the line.
+fn fields(pattern: Str, line: Str) -> (Text, Text, Text)? {
+  layout = Layout(pattern)
+  header = try layout.header(line)
+  (header.name, header.stamp?.text else "", line[header.size..])
+}
+
+test "a header's fields" {
+  expect fields("NAME: TEXT", "Ann Lee: a: b") == ("Ann Lee", "", "a: b")
+  expect fields("NAME: TEXT", "Ann : oui") == ("Ann", "", "oui")
+  expect fields("NAME: TEXT", "Ann:\r\n") == ("Ann", "", "")
+  expect fields("NAME:TEXT", "张三:你好") == ("张三", "", "你好")
+  expect fields("TIME <NAME> TEXT", "21:41 < ann> a > b") == ("ann", "21:41", "a > b")
+  expect fields("TIME NAME\tTEXT", "21:41\tAnn Lee\thi") == ("Ann Lee", "21:41", "hi")
+  expect fields("NAME TIME", "Speaker 1  0:03\n") == ("Speaker 1", "0:03", "")
+  expect fields("NAME (TIME): TEXT", "Ann (host) (0:03): hi") == ("Ann (host)", "0:03", "hi")
+  expect fields("[DATE] NAME - TEXT", "[5 May] Ann-Marie - hi") == ("Ann-Marie", "5 May", "hi")
+  expect fields("NAME. TEXT", "Q. Where?") == ("Q", "", "Where?")
+}
+
+test "invisible marks are no part of a name" {
+  line = "\u{feff}\u{200e}[1/5/21, 9:41] \u{202a}+1 555 0100\u{202c}: hi"
+  expect fields("[DATETIME] NAME: TEXT", line) == ("+1 555 0100", "1/5/21, 9:41", "hi")
+}
+
+test "a header may name a recipient" {
+  layout = Layout("TIME From NAME to RECIPIENT: TEXT")
+  header = try layout.header("10:01:02 From Ann Lee to Everyone: go to bed")
+  expect header.name == "Ann Lee" and header.recipient == "Everyone" and header.size == 35
+}
+
+test "lines that don't fit" {
+  expect not Layout("NAME: TEXT")
+    .fits(each("", "hi", ": hi", "http://a.example", "at 10:30", "- a: b"))
+  expect not Layout("DATETIME - NAME: TEXT").fits(each("10:30 - Lunch: pizza", "Ann: hi"))
+  expect not Layout("[TIME] NAME: TEXT").fits(each("[x] Ann: hi", "[1:00] *** Joins: bob"))
+  expect not Layout("NAME TIME").fits("Ann 0:03 hi")
+  expect not Layout("TIME NAME\tTEXT").fits("21:41\tAnn joined")
+  expect not Layout(each("NAME. TEXT", "NAME")).fits("Yes. I did")
+}
+
+test "a header is indented only if the pattern is" {
+  expect not Layout("NAME: TEXT").fits("  Ann: hi")
+  expect Layout(" NAME: TEXT").fits(each("  Ann: hi", "Ann: hi"))
+}
+
+test "patterns that are refused" {
+  expect Layout(each("", "TIME: TEXT")) fails :no_name
+  expect Layout("NAME NAME: TEXT") fails :misplaced("NAME")
+  expect Layout("DATE TIME NAME") fails :misplaced("TIME")
+  expect Layout(each("TEXT - NAME", "NAMETEXT")) fails :misplaced("TEXT")
+  expect Layout(each("RECIPIENT NAME", "NAMERECIPIENT")) fails :misplaced("RECIPIENT")
+}
