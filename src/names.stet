@@ -1,0 +1,99 @@
+// Judges how much a text looks like a name, from its spelling alone.
+
+import unicode
+import ./blanks
+import ./layouts
+import ./vocabulary
+
+pub type Look =
+  | capitals     // ANN LEE, Q
+  | capitalized  // Ann Lee, Speaker 2, +1 555 0100, 张三
+  | lower_case   // ann_lee, night nurse
+  | phrase       // Night nurse, Two things
+  | prose        // Note, And then he said
+  | event        // Ann changed the subject to
+
+// Anything longer is taken for a sentence. Some scripts don't put spaces between words.
+const most_words_in_name = 6
+const most_letters_without_case = 12
+
+pub fn look(name: Str) -> Look {
+  core = without_qualifier(name)
+  words = unicode.words(core)
+  if words.size > 1 and words[1..].any(word => vocabulary.event_words.has(word)) { return :event }
+  if words.size > most_words_in_name or is_label(words) or not has_name_characters(core) {
+    return :prose
+  }
+
+  if layouts.is_in_capitals(core) { return :capitals }
+  starts_lower = is_lower_word(core)
+  if not starts_lower
+      and words.all(word => not is_lower_word(word) or vocabulary.name_words.has(word)) {
+    return :capitalized
+  }
+
+  if words.size > 1 and words.any(is_function_word) { return :prose }
+  if starts_lower { :lower_case } else { :phrase }
+}
+
+pub fn Look.is_proper(self) -> Bool { self is :capitals | :capitalized }
+
+pub fn Look.may_be_name(self) -> Bool { self is not :prose | :event }
+
+// Removes a closing remark in brackets, as in "Ann (on the phone)".
+fn without_qualifier(name: Str) -> Str {
+  // A colon in the brackets is probably a time, and so part of some other layout's header.
+  if not (name.ends_with(")") or name.ends_with("]")) or name.has(':') { return name }
+  core = blanks.trim(name.cut_in(ascii_set("([")).0)
+  if core.is_empty() { name } else { core }
+}
+
+// Returns true for "Note" or "Step 2", and for "laughs".
+fn is_label(words: [Str]) -> Bool {
+  first = (words.first() else return true).lower_ascii()
+  (vocabulary.labels.has(first) or vocabulary.cues.has(first))
+    and words[1..].all(word => word.bytes.all(byte => byte.is_digit()))
+}
+
+fn has_name_characters(name: Str) -> Bool {
+  if name.chars.any(is_sentence_mark) { return false }
+  var letters = 0, letters_without_case = 0, digits = 0
+  for c in name.chars {
+    if c.is_digit() { digits += 1 }
+    if not unicode.is_letter(c) { continue }
+    letters += 1
+    if not (unicode.is_upper(c) or unicode.is_lower(c)) { letters_without_case += 1 }
+  }
+
+  if letters == 0 {
+    return if digits > 0 { name.starts_with("+") } else { not name.bytes.is_ascii() }
+  }
+
+  name.has(' ') or letters_without_case <= most_letters_without_case
+}
+
+fn is_sentence_mark(c: Char) -> Bool {
+  c is ':' | ';' | '?' | '!' | '=' | '"' | '“' | '”' | '„' | '«' | '»'
+    or c is '。' | '\u{ff01}' | '\u{ff0c}' | '\u{ff1f}'  // These are the full-width forms.
+}
+
+pub fn is_lower_word(word: Str) -> Bool {
+  blanks.first_char(word) is some(c) and unicode.is_lower(c)
+}
+
+fn is_function_word(word: Str) -> Bool {
+  vocabulary.function_words.has(word.lower_ascii().replace("’", "'"))
+}
+
+// Removes the rank that IRC puts before a nickname, as in "@ann".
+pub fn without_rank(name: Str) -> Str {
+  rest = name.strip_prefix("@") else name.strip_prefix("+") else return name
+  if rest.get(0) is some(byte) and byte.is_letter() { rest } else { name }
+}
+
+// Names have the same key if they differ only in case, spacing or how an accent is encoded.
+pub fn key(name: Str) -> Text {
+  unicode.name_key(
+    unicode.split_where(name, blanks.is_blank).filter(word => not word.is_empty()).join(" ")
+  )
+}
