@@ -1,0 +1,146 @@
+// Guesses which layouts one line could be a header in. A wrong guess does no harm unless it recurs.
+
+import unicode
+import ./blanks
+import ./layouts { Layout }
+import ./stamps { Form, Stamp }
+
+// What may enclose a name.
+const enclosures: List<(Text, Text)> = [
+  ("<", ">"),
+  ("[", "]"),
+  ("【", "】"),
+  ("**", ":**"),
+  ("**", "**"),
+]
+
+// What may follow a name, other than a colon. The likelier ones come first, and win a tie.
+const separators: List<Text> = ["\t", " - ", " – ", " — ", " | ", "> ", ". "]
+
+const full_width_colon = "\u{ff1a}"
+
+// The search for a time after a name stops here, to keep long paragraphs cheap.
+const most_bytes_before_stamp = 120
+
+// Returns the patterns that the line suggests, likeliest first.
+pub fn patterns(line: Str) -> List<Text> {
+  visible = blanks.skip_invisible(line)
+  text = blanks.trim(visible)
+  if text.is_empty() { return [] }
+
+  var found = stamp_first(text)
+  if found.is_empty() { found = name_first(text) + name_then_text(text) }
+  if blanks.starts_blank(visible) { found.map(pattern => " {pattern}") } else { found }
+}
+
+// Reads a pattern that `patterns` returned.
+pub fn layout_of(pattern: Str) -> Layout {
+  Layout(pattern) catch _ { panic("every proposed pattern is well formed") }
+}
+
+fn stamp_first(text: Str) -> List<Text> {
+  (opening, inside) = unicode.split_prefix_where(text, c => c is '[' | '(')
+  stamp = stamps.read(inside) else return []
+  (link, rest) = unicode.split_prefix_where(stamp.rest, is_link)
+
+  // The `--` of "21:41 -- Ann has left" marks a notice.
+  if link.contains("--") { return [] }
+  head = "{opening}{placeholder(stamp.form)}{tidy(link)}"
+  if not rest.starts_with("From ") { return name_then_text(rest).map(tail => head + tail) }
+
+  // Zoom writes "From Ann to Everyone:".
+  name = rest.cut(':').0
+  to = if name.contains(" to ") {
+    " to RECIPIENT"
+  } else if name.contains(" To ") {
+    " To RECIPIENT"
+  } else {
+    ""
+  }
+
+  ["{head}From NAME{to}: TEXT"]
+}
+
+fn name_first(text: Str) -> List<Text> {
+  (before, stamp) = find_stamp(text) else return []
+  (name, link) = unicode.split_suffix_where(before, c => is_link(c) or c is '[' | '(' | '*' | '>')
+  (closing, rest) = unicode.split_prefix_where(stamp.rest, c => c is ']' | ')' | ':' | '*')
+  opening = enclosures.first_where(pair => name.starts_with(pair.0))?.0 else ""
+
+  // In "Ann: 10:30 suits me" the time is one of Ann's words.
+  if name.is_empty() or (link.has(':') and closing.is_empty()) { return [] }
+  if not (rest.is_empty() or blanks.starts_blank(rest)) { return [] }
+
+  // One app may write "Ann 9:41" today and "Ann 1/5/21 9:41" for older messages.
+  form = if stamp.form == :date_and_time { Form.time } else { stamp.form }
+
+  // The first bracket of "Ann (host) 9:41" belongs to the name.
+  own_link = if opening.is_empty() { link.trim_start_chars(ascii_set(")]")) } else { link }
+  head = "{opening}NAME{tidy(own_link)}{placeholder(form)}{closing}"
+  if rest.is_empty() and closing.is_empty() { return [head] }
+  separator = separators.first_where(mark => mark.starts_with(" ") and rest.starts_with(mark))
+  ["{head}{separator else " "}TEXT"]
+}
+
+fn name_then_text(text: Str) -> List<Text> {
+  for (opening, closing) in enclosures {
+    inside = text.strip_prefix(opening) else continue
+    rest = inside.cut_text(closing).1 else continue
+    enclosed = "{opening}NAME{closing}{if rest.starts_with(":") { ":" } else { "" }} TEXT"
+    return [enclosed] + colon_patterns(text)
+  }
+
+  var found = colon_patterns(text)
+  for separator in separators {
+    if text.contains(separator) { found.push("NAME{separator}TEXT") }
+  }
+
+  if not text.has(':') { found.push("NAME") }
+  found
+}
+
+fn colon_patterns(text: Str) -> List<Text> {
+  if text.cut(':').0.contains(full_width_colon) { return ["NAME{full_width_colon}TEXT"] }
+  rest = text.cut(':').1 else return []
+  next = blanks.first_char(rest) else return ["NAME: TEXT"]
+  if blanks.is_blank(next) { return ["NAME: TEXT"] }
+
+  // These are the colons of 10:30 and https://.
+  if next.is_digit() or next == '/' { [] } else { ["NAME:TEXT"] }
+}
+
+// Finds the first stamp that starts a word, and returns it with the text before it.
+fn find_stamp(text: Str) -> (Str, Stamp)? {
+  var rest = text
+  while text.size - rest.size < most_bytes_before_stamp {
+    c = try rest.next_char()
+    if not (blanks.is_blank(c) or c is '[' | '(') { continue }
+    if stamps.read(rest) is some(stamp) { return (blanks.before(text, rest), stamp) }
+  }
+
+  none
+}
+
+fn is_link(c: Char) -> Bool {
+  blanks.is_blank(c) or c is ']' | ')' | ':' | ',' | '|' | '-' | '–' | '—' | '•' | '·'
+}
+
+// Writes each run of blanks as one space, so that alignment doesn't make a layout look new.
+fn tidy(link: Str) -> Text {
+  var tidied = ""
+  for c in link.chars {
+    if not blanks.is_blank(c) {
+      tidied.push_char(c)
+    } else if not tidied.ends_with(" ") {
+      tidied.add(" ")
+    }
+  }
+
+  tidied
+}
+
+table placeholder(form: Form) -> Str {
+  :time          => "TIME"
+  :date          => "DATE"
+  :date_and_time => "DATETIME"
+}
