@@ -154,6 +154,20 @@ internal fn Layout.header(self, line: Str) -> Header? {
   Header { name, recipient, stamp, size: blanks.before(line, rest).size }
 }
 
+// Counts what a line needs in order to fit, apart from a name.
+internal fn Layout.landmarks(self) -> Int {
+  @before_name.sum(weight) + @after_name.sum(weight) + (@after_recipient else []).sum(weight)
+}
+
+table weight(piece: Piece) -> Int {
+  :tab or :stamp(:date_and_time)    => 2
+  :mark(_) or :stamp(_)             => 1
+  :gap or :indentation or :line_end => 0
+}
+
+// Returns true if ordinary writing hardly ever fits this layout by chance.
+internal fn Layout.is_distinctive(self) -> Bool { @landmarks() >= 3 }
+
 // Every sentence ends with a period, and every line ends. So if nothing else marks a name, it has
 // to be in capitals, as in "Q. Where were you?".
 fn Layout.needs_capitals(self) -> Bool {

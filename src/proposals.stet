@@ -40,7 +40,7 @@ pub fn layout_of(pattern: Str) -> Layout {
 
 fn stamp_first(text: Str) -> List<Text> {
   (opening, inside) = unicode.split_prefix_where(text, c => c is '[' | '(')
-  stamp = stamps.read(inside) else return []
+  stamp = read_stamp(inside) else return []
   (link, rest) = unicode.split_prefix_where(stamp.rest, is_link)
 
   // The `--` of "21:41 -- Ann has left" marks a notice.
@@ -115,10 +115,16 @@ fn find_stamp(text: Str) -> (Str, Stamp)? {
   while text.size - rest.size < most_bytes_before_stamp {
     c = try rest.next_char()
     if not (blanks.is_blank(c) or c is '[' | '(') { continue }
-    if stamps.read(rest) is some(stamp) { return (blanks.before(text, rest), stamp) }
+    if read_stamp(rest) is some(stamp) { return (blanks.before(text, rest), stamp) }
   }
 
   none
+}
+
+// A day with no number is likelier to be someone's name than part of a header.
+fn read_stamp(text: Str) -> Stamp? {
+  stamp = try stamps.read(text)
+  if stamp.has_number() { stamp } else { none }
 }
 
 fn is_link(c: Char) -> Bool {

@@ -12,6 +12,8 @@ pub type Form = time | date | date_and_time
 // A date, a time or both, as they were written.
 pub data Stamp { text: Str, form: Form, rest: Str }
 
+pub fn Stamp.has_number(self) -> Bool { @text.chars.any(c => unicode.is_digit(c)) }
+
 const months: List<Text> = [
   "january", "february", "march", "april", "may", "june", "july", "august", "september", "october",
   "november", "december", "jan", "feb", "mar", "apr", "jun", "jul", "aug", "sep", "sept", "oct",

@@ -1,0 +1,85 @@
+// Chooses a file's layout. Each line votes for the layouts that it could be a header in, and a vote
+// counts for more if its name is one that comes back.
+
+import ./layouts { Layout }
+import ./names { Look }
+import ./proposals
+
+data Sighting { first_line: Size, count: Size }
+
+data Tally { layout: Layout, sightings: Map<Text, Sighting> }
+
+// What speaks for one layout. `headers`, `names` and `first_line` cover the votes that counted.
+data Candidate { layout: Layout, score: Int, headers: Int, names: Set<Text>, first_line: Int }
+
+// Returns none if no layout has enough evidence.
+pub fn infer(lines: [Str]) -> Layout? {
+  candidates = tally(lines).values().map(assess).filter(is_credible)
+
+  // The first of equals wins, so they stay in the order in which they were proposed.
+  ranked = candidates.sorted_by(candidate => (-candidate.score, -candidate.layout.landmarks()))
+  best = try ranked.first()
+  (ranked.first_where(candidate => is_pasted_into(best, candidate)) else best).layout
+}
+
+fn tally(lines: [Str]) -> Map<Text, Tally> {
+  var tallies = Map<Text, Tally>()
+  for index, line in lines {
+    for pattern in proposals.patterns(line) {
+      edit votes = tallies.get_or_insert_by(pattern, () => {
+        Tally { layout: proposals.layout_of(pattern), sightings: Map() }
+      })
+
+      header = votes.layout.header(line) else continue
+      name = names.without_rank(header.name)
+      votes.sightings.get_or_insert(name, Sighting { first_line: index, count: 0 }).count += 1
+    }
+  }
+
+  tallies
+}
+
+fn assess(votes: Tally) -> Candidate {
+  var candidate = Candidate {
+    layout: votes.layout,
+    score: 0,
+    headers: 0,
+    names: Set(),
+    first_line: 0,
+  }
+
+  for name, sighting in votes.sightings {
+    points = points_for(names.look(name), sighting.count > 1, votes.layout.is_distinctive())
+    if points == 0 { continue }
+    if candidate.names.is_empty() { candidate.first_line = sighting.first_line }
+    candidate.score += points * sighting.count
+    candidate.headers += sighting.count
+    candidate.names.add(name)
+  }
+
+  candidate
+}
+
+table points_for(look: Look, recurs: Bool, is_distinctive: Bool) -> Int {
+  :event  | _     | _     => 0
+  :prose  | true  | true  => 1
+  :prose  | _     | _     => 0
+  _       | true  | _     => 3
+  :phrase | false | false => 0
+  _       | false | _     => 1
+}
+
+// One line with a colon doesn't make a transcript, but one line of a chat export does.
+fn is_credible(candidate: Candidate) -> Bool {
+  candidate.headers >= if candidate.layout.is_distinctive() { 1 } else { 2 }
+}
+
+// A long dialogue that someone pasted into a chat can outvote the chat's own headers. It starts
+// after they do, and is between other people.
+fn is_pasted_into(inner: Candidate, outer: Candidate) -> Bool {
+  outer.layout.is_distinctive()
+    and not inner.layout.is_distinctive()
+    and outer.headers >= 2
+    and outer.first_line < inner.first_line
+    and not outer.names.has_any(inner.names)
+}
