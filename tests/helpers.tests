@@ -1,0 +1,19 @@
+import transcripts { Entry, Transcript }
+
+// Describes each entry in a few words, as in "Ann @ 9:41> hello".
+pub fn outline(transcript: Transcript) -> List<Text> { transcript.entries.map(describe) }
+
+fn describe(entry: Entry) -> Text {
+  match entry.kind {
+    :turn(turn) => "{turn.speaker}{at(turn.time)}> {turn.text}"
+    :preamble => "preamble> {entry.source.trim()}"
+  }
+}
+
+fn at(time: Text?) -> Text {
+  if time is some(text) { " @ {text}" } else { "" }
+}
+
+pub fn doubtful_lines(transcript: Transcript) -> List<Int> {
+  transcript.doubts.map(doubt => doubt.line_number)
+}

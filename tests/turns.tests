@@ -1,0 +1,43 @@
+import transcripts { Doubt, Layout, parse }
+import ./helpers { doubtful_lines, outline }
+
+test "a turn runs until the next header" {
+  transcript = parse("A talk\n\nAnn: one\n  two\n\nthree\n\nBob:\nfour: 4 \nAnn: five\nBob:")
+  expect transcript.layout?.pattern == "NAME: TEXT"
+  expect transcript.turns().map(turn => turn.line_number).first_items(2) == [3, 8]
+  expect outline(transcript).first_items(2) == ["preamble> A talk", "Ann> one\n  two\n\nthree"]
+  expect transcript.turns().last()?.text == ""
+}
+
+test "any line ending, and a byte-order mark" {
+  ending = each("\n", "\r\n", "\r")
+  text = "\u{feff}" + ["Ann: a", "b", "Bob: c", "Ann: d", "Bob: e", ""].join(ending)
+  transcript = parse(text)
+  expect outline(transcript) == ["Ann> a{ending}b", "Bob> c", "Ann> d", "Bob> e"]
+  expect transcript.entries.map(entry => entry.source).join("") == text
+}
+
+test "a line in another layout starts no turn" {
+  transcript =
+    parse("1/5/21, 9:41 - Ann: plan\n10:30 - Lunch: pizza\nBob: drinks\n1/5/21, 9:42 - Bob: ok")
+  expect outline(transcript)
+    == ["Ann @ 1/5/21, 9:41> plan\n10:30 - Lunch: pizza\nBob: drinks", "Bob @ 1/5/21, 9:42> ok"]
+}
+
+test "a layout that's given is used" {
+  transcript =
+    parse("Ann says: a\nBob says: b\nAnn says: c\nBob says: d", layout: Layout("NAME says: TEXT"))
+  expect outline(transcript) == ["Ann> a", "Bob> b", "Ann> c", "Bob> d"]
+}
+
+test "a text with no layout is kept and flagged" {
+  transcript = parse("\nJust prose.\nMore of it.")
+  expect transcript.layout is none
+  expect outline(transcript) == ["preamble> Just prose.\nMore of it."]
+  expect transcript.doubts == [Doubt { line_number: 2, reason: :no_layout }]
+}
+
+test "an empty text has nothing in it" {
+  transcript = parse("")
+  expect transcript.entries.is_empty() and doubtful_lines(transcript).is_empty()
+}
