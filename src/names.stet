@@ -14,7 +14,7 @@ pub type Look =
   | event        // Ann changed the subject to
 
 // Anything longer is taken for a sentence. Some scripts don't put spaces between words.
-const most_words_in_name = 6
+pub const most_words_in_name = 6
 const most_letters_without_case = 12
 
 pub fn look(name: Str) -> Look {
@@ -56,7 +56,7 @@ fn is_label(words: [Str]) -> Bool {
 }
 
 fn has_name_characters(name: Str) -> Bool {
-  if name.chars.any(is_sentence_mark) { return false }
+  if name.chars.any(is_sentence_mark) or has_open_bracket(name) { return false }
   var letters = 0, letters_without_case = 0, digits = 0
   for c in name.chars {
     if c.is_digit() { digits += 1 }
@@ -70,6 +70,11 @@ fn has_name_characters(name: Str) -> Bool {
   }
 
   name.has(' ') or letters_without_case <= most_letters_without_case
+}
+
+// Returns true for the "[Tape" of "[Tape: side two]".
+fn has_open_bracket(name: Str) -> Bool {
+  name.count("[") != name.count("]") or name.count("(") != name.count(")")
 }
 
 fn is_sentence_mark(c: Char) -> Bool {

@@ -1,6 +1,7 @@
 // Decides what each line starts, if anything, and whether that's in doubt.
 
 import ./blanks
+import ./census { Census }
 import ./layouts { Header, Layout }
 import ./names
 
@@ -8,15 +9,19 @@ pub type Start = turn(Text, Header) | preamble
 
 // Why a line is doubtful.
 pub type Reason =
-  | no_layout  // No layout recurs, so the whole text is a preamble.
-  // It fits the layout, but what it names doesn't seem to be a speaker.
+  // No layout recurs, so the whole text is a preamble.
+  | no_layout
+  // It starts a turn, but its name is used once, or is written unlike the others.
+  | doubtful_name(name: Text)
+  // It fits the layout but starts no turn, as what it names doesn't seem to be a speaker.
   | rejected_name(name: Text)
 
 // A line with no `start` continues the entry above it.
 pub data Reading { start: Start? = none, doubt: Reason? = none }
 
 pub fn read(lines: [Str], layout: Layout) -> List<Reading> {
-  lines.map(line => read_line(line, layout))
+  census = Census(lines, layout)
+  lines.map(line => read_line(line, layout, census))
 }
 
 // Reads a text that has no layout. Only its first line of text is flagged.
@@ -27,11 +32,14 @@ pub fn read_without_layout(lines: [Str]) -> List<Reading> {
   })
 }
 
-fn read_line(line: Str, layout: Layout) -> Reading {
-  header = layout.header(line) else return Reading {}
-  if not names.look(header.name).may_be_name() {
-    return Reading { doubt: :rejected_name(header.name) }
-  }
+fn read_line(line: Str, layout: Layout, census: Census) -> Reading {
+  from line
 
-  Reading { start: :turn(header.name, header) }
+  header = layout.header(line) else return Reading {}
+  name = names.without_rank(header.name)
+  match census.standing(name) {
+    :regular => Reading { start: :turn(name, header) }
+    :doubtful => Reading { start: :turn(name, header), doubt: :doubtful_name(name) }
+    :rejected => Reading { doubt: :rejected_name(name) }
+  }
 }

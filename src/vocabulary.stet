@@ -25,8 +25,9 @@ pub const name_words: Set<Text> = word_set("""
   """)
 
 // What chat apps report that people did.
-pub const event_words: Set<Text> =
-  word_set("joined left quit added removed changed created deleted pinned renamed invited kicked")
+pub const event_words: Set<Text> = word_set(
+  "joined left quit added removed changed created deleted pinned renamed invited kicked started stopped ended"
+)
 
 // What transcribers and chat apps put in brackets.
 pub const cues: Set<Text> = word_set("""

@@ -3,6 +3,10 @@ import transcripts { Entry, Transcript }
 // Describes each entry in a few words, as in "Ann @ 9:41> hello".
 pub fn outline(transcript: Transcript) -> List<Text> { transcript.entries.map(describe) }
 
+pub fn speakers(transcript: Transcript) -> List<Text> {
+  transcript.turns().map(turn => turn.speaker)
+}
+
 fn describe(entry: Entry) -> Text {
   match entry.kind {
     :turn(turn) => "{turn.speaker}{at(turn.time)}> {turn.text}"

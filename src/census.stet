@@ -1,0 +1,98 @@
+// Tells speakers from text that merely comes before a colon, by looking at all of a file's names
+// together.
+
+import unicode
+import ./layouts { Layout }
+import ./names { Look }
+
+pub type Standing = regular | doubtful | rejected
+
+pub type Census { standings: Map<Text, Standing> }
+
+// `counts` is by key, so that ANN and Ann vouch for each other.
+data Totals { counts: Map<Text, Int>, headers: Int, usual_look: Look }
+
+// A name that's used this often isn't an accident of one sentence.
+const often = 3
+
+pub fn Census.new(lines: [Str], layout: Layout) -> Census {
+  var spellings = Map<Text, Int>()
+  for line in lines {
+    if layout.header(line) is some(header) { spellings.increment(names.without_rank(header.name)) }
+  }
+
+  totals = add_up(spellings)
+  var standings = Map<Text, Standing>()
+  for name, _ in spellings {
+    standings[name] = if layout.is_distinctive() {
+      judge_leniently(name, totals)
+    } else {
+      judge_strictly(name, totals)
+    }
+  }
+
+  Census { standings }
+}
+
+// A name that no header has is rejected.
+pub fn Census.standing(self, name: Str) -> Standing { @standings.get(name) else :rejected }
+
+fn add_up(spellings: Map<Text, Int>) -> Totals {
+  var counts = Map<Text, Int>(), by_look = Map<Look, Int>()
+  for name, count in spellings {
+    counts.get_or_insert(names.key(name), 0) += count
+    look = names.look(name)
+    if look.may_be_name() { by_look.get_or_insert(look, 0) += count }
+  }
+
+  // A tie goes to capitalized names, as that rules out the fewest others.
+  usual = by_look.entry_list().max_by(entry => (entry.value, entry.key == :capitalized))
+  Totals { counts, headers: by_look.values().sum(), usual_look: usual?.key else :capitalized }
+}
+
+fn Totals.count(self, name: Str) -> Int { @counts.get(names.key(name)) else 0 }
+
+// In a layout such as "NAME: TEXT", any sentence may fit. So a name has to come back, or be
+// written the way that the others are.
+fn judge_strictly(name: Str, totals: Totals) -> Standing {
+  look = names.look(name)
+  if not look.may_be_name() { return :rejected }
+
+  count = totals.count(name)
+  is_one_word = unicode.words(name).size == 1
+  if not is_in_style(look, is_one_word, totals.usual_look) {
+    if count >= often and count >= totals.headers / 10 { return :regular }
+    return if count > 1 { :doubtful } else { :rejected }
+  }
+
+  if count > 1 { :regular } else if look.is_proper() or is_one_word { :doubtful } else { :rejected }
+}
+
+fn is_in_style(look: Look, is_one_word: Bool, usual: Look) -> Bool {
+  // Any word is capitalized at the start of a sentence.
+  if usual == :capitals and look == :capitalized { return not is_one_word }
+  look == usual or look.is_proper()
+}
+
+// In a layout such as "[TIME] NAME: TEXT", a line that fits was written by the app, and people give
+// their contacts any name. The risk is a notice that has a colon in it.
+fn judge_leniently(name: Str, totals: Totals) -> Standing {
+  look = names.look(name)
+  if look == :event { return :rejected }
+  if look.is_proper() or totals.count(name) >= often { return :regular }
+
+  words = unicode.words(name)
+  if is_about_a_speaker(words, totals) or (look == :prose and words.size > 3) { return :rejected }
+  if look == :lower_case { :regular } else { :doubtful }
+}
+
+// Returns true for a speaker's name that's followed by a verb, in whatever language.
+fn is_about_a_speaker(words: [Str], totals: Totals) -> Bool {
+  for size in 1..min(words.size, names.most_words_in_name + 1) {
+    if names.is_lower_word(words[size]) and totals.count(words[..size].join(" ")) > 0 {
+      return true
+    }
+  }
+
+  false
+}

@@ -1,0 +1,70 @@
+// Telling a new speaker from a line that merely contains a colon.
+
+import transcripts { Doubt, parse }
+import ./helpers { doubtful_lines, speakers }
+
+const talk = "Ann: a\nBob: b\nAnn: c\nBob: d\n"
+const chat = "1/5/21, 9:41 - Ann: a\n1/5/21, 9:42 - Bob: b\n"
+
+test "text before a colon stays in its turn, and is flagged" {
+  lead = each("Note", "PS", "Step 2", "And then he said", "Two things", "shopping", "[Tape", "At 9")
+  transcript = parse("{talk}{lead}: more")
+  expect speakers(transcript) == ["Ann", "Bob", "Ann", "Bob"]
+  expect transcript.turns()[3].text == "d\n{lead}: more"
+  expect transcript.doubts == [Doubt { line_number: 5, reason: :rejected_name(lead) }]
+}
+
+test "a label doesn't become a speaker by recurring" {
+  expect speakers(parse(talk + "Note: x\n".repeat(9))) == ["Ann", "Bob", "Ann", "Bob"]
+}
+
+test "links, times and ratios aren't even doubtful" {
+  transcript = parse("{talk}https://a.example\n10:30 suits me\nWe won 3:1")
+  expect transcript.turns().size == 4 and transcript.doubts.is_empty()
+}
+
+test "a name that's used once starts a turn, and is flagged" {
+  name = each("Cy", "Dr. Cy Young", "MODERATOR", "Audience member")
+  transcript = parse("{talk}{name}: e")
+  expect speakers(transcript)[4] == name
+  expect transcript.doubts == [Doubt { line_number: 5, reason: :doubtful_name(name) }]
+}
+
+test "a name that's used twice is a speaker, in either case" {
+  transcript = parse("{talk}Cy: e\nCY: f")
+  expect speakers(transcript)[4..] == ["Cy", "CY"] and transcript.doubts.is_empty()
+}
+
+test "the other names set the style" {
+  expect speakers(parse("ANN: a\nBOB: b\nBudget: c\nANN: d\nBOB: e"))
+    == ["ANN", "BOB", "ANN", "BOB"]
+  expect speakers(parse("ann: a\nbob: b\nann: c\ncy: d\ntwo things: e"))
+    == ["ann", "bob", "ann", "cy"]
+}
+
+test "a name in another style is doubtful until it's common" {
+  expect doubtful_lines(parse(talk + "mum: e\n".repeat(2))) == [5, 6]
+  expect doubtful_lines(parse(talk + "mum: e\n".repeat(3))).is_empty()
+  expect doubtful_lines(parse(talk.repeat(20) + "mum: e\n".repeat(3))) == [81, 82, 83]
+}
+
+test "after a full timestamp, one message makes a speaker" {
+  name = each("Cy", "mum", "+44 7700 900123", "🌸")
+  transcript = parse("{chat}1/5/21, 9:43 - {name}: c")
+  expect speakers(transcript) == ["Ann", "Bob", name] and transcript.doubts.is_empty()
+}
+
+test "a notice with a colon isn't a speaker" {
+  lead = each("Cy changed the subject to \"Plan", "Ann hat den Betreff zu „Plan", "Ann schrieb")
+  transcript = parse("{chat}1/5/21, 9:43 - {lead}: B")
+  expect speakers(transcript) == ["Ann", "Bob"] and doubtful_lines(transcript) == [3]
+}
+
+test "a contact may be named after another" {
+  transcript = parse(chat + "1/5/21, 9:43 - Ann from work: c\n".repeat(3))
+  expect speakers(transcript)[2] == "Ann from work" and transcript.doubts.is_empty()
+}
+
+test "an IRC rank is no part of the speaker" {
+  expect speakers(parse("21:41 < ann> a\n21:42 <@ann> b\n21:43 <+bob> c")) == ["ann", "ann", "bob"]
+}
