@@ -9,11 +9,13 @@ import ./src/inference
 import ./src/layouts
 import ./src/lines as line_splitting
 import ./src/reading { Reading, Start }
+import ./src/rosters { Roster }
 
 // `Layout("[TIME] NAME: TEXT")` makes one from a pattern, and `pattern` gives that back.
 pub type Layout = layouts.Layout
 pub type PatternError = layouts.PatternError
 pub type Reason = reading.Reason
+pub type Speaker = reading.Speaker
 
 pub data Transcript {
   layout: Layout?,  // This is none if no layout was given and none recurs.
@@ -31,7 +33,7 @@ pub type Kind =
 
 pub data Turn {
   line_number: Int,
-  speaker: Text,
+  speaker: Speaker,
   recipient: Text?,
   time: Text?,  // as it's written in the header, with the date if there is one
   text: Text,   // all that follows the header, without the whitespace at its ends
@@ -39,12 +41,14 @@ pub data Turn {
 
 pub data Doubt { line_number: Int, reason: Reason }
 
-// Splits a text into entries. If you know the layout, pass it, and it won't be inferred.
-pub fn parse(text: Str, layout: Layout? = none) -> Transcript {
+// Splits a text into entries. With `participants`, only those people are named as speakers. If you
+// know the layout, pass it, and it won't be inferred.
+pub fn parse(text: Str, participants: List<Text>? = none, layout: Layout? = none) -> Transcript {
   lines = line_splitting.split(text)
-  chosen = layout else inference.infer(lines)
+  roster = participants.map(list => Roster(list))
+  chosen = layout else inference.infer(lines, roster)
   readings = match chosen {
-    some(known) => reading.read(lines, known)
+    some(known) => reading.read(lines, known, roster)
     none => reading.read_without_layout(lines)
   }
 

@@ -1,20 +1,28 @@
 // Chooses a file's layout. Each line votes for the layouts that it could be a header in, and a vote
-// counts for more if its name is one that comes back.
+// counts for more if its name is one that comes back, or a participant's.
 
 import ./layouts { Layout }
 import ./names { Look }
 import ./proposals
+import ./rosters { Roster }
 
 data Sighting { first_line: Size, count: Size }
 
 data Tally { layout: Layout, sightings: Map<Text, Sighting> }
 
 // What speaks for one layout. `headers`, `names` and `first_line` cover the votes that counted.
-data Candidate { layout: Layout, score: Int, headers: Int, names: Set<Text>, first_line: Int }
+data Candidate {
+  layout: Layout,
+  score: Int,
+  headers: Int,
+  names: Set<Text>,
+  first_line: Int,
+  has_participant: Bool = false,
+}
 
 // Returns none if no layout has enough evidence.
-pub fn infer(lines: [Str]) -> Layout? {
-  candidates = tally(lines).values().map(assess).filter(is_credible)
+pub fn infer(lines: [Str], roster: Roster? = none) -> Layout? {
+  candidates = tally(lines).values().map(votes => assess(votes, roster)).filter(is_credible)
 
   // The first of equals wins, so they stay in the order in which they were proposed.
   ranked = candidates.sorted_by(candidate => (-candidate.score, -candidate.layout.landmarks()))
@@ -39,7 +47,7 @@ fn tally(lines: [Str]) -> Map<Text, Tally> {
   tallies
 }
 
-fn assess(votes: Tally) -> Candidate {
+fn assess(votes: Tally, roster: Roster?) -> Candidate {
   var candidate = Candidate {
     layout: votes.layout,
     score: 0,
@@ -49,29 +57,34 @@ fn assess(votes: Tally) -> Candidate {
   }
 
   for name, sighting in votes.sightings {
-    points = points_for(names.look(name), sighting.count > 1, votes.layout.is_distinctive())
+    is_listed = roster is some(list) and list.find(name) is not none
+    points =
+      points_for(is_listed, names.look(name), sighting.count > 1, votes.layout.is_distinctive())
     if points == 0 { continue }
     if candidate.names.is_empty() { candidate.first_line = sighting.first_line }
     candidate.score += points * sighting.count
     candidate.headers += sighting.count
     candidate.names.add(name)
+    if is_listed { candidate.has_participant = true }
   }
 
   candidate
 }
 
-table points_for(look: Look, recurs: Bool, is_distinctive: Bool) -> Int {
-  :event  | _     | _     => 0
-  :prose  | true  | true  => 1
-  :prose  | _     | _     => 0
-  _       | true  | _     => 3
-  :phrase | false | false => 0
-  _       | false | _     => 1
+table points_for(is_listed: Bool, look: Look, recurs: Bool, is_distinctive: Bool) -> Int {
+  true | _       | _     | _     => 6
+  _    | :event  | _     | _     => 0
+  _    | :prose  | true  | true  => 1
+  _    | :prose  | _     | _     => 0
+  _    | _       | true  | _     => 3
+  _    | :phrase | false | false => 0
+  _    | _       | false | _     => 1
 }
 
 // One line with a colon doesn't make a transcript, but one line of a chat export does.
 fn is_credible(candidate: Candidate) -> Bool {
-  candidate.headers >= if candidate.layout.is_distinctive() { 1 } else { 2 }
+  is_telling = candidate.layout.is_distinctive() or candidate.has_participant
+  candidate.headers >= if is_telling { 1 } else { 2 }
 }
 
 // A long dialogue that someone pasted into a chat can outvote the chat's own headers. It starts

@@ -4,7 +4,7 @@ import transcripts { Entry, Transcript }
 pub fn outline(transcript: Transcript) -> List<Text> { transcript.entries.map(describe) }
 
 pub fn speakers(transcript: Transcript) -> List<Text> {
-  transcript.turns().map(turn => turn.speaker)
+  transcript.turns().map(turn => "{turn.speaker}")
 }
 
 fn describe(entry: Entry) -> Text {

@@ -1,0 +1,45 @@
+import transcripts { Doubt, Speaker, parse }
+import ./helpers { doubtful_lines, outline, speakers }
+
+test "an unknown name is flagged each time, and its words go to nobody else" {
+  transcript = parse("Ann: a\nCy: b\nmore\nAnn: c\nCy: d", participants: ["Ann", "Bob"])
+  expect outline(transcript) == ["Ann> a", "Cy (unknown)> b\nmore", "Ann> c", "Cy (unknown)> d"]
+  expect transcript.turns()[1].speaker == Speaker.unknown("Cy")
+  expect transcript.doubts == [2, 5].map(n => Doubt { line_number: n, reason: :unknown_name("Cy") })
+}
+
+test "a label stays in its turn, and is flagged" {
+  transcript = parse("Ann: a\nNote: b", participants: ["Ann"])
+  expect outline(transcript) == ["Ann> a\nNote: b"] and doubtful_lines(transcript) == [2]
+}
+
+test "a participant is a speaker, however unlikely the name" {
+  name = each("Note", "the woman who was at the back of the room", "Bob left shift", "@home")
+  transcript = parse("Ann: a\n{name}: b", participants: ["Ann", name])
+  expect speakers(transcript) == ["Ann", name] and transcript.doubts.is_empty()
+}
+
+test "a speaker is spelled as in the list" {
+  transcript = parse("JOSE\u{301}  LEE: a\nann: b", participants: ["José Lee", "Ann", "Ann"])
+  expect speakers(transcript) == ["José Lee", "Ann"] and transcript.doubts.is_empty()
+}
+
+test "a name that could mean two participants is unknown" {
+  transcript = parse("Alex: a\nalex: b\nALEX: c", participants: ["Alex", "alex"])
+  expect speakers(transcript) == ["Alex", "alex", "ALEX (unknown)"]
+}
+
+test "part of a name isn't a match" {
+  expect speakers(parse("Ann Lee: a\nAnn: b", participants: ["Ann Lee"]))
+    == ["Ann Lee", "Ann (unknown)"]
+}
+
+test "an empty list is still a list" {
+  expect speakers(parse("Ann: a\nBob: b", participants: [])) == ["Ann (unknown)", "Bob (unknown)"]
+}
+
+test "the list helps to choose the layout" {
+  text = "Ann - stock\nBolts: 4\nNuts: 2\nBolts: 9\nBob - thanks"
+  expect parse(text).layout?.pattern == "NAME: TEXT"
+  expect speakers(parse(text, participants: ["Ann", "Bob"])) == ["Ann", "Bob"]
+}
