@@ -5,6 +5,7 @@
 
 pub module
 
+import ./src/asides
 import ./src/inference
 import ./src/layouts
 import ./src/lines as line_splitting
@@ -13,6 +14,7 @@ import ./src/rosters { Roster }
 
 // `Layout("[TIME] NAME: TEXT")` makes one from a pattern, and `pattern` gives that back.
 pub type Layout = layouts.Layout
+pub type Part = asides.Part
 pub type PatternError = layouts.PatternError
 pub type Reason = reading.Reason
 pub type Speaker = reading.Speaker
@@ -63,6 +65,12 @@ pub fn parse(text: Str, participants: List<Text>? = none, layout: Layout? = none
 pub fn Transcript.turns(self) -> List<Turn> {
   @entries.filter_map(entry => if entry.kind is :turn(turn) { some(turn) } else { none })
 }
+
+// Splits the text into the speaker's words and bracketed asides, such as "[laughs]".
+pub fn Turn.parts(self) -> List<Part> { asides.split(@text) }
+
+// Returns the text without its asides.
+pub fn Turn.spoken(self) -> Text { asides.remove(@text) }
 
 fn gather_entries(lines: [Str], readings: [Reading]) -> List<Entry> {
   var entries = List<Entry>(), first = 0

@@ -34,7 +34,7 @@ pub const cues: Set<Text> = word_set("""
   laughs laugh laughter laughing chuckles chuckling giggles sighs sigh coughs cough coughing cries
   crying sobs whispers whispering nods nodding shrugs smiles gestures clears pause pauses silence
   inaudible unintelligible indistinct indiscernible unclear crosstalk overlapping interruption
-  interrupts applause music noise phonetic sic omitted
+  interrupts applause music noise phonetic sic omitted attached
   """)
 
 fn word_set(words: Str) -> Set<Text> {

@@ -1,0 +1,96 @@
+// Finds what a transcriber or an app put in brackets among a speaker's words.
+
+import unicode
+import ./stamps
+import ./vocabulary
+
+// An aside's text includes its brackets.
+pub type Part = words(Text) | aside(Text)
+
+pub fn Part.text(self) -> Str {
+  match self {
+    :words(text) | :aside(text) => text
+  }
+}
+
+// A longer remark in parentheses is taken to be the speaker's own.
+const most_words_in_cue = 4
+
+// Splits a text into words and asides, and leaves nothing out.
+pub fn split(text: Str) -> List<Part> {
+  var parts = List<Part>(), rest = text
+  while find(rest) is some((start, end)) {
+    if start > 0 { parts.push(:words(rest[..start])) }
+    parts.push(:aside(rest[start..end]))
+    rest = rest[end..]
+  }
+
+  if not rest.is_empty() { parts.push(:words(rest)) }
+  parts
+}
+
+// Removes the asides, and the spaces that would then be doubled.
+pub fn remove(text: Str) -> Text {
+  var spoken = ""
+  for part in split(text) {
+    :words(words) = part else continue
+    spoken.add(
+      if spoken.ends_with(" ") or spoken.ends_with("\n") { words.trim_prefix(" ") } else { words }
+    )
+  }
+
+  spoken.trim()
+}
+
+// Returns true if the text is one aside and nothing else.
+pub fn is_aside(text: Str) -> Bool { find(text) == (0, text.size) }
+
+// Returns the byte offsets at which the first aside starts and ends.
+fn find(text: Str) -> (Int, Int)? {
+  for start, byte in text.bytes {
+    if byte is not '[' | '(' | '<' { continue }
+    end = find_closing(text, start) else continue
+    (before, inside, after) = (text[..start], text[start + 1..end], text[end + 1..])
+    if is_cue(inside) or is_other_aside(byte, before, inside, after) { return (start, end + 1) }
+  }
+
+  none
+}
+
+// Gives up at another opening bracket of the same kind, so no byte is searched again and again.
+fn find_closing(text: Str, start: Int) -> Int? {
+  opening = text[start]
+  closing: u8 = match opening {
+    '[' => ']'
+    '(' => ')'
+    else => '>'
+  }
+
+  for at in start + 1..text.size {
+    if text[at] == closing { return at }
+    if text[at] == opening { break }
+  }
+
+  none
+}
+
+// Returns true for "laughs at Ann" or "long pause", but not for "I love music".
+fn is_cue(inside: Str) -> Bool {
+  words = unicode.words(inside).map(word => word.trim_chars(ascii_set(".,:;!?")).lower_ascii())
+  if words.is_empty() or words.size > most_words_in_cue { return false }
+  vocabulary.cues.has(words[0])
+    or (vocabulary.cues.has(words[words.size - 1])
+      and not words.any(word => vocabulary.function_words.has(word)))
+}
+
+fn is_other_aside(bracket: u8, before: Str, inside: Str, after: Str) -> Bool {
+  is_time = stamps.read(inside) is some(stamp) and stamp.rest.is_empty() and stamp.form != :date
+  if bracket == '(' {
+    return is_time and (before.is_empty() or before.ends_with("\n"))
+  }
+
+  // Square brackets are the transcriber's, except in items[i] and [a link](url).
+  is_attached = before.bytes.last() is some(byte) and (byte.is_letter() or byte.is_digit())
+  if bracket != '[' or is_attached or after.starts_with("(") { return false }
+  is_time or inside is "..." | "…" | "?" or inside.chars.any(c => unicode.is_letter(c))
+}
