@@ -6,6 +6,7 @@
 pub module
 
 import ./src/asides
+import ./src/doubts as reasons
 import ./src/inference
 import ./src/layouts
 import ./src/lines as line_splitting
@@ -16,7 +17,7 @@ import ./src/rosters { Roster }
 pub type Layout = layouts.Layout
 pub type Part = asides.Part
 pub type PatternError = layouts.PatternError
-pub type Reason = reading.Reason
+pub type Reason = reasons.Reason
 pub type Speaker = reading.Speaker
 
 pub data Transcript {
@@ -31,7 +32,9 @@ pub data Entry { line_number: Int, source: Text, kind: Kind }
 
 pub type Kind =
   | turn(Turn)
-  | preamble  // whatever comes before the first other entry
+  | notice(Notice)
+  | aside(Text)  // a bracketed line between turns, with its brackets
+  | preamble     // whatever comes before the first other entry
 
 pub data Turn {
   line_number: Int,
@@ -40,6 +43,9 @@ pub data Turn {
   time: Text?,  // as it's written in the header, with the date if there is one
   text: Text,   // all that follows the header, without the whitespace at its ends
 }
+
+// Something that the app wrote, such as "Ann added Bob".
+pub data Notice { time: Text?, text: Text }
 
 pub data Doubt { line_number: Int, reason: Reason }
 
@@ -92,13 +98,17 @@ fn new_entry(line_number: Int, take source: Text, start: Start) -> Entry {
       speaker,
       recipient: header.recipient,
       time: header.stamp?.text,
-      text: source.last_bytes(source.size - header.size).trim(),
+      text: text_after(source, header.size),
     })
+    :interruption(:notice(time, size)) => :notice(Notice { time, text: text_after(source, size) })
+    :interruption(:aside) => :aside(source.trim())
     :preamble => :preamble
   }
 
   Entry { line_number, source, kind }
 }
+
+fn text_after(source: Str, header_size: Size) -> Str { source[header_size..].trim() }
 
 fn gather_doubts(readings: [Reading]) -> List<Doubt> {
   var doubts = List<Doubt>()

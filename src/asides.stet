@@ -42,8 +42,9 @@ pub fn remove(text: Str) -> Text {
   spoken.trim()
 }
 
-// Returns true if the text is one aside and nothing else.
-pub fn is_aside(text: Str) -> Bool { find(text) == (0, text.size) }
+pub fn is_all_asides(text: Str) -> Bool {
+  split(text).all(part => part is :aside(_) or part.text().is_blank())
+}
 
 // Returns the byte offsets at which the first aside starts and ends.
 fn find(text: Str) -> (Int, Int)? {

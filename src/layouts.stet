@@ -154,6 +154,20 @@ internal fn Layout.header(self, line: Str) -> Header? {
   Header { name, recipient, stamp, size: blanks.before(line, rest).size }
 }
 
+// If the layout has its time before the name, reads that much of a line. Returns the time, and the
+// size in bytes of what was read.
+internal fn Layout.leading_stamp(self, line: Str) -> (Stamp, Size)? {
+  from line
+
+  // This leaves out the `<` of "TIME <NAME>", and the `From` of "TIME From NAME".
+  at = try @before_name.find_where(piece => piece is :stamp(_))
+  end = at + 1 + (@before_name[at + 1..].find_where(opens_name) else @before_name.size - at - 1)
+  found = try read_pieces(line, @before_name[..end])
+  (try found.stamp, blanks.before(line, found.rest).size)
+}
+
+fn opens_name(piece: Piece) -> Bool { piece is :mark("<" | "[" | "**" | "From") }
+
 // Counts what a line needs in order to fit, apart from a name.
 internal fn Layout.landmarks(self) -> Int {
   @before_name.sum(weight) + @after_name.sum(weight) + (@after_recipient else []).sum(weight)

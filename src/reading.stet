@@ -2,8 +2,11 @@
 
 import ./blanks
 import ./census { Census }
+import ./doubts { Reason }
+import ./interruptions { Context, Interruption, Timing }
 import ./layouts { Header, Layout }
 import ./names
+import ./notices
 import ./rosters { Roster }
 
 pub type Speaker =
@@ -20,18 +23,7 @@ pub Speaker is Shown {
   }
 }
 
-pub type Start = turn(Speaker, Header) | preamble
-
-// Why a line is doubtful.
-pub type Reason =
-  // No layout recurs, so the whole text is a preamble.
-  | no_layout
-  // It starts a turn, but its name isn't in the participant list.
-  | unknown_name(name: Text)
-  // It starts a turn, but its name is used once, or is written unlike the others.
-  | doubtful_name(name: Text)
-  // It fits the layout but starts no turn, as what it names doesn't seem to be a speaker.
-  | rejected_name(name: Text)
+pub type Start = turn(Speaker, Header) | interruption(Interruption) | preamble
 
 // A line with no `start` continues the entry above it.
 pub data Reading { start: Start? = none, doubt: Reason? = none }
@@ -40,7 +32,9 @@ pub fn read(lines: [Str], layout: Layout, roster: Roster?) -> List<Reading> {
   from lines
 
   census = Census(lines, layout)
-  lines.map(line => read_line(line, layout, census, roster))
+  var readings = lines.map(line => read_header(line, layout, census, roster))
+  add_interruptions(edit readings, lines, layout)
+  readings
 }
 
 // Reads a text that has no layout. Only its first line of text is flagged.
@@ -51,10 +45,11 @@ pub fn read_without_layout(lines: [Str]) -> List<Reading> {
   })
 }
 
-fn read_line(line: Str, layout: Layout, census: Census, roster: Roster?) -> Reading {
+fn read_header(line: Str, layout: Layout, census: Census, roster: Roster?) -> Reading {
   from line
 
   header = layout.header(line) else return Reading {}
+  if notices.is_marked_by_app(line, header) { return Reading { doubt: :doubtful_notice } }
   if roster is some(list) and list.find(header.name) is some(participant) {
     return Reading { start: :turn(:named(participant), header) }
   }
@@ -70,4 +65,45 @@ fn read_line(line: Str, layout: Layout, census: Census, roster: Roster?) -> Read
     start: :turn(:named(name), header),
     doubt: if standing == :doubtful { :doubtful_name(name) } else { none },
   }
+}
+
+// This goes backward, as a line is set apart only if none of the turn's text comes after it.
+fn add_interruptions(edit readings: List<Reading>, lines: [Str], layout: Layout) {
+  timing = timing_of(readings)
+  var is_last = true
+  for index in reverse 0..lines.size {
+    if blanks.is_all_blank(lines[index]) { continue }
+    if readings[index].start is none {
+      context = Context {
+        timing,
+        is_last,
+        is_first_text: ends_with_bare_header(lines[..index], readings),
+      }
+
+      found = interruptions.read(lines[index], layout, context)
+      readings[index] = Reading {
+        start: found.interruption.map(interruption => Start.interruption(interruption)),
+        doubt: readings[index].doubt else found.doubt,
+      }
+    }
+
+    is_last = readings[index].start is not none
+  }
+}
+
+fn ends_with_bare_header(lines: [Str], readings: [Reading]) -> Bool {
+  last = lines.find_last_where(line => not blanks.is_all_blank(line)) else return false
+  readings[last].start is some(:turn(_, header)) and header.size == lines[last].size
+}
+
+fn timing_of(readings: [Reading]) -> Timing {
+  dated = readings.count(
+    reading => reading.start is some(:turn(_, header))
+      and header.stamp is some(stamp)
+      and stamp.form != :time
+  )
+  time_only = readings.count(
+    reading => reading.start is some(:turn(_, header)) and header.stamp?.form == :time
+  )
+  if dated > time_only { :dated } else if time_only > 0 { :time_only } else { :untimed }
 }

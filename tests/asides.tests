@@ -1,4 +1,5 @@
 import transcripts { Layout, Part, Turn, parse }
+import ./helpers { outline }
 
 fn turn_saying(text: Str) -> Turn {
   parse("Ann: {text}", layout: Layout("NAME: TEXT")).turns()[0]
@@ -41,4 +42,22 @@ test "brackets that are the speaker's own" {
 test "a turn may be nothing but asides" {
   turn = turn_saying("[sighs][nods]")
   expect turn.parts() == [Part.aside("[sighs]"), Part.aside("[nods]")] and turn.spoken() == ""
+}
+
+fn outline_of(text: Str) -> List<Text> { outline(parse(text, participants: ["Ann", "Bob"])) }
+
+test "an aside between turns is an entry of its own" {
+  expect outline_of("Ann: a\n[pause]\n\n(door, noise)\nBob: b\n[Tape: ends]")
+    == ["Ann> a", "aside> [pause]", "aside> (door, noise)", "Bob> b", "aside> [Tape: ends]"]
+
+  expect outline_of("[0:01] Ann: a\n[0:05] [laughter]\n[0:09] Bob: b")[1]
+    == "aside> [0:05] [laughter]"
+}
+
+test "an aside doesn't cut a speaker off from their words" {
+  expect outline_of("Ann: a\n[pause]\nb\nBob:\n[nods]") == ["Ann> a\n[pause]\nb", "Bob> [nods]"]
+}
+
+test "in a dated chat, a bracketed line was typed by the sender" {
+  expect outline_of("1/5/21, 9:41 - Ann: a\n[sighs]") == ["Ann @ 1/5/21, 9:41> a\n[sighs]"]
 }

@@ -10,6 +10,8 @@ pub fn speakers(transcript: Transcript) -> List<Text> {
 fn describe(entry: Entry) -> Text {
   match entry.kind {
     :turn(turn) => "{turn.speaker}{at(turn.time)}> {turn.text}"
+    :notice(notice) => "notice{at(notice.time)}> {notice.text}"
+    :aside(text) => "aside> {text}"
     :preamble => "preamble> {entry.source.trim()}"
   }
 }

@@ -1,0 +1,73 @@
+import transcripts { Doubt, parse }
+import ./helpers { doubtful_lines, outline }
+
+test "a timed line with no speaker is a notice, and keeps its own further lines" {
+  transcript =
+    parse("1/5/21, 9:40 - Ann: a\n1/5/21, 9:41 - New description\nBe kind\n1/5/21, 9:42 - Bob: b")
+  expect outline(transcript)[1] == "notice @ 1/5/21, 9:41> New description\nBe kind"
+  expect transcript.doubts.is_empty()
+}
+
+test "a notice with a colon is flagged" {
+  transcript = parse("1/5/21, 9:40 - Ann: a\n1/5/21, 9:41 - Ann changed the subject to \"A: B\"")
+  expect outline(transcript)[1] == "notice @ 1/5/21, 9:41> Ann changed the subject to \"A: B\""
+  expect doubtful_lines(transcript) == [2]
+}
+
+test "an iPhone's notices are told from its attachments" {
+  transcript = parse(
+    "[1/5/21, 9:40:00] Book club: \u{200e}Messages are encrypted.\n"
+      + "\u{200e}[1/5/21, 9:41:00] Ann: \u{200e}image omitted\n[1/5/21, 9:42:00] Bob: nice"
+  )
+
+  expect outline(transcript) == [
+    "notice @ 1/5/21, 9:40:00> Book club: \u{200e}Messages are encrypted.",
+    "Ann @ 1/5/21, 9:41:00> image omitted",
+    "Bob @ 1/5/21, 9:42:00> nice",
+  ]
+
+  expect transcript.doubts == [Doubt { line_number: 1, reason: :doubtful_notice }]
+}
+
+test "IRC's notices and actions" {
+  timed =
+    parse("--- Log opened\n21:41 <ann> a\n21:42 -!- bob [b@host] has joined\n21:43  * ann waves")
+  expect outline(timed) == [
+    "notice> --- Log opened",
+    "ann @ 21:41> a",
+    "notice @ 21:42> -!- bob [b@host] has joined",
+    "notice @ 21:43> * ann waves",
+  ]
+
+  expect timed.doubts.is_empty()
+  expect outline(parse("<ann> a\n* bob waves\n<bob> b"))[1] == "notice> * bob waves"
+}
+
+const talk = "Ann: a\nBob: b\nAnn: c\nBob: d\n"
+
+test "an arrival with no time is a doubtful notice" {
+  line = each("Cy Young joined the meeting.", "Ann has left")
+  transcript = parse(talk + line)
+  expect outline(transcript)[4] == "notice> {line}"
+  expect transcript.doubts == [Doubt { line_number: 5, reason: :doubtful_notice }]
+}
+
+test "bullets and stories stay in their turn" {
+  line = each("* milk", "- eggs", "Ann left.", "He left the room.", "Ann left the keys")
+  transcript = parse(talk + line)
+  expect outline(transcript)[3] == "Bob> d\n{line}" and transcript.doubts.is_empty()
+}
+
+test "an ornament in the middle of a message stays there, and is flagged" {
+  transcript = parse("{talk}*** big news ***\nwe won")
+  expect outline(transcript)[3] == "Bob> d\n*** big news ***\nwe won"
+  expect transcript.doubts == [Doubt { line_number: 5, reason: :kept_as_text }]
+}
+
+test "a timed line that may be speech is flagged either way" {
+  bracketed = parse("[0:01] Ann: a\n[0:05] and so on\n[0:09] Bob: b")
+  expect outline(bracketed)[1] == "notice @ 0:05> and so on" and doubtful_lines(bracketed) == [2]
+
+  plain = parse("0:01 Ann: we met at\n10:30 or so\n0:09 Ann: b")
+  expect outline(plain)[0] == "Ann @ 0:01> we met at\n10:30 or so" and doubtful_lines(plain) == [2]
+}
