@@ -33,14 +33,16 @@ pub data Entry { line_number: Int, source: Text, kind: Kind }
 pub type Kind =
   | turn(Turn)
   | notice(Notice)
-  | aside(Text)  // a bracketed line between turns, with its brackets
-  | preamble     // whatever comes before the first other entry
+  | day_divider(Text)  // the day as it's written, without its decoration
+  | aside(Text)        // a bracketed line between turns, with its brackets
+  | preamble           // whatever comes before the first other entry
 
 pub data Turn {
   line_number: Int,
   speaker: Speaker,
   recipient: Text?,
   time: Text?,  // as it's written in the header, with the date if there is one
+  day: Text?,   // from the last day divider above
   text: Text,   // all that follows the header, without the whitespace at its ends
 }
 
@@ -79,28 +81,30 @@ pub fn Turn.parts(self) -> List<Part> { asides.split(@text) }
 pub fn Turn.spoken(self) -> Text { asides.remove(@text) }
 
 fn gather_entries(lines: [Str], readings: [Reading]) -> List<Entry> {
-  var entries = List<Entry>(), first = 0
+  var entries = List<Entry>(), first = 0, day: Text? = none
   for last in 0..lines.size {
     if last + 1 < lines.size and readings[last + 1].start is none { continue }
-    entries.push(
-      new_entry(first + 1, lines[first..last + 1].join(""), readings[first].start else :preamble)
-    )
+    start = readings[first].start else :preamble
+    if start is :interruption(:day_divider(date)) { day = date }
+    entries.push(new_entry(first + 1, lines[first..last + 1].join(""), start, day))
     first = last + 1
   }
 
   entries
 }
 
-fn new_entry(line_number: Int, take source: Text, start: Start) -> Entry {
+fn new_entry(line_number: Int, take source: Text, start: Start, day: Text?) -> Entry {
   kind: Kind = match start {
     :turn(speaker, header) => :turn(Turn {
       line_number,
       speaker,
       recipient: header.recipient,
       time: header.stamp?.text,
+      day,
       text: text_after(source, header.size),
     })
     :interruption(:notice(time, size)) => :notice(Notice { time, text: text_after(source, size) })
+    :interruption(:day_divider(date)) => :day_divider(date)
     :interruption(:aside) => :aside(source.trim())
     :preamble => :preamble
   }

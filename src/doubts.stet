@@ -10,5 +10,7 @@ pub type Reason =
   | rejected_name(name: Text)
   // It starts a notice, but may be someone's words.
   | doubtful_notice
-  // It looks like a notice, but more text follows, so it stays in the entry above.
+  // It's a day divider, but may be the end of the message above.
+  | doubtful_divider
+  // It looks like a notice or a divider, but more text follows, so it stays in the entry above.
   | kept_as_text

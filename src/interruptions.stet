@@ -2,12 +2,13 @@
 
 import ./asides
 import ./blanks
+import ./dividers
 import ./doubts { Reason }
 import ./layouts { Layout }
 import ./notices
 
 // A notice's text starts `header_size` bytes into its line.
-pub type Interruption = notice(time: Text?, header_size: Size) | aside
+pub type Interruption = notice(time: Text?, header_size: Size) | day_divider(Text) | aside
 
 pub data Finding { interruption: Interruption? = none, doubt: Reason? = none }
 
@@ -17,18 +18,20 @@ pub type Timing = untimed | time_only | dated
 // What's around a line.
 pub data Context {
   timing: Timing,
-  is_last: Bool,        // Only blank lines come between it and the next entry, or the end.
-  is_first_text: Bool,  // It's the first text after a header that has a line to itself.
+  is_last: Bool,         // Only blank lines come between it and the next entry, or the end.
+  is_first_text: Bool,   // It's the first text after a header that has a line to itself.
+  is_after_blank: Bool,  // The line above is blank, or there's none.
 }
 
 // Reads a line that isn't blank and starts no turn.
 pub fn read(line: Str, layout: Layout, context: Context) -> Finding {
+  text = blanks.trim(line)
+  if read_divider(text, context) is some(finding) { return finding }
   if read_stamped(line, layout) is some(finding) { return finding }
 
   // An app that dates each message dates its notices too, so this is someone's text.
   if context.timing == :dated { return Finding {} }
 
-  text = blanks.trim(line)
   if notices.is_ornamented(text, layout) {
     if not context.is_last { return Finding { doubt: :kept_as_text } }
     return Finding { interruption: :notice(none, 0) }
@@ -38,6 +41,33 @@ pub fn read(line: Str, layout: Layout, context: Context) -> Finding {
   if asides.is_all_asides(text) { return Finding { interruption: :aside } }
   if not notices.is_arrival_or_departure(text) { return Finding {} }
   Finding { interruption: :notice(none, 0), doubt: :doubtful_notice }
+}
+
+fn read_divider(text: Str, context: Context) -> Finding? {
+  divider = try dividers.read(text)
+  if not context.is_last {
+    return if divider.form == :decorated { Finding { doubt: :kept_as_text } } else { none }
+  }
+
+  if context.is_first_text and divider.form != :decorated { return none }
+  interruption = Interruption.day_divider(divider.day)
+  match confidence(divider.form, context.timing, context.is_after_blank) {
+    :sure => Finding { interruption }
+    :doubtful => Finding { interruption, doubt: :doubtful_divider }
+    :unlikely => none
+  }
+}
+
+type Confidence = sure | doubtful | unlikely
+
+// People end messages with dates too. A chat needs dividers most when its headers have only a time.
+table confidence(form: dividers.Form, timing: Timing, is_after_blank: Bool) -> Confidence {
+  :decorated | :dated     | _     => :doubtful
+  :decorated | _          | _     => :sure
+  :full_date | :time_only | true  => :sure
+  _          | :time_only | _     => :doubtful
+  _          | _          | true  => :doubtful
+  _          | _          | false => :unlikely
 }
 
 // Reads a line that starts with the layout's time.

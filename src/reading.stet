@@ -78,6 +78,7 @@ fn add_interruptions(edit readings: List<Reading>, lines: [Str], layout: Layout)
         timing,
         is_last,
         is_first_text: ends_with_bare_header(lines[..index], readings),
+        is_after_blank: index == 0 or blanks.is_all_blank(lines[index - 1]),
       }
 
       found = interruptions.read(lines[index], layout, context)

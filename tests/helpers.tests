@@ -11,6 +11,7 @@ fn describe(entry: Entry) -> Text {
   match entry.kind {
     :turn(turn) => "{turn.speaker}{at(turn.time)}> {turn.text}"
     :notice(notice) => "notice{at(notice.time)}> {notice.text}"
+    :day_divider(day) => "day> {day}"
     :aside(text) => "aside> {text}"
     :preamble => "preamble> {entry.source.trim()}"
   }

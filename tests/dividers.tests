@@ -1,0 +1,48 @@
+import transcripts { Doubt, parse }
+import ./helpers { outline }
+
+const timed = "[9:41] Ann: a\n[9:42] Bob: b\n"
+const untimed = "Ann: a\nBob: b\nAnn: c\nBob: d\n"
+const dated = "1/5/21, 9:41 - Ann: a\n1/5/21, 9:42 - Bob: b\n"
+
+test "a divider gives its day to the turns below it" {
+  (line, day) = each(
+    ("--- Day changed Wed Jan 06 2021", "Wed Jan 06 2021"),
+    ("------ Tuesday, January 5, 2021 ------", "Tuesday, January 5, 2021"),
+    ("## Day 2", "Day 2"),
+    ("[Yesterday]", "Yesterday"),
+    ("\n2021/01/05(Tue)", "2021/01/05(Tue)"),
+  )
+
+  transcript = parse("{timed}{line}\n\n[8:00] Ann: c\n[8:01] Bob: d")
+  expect outline(transcript)[1..3] == ["Bob @ 9:42> b", "day> {day}"]
+  expect transcript.turns().map(turn => turn.day else "none") == ["none", "none", day, day]
+  expect transcript.doubts.is_empty()
+}
+
+test "a date that may end a message is flagged" {
+  (before, line_number) = each((timed, 3), (untimed + "\n", 6), (dated + "\n", 4))
+  transcript = parse("{before}5 May 2021")
+  expect outline(transcript).last() == "day> 5 May 2021"
+  expect transcript.doubts == [Doubt { line_number, reason: :doubtful_divider }]
+}
+
+test "a date that's part of a message stays there" {
+  text = each(
+    untimed + "5 May 2021",
+    dated + "5 May 2021",
+    timed + "Monday\nor later",
+    timed + "- Monday",
+    timed + "[9:43] Ann:\n\n5 May 2021",
+    timed + "Monday is fine",
+  )
+
+  transcript = parse(text)
+  expect transcript.entries.all(entry => entry.kind is :turn(_)) and transcript.doubts.is_empty()
+}
+
+test "a decorated date with more text after it stays there, and is flagged" {
+  transcript = parse("{timed}-- Monday --\nswim")
+  expect outline(transcript)[1] == "Bob @ 9:42> b\n-- Monday --\nswim"
+  expect transcript.doubts == [Doubt { line_number: 3, reason: :kept_as_text }]
+}
