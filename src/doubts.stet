@@ -8,6 +8,8 @@ pub type Reason =
   | doubtful_name(name: Text)
   // It fits the layout but starts no turn, as what it names doesn't seem to be a speaker.
   | rejected_name(name: Text)
+  // It seems to be this person's header, but doesn't fit the layout, so it starts no turn.
+  | other_layout(name: Text)
   // It starts a notice, but may be someone's words.
   | doubtful_notice
   // It's a day divider, but may be the end of the message above.

@@ -7,6 +7,7 @@ import ./interruptions { Context, Interruption, Timing }
 import ./layouts { Header, Layout }
 import ./names
 import ./notices
+import ./proposals
 import ./rosters { Roster }
 
 pub type Speaker =
@@ -48,7 +49,7 @@ pub fn read_without_layout(lines: [Str]) -> List<Reading> {
 fn read_header(line: Str, layout: Layout, census: Census, roster: Roster?) -> Reading {
   from line
 
-  header = layout.header(line) else return Reading {}
+  header = layout.header(line) else return Reading { doubt: near_miss(line, census, roster) }
   if notices.is_marked_by_app(line, header) { return Reading { doubt: :doubtful_notice } }
   if roster is some(list) and list.find(header.name) is some(participant) {
     return Reading { start: :turn(:named(participant), header) }
@@ -65,6 +66,22 @@ fn read_header(line: Str, layout: Layout, census: Census, roster: Roster?) -> Re
     start: :turn(:named(name), header),
     doubt: if standing == :doubtful { :doubtful_name(name) } else { none },
   }
+}
+
+// Flags a line that would be a header in some other layout, if it names one of this file's speakers
+// or has all the marks of a header.
+fn near_miss(line: Str, census: Census, roster: Roster?) -> Reason? {
+  for pattern in proposals.patterns(line) {
+    other = proposals.layout_of(pattern)
+    name = names.without_rank((other.header(line) else continue).name)
+    is_speaker =
+      census.standing(name) != :rejected or (roster is some(list) and list.find(name) is not none)
+    if is_speaker or (other.is_distinctive() and names.look(name).is_proper()) {
+      return :other_layout(name)
+    }
+  }
+
+  none
 }
 
 // This goes backward, as a line is set apart only if none of the turn's text comes after it.

@@ -1,0 +1,34 @@
+// Lines that look like headers, but aren't in the chosen layout.
+
+import transcripts { Doubt, parse }
+import ./helpers { outline }
+
+const talk = "Ann: a\nBob: b\nAnn: c\nBob: d\n"
+
+test "a speaker's name in another layout is flagged, and starts no turn" {
+  line = each("Ann:e", "  Ann: e", "Ann - e", "[0:05] Ann - e", "Ann  0:05", "**Ann** e")
+  transcript = parse(talk + line)
+  expect outline(transcript)[3..] == ["Bob> d\n{line}"]
+  expect transcript.doubts == [Doubt { line_number: 5, reason: :other_layout("Ann") }]
+}
+
+test "so is a participant who hasn't spoken" {
+  transcript = parse(talk + "Cy - e", participants: ["Ann", "Bob", "Cy"])
+  expect transcript.doubts == [Doubt { line_number: 5, reason: :other_layout("Cy") }]
+}
+
+test "so is anyone's full header" {
+  transcript = parse("1/5/21, 9:41 - Ann: a\n1/5/21, 9:42 - Ann: b\n[1/4/21, 8:00] Cy: c")
+  expect transcript.turns().size == 2
+  expect transcript.doubts == [Doubt { line_number: 3, reason: :other_layout("Cy") }]
+}
+
+test "a damaged header isn't silently taken for a notice" {
+  transcript = parse("1/5/21, 9:41 - Ann: a\n1/5/21, 9:42 - Ann: b\n1/5/21, 9:43 - Ann:c")
+  expect transcript.doubts == [Doubt { line_number: 3, reason: :other_layout("Ann") }]
+}
+
+test "a sentence about a speaker isn't flagged" {
+  expect parse(talk + each("Ann knows - I think", "Ann. Yes, her.", "Paris - France")).doubts
+    .is_empty()
+}
