@@ -75,7 +75,7 @@ fn name_first(text: Str) -> List<Text> {
   form = if stamp.form == :date_and_time { Form.time } else { stamp.form }
 
   // The first bracket of "Ann (host) 9:41" belongs to the name.
-  own_link = if opening.is_empty() { link.trim_start_chars(ascii_set(")]")) } else { link }
+  own_link = link.trim_prefix(")").trim_prefix(if opening.is_empty() { "]" } else { "" })
   head = "{opening}NAME{tidy(own_link)}{placeholder(form)}{closing}"
   if rest.is_empty() and closing.is_empty() { return [head] }
   separator = separators.first_where(mark => mark.starts_with(" ") and rest.starts_with(mark))

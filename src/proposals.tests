@@ -25,6 +25,11 @@ test "the name comes first" {
   expect_proposed("**Ann** (0:03): hi", "**NAME** (TIME): TEXT")
 }
 
+test "a name's own bracket isn't part of the pattern" {
+  expect patterns("[Ann (host)] [9:41] hi").has("[NAME] [TIME] TEXT")
+  expect patterns("Ann (host) 9:41").has("NAME TIME")
+}
+
 test "there's no time" {
   expect_proposed("Ann: hi", "NAME: TEXT")
   expect_proposed("Ann:", "NAME: TEXT")

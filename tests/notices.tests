@@ -41,6 +41,7 @@ test "IRC's notices and actions" {
 
   expect timed.doubts.is_empty()
   expect outline(parse("<ann> a\n* bob waves\n<bob> b"))[1] == "notice> * bob waves"
+  expect outline(parse("<ann> a\n- eggs\n<bob> b"))[0] == "ann> a\n- eggs"
 }
 
 const talk = "Ann: a\nBob: b\nAnn: c\nBob: d\n"

@@ -1,0 +1,101 @@
+// Writes conversations as different apps do, and expects to read them back.
+
+import transcripts { Speaker, parse }
+
+table Person | display_name: Str {
+  ann        | "Ann"
+  doctor     | "Dr. Bob van Dyke"
+  numbered   | "Speaker 3"
+  chinese    | "张三"
+  guest      | "Élodie (guest)"
+}
+
+// A message's first line, and the further lines that it may have.
+table Opening | words: Str {
+  plain       | "hello there"
+  colon       | "the answer: no"
+  time        | "10:30 suits me"
+  link        | "https://a.example/?q=1"
+  dash        | "well - maybe"
+  aside       | "[laughs] yes"
+  date        | "5 May 2021"
+}
+
+table Sequel | words: Str {
+  plain      | "\nand so on"
+  paragraph  | "\n\n  indented, after a gap"
+  label      | "\nNote: bring a coat"
+  story      | "\nAnd then she said: run"
+  meeting    | "\nsee you at 10:30"
+  aside      | "\n[pause]\nanyway"
+  date       | "\nMonday\nor later"
+  list       | "\n- eggs: 2"
+}
+
+// N stands for the name, T for the time and W for the words.
+table App   | template: Str             | time: Str {
+  android   | "T - N: W"                | "12/31/20, 9:41\u{202f}PM"
+  iphone    | "[T] N: W"                | "31.12.20, 21:41:05"
+  irc       | "T <N> W"                 | "21:41"
+  weechat   | "T\tN\tW"                 | "2021-01-05 21:41:05"
+  line      | "T\tN\tW"                 | "21:41"
+  pidgin    | "(T) N: W"                | "09:41:05 PM"
+  zoom      | "T From N to Everyone: W" | "21:41:05"
+  telegram  | "N, [T]\nW\n"             | "05.01.21 21:41"
+  discord   | "N — T\nW"                | "Today at 9:41 PM"
+  teams     | "[T] N\nW"                | "9:41 AM"
+  kakao     | "[N] [T] W"               | "오후 9:41"
+  otter     | "N  T\nW\n"               | "0:03"
+  rev       | "N (T):\nW\n"             | "00:01:02"
+  interview | "N: W"                    | ""
+  markdown  | "**N:** W\n"              | ""
+  dashed    | "N – W"                   | ""
+}
+
+data Message { person: Person, opening: Opening, sequel: Sequel? }
+
+fn Message.words(self) -> Text { "{@opening.words}{@sequel?.words else ""}" }
+
+fn App.write(self, message: Message) -> Text {
+  var written = ""
+  for c in @template.chars {
+    match c {
+      'N' => written.add(message.person.display_name)
+      'T' => written.add(@time)
+      'W' => written.add(message.words())
+      else => written.push_char(c)
+    }
+  }
+
+  written
+}
+
+// A layout has to recur in order to be found, so each conversation starts with two greetings.
+fn expect_read_back(app: App, later: [Message], has_list: Bool) {
+  greetings =
+    [Person.ann, Person.doctor].map(person => Message { person, opening: :plain, sequel: none })
+  messages = greetings + later
+  text = messages.map(message => app.write(message)).join("\n")
+  everyone: List<Text> = Person.all.map(person => "{person.display_name}")
+  turns = parse(text, participants: if has_list { everyone } else { none }).turns()
+
+  expect turns.map(turn => turn.text) == messages.map(message => message.words())
+  expect turns.map(turn => turn.speaker)
+    == messages.map(message => Speaker.named(message.person.display_name))
+  expect turns.all(turn => (turn.time else "") == app.time)
+}
+
+test "a conversation is read back" (app: App, later: [Message], has_list: Bool) {
+  expect_read_back(app, later, has_list)
+}
+
+test "every kind of message, in every app" {
+  var later = List<Message>()
+  for opening in Opening.all {
+    for sequel in Sequel.all {
+      later.push(Message { person: Person.all[later.size % Person.all.size], opening, sequel })
+    }
+  }
+
+  expect_read_back(each(App.all), later, false)
+}
