@@ -56,9 +56,17 @@ fn Totals.count(self, name: Str) -> Int { @counts.get(names.key(name)) else 0 }
 // written the way that the others are.
 fn judge_strictly(name: Str, totals: Totals) -> Standing {
   look = names.look(name)
-  if not look.may_be_name() { return :rejected }
-
   count = totals.count(name)
+  if not look.may_be_name() {
+    // PS is a postscript, unless it has enough of the turns to be someone's initials.
+    is_initials = name.size == 2 and layouts.is_in_capitals(name)
+    return if is_initials and count >= often and count >= totals.headers / 4 {
+      :regular
+    } else {
+      :rejected
+    }
+  }
+
   is_one_word = unicode.words(name).size == 1
   if not is_in_style(look, is_one_word, totals.usual_look) {
     if count >= often and count >= totals.headers / 10 { return :regular }

@@ -4,6 +4,7 @@
 import unicode
 import ./blanks
 import ./stamps { Form, Stamp }
+import ./vocabulary
 
 type Piece =
   | mark(Text)   // exactly this text
@@ -141,7 +142,7 @@ internal fn Layout.header(self, line: Str) -> Header? {
   opening = try read_pieces(blanks.skip_invisible(line), @before_name)
   if @before_name.is_empty() and blanks.starts_blank(opening.rest) { return none }
   (name, after_name) = try read_field(opening.rest, @after_name)
-  if starts_with_marker(name) or (@needs_capitals() and not is_in_capitals(name)) { return none }
+  if starts_with_marker(name) or (@needs_capitals() and not stands_alone(name)) { return none }
 
   var recipient: Str? = none, rest = after_name.rest, stamp = opening.stamp else after_name.stamp
   if @after_recipient is some(closing) {
@@ -187,6 +188,11 @@ internal fn Layout.is_distinctive(self) -> Bool { @landmarks() >= 3 }
 fn Layout.needs_capitals(self) -> Bool {
   @before_name.all(piece => piece is :indentation)
     and @after_name.all(piece => piece is :mark(".") | :gap | :line_end)
+}
+
+fn stands_alone(name: Str) -> Bool {
+  is_in_capitals(name)
+    and not (name.words().last() is some(last) and vocabulary.titles.has(last.lower_ascii()))
 }
 
 pub fn is_in_capitals(name: Str) -> Bool {

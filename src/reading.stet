@@ -49,7 +49,8 @@ pub fn read_without_layout(lines: [Str]) -> List<Reading> {
 fn read_header(line: Str, layout: Layout, census: Census, roster: Roster?) -> Reading {
   from line
 
-  header = layout.header(line) else return Reading { doubt: near_miss(line, census, roster) }
+  header = layout.header(line)
+    else return Reading { doubt: near_miss(line, layout, census, roster) }
   if notices.is_marked_by_app(line, header) { return Reading { doubt: :doubtful_notice } }
   if roster is some(list) and list.find(header.name) is some(participant) {
     return Reading { start: :turn(:named(participant), header) }
@@ -68,17 +69,18 @@ fn read_header(line: Str, layout: Layout, census: Census, roster: Roster?) -> Re
   }
 }
 
-// Flags a line that would be a header in some other layout, if it names one of this file's speakers
-// or has all the marks of a header.
-fn near_miss(line: Str, census: Census, roster: Roster?) -> Reason? {
+// Flags a line that would be a header in some other layout, if it names one of this file's
+// speakers, or names someone else convincingly.
+fn near_miss(line: Str, layout: Layout, census: Census, roster: Roster?) -> Reason? {
   for pattern in proposals.patterns(line) {
     other = proposals.layout_of(pattern)
     name = names.without_rank((other.header(line) else continue).name)
-    is_speaker =
-      census.standing(name) != :rejected or (roster is some(list) and list.find(name) is not none)
-    if is_speaker or (other.is_distinctive() and names.look(name).is_proper()) {
-      return :other_layout(name)
-    }
+    is_listed = roster is some(list) and list.find(name) is not none
+    if is_listed or census.standing(name) != :rejected { return :other_layout(name) }
+
+    // People who type a transcript mix layouts, as with "THE COURT:" between "Q." and "A.".
+    is_convincing = other.is_distinctive() or (pattern.has(':') and not layout.is_distinctive())
+    if is_convincing and names.look(name).is_proper() { return :other_layout(name) }
   }
 
   none

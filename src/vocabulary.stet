@@ -5,10 +5,13 @@ pub const labels: Set<Text> = word_set("""
   note notes nb n.b. ps p.s. pps edit update re fyi btw todo tldr tl;dr warning caution important
   reminder tip hint error example e.g. i.e. source link url title date time place location address
   phone email duration topic summary agenda keywords participants attendees present transcript
-  transcriber from to cc step part chapter section page option item first second third one two three
-  finally also so and but or then now next well look listen remember honestly basically like
-  anyway yes no ok okay at by mr mrs ms dr
+  transcriber from to cc step rule part chapter section page option item first second third one
+  two three finally also so and but or then now next well look listen remember honestly basically like
+  anyway yes no ok okay at by
   """)
+
+// The period after one of these doesn't end a name.
+pub const titles: Set<Text> = word_set("mr mrs ms dr")
 
 // Words that make a sentence of the words around them.
 pub const function_words: Set<Text> = word_set("""

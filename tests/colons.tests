@@ -18,6 +18,11 @@ test "a label doesn't become a speaker by recurring" {
   expect speakers(parse(talk + "Note: x\n".repeat(9))) == ["Ann", "Bob", "Ann", "Bob"]
 }
 
+test "initials that spell a label are a speaker if they take many turns" {
+  expect speakers(parse("JD: a\nPS: b\nMS: c\n".repeat(3)))[..3] == ["JD", "PS", "MS"]
+  expect not speakers(parse(talk.repeat(9) + "PS: x\n".repeat(3))).has("PS")
+}
+
 test "links, times and ratios aren't even doubtful" {
   transcript = parse("{talk}https://a.example\n10:30 suits me\nWe won 3:1")
   expect transcript.turns().size == 4 and transcript.doubts.is_empty()

@@ -1,7 +1,7 @@
 // Lines that look like headers, but aren't in the chosen layout.
 
 import transcripts { Doubt, parse }
-import ./helpers { outline }
+import ./helpers { outline, speakers }
 
 const talk = "Ann: a\nBob: b\nAnn: c\nBob: d\n"
 
@@ -31,4 +31,14 @@ test "a damaged header isn't silently taken for a notice" {
 test "a sentence about a speaker isn't flagged" {
   expect parse(talk + each("Ann knows - I think", "Ann. Yes, her.", "Paris - France")).doubts
     .is_empty()
+}
+
+test "a deposition's other voices are flagged" {
+  transcript =
+    parse("BY MR. JONES:\nQ. Where?\nA. Home.\nTHE COURT: Speak up.\nQ. Where?\nA. Home.")
+  expect speakers(transcript) == ["Q", "A", "Q", "A"]
+  expect transcript.doubts == [
+    Doubt { line_number: 1, reason: :other_layout("BY MR. JONES") },
+    Doubt { line_number: 4, reason: :other_layout("THE COURT") },
+  ]
 }
