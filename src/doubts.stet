@@ -16,3 +16,18 @@ pub type Reason =
   | doubtful_divider
   // It looks like a notice or a divider, but more text follows, so it stays in the entry above.
   | kept_as_text
+
+pub Reason is Shown {
+  fn text(self) -> Text {
+    match self {
+      :no_layout => "no layout of headers was found"
+      :unknown_name(name) => "\"{name}\" isn't a participant"
+      :doubtful_name(name) => "\"{name}\" was taken for a speaker, but may not be one"
+      :rejected_name(name) => "\"{name}\" wasn't taken for a speaker"
+      :other_layout(name) => "this may be a turn of \"{name}\", but it doesn't fit the layout"
+      :doubtful_notice => "this was taken for a notice, but may be someone's words"
+      :doubtful_divider => "this was taken for a day divider, but may be someone's words"
+      :kept_as_text => "this was left in the text above, but may be a notice or a divider"
+    }
+  }
+}
