@@ -23,6 +23,11 @@ test "notices don't vote" {
   expect inferred("{joins}[10:01] <ann> hi") == "[TIME] <NAME> TEXT"
 }
 
+test "asides don't vote, but a name in brackets does" {
+  expect inferred("Ann: a\nBob: b\n" + "[door slams]\n".repeat(9)) == "NAME: TEXT"
+  expect inferred("[Speaker 1]\na\n[Speaker 2]\nb") == "[NAME] TEXT"
+}
+
 test "a name may be a weekday" {
   expect inferred("Wednesday Addams: a\nBob: b\nWednesday Addams: c") == "NAME: TEXT"
 }

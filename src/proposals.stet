@@ -3,6 +3,7 @@
 import unicode
 import ./blanks
 import ./layouts { Layout }
+import ./names
 import ./stamps { Form, Stamp }
 
 // What may enclose a name.
@@ -85,7 +86,11 @@ fn name_first(text: Str) -> List<Text> {
 fn name_then_text(text: Str) -> List<Text> {
   for (opening, closing) in enclosures {
     inside = text.strip_prefix(opening) else continue
-    rest = inside.cut_text(closing).1 else continue
+    (name, after) = inside.cut_text(closing)
+    rest = after else continue
+
+    // A line such as "[door slams]" is an aside, however often it comes back.
+    if opening == "[" and rest.is_empty() and not names.look(name).is_proper() { return [] }
     enclosed = "{opening}NAME{closing}{if rest.starts_with(":") { ":" } else { "" }} TEXT"
     return [enclosed] + colon_patterns(text)
   }

@@ -212,8 +212,9 @@ fn read_number(text: Str, fewest: Int, most: Int) -> (Int, Str)? {
     rest = ahead
   }
 
-  // Right-to-left exports put a direction mark after each number.
-  if count >= fewest { (value, blanks.skip_invisible(rest)) } else { none }
+  // Right-to-left exports put a direction mark after each number. Taking just one keeps a stamp
+  // short, which matters because a divider's day is copied into every turn below it.
+  if count >= fewest { (value, rest.trim_prefix("\u{200f}")) } else { none }
 }
 
 // Reads one of `words` in either case, unless it's only the start of a longer word.

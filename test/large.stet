@@ -1,0 +1,69 @@
+// Parses long transcripts, and texts that would make a careless parser take quadratic time.
+
+import transcripts
+
+fn check(label: Str, text: Str, turn_count: Int) {
+  start = Clock.monotonic()
+  transcript = transcripts.parse(text)
+  turns = transcript.turns()
+  parts = turns.sum(turn => turn.parts().size)
+  elapsed = Clock.monotonic() - start
+  Console.print("{label}: {text.size} bytes, {turns.size} turns, {parts} parts in {elapsed}")
+
+  if turns.size != turn_count { panic("{label}: expected {turn_count} turns") }
+  if transcript.entries.map(entry => entry.source).join("") != text {
+    panic("{label}: the text changed")
+  }
+
+  if elapsed > 60s { panic("{label}: too slow") }
+}
+
+fn chat(messages: Int) -> Text {
+  var text = ""
+  for n in 0..messages {
+    text.add(
+      "{n % 28 + 1}/5/21, 9:{(n % 60).zero_pad(2)} PM - Member {n % 500}: message {n} is here\n"
+    )
+    if n % 5 == 0 { text.add("Item {n}: a second line, at 10:30\n") }
+  }
+
+  text
+}
+
+fn interview(questions: Int) -> Text {
+  var text = ""
+  for n in 0..questions {
+    text.add("Q: What happened in year {n}?\nA: Well [laughs] it was a long year. We had\n")
+    text.add("one rule in year {n}: never stop - and we didn't.\n\n")
+  }
+
+  text
+}
+
+fn main() {
+  check("chat", chat(200_000), 200_000)
+  check("interview", interview(50_000), 100_000)
+
+  check("long divider", "--- 5{"\u{200f}".repeat(300_000)}/1/21 ---\n{interview(20_000)}", 40_000)
+
+  talk = "Ann: a\nBob: b\nAnn: "
+  for filler in [
+    " ",
+    "\n",
+    "[",
+    "(a",
+    "<",
+    ":",
+    "1",
+    "1:00 ",
+    "\u{200e}",
+    " -",
+    "a ",
+    "[a]\n",
+    "-\n",
+  ] {
+    long = filler.repeat(300_000)
+    check("in a turn {filler.percent_encode()}", "{talk}{long}x", 3)
+    check("in a name {filler.percent_encode()}", "{talk}c\nx{long}x: d", 3)
+  }
+}
