@@ -54,6 +54,9 @@ pub data Doubt { line_number: Int, reason: Reason }
 // Splits a text into entries. With `participants`, only those people are named as speakers. If you
 // know the layout, pass it, and it won't be inferred.
 pub fn parse(text: Str, participants: List<Text>? = none, layout: Layout? = none) -> Transcript {
+  // No line is lost, repeated or moved.
+  claim result.entries.flat_map(entry => entry.source.bytes) == text.bytes
+
   lines = line_splitting.split(text)
   roster = participants.map(list => Roster(list))
   chosen = layout else inference.infer(lines, roster)
@@ -81,16 +84,31 @@ pub fn Turn.parts(self) -> List<Part> { asides.split(@text) }
 pub fn Turn.spoken(self) -> Text { asides.remove(@text) }
 
 fn gather_entries(lines: [Str], readings: [Reading]) -> List<Entry> {
+  claim result.flat_map(entry => entry.source.bytes) == lines.flat_map(line => line.bytes)
+
   var entries = List<Entry>(), first = 0, day: Text? = none
   for last in 0..lines.size {
+    invariant first <= last and (last < lines.size or first == last)
+    invariant entries.flat_map(entry => entry.source.bytes)
+      == lines[..first].flat_map(line => line.bytes)
+
     if last + 1 < lines.size and readings[last + 1].start is none { continue }
     start = readings[first].start else :preamble
     if start is :interruption(:day_divider(date)) { day = date }
     entries.push(new_entry(first + 1, lines[first..last + 1].join(""), start, day))
+    proof joined_bytes(lines[first..last + 1])
+    prove lines[..last + 1] == lines[..first] + lines[first..last + 1]
+    proof flat_map_join(lines[..first], lines[first..last + 1], line => line.bytes)
     first = last + 1
   }
 
   entries
+}
+
+proof fn joined_bytes(lines: [Str]) {
+  claim lines.join("").bytes == lines.flat_map(line => line.bytes)
+
+  if lines.size > 0 { joined_bytes(lines[..lines.size - 1]) }
 }
 
 fn new_entry(line_number: Int, take source: Text, start: Start, day: Text?) -> Entry {

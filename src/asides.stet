@@ -18,8 +18,12 @@ const most_words_in_cue = 4
 
 // Splits a text into words and asides, and leaves nothing out.
 pub fn split(text: Str) -> List<Part> {
+  claim result.flat_map(part => part.text().bytes) == text.bytes
+
   var parts = List<Part>(), rest = text
   while find(rest) is some((start, end)) {
+    invariant parts.flat_map(part => part.text().bytes) + rest.bytes == text.bytes
+
     if start > 0 { parts.push(:words(rest[..start])) }
     parts.push(:aside(rest[start..end]))
     rest = rest[end..]

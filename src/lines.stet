@@ -2,9 +2,13 @@
 
 // A line ends with LF or CR LF. A CR alone ends one only in a text that has no LF.
 pub fn split(text: Str) -> List<Str> {
+  claim result.flat_map(line => line.bytes) == text.bytes
+
   ending: Ascii = if text.has('\n') { '\n' } else { '\r' }
   var lines = List<Str>(), rest = text
   while rest.cut(ending).1 is some(after) {
+    invariant lines.flat_map(line => line.bytes) + rest.bytes == text.bytes
+
     lines.push(rest.first_bytes(rest.size - after.size))
     rest = after
   }
