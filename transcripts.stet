@@ -57,6 +57,40 @@ pub fn parse(text: Str, participants: List<Text>? = none, layout: Layout? = none
   // No line is lost, repeated or moved.
   claim result.entries.flat_map(entry => entry.source.bytes) == text.bytes
 
+  // A turn starts only at a line that fits the layout, and has all the words after its header.
+  spec text_lines = line_splitting.split(text)
+  claim every entry in result.entries {
+    if entry.kind is :turn(turn) {
+      turn.line_number == entry.line_number
+        and 1 <= turn.line_number <= text_lines.size
+        and entry.source.starts_with(text_lines[turn.line_number - 1])
+        and result.layout is some(found)
+        and found.header_size(text_lines[turn.line_number - 1]) is some(size)
+        and turn.text == entry.source[size..].trim()
+    }
+  }
+
+  // Only participants are named as speakers, and each turn of anyone else is flagged.
+  claim every entry in result.entries {
+    if entry.kind is :turn(turn) and participants is some(list) {
+      match turn.speaker {
+        :named(name) => list.has(name)
+        :unknown(name) =>
+          result.doubts.has(Doubt { line_number: turn.line_number, reason: :unknown_name(name) })
+      }
+    }
+  }
+
+  // A line that fits the layout starts a turn, or is flagged.
+  claim every index, line in text_lines {
+    if result.layout is some(found) and found.fits(line) {
+      result.entries.any(entry => entry.line_number == index + 1 and entry.kind is :turn(_))
+        or result.doubts.any(doubt => doubt.line_number == index + 1)
+    }
+  }
+
+  claim if layout is not none { result.layout == layout }
+
   lines = line_splitting.split(text)
   roster = participants.map(list => Roster(list))
   chosen = layout else inference.infer(lines, roster)
@@ -84,13 +118,24 @@ pub fn Turn.parts(self) -> List<Part> { asides.split(@text) }
 pub fn Turn.spoken(self) -> Text { asides.remove(@text) }
 
 fn gather_entries(lines: [Str], readings: [Reading]) -> List<Entry> {
+  require readings.size == lines.size
   claim result.flat_map(entry => entry.source.bytes) == lines.flat_map(line => line.bytes)
+  claim every entry in result { follows_reading(entry, lines, readings) }
+  claim every index in 0..lines.size {
+    if readings[index].start is some(:turn(_, _)) { starts_turn(result, index + 1) }
+  }
 
   var entries = List<Entry>(), first = 0, day: Text? = none
   for last in 0..lines.size {
     invariant first <= last and (last < lines.size or first == last)
     invariant entries.flat_map(entry => entry.source.bytes)
       == lines[..first].flat_map(line => line.bytes)
+
+    invariant every entry in entries { follows_reading(entry, lines, readings) }
+    invariant every index in first + 1..min(last + 1, lines.size) { readings[index].start is none }
+    invariant every index in 0..first {
+      if readings[index].start is some(:turn(_, _)) { starts_turn(entries, index + 1) }
+    }
 
     if last + 1 < lines.size and readings[last + 1].start is none { continue }
     start = readings[first].start else :preamble
@@ -105,8 +150,25 @@ fn gather_entries(lines: [Str], readings: [Reading]) -> List<Entry> {
   entries
 }
 
+spec fn follows_reading(entry: Entry, lines: [Str], readings: [Reading]) -> Bool {
+  :turn(turn) = entry.kind else return true
+  index = entry.line_number - 1
+  0 <= index < min(lines.size, readings.size)
+    and turn.line_number == entry.line_number
+    and entry.source.starts_with(lines[index])
+    and readings[index].start is some(:turn(speaker, header))
+    and turn.speaker == speaker
+    and entry.source.is_boundary(header.size)
+    and turn.text == entry.source[header.size..].trim()
+}
+
+spec fn starts_turn(entries: [Entry], line_number: Int) -> Bool {
+  entries.any(entry => entry.line_number == line_number and entry.kind is :turn(_))
+}
+
 proof fn joined_bytes(lines: [Str]) {
   claim lines.join("").bytes == lines.flat_map(line => line.bytes)
+  claim if lines.size > 0 { lines.join("").starts_with(lines[0]) }
 
   if lines.size > 0 { joined_bytes(lines[..lines.size - 1]) }
 }
@@ -133,6 +195,10 @@ fn new_entry(line_number: Int, take source: Text, start: Start, day: Text?) -> E
 fn text_after(source: Str, header_size: Size) -> Str { source[header_size..].trim() }
 
 fn gather_doubts(readings: [Reading]) -> List<Doubt> {
+  claim every index, line in readings {
+    if line.doubt is some(reason) { result.has(Doubt { line_number: index + 1, reason }) }
+  }
+
   var doubts = List<Doubt>()
   for index, line in readings {
     if line.doubt is some(reason) { doubts.push(Doubt { line_number: index + 1, reason }) }

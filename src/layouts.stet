@@ -136,6 +136,9 @@ fn punctuation(token: Str, is_first: Bool) -> Piece {
 // Returns true if the line starts with a header in this layout, whoever it names.
 pub fn Layout.fits(self, line: Str) -> Bool { @header(line) is not none }
 
+// Returns the size in bytes of that header, with the blanks after it.
+pub fn Layout.header_size(self, line: Str) -> Size? { @header(line)?.size }
+
 internal fn Layout.header(self, line: Str) -> Header? {
   from line
 

@@ -29,8 +29,28 @@ pub type Start = turn(Speaker, Header) | interruption(Interruption) | preamble
 // A line with no `start` continues the entry above it.
 pub data Reading { start: Start? = none, doubt: Reason? = none }
 
+// A turn starts only with the line's own header, and a header that starts none is flagged.
+pub spec fn Reading.follows_layout(self, line: Str, layout: Layout) -> Bool {
+  if @start is some(:turn(_, header)) {
+    layout.header(line) == header
+  } else {
+    @doubt is not none or not layout.fits(line)
+  }
+}
+
+pub spec fn Reading.follows_roster(self, roster: Roster?) -> Bool {
+  match @start {
+    some(:turn(:named(name), _)) => if roster is some(list) { list.listed.has(name) }
+    some(:turn(:unknown(name), _)) => @doubt == :unknown_name(name)
+    else => true
+  }
+}
+
 pub fn read(lines: [Str], layout: Layout, roster: Roster?) -> List<Reading> {
   from lines
+  claim result.size == lines.size
+  claim every index, line in lines { result[index].follows_layout(line, layout) }
+  claim every reading in result { reading.follows_roster(roster) }
 
   census = Census(lines, layout)
   var readings = lines.map(line => read_header(line, layout, census, roster))
@@ -40,6 +60,8 @@ pub fn read(lines: [Str], layout: Layout, roster: Roster?) -> List<Reading> {
 
 // Reads a text that has no layout. Only its first line of text is flagged.
 pub fn read_without_layout(lines: [Str]) -> List<Reading> {
+  claim result.size == lines.size and result.all(reading => reading.start is none)
+
   first = lines.find_where(line => not blanks.is_all_blank(line))
   List.filled_by(lines.size, index => Reading {
     doubt: if first == index { :no_layout } else { none },
@@ -48,6 +70,7 @@ pub fn read_without_layout(lines: [Str]) -> List<Reading> {
 
 fn read_header(line: Str, layout: Layout, census: Census, roster: Roster?) -> Reading {
   from line
+  claim result.follows_layout(line, layout) and result.follows_roster(roster)
 
   header = layout.header(line)
     else return Reading { doubt: near_miss(line, layout, census, roster) }
@@ -88,6 +111,10 @@ fn near_miss(line: Str, layout: Layout, census: Census, roster: Roster?) -> Reas
 
 // This goes backward, as a line is set apart only if none of the turn's text comes after it.
 fn add_interruptions(edit readings: List<Reading>, lines: [Str], layout: Layout) {
+  require readings.size == lines.size
+  claim readings.size == lines.size
+  claim every index, after in readings { keeps_turn_and_doubt((old readings)[index], after) }
+
   timing = timing_of(readings)
   var is_last = true
   for index in reverse 0..lines.size {
@@ -109,6 +136,11 @@ fn add_interruptions(edit readings: List<Reading>, lines: [Str], layout: Layout)
 
     is_last = readings[index].start is not none
   }
+}
+
+spec fn keeps_turn_and_doubt(before: Reading, after: Reading) -> Bool {
+  if before.start is not none { return after == before }
+  after.start is not some(:turn(_, _)) and (before.doubt is none or after.doubt == before.doubt)
 }
 
 fn ends_with_bare_header(lines: [Str], readings: [Reading]) -> Bool {

@@ -3,9 +3,14 @@
 import ./names
 
 // A key that several participants share maps to none, since picking one could misquote another.
-pub type Roster { listed: Set<Text>, by_key: Map<Text, Text?> }
+pub type Roster { pub readonly listed: Set<Text>, by_key: Map<Text, Text?> }
+  claim every _, found in @by_key {
+    if found is some(participant) { @listed.has(participant) }
+  }
 
 pub fn Roster.new(participants: [Text]) -> Roster {
+  claim every name: Text { result.listed.has(name) == participants.has(name) }
+
   var listed = Set<Text>(), by_key = Map<Text, Text?>()
   for participant in participants {
     if not listed.add(participant) { continue }
@@ -18,6 +23,9 @@ pub fn Roster.new(participants: [Text]) -> Roster {
 
 // Returns the participant that a name means, as the list spells it.
 pub fn Roster.find(self, name: Str) -> Text? {
+  claim if result is some(participant) { @listed.has(participant) }
+  claim if @listed.has(name) { result == name }
+
   if @listed.has(name) { return name }
   plain = names.without_rank(name)
   if @listed.has(plain) { return plain }
