@@ -1,5 +1,7 @@
 // Finds what a transcriber or an app put in brackets among a speaker's words.
 
+must only panic explicitly
+
 import unicode
 import ./stamps
 import ./vocabulary
@@ -64,6 +66,8 @@ fn find(text: Str) -> (Int, Int)? {
 
 // Gives up at another opening bracket of the same kind, so no byte is searched again and again.
 fn find_closing(text: Str, start: Int) -> Int? {
+  require 0 <= start < text.size
+
   opening = text[start]
   closing: u8 = match opening {
     '[' => ']'

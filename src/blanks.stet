@@ -1,5 +1,7 @@
 // Spaces, and the invisible marks that phones scatter through their exports.
 
+must only panic explicitly
+
 import unicode
 
 // Returns true for a byte-order mark, a zero-width space or a mark of text direction.

@@ -1,5 +1,7 @@
 // Recognizes a line that holds nothing but a day.
 
+must only panic explicitly
+
 import unicode
 import ./blanks
 import ./stamps

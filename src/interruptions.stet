@@ -1,5 +1,7 @@
 // Finds the lines between turns that belong to no speaker.
 
+must only panic explicitly
+
 import ./asides
 import ./blanks
 import ./dividers

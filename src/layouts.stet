@@ -1,6 +1,8 @@
 // A layout is the arrangement of name, time and punctuation that starts a turn. This module reads
 // one from a pattern, and decides whether a line fits it.
 
+must only panic explicitly
+
 import unicode
 import ./blanks
 import ./stamps { Form, Stamp }

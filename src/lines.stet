@@ -1,5 +1,7 @@
 // Splits a text into lines that keep their endings.
 
+must only panic explicitly
+
 // A line ends with LF or CR LF. A CR alone ends one only in a text that has no LF.
 pub fn split(text: Str) -> List<Str> {
   claim result.flat_map(line => line.bytes) == text.bytes

@@ -1,5 +1,7 @@
 // Judges how much a text looks like a name, from its spelling alone.
 
+must only panic explicitly
+
 import unicode
 import ./blanks
 import ./layouts

@@ -1,5 +1,7 @@
 // Recognizes lines that an app or a transcriber wrote, and not a speaker.
 
+must only panic explicitly
+
 import ./layouts { Header, Layout }
 import ./names
 import ./vocabulary

@@ -1,5 +1,7 @@
 // Guesses which layouts one line could be a header in. A wrong guess does no harm unless it recurs.
 
+must only panic explicitly
+
 import unicode
 import ./blanks
 import ./layouts { Layout }

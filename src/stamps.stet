@@ -4,6 +4,8 @@
 // Each `after_` function reads something at the start of a text and returns what follows it, or
 // returns none if the text doesn't start that way.
 
+must only panic explicitly
+
 import unicode
 import ./blanks
 
