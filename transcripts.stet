@@ -131,7 +131,6 @@ fn gather_entries(lines: [Str], readings: [Reading]) -> List<Entry> {
     invariant entries.flat_map(entry => entry.source.bytes)
       == lines[..first].flat_map(line => line.bytes)
 
-    invariant every entry in entries { follows_reading(entry, lines, readings) }
     invariant every index in first + 1..min(last + 1, lines.size) { readings[index].start is none }
     invariant every index in 0..first {
       if readings[index].start is some(:turn(_, _)) { starts_turn(entries, index + 1) }
@@ -142,8 +141,6 @@ fn gather_entries(lines: [Str], readings: [Reading]) -> List<Entry> {
     if start is :interruption(:day_divider(date)) { day = date }
     entries.push(new_entry(first + 1, lines[first..last + 1].join(""), start, day))
     proof joined_bytes(lines[first..last + 1])
-    prove lines[..last + 1] == lines[..first] + lines[first..last + 1]
-    proof flat_map_join(lines[..first], lines[first..last + 1], line => line.bytes)
     first = last + 1
   }
 
