@@ -12,3 +12,15 @@
 4. If I give a participant list, nobody else becomes a speaker, and every other name in a header is flagged.
 5. A line that fits the layout is never passed over silently: it starts a turn, or it's flagged.
 6. No text, however odd, crashes or hangs my program.
+
+## Other rules
+- A layout needs two headers to be chosen. One is enough if it names a participant, or if the layout is distinctive, meaning that prose hardly ever fits it, as with `[TIME] NAME: TEXT`.
+- In a layout that isn't distinctive, a name that's used once starts a flagged turn if it's written like the other names. Labels such as "Note" and pieces of sentences start none, unless they're in the participant list.
+- With a list, an unlisted name that doesn't look like a speaker stays in the entry above, or becomes a notice if its line starts with the layout's time. It's flagged as `:rejected_name`.
+- Without a list, a speaker is spelled as in each header, so ANN and Ann aren't merged. Only an IRC rank (`@` or `+`) is dropped.
+- A name that matches two participants, and neither exactly, is unknown. An empty list makes everyone unknown.
+- A line with no time is set apart as a notice, a divider or an aside only if no more of the turn's text follows it.
+- If the headers have dates, a line with none is never a notice or an aside of its own, and a divider is always flagged.
+- Text that WhatsApp on an iPhone marks as its own, such as "This message was deleted", is a flagged notice, even under a participant's name. An attachment is its sender's turn.
+- Square brackets are an aside, except in `items[i]`, a Markdown link or a list of numbers. Parentheses and angle brackets are one only around a cue such as "laughs". A time in parentheses is one if it starts a line.
+- Lines end with LF or CR LF, or with CR in a text that has no LF. Blank lines belong to the entry above, or to a preamble.
