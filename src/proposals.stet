@@ -25,6 +25,9 @@ const full_width_colon = "\u{ff1a}"
 // The search for a time after a name stops here, to keep long paragraphs cheap.
 const most_bytes_before_stamp = 120
 
+// No header has this much punctuation, and a longer layout would slow down every line of the file.
+const most_bytes_in_pattern = 64
+
 // Returns the patterns that the line suggests, likeliest first.
 pub fn patterns(line: Str) -> List<Text> {
   visible = blanks.skip_invisible(line)
@@ -33,6 +36,7 @@ pub fn patterns(line: Str) -> List<Text> {
 
   var found = stamp_first(text)
   if found.is_empty() { found = name_first(text) + name_then_text(text) }
+  found.retain(pattern => pattern.size <= most_bytes_in_pattern)
   if blanks.starts_blank(visible) { found.map(pattern => " {pattern}") } else { found }
 }
 

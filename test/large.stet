@@ -46,6 +46,8 @@ fn main() {
 
   check("long divider", "--- 5{"\u{200f}".repeat(300_000)}/1/21 ---\n{interview(20_000)}", 40_000)
 
+  check("long separator", "9:41{", ".repeat(100_000)}Ann: a\n{"text\n".repeat(100_000)}", 0)
+
   talk = "Ann: a\nBob: b\nAnn: "
   for filler in [
     " ",
