@@ -43,6 +43,8 @@ const fragments: List<Text> = [
 
 type Fragment = Int where 0 <= it < fragments.size
 
+fn jumble(picks: [Fragment]) -> Text { picks.map(pick => fragments[pick]).join("") }
+
 fn expect_rules(text: Str, transcript: Transcript, participants: List<Text>?) {
   expect transcript.entries.map(entry => entry.source).join("") == text
 
@@ -71,7 +73,7 @@ fn expect_rules(text: Str, transcript: Transcript, participants: List<Text>?) {
 }
 
 test "the rules hold for jumbled text" (picks: [Fragment], has_list: Bool) {
-  text = picks.map(pick => fragments[pick]).join("")
+  text = jumble(picks)
   participants: List<Text>? = if has_list { ["Ann", "Bob"] } else { none }
   transcript = parse(text, participants)
   expect_rules(text, transcript, participants)
@@ -81,8 +83,8 @@ test "the rules hold for jumbled text" (picks: [Fragment], has_list: Bool) {
 }
 
 test "the rules hold for any pattern" (before: [Fragment], after: [Fragment], picks: [Fragment]) {
-  pattern = "{before.first_items(2).map(pick => fragments[pick]).join("")}NAME{after.first_items(2).map(pick => fragments[pick]).join("")} TEXT"
-  text = picks.map(pick => fragments[pick]).join("")
+  pattern = "{jumble(before.first_items(2))}NAME{jumble(after.first_items(2))} TEXT"
+  text = jumble(picks)
   expect_rules(text, parse(text, layout: Layout(pattern)), none)
 }
 
