@@ -88,9 +88,9 @@ These hold for every call that returns.
 - With a participant list, every `:named` speaker is in the list, and every `:unknown` speaker's turn is flagged.
 - Every line that fits the layout starts a turn or is flagged.
 
-The code that scans headers, times, names and asides is also proved never to read out of bounds or overflow.
+The code that scans headers, times, names and asides is also proved never to read out of bounds.
 
 ## What's only tested
 - All of the guessing: which layout is chosen, which names are speakers, which participant a name means, and what's a notice, a divider or an aside.
 - Which lines fit a pattern, and where the header ends. The proofs take the matcher's word for both. Generated conversations in 16 layouts are read back to test them. The samples were written by hand, and not exported from the apps.
-- That line numbers are right, and that no text makes it crash or hang. A 12 MB chat of 200,000 messages takes about a second.
+- That line numbers are right, that `turns()` and `spoken()` leave out only what they should, and that no text makes it crash or hang. A 12 MB chat of 200,000 messages takes about a second.

@@ -1,6 +1,6 @@
 fn expect_proposed(line: Str, pattern: Str) {
   expect patterns(line).has(pattern)
-  expect layout_of(pattern).header(line)?.name == "Ann"
+  expect Layout(pattern).header(line)?.name == "Ann"
 }
 
 test "the time comes first" {
