@@ -63,6 +63,7 @@ Layouts are put together from what the text shows, so these are only examples.
 | Header | Pattern |
 |-|-|
 | `12/31/20, 9:41 PM - Ann: hi` | `DATETIME - NAME: TEXT` |
+| `[00:00.000 --> 00:04.000] Ann: hi` | `[TIME] NAME: TEXT` |
 | `21:41 <ann> hi` | `TIME <NAME> TEXT` |
 | `21:41:05 From Ann to Everyone: hi` | `TIME From NAME to RECIPIENT: TEXT` |
 | `Ann (00:01:02): hi` | `NAME (TIME): TEXT` |
@@ -70,8 +71,10 @@ Layouts are put together from what the text shows, so these are only examples.
 | `**Ann:** hi` | `**NAME:** TEXT` |
 | `Q. Where were you?` | `NAME. TEXT` |
 
+A time may have a fraction, as in `00:04.500`, or a frame number, as in `00:00:04:12`. Within a header's square or round brackets it may be a span: two times joined by `-->`, `-` or `–`, with or without spaces. A turn's `time` is all of that, without the brackets. Outside brackets there are no spans, so in `Ann 9:41 - 10:30 suits me` her words start with 10:30.
+
 If you know the layout, or the guess is wrong, pass `layout: transcripts.Layout("NAME says: TEXT")`. That fails with a `PatternError` if the pattern is malformed.
-- A pattern has one `NAME`. It may have a `RECIPIENT` after that, and one of `TIME` (with or without a date), `DATE` and `DATETIME`.
+- A pattern has one `NAME`. It may have a `RECIPIENT` after that, and one of `TIME` (in any form above, with or without a date), `DATE` and `DATETIME`.
 - It ends with `TEXT` if words may follow on the header's line.
 - A space matches any blanks, or the end of the line. A tab needs a tab. A space at the start lets headers be indented. Anything else matches itself.
 - If nothing but a period or the end of the line marks a name, the name has to be in capitals.
@@ -92,5 +95,5 @@ The code that scans headers, times, names and asides is also proved never to rea
 
 ## What's only tested
 - All of the guessing: which layout is chosen, which names are speakers, which participant a name means, and what's a notice, a divider or an aside.
-- Which lines fit a pattern, and where the header ends. The proofs take the matcher's word for both. Generated conversations in 16 layouts are read back to test them. The samples were written by hand, and not exported from the apps.
+- Which lines fit a pattern, and where the header ends. The proofs take the matcher's word for both. Generated conversations in 16 layouts are read back to test them, and so are generated times with fractions, frames and spans. The samples were written by hand, and not exported from the apps.
 - That line numbers are right, that `turns()` and `spoken()` leave out only what they should, and that no text makes it crash or hang. A 12 MB chat of 200,000 messages takes about a second.

@@ -40,9 +40,17 @@ pub fn read(line: Str, layout: Layout, context: Context) -> Finding {
   }
 
   if context.is_first_text or not context.is_last { return Finding {} }
-  if asides.is_all_asides(text) { return Finding { interruption: :aside } }
+  if is_aside(text, layout) { return Finding { interruption: :aside } }
   if not notices.is_arrival_or_departure(text) { return Finding {} }
   Finding { interruption: :notice(none, 0), doubt: :doubtful_notice }
+}
+
+// Returns true for "[laughter]" or "[0:04 - 0:06] [laughter]". Among a speaker's words a span isn't
+// an aside, so it's allowed only where the layout has its time.
+fn is_aside(text: Str, layout: Layout) -> Bool {
+  if asides.is_all_asides(text) { return true }
+  (_, size) = layout.leading_stamp(text) else return false
+  text.get(0) is some('[' | '(') and asides.is_all_asides(text.last_bytes(text.size - size))
 }
 
 fn read_divider(text: Str, context: Context) -> Finding? {

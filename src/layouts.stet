@@ -13,7 +13,7 @@ type Piece =
   | gap          // any blanks, or the end of the line
   | tab          // blanks that include a tab
   | indentation  // any blanks, or nothing
-  | stamp(Form)
+  | stamp(Form, may_span: Bool)
   | line_end
 
 pub type Layout {
@@ -76,7 +76,7 @@ pub fn Layout.new(pattern: Str) -> Layout fails PatternError {
       "TIME" | "DATE" | "DATETIME" => {
         if has_stamp { fail :misplaced(token) }
         has_stamp = true
-        pieces.push(:stamp(form_of(token)))
+        pieces.push(:stamp(form_of(token), is_in_brackets(token, pattern)))
       }
       else => pieces.push(punctuation(token, index == 0))
     }
@@ -130,6 +130,17 @@ table form_of(placeholder: Str) -> Form {
   else       => :time
 }
 
+// One bracket is enough, since the other may be part of the name, as in "Ann (host, 0:03)".
+fn is_in_brackets(placeholder: Str, pattern: Str) -> Bool {
+  (before, after) = pattern.cut_text(placeholder)
+  open_brackets(before) > 0 or (after is some(rest) and open_brackets(rest) < 0)
+}
+
+// Counts the square and round brackets that the text opens, less those that it closes.
+pub fn open_brackets(text: Str) -> Int {
+  text.bytes.count(byte => byte is '[' | '(') - text.bytes.count(byte => byte is ']' | ')')
+}
+
 fn punctuation(token: Str, is_first: Bool) -> Piece {
   if not blanks.starts_blank(token) { return :mark(token) }
   if is_first { :indentation } else if token.has('\t') { :tab } else { :gap }
@@ -166,7 +177,7 @@ internal fn Layout.leading_stamp(self, line: Str) -> (Stamp, Size)? {
   from line
 
   // This leaves out the `<` of "TIME <NAME>", and the `From` of "TIME From NAME".
-  at = try @before_name.find_where(piece => piece is :stamp(_))
+  at = try @before_name.find_where(piece => piece is :stamp(_, _))
   end = at + 1 + (@before_name[at + 1..].find_where(opens_name) else @before_name.size - at - 1)
   found = try read_pieces(line, @before_name[..end])
   (try found.stamp, blanks.before(line, found.rest).size)
@@ -180,8 +191,8 @@ internal fn Layout.landmarks(self) -> Int {
 }
 
 table weight(piece: Piece) -> Int {
-  :tab or :stamp(:date_and_time)    => 2
-  :mark(_) or :stamp(_)             => 1
+  :tab or :stamp(:date_and_time, _) => 2
+  :mark(_) or :stamp(_, _)          => 1
   :gap or :indentation or :line_end => 0
 }
 
@@ -249,8 +260,8 @@ fn read_pieces(text: Str, pieces: [Piece]) -> Progress? {
         rest = blanks.skip(rest)
         if not rest.is_empty() { return none }
       }
-      :stamp(wanted) => {
-        found = try stamps.read(blanks.skip_invisible(rest))
+      :stamp(wanted, may_span) => {
+        found = try stamps.read(blanks.skip_invisible(rest), may_span)
         if not accepts(wanted, found.form) { return none }
         rest = found.rest
         stamp = found

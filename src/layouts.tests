@@ -18,6 +18,14 @@ test "a header's fields" {
   expect fields("NAME. TEXT", "Q. Where?") == ("Q", "", "Where?")
 }
 
+test "a time may be a span anywhere within brackets, and nowhere else" {
+  expect fields("NAME (at TIME): TEXT", "Ann (at 0:03-0:05): hi") == ("Ann", "0:03-0:05", "hi")
+  expect fields("[TIME - NAME] TEXT", "[0:03 - 0:05 - Ann] hi") == ("Ann", "0:03 - 0:05", "hi")
+  expect fields("NAME, TIME): TEXT", "Ann (host, 0:03 - 0:05): hi")?.1 == "0:03 - 0:05"
+  expect fields("[TIME] - NAME: TEXT", "[0:03] - 0:05: hi") == ("0:05", "0:03", "hi")
+  expect fields("(NAME) TIME - TEXT", "(Ann) 0:03 - 0:05 is") == ("Ann", "0:03", "0:05 is")
+}
+
 test "invisible marks are no part of a name" {
   line = "\u{feff}\u{200e}[1/5/21, 9:41] \u{202a}+1 555 0100\u{202c}: hi"
   expect fields("[DATETIME] NAME: TEXT", line) == ("+1 555 0100", "1/5/21, 9:41", "hi")

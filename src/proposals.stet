@@ -47,7 +47,7 @@ pub fn layout_of(pattern: Str) -> Layout {
 
 fn stamp_first(text: Str) -> List<Text> {
   (opening, inside) = unicode.split_prefix_where(text, c => c is '[' | '(')
-  stamp = read_stamp(inside) else return []
+  stamp = read_stamp(opening, inside) else return []
   (link, rest) = unicode.split_prefix_where(stamp.rest, is_link)
 
   // The `--` of "21:41 -- Ann has left" marks a notice.
@@ -126,15 +126,20 @@ fn find_stamp(text: Str) -> (Str, Stamp)? {
   while text.size - rest.size < most_bytes_before_stamp {
     c = try rest.next_char()
     if not (blanks.is_blank(c) or c is '[' | '(') { continue }
-    if read_stamp(rest) is some(stamp) { return (blanks.before(text, rest), stamp) }
+    before = blanks.before(text, rest)
+    if read_stamp(before, rest) is some(stamp) { return (before, stamp) }
   }
 
   none
 }
 
-// A day with no number is likelier to be someone's name than part of a header.
-fn read_stamp(text: Str) -> Stamp? {
-  stamp = try stamps.read(text)
+// Reads a stamp that starts the text, which follows `before` on its line.
+fn read_stamp(before: Str, text: Str) -> Stamp? {
+  from text
+
+  stamp = try stamps.read(text, may_span: layouts.open_brackets(before) > 0)
+
+  // A day with no number is likelier to be someone's name than part of a header.
   if stamp.has_number() { stamp } else { none }
 }
 

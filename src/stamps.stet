@@ -36,6 +36,9 @@ const ordinal_endings: List<Text> = ["st", "nd", "rd", "th"]
 const words_for_at: List<Text> = ["at", "à", "às", "a las", "um", "om", "kl.", "klo", "-"]
 const zones: List<Text> = ["utc", "gmt"]
 
+// The arrow has to come before the hyphen, which it starts with.
+const span_joints: List<Text> = ["-->", "-", "–"]
+
 const day_halves_after: List<Text> = [
   "am",
   "pm",
@@ -55,10 +58,19 @@ const day_halves_before: List<Text> = [
   "上午", "下午", "中午", "晚上", "凌晨", "清晨", "早上", "傍晚", "午前", "午後", "오전", "오후",
 ]
 
-// Reads the longest stamp that starts the text.
-pub fn read(text: Str) -> Stamp? {
-  (form, rest) = try read_form(text)
+// Reads the longest stamp that starts the text. Only in a header's brackets may that be a span, as
+// the 10:30 of "Ann 9:41 - 10:30 suits me" is one of Ann's words.
+pub fn read(text: Str, may_span: Bool = false) -> Stamp? {
+  (form, after_start) = try read_form(text)
+  var rest = after_start
+  if may_span and form != :date { rest = after_span_end(rest) else rest }
   Stamp { text: blanks.trim(blanks.before(text, rest)), form, rest }
+}
+
+// Reads the " --> 0:04" of "0:00 --> 0:04".
+fn after_span_end(text: Str) -> Str? {
+  (form, rest) = try read_form(blanks.skip(try after_any(blanks.skip(text), span_joints)))
+  if form == :date { none } else { rest }
 }
 
 fn read_form(text: Str) -> (Form, Str)? {
@@ -83,7 +95,10 @@ fn after_time(text: Str, separator: Str) -> Str? {
   (hour, after_hour) = try read_number(start, 1, 3)
   var rest = try after_sixtieths(after_hour, separator)
   if after_sixtieths(rest, separator) is some(after_seconds) {
-    rest = after_fraction(after_seconds) else after_seconds
+    rest = after_fraction(after_seconds) else after_frame(after_seconds) else after_seconds
+  } else if separator == ":" and rest.starts_with(".") {
+    // A comma here would separate fields, as in "21:41,31/12/2020".
+    rest = after_fraction(rest) else rest
   }
 
   if hour <= 12 {
@@ -100,10 +115,14 @@ fn after_sixtieths(text: Str, separator: Str) -> Str? {
   if count < 60 { rest } else { none }
 }
 
+// A tool that prints a float may write any number of digits.
 fn after_fraction(text: Str) -> Str? {
-  digits = try (text.strip_prefix(".") else text.strip_prefix(","))
-  (try read_number(digits, 1, 9)).1
+  start = try (text.strip_prefix(".") else text.strip_prefix(","))
+  (digits, rest) = unicode.split_prefix_where(start, c => unicode.is_digit(c))
+  if digits.is_empty() { none } else { skip_direction_mark(rest) }
 }
+
+fn after_frame(text: Str) -> Str? { (try read_number(try text.strip_prefix(":"), 2, 2)).1 }
 
 fn after_zone(text: Str) -> Str? {
   if text.strip_prefix("+") is some(offset) {
@@ -214,10 +233,12 @@ fn read_number(text: Str, fewest: Int, most: Int) -> (Int, Str)? {
     rest = ahead
   }
 
-  // Right-to-left exports put a direction mark after each number. Taking just one keeps a stamp
-  // short, which matters because a divider's day is copied into every turn below it.
-  if count >= fewest { (value, rest.trim_prefix("\u{200f}")) } else { none }
+  if count >= fewest { (value, skip_direction_mark(rest)) } else { none }
 }
+
+// Right-to-left exports put a direction mark after each number. Taking just one keeps a stamp
+// short, which matters because a divider's day is copied into every turn below it.
+fn skip_direction_mark(text: Str) -> Str { text.trim_prefix("\u{200f}") }
 
 // Reads one of `words` in either case, unless it's only the start of a longer word.
 fn after_word(text: Str, words: [Text]) -> Str? {

@@ -14,6 +14,9 @@ test "times" {
       "105:09",
       "01:02:03",
       "00:00:01.250",
+      "00:04.5",
+      "00:04.500000000000001",
+      "00:00:04:75",
       "9:41 PM",
       "9:41pm",
       "9:41\u{202f}AM",
@@ -74,6 +77,19 @@ test "numbers and words that aren't stamps" {
   expect read(
     each("", "3", "3:1", "1:75", "1234:00", "3.14", "10-12", "Sun", "May 10:30", "Mondays")
   ) is none
+}
+
+test "what follows a time isn't always a fraction or a frame" {
+  (time, rest) = each(("9:41", ",5"), ("9:41", ". Ann"), ("0:00:04", ":1"), ("0:00:04", ":100"))
+  expect read("{time}{rest}")?.rest == rest
+}
+
+test "a span joins two times" {
+  span = each("9:41 AM – 9:45 AM", "1/5/21, 9:41 - 9:45", "00:00:00,000  -->  00:00:04,000")
+  expect read(span, may_span: true)?.text == span and read(span)?.text != span
+
+  (start, rest) = each(("9:41", " - Ann"), ("9:41", " - May 5"), ("9:41", " -- 9:45"))
+  expect read("{start}{rest}", may_span: true)?.rest == rest
 }
 
 test "PM is a name after an hour that a 12-hour clock doesn't have" {

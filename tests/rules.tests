@@ -16,6 +16,7 @@ const fragments: List<Text> = [
   "Note",
   "word",
   "9:41",
+  "\n[0:00.5 --> 0:00:04:12] ",
   "5 May 2021",
   " ",
   "\t",
