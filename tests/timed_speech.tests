@@ -1,0 +1,62 @@
+// Lines that have a time, and then words with no name.
+
+import transcripts { Doubt, Layout, parse }
+import ./helpers { outline, speakers }
+
+const interview: List<Text> = [
+  "So where did you grow up?",
+  "In Leeds.",
+  "Okay.",
+  "Yeah. We moved there in the spring.",
+  "Right.",
+  "Yeah. It was a long time ago.",
+]
+
+fn expect_no_speakers(text: Str) {
+  transcript = parse(text)
+  expect transcript.layout is none
+  expect outline(transcript) == ["preamble> {text.trim()}"]
+  expect transcript.doubts == [Doubt { line_number: 1, reason: :no_layout }]
+  expect parse(text, participants: ["Ann", "Bob"]) == transcript
+}
+
+test "timed lines that name nobody have no layout" {
+  time = each("00:00:SS", "00:SS.500", "00:SS.000 --> 00:SS.900")
+  var text = ""
+  for index, seconds in ["00", "04", "06", "07", "11", "12"] {
+    text.add("[{time.replace("SS", seconds)}] {interview[index]}\n")
+  }
+
+  expect_no_speakers(text)
+}
+
+test "a name may have its words on the next line" {
+  transcript = parse("[9:41 AM] Ann{each("\n", "\n\n")}hello\n[9:42 AM] Bob\nhi")
+  expect transcript.layout?.pattern == "[TIME] NAME" and transcript.doubts.is_empty()
+  expect outline(transcript) == ["Ann @ 9:41 AM> hello", "Bob @ 9:42 AM> hi"]
+}
+
+test "empty messages and notices don't hide the speakers" {
+  others = "[9:43] Cy joined the chat.\n".repeat(3)
+  expect speakers(parse("[9:41] Ann\nhello\n[9:42] Bob\n{others}[9:45] Ann"))
+    == ["Ann", "Bob", "Ann"]
+}
+
+test "a period or a dash ends a name if that's usual in the file" {
+  (first, second) = each(("Q", "A"), ("Ann", "Bob"))
+  mark = each(". ", " - ")
+  text = "[0:01] {first}{mark}Where?\n[0:02] {second}{mark}Home.\n[0:03] I think it was."
+  expect speakers(parse(text + "\n[0:04] [door slams]".repeat(2))) == [first, second]
+}
+
+test "a tool may give a name only when the speaker changes" {
+  header = each("Ann: ", "[Ann] ", "<Ann> ", "Ann\t")
+  expect speakers(parse("[0:01] {header}Hi.\n{"[0:02] Yeah.\n[0:03] Right. So.\n".repeat(3)}"))
+    == ["Ann"]
+}
+
+test "a layout that's passed is used even so" {
+  text = interview.map(words => "[0:04] {words}\n").join("")
+  expect speakers(parse(text, layout: Layout("[TIME] NAME. TEXT")))
+    == ["In Leeds", "Okay", "Yeah", "Right", "Yeah"]
+}
