@@ -2,6 +2,7 @@
 
 import transcripts { Doubt, Layout, parse }
 import ./helpers { outline, speakers }
+import ./recordings { Time }
 
 const interview: List<Text> = [
   "So where did you grow up?",
@@ -28,6 +29,51 @@ test "timed lines that name nobody have no layout" {
   }
 
   expect_no_speakers(text)
+}
+
+table Remark   | words: Str {
+  question     | "So where did you grow up?"
+  sentence     | "We lived by the river."
+  wrapped      | "In Leeds.\nby the river"
+  place        | "In Leeds."
+  assent       | "Yeah."
+  bare         | "Yeah"
+  unpunctuated | "mostly in the spring"
+  name         | "Ann."
+  capitals     | "BBC."
+  silence      | "[BLANK_AUDIO]"
+  dashed       | "- Right."
+  period       | "Yeah. We moved there."
+  initials     | "TV. That was all we had."
+  title        | "Mr. Lee was our teacher."
+  hyphen       | "Right - I think so."
+  dash         | "Leeds — or near it."
+  dialogue     | "- Yeah. We did."
+}
+
+fn timed_line(template: Str, time: Time, words: Str) -> Text {
+  written = if template.starts_with("TIME") { time.start.text() } else { time.in_brackets() }
+  template.replace("TIME", written).replace("WORDS", words)
+}
+
+// README.md's limit is a file in which most lines look like headers, so each remark is an answer.
+test "nobody speaks in a timed text that names nobody" (exchanges: [(Time, Remark)]) {
+  template = each(
+    "[TIME] WORDS\n",
+    "[TIME]   WORDS\r\n\r\n",
+    "(TIME): WORDS\n",
+    "TIME WORDS\n",
+    "TIME\tWORDS\n",
+    "[2024-03-03 TIME] WORDS\n",
+  )
+
+  var text = ""
+  for (time, remark) in exchanges {
+    text.add(timed_line(template, time, "And then what?"))
+    text.add(timed_line(template, time, remark.words))
+  }
+
+  if not text.is_empty() { expect_no_speakers(text) }
 }
 
 test "a name may have its words on the next line" {
