@@ -15,6 +15,7 @@
 
 ## Other rules
 - A layout needs two headers to be chosen. One is enough if it names a participant, or if the layout is distinctive, meaning that prose hardly ever fits it, as with `[TIME] NAME: TEXT`.
+- In judging whether timed lines name anybody, a notice, an aside or a name with an empty message counts for neither side.
 - In a layout that isn't distinctive, a name that's used once starts a flagged turn if it's written like the other names. Labels such as "Note" and pieces of sentences start none, unless they're in the participant list.
 - With a list, an unlisted name that doesn't look like a speaker stays in the entry above, or becomes a notice if its line starts with the layout's time. It's flagged as `:rejected_name`.
 - Without a list, a speaker is spelled as in each header, so ANN and Ann aren't merged. Only an IRC rank (`@` or `+`) is dropped.

@@ -73,6 +73,10 @@ Layouts are put together from what the text shows, so these are only examples.
 
 A time may have a fraction, as in `00:04.500`, or a frame number, as in `00:00:04:12`. Within a header's square or round brackets it may be a span: two times joined by `-->`, `-` or `–`, with or without spaces. A turn's `time` is all of that, without the brackets. Outside brackets there are no spans, so in `Ann 9:41 - 10:30 suits me` her words start with 10:30.
 
+Many tools write a time and then just the words, as in `[00:00:04] In Leeds.` Such a file has no layout. A name that follows a time has to have words, on its line or below, or else a colon. If only a period, a dash or the end of the line closes the name, those headers must also outnumber the other timed sentences, unless one names a participant. The text can't always settle this, so the rule has limits:
+- A file with no speakers still gets some if most of its lines are like `[0:07] Yeah. We moved.`, or if even one is like `[0:07] Leeds: that's where.`
+- A file of headers like `[0:07] Ann - Hello` gets no layout if half of its timed lines name nobody. Pass the layout or the participants then.
+
 If you know the layout, or the guess is wrong, pass `layout: transcripts.Layout("NAME says: TEXT")`. That fails with a `PatternError` if the pattern is malformed.
 - A pattern has one `NAME`. It may have a `RECIPIENT` after that, and one of `TIME` (in any form above, with or without a date), `DATE` and `DATETIME`.
 - It ends with `TEXT` if words may follow on the header's line.

@@ -5,6 +5,7 @@ import ./layouts { Layout }
 import ./names { Look }
 import ./proposals
 import ./rosters { Roster }
+import ./timed_speech
 
 data Sighting { first_line: Size, count: Size }
 
@@ -25,7 +26,16 @@ pub fn infer(lines: [Str], roster: Roster? = none) -> Layout? {
   candidates = tally(lines).values().map(votes => assess(votes, roster)).filter(is_credible)
 
   // The first of equals wins, so they stay in the order in which they were proposed.
-  ranked = candidates.sorted_by(candidate => (-candidate.score, -candidate.layout.landmarks()))
+  var ranked = candidates.sorted_by(candidate => (-candidate.score, -candidate.layout.landmarks()))
+
+  // The best such layout stands for them all, as checking each one could take quadratic time.
+  if ranked.first_where(candidate => candidate.layout.fits_timed_speech()) is some(suspect)
+      and timed_speech.prevails(lines, suspect.layout, suspect.names) {
+    ranked.retain(
+      candidate => candidate.has_participant or not candidate.layout.fits_timed_speech()
+    )
+  }
+
   best = try ranked.first()
   (ranked.first_where(candidate => is_pasted_into(best, candidate)) else best).layout
 }
@@ -39,6 +49,7 @@ fn tally(lines: [Str]) -> Map<Text, Tally> {
       })
 
       header = votes.layout.header(line) else continue
+      if timed_speech.is_wordless(votes.layout, header, line, lines[index + 1..]) { continue }
       name = names.without_rank(header.name)
       votes.sightings.get_or_insert(name, Sighting { first_line: index, count: 0 }).count += 1
     }

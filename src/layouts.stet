@@ -177,10 +177,24 @@ internal fn Layout.leading_stamp(self, line: Str) -> (Stamp, Size)? {
   from line
 
   // This leaves out the `<` of "TIME <NAME>", and the `From` of "TIME From NAME".
-  at = try @before_name.find_where(piece => piece is :stamp(_, _))
+  at = try @find_leading_stamp()
   end = at + 1 + (@before_name[at + 1..].find_where(opens_name) else @before_name.size - at - 1)
   found = try read_pieces(line, @before_name[..end])
   (try found.stamp, blanks.before(line, found.rest).size)
+}
+
+// Returns what follows that time, even if the layout's punctuation doesn't.
+internal fn Layout.after_leading_stamp(self, line: Str) -> Str? {
+  from line
+
+  at = try @find_leading_stamp()
+  (try read_pieces(line, @before_name[..at + 1])).rest
+}
+
+internal fn Layout.has_leading_stamp(self) -> Bool { @find_leading_stamp() is not none }
+
+fn Layout.find_leading_stamp(self) -> Size? {
+  @before_name.find_where(piece => piece is :stamp(_, _))
 }
 
 fn opens_name(piece: Piece) -> Bool { piece is :mark("<" | "[" | "**" | "From") }
@@ -198,6 +212,16 @@ table weight(piece: Piece) -> Int {
 
 // Returns true if ordinary writing hardly ever fits this layout by chance.
 internal fn Layout.is_distinctive(self) -> Bool { @landmarks() >= 3 }
+
+// Returns true if a time and a sentence are likely to fit, as "[0:07] Yeah. We moved" does.
+internal fn Layout.fits_timed_speech(self) -> Bool {
+  @has_leading_stamp()
+    and @after_name.all(piece => piece is :mark("." | "-" | "–" | "—") | :gap | :line_end)
+}
+
+internal fn Layout.has_colon_after_name(self) -> Bool {
+  @pattern.cut_text("NAME").1 is some(rest) and rest.chars.any(c => c is ':' | '\u{ff1a}')
+}
 
 // Every sentence ends with a period, and every line ends. So if nothing else marks a name, it has
 // to be in capitals, as in "Q. Where were you?".

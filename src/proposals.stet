@@ -143,7 +143,8 @@ fn read_stamp(before: Str, text: Str) -> Stamp? {
   if stamp.has_number() { stamp } else { none }
 }
 
-fn is_link(c: Char) -> Bool {
+// Returns true for what may stand between a time and a name.
+pub fn is_link(c: Char) -> Bool {
   blanks.is_blank(c) or c is ']' | ')' | ':' | ',' | '|' | '-' | '–' | '—' | '•' | '·'
 }
 

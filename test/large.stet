@@ -40,9 +40,21 @@ fn interview(questions: Int) -> Text {
   text
 }
 
+// Each line that could be a header has punctuation of its own, and so proposes a new layout.
+fn timed_speech(exchanges: Int) -> Text {
+  var text = ""
+  for n in 0..exchanges {
+    link = n.to_radix(2, 20).replace("0", ",").replace("1", "|")
+    text.add("[0:00.000 --> 0:04.000] And then?\n[0:04.000 --> 0:08.000]{link} Yeah. We moved.\n")
+  }
+
+  text
+}
+
 fn main() {
   check("chat", chat(200_000), 200_000)
   check("interview", interview(50_000), 100_000)
+  check("timed speech", timed_speech(50_000), 0)
 
   check("long divider", "--- 5{"\u{200f}".repeat(300_000)}/1/21 ---\n{interview(20_000)}", 40_000)
 
@@ -58,6 +70,7 @@ fn main() {
     ":",
     "1",
     "1:00 ",
+    "(1:00.5 - ",
     "\u{200e}",
     " -",
     "a ",

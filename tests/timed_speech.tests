@@ -101,6 +101,12 @@ test "a tool may give a name only when the speaker changes" {
     == ["Ann"]
 }
 
+test "a participant's header with words settles it" {
+  text = "[0:01] Ann - We moved\n[0:02] in the spring.\n[0:03] It was long ago."
+  expect parse(text).layout is none
+  expect speakers(parse(text, participants: ["Ann"])) == ["Ann"]
+}
+
 test "a layout that's passed is used even so" {
   text = interview.map(words => "[0:04] {words}\n").join("")
   expect speakers(parse(text, layout: Layout("[TIME] NAME. TEXT")))
