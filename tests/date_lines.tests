@@ -1,7 +1,7 @@
 // Lines that hold nothing but a date and a time, as under a meeting's title.
 
 import transcripts { Doubt, parse }
-import ./helpers { outline, speakers }
+import ./helpers { doubtful_lines, outline, speakers }
 
 test "a meeting's date belongs to the preamble" {
   preamble = "Weekly sync\nMarch 3, 2024, 2:00PM\n32m 4s\n\n"
@@ -9,6 +9,63 @@ test "a meeting's date belongs to the preamble" {
   expect transcript.entries[0].kind == :preamble and transcript.entries[0].source == preamble
   expect outline(transcript)[1..] == ["Ann Lee @ 0:03> Hello everyone.", "April @ 0:09> Hi."]
   expect transcript.doubts[0] == Doubt { line_number: 2, reason: :rejected_name("March 3, 2024,") }
+}
+
+// # stands for the day's number.
+table DateForm | template: Str {
+  american     | "March #, 2024"
+  british      | "# May 2024"
+  no_year      | "April #"
+  ordinal      | "June #th"
+  weekday      | "Sunday, March #, 2024"
+  short        | "Sun Mar # 2024"
+  capitals     | "MARCH # 2024"
+  dashed       | "#-Mar-24"
+  numeric      | "#/3/2024"
+  chinese      | "2024年3月#日"
+}
+
+table TimeOfDay | written: Str {
+  twelve_hour   | "2:00PM"
+  spaced        | "10:30 am"
+  seconds       | "14:00:05"
+  zoned         | "14:00 UTC"
+}
+
+type Day = Int where 1 <= it <= 31
+
+test "a date and a time start no turn, even where a name would" (
+  form: DateForm,
+  day: Day,
+  time: TimeOfDay,
+  has_list: Bool,
+) {
+  header = each(
+    "NAME TIME",
+    "NAME   TIME",
+    "NAME, TIME",
+    "NAME — TIME",
+    "NAME | TIME",
+    "NAME (TIME):",
+    "**NAME** (TIME)",
+    "[NAME] [TIME]",
+    "[TIME] NAME",
+    "TIME - NAME",
+  ).replace("TIME", time.written)
+
+  date_line = header.replace("NAME", form.template.replace("#", "{day}"))
+  opening = "Weekly sync\n{date_line}\n32m 4s\n"
+  talk = "{header.replace("NAME", "Ann")}\nhello\n{header.replace("NAME", "May")}\nhi\n"
+  participants: List<Text>? = if has_list { ["Ann", "May"] } else { none }
+
+  transcript = parse("{opening}{talk}{date_line}\n{talk}", participants)
+  expect speakers(transcript) == ["Ann", "May", "Ann", "May"]
+  if (try transcript.layout).fits(date_line) {
+    expect doubtful_lines(transcript).has(2) and doubtful_lines(transcript).has(8)
+  }
+
+  // Nor are such lines evidence for a layout.
+  expect parse(opening, participants).layout is none
 }
 
 test "people who are named like a month or a day still speak" {
