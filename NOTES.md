@@ -4,6 +4,7 @@
 - **What happens to the words of an unknown name?** The spec says only that the name is flagged. Adding them to the turn above would misquote that speaker, so they get a turn of their own, whose speaker is `:unknown(name)`.
 - **What if no layout recurs?** Parsing doesn't fail. The layout is none, the whole text is one preamble, and its first line of text is flagged.
 - **What if a file mixes layouts,** as when only some headers have a time? One layout is chosen, as the spec says. The other headers start no turn, and are flagged.
+- **Is `Sun 1/5/21 9:41` a date line, or a header of someone called Sun?** It's a date line, and starts no turn, unless Sun is in the participant list. Either way, it's no evidence for a layout.
 
 ## Rules that must always hold
 1. No line is lost, repeated or moved: the entries, put end to end, are my file.
@@ -12,6 +13,7 @@
 4. If I give a participant list, nobody else becomes a speaker, and every other name in a header is flagged.
 5. A line that fits the layout is never passed over silently: it starts a turn, or it's flagged.
 6. No text, however odd, crashes or hangs my program.
+7. A header's time, in any form that README.md gives, is given whole. None of it ends up in the speaker's name or the turn's words.
 
 ## Other rules
 - A layout needs two headers to be chosen. One is enough if it names a participant, or if the layout is distinctive, meaning that prose hardly ever fits it, as with `[TIME] NAME: TEXT`.

@@ -77,6 +77,8 @@ Many tools write a time and then just the words, as in `[00:00:04] In Leeds.` Su
 - A file with no speakers still gets some if most of its lines are like `[0:07] Yeah. We moved.`, or if even one is like `[0:07] Leeds: that's where.`
 - A file of headers like `[0:07] Ann - Hello` gets no layout if half of its timed lines name nobody. Pass the layout or the participants then.
 
+A line that holds nothing but a date with a day number, and a time, such as `March 3, 2024, 2:00PM`, starts no turn. If it fits the layout, it's flagged as `:rejected_name`. `April  0:03` has no day number, so April speaks.
+
 If you know the layout, or the guess is wrong, pass `layout: transcripts.Layout("NAME says: TEXT")`. That fails with a `PatternError` if the pattern is malformed.
 - A pattern has one `NAME`. It may have a `RECIPIENT` after that, and one of `TIME` (in any form above, with or without a date), `DATE` and `DATETIME`.
 - It ends with `TEXT` if words may follow on the header's line.

@@ -6,7 +6,7 @@ import unicode
 import ./blanks
 import ./layouts { Layout }
 import ./names
-import ./stamps { Form, Stamp }
+import ./stamps { Form, Stamp, is_link }
 
 // What may enclose a name.
 const enclosures: List<(Text, Text)> = [
@@ -32,7 +32,7 @@ const most_bytes_in_pattern = 64
 pub fn patterns(line: Str) -> List<Text> {
   visible = blanks.skip_invisible(line)
   text = blanks.trim(visible)
-  if text.is_empty() { return [] }
+  if text.is_empty() or stamps.is_date_line(text) { return [] }
 
   var found = stamp_first(text)
   if found.is_empty() { found = name_first(text) + name_then_text(text) }
@@ -141,11 +141,6 @@ fn read_stamp(before: Str, text: Str) -> Stamp? {
 
   // A day with no number is likelier to be someone's name than part of a header.
   if stamp.has_number() { stamp } else { none }
-}
-
-// Returns true for what may stand between a time and a name.
-pub fn is_link(c: Char) -> Bool {
-  blanks.is_blank(c) or c is ']' | ')' | ':' | ',' | '|' | '-' | '–' | '—' | '•' | '·'
 }
 
 // Writes each run of blanks as one space, so that alignment doesn't make a layout look new.

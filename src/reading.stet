@@ -9,6 +9,7 @@ import ./names
 import ./notices
 import ./proposals
 import ./rosters { Roster }
+import ./stamps
 
 pub type Speaker =
   | named(Text)    // spelled as in the participant list, or as in the header if there's no list
@@ -81,7 +82,10 @@ fn read_header(line: Str, layout: Layout, census: Census, roster: Roster?) -> Re
 
   name = names.without_rank(header.name)
   standing = census.standing(name)
-  if standing == :rejected { return Reading { doubt: :rejected_name(name) } }
+  if standing == :rejected or stamps.is_date_line(line) {
+    return Reading { doubt: :rejected_name(name) }
+  }
+
   if roster is not none {
     return Reading { start: :turn(:unknown(name), header), doubt: :unknown_name(name) }
   }

@@ -14,7 +14,9 @@ pub type Form = time | date | date_and_time
 // A date, a time or both, as they were written.
 pub data Stamp { text: Str, form: Form, rest: Str }
 
-pub fn Stamp.has_number(self) -> Bool { @text.chars.any(c => unicode.is_digit(c)) }
+pub fn Stamp.has_number(self) -> Bool { has_digit(@text) }
+
+fn has_digit(text: Str) -> Bool { text.chars.any(c => unicode.is_digit(c)) }
 
 const months: List<Text> = [
   "january", "february", "march", "april", "may", "june", "july", "august", "september", "october",
@@ -75,9 +77,7 @@ fn after_span_end(text: Str) -> Str? {
 
 fn read_form(text: Str) -> (Form, Str)? {
   if after_date(text) is some(rest) {
-    // Only a date before it tells the time 21.41 from a number.
-    time = skip_at(rest)
-    end = after_time(time, ":") else after_time(time, ".") else return (:date, rest)
+    end = after_time_of_date(skip_at(rest)) else return (:date, rest)
     return (:date_and_time, end)
   }
 
@@ -85,6 +85,30 @@ fn read_form(text: Str) -> (Form, Str)? {
   if after_numeric_date(skip_comma(rest)) is some(end) { return (:date_and_time, end) }
   (:time, rest)
 }
+
+// Returns true if the line holds nothing but a date with a day number, and a time. They may be set
+// apart as a name and a time would be, as in "March 3   2:00PM" or "[2:00PM] March 3".
+pub fn is_date_line(line: Str) -> Bool {
+  text = skip_punctuation(line)
+  rest = after_date_then_time(text) else after_time_then_date(text) else return false
+  skip_punctuation(rest).is_empty()
+}
+
+fn after_date_then_time(text: Str) -> Str? {
+  after_time_of_date(skip_punctuation(skip_at(try after_numbered_date(text))))
+}
+
+fn after_time_then_date(text: Str) -> Str? {
+  after_numbered_date(skip_punctuation(try after_time(text, ":")))
+}
+
+fn after_numbered_date(text: Str) -> Str? {
+  rest = try after_date(text)
+  if has_digit(blanks.before(text, rest)) { rest } else { none }
+}
+
+// Only a date before it tells the time 21.41 from a number.
+fn after_time_of_date(text: Str) -> Str? { after_time(text, ":") else after_time(text, ".") }
 
 fn after_time(text: Str, separator: Str) -> Str? {
   from text
@@ -210,6 +234,18 @@ fn after_cjk_date(text: Str) -> Str? {
 fn skip_at(text: Str) -> Str {
   rest = skip_comma(text)
   text.strip_prefix("T") else skip_space(after_word(rest, words_for_at) else rest)
+}
+
+// Returns true for what may stand between a stamp and a name.
+pub fn is_link(c: Char) -> Bool {
+  blanks.is_blank(c) or c is ']' | ')' | ':' | ',' | '|' | '-' | '–' | '—' | '•' | '·'
+}
+
+fn skip_punctuation(text: Str) -> Str {
+  unicode.split_prefix_where(
+    text,
+    c => is_link(c) or c is '[' | '(' | '<' | '>' | '*' | '#' | '@',
+  ).1
 }
 
 fn skip_comma(text: Str) -> Str { skip_space(after_any(text, [",", "،"]) else text) }

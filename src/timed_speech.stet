@@ -8,7 +8,7 @@ import ./blanks
 import ./layouts { Header, Layout }
 import ./names
 import ./notices
-import ./proposals
+import ./stamps
 
 // Returns true if the next timed line, or the end, comes before any words of this header's. So
 // "[0:04] In Leeds." may well be words itself. A colon is sign enough of a name.
@@ -30,7 +30,7 @@ pub fn prevails(lines: [Str], layout: Layout, speakers: Set<Text>) -> Bool {
         and speakers.has(names.without_rank(header.name))
         and not is_wordless(layout, header, line, lines[index + 1..]) {
       headers += 1
-    } else if is_sentence(blanks.trim(unicode.split_prefix_where(rest, proposals.is_link).1)) {
+    } else if is_sentence(blanks.trim(unicode.split_prefix_where(rest, stamps.is_link).1)) {
       sentences += 1
     }
   }
