@@ -75,7 +75,7 @@ A time may have a fraction, as in `00:04.500`, or a frame number, as in `00:00:0
 
 Many tools write a time and then just the words, as in `[00:00:04] In Leeds.` Such a file has no layout. A name that follows a time has to have words, on its line or below, or else a colon. If only a period, a dash or the end of the line closes the name, those headers must also outnumber the other timed sentences, unless one names a participant. The text can't always settle this, so the rule has limits:
 - A file with no speakers still gets some if most of its lines are like `[0:07] Yeah. We moved.`, or if even one is like `[0:07] Leeds: that's where.`
-- A file of headers like `[0:07] Ann - Hello` gets no layout if half of its timed lines name nobody. Pass the layout or the participants then.
+- A file of headers like `[0:07] Ann - Hello` or `0:07 Ann` gets no layout if half of the lines that start with such a time name nobody. Pass the layout or the participants then.
 
 A line that holds nothing but a date with a day number, and a time, such as `March 3, 2024, 2:00PM`, starts no turn. If it fits the layout, it's flagged as `:rejected_name`. `April  0:03` has no day number, so April speaks.
 
@@ -100,6 +100,6 @@ These hold for every call that returns.
 The code that scans headers, times, names and asides is also proved never to read out of bounds.
 
 ## What's only tested
-- All of the guessing: which layout is chosen, which names are speakers, which participant a name means, and what's a notice, a divider or an aside.
+- All of the guessing: which layout is chosen, whether timed lines name anybody, which lines are just a date and a time, which names are speakers, which participant a name means, and what's a notice, a divider or an aside.
 - Which lines fit a pattern, and where the header ends. The proofs take the matcher's word for both. Generated conversations in 16 layouts are read back to test them, and so are generated times with fractions, frames and spans. The samples were written by hand, and not exported from the apps.
 - That line numbers are right, that `turns()` and `spoken()` leave out only what they should, and that no text makes it crash or hang. A 12 MB chat of 200,000 messages takes about a second.
