@@ -137,10 +137,12 @@ fn find_stamp(text: Str) -> (Str, Stamp)? {
 fn read_stamp(before: Str, text: Str) -> Stamp? {
   from text
 
-  stamp = try stamps.read(text, may_span: layouts.open_brackets(before) > 0)
-
   // A day with no number is likelier to be someone's name than part of a header.
-  if stamp.has_number() { stamp } else { none }
+  stamp = try stamps.read(text)
+  if not stamp.has_number() { return none }
+
+  // Brackets are counted last, as this is tried at each word of a line.
+  if layouts.open_brackets(before) > 0 { stamps.read(text, may_span: true) } else { stamp }
 }
 
 // Writes each run of blanks as one space, so that alignment doesn't make a layout look new.
