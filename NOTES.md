@@ -1,10 +1,7 @@
 # Notes
 
 ## Open questions about the spec
-- **What happens to the words of an unknown name?** The spec says only that the name is flagged. Adding them to the turn above would misquote that speaker, so they get a turn of their own, whose speaker is `:unknown(name)`.
-- **What if no layout recurs?** Parsing doesn't fail. The layout is none, the whole text is one preamble, and its first line of text is flagged.
-- **What if a file mixes layouts,** as when only some headers have a time? One layout is chosen, as the spec says. The other headers start no turn, and are flagged.
-- **Is `Sun 1/5/21 9:41` a date line, or a header of someone called Sun?** It's a date line, and starts no turn, unless Sun is in the participant list. Either way, it's no evidence for a layout.
+None.
 
 ## Rules that must always hold
 1. No line is lost, repeated or moved: the entries, put end to end, are my file.
@@ -16,6 +13,10 @@
 7. A header's time, in any form that README.md gives, is given whole. None of it ends up in the speaker's name or the turn's words.
 
 ## Other rules
+- An unknown name's words get a turn of their own, whose speaker is `:unknown(name)`, since adding them to the turn above would misquote that speaker.
+- If no layout recurs, the layout is none, the whole text is one preamble, and its first line of text is flagged.
+- If a file mixes layouts, as when only some headers have a time, one is chosen. The other headers start no turn, and are flagged.
+- `Sun 1/5/21 9:41` is a date line, and starts no turn, unless Sun is in the participant list. Either way, it's no evidence for a layout.
 - A layout needs two headers to be chosen. One is enough if it names a participant, or if the layout is distinctive, meaning that prose hardly ever fits it, as with `[TIME] NAME: TEXT`.
 - In judging whether timed lines name anybody, a notice, an aside or a name with an empty message counts for neither side.
 - In a layout that isn't distinctive, a name that's used once starts a flagged turn if it's written like the other names. Labels such as "Note" and pieces of sentences start none, unless they're in the participant list.
