@@ -2,6 +2,7 @@
 
 import transcripts { Layout, parse }
 import ./helpers { outline }
+import ./recordings { Speech, Timestamp }
 
 test "Am and a fraction are the speaker's words" {
   text =
@@ -63,4 +64,39 @@ test "a time is read whole if more than blanks parts it from the words" {
 test "a header keeps what it needs in order to fit a layout that's passed" {
   layout = Layout(each("NAME DATETIME TEXT", "NAME TIME\tTEXT"))
   expect outline(parse("Ann 21:41 3/4\tHello.", layout: layout)) == ["Ann @ 21:41 3/4> Hello."]
+}
+
+// By itself, "Ann 9:41 3/4 - or so" is as good a header of "NAME TIME - TEXT". The commonest layout
+// is chosen, so most of the turns here are plain.
+test "a time is the header's alone, and all that follows it is the speaker's" (
+  first: (Timestamp, Speech),
+  second: (Timestamp, Speech),
+) {
+  (template, pattern) = each(
+    ("NAME TIME ", "NAME TIME TEXT"),
+    ("NAME   TIME\u{a0}", "NAME TIME TEXT"),
+    ("NAME TIME\t", "NAME TIME TEXT"),
+    ("NAME | TIME ", "NAME | TIME TEXT"),
+    ("[NAME] TIME ", "[NAME] TIME TEXT"),
+    ("**NAME** TIME ", "**NAME** TIME TEXT"),
+  )
+
+  var text = "", expected = List<Text>()
+  for (name, (time, speech)) in [("Ann", first), ("Speaker 2", second)] {
+    header = template.replace("TIME", time.text()).replace("NAME", name)
+    for words in ["Well.", speech.text(), "So."] {
+      text.add("{header}{words}\n")
+      expected.push("{name} @ {time.text()}> {words}")
+    }
+  }
+
+  transcript = parse(text.repeat(2), layout: Layout(pattern))
+  expect outline(transcript) == expected + expected and transcript.doubts.is_empty()
+  expect parse(text.repeat(2)) == transcript
+}
+
+test "such words are evidence for the layout, as any others are" {
+  words = each("3/4, I think.", "Am, I mean.")
+  expect outline(parse("Ann 01:00 How many?\nBob 01:04 {words}"))
+    == ["Ann @ 01:00> How many?", "Bob @ 01:04> {words}"]
 }

@@ -1,4 +1,5 @@
-// The times that speech-to-text and meeting tools write, as types that tests can draw.
+// The times that speech-to-text and meeting tools write, and the words that may follow them, as
+// types that tests can draw.
 
 type Sixtieths = Int where 0 <= it < 60
 type TwoDigits = Int where 0 <= it < 100
@@ -40,4 +41,59 @@ pub fn Time.in_brackets(self) -> Text {
 
 fn space(is_there: Bool) -> Text {
   if is_there { " " } else { "" }
+}
+
+type Hour = Int where 1 <= it <= 12
+
+table DayHalf | written: Str {
+  morning     | " AM"
+  afternoon   | " pm"
+  attached    | "PM"
+  dotted      | " a.m."
+  unmarked    | ""
+}
+
+// A time that needs no brackets.
+pub type Timestamp = offset(Offset) | clock(Hour, Sixtieths, DayHalf, has_date: Bool)
+
+pub fn Timestamp.text(self) -> Text {
+  match self {
+    :offset(offset) => offset.text()
+    :clock(hour, minute, half, has_date) =>
+      "{if has_date { "1/5/21 " } else { "" }}{hour}:{minute.zero_pad(2)}{half.written}"
+  }
+}
+
+// Each of these starts as some part of a date or a time does.
+table Lookalike | written: Str {
+  verb          | "Am"
+  name          | "Amy"
+  adjective     | "AMAZING"
+  time          | "10:30"
+  decimal       | "3.5"
+  range         | "10-12"
+  year          | "2021"
+  month         | "May 5"
+  weekday       | "Monday"
+  letter        | "Z"
+}
+
+table Ending | written: Str {
+  nothing    | ""
+  words      | " of them"
+  question   | "?"
+  comma      | ", I think."
+  dash       | " - or so"
+  next_line  | "\nor so"
+}
+
+type FirstWord = lookalike(Lookalike) | fraction(TwoDigits, TwoDigits)
+
+pub data Speech { first_word: FirstWord, ending: Ending }
+
+pub fn Speech.text(self) -> Text {
+  match @first_word {
+    :lookalike(word) => "{word.written}{@ending.written}"
+    :fraction(top, bottom) => "{top}/{bottom}{@ending.written}"
+  }
 }
