@@ -1,7 +1,7 @@
 # Notes
 
 ## Open questions about the spec
-None.
+- **Is the `3/4` of `Bob 01:12 3/4` a word, when nothing follows it on the line?** The layout decides. It's a word in `NAME TIME TEXT`, and part of the time in `NAME TIME`, whose words start below. The same goes for `Am`.
 
 ## Rules that must always hold
 1. No line is lost, repeated or moved: the entries, put end to end, are my file.
@@ -10,7 +10,7 @@ None.
 4. If I give a participant list, nobody else becomes a speaker, and every other name in a header is flagged.
 5. A line that fits the layout is never passed over silently: it starts a turn, or it's flagged.
 6. No text, however odd, crashes or hangs my program.
-7. A header's time, in any form that README.md gives, is given whole. None of it ends up in the speaker's name or the turn's words.
+7. A header's time, in any form that README.md gives, is given whole. None of it ends up in the speaker's name or the turn's words, and none of the words end up in it, within the limits that README.md gives.
 
 ## Other rules
 - An unknown name's words get a turn of their own, whose speaker is `:unknown(name)`, since adding them to the turn above would misquote that speaker.
@@ -27,4 +27,5 @@ None.
 - If the headers have dates, a line with none is never a notice or an aside of its own, and a divider is always flagged.
 - Text that WhatsApp on an iPhone marks as its own, such as "This message was deleted", is a flagged notice, even under a participant's name. An attachment is its sender's turn.
 - Square brackets are an aside, except in `items[i]`, a Markdown link or a list of numbers. Parentheses and angle brackets are one only around a cue such as "laughs". A time in parentheses is one if it starts a line. A span such as `[9:00-17:00]` among a speaker's words is theirs.
+- An `Am` or a `3/4` stays in the time if no blank parts them, as in `9:41Am` or `21:41, 3/4`, or if a pattern that I pass needs it there, as `NAME DATETIME TEXT` and one with a tab after `TIME` may.
 - Lines end with LF or CR LF, or with CR in a text that has no LF. Blank lines belong to the entry above, or to a preamble.

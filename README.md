@@ -73,6 +73,8 @@ Layouts are put together from what the text shows, so these are only examples.
 
 A time may have a fraction, as in `00:04.500`, or a frame number, as in `00:00:04:12`. Within a header's square or round brackets it may be a span: two times joined by `-->`, `-` or `–`, with or without spaces. A turn's `time` is all of that, without the brackets. Outside brackets there are no spans, so in `Ann 9:41 - 10:30 suits me` her words start with 10:30.
 
+Where only blanks part a time from the words, as in `NAME TIME TEXT`, an `Am` (spelled so) or two numbers joined by a slash after the time are words: `Bob 01:04 Am I late?`, `Bob 01:12 3/4 of them did.` The limit is that `AM`, `am`, `PM`, `pm` and a date with a year always belong to the time, so in `Bob 01:04 am I late?` he says `I late?` A time in brackets, before the name, or closed by punctuation or the end of its line, as in `NAME TIME`, keeps its `Am` or `3/4`.
+
 Many tools write a time and then just the words, as in `[00:00:04] In Leeds.` Such a file has no layout. A name that follows a time has to have words, on its line or below, or else a colon. If only a period, a dash or the end of the line closes the name, those headers must also outnumber the other timed sentences, unless one names a participant. The text can't always settle this, so the rule has limits:
 - A file with no speakers still gets some if most of its lines are like `[0:07] Yeah. We moved.`, or if even one is like `[0:07] Leeds: that's where.`
 - A file of headers like `[0:07] Ann - Hello` or `0:07 Ann` gets no layout if half of the lines that start with such a time name nobody. Pass the layout or the participants then.
@@ -101,5 +103,5 @@ The code that scans headers, times, names and asides is also proved never to rea
 
 ## What's only tested
 - All of the guessing: which layout is chosen, whether timed lines name anybody, which lines are just a date and a time, which names are speakers, which participant a name means, and what's a notice, a divider or an aside.
-- Which lines fit a pattern, and where the header ends. The proofs take the matcher's word for both. Generated conversations in 16 layouts are read back to test them, and so are generated times with fractions, frames and spans. The samples were written by hand, and not exported from the apps.
+- Which lines fit a pattern, and where the header ends. The proofs take the matcher's word for both. Generated conversations in 16 layouts are read back to test them, and so are generated times with fractions, frames and spans, and first words that resemble a time. The samples were written by hand, and not exported from the apps.
 - That line numbers are right, that `turns()` and `spoken()` leave out only what they should, and that no text makes it crash or hang. A 12 MB chat of 200,000 messages takes about a second.

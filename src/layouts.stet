@@ -5,7 +5,7 @@ must only panic explicitly
 
 import unicode
 import ./blanks
-import ./stamps { Form, Stamp }
+import ./stamps { Form, Place, Stamp }
 import ./vocabulary
 
 type Piece =
@@ -13,7 +13,7 @@ type Piece =
   | gap          // any blanks, or the end of the line
   | tab          // blanks that include a tab
   | indentation  // any blanks, or nothing
-  | stamp(Form, may_span: Bool)
+  | stamp(Form, Place)
   | line_end
 
 pub type Layout {
@@ -76,7 +76,7 @@ pub fn Layout.new(pattern: Str) -> Layout fails PatternError {
       "TIME" | "DATE" | "DATETIME" => {
         if has_stamp { fail :misplaced(token) }
         has_stamp = true
-        pieces.push(:stamp(form_of(token), is_in_brackets(token, pattern)))
+        pieces.push(:stamp(form_of(token), place_of(token, pattern)))
       }
       else => pieces.push(punctuation(token, index == 0))
     }
@@ -130,10 +130,15 @@ table form_of(placeholder: Str) -> Form {
   else       => :time
 }
 
-// One bracket is enough, since the other may be part of the name, as in "Ann (host, 0:03)".
-fn is_in_brackets(placeholder: Str, pattern: Str) -> Bool {
-  (before, after) = pattern.cut_text(placeholder)
-  open_brackets(before) > 0 or (after is some(rest) and open_brackets(rest) < 0)
+fn place_of(placeholder: Str, pattern: Str) -> Place {
+  (before, rest) = pattern.cut_text(placeholder)
+  after = rest else ""
+
+  // One bracket is enough, since the other may be part of the name, as in "Ann (host, 0:03)".
+  if open_brackets(before) > 0 or open_brackets(after) < 0 { return :in_brackets }
+
+  // A tab that the pattern asks for marks the end of the stamp, as punctuation would.
+  if blanks.skip(after) == "TEXT" and not after.has('\t') { :before_words } else { :elsewhere }
 }
 
 // Counts the square and round brackets that the text opens, less those that it closes.
@@ -284,8 +289,15 @@ fn read_pieces(text: Str, pieces: [Piece]) -> Progress? {
         rest = blanks.skip(rest)
         if not rest.is_empty() { return none }
       }
-      :stamp(wanted, may_span) => {
-        found = try stamps.read(blanks.skip_invisible(rest), may_span)
+      :stamp(wanted, place) => {
+        start = blanks.skip_invisible(rest)
+        var found = try stamps.read(start, place)
+
+        // The 3/4 of "Ann 21:41 3/4 hi" is no word if the pattern needs a date.
+        if place == :before_words and not accepts(wanted, found.form) {
+          found = try stamps.read(start)
+        }
+
         if not accepts(wanted, found.form) { return none }
         rest = found.rest
         stamp = found

@@ -69,14 +69,22 @@ fn stamp_first(text: Str) -> List<Text> {
 }
 
 fn name_first(text: Str) -> List<Text> {
-  (before, stamp) = find_stamp(text) else return []
+  (before, longest) = find_stamp(text) else return []
+
+  // In "Bob 0:04 3/4, I think" no header can end after the 3/4, so it's one of Bob's words.
+  stamp = if may_follow_header(split_closing(longest).1) {
+    longest
+  } else {
+    stamps.read(text.last_bytes(text.size - before.size), :before_words) else return []
+  }
+
   (name, link) = unicode.split_suffix_where(before, c => is_link(c) or c is '[' | '(' | '*' | '>')
-  (closing, rest) = unicode.split_prefix_where(stamp.rest, c => c is ']' | ')' | ':' | '*')
+  (closing, rest) = split_closing(stamp)
   opening = enclosures.first_where(pair => name.starts_with(pair.0))?.0 else ""
 
   // In "Ann: 10:30 suits me" the time is one of Ann's words.
   if name.is_empty() or (link.has(':') and closing.is_empty()) { return [] }
-  if not (rest.is_empty() or blanks.starts_blank(rest)) { return [] }
+  if not may_follow_header(rest) { return [] }
 
   // One app may write "Ann 9:41" today and "Ann 1/5/21 9:41" for older messages.
   form = if stamp.form == :date_and_time { Form.time } else { stamp.form }
@@ -88,6 +96,13 @@ fn name_first(text: Str) -> List<Text> {
   separator = separators.first_where(mark => mark.starts_with(" ") and rest.starts_with(mark))
   ["{head}{separator else " "}TEXT"]
 }
+
+// Returns the punctuation that closes a header after its stamp, and the rest of the line.
+fn split_closing(stamp: Stamp) -> (Str, Str) {
+  unicode.split_prefix_where(stamp.rest, c => c is ']' | ')' | ':' | '*')
+}
+
+fn may_follow_header(rest: Str) -> Bool { rest.is_empty() or blanks.starts_blank(rest) }
 
 fn name_then_text(text: Str) -> List<Text> {
   for (opening, closing) in enclosures {
@@ -142,7 +157,7 @@ fn read_stamp(before: Str, text: Str) -> Stamp? {
   if not stamp.has_number() { return none }
 
   // Brackets are counted last, as this is tried at each word of a line.
-  if layouts.open_brackets(before) > 0 { stamps.read(text, may_span: true) } else { stamp }
+  if layouts.open_brackets(before) > 0 { stamps.read(text, :in_brackets) } else { stamp }
 }
 
 // Writes each run of blanks as one space, so that alignment doesn't make a layout look new.

@@ -11,6 +11,12 @@ import ./blanks
 
 pub type Form = time | date | date_and_time
 
+// Where a stamp stands, which decides how far it reaches.
+pub type Place =
+  | in_brackets   // Only here may it be a span, as in "Ann 9:41 - 10:30 suits me" 10:30 is a word.
+  | before_words  // Only blanks part it from a speaker's words, which may start with "Am" or "3/4".
+  | elsewhere
+
 // A date, a time or both, as they were written.
 pub data Stamp { text: Str, form: Form, rest: Str }
 
@@ -60,30 +66,37 @@ const day_halves_before: List<Text> = [
   "上午", "下午", "中午", "晚上", "凌晨", "清晨", "早上", "傍晚", "午前", "午後", "오전", "오후",
 ]
 
-// Reads the longest stamp that starts the text. Only in a header's brackets may that be a span, as
-// the 10:30 of "Ann 9:41 - 10:30 suits me" is one of Ann's words.
-pub fn read(text: Str, may_span: Bool = false) -> Stamp? {
-  (form, after_start) = try read_form(text)
+// Reads the longest stamp that starts the text, and that its place allows.
+pub fn read(text: Str, place: Place = :elsewhere) -> Stamp? {
+  (form, after_start) = try read_form(text, place)
   var rest = after_start
-  if may_span and form != :date { rest = after_span_end(rest) else rest }
+  if place == :in_brackets and form != :date { rest = after_span_end(rest) else rest }
   Stamp { text: blanks.trim(blanks.before(text, rest)), form, rest }
 }
 
 // Reads the " --> 0:04" of "0:00 --> 0:04".
 fn after_span_end(text: Str) -> Str? {
-  (form, rest) = try read_form(blanks.skip(try after_any(blanks.skip(text), span_joints)))
+  end = blanks.skip(try after_any(blanks.skip(text), span_joints))
+  (form, rest) = try read_form(end, :in_brackets)
   if form == :date { none } else { rest }
 }
 
-fn read_form(text: Str) -> (Form, Str)? {
+fn read_form(text: Str, place: Place) -> (Form, Str)? {
   if after_date(text) is some(rest) {
-    end = after_time_of_date(skip_at(rest)) else return (:date, rest)
+    end = after_time_of_date(skip_at(rest), place) else return (:date, rest)
     return (:date_and_time, end)
   }
 
-  rest = try after_time(text, ":")
-  if after_numeric_date(skip_comma(rest)) is some(end) { return (:date_and_time, end) }
+  rest = try after_time(text, ":", place)
+  if after_numeric_date(skip_comma(rest), needs_year: may_start_words(rest, place)) is some(end) {
+    return (:date_and_time, end)
+  }
+
   (:time, rest)
+}
+
+fn may_start_words(text: Str, place: Place) -> Bool {
+  place == :before_words and blanks.starts_blank(text)
 }
 
 // Returns true if the line holds nothing but a date with a day number, and a time. They may be set
@@ -108,9 +121,11 @@ fn after_numbered_date(text: Str) -> Str? {
 }
 
 // Only a date before it tells the time 21.41 from a number.
-fn after_time_of_date(text: Str) -> Str? { after_time(text, ":") else after_time(text, ".") }
+fn after_time_of_date(text: Str, place: Place = :elsewhere) -> Str? {
+  after_time(text, ":", place) else after_time(text, ".", place)
+}
 
-fn after_time(text: Str, separator: Str) -> Str? {
+fn after_time(text: Str, separator: Str, place: Place = :elsewhere) -> Str? {
   from text
 
   start = if after_any(text, day_halves_before) is some(rest) { skip_space(rest) } else { text }
@@ -125,7 +140,7 @@ fn after_time(text: Str, separator: Str) -> Str? {
     rest = after_fraction(rest) else rest
   }
 
-  if hour <= 12 {
+  if hour <= 12 and not (may_start_words(rest, place) and skip_space(rest).starts_with("Am")) {
     rest = after_word(skip_space(rest), day_halves_after) else rest
   }
 
@@ -175,7 +190,7 @@ fn after_trailing_weekday(text: Str) -> Str? {
 }
 
 // Reads 2021-01-05, 1/5/21, 05.01.2021, 2021. 1. 5. or 31/12.
-fn after_numeric_date(text: Str) -> Str? {
+fn after_numeric_date(text: Str, needs_year: Bool = false) -> Str? {
   (first, after_first) = try read_number(text, 1, 4)
   separator = after_first.first_bytes(1)
   if separator is not "/" | "-" | "." { return none }
@@ -187,7 +202,7 @@ fn after_numeric_date(text: Str) -> Str? {
     return if separator == "." { rest.trim_prefix(".") } else { rest }
   }
 
-  if separator == "/" and 1 <= first <= 31 { after_second } else { none }
+  if not needs_year and separator == "/" and 1 <= first <= 31 { after_second } else { none }
 }
 
 fn after_date_separator(text: Str, separator: Str) -> Str? {

@@ -86,10 +86,10 @@ test "what follows a time isn't always a fraction or a frame" {
 
 test "a span joins two times" {
   span = each("9:41 AM – 9:45 AM", "1/5/21, 9:41 - 9:45", "00:00:00,000  -->  00:00:04,000")
-  expect read(span, may_span: true)?.text == span and read(span)?.text != span
+  expect read(span, :in_brackets)?.text == span and read(span)?.text != span
 
   (start, rest) = each(("9:41", " - Ann"), ("9:41", " - May 5"), ("9:41", " -- 9:45"))
-  expect read("{start}{rest}", may_span: true)?.rest == rest
+  expect read("{start}{rest}", :in_brackets)?.rest == rest
 }
 
 test "PM is a name after an hour that a 12-hour clock doesn't have" {
