@@ -7,8 +7,9 @@ import ./recordings { Speech, Timestamp }
 test "Am and a fraction are the speaker's words" {
   text =
     "Ann 01:00 Hello.\nBob 01:04 Am I late?\nAnn 01:09 No. Who came?\nBob 01:12 3/4 of them did."
+  with_colons = text.replace(" 01:", ": 01:")
   transcript =
-    each(parse(text), parse(text.replace(" 01:", ": 01:"), layout: Layout("NAME: TIME TEXT")))
+    each(parse(text), parse(with_colons), parse(with_colons, layout: Layout("NAME: TIME TEXT")))
 
   expect transcript.doubts.is_empty()
   expect outline(transcript) == [

@@ -1,0 +1,96 @@
+// Times that have no brackets, and stand where a turn's words would start.
+
+import transcripts { Doubt, Layout, parse }
+import ./helpers { outline, speakers }
+
+const interview = """
+  Ann Lee: 00:00 So where did you grow up?
+  Speaker 2: 00:04 In Leeds.
+  Ann Lee: 00:11 And then?
+  Speaker 2: 00:15 Hull.
+  """
+
+test "a time on every turn belongs to the header" {
+  transcript = parse(interview)
+  expect transcript.layout?.pattern == "NAME: TIME TEXT" and transcript.doubts.is_empty()
+  expect outline(transcript) == [
+    "Ann Lee @ 00:00> So where did you grow up?",
+    "Speaker 2 @ 00:04> In Leeds.",
+    "Ann Lee @ 00:11> And then?",
+    "Speaker 2 @ 00:15> Hull.",
+  ]
+}
+
+test "an unknown speaker's turns count too" {
+  transcript = parse(interview, participants: ["Ann Lee"])
+  expect outline(transcript) == [
+    "Ann Lee @ 00:00> So where did you grow up?",
+    "Speaker 2 (unknown) @ 00:04> In Leeds.",
+    "Ann Lee @ 00:11> And then?",
+    "Speaker 2 (unknown) @ 00:15> Hull.",
+  ]
+
+  expect transcript.doubts
+    == [2, 4].map(n => Doubt { line_number: n, reason: :unknown_name("Speaker 2") })
+}
+
+test "a layout that's passed leaves the time in the words" {
+  expect outline(parse(interview, layout: Layout("NAME: TEXT")))[1] == "Speaker 2> 00:04 In Leeds."
+}
+
+test "tabs or several spaces may surround the time" {
+  text = """
+    Ann:\t00:00:00\tHello.
+    Bob:\t00:00:04\t10:30 suits me.
+    Ann:\t00:00:09\tGood.
+    Bob:\t00:00:12\tYes.
+    """
+
+  transcript = parse(each(text, text.replace("\t", " ".repeat(10)), text.replace(":\t", "\t")))
+  expect transcript.doubts.is_empty()
+  expect outline(transcript) == [
+    "Ann @ 00:00:00> Hello.",
+    "Bob @ 00:00:04> 10:30 suits me.",
+    "Ann @ 00:00:09> Good.",
+    "Bob @ 00:00:12> Yes.",
+  ]
+}
+
+test "the words may start on the next line" {
+  text = "Ann: 0:00\nHello.\nBob: 0:04\nHi.\nAnn: 0:09\nWell.\nBob: 0:12\nYes."
+  transcript = parse(text.replace(": ", each(": ", "\t")))
+  expect transcript.doubts.is_empty()
+  expect outline(transcript)
+    == ["Ann @ 0:00> Hello.", "Bob @ 0:04> Hi.", "Ann @ 0:09> Well.", "Bob @ 0:12> Yes."]
+}
+
+test "a chat about when to meet keeps its words" {
+  lines = [
+    "Ann: When shall we meet?",
+    "Bob: 10:30 suits me",
+    "Ann: 11:00 is better",
+    "Bob: 11:15 then",
+    "Ann: 11:15 it is",
+  ]
+
+  (first, end) = each((0, 5), (1, 3), (1, 4))
+  transcript = parse(lines[first..end].join("\n"))
+  expect transcript.layout?.pattern == "NAME: TEXT"
+  expect outline(transcript) == lines[first..end].map(line => line.replace(": ", "> "))
+}
+
+fn with_third_line(line: Str) -> Text {
+  "Ann: 00:00 Hello.\nBob: 00:04 Hi.\n{line}\nAnn: 00:09 Well.\nBob: 00:15 Bye."
+}
+
+test "one turn with no time leaves all the times in the words" {
+  transcript = parse(with_third_line("Cy: Sorry I'm late."))
+  expect transcript.layout?.pattern == "NAME: TEXT"
+  expect speakers(transcript) == ["Ann", "Bob", "Cy", "Ann", "Bob"]
+}
+
+test "a line that starts no turn needs no time" {
+  transcript = parse(with_third_line("Note: bring a coat"))
+  expect transcript.layout?.pattern == "NAME: TIME TEXT" and transcript.turns().size == 4
+  expect outline(transcript)[1] == "Bob @ 00:04> Hi.\nNote: bring a coat"
+}
