@@ -2,6 +2,7 @@
 
 import transcripts { Doubt, Layout, parse }
 import ./helpers { outline, speakers }
+import ./recordings { Speech, Timestamp }
 
 const interview = """
   Ann Lee: 00:00 So where did you grow up?
@@ -93,4 +94,62 @@ test "a line that starts no turn needs no time" {
   transcript = parse(with_third_line("Note: bring a coat"))
   expect transcript.layout?.pattern == "NAME: TIME TEXT" and transcript.turns().size == 4
   expect outline(transcript)[1] == "Bob @ 00:04> Hi.\nNote: bring a coat"
+}
+
+// A header that has no time.
+table Style | template: Str {
+  colon     | "NAME: "
+  spaces    | "NAME:          "
+  colon_tab | "NAME:\t"
+  tab       | "NAME\t"
+  bold      | "**NAME:** "
+  square    | "[NAME]: "
+  indented  | "  NAME: "
+}
+
+fn Style.header(self, name: Str) -> Text { @template.replace("NAME", name) }
+
+// What comes between a time and the words.
+table Gap | blanks: Str {
+  space   | " "
+  spaces  | "          "
+  tab     | "\t"
+  newline | "\n"
+}
+
+table Voice | display_name: Str {
+  ann       | "Ann Lee"
+  numbered  | "Speaker 2"
+  capitals  | "MODERATOR"
+  chinese   | "张三"
+}
+
+data Remark { voice: Voice, time: Timestamp, gap: Gap, speech: Speech }
+
+test "a time is the header's if four or more turns all start with one, and else a word" (
+  remarks: [Remark],
+  is_one_untimed: Bool,
+) {
+  style = each(Style.all)
+  var text = "", timed = List<Text>(), untimed = List<Text>()
+  for (name, words) in [("Ann Lee", "Hello."), ("Speaker 2", "Hi.")] {
+    text.add("{style.header(name)}0:00 {words}\n")
+    timed.push("{name} @ 0:00> {words}")
+    untimed.push("{name}> 0:00 {words}")
+  }
+
+  for remark in remarks {
+    (name, time, words) = (remark.voice.display_name, remark.time.text(), remark.speech.text())
+    text.add("{style.header(name)}{time}{remark.gap.blanks}{words}\n")
+    timed.push("{name} @ {time}> {words}")
+    untimed.push("{name}> {time}{remark.gap.blanks}{words}")
+  }
+
+  if is_one_untimed {
+    text.add("{style.header("Cy")}Sorry I'm late.\n")
+    untimed.push("Cy> Sorry I'm late.")
+  }
+
+  expect outline(parse(text))
+    == if timed.size >= 4 and not is_one_untimed { timed } else { untimed }
 }
