@@ -11,11 +11,12 @@
 5. A line that fits the layout is never passed over silently: it starts a turn, or it's flagged.
 6. No text, however odd, crashes or hangs my program.
 7. A header's time, in any form that README.md gives, is given whole. None of it ends up in the speaker's name or the turn's words, and none of the words end up in it, within the limits that README.md gives.
+8. Taking the times out of the words never costs anyone a turn.
 
 ## Other rules
 - An unknown name's words get a turn of their own, whose speaker is `:unknown(name)`, since adding them to the turn above would misquote that speaker.
 - If no layout recurs, the layout is none, the whole text is one preamble, and its first line of text is flagged.
-- If a file mixes layouts, as when only some headers have a time, one is chosen. The other headers start no turn, and are flagged.
+- If a file mixes layouts, as when only some headers have a time, one is chosen. The headers that don't fit it start no turn, and are flagged.
 - `Sun 1/5/21 9:41` is a date line, and starts no turn, unless Sun is in the participant list. Either way, it's no evidence for a layout.
 - A layout needs two headers to be chosen. One is enough if it names a participant, or if the layout is distinctive, meaning that prose hardly ever fits it, as with `[TIME] NAME: TEXT`.
 - In judging whether timed lines name anybody, a notice, an aside or a name with an empty message counts for neither side.
@@ -27,5 +28,6 @@
 - If the headers have dates, a line with none is never a notice or an aside of its own, and a divider is always flagged.
 - Text that WhatsApp on an iPhone marks as its own, such as "This message was deleted", is a flagged notice, even under a participant's name. An attachment is its sender's turn.
 - Square brackets are an aside, except in `items[i]`, a Markdown link or a list of numbers. Parentheses and angle brackets are one only around a cue such as "laughs". A time in parentheses is one if it starts a line. A span such as `[9:00-17:00]` among a speaker's words is theirs.
+- The rule of four turns that all start with a time applies to any inferred layout that has no time. A time that punctuation touches, as in `Bob: 10:30, I think`, doesn't count. If every time has its line to itself, the layout ends with `TIME`, and if the same dash or bar follows every time, that's part of the header too.
 - An `Am` or a `3/4` stays in the time if no blank parts them, as in `9:41Am` or `21:41, 3/4`, or if a pattern that I pass needs it there, as `NAME DATETIME TEXT` and one with a tab after `TIME` may.
 - Lines end with LF or CR LF, or with CR in a text that has no LF. Blank lines belong to the entry above, or to a preamble.

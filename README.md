@@ -67,11 +67,16 @@ Layouts are put together from what the text shows, so these are only examples.
 | `21:41 <ann> hi` | `TIME <NAME> TEXT` |
 | `21:41:05 From Ann to Everyone: hi` | `TIME From NAME to RECIPIENT: TEXT` |
 | `Ann (00:01:02): hi` | `NAME (TIME): TEXT` |
+| `Ann: 00:04 hi` | `NAME: TIME TEXT` |
 | `Ann  0:03`, with the words below | `NAME TIME` |
 | `**Ann:** hi` | `**NAME:** TEXT` |
 | `Q. Where were you?` | `NAME. TEXT` |
 
 A time may have a fraction, as in `00:04.500`, or a frame number, as in `00:00:04:12`. Within a header's square or round brackets it may be a span: two times joined by `-->`, `-` or `–`, with or without spaces. A turn's `time` is all of that, without the brackets. Outside brackets there are no spans, so in `Ann 9:41 - 10:30 suits me` her words start with 10:30.
+
+A time with no brackets after a name's colon or tab belongs to the header if the file has four or more turns, and every one of them starts with a time on its header's line. Otherwise it's among the words. The text can't always tell an interview from a chat about when to meet, so the rule has limits:
+- A chat of four or more turns that are all like `Bob: 10:30 suits me` loses those times from its words. Pass `NAME: TEXT` then.
+- An interview keeps its times in the words if it has fewer than four turns, or if even one has no time. Pass `NAME: TIME TEXT` then, though a line with no time starts no turn in that.
 
 Where only blanks part a time from the words, as in `NAME TIME TEXT`, an `Am` (spelled so) or two numbers joined by a slash after the time are words: `Bob 01:04 Am I late?`, `Bob 01:12 3/4 of them did.` The limit is that `AM`, `am`, `PM`, `pm` and a date with a year always belong to the time, so in `Bob 01:04 am I late?` he says `I late?` A time in brackets, before the name, or closed by punctuation or the end of its line, as in `NAME TIME`, keeps its `Am` or `3/4`.
 
@@ -102,6 +107,6 @@ These hold for every call that returns.
 The code that scans headers, times, names and asides is also proved never to read out of bounds.
 
 ## What's only tested
-- All of the guessing: which layout is chosen, whether timed lines name anybody, which lines are just a date and a time, which names are speakers, which participant a name means, and what's a notice, a divider or an aside.
+- All of the guessing: which layout is chosen, whether timed lines name anybody, whether a time is the header's or a word, which lines are just a date and a time, which names are speakers, which participant a name means, and what's a notice, a divider or an aside.
 - Which lines fit a pattern, and where the header ends. The proofs take the matcher's word for both. Generated conversations in 16 layouts are read back to test them, and so are generated times with fractions, frames and spans, and first words that resemble a time. The samples were written by hand, and not exported from the apps.
 - That line numbers are right, that `turns()` and `spoken()` leave out only what they should, and that no text makes it crash or hang. A 12 MB chat of 200,000 messages takes about a second.

@@ -10,6 +10,7 @@ import ./src/doubts as reasons
 import ./src/inference
 import ./src/layouts
 import ./src/lines as line_splitting
+import ./src/opening_times
 import ./src/reading { Reading, Start }
 import ./src/rosters { Roster }
 
@@ -93,10 +94,17 @@ pub fn parse(text: Str, participants: List<Text>? = none, layout: Layout? = none
 
   lines = line_splitting.split(text)
   roster = participants.map(list => Roster(list))
-  chosen = layout else inference.infer(lines, roster)
-  readings = match chosen {
+  var chosen = layout else inference.infer(lines, roster)
+  var readings = match chosen {
     some(known) => reading.read(lines, known, roster)
     none => reading.read_without_layout(lines)
+  }
+
+  if layout is none
+      and chosen is some(inferred)
+      and opening_times.reread(lines, inferred, readings, roster) is some((timed, timed_readings)) {
+    chosen = timed
+    readings = timed_readings
   }
 
   Transcript {

@@ -48,6 +48,11 @@ const placeholders: List<Text> = ["NAME", "RECIPIENT", "TEXT", "DATETIME", "DATE
 
 const marker_characters = ascii_set("-<>*=!")
 
+// What may take the place of a pattern's TEXT if every turn opens with a time, strictest first.
+const timed_endings: List<Text> = [
+  "TIME", "TIME - TEXT", "TIME – TEXT", "TIME — TEXT", "TIME | TEXT", "TIME TEXT",
+]
+
 // Reads a pattern such as "[TIME] NAME: TEXT". README.md gives the rules.
 pub fn Layout.new(pattern: Str) -> Layout fails PatternError {
   var before_name: List<Piece>? = none, after_name: List<Piece>? = none
@@ -203,6 +208,14 @@ fn Layout.find_leading_stamp(self) -> Size? {
 }
 
 fn opens_name(piece: Piece) -> Bool { piece is :mark("<" | "[" | "**" | "From") }
+
+// Returns the layouts that also have a time where this one's words start.
+internal fn Layout.with_opening_time(self) -> List<Layout> {
+  head = @pattern.strip_suffix("TEXT") else return []
+
+  // A second time is refused, so a layout that has one gives none.
+  timed_endings.filter_map(ending => some(Layout("{head}{ending}")) catch _ { none })
+}
 
 // Counts what a line needs in order to fit, apart from a name.
 internal fn Layout.landmarks(self) -> Int {

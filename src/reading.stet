@@ -30,6 +30,11 @@ pub type Start = turn(Speaker, Header) | interruption(Interruption) | preamble
 // A line with no `start` continues the entry above it.
 pub data Reading { start: Start? = none, doubt: Reason? = none }
 
+// Returns whose turn the line starts, if it starts one.
+pub fn Reading.speaker(self) -> read Speaker? {
+  if @start is some(:turn(speaker, _)) { speaker } else { none }
+}
+
 // A turn starts only with the line's own header, and a header that starts none is flagged.
 pub spec fn Reading.follows_layout(self, line: Str, layout: Layout) -> Bool {
   if @start is some(:turn(_, header)) {

@@ -65,6 +65,23 @@ test "the words may start on the next line" {
     == ["Ann @ 0:00> Hello.", "Bob @ 0:04> Hi.", "Ann @ 0:09> Well.", "Bob @ 0:12> Yes."]
 }
 
+test "what closes every time is part of the header" {
+  (time, closing, pattern) = each(
+    ("0:04", " - ", "NAME: TIME - TEXT"),
+    ("0:04", " | ", "NAME: TIME | TEXT"),
+    ("21:41 3/4", "\n", "NAME: TIME"),
+  )
+
+  transcript = parse("Ann: {time}{closing}Hello.\nBob: {time}{closing}Hi.\n".repeat(2))
+  expect transcript.layout?.pattern == pattern
+  expect outline(transcript)[..2] == ["Ann @ {time}> Hello.", "Bob @ {time}> Hi."]
+}
+
+test "a header that has a time takes no second one" {
+  header = each("[9:41] Ann: ", "Ann: [9:41] ", "Ann 9:41 ")
+  expect outline(parse("{header}10:30 suits me\n".repeat(4)))[0] == "Ann @ 9:41> 10:30 suits me"
+}
+
 test "a chat about when to meet keeps its words" {
   lines = [
     "Ann: When shall we meet?",
@@ -120,7 +137,7 @@ table Gap | blanks: Str {
 table Voice | display_name: Str {
   ann       | "Ann Lee"
   numbered  | "Speaker 2"
-  capitals  | "MODERATOR"
+  one_word  | "Moderator"
   chinese   | "张三"
 }
 
