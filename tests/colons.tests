@@ -73,3 +73,9 @@ test "a contact may be named after another" {
 test "an IRC rank is no part of the speaker" {
   expect speakers(parse("21:41 < ann> a\n21:42 <@ann> b\n21:43 <+bob> c")) == ["ann", "ann", "bob"]
 }
+
+test "a label in bold type leaves the stars out of the names and the words" {
+  transcript = parse("**Ann:** a\n**Bob:** b\n**Note:** c\n**Ann:** d")
+  expect transcript.layout?.pattern == "**NAME:** TEXT"
+  expect transcript.turns().map(turn => turn.text) == ["a", "b\n**Note:** c", "d"]
+}
