@@ -79,3 +79,22 @@ test "a label in bold type leaves the stars out of the names and the words" {
   expect transcript.layout?.pattern == "**NAME:** TEXT"
   expect transcript.turns().map(turn => turn.text) == ["a", "b\n**Note:** c", "d"]
 }
+
+table Lead | written: Str {
+  speaker  | "Ann"
+  guest    | "Cy Young"
+  label    | "Date"
+  step     | "Step 2"
+  cue      | "laughs"
+  phrase   | "Two things"
+  sentence | "said Ann"
+}
+
+test "what encloses the names changes neither who speaks nor what's doubted" (leads: [Lead]) {
+  header = each("**NAME:**", "**NAME**:", "[NAME]:", "<NAME>:", "【NAME】:")
+  written = ["Ann", "Bob", "Ann"] + leads.map(lead => lead.written)
+  plain = parse(written.map(name => "{name}: hi\n").join(""))
+  enclosed = parse(written.map(name => "{header.replace("NAME", name)} hi\n").join(""))
+  expect enclosed.layout?.pattern == "{header} TEXT"
+  expect speakers(enclosed) == speakers(plain) and enclosed.doubts == plain.doubts
+}
