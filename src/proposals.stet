@@ -113,6 +113,9 @@ fn name_then_text(text: Str) -> List<Text> {
     // A line such as "[door slams]" is an aside, however often it comes back.
     if opening == "[" and rest.is_empty() and not names.look(name).is_proper() { return [] }
     enclosed = "{opening}NAME{closing}{if rest.starts_with(":") { ":" } else { "" }} TEXT"
+
+    // With its stars, the label of "**Note:** …" would pass for a name, and tip the vote.
+    if enclosed.has(':') and not names.look(name).may_be_name() { return [enclosed] }
     return [enclosed] + colon_patterns(text)
   }
 
