@@ -29,5 +29,6 @@
 - Text that WhatsApp on an iPhone marks as its own, such as "This message was deleted", is a flagged notice, even under a participant's name. An attachment is its sender's turn.
 - Square brackets are an aside, except in `items[i]`, a Markdown link or a list of numbers. Parentheses and angle brackets are one only around a cue such as "laughs". A time in parentheses is one if it starts a line. A span such as `[9:00-17:00]` among a speaker's words is theirs.
 - The rule of four turns that all start with a time applies to any inferred layout that has no time. A time that punctuation touches, as in `Bob: 10:30, I think`, doesn't count. If every time has its line to itself, the layout ends with `TIME`, and if the same dash or bar follows every time, that's part of the header too.
+- Where a time with no brackets follows the name's colon or tab, a name that would be rejected, or a label that's used once or twice, is judged as if the layout had no time. After any other separator, if taking out the times would cost a turn, they stay in the words.
 - An `Am` or a `3/4` stays in the time if no blank parts them, as in `9:41Am` or `21:41, 3/4`, or if a pattern that I pass needs it there, as `NAME DATETIME TEXT` and one with a tab after `TIME` may.
 - Lines end with LF or CR LF, or with CR in a text that has no LF. Blank lines belong to the entry above, or to a preamble.

@@ -16,6 +16,23 @@ data Totals { counts: Map<Text, Int>, headers: Int, usual_look: Look }
 const often = 3
 
 pub fn Census.new(lines: [Str], layout: Layout) -> Census {
+  var census = judge_names(lines, layout)
+  plain = layout.without_opening_time() else return census
+
+  // Words may start with a time too, so one there neither rules out a speaker, nor makes one of the
+  // label in "**Duration:** 45:12".
+  unsure = census.standings.filter_map((name, standing) => {
+    is_label = standing == :doubtful and not names.look(name).may_be_name()
+    if standing == :rejected or is_label { some(name) } else { none }
+  })
+
+  if unsure.is_empty() { return census }
+  without_times = judge_names(lines, plain)
+  for name in unsure { census.standings[name] = without_times.standing(name) }
+  census
+}
+
+fn judge_names(lines: [Str], layout: Layout) -> Census {
   var spellings = Map<Text, Int>()
   for line in lines {
     if layout.header(line) is some(header) { spellings.increment(names.without_rank(header.name)) }

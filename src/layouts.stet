@@ -217,6 +217,13 @@ internal fn Layout.with_opening_time(self) -> List<Layout> {
   timed_endings.filter_map(ending => some(Layout("{head}{ending}")) catch _ { none })
 }
 
+// Undoes `with_opening_time`, if the time follows the name's colon or tab.
+internal fn Layout.without_opening_time(self) -> Layout? {
+  ending = try timed_endings.first_where(ending => @pattern.ends_with(ending))
+  plain = Layout("{@pattern.trim_suffix(ending)}TEXT") catch _ { return none }
+  if plain.has_colon_after_name() or plain.after_name.has(:tab) { plain } else { none }
+}
+
 // Counts what a line needs in order to fit, apart from a name.
 internal fn Layout.landmarks(self) -> Int {
   @before_name.sum(weight) + @after_name.sum(weight) + (@after_recipient else []).sum(weight)

@@ -114,14 +114,14 @@ test "a line that starts no turn needs no time" {
 }
 
 // A header that has no time.
-table Style | template: Str {
-  colon     | "NAME: "
-  spaces    | "NAME:          "
-  colon_tab | "NAME:\t"
-  tab       | "NAME\t"
-  bold      | "**NAME:** "
-  square    | "[NAME]: "
-  indented  | "  NAME: "
+table Style | template: Str     | pattern: Str {
+  colon     | "NAME: "          | "NAME: TEXT"
+  spaces    | "NAME:          " | "NAME: TEXT"
+  colon_tab | "NAME:\t"         | "NAME: TEXT"
+  tab       | "NAME\t"          | "NAME\tTEXT"
+  bold      | "**NAME:** "      | "**NAME:** TEXT"
+  square    | "[NAME]: "        | "[NAME]: TEXT"
+  indented  | "  NAME: "        | " NAME: TEXT"
 }
 
 fn Style.header(self, name: Str) -> Text { @template.replace("NAME", name) }
@@ -169,4 +169,53 @@ test "a time is the header's if four or more turns all start with one, and else 
 
   expect outline(parse(text))
     == if timed.size >= 4 and not is_one_untimed { timed } else { untimed }
+}
+
+// With a time, a tab or bold type makes a layout distinctive, and names are judged by other rules.
+test "a contact who's named after another keeps their turns, and a label gets none" {
+  style = each(Style.all)
+  talk = ["Ann", "Bob", "Ann from work", "Ann", "Ann from work"]
+  text = "{style.header("Duration")}45:12\n"
+    + talk.map(name => "{style.header(name)}0:04 Hi.\n").join("")
+
+  transcript = parse(text)
+  expect outline(transcript)[1..] == talk.map(name => "{name} @ 0:04> Hi.")
+  expect transcript.entries[0].kind == :preamble
+}
+
+table Lead | written: Str {
+  usual    | "Ann"
+  capitals | "BOB"
+  shouted  | "CY"
+  lower    | "mum"
+  verb     | "Ann from work"
+  initials | "PS"
+  label    | "Note"
+  phrase   | "Two things"
+  words    | "some more"
+  sentence | "And then he said"
+}
+
+test "the times come out of the words, and cost nobody a turn, whatever the names" (
+  leads: [(Lead, Bool)],
+  has_list: Bool,
+) {
+  style = each(Style.all)
+  var text = "{style.header("Ann")}0:00 Hello.\n".repeat(2)
+  for (lead, has_time) in leads {
+    is_timed = has_time or lead is :usual | :capitals | :shouted | :verb
+    text.add("{style.header(lead.written)}{if is_timed { "0:04 " } else { "" }}Hi.\n")
+  }
+
+  participants: List<Text>? = if has_list { ["Ann"] } else { none }
+  before = parse(text, participants, Layout(style.pattern)).turns()
+  transcript = parse(text, participants)
+  after = transcript.turns()
+  for turn in before {
+    expect after.any(kept => kept.line_number == turn.line_number and kept.speaker == turn.speaker)
+  }
+
+  is_covered = before.size >= 4 and before.all(turn => turn.text.starts_with("0:0"))
+  expect after.all(turn => (turn.time is not none) == is_covered)
+  expect parse(text, participants, transcript.layout) == transcript
 }
