@@ -103,6 +103,7 @@ These hold for every call that returns.
 - A turn's text is all of its source after the header, apart from whitespace at the ends. Its `parts()`, put end to end, are that text.
 - With a participant list, every `:named` speaker is in the list, and every `:unknown` speaker's turn is flagged.
 - Every line that fits the layout starts a turn or is flagged.
+- When times are taken out of the words, every turn keeps its line and its speaker. This is checked on every call, and the times stay in the words if it wouldn't hold. Whether they're taken out at all is only tested.
 
 The code that scans headers, times, names and asides is also proved never to read out of bounds.
 

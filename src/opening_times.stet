@@ -23,6 +23,13 @@ pub fn reread(
       and (every after in timed_readings { after.follows_roster(roster) })
   }
 
+  // Taking the times out of the words costs nobody a turn.
+  claim if result is some((_, timed_readings)) {
+    every index, before in readings {
+      if before.speaker() is some(speaker) { timed_readings[index].speaker() == speaker }
+    }
+  }
+
   if readings.count(line => line.speaker() is not none) < fewest_turns { return none }
   timed =
     try layout.with_opening_time().first_where(other => fits_every_turn(other, lines, readings))

@@ -40,6 +40,17 @@ fn interview(questions: Int) -> Text {
   text
 }
 
+// The text is read twice, and the label has its names judged once more.
+fn timed_interview(questions: Int) -> Text {
+  var text = "Duration: 45:12\n"
+  for n in 0..questions {
+    time = "{n / 60 % 1000}:{(n % 60).zero_pad(2)}"
+    text.add("Ann Lee: {time} Am I right about year {n}?\nSpeaker 2: {time} 3/4 of it, yes.\n")
+  }
+
+  text
+}
+
 // Each line that could be a header has punctuation of its own, and so proposes a new layout.
 fn timed_speech(exchanges: Int) -> Text {
   var text = ""
@@ -54,6 +65,7 @@ fn timed_speech(exchanges: Int) -> Text {
 fn main() {
   check("chat", chat(200_000), 200_000)
   check("interview", interview(50_000), 100_000)
+  check("timed interview", timed_interview(100_000), 200_000)
   check("timed speech", timed_speech(50_000), 0)
 
   check("long divider", "--- 5{"\u{200f}".repeat(300_000)}/1/21 ---\n{interview(20_000)}", 40_000)
@@ -79,6 +91,7 @@ fn main() {
   ] {
     long = filler.repeat(300_000)
     check("in a turn {filler.percent_encode()}", "{talk}{long}x", 3)
+    check("after a time {filler.percent_encode()}", "{timed_interview(2)}Ann Lee: 0:09 {long}x", 5)
     check("in a name {filler.percent_encode()}", "{talk}c\nx{long}x: d", 3)
   }
 }

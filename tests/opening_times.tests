@@ -183,6 +183,11 @@ test "a contact who's named after another keeps their turns, and a label gets no
   expect transcript.entries[0].kind == :preamble
 }
 
+test "the times stay in the words if taking them out would cost a turn" {
+  text = "[Ann] 0:00\nHello.\n[Ann from work] 0:04 Hi.\n".repeat(2)
+  expect outline(parse(text))[..2] == ["Ann> 0:00\nHello.", "Ann from work> 0:04 Hi."]
+}
+
 table Lead | written: Str {
   usual    | "Ann"
   capitals | "BOB"
