@@ -78,7 +78,7 @@ A time with no brackets after a name's colon or tab belongs to the header if the
 - A chat of four or more turns that are all like `Bob: 10:30 suits me` loses those times from its words. Pass `NAME: TEXT` then.
 - An interview keeps its times in the words if it has fewer than four turns, or if even one has no time. Pass `NAME: TIME TEXT` then, though a line with no time starts no turn in that.
 
-Where only blanks part a time from the words, as in `NAME TIME TEXT`, an `Am` (spelled so) or two numbers joined by a slash after the time are words: `Bob 01:04 Am I late?`, `Bob 01:12 3/4 of them did.` The limit is that `AM`, `am`, `PM`, `pm` and a date with a year always belong to the time, so in `Bob 01:04 am I late?` he says `I late?` A time in brackets, before the name, or closed by punctuation or the end of its line, as in `NAME TIME`, keeps its `Am` or `3/4`.
+Where only blanks part a time from the words, as in `NAME TIME TEXT`, an `Am` (spelled so) or two numbers joined by a slash after the time are words: `Bob 01:04 Am I late?`, `Bob 01:12 3/4 of them did.` The limit is that `AM`, `am`, `PM`, `pm` and a date with a year always belong to the time, so in `Bob 01:04 am I late?` he says `I late?` A time in brackets, before the name, or closed by punctuation or the end of its line, as in `NAME TIME`, keeps its `Am` or `3/4`. So a file in which half of the lines are like `Bob 01:12 3/4`, with nothing more, may be taken for `NAME TIME`. Pass the layout then.
 
 Many tools write a time and then just the words, as in `[00:00:04] In Leeds.` Such a file has no layout. A name that follows a time has to have words, on its line or below, or else a colon. If only a period, a dash or the end of the line closes the name, those headers must also outnumber the other timed sentences, unless one names a participant. The text can't always settle this, so the rule has limits:
 - A file with no speakers still gets some if most of its lines are like `[0:07] Yeah. We moved.`, or if even one is like `[0:07] Leeds: that's where.`

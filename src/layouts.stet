@@ -212,9 +212,13 @@ fn opens_name(piece: Piece) -> Bool { piece is :mark("<" | "[" | "**" | "From") 
 // Returns the layouts that also have a time where this one's words start.
 internal fn Layout.with_opening_time(self) -> List<Layout> {
   head = @pattern.strip_suffix("TEXT") else return []
+  var patterns = timed_endings.map(ending => "{head}{ending}")
+
+  // "NAME:TEXT" allows blanks before the words, but "NAME:TIME" has to ask for them.
+  if head.trim_end() == head { patterns += timed_endings.map(ending => "{head} {ending}") }
 
   // A second time is refused, so a layout that has one gives none.
-  timed_endings.filter_map(ending => some(Layout("{head}{ending}")) catch _ { none })
+  patterns.filter_map(pattern => some(Layout(pattern)) catch _ { none })
 }
 
 // Undoes `with_opening_time`, if the time follows the name's colon or tab.

@@ -77,6 +77,12 @@ test "what closes every time is part of the header" {
   expect outline(transcript)[..2] == ["Ann @ {time}> Hello.", "Bob @ {time}> Hi."]
 }
 
+test "a full-width colon may have a blank after it, or not" {
+  colon = each("\u{ff1a}", "\u{ff1a} ")
+  transcript = parse("张三{colon}0:00\n你好\n李四{colon}0:04 再见\n".repeat(2))
+  expect outline(transcript)[..2] == ["张三 @ 0:00> 你好", "李四 @ 0:04> 再见"]
+}
+
 test "a header that has a time takes no second one" {
   header = each("[9:41] Ann: ", "Ann: [9:41] ", "Ann 9:41 ")
   expect outline(parse("{header}10:30 suits me\n".repeat(4)))[0] == "Ann @ 9:41> 10:30 suits me"
