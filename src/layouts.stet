@@ -178,7 +178,7 @@ internal fn Layout.header(self, line: Str) -> Header? {
     stamp = stamp else after.stamp
   }
 
-  Header { name, recipient, stamp, size: blanks.before(line, rest).size }
+  Header { name, recipient, stamp, size: blanks.before(line, blanks.skip(rest)).size }
 }
 
 // If the layout has its time before the name, reads that much of a line. Returns the time, and the

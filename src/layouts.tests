@@ -31,6 +31,10 @@ test "invisible marks are no part of a name" {
   expect fields("[DATETIME] NAME: TEXT", line) == ("+1 555 0100", "1/5/21, 9:41", "hi")
 }
 
+test "a header has the blanks after it, even if the pattern doesn't ask for any" {
+  expect Layout(each("NAME:TEXT", "NAME: TEXT")).header_size("Ann: \u{a0}hi") == 7
+}
+
 test "a header may name a recipient" {
   layout = Layout("TIME From NAME to RECIPIENT: TEXT")
   header = try layout.header("10:01:02 From Ann Lee to Everyone: go to bed")

@@ -58,6 +58,11 @@ test "an aside doesn't cut a speaker off from their words" {
   expect outline_of("Ann: a\n[pause]\nb\nBob:\n[nods]") == ["Ann> a\n[pause]\nb", "Bob> [nods]"]
 }
 
+test "nor does it where the pattern has no space before the words" {
+  expect outline_of("Ann:a\nBob:\n[nods]\nAnn:b\nBob:c")[1..3] == ["Bob> [nods]", "Ann> b"]
+  expect outline_of("Ann\u{ff1a}a\nBob\u{ff1a}\n[nods]") == ["Ann> a", "Bob> [nods]"]
+}
+
 test "in a dated chat, a bracketed line was typed by the sender" {
   expect outline_of("1/5/21, 9:41 - Ann: a\n[sighs]") == ["Ann @ 1/5/21, 9:41> a\n[sighs]"]
 }
