@@ -9,10 +9,10 @@ import ./stamps { Form, Place, Stamp }
 import ./vocabulary
 
 type Piece =
-  | mark(Text)   // exactly this text
-  | gap          // any blanks, or the end of the line
-  | tab          // blanks that include a tab
-  | indentation  // any blanks, or nothing
+  | mark(Text)                    // exactly this text
+  | gap                           // any blanks, or the end of the line
+  | tab                           // blanks that include a tab
+  | indentation(needs_tab: Bool)  // any blanks, or nothing if no tab is needed
   | stamp(Form, Place)
   | line_end
 
@@ -153,7 +153,8 @@ pub fn open_brackets(text: Str) -> Int {
 
 fn punctuation(token: Str, is_first: Bool) -> Piece {
   if not blanks.starts_blank(token) { return :mark(token) }
-  if is_first { :indentation } else if token.has('\t') { :tab } else { :gap }
+  has_tab = token.has('\t')
+  if is_first { :indentation(has_tab) } else if has_tab { :tab } else { :gap }
 }
 
 // Returns true if the line starts with a header in this layout, whoever it names.
@@ -234,9 +235,9 @@ internal fn Layout.landmarks(self) -> Int {
 }
 
 table weight(piece: Piece) -> Int {
-  :tab or :stamp(:date_and_time, _) => 2
-  :mark(_) or :stamp(_, _)          => 1
-  :gap or :indentation or :line_end => 0
+  :tab or :stamp(:date_and_time, _)    => 2
+  :mark(_) or :stamp(_, _)             => 1
+  :gap or :indentation(_) or :line_end => 0
 }
 
 // Returns true if ordinary writing hardly ever fits this layout by chance.
@@ -255,7 +256,7 @@ internal fn Layout.has_colon_after_name(self) -> Bool {
 // Every sentence ends with a period, and every line ends. So if nothing else marks a name, it has
 // to be in capitals, as in "Q. Where were you?".
 fn Layout.needs_capitals(self) -> Bool {
-  @before_name.all(piece => piece is :indentation)
+  @before_name.all(piece => piece is :indentation(_))
     and @after_name.all(piece => piece is :mark(".") | :gap | :line_end)
 }
 
@@ -299,12 +300,12 @@ fn read_pieces(text: Str, pieces: [Piece]) -> Progress? {
   for piece in pieces {
     match piece {
       :mark(mark) => rest = try blanks.skip_invisible(rest).strip_prefix(mark)
-      :indentation => rest = blanks.skip(rest)
+      :indentation(false) => rest = blanks.skip(rest)
       :gap => {
         if not (rest.is_empty() or blanks.starts_blank(rest)) { return none }
         rest = blanks.skip(rest)
       }
-      :tab => {
+      :tab | :indentation(true) => {
         after = blanks.skip(rest)
         if not blanks.before(rest, after).has('\t') { return none }
         rest = after

@@ -56,6 +56,12 @@ test "a header is indented only if the pattern is" {
   expect Layout(" NAME: TEXT").fits(each("  Ann: hi", "Ann: hi"))
 }
 
+test "a tab needs a tab at the start of a pattern too" {
+  layout = Layout("\tNAME: TEXT")
+  expect layout.fits(each("\tAnn: hi", " \t Ann: hi"))
+  expect not layout.fits(each("Ann: hi", "  Ann: hi"))
+}
+
 test "patterns that are refused" {
   expect Layout(each("", "TIME: TEXT")) fails :no_name
   expect Layout("NAME NAME: TEXT") fails :misplaced("NAME")
