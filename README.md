@@ -90,9 +90,12 @@ If you know the layout, or the guess is wrong, pass `layout: transcripts.Layout(
 - A pattern has one `NAME`. It may have a `RECIPIENT` after that, and one of `TIME` (in any form above, with or without a date), `DATE` and `DATETIME`.
 - It ends with `TEXT` if words may follow on the header's line.
 - A space matches any blanks, or the end of the line. A tab needs a tab. A space at the start lets headers be indented. Anything else matches itself.
-- If nothing but a period or the end of the line marks a name, the name has to be in capitals.
+- A name or a recipient is the shortest that the rest of its punctuation follows, without the blanks around it. A time is the longest that's there.
+- Invisible marks, such as those for the direction of text, count as blanks, and may also come before a time or a run of punctuation.
+- A name doesn't start with a bullet or an ornament, such as `-` or `***`.
+- If nothing but a period, a space or the end of the line marks a name, the name has to be in capitals, and not end with a title such as `MR`.
 
-`layout.fits(line)` says whether a line starts with such a header, and `layout.header_size(line)` how many bytes that takes.
+`layout.fits(line)` says whether a line starts with such a header, and `layout.header_size(line)` how many bytes that takes, with the blanks after it.
 
 A header is one line, so subtitle files (SRT and WebVTT) aren't understood: their timing lines stay in the turns' text. Numeric dates work in any language, but the names of months and days, and the words that give away a label, a notice or an aside, are English.
 
@@ -109,5 +112,5 @@ The code that scans headers, times, names and asides is also proved never to rea
 
 ## What's only tested
 - All of the guessing: which layout is chosen, whether timed lines name anybody, whether a time is the header's or a word, which lines are just a date and a time, which names are speakers, which participant a name means, and what's a notice, a divider or an aside.
-- Which lines fit a pattern, and where the header ends. The proofs take the matcher's word for both. Generated conversations in 16 layouts are read back to test them, and so are generated times with fractions, frames and spans, and first words that resemble a time. The samples were written by hand, and not exported from the apps.
+- Which lines fit a pattern, and where the header ends. The proofs take the matcher's word for both. It's compared with a plain model of the rules above, on generated patterns and damaged headers. Generated conversations in 16 layouts are read back, and so are generated times with fractions, frames and spans, and first words that resemble a time. The samples were written by hand, and not exported from the apps.
 - That line numbers are right, that `turns()` and `spoken()` leave out only what they should, and that no text makes it crash or hang. A 12 MB chat of 200,000 messages takes about a second.
