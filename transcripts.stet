@@ -5,6 +5,8 @@
 
 pub module
 
+must terminate
+
 import ./src/asides
 import ./src/doubts as reasons
 import ./src/inference

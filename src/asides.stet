@@ -25,6 +25,7 @@ pub fn split(text: Str) -> List<Part> {
   var parts = List<Part>(), rest = text
   while find(rest) is some((start, end)) {
     invariant parts.flat_map(part => part.text().bytes) + rest.bytes == text.bytes
+    decreases rest.size
 
     if start > 0 { parts.push(:words(rest[..start])) }
     parts.push(:aside(rest[start..end]))
@@ -54,6 +55,8 @@ pub fn is_all_asides(text: Str) -> Bool {
 
 // Returns the byte offsets at which the first aside starts and ends.
 fn find(text: Str) -> (Int, Int)? {
+  claim if result is some((start, end)) { 0 <= start < end <= text.size }
+
   for start, byte in text.bytes {
     if byte is not '[' | '(' | '<' { continue }
     end = find_closing(text, start) else continue

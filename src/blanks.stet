@@ -12,7 +12,11 @@ pub fn is_invisible(c: Char) -> Bool {
 
 pub fn is_blank(c: Char) -> Bool { c.is_space() or is_invisible(c) }
 
-pub fn skip(text: Str) -> Str { unicode.split_prefix_where(text, is_blank).1 }
+pub fn skip(text: Str) -> Str {
+  claim result.size <= text.size
+
+  unicode.split_prefix_where(text, is_blank).1
+}
 
 pub fn skip_invisible(text: Str) -> Str { unicode.split_prefix_where(text, is_invisible).1 }
 

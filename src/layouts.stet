@@ -43,8 +43,10 @@ pub PatternError is Shown {
   }
 }
 
+type Placeholder = Text where it.size > 0
+
 // DATETIME has to come before DATE, which it starts with.
-const placeholders: List<Text> = ["NAME", "RECIPIENT", "TEXT", "DATETIME", "DATE", "TIME"]
+const placeholders: List<Placeholder> = ["NAME", "RECIPIENT", "TEXT", "DATETIME", "DATE", "TIME"]
 
 const marker_characters = ascii_set("-<>*=!")
 
@@ -104,6 +106,8 @@ pub fn Layout.new(pattern: Str) -> Layout fails PatternError {
 fn tokens(pattern: Str) -> List<Str> {
   var found = List<Str>(), rest = pattern
   while not rest.is_empty() {
+    decreases rest.size
+
     after = after_token(rest)
     found.push(blanks.before(rest, after))
     rest = after
@@ -113,11 +117,13 @@ fn tokens(pattern: Str) -> List<Str> {
 }
 
 fn after_token(text: Str) -> Str {
+  claim text.is_empty() or result.size < text.size
+
   if after_placeholder(text) is some(rest) { return rest }
-  if blanks.starts_blank(text) { return blanks.skip(text) }
   var rest = text
-  while rest.next_char() is not none {
-    if blanks.starts_blank(rest) or after_placeholder(rest) is not none { break }
+  if rest.next_char() is some(c) and blanks.is_blank(c) { return blanks.skip(rest) }
+  while not (blanks.starts_blank(rest) or after_placeholder(rest) is not none) {
+    if rest.next_char() is none { break }
   }
 
   rest
@@ -125,6 +131,7 @@ fn after_token(text: Str) -> Str {
 
 fn after_placeholder(text: Str) -> Str? {
   from text
+  claim if result is some(rest) { rest.size < text.size }
 
   text.strip_prefix(try placeholders.first_where(word => text.starts_with(word)))
 }
