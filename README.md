@@ -108,7 +108,7 @@ These hold for every call that returns.
 - Every line that fits the layout starts a turn or is flagged.
 - When times are taken out of the words, every turn keeps its line and its speaker. This is checked on every call, and the times stay in the words if it wouldn't hold. Whether they're taken out at all is only tested.
 
-Every loop is proved to end, and the code that scans headers, times, names and asides never to read out of bounds.
+Every loop is proved to end, and no index, cut or sum can fail. That leaves one call of `panic`, for a guessed pattern that's malformed, which only tests rule out.
 
 ## What's only tested
 - All of the guessing: which layout is chosen, whether timed lines name anybody, whether a time is the header's or a word, which lines are just a date and a time, which names are speakers, which participant a name means, and what's a notice, a divider or an aside.

@@ -5,6 +5,7 @@
 
 pub module
 
+must only panic explicitly
 must terminate
 
 import ./src/asides
@@ -13,6 +14,7 @@ import ./src/inference
 import ./src/layouts
 import ./src/lines as line_splitting
 import ./src/opening_times
+import ./src/proposals
 import ./src/reading { Reading, Start }
 import ./src/rosters { Roster }
 
@@ -57,6 +59,8 @@ pub data Doubt { line_number: Int, reason: Reason }
 // Splits a text into entries. With `participants`, only those people are named as speakers. If you
 // know the layout, pass it, and it won't be inferred.
 pub fn parse(text: Str, participants: List<Text>? = none, layout: Layout? = none) -> Transcript {
+  claim never panics except [proposals.layout_of]
+
   // No line is lost, repeated or moved.
   claim result.entries.flat_map(entry => entry.source.bytes) == text.bytes
 
@@ -129,6 +133,7 @@ pub fn Turn.spoken(self) -> Text { asides.remove(@text) }
 
 fn gather_entries(lines: [Str], readings: [Reading]) -> List<Entry> {
   require readings.size == lines.size
+  proved require every index, line in lines { readings[index].cuts_within(line) }
   claim result.flat_map(entry => entry.source.bytes) == lines.flat_map(line => line.bytes)
   claim every entry in result { follows_reading(entry, lines, readings) }
   claim every index in 0..lines.size {
@@ -149,8 +154,9 @@ fn gather_entries(lines: [Str], readings: [Reading]) -> List<Entry> {
     if last + 1 < lines.size and readings[last + 1].start is none { continue }
     start = readings[first].start else :preamble
     if start is :interruption(:day_divider(date)) { day = date }
-    entries.push(new_entry(first + 1, lines[first..last + 1].join(""), start, day))
     proof joined_bytes(lines[first..last + 1])
+    proof utf8_match(lines[first..last + 1].join(""), lines[first], 0)
+    entries.push(new_entry(first + 1, lines[first..last + 1].join(""), start, day))
     first = last + 1
   }
 
@@ -181,6 +187,8 @@ proof fn joined_bytes(lines: [Str]) {
 }
 
 fn new_entry(line_number: Int, take source: Text, start: Start, day: Text?) -> Entry {
+  proved require Reading { start }.cuts_within(source)
+
   kind: Kind = match start {
     :turn(speaker, header) => :turn(Turn {
       line_number,
@@ -199,7 +207,11 @@ fn new_entry(line_number: Int, take source: Text, start: Start, day: Text?) -> E
   Entry { line_number, source, kind }
 }
 
-fn text_after(source: Str, header_size: Size) -> Str { source[header_size..].trim() }
+fn text_after(source: Str, header_size: Size) -> Str {
+  proved require source.is_boundary(header_size)
+
+  source[header_size..].trim()
+}
 
 fn gather_doubts(readings: [Reading]) -> List<Doubt> {
   claim every index, line in readings {

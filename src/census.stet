@@ -34,7 +34,9 @@ pub fn Census.new(lines: [Str], layout: Layout) -> Census {
 
 fn judge_names(lines: [Str], layout: Layout) -> Census {
   var spellings = Map<Text, Int>()
-  for line in lines {
+  for index, line in lines {
+    invariant spellings.values().sum() <= index and spellings.all((_, count) => count >= 0)
+
     if layout.header(line) is some(header) { spellings.increment(names.without_rank(header.name)) }
   }
 
@@ -55,16 +57,35 @@ fn judge_names(lines: [Str], layout: Layout) -> Census {
 pub fn Census.standing(self, name: Str) -> Standing { @standings.get(name) else :rejected }
 
 fn add_up(spellings: Map<Text, Int>) -> Totals {
-  var counts = Map<Text, Int>(), by_look = Map<Look, Int>()
+  proved require spellings.values().sum() <= Int.max_value()
+    and spellings.all((_, count) => count >= 0)
+
+  var counts = Map<Text, Int>(), by_look = Map<Look, Int>(), headers = 0
+  spec var counted = 0
   for name, count in spellings {
+    invariant counts.values().all(sum => sum >= 0) and by_look.values().all(sum => sum >= 0)
+    invariant counts.values().sum() <= counted and by_look.values().sum() == headers <= counted
+    invariant counted + _rest.entry_list().sum(entry => entry.value) == spellings.values().sum()
+
+    spec counted += count
+
+    proof parts_within_sum(counts.values())
+    proof parts_within_sum(by_look.values())
     counts.get_or_insert(names.key(name), 0) += count
     look = names.look(name)
-    if look.may_be_name() { by_look.get_or_insert(look, 0) += count }
+    if not look.may_be_name() { continue }
+    by_look.get_or_insert(look, 0) += count
+    headers += count
   }
 
   // A tie goes to capitalized names, as that rules out the fewest others.
   usual = by_look.entry_list().max_by(entry => (entry.value, entry.key == :capitalized))
-  Totals { counts, headers: by_look.values().sum(), usual_look: usual?.key else :capitalized }
+  Totals { counts, headers, usual_look: usual?.key else :capitalized }
+}
+
+proof fn parts_within_sum(counts: [Int]) {
+  require every count in counts { count >= 0 }
+  claim every count in counts { count <= counts.sum() }
 }
 
 fn Totals.count(self, name: Str) -> Int { @counts.get(names.key(name)) else 0 }

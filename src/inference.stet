@@ -11,11 +11,13 @@ data Sighting { first_line: Size, count: Size }
 
 data Tally { layout: Layout, sightings: Map<Text, Sighting> }
 
+spec fn Tally.total(self) -> Int { @sightings.values().sum(sighting => sighting.count) }
+
 // What speaks for one layout. `headers`, `names` and `first_line` cover the votes that counted.
 data Candidate {
   layout: Layout,
-  score: Int,
-  headers: Int,
+  score: Size,
+  headers: Size,
   names: Set<Text>,
   first_line: Int,
   has_participant: Bool = false,
@@ -41,9 +43,15 @@ pub fn infer(lines: [Str], roster: Roster? = none) -> Layout? {
 }
 
 fn tally(lines: [Str]) -> Map<Text, Tally> {
+  claim every _, votes in result { votes.total() <= proposals.most_patterns * lines.size }
+
   var tallies = Map<Text, Tally>()
   for index, line in lines {
-    for pattern in proposals.patterns(line) {
+    invariant every _, votes in tallies { votes.total() <= proposals.most_patterns * index }
+
+    for at, pattern in proposals.patterns(line) {
+      invariant every _, votes in tallies { votes.total() <= proposals.most_patterns * index + at }
+
       edit votes = tallies.get_or_insert_by(pattern, () => {
         Tally { layout: proposals.layout_of(pattern), sightings: Map() }
       })
@@ -59,6 +67,8 @@ fn tally(lines: [Str]) -> Map<Text, Tally> {
 }
 
 fn assess(votes: Tally, roster: Roster?) -> Candidate {
+  proved require votes.total() <= 1 << 52
+
   var candidate = Candidate {
     layout: votes.layout,
     score: 0,
@@ -68,6 +78,10 @@ fn assess(votes: Tally, roster: Roster?) -> Candidate {
   }
 
   for name, sighting in votes.sightings {
+    invariant candidate.score <= 6 * candidate.headers
+    invariant candidate.headers + _rest.entry_list().sum(later => later.value.count)
+      <= votes.total()
+
     is_listed = roster is some(list) and list.find(name) is not none
     points =
       points_for(is_listed, names.look(name), sighting.count > 1, votes.layout.is_distinctive())

@@ -27,6 +27,8 @@ pub data Context {
 
 // Reads a line that isn't blank and starts no turn.
 pub fn read(line: Str, layout: Layout, context: Context) -> Finding {
+  claim if result.interruption is some(:notice(_, size)) { line.is_boundary(size) }
+
   text = blanks.trim(line)
   if read_divider(text, context) is some(finding) { return finding }
   if read_stamped(line, layout) is some(finding) { return finding }

@@ -172,6 +172,7 @@ pub fn Layout.header_size(self, line: Str) -> Size? { @header(line)?.size }
 
 internal fn Layout.header(self, line: Str) -> Header? {
   from line
+  claim if result is some(header) { line.is_boundary(header.size) }
 
   opening = try read_pieces(blanks.skip_invisible(line), @before_name)
   if @before_name.is_empty() and blanks.starts_blank(opening.rest) { return none }
@@ -193,6 +194,7 @@ internal fn Layout.header(self, line: Str) -> Header? {
 // size in bytes of what was read.
 internal fn Layout.leading_stamp(self, line: Str) -> (Stamp, Size)? {
   from line
+  claim if result is some((_, size)) { line.is_boundary(size) }
 
   // This leaves out the `<` of "TIME <NAME>", and the `From` of "TIME From NAME".
   at = try @find_leading_stamp()

@@ -20,6 +20,7 @@ pub fn reread(
   claim if result is some((timed, timed_readings)) {
     timed_readings.size == lines.size
       and (every index, line in lines { timed_readings[index].follows_layout(line, timed) })
+      and (every index, line in lines { timed_readings[index].cuts_within(line) })
       and (every after in timed_readings { after.follows_roster(roster) })
   }
 
@@ -47,6 +48,8 @@ pub fn reread(
 }
 
 fn fits_every_turn(layout: Layout, lines: [Str], readings: [Reading]) -> Bool {
+  require readings.size == lines.size
+
   for index, line in lines {
     if readings[index].speaker() is not none and not layout.fits(line) { return false }
   }

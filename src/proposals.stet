@@ -28,8 +28,13 @@ const most_bytes_before_stamp = 120
 // No header has this much punctuation, and a longer layout would slow down every line of the file.
 const most_bytes_in_pattern = 64
 
+// This bounds the votes that a file can cast.
+pub const most_patterns = 16
+
 // Returns the patterns that the line suggests, likeliest first.
 pub fn patterns(line: Str) -> List<Text> {
+  claim result.size <= most_patterns
+
   visible = blanks.skip_invisible(line)
   text = blanks.trim(visible)
   if text.is_empty() or stamps.is_date_line(text) { return [] }

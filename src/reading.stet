@@ -44,6 +44,15 @@ pub spec fn Reading.follows_layout(self, line: Str, layout: Layout) -> Bool {
   }
 }
 
+// What's cut from the start of an entry is whole characters of its first line.
+pub spec fn Reading.cuts_within(self, line: Str) -> Bool {
+  match @start {
+    some(:turn(_, header)) => line.is_boundary(header.size)
+    some(:interruption(:notice(_, size))) => line.is_boundary(size)
+    else => true
+  }
+}
+
 pub spec fn Reading.follows_roster(self, roster: Roster?) -> Bool {
   match @start {
     some(:turn(:named(name), _)) => if roster is some(list) { list.listed.has(name) }
@@ -56,6 +65,7 @@ pub fn read(lines: [Str], layout: Layout, roster: Roster?) -> List<Reading> {
   from lines
   claim result.size == lines.size
   claim every index, line in lines { result[index].follows_layout(line, layout) }
+  claim every index, line in lines { result[index].cuts_within(line) }
   claim every reading in result { reading.follows_roster(roster) }
 
   census = Census(lines, layout)
@@ -77,6 +87,7 @@ pub fn read_without_layout(lines: [Str]) -> List<Reading> {
 fn read_header(line: Str, layout: Layout, census: Census, roster: Roster?) -> Reading {
   from line
   claim result.follows_layout(line, layout) and result.follows_roster(roster)
+  claim result.cuts_within(line)
 
   header = layout.header(line)
     else return Reading { doubt: near_miss(line, layout, census, roster) }
@@ -121,7 +132,9 @@ fn near_miss(line: Str, layout: Layout, census: Census, roster: Roster?) -> Reas
 // This goes backward, as a line is set apart only if none of the turn's text comes after it.
 fn add_interruptions(edit readings: List<Reading>, lines: [Str], layout: Layout) {
   require readings.size == lines.size
+  proved require every index, line in lines { readings[index].cuts_within(line) }
   claim readings.size == lines.size
+  claim every index, line in lines { readings[index].cuts_within(line) }
   claim every index, after in readings { keeps_turn_and_doubt((old readings)[index], after) }
 
   timing = timing_of(readings)
@@ -153,6 +166,8 @@ spec fn keeps_turn_and_doubt(before: Reading, after: Reading) -> Bool {
 }
 
 fn ends_with_bare_header(lines: [Str], readings: [Reading]) -> Bool {
+  require lines.size <= readings.size
+
   last = lines.find_last_where(line => not blanks.is_all_blank(line)) else return false
   readings[last].start is some(:turn(_, header)) and header.size == lines[last].size
 }
