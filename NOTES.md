@@ -23,6 +23,7 @@
 - In a layout that isn't distinctive, a name that's used once starts a flagged turn if it's written like the other names. Labels such as "Note" and pieces of sentences start none, unless they're in the participant list.
 - With a list, an unlisted name that doesn't look like a speaker stays in the entry above, or becomes a notice if its line starts with the layout's time. It's flagged as `:rejected_name`.
 - Without a list, a speaker is spelled as in each header, so ANN and Ann aren't merged. Only an IRC rank (`@` or `+`) is dropped.
+- A name with a rank is looked up in the list with it, and then without it. An exact match of either comes first.
 - A name that matches two participants, and neither exactly, is unknown. An empty list makes everyone unknown.
 - A line with no time is set apart as a notice, a divider or an aside only if no more of the turn's text follows it.
 - If the headers have dates, a line with none is never a notice or an aside of its own, and a divider is always flagged.

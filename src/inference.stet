@@ -7,7 +7,8 @@ import ./proposals
 import ./rosters { Roster }
 import ./timed_speech
 
-data Sighting { first_line: Size, count: Size }
+// `written` is the name as its first header has it, with any rank.
+data Sighting { first_line: Size, written: Text, count: Size }
 
 data Tally { layout: Layout, sightings: Map<Text, Sighting> }
 
@@ -59,7 +60,11 @@ fn tally(lines: [Str]) -> Map<Text, Tally> {
       header = votes.layout.header(line) else continue
       if timed_speech.is_wordless(votes.layout, header, line, lines[index + 1..]) { continue }
       name = names.without_rank(header.name)
-      votes.sightings.get_or_insert(name, Sighting { first_line: index, count: 0 }).count += 1
+      edit sighting = votes.sightings.get_or_insert_by(name, () => {
+        Sighting { first_line: index, written: header.name, count: 0 }
+      })
+
+      sighting.count += 1
     }
   }
 
@@ -82,7 +87,7 @@ fn assess(votes: Tally, roster: Roster?) -> Candidate {
     invariant candidate.headers + _rest.entry_list().sum(later => later.value.count)
       <= votes.total()
 
-    is_listed = roster is some(list) and list.find(name) is not none
+    is_listed = roster is some(list) and list.find(sighting.written) is not none
     points =
       points_for(is_listed, names.look(name), sighting.count > 1, votes.layout.is_distinctive())
     if points == 0 { continue }

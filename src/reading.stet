@@ -117,8 +117,9 @@ fn read_header(line: Str, layout: Layout, census: Census, roster: Roster?) -> Re
 fn near_miss(line: Str, layout: Layout, census: Census, roster: Roster?) -> Reason? {
   for pattern in proposals.patterns(line) {
     other = proposals.layout_of(pattern)
-    name = names.without_rank((other.header(line) else continue).name)
-    is_listed = roster is some(list) and list.find(name) is not none
+    header = other.header(line) else continue
+    name = names.without_rank(header.name)
+    is_listed = roster is some(list) and list.find(header.name) is not none
     if is_listed or census.standing(name) != :rejected { return :other_layout(name) }
 
     // People who type a transcript mix layouts, as with "THE COURT:" between "Q." and "A.".

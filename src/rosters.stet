@@ -29,5 +29,8 @@ pub fn Roster.find(self, name: Str) -> Text? {
   if @listed.has(name) { return name }
   plain = names.without_rank(name)
   if @listed.has(plain) { return plain }
+
+  // A participant's own name may start as a rank does.
+  if plain != name and @by_key.get(names.key(name)) is some(found) { return found }
   try @by_key.get(names.key(plain))
 }

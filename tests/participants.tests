@@ -24,6 +24,17 @@ test "a speaker is spelled as in the list" {
   expect speakers(transcript) == ["José Lee", "Ann"] and transcript.doubts.is_empty()
 }
 
+test "so is one whose listed name starts as an IRC rank does" {
+  transcript = parse("@HOME: a\n@Ann: b\n+bob: c", participants: ["@home", "@ann", "ann", "Bob"])
+  expect speakers(transcript) == ["@home", "@ann", "Bob"] and transcript.doubts.is_empty()
+}
+
+test "such a name is evidence for a layout, and is flagged in another" {
+  expect speakers(parse("@home: a", participants: ["@home"])) == ["@home"]
+  expect parse("Ann: a\nAnn: b\n@home - c", participants: ["Ann", "@home"]).doubts
+    == [Doubt { line_number: 3, reason: :other_layout("home") }]
+}
+
 test "a name that could mean two participants is unknown" {
   transcript = parse("Alex: a\nalex: b\nALEX: c", participants: ["Alex", "alex"])
   expect speakers(transcript) == ["Alex", "alex", "ALEX (unknown)"]
