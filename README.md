@@ -104,6 +104,7 @@ These hold for every call that returns.
 - The entries' sources, put end to end, are exactly the text.
 - A turn starts only at a line that fits the layout, and a layout that you pass is the one that's used.
 - A turn's text is all of its source after the header, apart from whitespace at the ends. Its `parts()`, put end to end, are that text.
+- A turn's speaker, recipient and time are those in its own header. With a list, the speaker is the participant that the header's name means, and is `:unknown` only if it means nobody, or could mean several. Without one, it's the header's name, less any `@` or `+` before it.
 - With a participant list, every `:named` speaker is in the list, and every `:unknown` speaker's turn is flagged.
 - Every line that fits the layout starts a turn or is flagged.
 - When times are taken out of the words, every turn keeps its line and its speaker. This is checked on every call, and the times stay in the words if it wouldn't hold. Whether they're taken out at all is only tested.
@@ -111,6 +112,6 @@ These hold for every call that returns.
 Every loop is proved to end, and no index, cut or sum can fail. That leaves one call of `panic`, for a guessed pattern that's malformed, which only tests rule out.
 
 ## What's only tested
-- All of the guessing: which layout is chosen, whether timed lines name anybody, whether a time is the header's or a word, which lines are just a date and a time, which names are speakers, which participant a name means, and what's a notice, a divider or an aside.
+- All of the guessing: which layout is chosen, whether timed lines name anybody, whether a time is the header's or a word, which lines are just a date and a time, which names are speakers, which spellings count as the same name, and what's a notice, a divider or an aside.
 - Which lines fit a pattern, and where the header ends. The proofs take the matcher's word for both. It's compared with a plain model of the rules above, on generated patterns and damaged headers. Generated conversations in 16 layouts are read back, and so are generated times with fractions, frames and spans, and first words that resemble a time. The samples were written by hand, and not exported from the apps.
 - That line numbers are right, that `turns()` and `spoken()` leave out only what they should, and that no text makes it crash or hang. A 12 MB chat of 200,000 messages takes about a second.

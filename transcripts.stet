@@ -77,6 +77,19 @@ pub fn parse(text: Str, participants: List<Text>? = none, layout: Layout? = none
     }
   }
 
+  // A turn's speaker, recipient and time are those in its own header.
+  spec listed = participants.map(list => Roster(list))
+  claim every entry in result.entries {
+    if entry.kind is :turn(turn) {
+      result.layout is some(found)
+        and 1 <= turn.line_number <= text_lines.size
+        and found.name_in(text_lines[turn.line_number - 1]) is some(name)
+        and reading.is_speaker_for(turn.speaker, name, listed)
+        and turn.recipient == found.recipient_in(text_lines[turn.line_number - 1])
+        and turn.time == found.time_in(text_lines[turn.line_number - 1])
+    }
+  }
+
   // Only participants are named as speakers, and each turn of anyone else is flagged.
   claim every entry in result.entries {
     if entry.kind is :turn(turn) and participants is some(list) {
@@ -100,6 +113,7 @@ pub fn parse(text: Str, participants: List<Text>? = none, layout: Layout? = none
 
   lines = line_splitting.split(text)
   roster = participants.map(list => Roster(list))
+  prove identical(roster, listed)
   var chosen = layout else inference.infer(lines, roster)
   var readings = match chosen {
     some(known) => reading.read(lines, known, roster)
@@ -113,6 +127,7 @@ pub fn parse(text: Str, participants: List<Text>? = none, layout: Layout? = none
     readings = timed_readings
   }
 
+  prove every line in readings { line.follows_roster(listed) }
   Transcript {
     layout: chosen,
     entries: gather_entries(lines, readings),
@@ -171,6 +186,8 @@ spec fn follows_reading(entry: Entry, lines: [Str], readings: [Reading]) -> Bool
     and entry.source.starts_with(lines[index])
     and readings[index].start is some(:turn(speaker, header))
     and turn.speaker == speaker
+    and turn.recipient == header.recipient
+    and turn.time == header.stamp?.text
     and entry.source.is_boundary(header.size)
     and turn.text == entry.source[header.size..].trim()
 }

@@ -170,6 +170,11 @@ pub fn Layout.fits(self, line: Str) -> Bool { @header(line) is not none }
 // Returns the size in bytes of that header, with the blanks after it.
 pub fn Layout.header_size(self, line: Str) -> Size? { @header(line)?.size }
 
+// These let the package's claims speak of the parts of a line's header.
+pub spec fn Layout.name_in(self, line: Str) -> Str? { @header(line)?.name }
+pub spec fn Layout.recipient_in(self, line: Str) -> Str? { @header(line)?.recipient }
+pub spec fn Layout.time_in(self, line: Str) -> Str? { @header(line)?.stamp?.text }
+
 internal fn Layout.header(self, line: Str) -> Header? {
   from line
   claim if result is some(header) { line.is_boundary(header.size) }

@@ -94,6 +94,8 @@ fn is_function_word(word: Str) -> Bool {
 
 // Removes the rank that IRC puts before a nickname, as in "@ann".
 pub fn without_rank(name: Str) -> Str {
+  claim result == name or name == "@" + result or name == "+" + result
+
   rest = name.strip_prefix("@") else name.strip_prefix("+") else return name
   if rest.get(0) is some(byte) and byte.is_letter() { rest } else { name }
 }

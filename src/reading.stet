@@ -53,12 +53,21 @@ pub spec fn Reading.cuts_within(self, line: Str) -> Bool {
   }
 }
 
-pub spec fn Reading.follows_roster(self, roster: Roster?) -> Bool {
-  match @start {
-    some(:turn(:named(name), _)) => if roster is some(list) { list.listed.has(name) }
-    some(:turn(:unknown(name), _)) => @doubt == :unknown_name(name)
-    else => true
+// Returns true if this is the speaker of a header that has the `written` name.
+pub spec fn is_speaker_for(speaker: Speaker, written: Str, roster: Roster?) -> Bool {
+  plain = names.without_rank(written)
+  list = roster else return speaker is :named(name) and name == plain
+  match speaker {
+    :named(name) => rosters.means(written, name, list.listed)
+    :unknown(name) => name == plain and not list.knows(written)
   }
+}
+
+// A turn is that of whoever its header names, and an unknown speaker's is flagged.
+pub spec fn Reading.follows_roster(self, roster: Roster?) -> Bool {
+  some(:turn(speaker, header)) = @start else return true
+  is_speaker_for(speaker, header.name, roster)
+    and if speaker is :unknown(name) { @doubt == :unknown_name(name) }
 }
 
 pub fn read(lines: [Str], layout: Layout, roster: Roster?) -> List<Reading> {

@@ -4,9 +4,32 @@ import ./names
 
 // A key that several participants share maps to none, since picking one could misquote another.
 pub type Roster { pub readonly listed: Set<Text>, by_key: Map<Text, Text?> }
-  claim every _, found in @by_key {
-    if found is some(participant) { @listed.has(participant) }
+  claim every participant in @listed { @by_key.has(names.key(participant)) }
+  claim every key, found in @by_key {
+    (any participant in @listed { names.key(participant) == key })
+      and (every participant: Text { (found == participant) == is_only(participant, key, @listed) })
   }
+
+// Returns true if this participant has the key, and no other does.
+spec fn is_only(participant: Str, key: Str, listed: Set<Text>) -> Bool {
+  listed.has(participant)
+    and names.key(participant) == key
+    and every other in listed { other == participant or names.key(other) != key }
+}
+
+// Returns true if the name in a header means this participant. An exact match comes before one that
+// ignores case and spacing, and a name keeps its IRC rank if that gives a match.
+pub spec fn means(name: Str, participant: Str, listed: Set<Text>) -> Bool {
+  plain = names.without_rank(name)
+  if listed.has(name) { return participant == name }
+  if listed.has(plain) { return participant == plain }
+  has_rank = any other in listed { names.key(other) == names.key(name) }
+  is_only(participant, names.key(if has_rank { name } else { plain }), listed)
+}
+
+pub spec fn Roster.knows(self, name: Str) -> Bool {
+  any participant in @listed { means(name, participant, @listed) }
+}
 
 pub fn Roster.new(participants: [Text]) -> Roster {
   claim every name: Text { result.listed.has(name) == participants.has(name) }
@@ -24,7 +47,7 @@ pub fn Roster.new(participants: [Text]) -> Roster {
 // Returns the participant that a name means, as the list spells it.
 pub fn Roster.find(self, name: Str) -> Text? {
   claim if result is some(participant) { @listed.has(participant) }
-  claim if @listed.has(name) { result == name }
+  claim every participant: Text { (result == participant) == means(name, participant, @listed) }
 
   if @listed.has(name) { return name }
   plain = names.without_rank(name)

@@ -1,4 +1,4 @@
-import transcripts { Doubt, Speaker, parse }
+import transcripts { Doubt, Layout, Speaker, parse }
 import ./helpers { doubtful_lines, outline, speakers }
 
 test "an unknown name is flagged each time, and its words go to nobody else" {
@@ -53,4 +53,28 @@ test "the list helps to choose the layout" {
   text = "Ann - stock\nBolts: 4\nNuts: 2\nBolts: 9\nBob - thanks"
   expect parse(text).layout?.pattern == "NAME: TEXT"
   expect speakers(parse(text, participants: ["Ann", "Bob"])) == ["Ann", "Bob"]
+}
+
+// The proofs take names.key's word for which spellings are the same name, so here it's written out.
+table Spelling | written: Str     | person: Int {
+  ann          | "Ann Lee"        | 1
+  shouted      | "ANN LEE"        | 1
+  spaced       | "Ann \u{a0}Lee"  | 1
+  joined       | "AnnLee"         | 2
+  longer       | "Ann Leek"       | 3
+  first_name   | "Ann"            | 4
+  accented     | "Ann Lée"        | 5
+  combining    | "ANN LE\u{301}E" | 5
+}
+
+test "two spellings are one name just if they differ in case, spacing or encoding" {
+  (header, listed) = (each(Spelling.all), each(Spelling.all))
+  turns = parse("{header.written}: hi", [listed.written], Layout("NAME: TEXT")).turns()
+  expect turns.map(turn => turn.speaker) == [
+    if header.person == listed.person {
+      Speaker.named(listed.written)
+    } else {
+      Speaker.unknown(header.written)
+    },
+  ]
 }
