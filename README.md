@@ -106,6 +106,7 @@ These hold for every call that returns.
 - A turn's text is all of its source after the header, apart from whitespace at the ends. Its `parts()`, put end to end, are that text.
 - A turn's speaker, recipient and time are those in its own header. With a list, the speaker is the participant that the header's name means, and is `:unknown` only if it means nobody, or could mean several. Without one, it's the header's name, less any `@` or `+` before it.
 - With a participant list, every `:named` speaker is in the list, and every `:unknown` speaker's turn is flagged.
+- A line that fits the layout and names a participant always starts a turn, unless its header ends with the invisible mark that WhatsApp puts before a text of its own.
 - Every line that fits the layout starts a turn or is flagged.
 - When times are taken out of the words, every turn keeps its line and its speaker. This is checked on every call, and the times stay in the words if it wouldn't hold. Whether they're taken out at all is only tested.
 

@@ -101,6 +101,13 @@ pub fn parse(text: Str, participants: List<Text>? = none, layout: Layout? = none
     }
   }
 
+  // A participant's header starts a turn.
+  claim every index, line in text_lines {
+    if result.layout is some(found) and reading.owes_turn(line, found, listed) {
+      starts_turn(result.entries, index + 1)
+    }
+  }
+
   // A line that fits the layout starts a turn, or is flagged.
   claim every index, line in text_lines {
     if result.layout is some(found) and found.fits(line) {
@@ -127,7 +134,10 @@ pub fn parse(text: Str, participants: List<Text>? = none, layout: Layout? = none
     readings = timed_readings
   }
 
-  prove every line in readings { line.follows_roster(listed) }
+  prove if chosen is some(found) {
+    every index, line in lines { readings[index].is_sound(line, found, listed) }
+  }
+
   Transcript {
     layout: chosen,
     entries: gather_entries(lines, readings),

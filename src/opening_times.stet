@@ -19,9 +19,7 @@ pub fn reread(
   require readings.size == lines.size
   claim if result is some((timed, timed_readings)) {
     timed_readings.size == lines.size
-      and (every index, line in lines { timed_readings[index].follows_layout(line, timed) })
-      and (every index, line in lines { timed_readings[index].cuts_within(line) })
-      and (every after in timed_readings { after.follows_roster(roster) })
+      and every index, line in lines { timed_readings[index].is_sound(line, timed, roster) }
   }
 
   // Taking the times out of the words costs nobody a turn.

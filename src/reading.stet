@@ -35,8 +35,16 @@ pub fn Reading.speaker(self) -> read Speaker? {
   if @start is some(:turn(speaker, _)) { speaker } else { none }
 }
 
+// Returns true if a reading of the line keeps all of the rules below.
+pub spec fn Reading.is_sound(self, line: Str, layout: Layout, roster: Roster?) -> Bool {
+  @follows_layout(line, layout)
+    and @follows_roster(roster)
+    and @cuts_within(line)
+    and if owes_turn(line, layout, roster) { @start is some(:turn(_, _)) }
+}
+
 // A turn starts only with the line's own header, and a header that starts none is flagged.
-pub spec fn Reading.follows_layout(self, line: Str, layout: Layout) -> Bool {
+spec fn Reading.follows_layout(self, line: Str, layout: Layout) -> Bool {
   if @start is some(:turn(_, header)) {
     layout.header(line) == header
   } else {
@@ -55,6 +63,8 @@ pub spec fn Reading.cuts_within(self, line: Str) -> Bool {
 
 // Returns true if this is the speaker of a header that has the `written` name.
 pub spec fn is_speaker_for(speaker: Speaker, written: Str, roster: Roster?) -> Bool {
+  opaque
+
   plain = names.without_rank(written)
   list = roster else return speaker is :named(name) and name == plain
   match speaker {
@@ -64,18 +74,24 @@ pub spec fn is_speaker_for(speaker: Speaker, written: Str, roster: Roster?) -> B
 }
 
 // A turn is that of whoever its header names, and an unknown speaker's is flagged.
-pub spec fn Reading.follows_roster(self, roster: Roster?) -> Bool {
+spec fn Reading.follows_roster(self, roster: Roster?) -> Bool {
   some(:turn(speaker, header)) = @start else return true
   is_speaker_for(speaker, header.name, roster)
     and if speaker is :unknown(name) { @doubt == :unknown_name(name) }
 }
 
+// Returns true for a participant's header, unless it ends as WhatsApp marks a text of its own.
+pub spec fn owes_turn(line: Str, layout: Layout, roster: Roster?) -> Bool {
+  layout.header(line) is some(header)
+    and roster is some(list)
+    and list.knows(header.name)
+    and not line[..header.size].ends_with(": \u{200e}")
+}
+
 pub fn read(lines: [Str], layout: Layout, roster: Roster?) -> List<Reading> {
   from lines
   claim result.size == lines.size
-  claim every index, line in lines { result[index].follows_layout(line, layout) }
-  claim every index, line in lines { result[index].cuts_within(line) }
-  claim every reading in result { reading.follows_roster(roster) }
+  claim every index, line in lines { result[index].is_sound(line, layout, roster) }
 
   census = Census(lines, layout)
   var readings = lines.map(line => read_header(line, layout, census, roster))
@@ -95,8 +111,7 @@ pub fn read_without_layout(lines: [Str]) -> List<Reading> {
 
 fn read_header(line: Str, layout: Layout, census: Census, roster: Roster?) -> Reading {
   from line
-  claim result.follows_layout(line, layout) and result.follows_roster(roster)
-  claim result.cuts_within(line)
+  claim result.is_sound(line, layout, roster)
 
   header = layout.header(line)
     else return Reading { doubt: near_miss(line, layout, census, roster) }
