@@ -101,7 +101,9 @@ A header is one line, so subtitle files (SRT and WebVTT) aren't understood: thei
 
 ## What's proved
 These hold for every call that returns.
-- The entries' sources, put end to end, are exactly the text.
+- The entries' sources, put end to end, are exactly the text. Each is the whole lines from its own `line_number` up to the next entry's.
+- A turn's `day` is that of the last day divider above it, or none if there's none.
+- `turns()` is all of the entries' turns, in order. The doubts are in order, and no line has two.
 - A turn starts only at a line that fits the layout, and a layout that you pass is the one that's used.
 - A turn's text is all of its source after the header, apart from whitespace at the ends. Its `parts()`, put end to end, are that text.
 - A turn's speaker, recipient and time are those in its own header. With a list, the speaker is the participant that the header's name means, and is `:unknown` only if it means nobody, or could mean several. Without one, it's the header's name, less any `@` or `+` before it.
@@ -115,4 +117,4 @@ Every loop is proved to end, and no index, cut or sum can fail. That leaves one 
 ## What's only tested
 - All of the guessing: which layout is chosen, whether timed lines name anybody, whether a time is the header's or a word, which lines are just a date and a time, which names are speakers, which spellings count as the same name, and what's a notice, a divider or an aside.
 - Which lines fit a pattern, and where the header ends. The proofs take the matcher's word for both. It's compared with a plain model of the rules above, on generated patterns and damaged headers. Generated conversations in 16 layouts are read back, and so are generated times with fractions, frames and spans, and first words that resemble a time. The samples were written by hand, and not exported from the apps.
-- That line numbers are right, that `turns()` and `spoken()` leave out only what they should, and that no text makes it crash or hang. A 12 MB chat of 200,000 messages takes about a second.
+- That `spoken()` leaves out only what it should, and that no text makes it crash or hang. A 12 MB chat of 200,000 messages takes about a second.

@@ -64,8 +64,11 @@ pub fn parse(text: Str, participants: List<Text>? = none, layout: Layout? = none
   // No line is lost, repeated or moved.
   claim result.entries.flat_map(entry => entry.source.bytes) == text.bytes
 
-  // A turn starts only at a line that fits the layout, and has all the words after its header.
+  // Each entry is the lines from its own number up to the next entry's.
   spec text_lines = line_splitting.split(text)
+  claim are_numbered(result.entries, text_lines)
+
+  // A turn starts only at a line that fits the layout, and has all the words after its header.
   claim every entry in result.entries {
     if entry.kind is :turn(turn) {
       turn.line_number == entry.line_number
@@ -116,6 +119,12 @@ pub fn parse(text: Str, participants: List<Text>? = none, layout: Layout? = none
     }
   }
 
+  // A turn's day is that of the last divider above it.
+  claim have_days(result.entries)
+
+  // The doubts are about lines of the text, in order, and no line has two.
+  claim are_in_order(result.doubts, text_lines.size)
+
   claim if layout is not none { result.layout == layout }
 
   lines = line_splitting.split(text)
@@ -147,11 +156,19 @@ pub fn parse(text: Str, participants: List<Text>? = none, layout: Layout? = none
 
 // Returns the turns in their order, without the other entries.
 pub fn Transcript.turns(self) -> List<Turn> {
+  spec kinds = @entries.map(entry => entry.kind).filter(kind => kind is :turn(_))
+  claim result.size == kinds.size
+    and every at, kind in kinds { kind is :turn(turn) and result[at] == turn }
+
   @entries.filter_map(entry => if entry.kind is :turn(turn) { some(turn) } else { none })
 }
 
 // Splits the text into the speaker's words and bracketed asides, such as "[laughs]".
-pub fn Turn.parts(self) -> List<Part> { asides.split(@text) }
+pub fn Turn.parts(self) -> List<Part> {
+  claim result.flat_map(part => part.text().bytes) == @text.bytes
+
+  asides.split(@text)
+}
 
 // Returns the text without its asides.
 pub fn Turn.spoken(self) -> Text { asides.remove(@text) }
@@ -160,6 +177,7 @@ fn gather_entries(lines: [Str], readings: [Reading]) -> List<Entry> {
   require readings.size == lines.size
   proved require every index, line in lines { readings[index].cuts_within(line) }
   claim result.flat_map(entry => entry.source.bytes) == lines.flat_map(line => line.bytes)
+  claim are_numbered(result, lines) and have_days(result)
   claim every entry in result { follows_reading(entry, lines, readings) }
   claim every index in 0..lines.size {
     if readings[index].start is some(:turn(_, _)) { starts_turn(result, index + 1) }
@@ -171,6 +189,8 @@ fn gather_entries(lines: [Str], readings: [Reading]) -> List<Entry> {
     invariant entries.flat_map(entry => entry.source.bytes)
       == lines[..first].flat_map(line => line.bytes)
 
+    invariant are_numbered(entries, lines[..first])
+    invariant have_days(entries) and day == last_day(entries)
     invariant every index in first + 1..min(last + 1, lines.size) { readings[index].start is none }
     invariant every index in 0..first {
       if readings[index].start is some(:turn(_, _)) { starts_turn(entries, index + 1) }
@@ -186,6 +206,30 @@ fn gather_entries(lines: [Str], readings: [Reading]) -> List<Entry> {
   }
 
   entries
+}
+
+spec fn are_numbered(entries: [Entry], lines: [Str]) -> Bool {
+  first_line(entries, 0, lines.size) == 0 and every at, entry in entries {
+    (start, end) = (entry.line_number - 1, first_line(entries, at + 1, lines.size))
+    0 <= start < end <= lines.size
+      and entry.source.bytes == lines[start..end].flat_map(line => line.bytes)
+  }
+}
+
+// Returns the index of the line that starts an entry, or `line_count` if there's no such entry.
+spec fn first_line(entries: [Entry], at: Int, line_count: Int) -> Int {
+  if entries.get(at) is some(entry) { entry.line_number - 1 } else { line_count }
+}
+
+spec fn have_days(entries: [Entry]) -> Bool {
+  every at, entry in entries {
+    if entry.kind is :turn(turn) { turn.day == last_day(entries[..at]) }
+  }
+}
+
+spec fn last_day(entries: [Entry]) -> Str? {
+  last = try entries.last()
+  if last.kind is :day_divider(day) { day } else { last_day(entries[..entries.size - 1]) }
 }
 
 spec fn follows_reading(entry: Entry, lines: [Str], readings: [Reading]) -> Bool {
@@ -241,14 +285,24 @@ fn text_after(source: Str, header_size: Size) -> Str {
 }
 
 fn gather_doubts(readings: [Reading]) -> List<Doubt> {
+  claim are_in_order(result, readings.size)
   claim every index, line in readings {
     if line.doubt is some(reason) { result.has(Doubt { line_number: index + 1, reason }) }
   }
 
   var doubts = List<Doubt>()
   for index, line in readings {
+    invariant are_in_order(doubts, index)
+
     if line.doubt is some(reason) { doubts.push(Doubt { line_number: index + 1, reason }) }
   }
 
   doubts
+}
+
+spec fn are_in_order(doubts: [Doubt], line_count: Int) -> Bool {
+  every at, doubt in doubts {
+    1 <= doubt.line_number <= line_count
+      and (at == 0 or doubts[at - 1].line_number < doubt.line_number)
+  }
 }

@@ -6,10 +6,18 @@ must only panic explicitly
 pub fn split(text: Str) -> List<Str> {
   claim result.flat_map(line => line.bytes) == text.bytes
 
+  // Only the last line may lack its ending.
+  spec mark = if text.has('\n') { u8('\n') } else { u8('\r') }
+  claim every index, line in result {
+    is_whole(line, mark)
+      or (index == result.size - 1 and line.size > 0 and not line.bytes.has(mark))
+  }
+
   ending: Ascii = if text.has('\n') { '\n' } else { '\r' }
   var lines = List<Str>(), rest = text
   while rest.cut(ending).1 is some(after) {
     invariant lines.flat_map(line => line.bytes) + rest.bytes == text.bytes
+    invariant every line in lines { is_whole(line, mark) }
 
     lines.push(rest.first_bytes(rest.size - after.size))
     rest = after
@@ -17,6 +25,11 @@ pub fn split(text: Str) -> List<Str> {
 
   if not rest.is_empty() { lines.push(rest) }
   lines
+}
+
+// Returns true if the line has the mark at its end, and nowhere else.
+spec fn is_whole(line: [u8], mark: u8) -> Bool {
+  line.last() == mark and not line[..line.size - 1].has(mark)
 }
 
 expect split("").is_empty()
