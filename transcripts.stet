@@ -119,6 +119,13 @@ pub fn parse(text: Str, participants: List<Text>? = none, layout: Layout? = none
     }
   }
 
+  // Taking the times out of the words costs nobody a turn that the inferred layout gives them.
+  claim if layout is none and inference.infer(text_lines, listed) is some(inferred) {
+    every index, before in reading.read(text_lines, inferred, listed) {
+      if before.speaker() is some(speaker) { has_turn(result.entries, index + 1, speaker) }
+    }
+  }
+
   // A turn's day is that of the last divider above it.
   claim have_days(result.entries)
 
@@ -244,6 +251,14 @@ spec fn follows_reading(entry: Entry, lines: [Str], readings: [Reading]) -> Bool
     and turn.time == header.stamp?.text
     and entry.source.is_boundary(header.size)
     and turn.text == entry.source[header.size..].trim()
+}
+
+spec fn has_turn(entries: [Entry], line_number: Int, speaker: Speaker) -> Bool {
+  entries.any(
+    entry => entry.line_number == line_number
+      and entry.kind is :turn(turn)
+      and turn.speaker == speaker
+  )
 }
 
 spec fn starts_turn(entries: [Entry], line_number: Int) -> Bool {
