@@ -66,3 +66,29 @@ test "nor does it where the pattern has no space before the words" {
 test "in a dated chat, a bracketed line was typed by the sender" {
   expect outline_of("1/5/21, 9:41 - Ann: a\n[sighs]") == ["Ann @ 1/5/21, 9:41> a\n[sighs]"]
 }
+
+table Phrase | written: Str      | is_aside: Bool {
+  word       | "well"            | false
+  chinese    | "你好"            | false
+  remark     | "(I think)"       | false
+  index      | "items[i]"        | false
+  link       | "[a](url)"        | false
+  smile      | ":)"              | false
+  laugh      | "[laughs]"        | true
+  two_lines  | "[door\nslams]"   | true
+  pause      | "(long pause)"    | true
+  attachment | "<Media omitted>" | true
+}
+
+test "spoken() has all of the words, in order, and none of the asides" (phrases: [(Phrase, Bool)]) {
+  var text = "", words = List<Str>()
+  for (phrase, ends_line) in phrases {
+    text.add("{phrase.written}{if ends_line { "\n" } else { " " }}")
+    if not phrase.is_aside { words += phrase.written.words().list() }
+  }
+
+  // The last word keeps an aside from becoming an entry of its own.
+  spoken = turn_saying("{text}end").spoken()
+  expect spoken.words().list() == words + ["end"]
+  expect not (spoken.contains("  ") or spoken.contains("\n ")) and spoken == spoken.trim()
+}
