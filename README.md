@@ -110,6 +110,7 @@ These hold for every call that returns.
 - With a participant list, every `:named` speaker is in the list, and every `:unknown` speaker's turn is flagged.
 - A line that fits the layout and names a participant always starts a turn, unless its header ends with the invisible mark that WhatsApp puts before a text of its own.
 - Every line that fits the layout starts a turn or is flagged.
+- `Layout(pattern)` fails just if the pattern is malformed: its placeholders are repeated or out of order, it has no `NAME`, or nothing parts a name from the `RECIPIENT` or `TEXT` after it.
 - When times are taken out of the words, every turn that the inferred layout gave is in the result, with its line and its speaker. This is checked on every call, and the times stay in the words if it wouldn't hold. Whether they're taken out at all is only tested.
 
 Every loop is proved to end, and no index, cut or sum can fail. That leaves one call of `panic`, for a guessed pattern that's malformed, which only tests rule out.

@@ -5,6 +5,7 @@ must only panic explicitly
 
 import unicode
 import ./blanks
+import ./grammar { Seen }
 import ./stamps { Form, Place, Stamp }
 import ./vocabulary
 
@@ -57,10 +58,25 @@ const timed_endings: List<Text> = [
 
 // Reads a pattern such as "[TIME] NAME: TEXT". README.md gives the rules.
 pub fn Layout.new(pattern: Str) -> Layout fails PatternError {
+  claim succeeds == grammar.is_well_formed(pattern)
+
   var before_name: List<Piece>? = none, after_name: List<Piece>? = none
-  var pieces = List<Piece>(), has_stamp = false, has_text = false
-  for index, token in tokens(pattern) {
+  var pieces = List<Piece>(), has_stamp = false, has_text = false, rest = pattern
+  while not rest.is_empty() {
+    spec seen = Seen {
+      name: before_name is not none,
+      recipient: after_name is not none,
+      stamp: has_stamp,
+      is_touching: before_name is not none and pieces.is_empty(),
+    }
+
+    invariant grammar.is_well_formed(pattern)
+      == if has_text { rest.is_empty() and seen.name } else { grammar.completes(rest, seen) }
+    decreases rest.size
+
     if has_text { fail :misplaced("TEXT") }
+    (token, after) = next_token(rest)
+    proof if not grammar.starts_placeholder(rest) { grammar.skip_marks(rest, token.size, seen) }
 
     // Without something after it, nothing would say where a name ends.
     is_touching_name = before_name is not none and pieces.is_empty()
@@ -85,8 +101,10 @@ pub fn Layout.new(pattern: Str) -> Layout fails PatternError {
         has_stamp = true
         pieces.push(:stamp(form_of(token), place_of(token, pattern)))
       }
-      else => pieces.push(punctuation(token, index == 0))
+      else => pieces.push(punctuation(token, rest.size == pattern.size))
     }
+
+    rest = after
   }
 
   opening = before_name else fail :no_name
@@ -102,28 +120,38 @@ pub fn Layout.new(pattern: Str) -> Layout fails PatternError {
   }
 }
 
-// Splits a pattern into placeholders, runs of blanks, and the marks between them.
-fn tokens(pattern: Str) -> List<Str> {
-  var found = List<Str>(), rest = pattern
-  while not rest.is_empty() {
-    decreases rest.size
-
-    after = after_token(rest)
-    found.push(blanks.before(rest, after))
-    rest = after
+// Returns the placeholder, the run of blanks or the run of other marks that starts the text, and
+// what follows it.
+fn next_token(text: Str) -> (Str, Str) {
+  require not text.is_empty()
+  spec size = result.0.size
+  claim size > 0 and result.0.bytes + result.1.bytes == text.bytes
+  claim if grammar.starts_placeholder(text) {
+    result.0 is "NAME" | "RECIPIENT" | "TEXT" | "DATETIME" | "DATE" | "TIME"
+      and (result.0 != "DATE" or not text.starts_with("DATETIME"))
+  } else {
+    every at in 0..size { not grammar.starts_placeholder(text.bytes[at..]) }
   }
 
-  found
+  rest = after_placeholder(text) else after_run(text)
+  (blanks.before(text, rest), rest)
 }
 
-fn after_token(text: Str) -> Str {
-  claim text.is_empty() or result.size < text.size
+fn after_run(text: Str) -> Str {
+  proved require not text.is_empty() and not grammar.starts_placeholder(text)
+  spec size = text.size - result.size
+  claim size > 0 and result.bytes == text.bytes[size..]
+  claim every at in 0..size { not grammar.starts_placeholder(text.bytes[at..]) }
 
-  if after_placeholder(text) is some(rest) { return rest }
+  is_blank = blanks.starts_blank(text)
   var rest = text
-  if rest.next_char() is some(c) and blanks.is_blank(c) { return blanks.skip(rest) }
-  while not (blanks.starts_blank(rest) or after_placeholder(rest) is not none) {
-    if rest.next_char() is none { break }
+  while rest.next_char() is not none {
+    invariant rest.size <= text.size and rest.bytes == text.bytes[text.size - rest.size..]
+    invariant every at in 0..=text.size - rest.size {
+      not grammar.starts_placeholder(text.bytes[at..])
+    }
+
+    if blanks.starts_blank(rest) != is_blank or after_placeholder(rest) is not none { break }
   }
 
   rest
@@ -131,6 +159,7 @@ fn after_token(text: Str) -> Str {
 
 fn after_placeholder(text: Str) -> Str? {
   from text
+  claim (result is not none) == grammar.starts_placeholder(text)
   claim if result is some(rest) { rest.size < text.size }
 
   text.strip_prefix(try placeholders.first_where(word => text.starts_with(word)))
