@@ -113,9 +113,9 @@ These hold for every call that returns.
 - `Layout(pattern)` fails just if the pattern is malformed: its placeholders are repeated or out of order, it has no `NAME`, or nothing parts a name from the `RECIPIENT` or `TEXT` after it.
 - When times are taken out of the words, every turn that the inferred layout gave is in the result, with its line and its speaker. This is checked on every call, and the times stay in the words if it wouldn't hold. Whether they're taken out at all is only tested.
 
-Every loop is proved to end, and no index, cut or sum can fail. That leaves one call of `panic`, for a guessed pattern that's malformed, which only tests rule out.
+No call of the package panics, and every loop ends, whatever the text, the list or the pattern. That doesn't cover running out of memory, or say how long a call takes.
 
 ## What's only tested
 - All of the guessing: which layout is chosen, whether timed lines name anybody, whether a time is the header's or a word, which lines are just a date and a time, which names are speakers, which spellings count as the same name, and what's a notice, a divider or an aside.
 - Which lines fit a pattern, and where the header ends. The proofs take the matcher's word for both. It's compared with a plain model of the rules above, on generated patterns and damaged headers. Generated conversations in 16 layouts are read back, and so are generated times with fractions, frames and spans, and first words that resemble a time. The samples were written by hand, and not exported from the apps.
-- That `spoken()` leaves out only what it should, and that no text makes it crash or hang. A 12 MB chat of 200,000 messages takes about a second.
+- That `spoken()` leaves out only what it should, and that odd text doesn't make it slow. A 12 MB chat of 200,000 messages takes about a second.

@@ -5,7 +5,7 @@
 
 pub module
 
-must only panic explicitly
+must not panic
 must terminate
 
 import ./src/asides
@@ -14,7 +14,6 @@ import ./src/inference
 import ./src/layouts
 import ./src/lines as line_splitting
 import ./src/opening_times
-import ./src/proposals
 import ./src/reading { Reading, Start }
 import ./src/rosters { Roster }
 
@@ -59,8 +58,6 @@ pub data Doubt { line_number: Int, reason: Reason }
 // Splits a text into entries. With `participants`, only those people are named as speakers. If you
 // know the layout, pass it, and it won't be inferred.
 pub fn parse(text: Str, participants: List<Text>? = none, layout: Layout? = none) -> Transcript {
-  claim never panics except [proposals.layout_of]
-
   // No line is lost, repeated or moved.
   claim result.entries.flat_map(entry => entry.source.bytes) == text.bytes
 

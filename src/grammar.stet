@@ -54,3 +54,74 @@ pub proof fn skip_marks(text: [u8], size: Int, seen: Seen) {
     skip_marks(text[1..], size - 1, Seen { ..seen, is_touching: false })
   }
 }
+
+// Punctuation has no capital, and so no part of a placeholder.
+pub spec fn is_punctuation(text: [u8]) -> Bool {
+  every byte in text { byte is not 'A'..='Z' }
+}
+
+pub spec fn is_stamp(text: [u8]) -> Bool { text == "TIME" or text == "DATE" or text == "DATETIME" }
+
+// Returns true for a pattern that's well formed with a time before it, or without.
+pub spec fn is_untimed(pattern: [u8]) -> Bool {
+  is_well_formed(pattern) and completes(pattern, Seen { stamp: true })
+}
+
+pub proof fn skip_punctuation(marks: [u8], rest: [u8], seen: Seen) {
+  require is_punctuation(marks)
+  claim completes(marks + rest, seen)
+    == completes(rest, Seen { ..seen, is_touching: seen.is_touching and marks.is_empty() })
+
+  if not marks.is_empty() {
+    prove every at in 0..marks.size { (marks + rest)[at..][0] == marks[at] }
+    skip_marks(marks + rest, marks.size, seen)
+  }
+}
+
+proof fn skip_stamp(stamp: [u8], rest: [u8], seen: Seen) {
+  require is_stamp(stamp), not seen.stamp
+  require completes(rest, Seen { ..seen, stamp: true, is_touching: false })
+  claim completes(stamp + rest, seen)
+}
+
+proof fn skip_name(rest: [u8], seen: Seen) {
+  require not seen.name, completes(rest, Seen { ..seen, name: true, is_touching: true })
+  claim completes("NAME" + rest, seen)
+}
+
+// The rest are the shapes of the patterns that lines propose.
+
+pub proof fn name_then_text(opening: [u8], closing: [u8]) {
+  require is_punctuation(opening), is_punctuation(closing), not closing.is_empty()
+  claim is_untimed(opening + "NAME" + closing + "TEXT")
+
+  prove every stamp: Bool {
+    completes(opening + ("NAME" + (closing + "TEXT")), Seen { stamp })
+  } by {
+    skip_punctuation(closing, "TEXT", Seen { name: true, stamp, is_touching: true })
+    skip_name(closing + "TEXT", Seen { stamp })
+    skip_punctuation(opening, "NAME" + (closing + "TEXT"), Seen { stamp })
+  }
+}
+
+pub proof fn stamp_first(opening: [u8], stamp: [u8], link: [u8], tail: [u8]) {
+  require is_punctuation(opening), is_stamp(stamp), is_punctuation(link), is_untimed(tail)
+  claim is_well_formed(opening + stamp + link + tail)
+
+  skip_punctuation(link, tail, Seen { stamp: true })
+  skip_stamp(stamp, link + tail, Seen {})
+  skip_punctuation(opening, stamp + (link + tail), Seen {})
+}
+
+pub proof fn name_first(opening: [u8], link: [u8], stamp: [u8], closing: [u8], ending: [u8]) {
+  require is_punctuation(opening), is_punctuation(link), is_stamp(stamp), is_punctuation(closing)
+  require ending.is_empty() or ending == "TEXT"
+  claim is_well_formed(opening + "NAME" + link + stamp + closing + ending)
+
+  tail = stamp + (closing + ending)
+  skip_punctuation(closing, ending, Seen { name: true, stamp: true })
+  skip_stamp(stamp, closing + ending, Seen { name: true, is_touching: link.is_empty() })
+  skip_punctuation(link, tail, Seen { name: true, is_touching: true })
+  skip_name(link + tail, Seen {})
+  skip_punctuation(opening, "NAME" + (link + tail), Seen {})
+}

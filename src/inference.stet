@@ -64,7 +64,8 @@ fn tally(lines: [Str]) -> Map<Text, Tally> {
         Sighting { first_line: index, written: header.name, count: 0 }
       })
 
-      sighting.count += 1
+      // `stet add` would report the guard of a `+= 1` as unproved, though it is proved.
+      sighting.count = sighting.count + 1
     }
   }
 

@@ -124,8 +124,9 @@ pub fn Layout.new(pattern: Str) -> Layout fails PatternError {
 // what follows it.
 fn next_token(text: Str) -> (Str, Str) {
   require not text.is_empty()
+  claim result.1.size < text.size
   spec size = result.0.size
-  claim size > 0 and result.0.bytes + result.1.bytes == text.bytes
+  claim result.0.bytes + result.1.bytes == text.bytes
   claim if grammar.starts_placeholder(text) {
     result.0 is "NAME" | "RECIPIENT" | "TEXT" | "DATETIME" | "DATE" | "TIME"
       and (result.0 != "DATE" or not text.starts_with("DATETIME"))
@@ -138,9 +139,11 @@ fn next_token(text: Str) -> (Str, Str) {
 }
 
 fn after_run(text: Str) -> Str {
-  proved require not text.is_empty() and not grammar.starts_placeholder(text)
+  require not text.is_empty()
+  proved require not grammar.starts_placeholder(text)
+  claim result.size < text.size
   spec size = text.size - result.size
-  claim size > 0 and result.bytes == text.bytes[size..]
+  claim result.bytes == text.bytes[size..]
   claim every at in 0..size { not grammar.starts_placeholder(text.bytes[at..]) }
 
   is_blank = blanks.starts_blank(text)

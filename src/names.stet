@@ -61,6 +61,8 @@ fn has_name_characters(name: Str) -> Bool {
   if name.chars.any(is_sentence_mark) or has_open_bracket(name) { return false }
   var letters = 0, letters_without_case = 0, digits = 0
   for c in name.chars {
+    invariant max(letters, digits) <= name.size - _rest.size
+
     if c.is_digit() { digits += 1 }
     if not unicode.is_letter(c) { continue }
     letters += 1

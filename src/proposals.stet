@@ -4,6 +4,7 @@ must only panic explicitly
 
 import unicode
 import ./blanks
+import ./grammar
 import ./layouts { Layout }
 import ./names
 import ./stamps { Form, Stamp, is_link }
@@ -34,6 +35,7 @@ pub const most_patterns = 16
 // Returns the patterns that the line suggests, likeliest first.
 pub fn patterns(line: Str) -> List<Text> {
   claim result.size <= most_patterns
+  claim every pattern in result { grammar.is_well_formed(pattern) }
 
   visible = blanks.skip_invisible(line)
   text = blanks.trim(visible)
@@ -42,38 +44,54 @@ pub fn patterns(line: Str) -> List<Text> {
   var found = stamp_first(text)
   if found.is_empty() { found = name_first(text) + name_then_text(text) }
   found.retain(pattern => pattern.size <= most_bytes_in_pattern)
+  prove every pattern in found { grammar.is_well_formed(" " + pattern) } by {
+    grammar.skip_punctuation(" ", pattern, grammar.Seen {})
+  }
+
   if blanks.starts_blank(visible) { found.map(pattern => " {pattern}") } else { found }
 }
 
 // Reads a pattern that `patterns` returned.
 pub fn layout_of(pattern: Str) -> Layout {
-  Layout(pattern) catch _ { panic("every proposed pattern is well formed") }
+  proved require grammar.is_well_formed(pattern)
+
+  Layout(pattern) catch _ { never }
 }
 
 fn stamp_first(text: Str) -> List<Text> {
+  claim result.size <= most_patterns
+  claim every pattern in result { grammar.is_well_formed(pattern) }
+
   (opening, inside) = unicode.split_prefix_where(text, c => c is '[' | '(')
   stamp = read_stamp(opening, inside) else return []
-  (link, rest) = unicode.split_prefix_where(stamp.rest, is_link)
+  (link, rest) = split_link(stamp.rest)
 
   // The `--` of "21:41 -- Ann has left" marks a notice.
   if link.contains("--") { return [] }
   head = "{opening}{placeholder(stamp.form)}{tidy(link)}"
-  if not rest.starts_with("From ") { return name_then_text(rest).map(tail => head + tail) }
-
-  // Zoom writes "From Ann to Everyone:".
-  name = rest.cut(':').0
-  to = if name.contains(" to ") {
-    " to RECIPIENT"
-  } else if name.contains(" To ") {
-    " To RECIPIENT"
-  } else {
-    ""
+  tails = if rest.starts_with("From ") { [from_name(rest)] } else { name_then_text(rest) }
+  prove grammar.is_punctuation(opening)
+  prove grammar.is_punctuation(link)
+  prove every tail in tails { grammar.is_well_formed(head + tail) } by {
+    grammar.stamp_first(opening, placeholder(stamp.form), tidy(link), tail)
   }
 
-  ["{head}From NAME{to}: TEXT"]
+  tails.map(tail => head + tail)
+}
+
+// Zoom writes "From Ann to Everyone:".
+fn from_name(text: Str) -> Text {
+  claim grammar.is_untimed(result)
+
+  name = text.cut(':').0
+  if name.contains(" to ") { return "From NAME to RECIPIENT: TEXT" }
+  if name.contains(" To ") { "From NAME To RECIPIENT: TEXT" } else { "From NAME: TEXT" }
 }
 
 fn name_first(text: Str) -> List<Text> {
+  claim result.size <= 1
+  claim every pattern in result { grammar.is_well_formed(pattern) }
+
   (before, longest) = find_stamp(text) else return []
 
   // In "Bob 0:04 3/4, I think" no header can end after the 3/4, so it's one of Bob's words.
@@ -83,7 +101,7 @@ fn name_first(text: Str) -> List<Text> {
     stamps.read(text.last_bytes(text.size - before.size), :before_words) else return []
   }
 
-  (name, link) = unicode.split_suffix_where(before, c => is_link(c) or c is '[' | '(' | '*' | '>')
+  (name, link) = split_last_link(before)
   (closing, rest) = split_closing(stamp)
   opening = enclosures.first_where(pair => name.starts_with(pair.0))?.0 else ""
 
@@ -97,19 +115,68 @@ fn name_first(text: Str) -> List<Text> {
   // The first bracket of "Ann (host) 9:41" belongs to the name.
   own_link = link.trim_prefix(")").trim_prefix(if opening.is_empty() { "]" } else { "" })
   head = "{opening}NAME{tidy(own_link)}{placeholder(form)}{closing}"
+  prove grammar.is_punctuation(opening)
+  prove grammar.is_punctuation(link)
+  prove grammar.is_punctuation(own_link)
+  prove grammar.is_punctuation(closing)
+  proof grammar.name_first(opening, tidy(own_link), placeholder(form), closing, "")
   if rest.is_empty() and closing.is_empty() { return [head] }
   separator = separators.first_where(mark => mark.starts_with(" ") and rest.starts_with(mark))
+  proof grammar.name_first(
+    opening,
+    tidy(own_link),
+    placeholder(form),
+    closing + (separator else " "),
+    "TEXT",
+  )
   ["{head}{separator else " "}TEXT"]
 }
 
 // Returns the punctuation that closes a header after its stamp, and the rest of the line.
 fn split_closing(stamp: Stamp) -> (Str, Str) {
-  unicode.split_prefix_where(stamp.rest, c => c is ']' | ')' | ':' | '*')
+  claim grammar.is_punctuation(result.0)
+
+  rest = stamp.rest.trim_start_chars(ascii_set("]):*"))
+  (blanks.before(stamp.rest, rest), rest)
+}
+
+// Returns the punctuation and blanks that start the text, and the rest.
+fn split_link(text: Str) -> (Str, Str) {
+  claim grammar.is_punctuation(result.0)
+
+  var rest = text, ahead = text
+  while ahead.next_char() is some(c) and is_link(c) {
+    invariant rest == ahead and rest.size <= text.size
+    invariant rest.bytes == text.bytes[text.size - rest.size..]
+    invariant grammar.is_punctuation(text.bytes[..text.size - rest.size])
+
+    rest = ahead
+  }
+
+  (blanks.before(text, rest), rest)
+}
+
+// Returns the name in what comes before a stamp, and the punctuation and blanks after it.
+fn split_last_link(text: Str) -> (Str, Str) {
+  claim grammar.is_punctuation(result.1)
+
+  var rest = text, link = text
+  while rest.next_char() is some(c) {
+    invariant rest.size <= link.size and rest.bytes == link.bytes[link.size - rest.size..]
+    invariant grammar.is_punctuation(link.bytes[..link.size - rest.size])
+
+    if not (is_link(c) or c is '[' | '(' | '*' | '>') { link = rest }
+  }
+
+  (blanks.before(text, link), link)
 }
 
 fn may_follow_header(rest: Str) -> Bool { rest.is_empty() or blanks.starts_blank(rest) }
 
 fn name_then_text(text: Str) -> List<Text> {
+  claim result.size < most_patterns
+  claim every pattern in result { grammar.is_untimed(pattern) }
+
   for (opening, closing) in enclosures {
     inside = text.strip_prefix(opening) else continue
     (name, after) = inside.cut_text(closing)
@@ -117,7 +184,9 @@ fn name_then_text(text: Str) -> List<Text> {
 
     // A line such as "[door slams]" is an aside, however often it comes back.
     if opening == "[" and rest.is_empty() and not names.look(name).is_proper() { return [] }
-    enclosed = "{opening}NAME{closing}{if rest.starts_with(":") { ":" } else { "" }} TEXT"
+    link = "{closing}{if rest.starts_with(":") { ":" } else { "" }} "
+    enclosed = "{opening}NAME{link}TEXT"
+    proof grammar.name_then_text(opening, link)
 
     // With its stars, the label of "**Note:** …" would pass for a name, and tip the vote.
     if enclosed.has(':') and not names.look(name).may_be_name() { return [enclosed] }
@@ -126,6 +195,7 @@ fn name_then_text(text: Str) -> List<Text> {
 
   var found = colon_patterns(text)
   for separator in separators {
+    proof grammar.name_then_text("", separator)
     if text.contains(separator) { found.push("NAME{separator}TEXT") }
   }
 
@@ -134,6 +204,9 @@ fn name_then_text(text: Str) -> List<Text> {
 }
 
 fn colon_patterns(text: Str) -> List<Text> {
+  claim result.size <= 1
+  claim every pattern in result { grammar.is_untimed(pattern) }
+
   if text.cut(':').0.contains(full_width_colon) { return ["NAME{full_width_colon}TEXT"] }
   rest = text.cut(':').1 else return []
   next = blanks.first_char(rest) else return ["NAME: TEXT"]
@@ -170,6 +243,8 @@ fn read_stamp(before: Str, text: Str) -> Stamp? {
 
 // Writes each run of blanks as one space, so that alignment doesn't make a layout look new.
 fn tidy(link: Str) -> Text {
+  claim if grammar.is_punctuation(link) { grammar.is_punctuation(result) }
+
   var tidied = ""
   for c in link.chars {
     if not blanks.is_blank(c) {
