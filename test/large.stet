@@ -1,10 +1,16 @@
 // Parses long transcripts, and texts that would make a careless parser take quadratic time.
 
-import transcripts
+import transcripts { Layout }
 
-fn check(label: Str, text: Str, turn_count: Int) {
+fn check(
+  label: Str,
+  text: Str,
+  turn_count: Int,
+  participants: List<Text>? = none,
+  layout: Layout? = none,
+) {
   start = Clock.monotonic()
-  transcript = transcripts.parse(text)
+  transcript = transcripts.parse(text, participants, layout)
   turns = transcript.turns()
   parts = turns.sum(turn => turn.parts().size)
   elapsed = Clock.monotonic() - start
@@ -64,6 +70,7 @@ fn timed_speech(exchanges: Int) -> Text {
 
 fn main() {
   check("chat", chat(200_000), 200_000)
+  check("long list", chat(200_000), 200_000, List.filled_by(100_000, n => "MEMBER {n}"))
   check("interview", interview(50_000), 100_000)
   check("timed interview", timed_interview(100_000), 200_000)
   check("timed speech", timed_speech(50_000), 0)
@@ -93,5 +100,15 @@ fn main() {
     check("in a turn {filler.percent_encode()}", "{talk}{long}x", 3)
     check("after a time {filler.percent_encode()}", "{timed_interview(2)}Ann Lee: 0:09 {long}x", 5)
     check("in a name {filler.percent_encode()}", "{talk}c\nx{long}x: d", 3)
+
+    // A pattern that's passed is tried at each character of a line, even one that never fits.
+    for pattern in [
+      "NAMETIME;TEXT",
+      "NAME TIME;TEXT",
+      "NAME (TIME);TEXT",
+      "NAME RECIPIENT\t;TEXT",
+    ] {
+      check("against {pattern} {filler.percent_encode()}", "X{long}x", 0, layout: Layout(pattern))
+    }
   }
 }
