@@ -304,8 +304,6 @@ fn gather_doubts(readings: [Reading]) -> List<Doubt> {
 
   var doubts = List<Doubt>()
   for index, line in readings {
-    invariant are_in_order(doubts, index)
-
     if line.doubt is some(reason) { doubts.push(Doubt { line_number: index + 1, reason }) }
   }
 

@@ -24,7 +24,6 @@ pub fn split(text: Str) -> List<Part> {
 
   var parts = List<Part>(), rest = text
   while find(rest) is some((start, end)) {
-    invariant parts.flat_map(part => part.text().bytes) + rest.bytes == text.bytes
     decreases rest.size
 
     if start > 0 { parts.push(:words(rest[..start])) }

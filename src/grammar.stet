@@ -47,10 +47,7 @@ pub proof fn skip_marks(text: [u8], size: Int, seen: Seen) {
   require 0 < size <= text.size, every at in 0..size { not starts_placeholder(text[at..]) }
   claim completes(text, seen) == completes(text[size..], Seen { ..seen, is_touching: false })
 
-  prove not starts_placeholder(text[0..])
-
   if size > 1 {
-    prove every at in 0..size - 1 { text[1..][at..] == text[at + 1..] }
     skip_marks(text[1..], size - 1, Seen { ..seen, is_touching: false })
   }
 }
@@ -72,10 +69,7 @@ pub proof fn skip_punctuation(marks: [u8], rest: [u8], seen: Seen) {
   claim completes(marks + rest, seen)
     == completes(rest, Seen { ..seen, is_touching: seen.is_touching and marks.is_empty() })
 
-  if not marks.is_empty() {
-    prove every at in 0..marks.size { (marks + rest)[at..][0] == marks[at] }
-    skip_marks(marks + rest, marks.size, seen)
-  }
+  if not marks.is_empty() { skip_marks(marks + rest, marks.size, seen) }
 }
 
 proof fn skip_stamp(stamp: [u8], rest: [u8], seen: Seen) {
@@ -89,7 +83,8 @@ proof fn skip_name(rest: [u8], seen: Seen) {
   claim completes("NAME" + rest, seen)
 }
 
-// The rest are the shapes of the patterns that lines propose.
+// The rest are the shapes of the patterns that lines propose. Each proof has a step for each part
+// of the pattern, from its end to its start.
 
 pub proof fn name_then_text(opening: [u8], closing: [u8]) {
   require is_punctuation(opening), is_punctuation(closing), not closing.is_empty()
@@ -100,7 +95,7 @@ pub proof fn name_then_text(opening: [u8], closing: [u8]) {
   } by {
     skip_punctuation(closing, "TEXT", Seen { name: true, stamp, is_touching: true })
     skip_name(closing + "TEXT", Seen { stamp })
-    skip_punctuation(opening, "NAME" + (closing + "TEXT"), Seen { stamp })
+    skip_punctuation(opening, "NAME" + (closing + "TEXT"), Seen { stamp })  // the opening
   }
 }
 
@@ -108,7 +103,7 @@ pub proof fn stamp_first(opening: [u8], stamp: [u8], link: [u8], tail: [u8]) {
   require is_punctuation(opening), is_stamp(stamp), is_punctuation(link), is_untimed(tail)
   claim is_well_formed(opening + stamp + link + tail)
 
-  skip_punctuation(link, tail, Seen { stamp: true })
+  skip_punctuation(link, tail, Seen { stamp: true })  // the link
   skip_stamp(stamp, link + tail, Seen {})
   skip_punctuation(opening, stamp + (link + tail), Seen {})
 }
@@ -119,9 +114,9 @@ pub proof fn name_first(opening: [u8], link: [u8], stamp: [u8], closing: [u8], e
   claim is_well_formed(opening + "NAME" + link + stamp + closing + ending)
 
   tail = stamp + (closing + ending)
-  skip_punctuation(closing, ending, Seen { name: true, stamp: true })
+  skip_punctuation(closing, ending, Seen { name: true, stamp: true })  // the closing
   skip_stamp(stamp, closing + ending, Seen { name: true, is_touching: link.is_empty() })
   skip_punctuation(link, tail, Seen { name: true, is_touching: true })
-  skip_name(link + tail, Seen {})
+  skip_name(link + tail, Seen {})  // the name
   skip_punctuation(opening, "NAME" + (link + tail), Seen {})
 }

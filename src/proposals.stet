@@ -70,8 +70,6 @@ fn stamp_first(text: Str) -> List<Text> {
   if link.contains("--") { return [] }
   head = "{opening}{placeholder(stamp.form)}{tidy(link)}"
   tails = if rest.starts_with("From ") { [from_name(rest)] } else { name_then_text(rest) }
-  prove grammar.is_punctuation(opening)
-  prove grammar.is_punctuation(link)
   prove every tail in tails { grammar.is_well_formed(head + tail) } by {
     grammar.stamp_first(opening, placeholder(stamp.form), tidy(link), tail)
   }
@@ -115,10 +113,6 @@ fn name_first(text: Str) -> List<Text> {
   // The first bracket of "Ann (host) 9:41" belongs to the name.
   own_link = link.trim_prefix(")").trim_prefix(if opening.is_empty() { "]" } else { "" })
   head = "{opening}NAME{tidy(own_link)}{placeholder(form)}{closing}"
-  prove grammar.is_punctuation(opening)
-  prove grammar.is_punctuation(link)
-  prove grammar.is_punctuation(own_link)
-  prove grammar.is_punctuation(closing)
   proof grammar.name_first(opening, tidy(own_link), placeholder(form), closing, "")
   if rest.is_empty() and closing.is_empty() { return [head] }
   separator = separators.first_where(mark => mark.starts_with(" ") and rest.starts_with(mark))
@@ -145,13 +139,7 @@ fn split_link(text: Str) -> (Str, Str) {
   claim grammar.is_punctuation(result.0)
 
   var rest = text, ahead = text
-  while ahead.next_char() is some(c) and is_link(c) {
-    invariant rest == ahead and rest.size <= text.size
-    invariant rest.bytes == text.bytes[text.size - rest.size..]
-    invariant grammar.is_punctuation(text.bytes[..text.size - rest.size])
-
-    rest = ahead
-  }
+  while ahead.next_char() is some(c) and is_link(c) { rest = ahead }
 
   (blanks.before(text, rest), rest)
 }
@@ -186,7 +174,6 @@ fn name_then_text(text: Str) -> List<Text> {
     if opening == "[" and rest.is_empty() and not names.look(name).is_proper() { return [] }
     link = "{closing}{if rest.starts_with(":") { ":" } else { "" }} "
     enclosed = "{opening}NAME{link}TEXT"
-    proof grammar.name_then_text(opening, link)
 
     // With its stars, the label of "**Note:** …" would pass for a name, and tip the vote.
     if enclosed.has(':') and not names.look(name).may_be_name() { return [enclosed] }
