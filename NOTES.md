@@ -12,6 +12,7 @@
 6. No text, however odd, crashes or hangs my program.
 7. A header's time, in any form that README.md gives, is given whole. None of it ends up in the speaker's name or the turn's words, and none of the words end up in it, within the limits that README.md gives.
 8. Taking the times out of the words never costs anyone a turn.
+9. A turn is given to whoever its own header names, and a participant is never marked unknown, unless the name could mean several.
 
 ## Other rules
 - An unknown name's words get a turn of their own, whose speaker is `:unknown(name)`, since adding them to the turn above would misquote that speaker.

@@ -100,22 +100,28 @@ If you know the layout, or the guess is wrong, pass `layout: transcripts.Layout(
 A header is one line, so subtitle files (SRT and WebVTT) aren't understood: their timing lines stay in the turns' text. Numeric dates work in any language, but the names of months and days, and the words that give away a label, a notice or an aside, are English.
 
 ## What's proved
-These hold for every call that returns.
-- The entries' sources, put end to end, are exactly the text. Each is the whole lines from its own `line_number` up to the next entry's.
-- A turn's `day` is that of the last day divider above it, or none if there's none.
-- `turns()` is all of the entries' turns, in order. The doubts are in order, and no line has two.
-- A turn starts only at a line that fits the layout, and a layout that you pass is the one that's used.
-- A turn's text is all of its source after the header, apart from whitespace at the ends. Its `parts()`, put end to end, are that text.
-- A turn's speaker, recipient and time are those in its own header. With a list, the speaker is the participant that the header's name means, and is `:unknown` only if it means nobody, or could mean several. Without one, it's the header's name, less any `@` or `+` before it.
-- With a participant list, every `:named` speaker is in the list, and every `:unknown` speaker's turn is flagged.
-- A line that fits the layout and names a participant always starts a turn, unless its header ends with the invisible mark that WhatsApp puts before a text of its own.
-- Every line that fits the layout starts a turn or is flagged.
-- `Layout(pattern)` fails just if the pattern is malformed: its placeholders are repeated or out of order, it has no `NAME`, or nothing parts a name from the `RECIPIENT` or `TEXT` after it.
-- When times are taken out of the words, every turn that the inferred layout gave is in the result, with its line and its speaker. This is checked on every call, and the times stay in the words if it wouldn't hold. Whether they're taken out at all is only tested.
-
 No call of the package panics, and every loop ends, whatever the text, the list or the pattern. That doesn't cover running out of memory, or say how long a call takes.
 
+**The lines**
+- The entries' sources, put end to end, are exactly the text. Each is the whole lines from its own `line_number` up to the next entry's.
+- A turn starts only at a line that fits the layout, and a layout that you pass is the one that's used.
+- Every line that fits the layout starts a turn or is flagged. The doubts are in order, and no line has two.
+- `turns()` is all of the entries' turns, in order.
+
+**A turn**
+- Its text is all of its source after the header, apart from whitespace at the ends. Its `parts()`, put end to end, are that text.
+- Its `time` and `recipient` are those that the matcher found in its own header. Its `day` is that of the last day divider above it, or none if there's none.
+- With no participant list, its speaker is the name in its own header, from which at most a leading `@` or `+` is dropped.
+- With a list, its speaker is the participant that this name means, and so is in the list. It's `:unknown` only if the name matches nobody, or matches several and none exactly, and then the turn is flagged.
+- A line that fits the layout and names a participant always starts a turn, unless its header ends with the invisible mark that WhatsApp puts before a text of its own.
+
+**Layouts**
+- `Layout(pattern)` fails just if the pattern has no `NAME`, if its placeholders are repeated or out of order, or if nothing parts a name from the `RECIPIENT` or `TEXT` after it.
+- When times are taken out of the words, every turn that the inferred layout gave is in the result, with its line and its speaker. This is checked on every call, and the times stay in the words if it wouldn't hold.
+
 ## What's only tested
-- All of the guessing: which layout is chosen, whether timed lines name anybody, whether a time is the header's or a word, which lines are just a date and a time, which names are speakers, which spellings count as the same name, and what's a notice, a divider or an aside.
-- Which lines fit a pattern, and where the header ends. The proofs take the matcher's word for both. It's compared with a plain model of the rules above, on generated patterns and damaged headers. Generated conversations in 16 layouts are read back, and so are generated times with fractions, frames and spans, and first words that resemble a time. The samples were written by hand, and not exported from the apps.
-- That `spoken()` leaves out only what it should, and that odd text doesn't make it slow. A 12 MB chat of 200,000 messages takes about a second.
+- All of the guessing: which layout is chosen, whether timed lines name anybody, whether times are taken out of the words, which lines are just a date and a time, which unlisted names are speakers, and what's a notice, a divider or an aside. So is the text of a notice, and the day that's read from a divider.
+- The matcher: which lines fit a pattern, where the header ends, and which parts of it are the name, the recipient and the time. The proofs take its word for all of that, so that a time is given whole is only tested. It's compared with a plain model of the pattern rules above, on generated patterns and damaged headers with six spellings of a date or a time. Generated conversations in 16 layouts are read back, and so are generated times with fractions, frames and spans, and first words that resemble a time. The samples were written by hand, and not exported from the apps.
+- Which spellings differ only in case or spacing, and so count as one name, and when an `@` or a `+` is a rank.
+- That `spoken()` leaves out only what it should.
+- That odd text doesn't make it slow. A 12 MB chat of 200,000 messages takes about a second.
