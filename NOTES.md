@@ -20,6 +20,7 @@
 - If a file mixes layouts, as when only some headers have a time, one is chosen. The headers that don't fit it start no turn, and are flagged.
 - `Sun 1/5/21 9:41` is a date line, and starts no turn, unless Sun is in the participant list. Either way, it's no evidence for a layout.
 - A layout needs two headers to be chosen. One is enough if it names a participant, or if the layout is distinctive, meaning that prose hardly ever fits it, as with `[TIME] NAME: TEXT`.
+- A dialogue that's pasted into a chat doesn't take it over, however long it is, unless only the dialogue has participants. Timed lines that mostly have no words before the dialogue carries on, such as `Childhood (05:00)`, are headings and no chat. They stay in the entry above.
 - In judging whether timed lines name anybody, a notice, an aside or a name with an empty message counts for neither side.
 - In a layout that isn't distinctive, a name that's used once starts a flagged turn if it's written like the other names. Labels such as "Note" and pieces of sentences start none, unless they're in the participant list.
 - With a list, an unlisted name that doesn't look like a speaker stays in the entry above, or becomes a notice if its line starts with the layout's time. It's flagged as `:rejected_name`.

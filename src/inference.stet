@@ -1,6 +1,7 @@
 // Chooses a file's layout. Each line votes for the layouts that it could be a header in, and a vote
 // counts for more if its name is one that comes back, or a participant's.
 
+import ./blanks
 import ./layouts { Layout }
 import ./names { Look }
 import ./proposals
@@ -40,7 +41,8 @@ pub fn infer(lines: [Str], roster: Roster? = none) -> Layout? {
   }
 
   best = try ranked.first()
-  (ranked.first_where(candidate => is_pasted_into(best, candidate)) else best).layout
+  outer = ranked.first_where(candidate => is_pasted_into(best, candidate)) else return best.layout
+  if heads_chapters(outer, best.layout, lines) { best.layout } else { outer.layout }
 }
 
 fn tally(lines: [Str]) -> Map<Text, Tally> {
@@ -119,11 +121,26 @@ fn is_credible(candidate: Candidate) -> Bool {
 }
 
 // A long dialogue that someone pasted into a chat can outvote the chat's own headers. It starts
-// after they do, and is between other people.
+// after they do, and is between other people, who aren't the only participants.
 fn is_pasted_into(inner: Candidate, outer: Candidate) -> Bool {
   outer.layout.is_distinctive()
     and not inner.layout.is_distinctive()
     and outer.headers >= 2
     and outer.first_line < inner.first_line
     and not outer.names.has_any(inner.names)
+    and (outer.has_participant or not inner.has_participant)
+}
+
+// Returns true if most of a candidate's headers have no words of their own, as "Childhood (05:00)"
+// has none when the dialogue carries straight on below it.
+fn heads_chapters(outer: Candidate, dialogue: Layout, lines: [Str]) -> Bool {
+  var headings = 0
+  for index, line in lines {
+    header = outer.layout.header(line) else continue
+    if header.size < line.size or not outer.names.has(names.without_rank(header.name)) { continue }
+    next = lines[index + 1..].first_where(other => not blanks.is_all_blank(other)) else continue
+    if dialogue.fits(next) or outer.layout.fits(next) { headings += 1 }
+  }
+
+  headings > outer.headers / 2
 }
