@@ -99,3 +99,9 @@ test "every kind of message, in every app" {
 
   expect_read_back(each(App.all), later, false)
 }
+
+test "a phrase that two messages start with doesn't take over a short chat" {
+  later =
+    [Person.guest, Person.numbered].map(person => Message { person, opening: :colon, sequel: none })
+  expect_read_back(:discord, later, false)
+}
