@@ -105,3 +105,10 @@ test "a phrase that two messages start with doesn't take over a short chat" {
     [Person.guest, Person.numbered].map(person => Message { person, opening: :colon, sequel: none })
   expect_read_back(:discord, later, false)
 }
+
+// Names that are used once are the weakest evidence, so the words compete with them hardest here.
+test "whatever everyone says, in a chat where each speaks once" {
+  (app, opening, count) = (each(App.all), each(Opening.all), each(1..=3))
+  newcomers = Person.all[2..].first_items(count)
+  expect_read_back(app, newcomers.map(person => Message { person, opening, sequel: none }), false)
+}
