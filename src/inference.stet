@@ -91,8 +91,12 @@ fn assess(votes: Tally, roster: Roster?) -> Candidate {
       <= votes.total()
 
     is_listed = roster is some(list) and list.find(sighting.written) is not none
+    look = names.look(name)
+
+    // Sentences start alike too, so "the answer" is no likelier a name for coming back.
+    is_fragment = not look.is_proper() and name.has(' ')
     points =
-      points_for(is_listed, names.look(name), sighting.count > 1, votes.layout.is_distinctive())
+      points_for(is_listed, look, is_fragment, sighting.count > 1, votes.layout.is_distinctive())
     if points == 0 { continue }
     if candidate.names.is_empty() { candidate.first_line = sighting.first_line }
     candidate.score += points * sighting.count
@@ -104,14 +108,21 @@ fn assess(votes: Tally, roster: Roster?) -> Candidate {
   candidate
 }
 
-table points_for(is_listed: Bool, look: Look, recurs: Bool, is_distinctive: Bool) -> Int {
-  true | _       | _     | _     => 6
-  _    | :event  | _     | _     => 0
-  _    | :prose  | true  | true  => 1
-  _    | :prose  | _     | _     => 0
-  _    | _       | true  | _     => 3
-  _    | :phrase | false | false => 0
-  _    | _       | false | _     => 1
+table points_for(
+  is_listed: Bool,
+  look: Look,
+  is_fragment: Bool,
+  recurs: Bool,
+  is_distinctive: Bool,
+) -> Int {
+  true | _       | _    | _     | _     => 6
+  _    | :event  | _    | _     | _     => 0
+  _    | :prose  | _    | true  | true  => 1
+  _    | :prose  | _    | _     | _     => 0
+  _    | _       | true | true  | false => 1
+  _    | _       | _    | true  | _     => 3
+  _    | :phrase | _    | false | false => 0
+  _    | _       | _    | false | _     => 1
 }
 
 // One line with a colon doesn't make a transcript, but one line of a chat export does.

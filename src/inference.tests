@@ -28,6 +28,11 @@ test "asides don't vote, but a name in brackets does" {
   expect inferred("[Speaker 1]\na\n[Speaker 2]\nb") == "[NAME] TEXT"
 }
 
+test "names in lower case still outvote stray lines" {
+  expect inferred("night nurse: a\nold man: b\nLeeds - York\nnight nurse: c\nYork - Hull")
+    == "NAME: TEXT"
+}
+
 test "a name may be a weekday" {
   expect inferred("Wednesday Addams: a\nBob: b\nWednesday Addams: c") == "NAME: TEXT"
 }
