@@ -1,7 +1,7 @@
 // Lines that look like headers, but aren't in the chosen layout.
 
 import transcripts { Doubt, parse }
-import ./helpers { outline, speakers }
+import ./helpers { doubtful_lines, outline, speakers }
 
 const talk = "Ann: a\nBob: b\nAnn: c\nBob: d\n"
 
@@ -41,4 +41,29 @@ test "a deposition's other voices are flagged" {
     Doubt { line_number: 1, reason: :other_layout("BY MR. JONES") },
     Doubt { line_number: 4, reason: :other_layout("THE COURT") },
   ]
+}
+
+test "so is a guest whose headers never have the time" {
+  text = "[0:00] Host: Why?\nMara: Because.\n[0:10] Host: Thanks.\n[0:20] Host: Bye."
+  expect parse(text).doubts == [Doubt { line_number: 2, reason: :other_layout("Mara") }]
+  expect parse(text, participants: ["Host"]).doubts == parse(text).doubts
+}
+
+test "so is a stranger who keeps to another separator" {
+  expect doubtful_lines(parse("{talk}Cy - e\nAnn: f\nCy - g")) == [5, 7]
+}
+
+test "so is a speaker whose words touch the colon, and start with a number" {
+  expect parse("{talk}Ann:12 of them").doubts
+    == [Doubt { line_number: 5, reason: :other_layout("Ann") }]
+}
+
+test "so is a speaker whose initials could end the time" {
+  transcript = parse("0:01 JB: a\n0:04 PM: b\n0:08 JB: c", participants: ["JB", "PM"])
+  expect transcript.doubts == [Doubt { line_number: 2, reason: :other_layout("PM") }]
+}
+
+test "so is a contact whose name starts with an ornament" {
+  transcript = parse("1/5/21, 9:41 - Ann: a\n1/5/21, 9:42 - * Mum *: b")
+  expect transcript.doubts == [Doubt { line_number: 2, reason: :other_layout("* Mum *") }]
 }
