@@ -67,3 +67,45 @@ test "so is a contact whose name starts with an ornament" {
   transcript = parse("1/5/21, 9:41 - Ann: a\n1/5/21, 9:42 - * Mum *: b")
   expect transcript.doubts == [Doubt { line_number: 2, reason: :other_layout("* Mum *") }]
 }
+
+// N stands for the name and W for the words.
+table Style | template: Str {
+  plain     | "N: W"
+  tight     | "N:W"
+  dashed    | "N - W"
+  bold      | "**N:** W"
+  bracketed | "[0:04] N: W"
+  timed     | "0:04 N: W"
+  rev       | "N (0:04): W"
+  otter     | "N  0:04\nW"
+  irc       | "21:41 <N> W"
+  android   | "1/5/21, 21:41 - N: W"
+}
+
+fn Style.write(self, name: Str, words: Str) -> Text {
+  (before, after) = @template.cut('N')
+  "{before}{name}{(after else "").replace("W", words)}\n"
+}
+
+// A guest speaks twice, and each time has to get a turn or a doubt.
+fn expect_noticed(usual: Style, own: Style, guest: Str, words: Str, participants: List<Text>?) {
+  hosts = (usual.write("Ann", "hello") + usual.write("Bob", "hello")).repeat(3)
+  aside = own.write(guest, words)
+  transcript = parse("{hosts}{aside}{hosts}{aside}", participants)
+  for before in [hosts, "{hosts}{aside}{hosts}"] {
+    line_number = before.count("\n") + 1
+    expect doubtful_lines(transcript).has(line_number)
+      or transcript.turns().any(turn => turn.line_number == line_number)
+  }
+}
+
+test "whichever two layouts are mixed, no guest's words silently go to somebody else" {
+  (guest, words) = (each("Cy", "Dr. Cy Young", "MARA"), each("yes", "12 of them"))
+  participants: List<Text>? = each(none, some(["Ann", "Bob"]), some(["Ann", "Bob", guest]))
+  expect_noticed(each(Style.all), each(Style.all), guest, words, participants)
+}
+
+test "nor do a participant's, however odd the name" {
+  (style, guest) = (each(Style.all), each("PM", "am", "UTC", "* Mum *", "- Cy", "!!!"))
+  expect_noticed(style, style, guest, "yes", ["Ann", "Bob", guest])
+}
