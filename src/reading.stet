@@ -6,8 +6,8 @@ import ./doubts { Reason }
 import ./interruptions { Context, Interruption, Timing }
 import ./layouts { Header, Layout }
 import ./names
+import ./near_misses
 import ./notices
-import ./proposals
 import ./rosters { Roster }
 import ./stamps
 
@@ -95,8 +95,22 @@ pub fn read(lines: [Str], layout: Layout, roster: Roster?) -> List<Reading> {
 
   census = Census(lines, layout)
   var readings = lines.map(line => read_header(line, layout, census, roster))
-  add_interruptions(edit readings, lines, layout)
+  timing = timing_of(readings)
+  missed = near_misses.find(unread(lines, readings), layout, census, roster, timing == :dated)
+  read_other_lines(edit readings, lines, layout, timing, missed)
   readings
+}
+
+fn unread(lines: [Str], readings: [Reading]) -> List<(Size, Str)> {
+  from lines
+  require readings.size == lines.size
+
+  var found = List<(Size, Str)>()
+  for index, line in lines {
+    if readings[index] == Reading {} { found.push((index, line)) }
+  }
+
+  found
 }
 
 // Reads a text that has no layout. Only its first line of text is flagged.
@@ -113,8 +127,7 @@ fn read_header(line: Str, layout: Layout, census: Census, roster: Roster?) -> Re
   from line
   claim result.is_sound(line, layout, roster)
 
-  header = layout.header(line)
-    else return Reading { doubt: near_miss(line, layout, census, roster) }
+  header = layout.header(line) else return Reading {}
   if notices.is_marked_by_app(line, header) { return Reading { doubt: :doubtful_notice } }
   if roster is some(list) and list.find(header.name) is some(participant) {
     return Reading { start: :turn(:named(participant), header) }
@@ -136,33 +149,21 @@ fn read_header(line: Str, layout: Layout, census: Census, roster: Roster?) -> Re
   }
 }
 
-// Flags a line that would be a header in some other layout, if it names one of this file's
-// speakers, or names someone else convincingly.
-fn near_miss(line: Str, layout: Layout, census: Census, roster: Roster?) -> Reason? {
-  for pattern in proposals.patterns(line) {
-    other = proposals.layout_of(pattern)
-    header = other.header(line) else continue
-    name = names.without_rank(header.name)
-    is_listed = roster is some(list) and list.find(header.name) is not none
-    if is_listed or census.standing(name) != :rejected { return :other_layout(name) }
-
-    // People who type a transcript mix layouts, as with "THE COURT:" between "Q." and "A.".
-    is_convincing = other.is_distinctive() or (pattern.has(':') and not layout.is_distinctive())
-    if is_convincing and names.look(name).is_proper() { return :other_layout(name) }
-  }
-
-  none
-}
-
-// This goes backward, as a line is set apart only if none of the turn's text comes after it.
-fn add_interruptions(edit readings: List<Reading>, lines: [Str], layout: Layout) {
+// Sets interruptions apart, and flags the `missed` headers. This goes backward, as a line is set
+// apart only if none of the turn's text comes after it.
+fn read_other_lines(
+  edit readings: List<Reading>,
+  lines: [Str],
+  layout: Layout,
+  timing: Timing,
+  missed: Map<Size, Text>,
+) {
   require readings.size == lines.size
   proved require every index, line in lines { readings[index].cuts_within(line) }
   claim readings.size == lines.size
   claim every index, line in lines { readings[index].cuts_within(line) }
   claim every index, after in readings { keeps_turn_and_doubt((old readings)[index], after) }
 
-  timing = timing_of(readings)
   var is_last = true
   for index in reverse 0..lines.size {
     if blanks.is_all_blank(lines[index]) { continue }
@@ -174,10 +175,11 @@ fn add_interruptions(edit readings: List<Reading>, lines: [Str], layout: Layout)
         is_after_blank: index == 0 or blanks.is_all_blank(lines[index - 1]),
       }
 
+      near_miss = missed.get(index).map(name => Reason.other_layout(name))
       found = interruptions.read(lines[index], layout, context)
       readings[index] = Reading {
         start: found.interruption.map(interruption => Start.interruption(interruption)),
-        doubt: readings[index].doubt else found.doubt,
+        doubt: readings[index].doubt else near_miss else found.doubt,
       }
     }
 

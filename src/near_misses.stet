@@ -1,0 +1,62 @@
+// Finds the lines that don't fit the chosen layout, but may be somebody's header all the same.
+
+import ./census { Census }
+import ./layouts { Header, Layout }
+import ./names
+import ./proposals
+import ./rosters { Roster }
+
+// A name that's no speaker's, and the pattern that a line has it in.
+data Stranger { pattern: Text, name: Text }
+
+// Takes the lines that don't fit, by index, and returns the name in each that seems to be a header.
+pub fn find(
+  lines: [(Size, Str)],
+  layout: Layout,
+  census: Census,
+  roster: Roster?,
+  is_dated: Bool,
+) -> Map<Size, Text> {
+  var found = Map<Size, Text>(), first_lines = Map<Stranger, Size>()
+  for (index, line) in lines {
+    for pattern in proposals.patterns(line) {
+      other = proposals.layout_of(pattern)
+      header = other.header(line) else continue
+      name = names.without_rank(header.name)
+      is_known = is_listed(header.name, roster) or census.standing(name) != :rejected
+      if is_known or is_convincing(name, other, layout, is_dated) {
+        found[index] = name
+        break
+      }
+
+      if not may_be_stranger(header, line, other) { continue }
+      first = first_lines.get_or_insert(Stranger { pattern, name }, index)
+      if first == index { continue }
+      if not found.has(first) { found[first] = name }
+      found[index] = name
+      break
+    }
+  }
+
+  found
+}
+
+fn is_listed(name: Str, roster: Roster?) -> Bool {
+  roster is some(list) and list.find(name) is not none
+}
+
+// People who type a transcript mix layouts, as with "THE COURT:" between "Q." and "A.", or a time
+// for the host alone. An app that dates each message doesn't.
+fn is_convincing(name: Str, other: Layout, chosen: Layout, is_dated: Bool) -> Bool {
+  is_export = is_dated and chosen.is_distinctive()
+  (other.is_distinctive() or (other.pattern.has(':') and not is_export))
+    and names.look(name).is_proper()
+}
+
+// Returns true for what's a header if it comes back, as "Cy - yes" is, and "Paris - France" won't.
+fn may_be_stranger(header: Header, line: Str, other: Layout) -> Bool {
+  // A line such as "[BEEP]" or "LOL" comes back too.
+  if header.size == line.size and header.stamp is none { return false }
+  look = names.look(header.name)
+  look.is_proper() or (look.may_be_name() and other.pattern.has(':'))
+}
