@@ -49,7 +49,7 @@ type Placeholder = Text where it.size > 0
 // DATETIME has to come before DATE, which it starts with.
 const placeholders: List<Placeholder> = ["NAME", "RECIPIENT", "TEXT", "DATETIME", "DATE", "TIME"]
 
-const marker_characters = ascii_set("-<>*=!")
+pub const marker_characters = ascii_set("-<>*=!")
 
 // What may take the place of a pattern's TEXT if every turn opens with a time, strictest first.
 const timed_endings: List<Text> = [
@@ -249,6 +249,27 @@ internal fn Layout.after_leading_stamp(self, line: Str) -> Str? {
 }
 
 internal fn Layout.has_leading_stamp(self) -> Bool { @find_leading_stamp() is not none }
+
+// Returns the PM of "0:04 PM: hi", where the last word of the time stands as the name should.
+internal fn Layout.name_ending_stamp(self, line: Str) -> Str? {
+  from line
+
+  at = try @find_leading_stamp()
+  if not @before_name[at + 1..].all(piece => piece is :gap) { return none }
+  found = try read_pieces(line, @before_name[..at + 1])
+  word = try (try found.stamp).text.words().last()
+  if not word.chars.all(c => unicode.is_letter(c)) { return none }
+  if read_pieces(found.rest, @after_name) is none { none } else { word }
+}
+
+// Returns the name in a line that fits but for its bullet or ornament, as "* Mum *: hi" may.
+internal fn Layout.ornamented_name(self, line: Str) -> Str? {
+  from line
+
+  opening = try read_pieces(blanks.skip_invisible(line), @before_name)
+  (name, _) = try read_field(opening.rest, @after_name)
+  if starts_with_marker(name) { name } else { none }
+}
 
 fn Layout.find_leading_stamp(self) -> Size? {
   @before_name.find_where(piece => piece is :stamp(_, _))

@@ -19,6 +19,11 @@ pub fn find(
 ) -> Map<Size, Text> {
   var found = Map<Size, Text>(), first_lines = Map<Stranger, Size>()
   for (index, line) in lines {
+    if unreadable_name(line, layout, roster) is some(name) {
+      found[index] = name
+      continue
+    }
+
     for pattern in proposals.patterns(line) {
       other = proposals.layout_of(pattern)
       header = other.header(line) else continue
@@ -39,6 +44,19 @@ pub fn find(
   }
 
   found
+}
+
+// Returns the name in a header that's in the chosen layout, but for a name that no pattern allows.
+fn unreadable_name(line: Str, layout: Layout, roster: Roster?) -> Str? {
+  from line
+
+  if layout.name_ending_stamp(line) is some(name) { return name }
+  name = try layout.ornamented_name(line)
+
+  // Where prose can fit, "- Eggs: 2" is an item in a list.
+  plain = name.trim_chars(layouts.marker_characters).trim()
+  is_contact = layout.is_distinctive() and names.look(plain).is_proper()
+  if is_contact or is_listed(name, roster) { name } else { none }
 }
 
 fn is_listed(name: Str, roster: Roster?) -> Bool {

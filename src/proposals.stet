@@ -195,12 +195,16 @@ fn colon_patterns(text: Str) -> List<Text> {
   claim every pattern in result { grammar.is_untimed(pattern) }
 
   if text.cut(':').0.contains(full_width_colon) { return ["NAME{full_width_colon}TEXT"] }
-  rest = text.cut(':').1 else return []
-  next = blanks.first_char(rest) else return ["NAME: TEXT"]
-  if blanks.is_blank(next) { return ["NAME: TEXT"] }
+  (before, after) = text.cut(':')
+  rest = after else return []
+  if rest.is_empty() or blanks.starts_blank(rest) { return ["NAME: TEXT"] }
+  if is_inner_colon(before, rest) { [] } else { ["NAME:TEXT"] }
+}
 
-  // These are the colons of 10:30 and https://.
-  if next.is_digit() or next == '/' { [] } else { ["NAME:TEXT"] }
+// Returns true for the colon of 10:30 or https://, given the text on each side of it.
+fn is_inner_colon(before: Str, after: Str) -> Bool {
+  after.starts_with("//")
+    or (before.bytes.last() is some('0'..='9') and after.get(0) is some('0'..='9'))
 }
 
 // Finds the first stamp that starts a word, and returns it with the text before it.
