@@ -98,3 +98,12 @@ test "what encloses the names changes neither who speaks nor what's doubted" (le
   expect enclosed.layout?.pattern == "{header} TEXT"
   expect speakers(enclosed) == speakers(plain) and enclosed.doubts == plain.doubts
 }
+
+const tight_talk = "Ann:a\nBob:b\nAnn:c\nBob:d\n"
+
+test "a link or a time isn't a speaker where no space follows the names" {
+  line = each("https://a.example", "Lunch 12:30 ok?")
+  transcript = parse(tight_talk + "{line}\n".repeat(3))
+  expect speakers(transcript) == ["Ann", "Bob", "Ann", "Bob"]
+  expect doubtful_lines(transcript) == [5, 6, 7]
+}
