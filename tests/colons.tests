@@ -107,3 +107,27 @@ test "a link or a time isn't a speaker where no space follows the names" {
   expect speakers(transcript) == ["Ann", "Bob", "Ann", "Bob"]
   expect doubtful_lines(transcript) == [5, 6, 7]
 }
+
+table Inner | line: Str {
+  link      | "https://a.example/?q=1"
+  shouted   | "FTP://A.EXAMPLE"
+  titled    | "Docs https://a.example"
+  time      | "Lunch 12:30"
+  verse     | "John 3:16 says so"
+  score     | "Leeds 3:1"
+}
+
+test "a colon within a link or a number makes no speaker, in any layout" (
+  lines: [Inner],
+  has_list: Bool,
+) {
+  header = each("NAME:", "NAME: ", "NAME\u{ff1a}", "9:41 NAME:")
+
+  // The last header's own colon is between digits.
+  turns = [("Ann", "a"), ("Speaker 2", "b"), ("Ann", "c"), ("Speaker 2", "12 of them")]
+  more = lines.map(inner => "\n{inner.line}").join("")
+  text = turns.map(((name, words)) => "{header.replace("NAME", name)}{words}{more}").join("\n")
+  participants: List<Text>? = if has_list { ["Ann", "Speaker 2"] } else { none }
+  expect parse(text, participants).turns().map(turn => ("{turn.speaker}", turn.text))
+    == turns.map(((name, words)) => ("{name}", "{words}{more}"))
+}
