@@ -37,7 +37,10 @@ fn judge_names(lines: [Str], layout: Layout) -> Census {
   for index, line in lines {
     invariant spellings.values().sum() <= index and spellings.all((_, count) => count >= 0)
 
-    if layout.header(line) is some(header) { spellings.increment(names.without_rank(header.name)) }
+    // "Speaker 2:12 of them" is a turn only if another line shows that Speaker 2 is a name.
+    if layout.header(line) is some(header) and not header.ends_with_inner_colon(line) {
+      spellings.increment(names.without_rank(header.name))
+    }
   }
 
   totals = add_up(spellings)

@@ -342,6 +342,19 @@ pub fn starts_with_marker(text: Str) -> Bool {
   rest.size < text.size and (rest.is_empty() or blanks.starts_blank(rest))
 }
 
+// Returns true for the colon of 10:30 or https://, given the text on each side of it.
+pub fn is_inner_colon(before: Str, after: Str) -> Bool {
+  after.starts_with("//")
+    or (before.bytes.last() is some('0'..='9') and after.get(0) is some('0'..='9'))
+}
+
+// Returns true if the header ends with such a colon, so that its line may fit only by chance.
+pub fn Header.ends_with_inner_colon(self, line: Str) -> Bool {
+  head = line.first_bytes(@size)
+  head.strip_suffix(":") is some(before)
+    and is_inner_colon(before, line.last_bytes(line.size - head.size))
+}
+
 data Progress { rest: Str, stamp: Stamp? }
 
 // Reads the shortest name that `closing` follows. Blanks around the name aren't part of it.

@@ -198,13 +198,7 @@ fn colon_patterns(text: Str) -> List<Text> {
   (before, after) = text.cut(':')
   rest = after else return []
   if rest.is_empty() or blanks.starts_blank(rest) { return ["NAME: TEXT"] }
-  if is_inner_colon(before, rest) { [] } else { ["NAME:TEXT"] }
-}
-
-// Returns true for the colon of 10:30 or https://, given the text on each side of it.
-fn is_inner_colon(before: Str, after: Str) -> Bool {
-  after.starts_with("//")
-    or (before.bytes.last() is some('0'..='9') and after.get(0) is some('0'..='9'))
+  if layouts.is_inner_colon(before, rest) { [] } else { ["NAME:TEXT"] }
 }
 
 // Finds the first stamp that starts a word, and returns it with the text before it.

@@ -1,6 +1,6 @@
 // Telling a new speaker from a line that merely contains a colon.
 
-import transcripts { Doubt, parse }
+import transcripts { Doubt, Layout, parse }
 import ./helpers { doubtful_lines, speakers }
 
 const talk = "Ann: a\nBob: b\nAnn: c\nBob: d\n"
@@ -128,6 +128,9 @@ test "a colon within a link or a number makes no speaker, in any layout" (
   more = lines.map(inner => "\n{inner.line}").join("")
   text = turns.map(((name, words)) => "{header.replace("NAME", name)}{words}{more}").join("\n")
   participants: List<Text>? = if has_list { ["Ann", "Speaker 2"] } else { none }
-  expect parse(text, participants).turns().map(turn => ("{turn.speaker}", turn.text))
+
+  // The layout is passed, since enough lines like "Lunch 12:30" are rightly a vote for NAME TIME.
+  layout = Layout("{header.replace("9:41", "TIME")}TEXT")
+  expect parse(text, participants, layout).turns().map(turn => ("{turn.speaker}", turn.text))
     == turns.map(((name, words)) => ("{name}", "{words}{more}"))
 }
