@@ -134,3 +134,8 @@ test "a colon within a link or a number makes no speaker, in any layout" (
   expect parse(text, participants, layout).turns().map(turn => ("{turn.speaker}", turn.text))
     == turns.map(((name, words)) => ("{name}", "{words}{more}"))
 }
+
+test "what encloses a name isn't part of it, even with no space after the colon" {
+  transcript = parse("[Ann]:a\n[Bob]:b\n[Ann]:c", participants: ["Ann", "Bob"])
+  expect speakers(transcript) == ["Ann", "Bob", "Ann"]
+}
