@@ -92,10 +92,11 @@ table Lead | written: Str {
 
 test "what encloses the names changes neither who speaks nor what's doubted" (leads: [Lead]) {
   header = each("**NAME:**", "**NAME**:", "[NAME]:", "<NAME>:", "【NAME】:")
+  gap = each(" ", "")
   written = ["Ann", "Bob", "Ann"] + leads.map(lead => lead.written)
-  plain = parse(written.map(name => "{name}: hi\n").join(""))
-  enclosed = parse(written.map(name => "{header.replace("NAME", name)} hi\n").join(""))
-  expect enclosed.layout?.pattern == "{header} TEXT"
+  plain = parse(written.map(name => "{name}:{gap}hi\n").join(""))
+  enclosed = parse(written.map(name => "{header.replace("NAME", name)}{gap}hi\n").join(""))
+  expect enclosed.layout?.pattern == "{header}{gap}TEXT"
   expect speakers(enclosed) == speakers(plain) and enclosed.doubts == plain.doubts
 }
 
