@@ -172,8 +172,11 @@ fn name_then_text(text: Str) -> List<Text> {
 
     // A line such as "[door slams]" is an aside, however often it comes back.
     if opening == "[" and rest.is_empty() and not names.look(name).is_proper() { return [] }
-    link = "{closing}{if rest.starts_with(":") { ":" } else { "" }} "
-    enclosed = "{opening}NAME{link}TEXT"
+    link = "{closing}{if rest.starts_with(":") { ":" } else { "" }}"
+
+    // Words may touch a colon, but "[a link](url)" and "<b>bold" are no headers.
+    gap = if link.has(':') and not may_follow_header(rest.trim_prefix(":")) { "" } else { " " }
+    enclosed = "{opening}NAME{link}{gap}TEXT"
 
     // With its stars, the label of "**Note:** …" would pass for a name, and tip the vote.
     if enclosed.has(':') and not names.look(name).may_be_name() { return [enclosed] }
