@@ -72,3 +72,9 @@ test "a timed line that may be speech is flagged either way" {
   plain = parse("0:01 Ann: we met at\n10:30 or so\n0:09 Ann: b")
   expect outline(plain)[0] == "Ann @ 0:01> we met at\n10:30 or so" and doubtful_lines(plain) == [2]
 }
+
+test "so is speech that has a notice's verb, or starts with a dash" {
+  transcript =
+    parse("[0:01] Ann: a\n[0:05] and then my father left\n[0:07] - Did he?\n[0:09] Bob: b")
+  expect doubtful_lines(transcript) == [2, 3]
+}
