@@ -78,3 +78,28 @@ test "so is speech that has a notice's verb, or starts with a dash" {
     parse("[0:01] Ann: a\n[0:05] and then my father left\n[0:07] - Did he?\n[0:09] Bob: b")
   expect doubtful_lines(transcript) == [2, 3]
 }
+
+table Word | written: Str {
+  pronoun  | "we"
+  name     | "Mum"
+  noun     | "school"
+  left     | "left"
+  started  | "started"
+  joined   | "joined."
+  dash     | "-"
+  dashes   | "--"
+  caption  | ">>"
+}
+
+test "timed words are in a turn, or else flagged" (first: Word, more: [Word]) {
+  (header, time) = each(("[0:01] Ann:", "[0:05]"), ("0:01 Ann:", "0:05"), ("0:01 - Ann:", "0:05 -"))
+  words = ([first] + more).map(word => word.written).join(" ")
+  transcript = parse("{header} a\n{header} b\n{time} {words}\n{header} c")
+  expect doubtful_lines(transcript).has(3) or transcript.turns()[1].text.ends_with(words)
+}
+
+test "a timed line that's plainly a notice isn't flagged" {
+  line = each("*** Cy changed the topic", "Cy has joined", "Cy Young left the meeting")
+  transcript = parse("[0:01] Ann: a\n[0:05] {line}\n[0:09] Bob: b")
+  expect outline(transcript)[1] == "notice @ 0:05> {line}" and transcript.doubts.is_empty()
+}
