@@ -30,6 +30,7 @@
 - A name with a rank is looked up in the list with it, and then without it. An exact match of either comes first.
 - A name that matches two participants, and neither exactly, is unknown. An empty list makes everyone unknown.
 - A line with no time is set apart as a notice, a divider or an aside only if no more of the turn's text follows it.
+- A notice that has a time but no date is flagged, unless it has an ornament such as `***`, or is a plain arrival or departure such as `Cy left the room`.
 - If the headers have dates, a line with none is never a notice or an aside of its own, and a divider is always flagged.
 - Text that WhatsApp on an iPhone marks as its own, such as "This message was deleted", is a flagged notice, even under a participant's name. An attachment is its sender's turn.
 - Square brackets are an aside, except in `items[i]`, a Markdown link or a list of numbers. Parentheses and angle brackets are one only around a cue such as "laughs". A time in parentheses is one if it starts a line. A span such as `[9:00-17:00]` among a speaker's words is theirs.

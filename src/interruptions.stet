@@ -87,13 +87,18 @@ fn read_stamped(line: Str, layout: Layout) -> Finding? {
   (stamp, size) = try layout.leading_stamp(line)
   notice = Interruption.notice(stamp.text, size)
   text = blanks.trim(line.last_bytes(line.size - size))
-  if stamp.form != :time or notices.is_announcement(text) {
+  if stamp.form != :time
+      or notices.is_ornamented(text, layout)
+      or notices.is_arrival_or_departure(text) {
     return Finding { interruption: notice }
   }
 
   if asides.is_all_asides(text) { return none }
 
   // In a layout as plain as "TIME NAME: TEXT", a wrapped sentence may start with a time too.
-  if not layout.is_distinctive() { return Finding { doubt: :kept_as_text } }
+  if not (layout.is_distinctive() or notices.is_announcement(text)) {
+    return Finding { doubt: :kept_as_text }
+  }
+
   Finding { interruption: notice, doubt: :doubtful_notice }
 }

@@ -47,7 +47,8 @@ pub fn is_arrival_or_departure(text: Str) -> Bool {
   false
 }
 
-// Returns true if a line that has a time but no speaker says that it's a notice.
+// Returns true if a line that has a time but no speaker reads like a notice. Speech may too, as in
+// "and then my father left".
 pub fn is_announcement(text: Str) -> Bool {
   layouts.starts_with_marker(text)
     or text.words().any(word => vocabulary.event_words.has(word.trim_suffix(".")))
