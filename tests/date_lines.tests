@@ -86,3 +86,9 @@ test "a participant's name isn't taken for a weekday" {
   text = "Ann 1/5/21 9:41\na\nSun 1/5/21 9:42\nb"
   expect speakers(parse(text, participants: ["Ann", "Sun"])) == ["Ann", "Sun"]
 }
+
+test "the number in a name isn't the day of the date after it" {
+  text = "Speaker 1 May 5, 2021 9:41\nhi\nSpeaker 2 May 5, 2021 9:42\nho"
+  expect outline(parse(text))
+    == ["Speaker 1 @ May 5, 2021 9:41> hi", "Speaker 2 @ May 5, 2021 9:42> ho"]
+}
