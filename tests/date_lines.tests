@@ -92,3 +92,14 @@ test "the number in a name isn't the day of the date after it" {
   expect outline(parse(text))
     == ["Speaker 1 @ May 5, 2021 9:41> hi", "Speaker 2 @ May 5, 2021 9:42> ho"]
 }
+
+test "a header's name and date come back whole, whatever the name ends with" (
+  form: DateForm,
+  day: Day,
+) {
+  name = each("Ann", "Speaker 2", "Guest 31", "Theresa May", "Mary Jan")
+  date = form.template.replace("#", "{day}")
+  (time, gap) = each(("{date} 9:41", "\n"), ("{date}, 2:00PM", " "), (date, "\n"))
+  expect outline(parse("{name} {time}{gap}hello\n".repeat(2)))
+    == List.filled(2, "{name} @ {time}> hello")
+}
