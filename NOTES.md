@@ -20,6 +20,7 @@
 - If a file mixes layouts, as when only some headers have a time, one is chosen. The headers that don't fit it start no turn, and are flagged. A line counts as one if it names a speaker or a participant, or a stranger twice in the same way. Once is enough for a proper name in a distinctive layout, and, except in a dated chat export, for one before a colon.
 - `0:04 PM: hi` starts no turn, as PM ends the time, and nor does `* Mum *: hi`. The first is flagged as `:other_layout`. So is the second, if it names a participant, or has a proper name in a distinctive layout.
 - `Sun 1/5/21 9:41` is a date line, and starts no turn, unless Sun is in the participant list. Either way, it's no evidence for a layout.
+- In `Speaker 1 May 15 9:41`, the date is the one that reaches the time, so the 1 is part of the name. After a month's name and a space, two digits are never a year.
 - A layout needs two headers to be chosen. One is enough if it names a participant, or if the layout is distinctive, meaning that prose hardly ever fits it, as with `[TIME] NAME: TEXT`.
 - A dialogue that's pasted into a chat doesn't take it over, however long it is, unless only the dialogue has participants. Timed lines that mostly have no words before the dialogue carries on, such as `Childhood (05:00)`, are headings and no chat. They stay in the entry above.
 - In judging whether timed lines name anybody, a notice, an aside or a name with an empty message counts for neither side.

@@ -211,10 +211,24 @@ fn find_stamp(text: Str) -> (Str, Stamp)? {
     c = try rest.next_char()
     if not (blanks.is_blank(c) or c is '[' | '(') { continue }
     before = blanks.before(text, rest)
-    if read_stamp(before, rest) is some(stamp) { return (before, stamp) }
+    stamp = read_stamp(before, rest) else continue
+    return overlapping_stamp(text, stamp) else (before, stamp)
   }
 
   none
+}
+
+// The "1 May" of "Speaker 1 May 5, 2021 9:41" takes a word of the name. Returns the stamp that
+// starts at a date's second word, if it goes further, and has a time or ends the line.
+fn overlapping_stamp(text: Str, date: Stamp) -> (Str, Stamp)? {
+  from text
+
+  if date.form != :date { return none }
+  rest = text.last_bytes(date.rest.size + (try date.text.cut(' ').1).size)
+  before = blanks.before(text, rest)
+  stamp = try read_stamp(before, rest)
+  is_whole = stamp.form == :date_and_time or stamp.rest.is_empty()
+  if is_whole and stamp.rest.size < date.rest.size { (before, stamp) } else { none }
 }
 
 // Reads a stamp that starts the text, which follows `before` on its line.
