@@ -46,3 +46,9 @@ test "a decorated date with more text after it stays there, and is flagged" {
   expect outline(transcript)[1] == "Bob @ 9:42> b\n-- Monday --\nswim"
   expect transcript.doubts == [Doubt { line_number: 3, reason: :kept_as_text }]
 }
+
+test "a phone number is no day, and no part of a time" {
+  expect outline(parse("{timed}\n555-12-3456\n[9:43] Ann: c"))[1] == "Bob @ 9:42> b\n\n555-12-3456"
+  expect outline(parse("Ann 0:01 a\nBob 0:04 555-12-3456 is mine\nAnn 0:06 c"))[1]
+    == "Bob @ 0:04> 555-12-3456 is mine"
+}
