@@ -95,3 +95,13 @@ test "a span joins two times" {
 test "PM is a name after an hour that a 12-hour clock doesn't have" {
   expect read("13:05 PM: hi")?.rest == " PM: hi"
 }
+
+test "three numbers are a date just if they can be a year, a month and a day" {
+  numbers = [0, 1, 12, 13, 31, 32, 99, 555, 2021]
+  (a, b, c, separator) = (each(numbers), each(numbers), each(numbers), each("/", "-", "."))
+
+  // The year comes first or last, and the month and the day in either order.
+  is_date =
+    [(a, b), (b, a), (b, c), (c, b)].any(((month, day)) => 1 <= month <= 12 and 1 <= day <= 31)
+  expect (read("{a}{separator}{b}{separator}{c}")?.rest == "") == is_date
+}
