@@ -198,12 +198,16 @@ fn after_numeric_date(text: Str, needs_year: Bool = false) -> Str? {
   if not (1 <= second <= 31) { return none }
 
   if after_date_separator(after_second, separator) is some(last) {
-    rest = (try read_number(last, 1, 4)).1
+    (third, rest) = try read_number(last, 1, 4)
+    if not (are_month_and_day(first, second) or are_month_and_day(second, third)) { return none }
     return if separator == "." { rest.trim_prefix(".") } else { rest }
   }
 
   if not needs_year and separator == "/" and 1 <= first <= 31 { after_second } else { none }
 }
+
+// They may come in either order.
+fn are_month_and_day(a: Int, b: Int) -> Bool { 1 <= min(a, b) <= 12 and max(a, b) <= 31 }
 
 fn after_date_separator(text: Str, separator: Str) -> Str? {
   from text
