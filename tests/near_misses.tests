@@ -109,3 +109,10 @@ test "nor do a participant's, however odd the name" {
   (style, guest) = (each(Style.all), each("PM", "am", "UTC", "* Mum *", "- Cy", "!!!"))
   expect_noticed(style, style, guest, "yes", ["Ann", "Bob", guest])
 }
+
+test "a private message in Zoom doesn't make a speaker of its sender and recipient" {
+  public = "10:01:02\t From  Ann : a\n10:01:05\t From  Bob : b\n"
+  transcript = parse("{public}10:01:09\t From  Ann  to  Bob(Privately) : c\n".repeat(3))
+  expect Set.of(speakers(transcript)) == Set.of(["Ann", "Bob"])
+  expect doubtful_lines(transcript) == [3, 6, 9]
+}
