@@ -116,3 +116,25 @@ test "a private message in Zoom doesn't make a speaker of its sender and recipie
   expect Set.of(speakers(transcript)) == Set.of(["Ann", "Bob"])
   expect doubtful_lines(transcript) == [3, 6, 9]
 }
+
+table Zoom | line: Str                                 | sender: Str {
+  public   | "From Ann : hi"                           | "Ann"
+  with_to  | "From Bob : going to town: yes"           | "Bob"
+  private  | "From Ann to Bob(Privately) : hi"         | "Ann"
+  direct   | "From  Bob  To  Ann (Direct Message): hi" | "Bob"
+}
+
+test "in any mix of Zoom's headers, each is its sender's turn or is flagged" (
+  mix: [Zoom],
+  has_list: Bool,
+) {
+  participants: List<Text>? = if has_list { ["Ann", "Bob"] } else { none }
+  transcript = parse(mix.map(zoom => "10:01:02 {zoom.line}\n").join(""), participants)
+  if transcript.layout is none { return }
+  for index, zoom in mix {
+    match transcript.turns().first_where(turn => turn.line_number == index + 1) {
+      some(turn) => expect turn.speaker == :named(zoom.sender)
+      none => expect doubtful_lines(transcript).has(index + 1)
+    }
+  }
+}
