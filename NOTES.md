@@ -18,6 +18,7 @@
 - An unknown name's words get a turn of their own, whose speaker is `:unknown(name)`, since adding them to the turn above would misquote that speaker.
 - If no layout recurs, the layout is none, the whole text is one preamble, and its first line of text is flagged.
 - If a file mixes layouts, as when only some headers have a time, one is chosen. The headers that don't fit it start no turn, and are flagged. A line counts as one if it names a speaker or a participant, or a stranger twice in the same way. Once is enough for a proper name in a distinctive layout, and, except in a dated chat export, for one before a colon.
+- A Zoom chat in which only some headers have a recipient is such a mix, so the headers of the rarer kind are flagged notices.
 - `0:04 PM: hi` starts no turn, as PM ends the time, and nor does `* Mum *: hi`. The first is flagged as `:other_layout`. So is the second, if it names a participant, or has a proper name in a distinctive layout.
 - `Sun 1/5/21 9:41` is a date line, and starts no turn, unless Sun is in the participant list. Either way, it's no evidence for a layout.
 - In `Speaker 1 May 15 9:41`, the date is the one that reaches the time, so the 1 is part of the name. After a month's name and a space, two digits are never a year.

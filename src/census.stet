@@ -46,7 +46,9 @@ fn judge_names(lines: [Str], layout: Layout) -> Census {
   totals = add_up(spellings)
   var standings = Map<Text, Standing>()
   for name, _ in spellings {
-    standings[name] = if layout.is_distinctive() {
+    standings[name] = if layout.overruns_sender(name) {
+      :rejected
+    } else if layout.is_distinctive() {
       judge_leniently(name, totals)
     } else {
       judge_strictly(name, totals)

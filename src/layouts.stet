@@ -320,6 +320,13 @@ internal fn Layout.has_colon_after_name(self) -> Bool {
   @pattern.cut_text("NAME").1 is some(rest) and rest.chars.any(c => c is ':' | '\u{ff1a}')
 }
 
+// Zoom may give a recipient in only some headers. Returns true for the name that this layout finds
+// in one of the other kind, as in "From Ann to Bob: hi" or "From Ann: off to town: bye".
+internal fn Layout.overruns_sender(self, name: Str) -> Bool {
+  @pattern.contains("From NAME")
+    and (name.contains(" to ") or name.contains(" To ") or name.has(':'))
+}
+
 // Every sentence ends with a period, and every line ends. So if nothing else marks a name, it has
 // to be in capitals, as in "Q. Where were you?".
 fn Layout.needs_capitals(self) -> Bool {
