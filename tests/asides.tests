@@ -92,3 +92,13 @@ test "spoken() has all of the words, in order, and none of the asides" (phrases:
   expect spoken.words().list() == words + ["end"]
   expect not (spoken.contains("  ") or spoken.contains("\n ")) and spoken == spoken.trim()
 }
+
+test "a link's text and a second index are the speaker's own" {
+  text = each("see [the music](https://a.example)", "grid[i][j] = 0")
+  expect turn_saying(text).spoken() == text
+}
+
+test "a time in parentheses is an aside just where it starts a line" {
+  expect turn_saying("[laughs](10:30) yes").spoken() == "(10:30) yes"
+  expect turn_saying("a\r(10:30) b").spoken() == "a\rb"
+}
