@@ -73,6 +73,9 @@ table Phrase | written: Str      | is_aside: Bool {
   remark     | "(I think)"       | false
   index      | "items[i]"        | false
   link       | "[a](url)"        | false
+  indexes    | "grid[i][j][k]"   | false
+  cue_link   | "[music](a.mp3)"  | false
+  picture    | "![noise](a.png)" | false
   smile      | ":)"              | false
   laugh      | "[laughs]"        | true
   two_lines  | "[door\nslams]"   | true
@@ -81,16 +84,19 @@ table Phrase | written: Str      | is_aside: Bool {
 }
 
 test "spoken() has all of the words, in order, and none of the asides" (phrases: [(Phrase, Bool)]) {
+  ending = each("\n", "\r\n", "\r")
   var text = "", words = List<Str>()
   for (phrase, ends_line) in phrases {
-    text.add("{phrase.written}{if ends_line { "\n" } else { " " }}")
+    text.add(
+      "{phrase.written.replace("\n", ending)}{if ends_line { "{ending}(0:04) " } else { " " }}"
+    )
     if not phrase.is_aside { words += phrase.written.words().list() }
   }
 
   // The last word keeps an aside from becoming an entry of its own.
   spoken = turn_saying("{text}end").spoken()
   expect spoken.words().list() == words + ["end"]
-  expect not (spoken.contains("  ") or spoken.contains("\n ")) and spoken == spoken.trim()
+  expect not (spoken.contains("  ") or spoken.contains("{ending} ")) and spoken == spoken.trim()
 }
 
 test "a link's text and a second index are the speaker's own" {
@@ -101,4 +107,8 @@ test "a link's text and a second index are the speaker's own" {
 test "a time in parentheses is an aside just where it starts a line" {
   expect turn_saying("[laughs](10:30) yes").spoken() == "(10:30) yes"
   expect turn_saying("a\r(10:30) b").spoken() == "a\rb"
+}
+
+test "a cue is an aside even before another" {
+  expect turn_saying("a [laughs]{each("(pause)", "(long pause)", "[nods]")} b").spoken() == "a b"
 }
