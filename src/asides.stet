@@ -23,7 +23,7 @@ pub fn split(text: Str) -> List<Part> {
   claim result.flat_map(part => part.text().bytes) == text.bytes
 
   var parts = List<Part>(), rest = text
-  while find(rest) is some((start, end)) {
+  while find(rest, is_start: parts.is_empty()) is some((start, end)) {
     decreases rest.size
 
     if start > 0 { parts.push(:words(rest[..start])) }
@@ -41,7 +41,7 @@ pub fn remove(text: Str) -> Text {
   for part in split(text) {
     :words(words) = part else continue
     spoken.add(
-      if spoken.ends_with(" ") or spoken.ends_with("\n") { words.trim_prefix(" ") } else { words }
+      if spoken.ends_with(" ") or ends_line(spoken) { words.trim_prefix(" ") } else { words }
     )
   }
 
@@ -52,15 +52,23 @@ pub fn is_all_asides(text: Str) -> Bool {
   split(text).all(part => part is :aside(_) or part.text().is_blank())
 }
 
-// Returns the byte offsets at which the first aside starts and ends.
-fn find(text: Str) -> (Int, Int)? {
+// Returns the byte offsets at which the first aside starts and ends. `is_start` is false if the
+// text is what follows an earlier aside.
+fn find(text: Str, is_start: Bool) -> (Int, Int)? {
   claim if result is some((start, end)) { 0 <= start < end <= text.size }
 
   for start, byte in text.bytes {
     if byte is not '[' | '(' | '<' { continue }
     end = find_closing(text, start) else continue
     (before, inside, after) = (text[..start], text[start + 1..end], text[end + 1..])
-    if is_cue(inside) or is_other_aside(byte, before, inside, after) { return (start, end + 1) }
+    is_aside = match byte {
+      '[' => is_square_aside(before, inside, after)
+      '(' => is_cue(inside)
+        or (is_time(inside) and (ends_line(before) or (start == 0 and is_start)))
+      else => is_cue(inside)
+    }
+
+    if is_aside { return (start, end + 1) }
   }
 
   none
@@ -94,14 +102,25 @@ fn is_cue(inside: Str) -> Bool {
       and not words.any(word => vocabulary.function_words.has(word)))
 }
 
-fn is_other_aside(bracket: u8, before: Str, inside: Str, after: Str) -> Bool {
-  is_time = stamps.read(inside) is some(stamp) and stamp.rest.is_empty() and stamp.form != :date
-  if bracket == '(' {
-    return is_time and (before.is_empty() or before.ends_with("\n"))
-  }
-
-  // Square brackets are the transcriber's, except in items[i] and [a link](url).
-  is_attached = before.bytes.last() is some(byte) and (byte.is_letter() or byte.is_digit())
-  if bracket != '[' or is_attached or after.starts_with("(") { return false }
-  is_time or inside is "..." | "…" | "?" or inside.chars.any(c => unicode.is_letter(c))
+// Square brackets are the transcriber's, except in grid[i][j] and [a link](url).
+fn is_square_aside(before: Str, inside: Str, after: Str) -> Bool {
+  if is_cue(inside) { return not starts_with_address(after) }
+  is_attached =
+    before.bytes.last() is some(byte) and (byte.is_letter() or byte.is_digit() or byte == ']')
+  if is_attached or after.starts_with("(") { return false }
+  is_time(inside) or inside is "..." | "…" | "?" or inside.chars.any(c => unicode.is_letter(c))
 }
+
+// Returns true for the "(a.mp3)" of a link, but not for "(pause)", "(10:30)" or "(I think)".
+fn starts_with_address(text: Str) -> Bool {
+  if not text.starts_with("(") { return false }
+  end = find_closing(text, 0) else return false
+  address = text[1..end]
+  not (address.has(' ') or is_cue(address) or is_time(address))
+}
+
+fn is_time(text: Str) -> Bool {
+  stamps.read(text) is some(stamp) and stamp.rest.is_empty() and stamp.form != :date
+}
+
+fn ends_line(text: Str) -> Bool { text.ends_with("\n") or text.ends_with("\r") }
