@@ -78,3 +78,7 @@ test "two spellings are one name just if they differ in case, spacing or encodin
     },
   ]
 }
+
+test "a participant with a rank is found, even if the nickname starts with an underscore" {
+  expect speakers(parse("21:41 <_ed> a\n21:42 <@_ed> b", participants: ["_ed"])) == ["_ed", "_ed"]
+}
