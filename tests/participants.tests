@@ -82,3 +82,10 @@ test "two spellings are one name just if they differ in case, spacing or encodin
 test "a participant with a rank is found, even if the nickname starts with an underscore" {
   expect speakers(parse("21:41 <_ed> a\n21:42 <@_ed> b", participants: ["_ed"])) == ["_ed", "_ed"]
 }
+
+test "a rank changes nobody's turns, whatever a nickname may start with" {
+  nickname = each("a", "Z", "é", "张", "_", "[x]", "\{x}", "\\", "^", "|", "`") + "ed"
+  participants: List<Text>? = each(none, some([nickname]))
+  text = "21:41 <{nickname}> a\n21:42 <{each("@", "+")}{nickname}> b"
+  expect speakers(parse(text, participants)) == [nickname, nickname]
+}
