@@ -99,7 +99,12 @@ pub fn without_rank(name: Str) -> Str {
   claim result == name or name == "@" + result or name == "+" + result
 
   rest = name.strip_prefix("@") else name.strip_prefix("+") else return name
-  if rest.get(0) is some(byte) and byte.is_letter() { rest } else { name }
+  if blanks.first_char(rest) is some(c) and may_start_nickname(c) { rest } else { name }
+}
+
+// A digit may not, so "+44 20" keeps its plus.
+fn may_start_nickname(c: Char) -> Bool {
+  unicode.is_letter(c) or c is '_' | '[' | ']' | '{' | '}' | '\\' | '^' | '|' | '`'
 }
 
 // Names have the same key if they differ only in case, spacing or how an accent is encoded.
