@@ -176,7 +176,8 @@ fn name_then_text(text: Str) -> List<Text> {
 
     // Words may touch a colon, but "[a link](url)" and "<b>bold" are no headers.
     gap = if link.has(':') and not may_follow_header(rest.trim_prefix(":")) { "" } else { " " }
-    enclosed = "{opening}NAME{link}{gap}TEXT"
+    enclosed = "{opening}NAME{link + gap}TEXT"
+    proof grammar.name_then_text(opening, link + gap)
 
     // With its stars, the label of "**Note:** …" would pass for a name, and tip the vote.
     if enclosed.has(':') and not names.look(name).may_be_name() { return [enclosed] }
