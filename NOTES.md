@@ -26,7 +26,7 @@
 - A dialogue that's pasted into a chat doesn't take it over, however long it is, unless only the dialogue has participants. Timed lines that mostly have no words before the dialogue carries on, such as `Childhood (05:00)`, are headings and no chat. They stay in the entry above.
 - In judging whether timed lines name anybody, a notice, an aside or a name with an empty message counts for neither side.
 - In a layout that isn't distinctive, a name that's used once starts a flagged turn if it's written like the other names. Labels such as "Note" and pieces of sentences start none, unless they're in the participant list.
-- In `NAME:TEXT`, a colon before `//` or between two digits is no sign of a name. Such a line starts a turn only for a participant, or for someone who has another header.
+- In `NAME:TEXT`, a colon before `//` or `\`, or between two digits, is no sign of a name. Such a line starts a turn only for a participant, or for someone who has another header.
 - With a list, an unlisted name that doesn't look like a speaker stays in the entry above, or becomes a notice if its line starts with the layout's time. It's flagged as `:rejected_name`.
 - Without a list, a speaker is spelled as in each header, so ANN and Ann aren't merged. Only an IRC rank (`@` or `+`) is dropped.
 - A name with a rank is looked up in the list with it, and then without it. An exact match of either comes first.

@@ -349,9 +349,10 @@ pub fn starts_with_marker(text: Str) -> Bool {
   rest.size < text.size and (rest.is_empty() or blanks.starts_blank(rest))
 }
 
-// Returns true for the colon of 10:30 or https://, given the text on each side of it.
+// Returns true for the colon of 10:30, https:// or C:\Users, given the text on each side of it.
 pub fn is_inner_colon(before: Str, after: Str) -> Bool {
   after.starts_with("//")
+    or after.starts_with("\\")
     or (before.bytes.last() is some('0'..='9') and after.get(0) is some('0'..='9'))
 }
 

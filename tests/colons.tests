@@ -113,6 +113,7 @@ table Inner | line: Str {
   link      | "https://a.example/?q=1"
   shouted   | "FTP://A.EXAMPLE"
   titled    | "Docs https://a.example"
+  path      | `C:\Users`
   time      | "Lunch 12:30"
   verse     | "John 3:16 says so"
   score     | "Leeds 3:1"
