@@ -2,6 +2,13 @@
 
 ## Open questions about the spec
 - **Is the `3/4` of `Bob 01:12 3/4` a word, when nothing follows it on the line?** The layout decides. It's a word in `NAME TIME TEXT`, and part of the time in `NAME TIME`, whose words start below. The same goes for `Am`.
+- **Should the guesses at README.md's limits be flagged?** Today they aren't: `Bob 01:04 am I late?` loses its `am`, four turns like `Bob: 10:30 suits me` lose their times, `[0:07] Yeah. We moved.` can make a speaker of Yeah, and a subtitle file's timing lines are quoted as words. A doubt would warn of each, but the first three would then be raised on files that were read rightly too.
+- **Should a participant list be able to move the line between a name and its time?** Today the pattern alone decides. So `Lee Sun 1/5/21 9:41` is a turn of Lee, `0:08 PM Smith: hi` one of Smith, and `Mum: Home: hi` one of Mum, who are flagged as unknown even if the whole name is listed.
+- **Which time zones belong to a time?** Today `Z`, `UTC`, `GMT` and `+01:00` do. In `9:41 PM EST Ann: hi` the speaker is "EST Ann", with no doubt unless there's a list, and the same goes for `+0100`. A file with `21:41:05-05:00` outside brackets gets no layout. More zones would take initials and phone numbers from some names.
+- **Should one layout cover headers with and without a part?** Today a chat whose headers mostly have a date before the time, or a Zoom chat with a recipient in only some, has its other headers flagged, and they start no turn.
+- **May a label be a speaker, or a speaker a label, without a list?** Today someone called Page or Link never gets a turn, and is flagged. A word that the package doesn't know, as in `Ingredients: eggs`, is an unflagged speaker once it comes twice.
+- **Should an ornamented last line be flagged?** Today `!!! wow` or `*** big news ***` at the end of a message is a notice with no doubt, as IRC's are, unless the headers have dates.
+- **Should a CR end a line in a text that also has an LF?** Today it doesn't, so a file of CRs with one LF at its end is a single line, and with a list it's all the first speaker's turn, with no doubt.
 
 ## Rules that must always hold
 1. No line is lost, repeated or moved: the entries, put end to end, are my file.
@@ -28,14 +35,15 @@
 - In a layout that isn't distinctive, a name that's used once starts a flagged turn if it's written like the other names. Labels such as "Note" and pieces of sentences start none, unless they're in the participant list.
 - In `NAME:TEXT`, a colon before `//` or `\`, or between two digits, is no sign of a name. Such a line starts a turn only for a participant, or for someone who has another header.
 - With a list, an unlisted name that doesn't look like a speaker stays in the entry above, or becomes a notice if its line starts with the layout's time. It's flagged as `:rejected_name`.
-- Without a list, a speaker is spelled as in each header, so ANN and Ann aren't merged. Only an IRC rank (`@` or `+`) is dropped.
+- Without a list, a speaker is spelled as in each header, so ANN and Ann aren't merged. Only an IRC rank is dropped, which is an `@` or a `+` before a letter, or before a mark that a nickname may start with, such as `_`.
 - A name with a rank is looked up in the list with it, and then without it. An exact match of either comes first.
 - A name that matches two participants, and neither exactly, is unknown. An empty list makes everyone unknown.
+- Three numbers are a date only if two neighbors among them can be a month and a day, so `555-12-3456` is none.
 - A line with no time is set apart as a notice, a divider or an aside only if no more of the turn's text follows it.
 - A notice that has a time but no date is flagged, unless it has an ornament such as `***`, or is a plain arrival or departure such as `Cy left the room`.
 - If the headers have dates, a line with none is never a notice or an aside of its own, and a divider is always flagged.
 - Text that WhatsApp on an iPhone marks as its own, such as "This message was deleted", is a flagged notice, even under a participant's name. An attachment is its sender's turn.
-- Square brackets are an aside, except in `items[i]`, a Markdown link or a list of numbers. Parentheses and angle brackets are one only around a cue such as "laughs". A time in parentheses is one if it starts a line. A span such as `[9:00-17:00]` among a speaker's words is theirs.
+- Square brackets are an aside, except in `grid[i][j]`, a Markdown link such as `[text](url)`, or a list of numbers. A cue is one even where it touches a word. Parentheses and angle brackets are one only around a cue such as "laughs". A time in parentheses is one if it starts a line. A span such as `[9:00-17:00]` among a speaker's words is theirs.
 - The rule of four turns that all start with a time applies to any inferred layout that has no time. A time that punctuation touches, as in `Bob: 10:30, I think`, doesn't count. If every time has its line to itself, the layout ends with `TIME`, and if the same dash or bar follows every time, that's part of the header too.
 - Where a time with no brackets follows the name's colon or tab, a name that would be rejected, or a label that's used once or twice, is judged as if the layout had no time. After any other separator, if taking out the times would cost a turn, they stay in the words.
 - An `Am` or a `3/4` stays in the time if no blank parts them, as in `9:41Am` or `21:41, 3/4`, or if a pattern that I pass needs it there, as `NAME DATETIME TEXT` and one with a tab after `TIME` may.

@@ -100,12 +100,12 @@ If you know the layout, or the guess is wrong, pass `layout: transcripts.Layout(
 A header is one line, so subtitle files (SRT and WebVTT) aren't understood: their timing lines stay in the turns' text. Numeric dates work in any language, but the names of months and days, and the words that give away a label, a notice or an aside, are English.
 
 ## What's proved
-No call of the package panics, and every loop ends, whatever the text, the list or the pattern. That doesn't cover running out of memory, or say how long a call takes.
+No call of the package panics, and every loop ends, whatever the text, the list or the pattern. That doesn't cover running out of memory, or say how long a call takes. A program of yours that says `must not panic` is still refused if it calls `parse`, as its prover doesn't get all of this proof, so write `must only panic explicitly` there.
 
 **The lines**
 - The entries' sources, put end to end, are exactly the text. Each is the whole lines from its own `line_number` up to the next entry's.
 - A turn starts only at a line that fits the layout, and a layout that you pass is the one that's used.
-- Every line that fits the layout starts a turn or is flagged. The doubts are in order, and no line has two.
+- Every line that fits the layout starts a turn or is flagged. Flagging a header that doesn't fit is only tested. The doubts are in order, and no line has two.
 - `turns()` is all of the entries' turns, in order.
 
 **A turn**
@@ -122,6 +122,7 @@ No call of the package panics, and every loop ends, whatever the text, the list 
 ## What's only tested
 - All of the guessing: which layout is chosen, whether timed lines name anybody, whether times are taken out of the words, which lines are just a date and a time, which unlisted names are speakers, and what's a notice, a divider or an aside. So is the text of a notice, and the day that's read from a divider.
 - The matcher: which lines fit a pattern, where the header ends, and which parts of it are the name, the recipient and the time. The proofs take its word for all of that, so that a time is given whole is only tested. It's compared with a plain model of the pattern rules above, on generated patterns and damaged headers with six spellings of a date or a time. Generated conversations in 16 layouts are read back, and so are generated times with fractions, frames and spans, and first words that resemble a time. The samples were written by hand, and not exported from the apps.
+- That a header in another layout is flagged, on every mix of two out of 10 layouts. A stranger's single line can pass unflagged, as `Cy - yes` is no different from `Paris - France`.
 - Which spellings differ only in case or spacing, and so count as one name, and when an `@` or a `+` is a rank.
 - That `spoken()` leaves out only what it should.
 - That odd text doesn't make it slow. A 12 MB chat of 200,000 messages takes about a second.
