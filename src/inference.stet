@@ -42,7 +42,7 @@ pub fn infer(lines: [Str], roster: Roster? = none) -> Layout? {
 
   best = try ranked.first()
   outer = ranked.first_where(candidate => is_pasted_into(best, candidate)) else return best.layout
-  if heads_chapters(outer, best.layout, lines) { best.layout } else { outer.layout }
+  if heads_chapters(outer, best, lines) { best.layout } else { outer.layout }
 }
 
 fn tally(lines: [Str]) -> Map<Text, Tally> {
@@ -144,14 +144,18 @@ fn is_pasted_into(inner: Candidate, outer: Candidate) -> Bool {
 
 // Returns true if most of a candidate's headers have no words of their own, as "Childhood (05:00)"
 // has none when the dialogue carries straight on below it.
-fn heads_chapters(outer: Candidate, dialogue: Layout, lines: [Str]) -> Bool {
+fn heads_chapters(outer: Candidate, dialogue: Candidate, lines: [Str]) -> Bool {
   var headings = 0
   for index, line in lines {
-    header = outer.layout.header(line) else continue
-    if header.size < line.size or not outer.names.has(names.without_rank(header.name)) { continue }
+    if not outer.counted(line) or outer.layout.header_size(line) != line.size { continue }
     next = lines[index + 1..].first_where(other => not blanks.is_all_blank(other)) else continue
-    if dialogue.fits(next) or outer.layout.fits(next) { headings += 1 }
+    if dialogue.counted(next) or outer.counted(next) { headings += 1 }
   }
 
   headings > outer.headers / 2
+}
+
+// Returns true if the line is a header with one of the names that counted.
+fn Candidate.counted(self, line: Str) -> Bool {
+  @layout.header(line) is some(header) and @names.has(names.without_rank(header.name))
 }

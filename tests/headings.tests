@@ -53,11 +53,12 @@ test "headings change nobody's turns" (later: [Chapter], has_contents: Bool, has
 
 test "a chat in such a layout keeps its turns, whichever message has a dialogue pasted in" {
   (pattern, at, lead) = (each(bare_headers), each(0..3), each("", "read this\n"))
+  others = each("hello\n", "And then I said: no\n")
   senders: List<Text> = ["Ann", "Bob", "Cy"]
   var chat = ""
   for index, sender in senders {
     chat.add(bare_header(pattern, sender, index))
-    chat.add(if index == at { lead + exchange.repeat(9) } else { "hello\n" })
+    chat.add(if index == at { lead + exchange.repeat(9) } else { others })
   }
 
   expect speakers(parse(chat)) == senders
