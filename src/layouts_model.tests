@@ -82,7 +82,9 @@ fn follow(whole: Str, pattern: Str, line: Str, fields: Fields) -> Fields? {
     "DATETIME" | "DATE" | "TIME" => {
       stamp = try Stamp.all.first_where(stamp => is_next(stamp, start, whole, closing))
       if not stamp.placeholders.words().has(piece) { return none }
-      follow(whole, closing, start[stamp.written.size..], Fields { ..fields, time: stamp.written })
+      zone = if stamp == :date { 0 } else { zone_size(whole, closing, start[stamp.written.size..]) }
+      size = stamp.written.size + zone
+      follow(whole, closing, start[size..], Fields { ..fields, time: start[..size] })
     }
     else => follow(whole, closing, try start.strip_prefix(piece), fields)
   }
@@ -142,15 +144,46 @@ table Stamp | written: Str  | placeholders: Str {
 // `closing` is what follows the placeholder in the `whole` pattern.
 fn is_next(stamp: Stamp, line: Str, whole: Str, closing: Str) -> Bool {
   rest = line.strip_prefix(stamp.written) else return false
-  is_in_brackets = depth(whole[..whole.size - closing.size]) > 0 or depth(closing) < 0
   match stamp {
-    :span => is_in_brackets
-    :with_am => {
-      is_whole_word = not (rest.get(0) is some(byte) and byte.is_letter() or rest.starts_with("张"))
-      is_whole_word and (is_in_brackets or closing.trim_start_chars(" ") != "TEXT")
-    }
+    :span => is_in_brackets(whole, closing)
+    :with_am => not starts_letter(rest) and not is_before_words(whole, closing)
     else => true
   }
+}
+
+fn starts_letter(text: Str) -> Bool {
+  text.get(0) is some(byte) and byte.is_letter() or text.starts_with("张")
+}
+
+fn is_in_brackets(whole: Str, closing: Str) -> Bool {
+  depth(whole[..whole.size - closing.size]) > 0 or depth(closing) < 0
+}
+
+fn is_before_words(whole: Str, closing: Str) -> Bool {
+  not is_in_brackets(whole, closing) and closing.trim_start_chars(" ") == "TEXT"
+}
+
+// Returns the size of the zone that follows a time, with its space, or 0. EST is the only one here.
+fn zone_size(whole: Str, closing: Str, line: Str) -> Int {
+  rest = line.strip_prefix(" EST") else line.strip_prefix("\u{a0}EST") else return 0
+  joints = if is_in_brackets(whole, closing) { ".(" } else { ".(-" }
+  joined = if rest.get(0) is some(byte) and joints.bytes.has(byte) { rest[1..] } else { rest }
+  is_longer_word = starts_letter(joined) or joined.get(0) is some('0'..='9')
+  if is_longer_word or is_before_words(whole, closing) or leaves_no_name(whole, closing, rest) {
+    return 0
+  }
+
+  line.size - rest.size
+}
+
+// `line` is what follows a zone that stands where the name could.
+fn leaves_no_name(whole: Str, closing: Str, line: Str) -> Bool {
+  after_name = closing.trim_start_chars(" ").strip_prefix("NAME") else return false
+  ending = after_name.cut_text("RECIPIENT").0.trim_suffix("TEXT")
+  pattern = if ending == after_name { ending } else { "{ending}TEXT" }
+  rest = if starts_blank(ending) { line } else { after_blanks(line) }
+  if follow(whole, pattern, rest, Fields {}) is none { return false }
+  not after_blanks(ending).is_empty() or follow(whole, "NAME{pattern}", line, Fields {}) is none
 }
 
 fn depth(text: Str) -> Int {
@@ -173,7 +206,10 @@ const links: List<Text> = [
 ]
 
 const blank_runs: List<Text> = [" ", "  ", "\t", " \t ", "\u{a0}", "\u{200e}", " \u{200e}"]
-const names: List<Text> = ["Ann", "Ann Lee", "ann", "Q", "MR", "MR Q", "张", "Ann (host)", "* Ann"]
+
+const names: List<Text> = [
+  "Ann", "Ann Lee", "ann", "Q", "MR", "MR Q", "张", "Ann (host)", "* Ann", "EST",
+]
 
 fn pick(edit rng: Rng, choices: [Text]) -> Text { choices[rng.below(choices.size)] }
 
@@ -205,6 +241,7 @@ fn draw_line(edit rng: Rng, pattern: [Text]) -> Text {
       parts.push(pick(edit rng, names))
     } else if piece is "TIME" | "DATE" | "DATETIME" {
       parts.push(Stamp.all[rng.below(Stamp.all.size)].written)
+      if rng.below(4) == 0 { parts.push(" EST") }
     } else {
       parts += piece.char_list().map(c => "{c}")
     }

@@ -1,6 +1,6 @@
 // Times that end with a zone, and names and words that are spelled like one.
 
-import transcripts { Layout, parse }
+import transcripts { Doubt, Layout, parse }
 import ./helpers { outline }
 
 // In a template, TIME and NAME are filled in, and the words follow.
@@ -67,4 +67,13 @@ test "a zone is a word where only blanks part the time from the words" {
 
   expect transcript.turns().size == 4 and transcript.doubts.is_empty()
   expect outline(transcript)[1] == "Bob @ 01:04> EST is five hours behind."
+}
+
+test "a damaged header of JST's is flagged under that name, and set apart as anyone's is" {
+  transcript = parse("[9:41] Ann: a\n[9:42] Bob: b\n0:04 JST: Leeds")
+  expect transcript.doubts == [Doubt { line_number: 3, reason: :other_layout("JST") }]
+
+  dated = parse("1/5/21 9:41 MQ: a\n1/5/21 9:42 JST: b\n1/5/21 9:43 JST:c")
+  expect outline(dated)[2] == "notice @ 1/5/21 9:43> JST:c"
+  expect dated.doubts == [Doubt { line_number: 3, reason: :other_layout("JST") }]
 }
