@@ -4,7 +4,6 @@
 - **Is the `3/4` of `Bob 01:12 3/4` a word, when nothing follows it on the line?** The layout decides. It's a word in `NAME TIME TEXT`, and part of the time in `NAME TIME`, whose words start below. The same goes for `Am`.
 - **Should the guesses at README.md's limits be flagged?** Today they aren't: `Bob 01:04 am I late?` loses its `am`, four turns like `Bob: 10:30 suits me` lose their times, `[0:07] Yeah. We moved.` can make a speaker of Yeah, and a subtitle file's timing lines are quoted as words. A doubt would warn of each, but the first three would then be raised on files that were read rightly too.
 - **Should a participant list be able to move the line between a name and its time?** Today the pattern alone decides. So `Lee Sun 1/5/21 9:41` is a turn of Lee, `0:08 PM Smith: hi` one of Smith, and `Mum: Home: hi` one of Mum, who are flagged as unknown even if the whole name is listed.
-- **Which time zones belong to a time?** Today `Z`, `UTC`, `GMT` and `+01:00` do. In `9:41 PM EST Ann: hi` the speaker is "EST Ann", with no doubt unless there's a list, and the same goes for `+0100`. A file with `21:41:05-05:00` outside brackets gets no layout. More zones would take initials and phone numbers from some names.
 - **Should one layout cover headers with and without a part?** Today a chat whose headers mostly have a date before the time, or a Zoom chat with a recipient in only some, has its other headers flagged, and they start no turn.
 - **May a label be a speaker, or a speaker a label, without a list?** Today someone called Page or Link never gets a turn, and is flagged. A word that the package doesn't know, as in `Ingredients: eggs`, is an unflagged speaker once it comes twice.
 - **Should an ornamented last line be flagged?** Today `!!! wow` or `*** big news ***` at the end of a message is a notice with no doubt, as IRC's are, unless the headers have dates.
@@ -20,6 +19,7 @@
 7. A header's time, in any form that README.md gives, is given whole. None of it ends up in the speaker's name or the turn's words, and none of the words end up in it, within the limits that README.md gives.
 8. Taking the times out of the words never costs anyone a turn.
 9. A turn is given to whoever its own header names, and a participant is never marked unknown, unless the name could mean several.
+10. Someone whose whole name is spelled like a zone, such as JST, keeps their turns, within the limits that README.md gives.
 
 ## Other rules
 - An unknown name's words get a turn of their own, whose speaker is `:unknown(name)`, since adding them to the turn above would misquote that speaker.
@@ -27,6 +27,8 @@
 - If a file mixes layouts, as when only some headers have a time, one is chosen. The headers that don't fit it start no turn, and are flagged. A line counts as one if it names a speaker or a participant, or a stranger twice in the same way. Once is enough for a proper name in a distinctive layout, and, except in a dated chat export, for one before a colon.
 - A Zoom chat in which only some headers have a recipient is such a mix, so the headers of the rarer kind are flagged notices.
 - `0:04 PM: hi` starts no turn, as PM ends the time, and nor does `* Mum *: hi`. The first is flagged as `:other_layout`. So is the second, if it names a participant, or has a proper name in a distinctive layout.
+- If lines such as `9:41 EST - Ann: hi` read both ways, the zone is the time's when most of them have a name after it. Notices count for neither side, and a header of anyone else in the zone's place counts three times against. After `JST:`, a name that only a period, a dash or the end of the line closes isn't enough, unless such names come back as often as the zone does.
+- `March 3, 2024, 2:00PM EST` is a date line, except in a layout where EST would be its name.
 - `Sun 1/5/21 9:41` is a date line, and starts no turn, unless Sun is in the participant list. Either way, it's no evidence for a layout.
 - In `Speaker 1 May 15 9:41`, the date is the one that reaches the time, so the 1 is part of the name. After a month's name and a space, two digits are never a year.
 - A layout needs two headers to be chosen. One is enough if it names a participant, or if the layout is distinctive, meaning that prose hardly ever fits it, as with `[TIME] NAME: TEXT`.
@@ -46,5 +48,5 @@
 - Square brackets are an aside, except in `grid[i][j]`, a Markdown link such as `[text](url)`, or a list of numbers. A cue is one even where it touches a word. Parentheses and angle brackets are one only around a cue such as "laughs". A time in parentheses is one if it starts a line. A span such as `[9:00-17:00]` among a speaker's words is theirs.
 - The rule of four turns that all start with a time applies to any inferred layout that has no time. A time that punctuation touches, as in `Bob: 10:30, I think`, doesn't count. If every time has its line to itself, the layout ends with `TIME`, and if the same dash or bar follows every time, that's part of the header too.
 - Where a time with no brackets follows the name's colon or tab, a name that would be rejected, or a label that's used once or twice, is judged as if the layout had no time. After any other separator, if taking out the times would cost a turn, they stay in the words.
-- An `Am` or a `3/4` stays in the time if no blank parts them, as in `9:41Am` or `21:41, 3/4`, or if a pattern that I pass needs it there, as `NAME DATETIME TEXT` and one with a tab after `TIME` may.
+- An `Am`, a `3/4` or a zone stays in the time if no blank parts them, as in `9:41Am` or `21:41, 3/4`, or if a pattern that I pass needs it there, as `NAME DATETIME TEXT` and one with a tab after `TIME` may.
 - Lines end with LF or CR LF, or with CR in a text that has no LF. Blank lines belong to the entry above, or to a preamble.

@@ -74,6 +74,18 @@ Layouts are put together from what the text shows, so these are only examples.
 
 A time may have a fraction, as in `00:04.500`, or a frame number, as in `00:00:04:12`. Within a header's square or round brackets it may be a span: two times joined by `-->`, `-` or `–`, with or without spaces. A turn's `time` is all of that, without the brackets. Outside brackets there are no spans, so in `Ann 9:41 - 10:30 suits me` her words start with 10:30.
 
+A time may end with one zone, which is given as part of it:
+- `UTC` or `GMT`, touching the time or after one space, or `Z` or an offset like `+01:00`, touching it.
+- After one space, as a whole word in capitals: `EST`, `EDT`, `CST`, `CDT`, `MST`, `MDT`, `PST`, `PDT`, `BST`, `CET`, `CEST`, `IST`, `JST`, `AEST` or `AEDT`. `EST2` and `EST-support` are other words.
+- If the time has seconds and a date before it, an offset such as `+0100` or `-05:00`, touching the time or after one space. That's `+` or `-`, an hour from 00 to 14, an optional colon, and 00, 30 or 45, with no digit after that.
+
+A zone of the last two kinds is the name if its header would otherwise have none, as in `0:04 JST: Where?`. After a space, it's a word wherever `Am` is (see below), as in `Bob 01:04 EST is five hours behind.` The limits are:
+- Any other zone isn't recognized, so the speaker of `9:41 HKT Ann: hi` is `HKT Ann`.
+- A name that starts with a zone loses it, so `0:04 JST Smith: hi` is a turn of Smith.
+- `UTC` and `GMT` always belong to the time.
+- Where only blanks close a name, as in `TIME NAME TEXT`, a zone is the time's whenever something after it could be the name. If nothing could, the zone speaks, so in a chat of tabs the notice `9:41 EST<tab>Cy joined` is a turn of EST.
+- If nearly every header is like `9:41 EST - Ann: hi`, which reads both ways, Ann speaks. Pass the layout or the participants if it's EST who does.
+
 A time with no brackets after a name's colon or tab belongs to the header if the file has four or more turns, and every one of them starts with a time on its header's line. Otherwise it's among the words. The text can't always tell an interview from a chat about when to meet, so the rule has limits:
 - A chat of four or more turns that are all like `Bob: 10:30 suits me` loses those times from its words. Pass `NAME: TEXT` then.
 - An interview keeps its times in the words if it has fewer than four turns, or if even one has no time. Pass `NAME: TIME TEXT` then, though a line with no time starts no turn in that.

@@ -4,8 +4,10 @@
 import ./blanks
 import ./layouts { Layout }
 import ./names { Look }
+import ./notices
 import ./proposals
 import ./rosters { Roster }
+import ./stamps
 import ./timed_speech
 
 // `written` is the name as its first header has it, with any rank.
@@ -31,6 +33,13 @@ pub fn infer(lines: [Str], roster: Roster? = none) -> Layout? {
 
   // The first of equals wins, so they stay in the order in which they were proposed.
   var ranked = candidates.sorted_by(candidate => (-candidate.score, -candidate.layout.landmarks()))
+
+  // The EST of "9:41 EST - Ann: hi" passes for a name, and is in more headers than Ann is.
+  if ranked.find_where(has_zone_for_speaker) is some(at)
+      and ranked.first_where(other => is_rival(other, ranked[at])) is some(rival)
+      and has_names_after_zones(ranked[at], rival, lines) {
+    _ = ranked.remove(at)
+  }
 
   // The best such layout stands for them all, as checking each one could take quadratic time.
   if ranked.first_where(candidate => candidate.layout.fits_timed_speech()) is some(suspect)
@@ -92,11 +101,13 @@ fn assess(votes: Tally, roster: Roster?) -> Candidate {
 
     is_listed = roster is some(list) and list.find(sighting.written) is not none
     look = names.look(name)
-
-    // Sentences start alike too, so "the answer" is no likelier a name for coming back.
-    is_fragment = not look.is_proper() and name.has(' ')
-    points =
-      points_for(is_listed, look, is_fragment, sighting.count > 1, votes.layout.is_distinctive())
+    points = points_for(
+      is_listed,
+      look,
+      is_fragment(name, look),
+      sighting.count > 1,
+      votes.layout.is_distinctive(),
+    )
     if points == 0 { continue }
     if candidate.names.is_empty() { candidate.first_line = sighting.first_line }
     candidate.score += points * sighting.count
@@ -107,6 +118,9 @@ fn assess(votes: Tally, roster: Roster?) -> Candidate {
 
   candidate
 }
+
+// Sentences start alike too, so "the answer" is no likelier a name for coming back.
+fn is_fragment(name: Str, look: Look) -> Bool { not look.is_proper() and name.has(' ') }
 
 table points_for(
   is_listed: Bool,
@@ -129,6 +143,39 @@ table points_for(
 fn is_credible(candidate: Candidate) -> Bool {
   is_telling = candidate.layout.is_distinctive() or candidate.has_participant
   candidate.headers >= if is_telling { 1 } else { 2 }
+}
+
+fn has_zone_for_speaker(candidate: Candidate) -> Bool {
+  candidate.layout.has_stamp_next_to_name()
+    and not candidate.has_participant
+    and candidate.names.any(name => stamps.after_weak_zone(name) == "")
+}
+
+// A colon is sign enough of a name, so the Yeah of "0:04 JST: Yeah. We moved" is no rival to JST.
+fn is_rival(other: Candidate, suspect: Candidate) -> Bool {
+  other.layout != suspect.layout
+    and other.layout.has_leading_stamp()
+    and not (other.layout.fits_timed_speech() and suspect.layout.has_colon_after_name())
+}
+
+// Returns true if most of the headers that `suspect` gives to a zone have a name in `rival`.
+fn has_names_after_zones(suspect: Candidate, rival: Candidate, lines: [Str]) -> Bool {
+  var named = 0, nameless = 0, others = 0
+  for index, line in lines {
+    header = suspect.layout.header(line) else continue
+    if not suspect.layout.has_zone_for_name(line) {
+      if suspect.counted(line) { others += 1 }
+    } else if rival.layout.header(line) is some(found)
+        and names.look(found.name).may_be_name()
+        and not timed_speech.is_wordless(rival.layout, found, line, lines[index + 1..]) {
+      if not is_fragment(found.name, names.look(found.name)) { named += 1 }
+    } else if not notices.is_announcement(line.last_bytes(line.size - header.size)) {
+      nameless += 1
+    }
+  }
+
+  // Someone else's header, where the zone's would be, is a much stronger sign that both are names.
+  named > nameless + 3 * others
 }
 
 // A long dialogue that someone pasted into a chat can outvote the chat's own headers. It starts

@@ -211,7 +211,8 @@ internal fn Layout.header(self, line: Str) -> Header? {
   from line
   claim if result is some(header) { line.is_boundary(header.size) }
 
-  opening = try read_pieces(blanks.skip_invisible(line), @before_name)
+  weak_zones = not @has_zone_for_name(line)
+  opening = try read_pieces(blanks.skip_invisible(line), @before_name, weak_zones)
   if @before_name.is_empty() and blanks.starts_blank(opening.rest) { return none }
   (name, after_name) = try read_field(opening.rest, @after_name)
   if starts_with_marker(name) or (@needs_capitals() and not stands_alone(name)) { return none }
@@ -227,6 +228,27 @@ internal fn Layout.header(self, line: Str) -> Header? {
   Header { name, recipient, stamp, size: blanks.before(line, blanks.skip(rest)).size }
 }
 
+// Returns true if the line would have no name were its time to take a weak zone, as in
+// "0:04 JST: Where?".
+internal fn Layout.has_zone_for_name(self, line: Str) -> Bool {
+  if not @has_stamp_next_to_name() { return false }
+  start = blanks.skip_invisible(line)
+  opening = read_pieces(start, @before_name, weak_zones: false) else return false
+  rest = stamps.after_weak_zone(opening.rest) else return false
+  if read_closing(rest, @after_name) is none { return false }
+
+  // After a tab, for one, the JST isn't a zone at all.
+  if read_pieces(start, @before_name)?.rest == opening.rest { return false }
+
+  // Blanks may part a time from a name too, as in "9:41 EST\tAnn\thi".
+  @after_name.any(piece => piece is :mark(_)) or read_field(rest, @after_name) is none
+}
+
+// Returns true if only blanks come between a leading time and the name.
+internal fn Layout.has_stamp_next_to_name(self) -> Bool {
+  @before_name.last_where(piece => piece is not :gap) is some(:stamp(_, _))
+}
+
 // If the layout has its time before the name, reads that much of a line. Returns the time, and the
 // size in bytes of what was read.
 internal fn Layout.leading_stamp(self, line: Str) -> (Stamp, Size)? {
@@ -236,7 +258,10 @@ internal fn Layout.leading_stamp(self, line: Str) -> (Stamp, Size)? {
   // This leaves out the `<` of "TIME <NAME>", and the `From` of "TIME From NAME".
   at = try @find_leading_stamp()
   end = at + 1 + (@before_name[at + 1..].find_where(opens_name) else @before_name.size - at - 1)
-  found = try read_pieces(line, @before_name[..end])
+  pieces = @before_name[..end]
+
+  // The JST of "0:04 JST:hi" is no zone if the layout needs a space after its time.
+  found = try (read_pieces(line, pieces) else read_pieces(line, pieces, weak_zones: false))
   (try found.stamp, blanks.before(line, found.rest).size)
 }
 
@@ -245,7 +270,7 @@ internal fn Layout.after_leading_stamp(self, line: Str) -> Str? {
   from line
 
   at = try @find_leading_stamp()
-  (try read_pieces(line, @before_name[..at + 1])).rest
+  (try read_pieces(line, @before_name[..at + 1], weak_zones: not @has_zone_for_name(line))).rest
 }
 
 internal fn Layout.has_leading_stamp(self) -> Bool { @find_leading_stamp() is not none }
@@ -255,8 +280,8 @@ internal fn Layout.name_ending_stamp(self, line: Str) -> Str? {
   from line
 
   at = try @find_leading_stamp()
-  if not @before_name[at + 1..].all(piece => piece is :gap) { return none }
-  found = try read_pieces(line, @before_name[..at + 1])
+  if not @has_stamp_next_to_name() { return none }
+  found = try read_pieces(line, @before_name[..at + 1], weak_zones: false)
   word = try (try found.stamp).text.words().last()
   if not word.chars.all(c => unicode.is_letter(c)) { return none }
   if read_pieces(found.rest, @after_name) is none { none } else { word }
@@ -374,14 +399,19 @@ fn read_field(text: Str, closing: [Piece]) -> (Str, Progress)? {
   while rest.next_char() is some(c) {
     // Trying again inside a run of blanks would take quadratic time.
     if blanks.is_blank(c) { continue }
-    next = if closing.first() is some(:mark(_)) { blanks.skip(rest) } else { rest }
-    if read_pieces(next, closing) is some(after) { return (blanks.before(start, rest), after) }
+    if read_closing(rest, closing) is some(after) { return (blanks.before(start, rest), after) }
   }
 
   none
 }
 
-fn read_pieces(text: Str, pieces: [Piece]) -> Progress? {
+fn read_closing(text: Str, closing: [Piece]) -> Progress? {
+  from text
+
+  read_pieces(if closing.first() is some(:mark(_)) { blanks.skip(text) } else { text }, closing)
+}
+
+fn read_pieces(text: Str, pieces: [Piece], weak_zones: Bool = true) -> Progress? {
   from text
 
   var rest = text, stamp: Stamp? = none
@@ -404,7 +434,7 @@ fn read_pieces(text: Str, pieces: [Piece]) -> Progress? {
       }
       :stamp(wanted, place) => {
         start = blanks.skip_invisible(rest)
-        var found = try stamps.read(start, place)
+        var found = try stamps.read(start, place, weak_zones)
 
         // The 3/4 of "Ann 21:41 3/4 hi" is no word if the pattern needs a date.
         if place == :before_words and not accepts(wanted, found.form) {

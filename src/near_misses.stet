@@ -27,6 +27,7 @@ pub fn find(
     for pattern in proposals.patterns(line) {
       other = proposals.layout_of(pattern)
       header = other.header(line) else continue
+      if is_zone_of_notice(header, line, other, layout) { continue }
       name = names.without_rank(header.name)
       is_known = is_listed(header.name, roster) or census.standing(name) != :rejected
       if is_known or is_convincing(name, other, layout, is_dated) {
@@ -57,6 +58,14 @@ fn unreadable_name(line: Str, layout: Layout, roster: Roster?) -> Str? {
   plain = name.trim_chars(layouts.marker_characters).trim()
   is_contact = layout.is_distinctive() and names.look(plain).is_proper()
   if is_contact or is_listed(name, roster) { name } else { none }
+}
+
+// Returns true for the "9:41 EST - " of a notice in a layout that starts with "TIME - ".
+fn is_zone_of_notice(header: Header, line: Str, other: Layout, chosen: Layout) -> Bool {
+  other.has_zone_for_name(line)
+    and chosen.leading_stamp(line) is some((_, size))
+    and not chosen.has_stamp_next_to_name()
+    and header.size <= size
 }
 
 fn is_listed(name: Str, roster: Roster?) -> Bool {

@@ -2,7 +2,6 @@
 
 must only panic explicitly
 
-import unicode
 import ./blanks
 import ./grammar
 import ./layouts { Layout }
@@ -39,10 +38,15 @@ pub fn patterns(line: Str) -> List<Text> {
 
   visible = blanks.skip_invisible(line)
   text = blanks.trim(visible)
-  if text.is_empty() or stamps.is_date_line(text) { return [] }
+  if text.is_empty() { return [] }
 
-  var found = stamp_first(text)
-  if found.is_empty() { found = name_first(text) + name_then_text(text) }
+  is_date_line = stamps.is_date_line(text)
+  var found = if is_date_line { List<Text>() } else { stamp_first(text) }
+  if zone_as_name(text) is some(pattern) and not found.has(pattern) {
+    found.insert(if pattern.has(':') { 0 } else { found.size }, pattern)
+  }
+
+  if found.is_empty() and not is_date_line { found = name_first(text) + name_then_text(text) }
   found.retain(pattern => pattern.size <= most_bytes_in_pattern)
   prove every pattern in found { grammar.is_well_formed(" " + pattern) } by {
     grammar.skip_punctuation(" ", pattern, grammar.Seen {})
@@ -58,12 +62,30 @@ pub fn layout_of(pattern: Str) -> Layout {
   Layout(pattern) catch _ { never }
 }
 
-fn stamp_first(text: Str) -> List<Text> {
-  claim result.size <= most_patterns
+// Returns the pattern in which the JST of "0:04 JST: Where?" is the name. If a colon closes that
+// name it's the likeliest pattern, and otherwise the least likely.
+fn zone_as_name(text: Str) -> Text? {
+  claim if result is some(pattern) { grammar.is_well_formed(pattern) }
+
+  stamp = try stamps.read(split_opening(text).1, weak_zones: false)
+  if stamps.after_weak_zone(blanks.skip(stamp.rest)) is none { return none }
+  found = stamp_first(text, weak_zones: false)
+  try found.first_where(pattern => layout_of(pattern).has_zone_for_name(text))
+}
+
+fn split_opening(text: Str) -> (Str, Str) {
+  claim grammar.is_punctuation(result.0)
+
+  rest = text.trim_start_chars(ascii_set("[("))
+  (blanks.before(text, rest), rest)
+}
+
+fn stamp_first(text: Str, weak_zones: Bool = true) -> List<Text> {
+  claim result.size < most_patterns
   claim every pattern in result { grammar.is_well_formed(pattern) }
 
-  (opening, inside) = unicode.split_prefix_where(text, c => c is '[' | '(')
-  stamp = read_stamp(opening, inside) else return []
+  (opening, inside) = split_opening(text)
+  stamp = read_stamp(opening, inside, weak_zones) else return []
   (link, rest) = split_link(stamp.rest)
 
   // The `--` of "21:41 -- Ann has left" marks a notice.
@@ -233,15 +255,19 @@ fn overlapping_stamp(text: Str, date: Stamp) -> (Str, Stamp)? {
 }
 
 // Reads a stamp that starts the text, which follows `before` on its line.
-fn read_stamp(before: Str, text: Str) -> Stamp? {
+fn read_stamp(before: Str, text: Str, weak_zones: Bool = true) -> Stamp? {
   from text
 
   // A day with no number is likelier to be someone's name than part of a header.
-  stamp = try stamps.read(text)
+  stamp = try stamps.read(text, :elsewhere, weak_zones)
   if not stamp.has_number() { return none }
 
   // Brackets are counted last, as this is tried at each word of a line.
-  if layouts.open_brackets(before) > 0 { stamps.read(text, :in_brackets) } else { stamp }
+  if layouts.open_brackets(before) > 0 {
+    stamps.read(text, :in_brackets, weak_zones)
+  } else {
+    stamp
+  }
 }
 
 // Writes each run of blanks as one space, so that alignment doesn't make a layout look new.

@@ -135,7 +135,7 @@ fn read_header(line: Str, layout: Layout, census: Census, roster: Roster?) -> Re
 
   name = names.without_rank(header.name)
   standing = census.standing(name)
-  if standing == :rejected or stamps.is_date_line(line) {
+  if standing == :rejected or (stamps.is_date_line(line) and not layout.has_zone_for_name(line)) {
     return Reading { doubt: :rejected_name(name) }
   }
 

@@ -44,6 +44,15 @@ const ordinal_endings: List<Text> = ["st", "nd", "rd", "th"]
 const words_for_at: List<Text> = ["at", "à", "às", "a las", "um", "om", "kl.", "klo", "-"]
 const zones: List<Text> = ["utc", "gmt"]
 
+// These, and offsets such as -0500, are the weak zones, which may be a name or a word instead.
+const weak_zone_names: List<Text> = [
+  "EST", "EDT", "CST", "CDT", "MST", "MDT", "PST", "PDT", "BST", "CET", "CEST", "IST", "JST",
+  "AEST", "AEDT",
+]
+
+const capitals = ascii_set_where(c => c is 'A'..='Z')
+const offset_minutes: List<Text> = ["00", "30", "45"]
+
 // The arrow has to come before the hyphen, which it starts with.
 const span_joints: List<Text> = ["-->", "-", "–"]
 
@@ -67,27 +76,27 @@ const day_halves_before: List<Text> = [
 ]
 
 // Reads the longest stamp that starts the text, and that its place allows.
-pub fn read(text: Str, place: Place = :elsewhere) -> Stamp? {
-  (form, after_start) = try read_form(text, place)
+pub fn read(text: Str, place: Place = :elsewhere, weak_zones: Bool = true) -> Stamp? {
+  (form, after_start) = try read_form(text, place, weak_zones)
   var rest = after_start
-  if place == :in_brackets and form != :date { rest = after_span_end(rest) else rest }
+  if place == :in_brackets and form != :date { rest = after_span_end(rest, weak_zones) else rest }
   Stamp { text: blanks.trim(blanks.before(text, rest)), form, rest }
 }
 
 // Reads the " --> 0:04" of "0:00 --> 0:04".
-fn after_span_end(text: Str) -> Str? {
+fn after_span_end(text: Str, weak_zones: Bool) -> Str? {
   end = blanks.skip(try after_any(blanks.skip(text), span_joints))
-  (form, rest) = try read_form(end, :in_brackets)
+  (form, rest) = try read_form(end, :in_brackets, weak_zones)
   if form == :date { none } else { rest }
 }
 
-fn read_form(text: Str, place: Place) -> (Form, Str)? {
+fn read_form(text: Str, place: Place, weak_zones: Bool) -> (Form, Str)? {
   if after_date(text) is some(rest) {
-    end = after_time_of_date(skip_at(rest), place) else return (:date, rest)
+    end = after_time_of_date(skip_at(rest), place, weak_zones) else return (:date, rest)
     return (:date_and_time, end)
   }
 
-  rest = try after_time(text, ":", place)
+  rest = try after_time(text, place, weak_zones)
   if after_numeric_date(skip_comma(rest), needs_year: may_start_words(rest, place)) is some(end) {
     return (:date_and_time, end)
   }
@@ -112,7 +121,7 @@ fn after_date_then_time(text: Str) -> Str? {
 }
 
 fn after_time_then_date(text: Str) -> Str? {
-  after_numbered_date(skip_punctuation(try after_time(text, ":")))
+  after_numbered_date(skip_punctuation(try after_time(text)))
 }
 
 fn after_numbered_date(text: Str) -> Str? {
@@ -120,12 +129,23 @@ fn after_numbered_date(text: Str) -> Str? {
   if has_digit(blanks.before(text, rest)) { rest } else { none }
 }
 
-// Only a date before it tells the time 21.41 from a number.
-fn after_time_of_date(text: Str, place: Place = :elsewhere) -> Str? {
-  after_time(text, ":", place) else after_time(text, ".", place)
+// Only a date before it tells the time 21.41 from a number, or an offset from a phone number.
+fn after_time_of_date(text: Str, place: Place = :elsewhere, weak_zones: Bool = true) -> Str? {
+  clock = try (read_clock(text, ":", place) else read_clock(text, ".", place))
+  if after_zone(clock.rest, place, weak_zones) is some(rest) { return rest }
+  if not (weak_zones and clock.has_seconds) { return clock.rest }
+  after_time_offset(clock.rest, place) else clock.rest
 }
 
-fn after_time(text: Str, separator: Str, place: Place = :elsewhere) -> Str? {
+fn after_time(text: Str, place: Place = :elsewhere, weak_zones: Bool = true) -> Str? {
+  rest = (try read_clock(text, ":", place)).rest
+  after_zone(rest, place, weak_zones) else rest
+}
+
+// A time, up to its zone.
+data ClockTime { has_seconds: Bool, rest: Str }
+
+fn read_clock(text: Str, separator: Str, place: Place) -> ClockTime? {
   from text
 
   start = if after_any(text, day_halves_before) is some(rest) { skip_space(rest) } else { text }
@@ -133,7 +153,8 @@ fn after_time(text: Str, separator: Str, place: Place = :elsewhere) -> Str? {
   // An offset into a recording may count its minutes past 99.
   (hour, after_hour) = try read_number(start, 1, 3)
   var rest = try after_sixtieths(after_hour, separator)
-  if after_sixtieths(rest, separator) is some(after_seconds) {
+  seconds = after_sixtieths(rest, separator)
+  if seconds is some(after_seconds) {
     rest = after_fraction(after_seconds) else after_frame(after_seconds) else after_seconds
   } else if separator == ":" and rest.starts_with(".") {
     // A comma here would separate fields, as in "21:41,31/12/2020".
@@ -144,7 +165,7 @@ fn after_time(text: Str, separator: Str, place: Place = :elsewhere) -> Str? {
     rest = after_word(skip_space(rest), day_halves_after) else rest
   }
 
-  after_zone(rest) else rest
+  ClockTime { has_seconds: seconds is not none, rest }
 }
 
 fn after_sixtieths(text: Str, separator: Str) -> Str? {
@@ -163,12 +184,53 @@ fn after_fraction(text: Str) -> Str? {
 
 fn after_frame(text: Str) -> Str? { (try read_number(try text.strip_prefix(":"), 2, 2)).1 }
 
-fn after_zone(text: Str) -> Str? {
+fn after_zone(text: Str, place: Place, weak_zones: Bool) -> Str? {
   if text.strip_prefix("+") is some(offset) {
     return after_sixtieths((try read_number(offset, 2, 2)).1, ":")
   }
 
-  after_word(text, ["z"]) else after_word(skip_space(text), zones)
+  name = skip_space(text)
+  if (after_word(text, ["z"]) else after_word(name, zones)) is some(rest) { return rest }
+  if not weak_zones or name.size == text.size or may_start_words(text, place) { return none }
+  after_weak_zone_name(name, place)
+}
+
+fn after_time_offset(text: Str, place: Place) -> Str? {
+  if may_start_words(text, place) { return none }
+  rest = try after_offset(skip_space(text))
+
+  // The -09:45 of "[1/5/21 09:41:05-09:45:10]" starts the end of a span.
+  end = after_time(skip_space(text).trim_prefix("-"), place) else return rest
+  if place == :in_brackets and end.size < rest.size { none } else { rest }
+}
+
+// Reads a weak zone, whatever comes before it.
+pub fn after_weak_zone(text: Str) -> Str? { after_weak_zone_name(text) else after_offset(text) }
+
+// Reads the EST of "EST: hi", but not of "ESTHER", "EST2" or "EST-support".
+fn after_weak_zone_name(text: Str, place: Place = :elsewhere) -> Str? {
+  rest = text.trim_start_chars(capitals)
+  name = blanks.before(text, rest)
+  if name.size < 3 or not weak_zone_names.has(name) { return none }
+  var ahead = rest
+  c = ahead.next_char() else return rest
+  may_join = c is '\'' | '’' | '.' | '/' | '(' | '#' | '@' | '&' | '+'
+    or (c == '-' and place != :in_brackets)
+
+  if starts_word(if may_join { ahead } else { rest }) { none } else { rest }
+}
+
+fn starts_word(text: Str) -> Bool {
+  blanks.first_char(text) is some(c) and (unicode.is_letter(c) or unicode.is_digit(c) or c == '_')
+}
+
+// Reads +0100 or -05:00.
+fn after_offset(text: Str) -> Str? {
+  start = try (text.strip_prefix("+") else text.strip_prefix("-"))
+  hours = start.first_bytes(2)
+  if hours.size < 2 or (try hours.parse_digits(10)) > 14 { return none }
+  rest = try after_any(start.trim_prefix(hours).trim_prefix(":"), offset_minutes)
+  if blanks.first_char(rest) is some(c) and unicode.is_digit(c) { none } else { rest }
 }
 
 fn after_date(text: Str) -> Str? {
@@ -300,6 +362,9 @@ fn after_word(text: Str, words: [Text]) -> Str? {
   from text
 
   first = (try text.get(0)).lower_ascii()
+
+  // Most stamps start with a digit, and no word does.
+  if first.is_digit() { return none }
   for word in words {
     if word.get(0) != first or not text.first_bytes(word.size).equals_no_case_ascii(word) {
       continue

@@ -71,6 +71,7 @@ fn timed_speech(exchanges: Int) -> Text {
 fn main() {
   check("chat", chat(200_000), 200_000)
   check("long list", chat(200_000), 200_000, List.filled_by(100_000, n => "MEMBER {n}"))
+  check("chat with a zone", chat(200_000).replace(" PM", " PM EST"), 200_000)
   check("interview", interview(50_000), 100_000)
   check("timed interview", timed_interview(100_000), 200_000)
   check("timed speech", timed_speech(50_000), 0)
@@ -89,6 +90,7 @@ fn main() {
     ":",
     "1",
     "1:00 ",
+    "1:00 EST",
     "(1:00.5 - ",
     "\u{200e}",
     " -",
