@@ -82,7 +82,12 @@ fn follow(whole: Str, pattern: Str, line: Str, fields: Fields) -> Fields? {
     "DATETIME" | "DATE" | "TIME" => {
       stamp = try Stamp.all.first_where(stamp => is_next(stamp, start, whole, closing))
       if not stamp.placeholders.words().has(piece) { return none }
-      zone = if stamp == :date { 0 } else { zone_size(whole, closing, start[stamp.written.size..]) }
+      zone = if stamp.placeholders == "DATE" {
+        0
+      } else {
+        zone_size(whole, closing, start[stamp.written.size..])
+      }
+
       size = stamp.written.size + zone
       follow(whole, closing, start[size..], Fields { ..fields, time: start[..size] })
     }
@@ -132,19 +137,30 @@ fn first_piece(pattern: Str) -> Str {
 }
 
 // The only dates and times that the lines have, longest first. stamps.tests tries the other forms.
-table Stamp | written: Str  | placeholders: Str {
-  dated     | "1/5/21 9:41" | "DATETIME TIME"
-  span      | "0:03 - 9:41" | "TIME"
-  with_am   | "9:41 Am"     | "TIME"
-  date      | "1/5/21"      | "DATE"
-  clock     | "9:41"        | "TIME"
-  offset    | "0:03"        | "TIME"
+table Stamp   | written: Str    | placeholders: Str {
+  short_year  | "5 May 21 9:41" | "DATETIME TIME"
+  no_year     | "May 21 9:41"   | "DATETIME TIME"
+  dated       | "1/5/21 9:41"   | "DATETIME TIME"
+  span        | "0:03 - 9:41"   | "TIME"
+  with_am     | "9:41 Am"       | "TIME"
+  date        | "1/5/21"        | "DATE"
+  month_first | "May 21"        | "DATE"
+  abbreviated | "5 May."        | "DATE"
+  day         | "5 May"         | "DATE"
+  clock       | "9:41"          | "TIME"
+  offset      | "0:03"          | "TIME"
 }
 
 // `closing` is what follows the placeholder in the `whole` pattern.
 fn is_next(stamp: Stamp, line: Str, whole: Str, closing: Str) -> Bool {
   rest = line.strip_prefix(stamp.written) else return false
   match stamp {
+    :short_year => {
+      before = whole[..whole.size - closing.size].trim_suffix("TIME").trim_suffix("DATE")
+      is_after_bracket = before.ends_with("[") or before.ends_with("(")
+      after_blanks(before).is_empty() or (is_after_bracket and is_in_brackets(whole, closing))
+    }
+    :day => not starts_letter(rest)
     :span => is_in_brackets(whole, closing)
     :with_am => not starts_letter(rest) and not is_before_words(whole, closing)
     else => true

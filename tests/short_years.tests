@@ -45,3 +45,77 @@ test "after a bare name, they're the day" {
 
   expect transcript.turns().size == 4 and outline(transcript)[0] == "Speaker 1 @ May 15 9:41> hi"
 }
+
+// # stands for the day's number, and YY for the year.
+table DateForm | template: Str {
+  british      | "# May YY"
+  ordinal      | "#th of September, YY"
+  german       | "#. Jan. YY"
+  weekday      | "Wed, # MAR YY"
+  trailing     | "# May YY (Wed)"
+  american     | "May #, YY"
+}
+
+table TimeOfDay | written: Str {
+  comma         | ", 9:41"
+  space         | " 21:41"
+  at            | " at 9:41 PM"
+  dash          | " - 21:41:05"
+  dotted        | " 21.41"
+  zoned         | " 9:41 PM EST"
+  offset        | " 21:41:05 +0100"
+}
+
+type Day = Int where 1 <= it <= 31
+type Year = Int where 0 <= it < 100
+
+data Written { form: DateForm, day: Day, year: Year, time: TimeOfDay }
+
+fn Written.text(self) -> Text {
+  @form.template.replace("#", "{@day}").replace("YY", @year.zero_pad(2)) + @time.written
+}
+
+test "a date that starts its line or its brackets is given whole" (
+  first: Written,
+  second: Written,
+) {
+  header = each(
+    "TIME NAME: ",
+    "  TIME NAME: ",
+    "TIME - NAME: ",
+    "TIME\tNAME\t",
+    "TIME <NAME> ",
+    "TIME NAME\n",
+    "[TIME] NAME: ",
+    "(TIME) NAME - ",
+    "[TIME - TIME] NAME: ",
+    "NAME (TIME): ",
+    "NAME, [TIME]\n",
+    "NAME: [TIME] ",
+    "[NAME] [TIME] ",
+  )
+
+  var text = "", expected = List<Text>()
+  for (name, time) in [("Ann", first.text()), ("Speaker 2", second.text())] {
+    text.add("{header.replace("TIME", time).replace("NAME", name)}10:30 suits me\n")
+    whole = if header.count("TIME") == 2 { "{time} - {time}" } else { time }
+    expected.push("{name} @ {whole}> 10:30 suits me")
+  }
+
+  transcript = parse(text.repeat(2))
+  expect outline(transcript) == expected + expected and transcript.doubts.is_empty()
+  expect parse(text.repeat(2), layout: transcript.layout) == transcript
+}
+
+test "a line with nothing but such a date and a time starts no turn" (date: Written) {
+  (header, line) = each(("NAME  0:03", date.text()), ("NAME (0:03)", "[{date.text()}]"))
+  talk = "{header.replace("NAME", "Ann")}\nhi\n{header.replace("NAME", "Bob")}\nho\n"
+  expect parse("{line}\n{talk}{line}\n{talk}").turns().map(turn => turn.line_number) == [2, 4, 7, 9]
+}
+
+test "a name keeps the number that it ends with" (number: Day, day: Day) {
+  header = each("NAME TIME\n", "NAME TIME - ", "[NAME TIME] ", "NAME (host) TIME\n")
+  (name, time) = ("Speaker {number}", "May {day.zero_pad(2)} 9:41")
+  turns = parse("{header.replace("TIME", time).replace("NAME", name)}hi\n".repeat(2)).turns()
+  expect turns.size == 2 and turns[0].time == time and "{turns[0].speaker}".starts_with(name)
+}
