@@ -30,7 +30,8 @@
 - If lines such as `9:41 EST - Ann: hi` read both ways, the zone is the time's when most of them have a name after it. Notices count for neither side, and a header of anyone else in the zone's place counts three times against. After `JST:`, a name that only a period, a dash or the end of the line closes isn't enough, unless such names come back as often as the zone does.
 - `March 3, 2024, 2:00PM EST` is a date line, except in a layout where EST would be its name.
 - `Sun 1/5/21 9:41` is a date line, and starts no turn, unless Sun is in the participant list. Either way, it's no evidence for a layout.
-- In `Speaker 1 May 15 9:41`, the date is the one that reaches the time, so the 1 is part of the name. After a month's name and a space, two digits are never a year.
+- In `Speaker 1 May 15 9:41`, the date is the one that reaches the time, so the 1 is part of the name.
+- Where two digits may be a year, the month may come first, as in `May 5, 21, 9:41`, and the end of a span may have such a year too.
 - A layout needs two headers to be chosen. One is enough if it names a participant, or if the layout is distinctive, meaning that prose hardly ever fits it, as with `[TIME] NAME: TEXT`.
 - A dialogue that's pasted into a chat doesn't take it over, however long it is, unless only the dialogue has participants. Timed lines that mostly have no words before the dialogue carries on, such as `Childhood (05:00)`, are headings and no chat. They stay in the entry above.
 - In judging whether timed lines name anybody, a notice, an aside or a name with an empty message counts for neither side.

@@ -86,6 +86,8 @@ A zone of the last two kinds is the name if its header would otherwise have none
 - Where only blanks close a name, as in `TIME NAME TEXT`, a zone is the time's whenever something after it could be the name. If nothing could, the zone speaks, so in a chat of tabs the notice `9:41 EST<tab>Cy joined` is a turn of EST.
 - If nearly every header is like `9:41 EST - Ann: hi`, which reads both ways, Ann speaks. Pass the layout or the participants if it's EST who does.
 
+Where a date starts its line, or directly follows a header's opening bracket, two digits after a day and a month's name are its year if a time follows them, as in `[5 May 21, 9:41] Ann: hi`. The limit is a date after a bare name: the text can't tell `Ann 5 May 21 9:41` from `Speaker 1 May 15 9:41`, so that's a turn of `Ann 5` at `May 21 9:41`.
+
 A time with no brackets after a name's colon or tab belongs to the header if the file has four or more turns, and every one of them starts with a time on its header's line. Otherwise it's among the words. The text can't always tell an interview from a chat about when to meet, so the rule has limits:
 - A chat of four or more turns that are all like `Bob: 10:30 suits me` loses those times from its words. Pass `NAME: TEXT` then.
 - An interview keeps its times in the words if it has fewer than four turns, or if even one has no time. Pass `NAME: TIME TEXT` then, though a line with no time starts no turn in that.

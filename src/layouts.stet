@@ -179,14 +179,26 @@ fn place_of(placeholder: Str, pattern: Str) -> Place {
   after = rest else ""
 
   // One bracket is enough, since the other may be part of the name, as in "Ann (host, 0:03)".
-  if open_brackets(before) > 0 or open_brackets(after) < 0 { return :in_brackets }
+  place = place_after(before, is_closed: open_brackets(after) < 0)
+  if place != :elsewhere { return place }
 
   // A tab that the pattern asks for marks the end of the stamp, as punctuation would.
   if blanks.skip(after) == "TEXT" and not after.has('\t') { :before_words } else { :elsewhere }
 }
 
+// Returns the place of a stamp that follows this much of a line or a pattern. `is_closed` is true
+// if a bracket closes after the stamp.
+pub fn place_after(before: Str, is_closed: Bool = false) -> Place {
+  is_first = blanks.is_all_blank(before)
+  if open_brackets(before) <= 0 and not is_closed {
+    return if is_first { :line_start } else { :elsewhere }
+  }
+
+  if is_first or before.bytes.last() is some('[' | '(') { :after_bracket } else { :in_brackets }
+}
+
 // Counts the square and round brackets that the text opens, less those that it closes.
-pub fn open_brackets(text: Str) -> Int {
+fn open_brackets(text: Str) -> Int {
   text.bytes.count(byte => byte is '[' | '(') - text.bytes.count(byte => byte is ']' | ')')
 }
 

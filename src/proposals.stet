@@ -67,7 +67,8 @@ pub fn layout_of(pattern: Str) -> Layout {
 fn zone_as_name(text: Str) -> Text? {
   claim if result is some(pattern) { grammar.is_well_formed(pattern) }
 
-  stamp = try stamps.read(split_opening(text).1, weak_zones: false)
+  (opening, inside) = split_opening(text)
+  stamp = try stamps.read(inside, layouts.place_after(opening), weak_zones: false)
   if stamps.after_weak_zone(blanks.skip(stamp.rest)) is none { return none }
   found = stamp_first(text, weak_zones: false)
   try found.first_where(pattern => layout_of(pattern).has_zone_for_name(text))
@@ -262,12 +263,10 @@ fn read_stamp(before: Str, text: Str, weak_zones: Bool = true) -> Stamp? {
   stamp = try stamps.read(text, :elsewhere, weak_zones)
   if not stamp.has_number() { return none }
 
-  // Brackets are counted last, as this is tried at each word of a line.
-  if layouts.open_brackets(before) > 0 {
-    stamps.read(text, :in_brackets, weak_zones)
-  } else {
-    stamp
-  }
+  // Brackets are counted last, as this is tried at each word of a line. With none, only a date can
+  // reach any further.
+  place = layouts.place_after(before)
+  if place.has_spans or stamp.form == :date { stamps.read(text, place, weak_zones) } else { stamp }
 }
 
 // Writes each run of blanks as one space, so that alignment doesn't make a layout look new.

@@ -12,10 +12,16 @@ import ./blanks
 pub type Form = time | date | date_and_time
 
 // Where a stamp stands, which decides how far it reaches.
-pub type Place =
-  | in_brackets   // Only here may it be a span, as in "Ann 9:41 - 10:30 suits me" 10:30 is a word.
-  | before_words  // Only blanks part it from a speaker's words, which may start with "Am" or "3/4".
-  | elsewhere
+// - Only in brackets may it be a span, as in "Ann 9:41 - 10:30 suits me" 10:30 is a word.
+// - Only where no name can come just before it may "1 May 15 9:41" have the year 15.
+// - Before a speaker's words, only blanks part it from them, and they may start with "Am" or "3/4".
+pub table Place | has_spans: Bool | has_short_years: Bool {
+  line_start    | false           | true
+  after_bracket | true            | true
+  in_brackets   | true            | false
+  before_words  | false           | false
+  elsewhere     | false           | false
+}
 
 // A date, a time or both, as they were written.
 pub data Stamp { text: Str, form: Form, rest: Str }
@@ -79,20 +85,22 @@ const day_halves_before: List<Text> = [
 pub fn read(text: Str, place: Place = :elsewhere, weak_zones: Bool = true) -> Stamp? {
   (form, after_start) = try read_form(text, place, weak_zones)
   var rest = after_start
-  if place == :in_brackets and form != :date { rest = after_span_end(rest, weak_zones) else rest }
+  if place.has_spans and form != :date { rest = after_span_end(rest, place, weak_zones) else rest }
   Stamp { text: blanks.trim(blanks.before(text, rest)), form, rest }
 }
 
 // Reads the " --> 0:04" of "0:00 --> 0:04".
-fn after_span_end(text: Str, weak_zones: Bool) -> Str? {
+fn after_span_end(text: Str, place: Place, weak_zones: Bool) -> Str? {
   end = blanks.skip(try after_any(blanks.skip(text), span_joints))
-  (form, rest) = try read_form(end, :in_brackets, weak_zones)
+  (form, rest) = try read_form(end, place, weak_zones)
   if form == :date { none } else { rest }
 }
 
 fn read_form(text: Str, place: Place, weak_zones: Bool) -> (Form, Str)? {
   if after_date(text) is some(rest) {
-    end = after_time_of_date(skip_at(rest), place, weak_zones) else return (:date, rest)
+    end = after_time_of_date(skip_at(rest), place, weak_zones)
+      else after_short_year_and_time(text, place, weak_zones)
+      else return (:date, rest)
     return (:date_and_time, end)
   }
 
@@ -104,6 +112,12 @@ fn read_form(text: Str, place: Place, weak_zones: Bool) -> (Form, Str)? {
   (:time, rest)
 }
 
+// Reads "5 May 21, 9:41". Only the time tells that year from any other number.
+fn after_short_year_and_time(text: Str, place: Place, weak_zones: Bool) -> Str? {
+  if not place.has_short_years { return none }
+  after_time_of_date(skip_at(try after_date(text, year_digits: 2)), place, weak_zones)
+}
+
 fn may_start_words(text: Str, place: Place) -> Bool {
   place == :before_words and blanks.starts_blank(text)
 }
@@ -112,20 +126,24 @@ fn may_start_words(text: Str, place: Place) -> Bool {
 // apart as a name and a time would be, as in "March 3   2:00PM" or "[2:00PM] March 3".
 pub fn is_date_line(line: Str) -> Bool {
   text = skip_punctuation(line)
-  rest = after_date_then_time(text) else after_time_then_date(text) else return false
+  rest = after_date_then_time(text, year_digits: 4)
+    else after_date_then_time(text, year_digits: 2)
+    else after_time_then_date(text)
+    else return false
+
   skip_punctuation(rest).is_empty()
 }
 
-fn after_date_then_time(text: Str) -> Str? {
-  after_time_of_date(skip_punctuation(skip_at(try after_numbered_date(text))))
+fn after_date_then_time(text: Str, year_digits: Int) -> Str? {
+  after_time_of_date(skip_punctuation(skip_at(try after_numbered_date(text, year_digits))))
 }
 
 fn after_time_then_date(text: Str) -> Str? {
   after_numbered_date(skip_punctuation(try after_time(text)))
 }
 
-fn after_numbered_date(text: Str) -> Str? {
-  rest = try after_date(text)
+fn after_numbered_date(text: Str, year_digits: Int = 4) -> Str? {
+  rest = try after_date(text, year_digits)
   if has_digit(blanks.before(text, rest)) { rest } else { none }
 }
 
@@ -201,7 +219,7 @@ fn after_time_offset(text: Str, place: Place) -> Str? {
 
   // The -09:45 of "[1/5/21 09:41:05-09:45:10]" starts the end of a span.
   end = after_time(skip_space(text).trim_prefix("-"), place) else return rest
-  if place == :in_brackets and end.size < rest.size { none } else { rest }
+  if place.has_spans and end.size < rest.size { none } else { rest }
 }
 
 // Reads a weak zone, whatever comes before it.
@@ -214,8 +232,8 @@ fn after_weak_zone_name(text: Str, place: Place = :elsewhere) -> Str? {
   if name.size < 3 or not weak_zone_names.has(name) { return none }
   var ahead = rest
   c = ahead.next_char() else return rest
-  may_join = c is '\'' | '’' | '.' | '/' | '(' | '#' | '@' | '&' | '+'
-    or (c == '-' and place != :in_brackets)
+  may_join =
+    c is '\'' | '’' | '.' | '/' | '(' | '#' | '@' | '&' | '+' or (c == '-' and not place.has_spans)
 
   if starts_word(if may_join { ahead } else { rest }) { none } else { rest }
 }
@@ -233,11 +251,14 @@ fn after_offset(text: Str) -> Str? {
   if blanks.first_char(rest) is some(c) and unicode.is_digit(c) { none } else { rest }
 }
 
-fn after_date(text: Str) -> Str? {
+// `year_digits` is the size of a year that follows a day and a month's name.
+fn after_date(text: Str, year_digits: Int = 4) -> Str? {
   after_weekday = after_word(text, weekdays)
   day = after_weekday else after_word(text, short_weekdays)
   start = if day is some(rest) { skip_comma(rest.trim_prefix(".")) } else { text }
-  if (after_numeric_date(start) else after_named_date(start) else after_cjk_date(start))
+  if (after_numeric_date(start)
+        else after_named_date(start, year_digits)
+        else after_cjk_date(start))
       is some(rest) {
     return after_trailing_weekday(rest) else rest
   }
@@ -279,7 +300,7 @@ fn after_date_separator(text: Str, separator: Str) -> Str? {
 }
 
 // Reads January 5th, 2021, 5 Jan 2021 or 05-Jan-21. The year is optional.
-fn after_named_date(text: Str) -> Str? {
+fn after_named_date(text: Str, year_digits: Int) -> Str? {
   rest = if after_month(text) is some(day) {
     try after_day(skip_space(day))
   } else {
@@ -292,7 +313,7 @@ fn after_named_date(text: Str) -> Str? {
     try after_month(skip_space(month.trim_prefix(".")).trim_prefix("of "))
   }
 
-  if read_number(skip_comma(rest), 4, 4) is some((_, end)) { end } else { rest }
+  if read_number(skip_comma(rest), year_digits, year_digits) is some((_, end)) { end } else { rest }
 }
 
 fn after_month(text: Str) -> Str? { (try after_word(text, months)).trim_prefix(".") }
