@@ -103,3 +103,25 @@ test "a timed line that's plainly a notice isn't flagged" {
   transcript = parse("[0:01] Ann: a\n[0:05] {line}\n[0:09] Bob: b")
   expect outline(transcript)[1] == "notice @ 0:05> {line}" and transcript.doubts.is_empty()
 }
+
+test "an ornamented last line is flagged if it has words" {
+  transcript = parse("""
+    [9:41] Ann: I got the job
+    !!! wow
+    [9:42] Bob: great
+    -----
+    [9:43] Ann: at the bridge
+    --> go left
+    [9:44] *** Cy changed the topic
+    [9:45] Bob: ok
+    """)
+
+  notices = transcript.entries.filter(entry => entry.kind is :notice(_))
+  expect transcript.turns().size == 4 and notices.map(entry => entry.line_number) == [2, 4, 6, 7]
+  expect transcript.doubts == [2, 6].map(n => Doubt { line_number: n, reason: :doubtful_notice })
+}
+
+test "but not in IRC" {
+  transcript = parse("<ann> hi\n*** cy has quit\n<bob> hello\n<ann> lunch?\n<bob> yes")
+  expect outline(transcript)[1] == "notice> *** cy has quit" and transcript.doubts.is_empty()
+}
