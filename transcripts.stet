@@ -11,6 +11,7 @@ must terminate
 import ./src/asides
 import ./src/doubts as reasons
 import ./src/inference
+import ./src/interruptions
 import ./src/layouts
 import ./src/lines as line_splitting
 import ./src/opening_times
@@ -116,6 +117,17 @@ pub fn parse(text: Str, participants: List<Text>? = none, layout: Layout? = none
     }
   }
 
+  // A notice with no time is flagged if it could be someone's words.
+  claim every entry in result.entries {
+    if entry.kind is :notice(notice) and notice.time is none {
+      result.layout is some(found)
+        and 1 <= entry.line_number <= text_lines.size
+        and if interruptions.may_be_speech(text_lines[entry.line_number - 1], found) {
+          result.doubts.any(doubt => doubt.line_number == entry.line_number)
+        }
+    }
+  }
+
   // Taking the times out of the words costs nobody a turn that the inferred layout gives them.
   claim if layout is none and inference.infer(text_lines, listed) is some(inferred) {
     every index, before in reading.read(text_lines, inferred, listed) {
@@ -183,6 +195,7 @@ fn gather_entries(lines: [Str], readings: [Reading]) -> List<Entry> {
   claim result.flat_map(entry => entry.source.bytes) == lines.flat_map(line => line.bytes)
   claim are_numbered(result, lines) and have_days(result)
   claim every entry in result { follows_reading(entry, lines, readings) }
+  claim every entry in result { is_notice_as_read(entry, readings) }
   claim every index in 0..lines.size {
     if readings[index].start is some(:turn(_, _)) { starts_turn(result, index + 1) }
   }
@@ -248,6 +261,13 @@ spec fn follows_reading(entry: Entry, lines: [Str], readings: [Reading]) -> Bool
     and turn.time == header.stamp?.text
     and entry.source.is_boundary(header.size)
     and turn.text == entry.source[header.size..].trim()
+}
+
+spec fn is_notice_as_read(entry: Entry, readings: [Reading]) -> Bool {
+  :notice(notice) = entry.kind else return true
+  1 <= entry.line_number <= readings.size
+    and readings[entry.line_number - 1].start is some(:interruption(:notice(time, _)))
+    and notice.time == time
 }
 
 spec fn has_turn(entries: [Entry], line_number: Int, speaker: Speaker) -> Bool {

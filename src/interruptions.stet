@@ -2,6 +2,7 @@
 
 must only panic explicitly
 
+import unicode
 import ./asides
 import ./blanks
 import ./dividers
@@ -25,9 +26,18 @@ pub data Context {
   is_after_blank: Bool,  // The line above is blank, or there's none.
 }
 
+// Returns true for a line with a letter or a digit, unless the layout is IRC's.
+pub spec fn may_be_speech(line: Str, layout: Layout) -> Bool {
+  line.chars.any(c => unicode.is_letter(c) or unicode.is_digit(c))
+    and not layout.pattern.contains("<NAME>")
+}
+
 // Reads a line that isn't blank and starts no turn.
 pub fn read(line: Str, layout: Layout, context: Context) -> Finding {
   claim if result.interruption is some(:notice(_, size)) { line.is_boundary(size) }
+  claim if result.interruption is some(:notice(none, _)) and may_be_speech(line, layout) {
+    result.doubt == :doubtful_notice
+  }
 
   text = blanks.trim(line)
   if read_divider(text, context) is some(finding) { return finding }

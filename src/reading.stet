@@ -40,6 +40,7 @@ pub spec fn Reading.is_sound(self, line: Str, layout: Layout, roster: Roster?) -
   @follows_layout(line, layout)
     and @follows_roster(roster)
     and @cuts_within(line)
+    and @flags_speech(line, layout)
     and if owes_turn(line, layout, roster) { @start is some(:turn(_, _)) }
 }
 
@@ -59,6 +60,13 @@ pub spec fn Reading.cuts_within(self, line: Str) -> Bool {
     some(:interruption(:notice(_, size))) => line.is_boundary(size)
     else => true
   }
+}
+
+// A notice with no time is flagged if it may be someone's words.
+spec fn Reading.flags_speech(self, line: Str, layout: Layout) -> Bool {
+  @start is not some(:interruption(:notice(none, _)))
+    or @doubt is not none
+    or not interruptions.may_be_speech(line, layout)
 }
 
 // Returns true if this is the speaker of a header that has the `written` name.
@@ -160,8 +168,10 @@ fn read_other_lines(
 ) {
   require readings.size == lines.size
   proved require every index, line in lines { readings[index].cuts_within(line) }
+  proved require every index, line in lines { readings[index].flags_speech(line, layout) }
   claim readings.size == lines.size
   claim every index, line in lines { readings[index].cuts_within(line) }
+  claim every index, line in lines { readings[index].flags_speech(line, layout) }
   claim every index, after in readings { keeps_turn_and_doubt((old readings)[index], after) }
 
   var is_last = true

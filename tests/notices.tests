@@ -125,3 +125,28 @@ test "but not in IRC" {
   transcript = parse("<ann> hi\n*** cy has quit\n<bob> hello\n<ann> lunch?\n<bob> yes")
   expect outline(transcript)[1] == "notice> *** cy has quit" and transcript.doubts.is_empty()
 }
+
+table Opening | written: Str {
+  nothing     | ""
+  bangs       | "!!! "
+  arrow       | "--> "
+  stars       | "*** "
+  rule        | "=== "
+  action      | "* "
+  day         | "Today "
+}
+
+test "a last line of words is in its turn, or else flagged" (opening: Opening, word: Word) {
+  header = each("N: ", "N - ", "[9:41] N: ", "N  0:03\n", "1/5/21, 9:41 - N: ", "2021-01-05 N: ")
+  line = "{opening.written}{word.written} {each("now", "42", "好", "٤٢", "has left")}"
+  chat = "{header.replace("N", "Ann")}a\n{header.replace("N", "Bob")}b\n".repeat(2)
+  transcript = parse("{chat}{line}\n{chat}")
+  expect doubtful_lines(transcript).has(chat.count("\n") + 1)
+    or transcript.turns()[3].text == "b\n{line}"
+}
+
+test "a last line with no letter or digit is a notice with no doubt" {
+  line = each("-----", "=== ===", "*** 🎉 ***")
+  transcript = parse(talk + line)
+  expect outline(transcript)[4] == "notice> {line}" and transcript.doubts.is_empty()
+}
