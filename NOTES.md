@@ -6,7 +6,6 @@
 - **Should a participant list be able to move the line between a name and its time?** Today the pattern alone decides. So `Lee Sun 1/5/21 9:41` is a turn of Lee, `0:08 PM Smith: hi` one of Smith, and `Mum: Home: hi` one of Mum, who are flagged as unknown even if the whole name is listed.
 - **Should one layout cover headers with and without a part?** Today a chat whose headers mostly have a date before the time, or a Zoom chat with a recipient in only some, has its other headers flagged, and they start no turn.
 - **May a label be a speaker, or a speaker a label, without a list?** Today someone called Page or Link never gets a turn, and is flagged. A word that the package doesn't know, as in `Ingredients: eggs`, is an unflagged speaker once it comes twice.
-- **Should an ornamented last line be flagged?** Today `!!! wow` or `*** big news ***` at the end of a message is a notice with no doubt, as IRC's are, unless the headers have dates.
 - **Should a CR end a line in a text that also has an LF?** Today it doesn't, so a file of CRs with one LF at its end is a single line, and with a list it's all the first speaker's turn, with no doubt.
 
 ## Rules that must always hold
@@ -20,6 +19,7 @@
 8. Taking the times out of the words never costs anyone a turn.
 9. A turn is given to whoever its own header names, and a participant is never marked unknown, unless the name could mean several.
 10. Someone whose whole name is spelled like a zone, such as JST, keeps their turns, within the limits that README.md gives.
+11. Outside IRC's layouts, a line of words with no time never starts a notice without a doubt.
 
 ## Other rules
 - An unknown name's words get a turn of their own, whose speaker is `:unknown(name)`, since adding them to the turn above would misquote that speaker.
@@ -44,6 +44,8 @@
 - Three numbers are a date only if two neighbors among them can be a month and a day, so `555-12-3456` is none.
 - A line with no time is set apart as a notice, a divider or an aside only if no more of the turn's text follows it.
 - A notice that has a time but no date is flagged, unless it has an ornament such as `***`, or is a plain arrival or departure such as `Cy left the room`.
+- A notice whose only time is a word, as `Today is fine` is in `DATE NAME: TEXT`, is flagged, except in IRC's layouts.
+- Lines that follow a timed notice are more of that notice, and aren't flagged.
 - If the headers have dates, a line with none is never a notice or an aside of its own, and a divider is always flagged.
 - Text that WhatsApp on an iPhone marks as its own, such as "This message was deleted", is a flagged notice, even under a participant's name. An attachment is its sender's turn.
 - Square brackets are an aside, except in `grid[i][j]`, a Markdown link such as `[text](url)`, or a list of numbers. A cue is one even where it touches a word. Parentheses and angle brackets are one only around a cue such as "laughs". A time in parentheses is one if it starts a line. A span such as `[9:00-17:00]` among a speaker's words is theirs.

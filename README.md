@@ -57,6 +57,8 @@ A speaker is `:named(name)`, or `:unknown(name)` if you gave a list that doesn't
 | `:kept_as_text` | was left in the entry above, but may be a notice or a divider |
 | `:no_layout` | is the first of a text in which no layout was found |
 
+A line with no time that ends a message and starts with an ornament, such as `!!! wow` or `--> go left`, is a notice, unless the headers have dates. A notice with no time is flagged as `:doubtful_notice` if it has a letter or a digit, and its line has no other doubt. In a layout with `<NAME>`, as in IRC, one with an ornament isn't flagged.
+
 ## Layouts
 Layouts are put together from what the text shows, so these are only examples.
 
@@ -120,6 +122,7 @@ No call of the package panics, and every loop ends, whatever the text, the list 
 - The entries' sources, put end to end, are exactly the text. Each is the whole lines from its own `line_number` up to the next entry's.
 - A turn starts only at a line that fits the layout, and a layout that you pass is the one that's used.
 - Every line that fits the layout starts a turn or is flagged. Flagging a header that doesn't fit is only tested. The doubts are in order, and no line has two.
+- Unless the layout has `<NAME>`, a notice with no `time` is flagged if its first line has a letter or a digit. Which reason it's given is only tested.
 - `turns()` is all of the entries' turns, in order.
 
 **A turn**

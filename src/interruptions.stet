@@ -48,7 +48,11 @@ pub fn read(line: Str, layout: Layout, context: Context) -> Finding {
 
   if notices.is_ornamented(text, layout) {
     if not context.is_last { return Finding { doubt: :kept_as_text } }
-    return Finding { interruption: :notice(none, 0) }
+
+    // People start their words with "!!!" or "-->" too, but IRC puts a name on each of their lines.
+    has_words = line.chars.any(c => unicode.is_letter(c) or unicode.is_digit(c))
+    doubt: Reason? = if has_words and not layout.is_irc() { :doubtful_notice } else { none }
+    return Finding { interruption: :notice(none, 0), doubt }
   }
 
   if context.is_first_text or not context.is_last { return Finding {} }
@@ -97,6 +101,12 @@ fn read_stamped(line: Str, layout: Layout) -> Finding? {
   (stamp, size) = try layout.leading_stamp(line)
   notice = Interruption.notice(stamp.text, size)
   text = blanks.trim(line.last_bytes(line.size - size))
+
+  // The "Today" of "Today is fine" passes for a date, but may be someone's first word.
+  if not (stamp.has_number() or layout.is_irc()) {
+    return Finding { interruption: notice, doubt: :doubtful_notice }
+  }
+
   if stamp.form != :time
       or notices.is_ornamented(text, layout)
       or notices.is_arrival_or_departure(text) {

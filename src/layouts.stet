@@ -353,6 +353,8 @@ internal fn Layout.fits_timed_speech(self) -> Bool {
     and @after_name.all(piece => piece is :mark("." | "-" | "–" | "—") | :gap | :line_end)
 }
 
+internal fn Layout.is_irc(self) -> Bool { @pattern.contains("<NAME>") }
+
 internal fn Layout.has_colon_after_name(self) -> Bool {
   @pattern.cut_text("NAME").1 is some(rest) and rest.chars.any(c => c is ':' | '\u{ff1a}')
 }
