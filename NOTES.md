@@ -1,12 +1,7 @@
 # Notes
 
 ## Open questions about the spec
-- **Is the `3/4` of `Bob 01:12 3/4` a word, when nothing follows it on the line?** The layout decides. It's a word in `NAME TIME TEXT`, and part of the time in `NAME TIME`, whose words start below. The same goes for `Am`.
-- **Should the guesses at README.md's limits be flagged?** Today they aren't: `Bob 01:04 am I late?` loses its `am`, four turns like `Bob: 10:30 suits me` lose their times, `[0:07] Yeah. We moved.` can make a speaker of Yeah, and a subtitle file's timing lines are quoted as words. A doubt would warn of each, but the first three would then be raised on files that were read rightly too.
-- **Should a participant list be able to move the line between a name and its time?** Today the pattern alone decides. So `Lee Sun 1/5/21 9:41` is a turn of Lee, `0:08 PM Smith: hi` one of Smith, and `Mum: Home: hi` one of Mum, who are flagged as unknown even if the whole name is listed.
-- **Should one layout cover headers with and without a part?** Today a chat whose headers mostly have a date before the time, or a Zoom chat with a recipient in only some, has its other headers flagged, and they start no turn.
-- **May a label be a speaker, or a speaker a label, without a list?** Today someone called Page or Link never gets a turn, and is flagged. A word that the package doesn't know, as in `Ingredients: eggs`, is an unflagged speaker once it comes twice.
-- **Should a CR end a line in a text that also has an LF?** Today it doesn't, so a file of CRs with one LF at its end is a single line, and with a list it's all the first speaker's turn, with no doubt.
+None.
 
 ## Rules that must always hold
 1. No line is lost, repeated or moved: the entries, put end to end, are my file.
@@ -23,8 +18,10 @@
 
 ## Other rules
 - An unknown name's words get a turn of their own, whose speaker is `:unknown(name)`, since adding them to the turn above would misquote that speaker.
+- A guess at one of README.md's limits isn't flagged for that, so `Bob 01:04 am I late?` loses its `am` with no doubt.
+- The pattern alone parts a name from its time and its words, whatever the list says. So `Lee Sun 1/5/21 9:41` is a turn of Lee, `0:08 PM Smith: hi` one of Smith, and `Mum: Home: hi` one of Mum, who are flagged as unknown even if the whole name is listed.
 - If no layout recurs, the layout is none, the whole text is one preamble, and its first line of text is flagged.
-- If a file mixes layouts, as when only some headers have a time, one is chosen. The headers that don't fit it start no turn, and are flagged. A line counts as one if it names a speaker or a participant, or a stranger twice in the same way. Once is enough for a proper name in a distinctive layout, and, except in a dated chat export, for one before a colon.
+- If a file mixes layouts, as when only some headers have a time, or most have a date before it, one is chosen. The headers that don't fit it start no turn, and are flagged. A line counts as one if it names a speaker or a participant, or a stranger twice in the same way. Once is enough for a proper name in a distinctive layout, and, except in a dated chat export, for one before a colon.
 - A Zoom chat in which only some headers have a recipient is such a mix, so the headers of the rarer kind are flagged notices.
 - `0:04 PM: hi` starts no turn, as PM ends the time, and nor does `* Mum *: hi`. The first is flagged as `:other_layout`. So is the second, if it names a participant, or has a proper name in a distinctive layout.
 - If lines such as `9:41 EST - Ann: hi` read both ways, the zone is the time's when most of them have a name after it. Notices count for neither side, and a header of anyone else in the zone's place counts three times against. After `JST:`, a name that only a period, a dash or the end of the line closes isn't enough, unless such names come back as often as the zone does.
@@ -35,7 +32,7 @@
 - A layout needs two headers to be chosen. One is enough if it names a participant, or if the layout is distinctive, meaning that prose hardly ever fits it, as with `[TIME] NAME: TEXT`.
 - A dialogue that's pasted into a chat doesn't take it over, however long it is, unless only the dialogue has participants. Timed lines that mostly have no words before the dialogue carries on, such as `Childhood (05:00)`, are headings and no chat. They stay in the entry above.
 - In judging whether timed lines name anybody, a notice, an aside or a name with an empty message counts for neither side.
-- In a layout that isn't distinctive, a name that's used once starts a flagged turn if it's written like the other names. Labels such as "Note" and pieces of sentences start none, unless they're in the participant list.
+- In a layout that isn't distinctive, a name that's used once starts a flagged turn if it's written like the other names. Labels such as "Note" and pieces of sentences start none, unless they're in the participant list. So someone called Page or Link needs a list, while a word that isn't known as a label, as in `Ingredients: eggs`, is an unflagged speaker once it comes twice.
 - In `NAME:TEXT`, a colon before `//` or `\`, or between two digits, is no sign of a name. Such a line starts a turn only for a participant, or for someone who has another header.
 - With a list, an unlisted name that doesn't look like a speaker stays in the entry above, or becomes a notice if its line starts with the layout's time. It's flagged as `:rejected_name`.
 - Without a list, a speaker is spelled as in each header, so ANN and Ann aren't merged. Only an IRC rank is dropped, which is an `@` or a `+` before a letter, or before a mark that a nickname may start with, such as `_`.
@@ -52,4 +49,4 @@
 - The rule of four turns that all start with a time applies to any inferred layout that has no time. A time that punctuation touches, as in `Bob: 10:30, I think`, doesn't count. If every time has its line to itself, the layout ends with `TIME`, and if the same dash or bar follows every time, that's part of the header too.
 - Where a time with no brackets follows the name's colon or tab, a name that would be rejected, or a label that's used once or twice, is judged as if the layout had no time. After any other separator, if taking out the times would cost a turn, they stay in the words.
 - An `Am`, a `3/4` or a zone stays in the time if no blank parts them, as in `9:41Am` or `21:41, 3/4`, or if a pattern that I pass needs it there, as `NAME DATETIME TEXT` and one with a tab after `TIME` may.
-- Lines end with LF or CR LF, or with CR in a text that has no LF. Blank lines belong to the entry above, or to a preamble.
+- Blank lines belong to the entry above, or to a preamble.

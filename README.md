@@ -113,6 +113,8 @@ If you know the layout, or the guess is wrong, pass `layout: transcripts.Layout(
 
 `layout.fits(line)` says whether a line starts with such a header, and `layout.header_size(line)` how many bytes that takes, with the blanks after it.
 
+Lines end with LF or CR LF, or with CR in a text that has no LF. The limit is that a CR alone ends no line in a text that also has an LF. So a file of CRs with one LF at its end is a single line, and with a list it's all the first speaker's turn, with no doubt.
+
 A header is one line, so subtitle files (SRT and WebVTT) aren't understood: their timing lines stay in the turns' text. Numeric dates work in any language, but the names of months and days, and the words that give away a label, a notice or an aside, are English.
 
 ## What's proved
@@ -138,7 +140,7 @@ No call of the package panics, and every loop ends, whatever the text, the list 
 
 ## What's only tested
 - All of the guessing: which layout is chosen, whether timed lines name anybody, whether times are taken out of the words, which lines are just a date and a time, which unlisted names are speakers, and what's a notice, a divider or an aside. So is the text of a notice, and the day that's read from a divider.
-- The matcher: which lines fit a pattern, where the header ends, and which parts of it are the name, the recipient and the time. The proofs take its word for all of that, so that a time is given whole is only tested. It's compared with a plain model of the pattern rules above, on generated patterns and damaged headers with six spellings of a date or a time. Generated conversations in 16 layouts are read back, and so are generated times with fractions, frames and spans, and first words that resemble a time. The samples were written by hand, and not exported from the apps.
+- The matcher: which lines fit a pattern, where the header ends, and which parts of it are the name, the recipient and the time. The proofs take its word for all of that, so that a time is given whole is only tested. It's compared with a plain model of the pattern rules above, on generated patterns and damaged headers with 11 spellings of a date or a time, and one zone. Generated conversations in 16 layouts are read back, and so are generated times with fractions, frames, spans, zones and short years, first words that resemble a time, and names that are spelled like a zone. The samples were written by hand, and not exported from the apps.
 - That a header in another layout is flagged, on every mix of two out of 10 layouts. A stranger's single line can pass unflagged, as `Cy - yes` is no different from `Paris - France`.
 - Which spellings differ only in case or spacing, and so count as one name, and when an `@` or a `+` is a rank.
 - That `spoken()` leaves out only what it should.
