@@ -164,7 +164,9 @@ fn has_names_after_zones(suspect: Candidate, rival: Candidate, lines: [Str]) -> 
   for index, line in lines {
     header = suspect.layout.header(line) else continue
     if not suspect.layout.has_zone_for_name(line) {
-      if suspect.counted(line) { others += 1 }
+      // A header with an empty message may have cast no vote.
+      is_its_own = names.look(header.name).is_proper() and not rival.layout.fits(line)
+      if suspect.counted(line) or is_its_own { others += 1 }
     } else if rival.layout.header(line) is some(found)
         and names.look(found.name).may_be_name()
         and not timed_speech.is_wordless(rival.layout, found, line, lines[index + 1..]) {

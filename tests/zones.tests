@@ -77,3 +77,8 @@ test "a damaged header of JST's is flagged under that name, and set apart as any
   expect outline(dated)[2] == "notice @ 1/5/21 9:43> JST:c"
   expect dated.doubts == [Doubt { line_number: 3, reason: :other_layout("JST") }]
 }
+
+test "someone else's empty message shows that JST is a name" {
+  expect outline(parse("0:04 JST – Ann: hi\n0:05 MQ – \n0:06 JST – I left"))
+    == ["JST @ 0:04> Ann: hi", "MQ @ 0:05> ", "JST @ 0:06> I left"]
+}
