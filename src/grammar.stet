@@ -94,7 +94,7 @@ pub proof fn name_then_text(opening: [u8], closing: [u8]) {
     completes(opening + ("NAME" + (closing + "TEXT")), Seen { stamp })
   } by {
     skip_punctuation(closing, "TEXT", Seen { name: true, stamp, is_touching: true })
-    skip_name(closing + "TEXT", Seen { stamp })
+    skip_name(closing + "TEXT", Seen { stamp })                             // the name
     skip_punctuation(opening, "NAME" + (closing + "TEXT"), Seen { stamp })  // the opening
   }
 }
@@ -115,8 +115,8 @@ pub proof fn name_first(opening: [u8], link: [u8], stamp: [u8], closing: [u8], e
 
   tail = stamp + (closing + ending)
   skip_punctuation(closing, ending, Seen { name: true, stamp: true })  // the closing
-  skip_stamp(stamp, closing + ending, Seen { name: true, is_touching: link.is_empty() })
-  skip_punctuation(link, tail, Seen { name: true, is_touching: true })
+  skip_stamp(stamp, closing + ending, Seen { name: true, is_touching: link.is_empty() })  // time
+  skip_punctuation(link, tail, Seen { name: true, is_touching: true })  // the link
   skip_name(link + tail, Seen {})  // the name
   skip_punctuation(opening, "NAME" + (link + tail), Seen {})
 }

@@ -59,6 +59,7 @@ fn tally(lines: [Str]) -> Map<Text, Tally> {
 
   var tallies = Map<Text, Tally>()
   for index, line in lines {
+    // Each line so far has cast at most `most_patterns` votes.
     invariant every _, votes in tallies { votes.total() <= proposals.most_patterns * index }
 
     for at, pattern in proposals.patterns(line) {
