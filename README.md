@@ -86,7 +86,7 @@ A zone of the last two kinds is the name if its header would otherwise have none
 - A name that starts with a zone loses it, so `0:04 JST Smith: hi` is a turn of Smith.
 - `UTC` and `GMT` always belong to the time.
 - Where only blanks close a name, as in `TIME NAME TEXT`, a zone is the time's whenever something after it could be the name. If nothing could, the zone speaks, so in a chat of tabs the notice `9:41 EST<tab>Cy joined` is a turn of EST.
-- If nearly every header is like `9:41 EST - Ann: hi`, which reads both ways, Ann speaks. Pass the layout or the participants if it's EST who does.
+- A line like `9:41 EST - Ann: hi` reads both ways. If most of a file's headers are like that, and hardly anyone else's name stands where the zone does, Ann speaks. Pass the layout or the participants if it's EST who does.
 
 Where a date starts its line, or directly follows a header's opening bracket, two digits after a day and a month's name are its year if a time follows them, as in `[5 May 21, 9:41] Ann: hi`. The limit is a date after a bare name: the text can't tell `Ann 5 May 21 9:41` from `Speaker 1 May 15 9:41`, so that's a turn of `Ann 5` at `May 21 9:41`.
 
