@@ -5,16 +5,18 @@ None.
 
 ## Rules that must always hold
 1. No line is lost, repeated or moved: the entries, put end to end, are my file.
-2. A turn's text is what was written after its header, word for word.
-3. A line that doesn't fit the chosen layout never starts a turn.
+2. A turn's text is what was written after its header, word for word. In subtitles, it's its cues' words, joined, and no label or timing line gets into it.
+3. A line that doesn't fit the chosen layout never starts a turn. In subtitles, a turn's entry takes in the label and timing line above its header.
 4. If I give a participant list, nobody else becomes a speaker, and every other name in a header is flagged.
-5. A line that fits the layout is never passed over silently: it starts a turn, or it's flagged.
+5. A line that fits the layout is never passed over silently: it starts a turn, or it's flagged. In subtitles, this is about lines of words, and a header may also continue its own speaker's turn.
 6. No text, however odd, crashes or hangs my program.
 7. A header's time, in any form that README.md gives, is given whole. None of it ends up in the speaker's name or the turn's words, and none of the words end up in it, within the limits that README.md gives.
 8. Taking the times out of the words never costs anyone a turn.
 9. A turn is given to whoever its own header names, and a participant is never marked unknown, unless the name could mean several.
 10. Someone whose whole name is spelled like a zone, such as JST, keeps their turns, within the limits that README.md gives.
 11. Outside IRC's layouts, a line of words with no time never starts a notice without a doubt.
+12. In subtitles, every word of every cue is in just one turn or the preamble, in order.
+13. In subtitles, words whose header names one speaker never land in another's turn without a doubt.
 
 ## Other rules
 - An unknown name's words get a turn of their own, whose speaker is `:unknown(name)`, since adding them to the turn above would misquote that speaker.
@@ -50,3 +52,14 @@ None.
 - Where a time with no brackets follows the name's colon or tab, a name that would be rejected, or a label that's used once or twice, is judged as if the layout had no time. After any other separator, if taking out the times would cost a turn, they stay in the words.
 - An `Am`, a `3/4` or a zone stays in the time if no blank parts them, as in `9:41Am` or `21:41, 3/4`, or if a pattern that I pass needs it there, as `NAME DATETIME TEXT` and one with a tab after `TIME` may.
 - Blank lines belong to the entry above, or to a preamble.
+
+### In subtitles
+- A text whose passed layout has a time or a date isn't read as subtitles, and its result says that it isn't.
+- `WEBVTT` and `NOTE` count only as whole words, and `STYLE` and `REGION` only with a line to themselves. The `WEBVTT` line is never a label, and a timing line ends any block.
+- A time is minutes and seconds, or hours, minutes and seconds, which may be unpadded, as in `0:0:3.12`. A setting is a name in lower case, or SRT's `X1`, `X2`, `Y1` or `Y2`, with a colon and a value. So `Ann:hi` and a link aren't settings.
+- Any tag may have classes, as in `<c.yellow>`, but only `v` and `font` may have more, so `a <b and c> d` keeps its words. A number may be in hex, as in `&#xE9;`, and stays as it's written if it's zero or no character's.
+- A line is matched with the layout, and with `- ` and `>>`, after it's trimmed, its tags are dropped and its characters are decoded. So `<i>Ann: hi</i>` is a header. A voice tag starts its line if only blanks and other tags come before it.
+- A voice tag's name is a speaker whatever it looks like. One with no name names nobody, and a `<v ` that isn't closed stays in the words, and is flagged as `:doubtful_speaker`.
+- If another layout is passed, a line that starts with a voice tag and doesn't fit is flagged as `:other_layout`. So are lines like `Bob: hi` among voice tags, as in any mix of layouts.
+- A stray line that's more of a cue may have a header like any other. A doubt about its name comes before `:kept_as_text`. With no layout, `:no_layout` is the only doubt.
+- A cue with a header and no words is listed, with an empty text, and adds no space to its turn's. A line of nothing but tags isn't a cue's first, and a cue that's left out doesn't part two cues running.
