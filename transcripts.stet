@@ -9,6 +9,7 @@ must not panic
 must terminate
 
 import ./src/asides
+import ./src/cues as cue_finding
 import ./src/doubts as reasons
 import ./src/inference
 import ./src/interruptions
@@ -17,6 +18,7 @@ import ./src/lines as line_splitting
 import ./src/opening_times
 import ./src/reading { Reading, Start }
 import ./src/rosters { Roster }
+import ./src/subtitles { Heading, Line }
 
 // `Layout("[TIME] NAME: TEXT")` makes one from a pattern, and `pattern` gives that back.
 pub type Layout = layouts.Layout
@@ -29,6 +31,7 @@ pub data Transcript {
   layout: Layout?,  // This is none if no layout was given and none recurs.
   entries: List<Entry>,
   doubts: List<Doubt>,
+  is_subtitles: Bool = false,  // The text was read as WebVTT or SRT.
 }
 
 // A run of whole lines. `source` is exactly what the text has there, with the line endings. Lines
@@ -42,14 +45,20 @@ pub type Kind =
   | aside(Text)        // a bracketed line between turns, with its brackets
   | preamble           // whatever comes before the first other entry
 
+// In subtitles, `time` runs from the first cue's start to the last one's end, and `text` is the
+// cues' words, joined by spaces.
 pub data Turn {
   line_number: Int,
   speaker: Speaker,
   recipient: Text?,
-  time: Text?,  // as it's written in the header, with the date if there is one
-  day: Text?,   // from the last day divider above
-  text: Text,   // all that follows the header, without the whitespace at its ends
+  time: Text?,           // as it's written in the header, with the date if there is one
+  day: Text?,            // from the last day divider above
+  text: Text,            // all that follows the header, without the whitespace at its ends
+  cues: List<Cue> = [],  // Only subtitles have any.
 }
+
+// A subtitle's times as they're written, and those of its words that are one turn's.
+pub data Cue { start: Text, end: Text, text: Text }
 
 // Something that the app wrote, such as "Ann added Bob".
 pub data Notice { time: Text?, text: Text }
@@ -146,6 +155,10 @@ pub fn parse(text: Str, participants: List<Text>? = none, layout: Layout? = none
   lines = line_splitting.split(text)
   roster = participants.map(list => Roster(list))
   prove identical(roster, listed)
+  if cue_finding.are_subtitles(lines) and not (layout is some(passed) and passed.has_stamp()) {
+    return parse_subtitles(lines, roster, layout)
+  }
+
   var chosen = layout else inference.infer(lines, roster)
   var readings = match chosen {
     some(known) => reading.read(lines, known, roster)
@@ -188,6 +201,96 @@ pub fn Turn.parts(self) -> List<Part> {
 
 // Returns the text without its asides.
 pub fn Turn.spoken(self) -> Text { asides.remove(@text) }
+
+fn parse_subtitles(lines: [Str], roster: Roster?, passed: Layout?) -> Transcript {
+  sources = subtitles.prepare(lines)
+  layout = passed else subtitles.infer(sources, roster) else {
+    readings = reading.read_without_layout(lines)
+    return Transcript {
+      layout: none,
+      entries: gather_entries(lines, readings),
+      doubts: gather_doubts(readings),
+      is_subtitles: true,
+    }
+  }
+
+  read = subtitles.read(sources, layout, roster)
+  Transcript {
+    layout,
+    entries: gather_turns(lines, read),
+    doubts: gather_doubts(read.map(line => Reading { doubt: line.doubt })),
+    is_subtitles: true,
+  }
+}
+
+// Gathers subtitles into a preamble, and a turn for each change of heading.
+fn gather_turns(lines: [Str], read: [Line]) -> List<Entry> {
+  require read.size == lines.size
+
+  var entries = List<Entry>(), first = 0, heading: Heading? = none, after_words = 0
+  for index, line in read {
+    cue = line.cue else continue
+    if line.heading is not none and line.heading != heading {
+      start = if cue.first_line >= after_words { cue.first_line } else { index }
+      if start > first {
+        entries.push(subtitled_entry(lines, read, first, start, heading))
+      }
+
+      first = start
+      heading = line.heading
+    }
+
+    after_words = index + 1
+  }
+
+  if first < lines.size {
+    entries.push(subtitled_entry(lines, read, first, lines.size, heading))
+  }
+
+  entries
+}
+
+fn subtitled_entry(lines: [Str], read: [Line], start: Size, end: Size, heading: Heading?) -> Entry {
+  proved require start < end <= lines.size and read.size == lines.size
+
+  (line_number, source) = (start + 1, lines[start..end].join(""))
+  header = heading else return Entry { line_number, source, kind: :preamble }
+  cues = gather_cues(read[start..end])
+  var text = ""
+  for cue in cues { add_words(edit text, cue.text) }
+  turn = Turn {
+    line_number,
+    speaker: header.speaker,
+    recipient: header.recipient,
+    time: cues.first().map(opening => "{opening.start} --> {cues[cues.size - 1].end}"),
+    day: none,
+    text,
+    cues,
+  }
+
+  Entry { line_number, source, kind: :turn(turn) }
+}
+
+fn gather_cues(read: [Line]) -> List<Cue> {
+  var cues = List<Cue>(), latest: Size? = none
+  for line in read {
+    cue = line.cue else continue
+    if latest == cue.first_line {
+      add_words(edit cues[cues.size - 1].text, line.words)
+    } else {
+      cues.push(Cue { start: cue.start, end: cue.end, text: line.words })
+    }
+
+    latest = cue.first_line
+  }
+
+  cues
+}
+
+fn add_words(edit text: Text, words: Str) {
+  if not (text.is_empty() or words.is_empty()) { text.add(" ") }
+  text.add(words)
+}
 
 fn gather_entries(lines: [Str], readings: [Reading]) -> List<Entry> {
   require readings.size == lines.size

@@ -28,8 +28,13 @@ data Candidate {
 }
 
 // Returns none if no layout has enough evidence.
-pub fn infer(lines: [Str], roster: Roster? = none) -> Layout? {
-  candidates = tally(lines).values().map(votes => assess(votes, roster)).filter(is_credible)
+pub fn infer(lines: [Str], roster: Roster? = none, allows_stamps: Bool = true) -> Layout? {
+  candidates = tally(lines)
+    .values()
+    .map(votes => assess(votes, roster))
+    .filter(
+      candidate => is_credible(candidate) and (allows_stamps or not candidate.layout.has_stamp())
+    )
 
   // The first of equals wins, so they stay in the order in which they were proposed.
   var ranked = candidates.sorted_by(candidate => (-candidate.score, -candidate.layout.landmarks()))

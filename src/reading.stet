@@ -131,7 +131,7 @@ pub fn read_without_layout(lines: [Str]) -> List<Reading> {
   })
 }
 
-fn read_header(line: Str, layout: Layout, census: Census, roster: Roster?) -> Reading {
+pub fn read_header(line: Str, layout: Layout, census: Census, roster: Roster?) -> Reading {
   from line
   claim result.is_sound(line, layout, roster)
 

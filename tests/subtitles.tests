@@ -1,0 +1,167 @@
+import transcripts { Cue, Layout, Reason, Transcript, parse }
+import ./helpers { outline }
+
+// Parses a text, which has to read the same with CR LF, apart from its sources.
+fn read(text: Str, participants: List<Text>? = none, layout: Layout? = none) -> Transcript {
+  transcript = parse(text, participants, layout)
+  other = parse(text.replace("\n", "\r\n"), participants, layout)
+  expect transcript.is_subtitles and other.is_subtitles
+  expect transcript.entries.map(entry => entry.source).join("") == text
+  expect other.layout == transcript.layout and other.doubts == transcript.doubts
+  expect other.turns() == transcript.turns() and starts(other) == starts(transcript)
+  transcript
+}
+
+fn starts(transcript: Transcript) -> List<Int> {
+  transcript.entries.map(entry => entry.line_number)
+}
+
+fn doubts(transcript: Transcript) -> List<(Int, Reason)> {
+  transcript.doubts.map(doubt => (doubt.line_number, doubt.reason))
+}
+
+fn said(transcript: Transcript) -> List<Text> {
+  transcript.turns().map(turn => "{turn.speaker}> {turn.text}")
+}
+
+// Writes an SRT file whose nth cue runs from 0:0n to 0:0n.9.
+fn srt(cues: [Str]) -> Text {
+  var text = ""
+  for index, words in cues {
+    text.add("{index + 1}\n0:0{index + 1} --> 0:0{index + 1}.9\n{words}\n\n")
+  }
+
+  text
+}
+
+const zoom = """
+  WEBVTT
+
+  1
+  00:00:01.000 --> 00:00:04.000
+  Ann Lee: When did you move
+
+  2
+  00:00:04.000 --> 00:00:06.000
+  Ann Lee: to Leeds?
+
+  3
+  00:00:06.500 --> 00:00:09.000
+  Bob Stone: It was in
+  1968
+
+  4
+  00:00:09.000 --> 00:00:12.000
+  Bob Stone: or so. [laughs]
+  """
+
+test "Zoom's cues make whole turns" {
+  transcript = read(zoom)
+  expect transcript.layout?.pattern == "NAME: TEXT" and transcript.doubts.is_empty()
+  expect starts(transcript) == [1, 3, 11]
+  expect outline(transcript) == [
+    "preamble> WEBVTT",
+    "Ann Lee @ 00:00:01.000 --> 00:00:06.000> When did you move to Leeds?",
+    "Bob Stone @ 00:00:06.500 --> 00:00:12.000> It was in 1968 or so. [laughs]",
+  ]
+
+  bob = transcript.turns()[1]
+  expect bob.line_number == 11 and bob.spoken() == "It was in 1968 or so."
+  expect bob.cues == [
+    Cue { start: "00:00:06.500", end: "00:00:09.000", text: "It was in 1968" },
+    Cue { start: "00:00:09.000", end: "00:00:12.000", text: "or so. [laughs]" },
+  ]
+
+  expect read(zoom, layout: Layout("NAME: TEXT")) == transcript
+}
+
+test "a list flags each header of a stranger" {
+  transcript = read(zoom, ["Ann Lee"])
+  expect starts(transcript) == [1, 3, 11]
+  expect said(transcript) == [
+    "Ann Lee> When did you move to Leeds?",
+    "Bob Stone (unknown)> It was in 1968 or so. [laughs]",
+  ]
+
+  expect doubts(transcript) == [(13, :unknown_name("Bob Stone")), (18, :unknown_name("Bob Stone"))]
+}
+
+test "a list joins the spellings of a name into one turn" {
+  transcript = read(zoom.replace("Ann Lee: to", "ANN LEE: to"), ["Ann Lee", "Bob Stone"])
+  expect transcript.turns() == read(zoom).turns() and transcript.doubts.is_empty()
+}
+
+test "subtitles that name nobody are one flagged preamble" {
+  transcript = read("1\n00:00:01,000 --> 00:00:04,000\nHello there.{each("", "\n\n- Stray.")}")
+  expect transcript.layout is none and transcript.entries.map(entry => entry.kind) == [:preamble]
+  expect doubts(transcript) == [(1, :no_layout)]
+}
+
+test "a cue that's pasted into a chat stays there" {
+  ending = each("\n", "\r\n")
+  words = ["look at this", "1", "00:00:01,000 --> 00:00:04,000", "Hello."].join(ending)
+  transcript = parse("[9:41] Ann: {words}{ending}[9:42] Bob: nice")
+  expect not transcript.is_subtitles and said(transcript) == ["Ann> {words}", "Bob> nice"]
+  expect transcript.turns().all(turn => turn.cues.is_empty())
+}
+
+test "spans in headers aren't subtitles" {
+  ending = each("\n", "\r\n")
+  transcript =
+    parse("[00:00.000 --> 00:04.000] Ann: hi{ending}[00:04.000 --> 00:08.000] Ann: again")
+  expect not transcript.is_subtitles and said(transcript) == ["Ann> hi", "Ann> again"]
+}
+
+test "nor is a text whose passed layout has a time or a date" {
+  (pattern, stamp) = each(("TIME", "9:41"), ("DATE", "1/5/21"), ("DATETIME", "1/5/21 9:41"))
+  text = srt(["[{stamp}] Ann: a", "[{stamp}] Ann: <i>b</i>"])
+  transcript = parse(text, layout: Layout("[{pattern}] NAME: TEXT"))
+  expect not transcript.is_subtitles
+  expect said(transcript) == ["Ann> a\n\n2\n0:02 --> 0:02.9", "Ann> <i>b</i>"]
+}
+
+test "a layout with a time is never inferred" {
+  timed = read(srt(["Ann: 0:01 a", "Bob: 0:02 b", "Ann: 0:03 c", "Bob: 0:04 d"]))
+  expect said(timed) == ["Ann> 0:01 a", "Bob> 0:02 b", "Ann> 0:03 c", "Bob> 0:04 d"]
+  expect read(srt(["[9:41] Ann: a", "[9:42] Bob: b"])).layout is none
+}
+
+test "only the lines of words vote" {
+  notes = "NOTE\nCy - a\nDi - b\nCy - c\nDi - d\n\n"
+  transcript = read("WEBVTT\nKind: captions\nKind: words\n\n{notes}{srt(["Ann: a", "Bob: b"])}")
+  expect said(transcript) == ["Ann> a", "Bob> b"]
+  expect doubts(transcript) == [(13, :doubtful_name("Ann")), (17, :doubtful_name("Bob"))]
+}
+
+test "a header may be inside tags, or have no words" {
+  transcript = read(srt([" <i>Jos&#233;: a</i>", "José:", "Bob:\n b ", "<i>\n</i>", "Bob:"]))
+  expect outline(transcript) == ["José @ 0:01 --> 0:02.9> a", "Bob @ 0:03 --> 0:05.9> b"]
+  expect transcript.turns().map(turn => turn.cues.map(cue => cue.text)) == [["a", ""], ["b", ""]]
+  expect transcript.doubts.is_empty()
+}
+
+test "another recipient starts a turn" {
+  text = srt(["Ann to Bob: a", "Ann to Bob: b", "Ann to Cy: c"])
+  turns = read(text, layout: Layout("NAME to RECIPIENT: TEXT")).turns()
+  expect turns.map(turn => "{turn.recipient else ""}: {turn.text}") == ["Bob: a b", "Cy: c"]
+}
+
+test "there are no notices, dividers or separate asides" {
+  others = "*** Cy has left\n--- 5 May 2021 ---\n[laughs]"
+  transcript = read(srt(["Ann: a\n{others}", "Bob: b", "Ann: c", "Bob: d"]))
+  expect transcript.entries.size == 4 and transcript.doubts.is_empty()
+  expect transcript.turns()[0].text == "a {others.replace("\n", " ")}"
+}
+
+test "a header in another layout is flagged" {
+  transcript = read(srt(["Ann: a", "Bob: b", "Ann: c\nBob - d", "Bob: e"]))
+  expect said(transcript)[2] == "Ann> c Bob - d"
+  expect doubts(transcript) == [(12, :other_layout("Bob"))]
+}
+
+test "a stray line may have a header" {
+  transcript = read(srt(["Ann: a\n\nBob: b\n\nCy: c"]), ["Ann", "Bob"])
+  expect starts(transcript) == [1, 5, 7]
+  expect transcript.turns().all(turn => turn.time == "0:01 --> 0:01.9")
+  expect doubts(transcript) == [(5, :kept_as_text), (7, :unknown_name("Cy"))]
+}
