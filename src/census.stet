@@ -32,6 +32,13 @@ pub fn Census.new(lines: [Str], layout: Layout) -> Census {
   census
 }
 
+// A voice tag is never an accident of a sentence, so each of these is a speaker.
+pub fn Census.of_voices(voices: [Text]) -> Census {
+  var standings = Map<Text, Standing>()
+  for voice in voices { standings[names.without_rank(voice)] = :regular }
+  Census { standings }
+}
+
 fn judge_names(lines: [Str], layout: Layout) -> Census {
   var spellings = Map<Text, Int>()
   for index, line in lines {

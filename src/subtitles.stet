@@ -6,6 +6,7 @@ import ./doubts { Reason }
 import ./inference
 import ./layouts { Layout }
 import ./markup { Plain }
+import ./names
 import ./near_misses
 import ./reading { Speaker }
 import ./rosters { Roster }
@@ -19,6 +20,8 @@ pub data Heading { speaker: Speaker, recipient: Text? }
 // `cue` is none unless the line has a header or words.
 pub data Line { cue: Timing?, heading: Heading?, words: Text, doubt: Reason? }
 
+const voice_layout: Layout = Layout("<v NAME>TEXT")
+
 pub fn prepare(lines: [Str]) -> List<Source> {
   from lines
 
@@ -30,15 +33,24 @@ pub fn prepare(lines: [Str]) -> List<Source> {
 }
 
 pub fn infer(sources: [Source], roster: Roster?) -> Layout? {
+  if sources.any(source => source.plain.voice is not none) { return voice_layout }
   inference.infer(texts_of(sources), roster, allows_stamps: false)
 }
+
+// The matcher isn't used for this layout, as a tag may have classes, and a name may have a `&gt;`.
+fn is_by_voice(layout: Layout) -> Bool { layout.pattern is "<v NAME>TEXT" | "<v NAME> TEXT" }
 
 fn texts_of(sources: [Source]) -> List<Str> { sources.map(source => source.plain.text[..]) }
 
 pub fn read(sources: [Source], layout: Layout, roster: Roster?) -> List<Line> {
   from sources
 
-  census = Census(texts_of(sources), layout)
+  census = if is_by_voice(layout) {
+    Census.of_voices(sources.filter_map(source => source.plain.voice))
+  } else {
+    Census(texts_of(sources), layout)
+  }
+
   var lines = sources.map(source => read_line(source, layout, census, roster))
   missed = near_misses.find(unread(sources, lines), layout, census, roster, is_dated: false)
   for index, source in sources {
@@ -54,18 +66,30 @@ fn read_line(source: Source, layout: Layout, census: Census, roster: Roster?) ->
   from source
 
   text = source.plain.text[..]
-  found = reading.read_header(text, layout, census, roster)
-  some(:turn(speaker, header)) = found.start else {
-    cue = if text.is_empty() { none } else { source.role.cue }
-    return Line { cue, heading: none, words: text, doubt: found.doubt }
+  var line = Line { cue: source.role.cue, heading: none, words: text, doubt: none }
+  if not is_by_voice(layout) {
+    found = reading.read_header(text, layout, census, roster)
+    line.doubt = found.doubt
+    if found.start is some(:turn(speaker, header)) {
+      line.heading = Heading { speaker, recipient: header.recipient }
+      line.words = text[header.size..]
+    } else if line.doubt is none and source.plain.voice is some(voice) {
+      line.doubt = :other_layout(names.without_rank(voice))
+    }
+  } else if source.plain.voice is some(voice) {
+    speaker = speaker_of(voice, roster)
+    line.heading = Heading { speaker, recipient: none }
+    if speaker is :unknown(name) { line.doubt = :unknown_name(name) }
   }
 
-  Line {
-    cue: source.role.cue,
-    heading: Heading { speaker, recipient: header.recipient },
-    words: text[header.size..],
-    doubt: found.doubt,
-  }
+  if line.heading is none and text.is_empty() { line.cue = none }
+  line
+}
+
+fn speaker_of(voice: Str, roster: Roster?) -> Speaker {
+  name = names.without_rank(voice)
+  list = roster else return :named(name)
+  if list.find(voice) is some(participant) { :named(participant) } else { :unknown(name) }
 }
 
 fn unread(sources: [Source], lines: [Line]) -> List<(Size, Str)> {

@@ -165,3 +165,89 @@ test "a stray line may have a header" {
   expect transcript.turns().all(turn => turn.time == "0:01 --> 0:01.9")
   expect doubts(transcript) == [(5, :kept_as_text), (7, :unknown_name("Cy"))]
 }
+
+const teams = """
+  WEBVTT
+
+  7f3a/12-0
+  00:00:03.120 --> 00:00:05.900
+  <v Lee, Ann>Thanks for joining,
+  both of you.</v>
+
+  7f3a/12-1
+  00:00:05.900 --> 00:00:07.000
+  <v Lee, Ann>One thing: we record.</v>
+
+  7f3a/15-0
+  00:00:06.800 --> 00:00:07.400
+  <v Bob>Fine.</v>
+  """
+
+test "Teams names its speakers in voice tags" {
+  transcript = read(teams)
+  expect transcript.layout?.pattern == "<v NAME>TEXT" and transcript.doubts.is_empty()
+  expect starts(transcript) == [1, 3, 12] and transcript.turns()[0].cues.size == 2
+  expect outline(transcript) == [
+    "preamble> WEBVTT",
+    "Lee, Ann @ 00:00:03.120 --> 00:00:07.000> Thanks for joining, both of you. One thing: we record.",
+    "Bob @ 00:00:06.800 --> 00:00:07.400> Fine.",
+  ]
+
+  expect read(teams, layout: Layout("<v NAME>TEXT")) == transcript
+  expect read(teams, layout: Layout("<v NAME> TEXT")).entries == transcript.entries
+}
+
+test "a voice is looked up in the list" {
+  transcript = read(teams, ["LEE, ANN"])
+  expect transcript.turns().map(turn => turn.speaker) == [:named("LEE, ANN"), :unknown("Bob")]
+  expect doubts(transcript) == [(14, :unknown_name("Bob"))]
+}
+
+test "a voice speaks whatever its name looks like" {
+  name = each("Note", "and then he said", "- Ann", "12", "Ann left", "a: b")
+  transcript = read(srt(["<v Bob>a", "<v {name}>May 5, 2021, 9:41"]))
+  expect said(transcript) == ["Bob> a", "{name}> May 5, 2021, 9:41"]
+    and transcript.doubts.is_empty()
+}
+
+test "a layout that's passed comes before voice tags" {
+  text = srt(["<v Room>Ann: a", "<v Room>Bob: b", "<v Cy>c", "Ann: d", "Bob: e"])
+  transcript = read(text, layout: Layout("NAME: TEXT"))
+  expect said(transcript) == ["Ann> a", "Bob> b c", "Ann> d", "Bob> e"]
+  expect doubts(transcript) == [(11, :other_layout("Cy"))]
+}
+
+test "a name before a colon is flagged among voice tags" {
+  transcript = read(srt(["<v ann>a", "<v Bob>b\nann: c\nCy: d\nNote: e"]))
+  expect said(transcript) == ["ann> a", "Bob> b ann: c Cy: d Note: e"]
+  expect doubts(transcript) == [(8, :other_layout("ann")), (9, :other_layout("Cy"))]
+}
+
+test "markup, notes, a stray line and an empty cue" {
+  transcript = read("""
+    WEBVTT
+    Kind: captions
+
+    NOTE checked twice
+
+    00:01.000 --> 00:03.000 align:start
+    <v.loud Jos&#233;>Q&amp;A is <i>now</i>, if a &lt; b <laughs></v>
+
+    still me
+
+    NOTE Bob: is this right?
+
+    00:03.000 --> 00:04.000
+
+    00:04.000 --> 00:05.000
+    <v Bob>Write <00:04.500>&amp;lt; there.</v>
+    """)
+
+  expect starts(transcript) == [1, 6, 15] and transcript.turns()[0].cues.size == 1
+  expect outline(transcript)[1..] == [
+    "José @ 00:01.000 --> 00:03.000> Q&A is now, if a < b <laughs> still me",
+    "Bob @ 00:04.000 --> 00:05.000> Write &lt; there.",
+  ]
+
+  expect doubts(transcript) == [(9, :kept_as_text)]
+}
