@@ -14,8 +14,11 @@ pub type Reason =
   | doubtful_notice
   // It's a day divider, but may be the end of the message above.
   | doubtful_divider
-  // It looks like a notice or a divider, but more text follows, so it stays in the entry above.
+  // It looks like a notice or a divider, but more text follows, so it stays in the entry above. In
+  // subtitles, it's outside any cue.
   | kept_as_text
+  // It's in subtitles, and some of its words may be another speaker's.
+  | doubtful_speaker
 
 pub Reason is Shown {
   fn text(self) -> Text {
@@ -28,6 +31,7 @@ pub Reason is Shown {
       :doubtful_notice => "this was taken for a notice, but may be someone's words"
       :doubtful_divider => "this was taken for a day divider, but may be someone's words"
       :kept_as_text => "this was left in the text above, but may be a notice or a divider"
+      :doubtful_speaker => "these words may be another speaker's"
     }
   }
 }

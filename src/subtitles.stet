@@ -53,13 +53,48 @@ pub fn read(sources: [Source], layout: Layout, roster: Roster?) -> List<Line> {
 
   var lines = sources.map(source => read_line(source, layout, census, roster))
   missed = near_misses.find(unread(sources, lines), layout, census, roster, is_dated: false)
+  repeats_names = names_one_speaker_running(lines)
+  var latest: Timing? = none, is_preamble = true
   for index, source in sources {
-    near_miss = missed.get(index).map(name => Reason.other_layout(name))
-    stray: Reason? = if source.role.is_stray { :kept_as_text } else { none }
-    if lines[index].doubt is none { lines[index].doubt = near_miss else stray }
+    edit line = lines[index]
+    opens_cue = line.cue is not none and line.cue != latest
+    if opens_cue { latest = line.cue }
+    if line.heading is not none { is_preamble = false }
+    if line.doubt is not none { continue }
+    if missed.get(index) is some(name) {
+      line.doubt = :other_layout(name)
+    } else if source.role.is_stray {
+      line.doubt = :kept_as_text
+    } else if may_change_speaker(source, line, opens_cue and (is_preamble or repeats_names)) {
+      line.doubt = :doubtful_speaker
+    }
   }
 
   lines
+}
+
+fn may_change_speaker(source: Source, line: Line, should_have_name: Bool) -> Bool {
+  if source.plain.has_other_voice { return true }
+  line.heading is none
+    and (should_have_name or line.words.starts_with("- ") or line.words.starts_with(">>"))
+}
+
+// Returns true if two cues running name the same speaker. Such a file names whoever it can, so a
+// cue with no name may be anyone's.
+fn names_one_speaker_running(lines: [Line]) -> Bool {
+  var latest: Timing? = none, in_previous = Set<Speaker>(), in_latest = Set<Speaker>()
+  for line in lines {
+    if line.cue is not none and line.cue != latest {
+      latest = line.cue
+      in_previous = replace(edit in_latest, Set())
+    }
+
+    heading = line.heading else continue
+    if in_previous.has(heading.speaker) { return true }
+    in_latest.add(heading.speaker)
+  }
+
+  false
 }
 
 fn read_line(source: Source, layout: Layout, census: Census, roster: Roster?) -> Line {

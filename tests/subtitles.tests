@@ -251,3 +251,110 @@ test "markup, notes, a stray line and an empty cue" {
 
   expect doubts(transcript) == [(9, :kept_as_text)]
 }
+
+test "SRT that names a speaker only at a change" {
+  transcript = read("""
+    1
+    00:00:01,000 --> 00:00:03,000
+    ANN: What did the sign say?
+
+    2
+    00:00:03,000 --> 00:00:05,000
+    BOB: It said
+    Note: keep out.
+
+    3
+    00:00:05,000 --> 00:00:07,000
+    <i>So we left.</i>
+
+    4
+    00:00:07,000 --> 00:00:08,000
+    ANN: And then?
+
+    5
+    00:00:08,000 --> 00:00:09,500
+    BOB: Home.
+    - Really?
+    """)
+
+  expect starts(transcript) == [1, 5, 14, 18]
+  expect outline(transcript) == [
+    "ANN @ 00:00:01,000 --> 00:00:03,000> What did the sign say?",
+    "BOB @ 00:00:03,000 --> 00:00:07,000> It said Note: keep out. So we left.",
+    "ANN @ 00:00:07,000 --> 00:00:08,000> And then?",
+    "BOB @ 00:00:08,000 --> 00:00:09,500> Home. - Really?",
+  ]
+
+  expect doubts(transcript) == [(8, :rejected_name("Note")), (21, :doubtful_speaker)]
+}
+
+test "cues with no name, in a file that names whoever it can" {
+  transcript = read("""
+    WEBVTT
+
+    00:00.000 --> 00:01.000
+    Testing.
+
+    00:01.000 --> 00:02.000
+    Ann: Ready?
+
+    00:02.000 --> 00:03.000
+    Ann: Good.
+
+    00:03.000 --> 00:04.000
+    Yeah.
+
+    00:04.000 --> 00:05.000
+    Bob: Go on.
+
+    00:05.000 --> 00:06.000
+    Bob: Please.
+    """)
+
+  expect starts(transcript) == [1, 6, 15] and transcript.turns()[0].cues.size == 3
+  expect outline(transcript) == [
+    "preamble> WEBVTT\n\n00:00.000 --> 00:01.000\nTesting.",
+    "Ann @ 00:01.000 --> 00:04.000> Ready? Good. Yeah.",
+    "Bob @ 00:04.000 --> 00:06.000> Go on. Please.",
+  ]
+
+  expect doubts(transcript) == [(4, :doubtful_speaker), (13, :doubtful_speaker)]
+}
+
+test "two speakers in one cue" {
+  transcript = read("""
+    WEBVTT
+
+    00:01.000 --> 00:04.000
+    <v Ann>Ready?</v>
+    <v Bob>Yes.</v>
+
+    00:04.000 --> 00:06.000
+    <v Bob>Go on.</v> <v Ann>Right.</v>
+
+    00:06.000 --> 00:08.000
+    <v Ann>First question.</v>
+    """)
+
+  expect starts(transcript) == [1, 3, 5, 10]
+  expect outline(transcript)[1..] == [
+    "Ann @ 00:01.000 --> 00:04.000> Ready?",
+    "Bob @ 00:01.000 --> 00:06.000> Yes. Go on. Right.",
+    "Ann @ 00:06.000 --> 00:08.000> First question.",
+  ]
+
+  expect transcript.turns()[1].cues[0] == Cue { start: "00:01.000", end: "00:04.000", text: "Yes." }
+  expect doubts(transcript) == [(8, :doubtful_speaker)]
+}
+
+test "a mark of a new speaker is seen through markup" {
+  words = each(">> b", ">>b", "&gt;&gt; b", "<i>- b</i>", "- Bob: b", "b <v Bob>c")
+  transcript = read(srt(["Ann: a\n{words}", "Bob: - c\n-5 it was", "Ann: d", "Bob: e"]))
+  expect doubts(transcript) == [(4, :doubtful_speaker)]
+}
+
+test "a cue with no name is flagged only if two cues running name one speaker" {
+  expect read(srt(["<v Ann>a", "b", "<v Ann>c\n<v Ann>d", "e"])).doubts.is_empty()
+  expect doubts(read(srt(["<v Ann>a", "<i></i>\nb\nc", "<v Bob>d", "<i></i>", "<v Bob>e"])))
+    == [(8, :doubtful_speaker)]
+}
