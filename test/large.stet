@@ -68,6 +68,18 @@ fn timed_speech(exchanges: Int) -> Text {
   text
 }
 
+// Each speaker has `run` cues at a time, with `opening` and `closing` around their name.
+fn subtitles(cues: Int, run: Int, opening: Str, closing: Str) -> Text {
+  var text = "WEBVTT\n\n"
+  for n in 0..cues {
+    time = "{n / 3600}:{(n / 60 % 60).zero_pad(2)}:{(n % 60).zero_pad(2)}"
+    text.add("{n + 1}\n{time}.000 --> {time}.900\n{opening}Member {n / run % 500}{closing}")
+    text.add("cue {n} is <i>here</i>,\nwith Q&amp;A\n\n")
+  }
+
+  text
+}
+
 fn main() {
   check("chat", chat(200_000), 200_000)
   check("long list", chat(200_000), 200_000, List.filled_by(100_000, n => "MEMBER {n}"))
@@ -75,6 +87,32 @@ fn main() {
   check("interview", interview(50_000), 100_000)
   check("timed interview", timed_interview(100_000), 200_000)
   check("timed speech", timed_speech(50_000), 0)
+  check("Zoom", subtitles(200_000, 4, "", ": "), 50_000)
+  check("Teams", subtitles(200_000, 4, "<v ", ">"), 50_000)
+  check("one long turn", subtitles(200_000, 200_000, "<v ", ">"), 1)
+
+  cue = "0:00 --> 0:01\n"
+  check("one long cue", cue + "<v Ann>a\n<v Bob>b\n".repeat(100_000), 200_000)
+  check("long time", "{cue}0:00.{"1".repeat(300_000)} --> 0:01\n{interview(20_000)}", 40_000)
+  for filler in [
+    "<",
+    "<v ",
+    "<v a>",
+    " <v>",
+    "<i>",
+    "&",
+    "&#",
+    "&#1",
+    "1",
+    " a:b",
+    "\n",
+    "\na\n",
+    cue,
+  ] {
+    long = filler.repeat(300_000)
+    check("in a cue {filler.percent_encode()}", "{cue}<v Ann>a\nx{long}", 1)
+    check("after a timing {filler.percent_encode()}", "{cue}<v Ann>a\n0:01 --> 0:02{long}", 1)
+  }
 
   check("long divider", "--- 5{"\u{200f}".repeat(300_000)}/1/21 ---\n{interview(20_000)}", 40_000)
 
