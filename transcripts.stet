@@ -75,22 +75,25 @@ pub fn parse(text: Str, participants: List<Text>? = none, layout: Layout? = none
   spec text_lines = line_splitting.split(text)
   claim are_numbered(result.entries, text_lines)
 
+  claim result.is_subtitles == reads_as_subtitles(text_lines, layout)
+
   // A turn starts only at a line that fits the layout, and has all the words after its header.
   claim every entry in result.entries {
-    if entry.kind is :turn(turn) {
+    if not result.is_subtitles and entry.kind is :turn(turn) {
       turn.line_number == entry.line_number
         and 1 <= turn.line_number <= text_lines.size
         and entry.source.starts_with(text_lines[turn.line_number - 1])
         and result.layout is some(found)
         and found.header_size(text_lines[turn.line_number - 1]) is some(size)
         and turn.text == entry.source[size..].trim()
+        and turn.cues.is_empty()
     }
   }
 
   // A turn's speaker, recipient and time are those in its own header.
   spec listed = participants.map(list => Roster(list))
   claim every entry in result.entries {
-    if entry.kind is :turn(turn) {
+    if not result.is_subtitles and entry.kind is :turn(turn) {
       result.layout is some(found)
         and 1 <= turn.line_number <= text_lines.size
         and found.name_in(text_lines[turn.line_number - 1]) is some(name)
@@ -100,27 +103,40 @@ pub fn parse(text: Str, participants: List<Text>? = none, layout: Layout? = none
     }
   }
 
-  // Only participants are named as speakers, and each turn of anyone else is flagged.
+  // In subtitles, the entries and the doubts follow from how each line was read, which
+  // `subtitles.read` makes its own claims about.
+  claim if result.is_subtitles {
+    match result.layout {
+      some(found) =>
+        follows_lines(result, subtitles.read(subtitles.prepare(text_lines), found, listed))
+      none => every entry in result.entries { entry.kind is :preamble }
+    }
+  }
+
+  // Only participants are named as speakers, and each turn of anyone else is flagged. In subtitles
+  // that's on the line with the name, which the claim above covers.
   claim every entry in result.entries {
     if entry.kind is :turn(turn) and participants is some(list) {
       match turn.speaker {
         :named(name) => list.has(name)
-        :unknown(name) =>
-          result.doubts.has(Doubt { line_number: turn.line_number, reason: :unknown_name(name) })
+        :unknown(name) => result.is_subtitles
+          or result.doubts.has(Doubt { line_number: turn.line_number, reason: :unknown_name(name) })
       }
     }
   }
 
   // A participant's header starts a turn.
   claim every index, line in text_lines {
-    if result.layout is some(found) and reading.owes_turn(line, found, listed) {
+    if not result.is_subtitles
+        and result.layout is some(found)
+        and reading.owes_turn(line, found, listed) {
       starts_turn(result.entries, index + 1)
     }
   }
 
   // A line that fits the layout starts a turn, or is flagged.
   claim every index, line in text_lines {
-    if result.layout is some(found) and found.fits(line) {
+    if not result.is_subtitles and result.layout is some(found) and found.fits(line) {
       result.entries.any(entry => entry.line_number == index + 1 and entry.kind is :turn(_))
         or result.doubts.any(doubt => doubt.line_number == index + 1)
     }
@@ -138,7 +154,9 @@ pub fn parse(text: Str, participants: List<Text>? = none, layout: Layout? = none
   }
 
   // Taking the times out of the words costs nobody a turn that the inferred layout gives them.
-  claim if layout is none and inference.infer(text_lines, listed) is some(inferred) {
+  claim if not result.is_subtitles
+      and layout is none
+      and inference.infer(text_lines, listed) is some(inferred) {
     every index, before in reading.read(text_lines, inferred, listed) {
       if before.speaker() is some(speaker) { has_turn(result.entries, index + 1, speaker) }
     }
@@ -155,10 +173,7 @@ pub fn parse(text: Str, participants: List<Text>? = none, layout: Layout? = none
   lines = line_splitting.split(text)
   roster = participants.map(list => Roster(list))
   prove identical(roster, listed)
-  if cue_finding.are_subtitles(lines) and not (layout is some(passed) and passed.has_stamp()) {
-    return parse_subtitles(lines, roster, layout)
-  }
-
+  if reads_as_subtitles(lines, layout) { return parse_subtitles(lines, roster, layout) }
   var chosen = layout else inference.infer(lines, roster)
   var readings = match chosen {
     some(known) => reading.read(lines, known, roster)
@@ -202,19 +217,40 @@ pub fn Turn.parts(self) -> List<Part> {
 // Returns the text without its asides.
 pub fn Turn.spoken(self) -> Text { asides.remove(@text) }
 
+fn reads_as_subtitles(lines: [Str], layout: Layout?) -> Bool {
+  cue_finding.are_subtitles(lines) and not (layout is some(passed) and passed.has_stamp())
+}
+
 fn parse_subtitles(lines: [Str], roster: Roster?, passed: Layout?) -> Transcript {
-  sources = subtitles.prepare(lines)
-  layout = passed else subtitles.infer(sources, roster) else {
-    readings = reading.read_without_layout(lines)
-    return Transcript {
-      layout: none,
-      entries: gather_entries(lines, readings),
-      doubts: gather_doubts(readings),
-      is_subtitles: true,
+  claim result.is_subtitles and if passed is not none { result.layout == passed }
+  claim result.entries.flat_map(entry => entry.source.bytes) == lines.flat_map(line => line.bytes)
+  claim are_numbered(result.entries, lines) and have_days(result.entries)
+  claim are_in_order(result.doubts, lines.size)
+  claim every entry in result.entries { entry.kind is :turn(_) | :preamble }
+  claim every entry in result.entries {
+    if entry.kind is :turn(turn) and turn.speaker is :named(name) and roster is some(list) {
+      list.listed.has(name)
     }
   }
 
-  read = subtitles.read(sources, layout, roster)
+  claim match result.layout {
+    some(found) => follows_lines(result, subtitles.read(subtitles.prepare(lines), found, roster))
+    none => every entry in result.entries { entry.kind is :preamble }
+  }
+
+  sources = subtitles.prepare(lines)
+  layout = passed else subtitles.infer(sources, roster)
+  read = match layout {
+    some(known) => subtitles.read(sources, known, roster)
+    none => reading.read_without_layout(lines).map(line => Line { doubt: line.doubt })
+  }
+
+  prove every line in read {
+    if line.heading?.speaker is some(:named(name)) and roster is some(list) {
+      list.listed.has(name)
+    }
+  }
+
   Transcript {
     layout,
     entries: gather_turns(lines, read),
@@ -226,9 +262,30 @@ fn parse_subtitles(lines: [Str], roster: Roster?, passed: Layout?) -> Transcript
 // Gathers subtitles into a preamble, and a turn for each change of heading.
 fn gather_turns(lines: [Str], read: [Line]) -> List<Entry> {
   require read.size == lines.size
+  proved require every index, line in read {
+    if line.cue is some(cue) {
+      cue.first_line < index
+    } else {
+      line.heading is none and line.words.is_empty()
+    }
+  }
+
+  claim result.flat_map(entry => entry.source.bytes) == lines.flat_map(line => line.bytes)
+  claim are_numbered(result, lines) and are_gathered(result, read, lines.size)
 
   var entries = List<Entry>(), first = 0, heading: Heading? = none, after_words = 0
   for index, line in read {
+    invariant first <= after_words <= index
+    invariant if heading is none { first == 0 } else { first < after_words }
+    invariant entries.flat_map(entry => entry.source.bytes)
+      == lines[..first].flat_map(line => line.bytes)
+    invariant are_numbered(entries, lines[..first]) and are_gathered(entries, read, first)
+    invariant is_run(read, first, after_words, heading)
+    invariant every at in after_words..index { read[at].cue is none }
+    invariant if entries.last() is some(above) {
+      heading is not none and heading_of(above) != heading
+    }
+
     cue = line.cue else continue
     if line.heading is not none and line.heading != heading {
       start = if cue.first_line >= after_words { cue.first_line } else { index }
@@ -252,12 +309,25 @@ fn gather_turns(lines: [Str], read: [Line]) -> List<Entry> {
 
 fn subtitled_entry(lines: [Str], read: [Line], start: Size, end: Size, heading: Heading?) -> Entry {
   proved require start < end <= lines.size and read.size == lines.size
+  proved require every line in read {
+    if line.cue is none { line.words.is_empty() }
+  }
 
+  claim result.line_number == start + 1 and heading_of(result) == heading
+  claim result.source.bytes == lines[start..end].flat_map(line => line.bytes)
+  claim has_words(result, read[start..end])
+
+  proof joined_bytes(lines[start..end])
   (line_number, source) = (start + 1, lines[start..end].join(""))
   header = heading else return Entry { line_number, source, kind: :preamble }
   cues = gather_cues(read[start..end])
   var text = ""
-  for cue in cues { add_words(edit text, cue.text) }
+  for at, cue in cues {
+    invariant text.bytes == words_of_cues(cues[..at])
+
+    add_words(edit text, cue.text)
+  }
+
   turn = Turn {
     line_number,
     speaker: header.speaker,
@@ -272,8 +342,17 @@ fn subtitled_entry(lines: [Str], read: [Line], start: Size, end: Size, heading: 
 }
 
 fn gather_cues(read: [Line]) -> List<Cue> {
+  proved require every line in read {
+    if line.cue is none { line.words.is_empty() }
+  }
+
+  claim words_of_cues(result) == words_of_lines(read)
+
   var cues = List<Cue>(), latest: Size? = none
-  for line in read {
+  for at, line in read {
+    invariant words_of_cues(cues) == words_of_lines(read[..at])
+    invariant latest is none or cues.size > 0
+
     cue = line.cue else continue
     if latest == cue.first_line {
       add_words(edit cues[cues.size - 1].text, line.words)
@@ -288,8 +367,68 @@ fn gather_cues(read: [Line]) -> List<Cue> {
 }
 
 fn add_words(edit text: Text, words: Str) {
+  claim text.bytes == spaced((old text).bytes, words.bytes)
+
   if not (text.is_empty() or words.is_empty()) { text.add(" ") }
   text.add(words)
+}
+
+spec fn follows_lines(transcript: Transcript, read: [Line]) -> Bool {
+  are_gathered(transcript.entries, read, read.size) and every index, line in read {
+    if line.doubt is some(reason) {
+      transcript.doubts.has(Doubt { line_number: index + 1, reason })
+    }
+  }
+}
+
+// Each entry has the words of its own lines, and one heading, which isn't that of the entry above.
+spec fn are_gathered(entries: [Entry], read: [Line], line_count: Int) -> Bool {
+  every at, entry in entries {
+    (start, end) = (entry.line_number - 1, first_line(entries, at + 1, line_count))
+    0 <= start < end <= read.size
+      and has_words(entry, read[start..end])
+      and is_run(read, start, end, heading_of(entry))
+      and (at == 0 or (entry.kind is :turn(_) and heading_of(entries[at - 1]) != heading_of(entry)))
+  }
+}
+
+// Returns true if these lines have no header but this one, and have it unless they're the preamble.
+spec fn is_run(read: [Line], start: Int, end: Int, heading: Heading?) -> Bool {
+  0 <= start <= end <= read.size
+    and (every at in start..end { read[at].heading is none or read[at].heading == heading })
+    and (heading is none or any at in start..end { read[at].heading == heading })
+}
+
+spec fn heading_of(entry: Entry) -> Heading? {
+  :turn(turn) = entry.kind else return none
+  Heading { speaker: turn.speaker, recipient: turn.recipient }
+}
+
+spec fn has_words(entry: Entry, read: [Line]) -> Bool {
+  :turn(turn) = entry.kind else return entry.kind is :preamble
+  turn.line_number == entry.line_number
+    and turn.day is none
+    and if turn.cues.size > 0 {
+      turn.time is some(time)
+        and time.bytes
+          == turn.cues[0].start.bytes + " --> " + turn.cues[turn.cues.size - 1].end.bytes
+    }
+    and turn.text.bytes == words_of_lines(read)
+    and turn.text.bytes == words_of_cues(turn.cues)
+}
+
+spec fn words_of_lines(read: [Line]) -> [u8] {
+  last = read.last() else return []
+  spaced(words_of_lines(read[..read.size - 1]), last.words.bytes)
+}
+
+spec fn words_of_cues(cues: [Cue]) -> [u8] {
+  last = cues.last() else return []
+  spaced(words_of_cues(cues[..cues.size - 1]), last.text.bytes)
+}
+
+spec fn spaced(before: [u8], after: [u8]) -> [u8] {
+  if before.is_empty() or after.is_empty() { before + after } else { before + " " + after }
 }
 
 fn gather_entries(lines: [Str], readings: [Reading]) -> List<Entry> {
@@ -364,6 +503,7 @@ spec fn follows_reading(entry: Entry, lines: [Str], readings: [Reading]) -> Bool
     and turn.time == header.stamp?.text
     and entry.source.is_boundary(header.size)
     and turn.text == entry.source[header.size..].trim()
+    and turn.cues.is_empty()
 }
 
 spec fn is_notice_as_read(entry: Entry, readings: [Reading]) -> Bool {

@@ -22,19 +22,36 @@ const most_bytes_in_time = 64
 
 pub fn are_subtitles(lines: [Str]) -> Bool {
   first = lines.find_where(line => not blanks.is_all_blank(line)) else return false
+  are_webvtt(lines) or is_timing(lines[first]) or is_label(lines, first, is_webvtt: false)
+}
+
+fn are_webvtt(lines: [Str]) -> Bool {
+  first = lines.find_where(line => not blanks.is_all_blank(line)) else return false
   starts_with_word(lines[first], "WEBVTT")
-    or is_timing(lines[first])
-    or is_label(lines, first, is_webvtt: false)
+}
+
+// No label or timing line is a cue's words, and a cue starts above its words.
+pub spec fn Role.is_sound(self, lines: [Str], index: Int) -> Bool {
+  cue = @cue else return true
+  cue.first_line < index < lines.size
+    and not is_timing(lines[index])
+    and not is_label(lines, index, are_webvtt(lines))
 }
 
 // Returns the role of each line of subtitles.
 pub fn read(lines: [Str]) -> List<Role> {
   from lines
+  claim result.size == lines.size
+  claim every index, role in result { role.is_sound(lines, index) }
 
   opening = lines.find_where(line => not blanks.is_all_blank(line))
-  is_webvtt = opening is some(first) and starts_with_word(lines[first], "WEBVTT")
+  is_webvtt = are_webvtt(lines)
   var roles = List<Role>(), cue: Timing? = none, block = Block.gap, label: Size? = none
   for index, line in lines {
+    invariant roles.size == index and every at, role in roles { role.is_sound(lines, at) }
+    invariant if cue is some(above) { above.first_line < index }
+    invariant if label is some(at) { at < index }
+
     if read_timing(line) is some((start, end)) {
       cue = Timing { first_line: label else index, start, end }
       label = none

@@ -18,12 +18,23 @@ pub data Source { role: Role, plain: Plain }
 pub data Heading { speaker: Speaker, recipient: Text? }
 
 // `cue` is none unless the line has a header or words.
-pub data Line { cue: Timing?, heading: Heading?, words: Text, doubt: Reason? }
+pub data Line {
+  cue: Timing? = none,
+  heading: Heading? = none,
+  words: Text = "",
+  doubt: Reason? = none,
+}
 
 const voice_layout: Layout = Layout("<v NAME>TEXT")
 
 pub fn prepare(lines: [Str]) -> List<Source> {
   from lines
+  claim result.size == lines.size
+  claim every index, source in result {
+    source.role.is_sound(lines, index)
+      and source.plain
+        == if source.role.cue is none { Plain {} } else { markup.strip(lines[index]) }
+  }
 
   roles = cues.read(lines)
   List.filled_by(lines.size, index => Source {
@@ -42,8 +53,50 @@ fn is_by_voice(layout: Layout) -> Bool { layout.pattern is "<v NAME>TEXT" | "<v 
 
 fn texts_of(sources: [Source]) -> List<Str> { sources.map(source => source.plain.text[..]) }
 
+// Returns true if a reading of the line keeps all of the rules below.
+pub spec fn Line.is_sound(self, source: Source, layout: Layout, roster: Roster?) -> Bool {
+  if source.role.cue is none {
+    return @cue is none and @heading is none and @words.is_empty()
+  }
+
+  @keeps_cue(source) and @follows_header(source.plain, layout, roster)
+}
+
+// A line is left out of its cue just if it has no header and no words.
+spec fn Line.keeps_cue(self, source: Source) -> Bool {
+  @cue == if @heading is none and @words.is_empty() { none } else { source.role.cue }
+}
+
+// The words are all that follows the line's own header. A header that isn't taken is flagged, and
+// so is a voice tag under another layout.
+spec fn Line.follows_header(self, plain: Plain, layout: Layout, roster: Roster?) -> Bool {
+  heading = @heading else {
+    has_header = plain.voice is not none or (not is_by_voice(layout) and layout.fits(plain.text))
+    return @words == plain.text and (@doubt is not none or not has_header)
+  }
+
+  if heading.speaker is :unknown(name) and @doubt != :unknown_name(name) { return false }
+  if is_by_voice(layout) {
+    return plain.voice is some(voice)
+      and reading.is_speaker_for(heading.speaker, voice, roster)
+      and @words == plain.text
+  }
+
+  layout.header(plain.text) is some(header)
+    and reading.is_speaker_for(heading.speaker, header.name, roster)
+    and heading.recipient == header.recipient
+    and @words == plain.text[header.size..]
+}
+
 pub fn read(sources: [Source], layout: Layout, roster: Roster?) -> List<Line> {
   from sources
+  claim result.size == sources.size
+  claim every index, source in sources { result[index].is_sound(source, layout, roster) }
+
+  // A stray line is flagged, and so is one on which another voice may start.
+  claim every index, source in sources {
+    if source.role.is_stray or source.plain.has_other_voice { result[index].doubt is not none }
+  }
 
   census = if is_by_voice(layout) {
     Census.of_voices(sources.filter_map(source => source.plain.voice))
@@ -99,9 +152,11 @@ fn names_one_speaker_running(lines: [Line]) -> Bool {
 
 fn read_line(source: Source, layout: Layout, census: Census, roster: Roster?) -> Line {
   from source
+  claim result.is_sound(source, layout, roster)
 
+  if source.role.cue is none { return Line {} }
   text = source.plain.text[..]
-  var line = Line { cue: source.role.cue, heading: none, words: text, doubt: none }
+  var line = Line { cue: source.role.cue, words: text }
   if not is_by_voice(layout) {
     found = reading.read_header(text, layout, census, roster)
     line.doubt = found.doubt
@@ -122,6 +177,8 @@ fn read_line(source: Source, layout: Layout, census: Census, roster: Roster?) ->
 }
 
 fn speaker_of(voice: Str, roster: Roster?) -> Speaker {
+  claim reading.is_speaker_for(result, voice, roster)
+
   name = names.without_rank(voice)
   list = roster else return :named(name)
   if list.find(voice) is some(participant) { :named(participant) } else { :unknown(name) }
