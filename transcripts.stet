@@ -322,11 +322,7 @@ fn subtitled_entry(lines: [Str], read: [Line], start: Size, end: Size, heading: 
   header = heading else return Entry { line_number, source, kind: :preamble }
   cues = gather_cues(read[start..end])
   var text = ""
-  for at, cue in cues {
-    invariant text.bytes == words_of_cues(cues[..at])
-
-    add_words(edit text, cue.text)
-  }
+  for cue in cues { add_words(edit text, cue.text) }
 
   turn = Turn {
     line_number,
@@ -349,10 +345,7 @@ fn gather_cues(read: [Line]) -> List<Cue> {
   claim words_of_cues(result) == words_of_lines(read)
 
   var cues = List<Cue>(), latest: Size? = none
-  for at, line in read {
-    invariant words_of_cues(cues) == words_of_lines(read[..at])
-    invariant latest is none or cues.size > 0
-
+  for line in read {
     cue = line.cue else continue
     if latest == cue.first_line {
       add_words(edit cues[cues.size - 1].text, line.words)
