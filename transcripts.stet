@@ -9,7 +9,6 @@ must not panic
 must terminate
 
 import ./src/asides
-import ./src/cues as cue_finding
 import ./src/doubts as reasons
 import ./src/inference
 import ./src/interruptions
@@ -75,7 +74,7 @@ pub fn parse(text: Str, participants: List<Text>? = none, layout: Layout? = none
   spec text_lines = line_splitting.split(text)
   claim are_numbered(result.entries, text_lines)
 
-  claim result.is_subtitles == reads_as_subtitles(text_lines, layout)
+  claim result.is_subtitles == subtitles.applies(text_lines, layout)
 
   // A turn starts only at a line that fits the layout, and has all the words after its header.
   claim every entry in result.entries {
@@ -173,7 +172,7 @@ pub fn parse(text: Str, participants: List<Text>? = none, layout: Layout? = none
   lines = line_splitting.split(text)
   roster = participants.map(list => Roster(list))
   prove identical(roster, listed)
-  if reads_as_subtitles(lines, layout) { return parse_subtitles(lines, roster, layout) }
+  if subtitles.applies(lines, layout) { return parse_subtitles(lines, roster, layout) }
   var chosen = layout else inference.infer(lines, roster)
   var readings = match chosen {
     some(known) => reading.read(lines, known, roster)
@@ -216,10 +215,6 @@ pub fn Turn.parts(self) -> List<Part> {
 
 // Returns the text without its asides.
 pub fn Turn.spoken(self) -> Text { asides.remove(@text) }
-
-fn reads_as_subtitles(lines: [Str], layout: Layout?) -> Bool {
-  cue_finding.are_subtitles(lines) and not (layout is some(passed) and passed.has_stamp())
-}
 
 fn parse_subtitles(lines: [Str], roster: Roster?, passed: Layout?) -> Transcript {
   claim result.is_subtitles and if passed is not none { result.layout == passed }

@@ -354,7 +354,9 @@ internal fn Layout.fits_timed_speech(self) -> Bool {
 }
 
 // Returns true if the headers have a time or a date. A DATETIME is spelled with both.
-pub fn Layout.has_stamp(self) -> Bool { @pattern.contains("TIME") or @pattern.contains("DATE") }
+internal fn Layout.has_stamp(self) -> Bool {
+  @pattern.contains("TIME") or @pattern.contains("DATE")
+}
 
 internal fn Layout.is_irc(self) -> Bool { @pattern.contains("<NAME>") }
 

@@ -27,6 +27,11 @@ pub data Line {
 
 const voice_layout: Layout = Layout("<v NAME>TEXT")
 
+// A layout that's passed with a time or a date says that the text has no cues.
+pub fn applies(lines: [Str], passed: Layout?) -> Bool {
+  cues.are_subtitles(lines) and not (passed is some(layout) and layout.has_stamp())
+}
+
 pub fn prepare(lines: [Str]) -> List<Source> {
   from lines
   claim result.size == lines.size
