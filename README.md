@@ -1,5 +1,5 @@
 # transcripts
-Parses chat exports and interview transcripts into speakers' turns. It works out the layout of the headers from the text itself, and tells a new speaker from a line that merely has a colon in it. It does no input or output.
+Parses chat exports, interview transcripts and subtitle files into speakers' turns. It works out the layout of the headers from the text itself, and tells a new speaker from a line that merely has a colon in it. It does no input or output.
 
 Add it with `stet add DIR local/transcripts`, where DIR is this folder.
 
@@ -42,8 +42,9 @@ To try a file of your own, build the demo. Its arguments are the participants, a
 |-|-|
 | `layout` | The layout that was given or chosen, or none if none was found. |
 | `entries` | The whole text, in order. Each has a `line_number`, its exact `source`, and a `kind`: `:turn`, `:notice`, `:day_divider`, `:aside` or `:preamble`. |
-| `turns()` | Just the turns. Each has a `line_number`, a `speaker` and its `text`, and may have a `time`, a `day` and a `recipient`. |
+| `turns()` | Just the turns. Each has a `line_number`, a `speaker` and its `text`, and may have a `time`, a `day` and a `recipient`. In subtitles it also has `cues`. |
 | `doubts` | The lines that could have been read another way, in order, each with one `reason`. |
+| `is_subtitles` | Whether the text was read as [subtitles](#subtitles). |
 
 A speaker is `:named(name)`, or `:unknown(name)` if you gave a list that doesn't have the name. A name matches the list whatever its case and spacing. Times and days are given as they're written, since a file doesn't say whether 03/04 is in March or April. A turn's `text` includes asides such as `[laughs]`: `parts()` splits them from the words, and `spoken()` leaves them out.
 
@@ -54,7 +55,8 @@ A speaker is `:named(name)`, or `:unknown(name)` if you gave a list that doesn't
 | `:rejected_name(name)` | fits the layout, but starts no turn, as with `Note: …` |
 | `:other_layout(name)` | looks like a header, but doesn't fit the layout, so starts no turn |
 | `:doubtful_notice`, `:doubtful_divider` | was set apart, but may be someone's words |
-| `:kept_as_text` | was left in the entry above, but may be a notice or a divider |
+| `:kept_as_text` | was left in the entry above, but may be a notice or a divider, or in subtitles is outside any cue |
+| `:doubtful_speaker` | is in subtitles, and some of its words may be another speaker's |
 | `:no_layout` | is the first of a text in which no layout was found |
 
 A line with no time that ends a message and starts with an ornament, such as `!!! wow` or `--> go left`, is a notice, unless the headers have dates. A notice with no time is flagged as `:doubtful_notice` if it has a letter or a digit, and its line has no other doubt. In a layout with `<NAME>`, as in IRC, one with an ornament isn't flagged.
@@ -115,24 +117,98 @@ If you know the layout, or the guess is wrong, pass `layout: transcripts.Layout(
 
 Lines end with LF or CR LF, or with CR in a text that has no LF. The limit is that a CR alone ends no line in a text that also has an LF. So a file of CRs with one LF at its end is a single line, and with a list it's all the first speaker's turn, with no doubt.
 
-A header is one line, so subtitle files (SRT and WebVTT) aren't understood: their timing lines stay in the turns' text. Numeric dates work in any language, but the names of months and days, and the words that give away a label, a notice or an aside, are English.
+Numeric dates work in any language, but the names of months and days, and the words that give away a label, a notice or an aside, are English.
+
+## Subtitles
+A WebVTT or SRT file, such as Zoom or Teams writes, is read as whole turns. Each lists its `cues`, with the `start` and `end` as they're written, and this turn's words as their `text`. A turn's `text` is those words joined by spaces, so you can find when a quote was said, even if it runs over several cues:
+
+```stet
+import local/transcripts { Turn }
+
+fn time_of(quote: Str, turn: Turn) -> Text? {
+  (before, after) = turn.text.cut_text(quote)
+  if after is none { return none }
+
+  var offset = 0, start: Text? = none
+  for cue in turn.cues.filter(cue => not cue.text.is_empty()) {
+    offset += cue.text.size + 1
+    if start is none and offset > before.size { start = cue.start }
+    if offset > before.size + quote.size { return "{try start} --> {cue.end}" }
+  }
+
+  none
+}
+
+fn main() {
+  text = """
+    WEBVTT
+
+    00:01.000 --> 00:04.000
+    <v Ann>Thanks for coming.</v>
+
+    00:04.000 --> 00:06.000
+    <v Ann>When did you</v>
+
+    00:06.000 --> 00:07.500
+    <v Ann>move to Leeds?</v>
+    """
+
+  for turn in transcripts.parse(text).turns() {
+    if time_of("did you move", turn) is some(time) { Console.print("{turn.speaker} at {time}") }
+  }
+}
+```
+```text
+Ann at 00:04.000 --> 00:07.500
+```
+
+- **Files.** A text is subtitles if, after any byte order mark and blank lines, it opens with `WEBVTT`, a timing line, or a number and then a timing line. Pass a layout with a time or a date to have it read like any other text.
+- **Cues.** A timing line is two times joined by `-->`, with a period or a comma before any fraction, and then only settings such as `align:start`. The line just above is its label, if that follows a blank line or opens the text and, outside WebVTT, is a number. The lines below, up to a blank or timing line, are the cue's words. WebVTT's opening block and its `NOTE`, `STYLE` and `REGION` blocks are nobody's words. Any other line is more of the cue above, or of the preamble, and is flagged as `:kept_as_text`.
+- **Words.** The tags `v`, `i`, `b`, `u`, `c` and `font`, and times in angle brackets, are dropped. `&amp;`, `&lt;`, `&gt;` and numbers such as `&#233;` are decoded once, in names too. There are no notices, dividers or separate asides.
+- **Speakers.** Any line of words may start with a name. If one starts with a voice tag, such as `<v Ann Lee>` or `<v.loud Ann Lee>`, the layout is `<v NAME>TEXT`, and one use of a name is enough. Otherwise it's inferred from the lines of words, among layouts with no time or date. A layout that you pass comes first. A doubt about a name is on the line that has it.
+- **Turns.** A turn runs until a header gives another speaker or recipient. It starts at its first cue's label, or else timing line, or at the name's line if that cue has earlier words. Its `time` is the first start, ` --> ` and the last end. Cues with no header or words are left out.
+
+Words with no name continue the turn above, or the preamble. Unless it has another doubt, a line is flagged as `:doubtful_speaker` if:
+- it's a cue's first and names nobody, and either it's in the preamble, or the file anywhere names one speaker in two cues running, as Zoom does;
+- it names nobody, and starts with `- ` or `>>`; or
+- it has an opening voice tag after its start.
+
+The limits are:
+- A quote's time is only as exact as its cues. Speakers who share a cue each get all of its time, and cues stay in the file's order, whatever their times.
+- A line has one speaker. The words after a second voice tag stay with the first, and are flagged. A second name, as in `Ann: Ready? Bob: Yes.`, is just words, with no doubt.
+- `- Bob: hi` and `>> Bob: hi` name nobody. If all of the headers are like that, pass `- NAME: TEXT` or `>> NAME: TEXT`.
+- In a file that names a speaker only at a change, a change that it doesn't mark has no doubt. If a file names nobody, it's one preamble, so it has no cues to search.
+- Where no blank line parts two cues, the second one's number is among the first one's words. In WebVTT, any line between a blank line and a timing line is a label, even if it was meant as words.
+- Other markup stays in the words, such as `<ruby>`, `<I>` in capitals, `&nbsp;` and `{\an8}`. Words that rolling captions repeat are repeated.
+- Except for `<v NAME>TEXT`, a pattern is matched after the tags are dropped, so it can't ask for one. `layout.fits(line)` knows nothing of that, or of classes such as `.loud`.
+- A time with a frame number, or of more than 64 bytes, makes no timing line.
 
 ## What's proved
 No call of the package panics, and every loop ends, whatever the text, the list or the pattern. That doesn't cover running out of memory, or say how long a call takes. A program of yours that says `must not panic` is still refused if it calls `parse`, as its prover doesn't get all of this proof, so write `must only panic explicitly` there.
 
 **The lines**
 - The entries' sources, put end to end, are exactly the text. Each is the whole lines from its own `line_number` up to the next entry's.
-- A turn starts only at a line that fits the layout, and a layout that you pass is the one that's used.
-- Every line that fits the layout starts a turn or is flagged. Flagging a header that doesn't fit is only tested. The doubts are in order, and no line has two.
+- A layout that you pass is the one that's used. The doubts are in order, and no line has two.
+- Outside subtitles, a turn starts only at a line that fits the layout, and every line that fits starts a turn or is flagged. Flagging a header that doesn't fit is only tested.
 - Unless the layout has `<NAME>`, a notice with no `time` is flagged if its first line has a letter or a digit. Which reason it's given is only tested.
 - `turns()` is all of the entries' turns, in order.
 
-**A turn**
-- Its text is all of its source after the header, apart from whitespace at the ends. Its `parts()`, put end to end, are that text.
+**A turn, outside subtitles**
+- Its text is all of its source after the header, apart from whitespace at the ends, and it has no cues. Its `parts()`, put end to end, are that text, as they are in subtitles.
 - Its `time` and `recipient` are those that the matcher found in its own header. Its `day` is that of the last day divider above it, or none if there's none.
 - With no participant list, its speaker is the name in its own header, from which at most a leading `@` or `+` is dropped.
 - With a list, its speaker is the participant that this name means, and so is in the list. It's `:unknown` only if the name matches nobody, or matches several and none exactly, and then the turn is flagged.
 - A line that fits the layout and names a participant always starts a turn, unless its header ends with the invisible mark that WhatsApp puts before a text of its own.
+
+**Subtitles**
+
+These take as given which lines are a cue's words, and what's left of each without its markup.
+- The entries are turns, after at most one preamble. A turn's text is the words of all of its own lines, without their headers, joined in order. It's also its cues' words, joined. So no word is lost from a turn, or is in two.
+- No line that's recognized as a label or a timing line is among those words.
+- A turn has a header, and every header that was taken in it gives its speaker and recipient. None was taken in the preamble, and two turns running never have the same speaker and recipient.
+- If there's a layout, a line of words that has a header in it, or starts with a named voice tag, is taken as a header or is flagged. A stray line, or one with a later voice tag, is always flagged.
+- With a list, only participants are named as speakers, and each header of an unknown speaker is flagged.
+- A turn's `time` runs from the start of the first cue that it lists to the end of the last.
 
 **Layouts**
 - `Layout(pattern)` fails just if the pattern has no `NAME`, if its placeholders are repeated or out of order, or if nothing parts a name from the `RECIPIENT` or `TEXT` after it.
@@ -141,7 +217,8 @@ No call of the package panics, and every loop ends, whatever the text, the list 
 ## What's only tested
 - All of the guessing: which layout is chosen, whether timed lines name anybody, whether times are taken out of the words, which lines are just a date and a time, which unlisted names are speakers, and what's a notice, a divider or an aside. So is the text of a notice, and the day that's read from a divider.
 - The matcher: which lines fit a pattern, where the header ends, and which parts of it are the name, the recipient and the time. The proofs take its word for all of that, so that a time is given whole is only tested. It's compared with a plain model of the pattern rules above, on generated patterns and damaged headers with 11 spellings of a date or a time, and one zone. Generated conversations in 16 layouts are read back, and so are generated times with fractions, frames, spans, zones and short years, first words that resemble a time, and names that are spelled like a zone. The samples were written by hand, and not exported from the apps.
+- In subtitles: recognizing the file, its timing lines, labels and blocks, dropping tags and decoding, which line a turn starts at, how its words are shared among its cues and what their times are, and which unnamed lines are flagged. Drawn files are read back and compared with the cues that they were written from. These samples were written by hand too.
 - That a header in another layout is flagged, on every mix of two out of 10 layouts. A stranger's single line can pass unflagged, as `Cy - yes` is no different from `Paris - France`.
 - Which spellings differ only in case or spacing, and so count as one name, and when an `@` or a `+` is a rank.
 - That `spoken()` leaves out only what it should.
-- That odd text doesn't make it slow. A 12 MB chat of 200,000 messages takes about a second.
+- That odd text doesn't make it slow. A 12 MB chat of 200,000 messages takes about a second, and 18 MB of subtitles with 200,000 cues about two.

@@ -1,4 +1,4 @@
-import transcripts { Cue, Layout, Reason, Transcript, parse }
+import transcripts { Cue, Layout, Reason, Transcript, Turn, parse }
 import ./helpers { outline }
 
 // Parses a text, which has to read the same with CR LF, apart from its sources.
@@ -357,4 +357,33 @@ test "a cue with no name is flagged only if two cues running name one speaker" {
   expect read(srt(["<v Ann>a", "b", "<v Ann>c\n<v Ann>d", "e"])).doubts.is_empty()
   expect doubts(read(srt(["<v Ann>a", "<i></i>\nb\nc", "<v Bob>d", "<i></i>", "<v Bob>e"])))
     == [(8, :doubtful_speaker)]
+}
+
+// This is README.md's example.
+fn time_of(quote: Str, turn: Turn) -> Text? {
+  (before, after) = turn.text.cut_text(quote)
+  if after is none { return none }
+
+  var offset = 0, start: Text? = none
+  for cue in turn.cues.filter(cue => not cue.text.is_empty()) {
+    offset += cue.text.size + 1
+    if start is none and offset > before.size { start = cue.start }
+    if offset > before.size + quote.size { return "{try start} --> {cue.end}" }
+  }
+
+  none
+}
+
+test "finding a quote's time" {
+  turn = read(srt(["<v Ann>a b", "<v Ann>", "c d", "e"])).turns()[0]
+  expect time_of(each("a", "b", "a b"), turn) == "0:01 --> 0:01.9"
+  expect time_of("b c", turn) == "0:01 --> 0:03.9"
+  expect time_of("c d e", turn) == "0:03 --> 0:04.9"
+  expect time_of("f", turn) is none
+}
+
+test "a mark before every name needs its layout passed" {
+  mark = each("-", ">>")
+  text = srt(["{mark} Ann: a", "{mark} Bob: b"])
+  expect said(read(text, layout: Layout("{mark} NAME: TEXT"))) == ["Ann> a", "Bob> b"]
 }
