@@ -1,7 +1,8 @@
 # Notes
 
 ## Open questions about the spec
-None.
+- Should `AL` be flagged if both Al and Ann Lee are listed? It's Al's turn, with no doubt, as it was before initials counted.
+- Should `M.Q. We moved.` be Mara Quinn's? In `NAME. TEXT` the last period is the layout's, and `M.Q` isn't initials, so the turn is unknown and flagged.
 
 ## Rules that must always hold
 1. No line is lost, repeated or moved: the entries, put end to end, are my file.
@@ -12,11 +13,12 @@ None.
 6. No text, however odd, crashes or hangs my program.
 7. A header's time, in any form that README.md gives, is given whole. None of it ends up in the speaker's name or the turn's words, and none of the words end up in it, within the limits that README.md gives.
 8. Taking the times out of the words never costs anyone a turn.
-9. A turn is given to whoever its own header names, and a participant is never marked unknown, unless the name could mean several.
+9. A turn is given to whoever its own header names, in full or by their initials, and a participant is never marked unknown, unless the name could mean several.
 10. Someone whose whole name is spelled like a zone, such as JST, keeps their turns, within the limits that README.md gives.
 11. Outside IRC's layouts, a line of words with no time never starts a notice without a doubt.
 12. In subtitles, every word of every cue is in just one turn or the preamble, in order.
 13. In subtitles, words whose header names one speaker never land in another's turn without a doubt.
+14. Without a list, initials are a name like any other.
 
 ## Other rules
 - An unknown name's words get a turn of their own, whose speaker is `:unknown(name)`, since adding them to the turn above would misquote that speaker.
@@ -32,7 +34,7 @@ None.
 - In `Speaker 1 May 15 9:41`, the date is the one that reaches the time, so the 1 is part of the name.
 - Where two digits may be a year, the month may come first, as in `May 5, 21, 9:41`, and the end of a span may have such a year too.
 - A layout needs two headers to be chosen. One is enough if it names a participant, or if the layout is distinctive, meaning that prose hardly ever fits it, as with `[TIME] NAME: TEXT`.
-- A dialogue that's pasted into a chat doesn't take it over, however long it is, unless only the dialogue has participants. Timed lines that mostly have no words before the dialogue carries on, such as `Childhood (05:00)`, are headings and no chat. They stay in the entry above.
+- A dialogue that's pasted into a chat doesn't take it over, however long it is, unless only the dialogue has participants. It isn't pasted if it shares a speaker with the chat, by name or by initials. Timed lines that mostly have no words before the dialogue carries on, such as `Childhood (05:00)`, are headings and no chat. They stay in the entry above.
 - In judging whether timed lines name anybody, a notice, an aside or a name with an empty message counts for neither side.
 - In a layout that isn't distinctive, a name that's used once starts a flagged turn if it's written like the other names. Labels such as "Note" and pieces of sentences start none, unless they're in the participant list. So someone called Page or Link needs a list, while a word that isn't known as a label, as in `Ingredients: eggs`, is an unflagged speaker once it comes twice.
 - In `NAME:TEXT`, a colon before `//` or `\`, or between two digits, is no sign of a name. Such a line starts a turn only for a participant, or for someone who has another header.
@@ -40,6 +42,10 @@ None.
 - Without a list, a speaker is spelled as in each header, so ANN and Ann aren't merged. Only an IRC rank is dropped, which is an `@` or a `+` before a letter, or before a mark that a nickname may start with, such as `_`.
 - A name with a rank is looked up in the list with it, and then without it. An exact match of either comes first.
 - A name that matches two participants, and neither exactly, is unknown. An empty list makes everyone unknown.
+- Initials are looked up last, without any rank, and only if the name matches no listed name. Initials that two participants share are unknown.
+- An initial keeps its accents, however they're encoded, so `EZ` isn't Émile Zola. A hyphen is `-`, U+2010 or U+2011, and no dash.
+- Initials that are spelled like a label, such as `PS`, name their participant. Those that a time takes in, such as `PM`, stay in the time (rule 7).
+- If lines such as `9:41 EST - Ann: hi` have a participant after the zone, it doesn't make EST a speaker that those are someone's initials (rule 7).
 - Three numbers are a date only if two neighbors among them can be a month and a day, so `555-12-3456` is none.
 - A line with no time is set apart as a notice, a divider or an aside only if no more of the turn's text follows it.
 - A notice that has a time but no date is flagged, unless it has an ornament such as `***`, or is a plain arrival or departure such as `Cy left the room`.
