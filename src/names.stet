@@ -113,3 +113,31 @@ pub fn key(name: Str) -> Text {
     unicode.split_where(name, blanks.is_blank).filter(word => not word.is_empty()).join(" ")
   )
 }
+
+// Returns "A.M.C." for Anne-Marie Cole, or none if the name has no initials.
+pub fn initials(name: Str) -> Text? {
+  words = unicode.split_where(name, parts_words).filter(word => not word.is_empty())
+  if words.size < 2 or not words.all(starts_with_cased_letter) { return none }
+  with_periods(words.map(word => unicode.upper(unicode.first_graphemes(word, 1))).join(""))
+}
+
+// Spells a header's name as `initials` would, so that MQ and M.Q. are both "M.Q.". Only a
+// comparison with someone's initials shows whether that's what it is.
+pub fn as_initials(written: Str) -> Text? {
+  if not layouts.is_in_capitals(written) { return none }
+  if written.has('.') { unicode.nfc(written) } else { with_periods(written) }
+}
+
+fn parts_words(c: Char) -> Bool { blanks.is_blank(c) or c is '-' | '\u{2010}' | '\u{2011}' }
+
+fn starts_with_cased_letter(word: Str) -> Bool {
+  blanks.first_char(word) is some(c)
+    and unicode.category(c) is :uppercase_letter | :lowercase_letter | :titlecase_letter
+}
+
+// A letter keeps its accents, which may be characters of their own.
+fn with_periods(letters: Str) -> Text {
+  var dotted = ""
+  for letter in unicode.graphemes(letters) { dotted.add("{letter}.") }
+  unicode.nfc(dotted)
+}
