@@ -112,3 +112,44 @@ test "whatever everyone says, in a chat where each speaks once" {
   newcomers = Person.all[2..].first_items(count)
   expect_read_back(app, newcomers.map(person => Message { person, opening, sequel: none }), false)
 }
+
+table Signature | written: Str | meant: Str {
+  full          | "Mara Quinn" | "Mara Quinn"
+  bare          | "MQ"         | "Mara Quinn"
+  dotted        | "M.Q."       | "Mara Quinn"
+  longer        | "AMC"        | "Anne-Marie Cole"
+  longer_dotted | "A.M.C."     | "Anne-Marie Cole"
+  accented      | "É.Z."       | "Émile Zola"
+  label         | "PS"         | "Paul Smith"
+}
+
+data Signed { signature: Signature, opening: Opening, sequel: Sequel? }
+
+fn expect_same_as_full_names(app: App, messages: [Signed]) {
+  var short = "", full = ""
+  for signed in messages {
+    line = app.write(Message { person: :ann, opening: signed.opening, sequel: signed.sequel })
+    short.add(line.replace("Ann", signed.signature.written) + "\n")
+    full.add(line.replace("Ann", signed.signature.meant) + "\n")
+  }
+
+  everyone: List<Text> = Signature.all.map(signature => "{signature.meant}")
+  (found, wanted) = (parse(short, everyone), parse(full, everyone))
+  expect found.layout == wanted.layout and found.doubts == wanted.doubts
+  expect found.turns() == wanted.turns()
+  expect found.turns().map(turn => turn.speaker)
+    == messages.map(signed => Speaker.named(signed.signature.meant))
+  expect found.entries.map(entry => entry.source).join("") == short
+}
+
+test "initials are read as the full names would be" (app: App, first: Signature, later: [Signed]) {
+  expect_same_as_full_names(
+    app,
+    [Signed { signature: first, opening: :plain, sequel: none }] + later,
+  )
+}
+
+test "one use of initials is enough, in every app" {
+  signed = Signed { signature: each(Signature.all), opening: :plain, sequel: none }
+  expect_same_as_full_names(each(App.all), [signed])
+}
