@@ -24,8 +24,11 @@ data Candidate {
   headers: Size,
   names: Set<Text>,
   first_line: Int,
-  has_participant: Bool = false,
+  participants: Set<Text> = Set(),  // as the list spells them
+  by_initials: Set<Text> = Set(),   // those of them whose initials are in a header
 }
+
+fn Candidate.has_participant(self) -> Bool { not @participants.is_empty() }
 
 // Returns none if no layout has enough evidence.
 pub fn infer(lines: [Str], roster: Roster? = none, allows_stamps: Bool = true) -> Layout? {
@@ -50,7 +53,7 @@ pub fn infer(lines: [Str], roster: Roster? = none, allows_stamps: Bool = true) -
   if ranked.first_where(candidate => candidate.layout.fits_timed_speech()) is some(suspect)
       and timed_speech.prevails(lines, suspect.layout, suspect.names) {
     ranked.retain(
-      candidate => candidate.has_participant or not candidate.layout.fits_timed_speech()
+      candidate => candidate.has_participant() or not candidate.layout.fits_timed_speech()
     )
   }
 
@@ -105,10 +108,10 @@ fn assess(votes: Tally, roster: Roster?) -> Candidate {
     invariant candidate.headers + _rest.entry_list().sum(later => later.value.count)
       <= votes.total()
 
-    is_listed = roster is some(list) and list.find(sighting.written) is not none
+    listed = if roster is some(list) { list.find(sighting.written) } else { none }
     look = names.look(name)
     points = points_for(
-      is_listed,
+      listed is not none,
       look,
       is_fragment(name, look),
       sighting.count > 1,
@@ -119,7 +122,9 @@ fn assess(votes: Tally, roster: Roster?) -> Candidate {
     candidate.score += points * sighting.count
     candidate.headers += sighting.count
     candidate.names.add(name)
-    if is_listed { candidate.has_participant = true }
+    participant = listed else continue
+    candidate.participants.add(participant)
+    if names.are_initials_of(name, participant) { candidate.by_initials.add(participant) }
   }
 
   candidate
@@ -147,13 +152,13 @@ table points_for(
 
 // One line with a colon doesn't make a transcript, but one line of a chat export does.
 fn is_credible(candidate: Candidate) -> Bool {
-  is_telling = candidate.layout.is_distinctive() or candidate.has_participant
+  is_telling = candidate.layout.is_distinctive() or candidate.has_participant()
   candidate.headers >= if is_telling { 1 } else { 2 }
 }
 
 fn has_zone_for_speaker(candidate: Candidate) -> Bool {
   candidate.layout.has_stamp_next_to_name()
-    and not candidate.has_participant
+    and not candidate.has_participant()
     and candidate.names.any(name => stamps.after_weak_zone(name) == "")
 }
 
@@ -193,8 +198,14 @@ fn is_pasted_into(inner: Candidate, outer: Candidate) -> Bool {
     and not inner.layout.is_distinctive()
     and outer.headers >= 2
     and outer.first_line < inner.first_line
-    and not outer.names.has_any(inner.names)
-    and (outer.has_participant or not inner.has_participant)
+    and not share_a_speaker(outer, inner)
+    and (outer.has_participant() or not inner.has_participant())
+}
+
+fn share_a_speaker(a: Candidate, b: Candidate) -> Bool {
+  a.names.has_any(b.names)
+    or a.by_initials.has_any(b.participants)
+    or a.participants.has_any(b.by_initials)
 }
 
 // Returns true if most of a candidate's headers have no words of their own, as "Childhood (05:00)"

@@ -128,6 +128,10 @@ pub fn as_initials(written: Str) -> Text? {
   if written.has('.') { unicode.nfc(written) } else { with_periods(written) }
 }
 
+pub fn are_initials_of(written: Str, name: Str) -> Bool {
+  as_initials(written) is some(letters) and initials(name) == letters
+}
+
 fn parts_words(c: Char) -> Bool { blanks.is_blank(c) or c is '-' | '\u{2010}' | '\u{2011}' }
 
 fn starts_with_cased_letter(word: Str) -> Bool {

@@ -178,3 +178,21 @@ test "a period that closes the name isn't one of the initials' own" {
   expect outline(parse(text, pair, Layout("NAME TEXT")))
     == ["Jane Porter> Why?", "Mara Quinn> We moved."]
 }
+
+test "a dialogue isn't taken for a pasted one if its initials are those of the speakers above" {
+  (timed, untimed) = each(
+    ("Mara Quinn", "Mara Quinn"),
+    ("Mara Quinn", "MQ"),
+    ("MARA QUINN", "MQ"),
+    ("MQ", "Mara Quinn"),
+    ("MQ", "M.Q."),
+  )
+  transcript = parse("{timed} (0:01): a\n".repeat(2) + "{untimed}: b\n".repeat(5), pair)
+  expect transcript.layout?.pattern == "NAME: TEXT"
+  expect speakers(transcript) == List.filled(5, "Mara Quinn")
+}
+
+test "a pasted dialogue with another participant's initials doesn't take over" {
+  transcript = parse("Jane Porter (0:01): a\n".repeat(2) + "MQ: b\n".repeat(5), pair)
+  expect speakers(transcript) == ["Jane Porter", "Jane Porter"]
+}
