@@ -24,8 +24,9 @@ data Candidate {
   headers: Size,
   names: Set<Text>,
   first_line: Int,
-  participants: Set<Text> = Set(),  // as the list spells them
-  by_initials: Set<Text> = Set(),   // those of them whose initials are in a header
+  participants: Set<Text> = Set(),     // as the list spells them
+  by_initials: Set<Text> = Set(),      // those of them whose initials are in a header
+  has_sure_participant: Bool = false,  // One is named by more than initials that may be a zone.
 }
 
 fn Candidate.has_participant(self) -> Bool { not @participants.is_empty() }
@@ -42,10 +43,12 @@ pub fn infer(lines: [Str], roster: Roster? = none, allows_stamps: Bool = true) -
   // The first of equals wins, so they stay in the order in which they were proposed.
   var ranked = candidates.sorted_by(candidate => (-candidate.score, -candidate.layout.landmarks()))
 
-  // The EST of "9:41 EST - Ann: hi" passes for a name, and is in more headers than Ann is.
+  // The EST of "9:41 EST - Ann: hi" passes for a name, and is in more headers than Ann is. If it's
+  // a participant's initials, it only gives way to a layout that has a participant too.
   if ranked.find_where(has_zone_for_speaker) is some(at)
       and ranked.first_where(other => is_rival(other, ranked[at])) is some(rival)
-      and has_names_after_zones(ranked[at], rival, lines) {
+      and (rival.has_participant() or not ranked[at].has_participant())
+      and has_names_after_zones(ranked[at], rival, lines, roster) {
     _ = ranked.remove(at)
   }
 
@@ -124,7 +127,9 @@ fn assess(votes: Tally, roster: Roster?) -> Candidate {
     candidate.names.add(name)
     participant = listed else continue
     candidate.participants.add(participant)
-    if names.are_initials_of(name, participant) { candidate.by_initials.add(participant) }
+    is_initials = names.are_initials_of(name, participant)
+    if is_initials { candidate.by_initials.add(participant) }
+    if not (is_initials and is_zone(name)) { candidate.has_sure_participant = true }
   }
 
   candidate
@@ -158,9 +163,11 @@ fn is_credible(candidate: Candidate) -> Bool {
 
 fn has_zone_for_speaker(candidate: Candidate) -> Bool {
   candidate.layout.has_stamp_next_to_name()
-    and not candidate.has_participant()
-    and candidate.names.any(name => stamps.after_weak_zone(name) == "")
+    and not candidate.has_sure_participant
+    and candidate.names.any(is_zone)
 }
+
+fn is_zone(name: Str) -> Bool { stamps.after_weak_zone(name) == "" }
 
 // A colon is sign enough of a name, so the Yeah of "0:04 JST: Yeah. We moved" is no rival to JST.
 fn is_rival(other: Candidate, suspect: Candidate) -> Bool {
@@ -170,7 +177,12 @@ fn is_rival(other: Candidate, suspect: Candidate) -> Bool {
 }
 
 // Returns true if most of the headers that `suspect` gives to a zone have a name in `rival`.
-fn has_names_after_zones(suspect: Candidate, rival: Candidate, lines: [Str]) -> Bool {
+fn has_names_after_zones(
+  suspect: Candidate,
+  rival: Candidate,
+  lines: [Str],
+  roster: Roster?,
+) -> Bool {
   var named = 0, nameless = 0, others = 0
   for index, line in lines {
     header = suspect.layout.header(line) else continue
@@ -178,6 +190,9 @@ fn has_names_after_zones(suspect: Candidate, rival: Candidate, lines: [Str]) -> 
       // A header with an empty message may have cast no vote.
       is_its_own = names.look(header.name).is_proper() and not rival.layout.fits(line)
       if suspect.counted(line) or is_its_own { others += 1 }
+    } else if suspect.has_participant() and names_participant(rival.layout, line, roster) {
+      // The list speaks for the zone, so it has to count for the name after it too.
+      named += 1
     } else if rival.layout.header(line) is some(found)
         and names.look(found.name).may_be_name()
         and not timed_speech.is_wordless(rival.layout, found, line, lines[index + 1..]) {
@@ -189,6 +204,12 @@ fn has_names_after_zones(suspect: Candidate, rival: Candidate, lines: [Str]) -> 
 
   // Someone else's header, where the zone's would be, is a much stronger sign that both are names.
   named > nameless + 3 * others
+}
+
+fn names_participant(layout: Layout, line: Str, roster: Roster?) -> Bool {
+  layout.header(line) is some(header)
+    and roster is some(list)
+    and list.find(header.name) is not none
 }
 
 // A long dialogue that someone pasted into a chat can outvote the chat's own headers. It starts

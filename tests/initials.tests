@@ -196,3 +196,28 @@ test "a pasted dialogue with another participant's initials doesn't take over" {
   transcript = parse("Jane Porter (0:01): a\n".repeat(2) + "MQ: b\n".repeat(5), pair)
   expect speakers(transcript) == ["Jane Porter", "Jane Porter"]
 }
+
+test "a time keeps its zone before a participant's name, whoever has those initials" {
+  link = each(" - ", ": ", " | ")
+  lines = ["Mara Quinn: a", "MQ: b", "Cy: c", "Cy joined"].map(rest => "9:41 EST{link}{rest}")
+  transcript = parse(lines.join("\n"), ["Mara Quinn", "Eve Sue Taylor"])
+  expect outline(transcript).first_items(3)
+    == ["Mara Quinn @ 9:41 EST> a", "Mara Quinn @ 9:41 EST> b", "Cy (unknown) @ 9:41 EST> c"]
+  expect transcript == parse(lines.join("\n"), ["Mara Quinn"])
+}
+
+test "it does so however unlikely that name is" {
+  name = each("night nurse", "Page")
+  text = "9:41 EST - {name}: a\n9:42 EST - {name}: b\n9:43 EST - Cy joined"
+  transcript = parse(text, [name, "Eve Sue Taylor"])
+  expect speakers(transcript) == [name, name] and transcript == parse(text, [name])
+}
+
+test "initials that are spelled like a zone speak otherwise" {
+  participants: List<Text> = ["John Sam Taylor", "Mara Quinn"]
+  john = "John Sam Taylor @ 0:04"
+  expect outline(parse("0:04 JST: Where?", participants)) == ["{john}> Where?"]
+  expect outline(parse("0:04 JST: Leeds: there.", participants)) == ["{john}> Leeds: there."]
+  expect outline(parse("0:04 JST - MQ: hi\n0:09 MQ - No.", participants))
+    == ["{john}> MQ: hi", "Mara Quinn @ 0:09> No."]
+}
