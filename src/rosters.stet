@@ -41,6 +41,10 @@ spec fn alone_has_initials(participant: Str, initials: Str, listed: Set<Text>) -
 // ignores case and spacing, and initials come last. A name keeps its IRC rank if that gives a
 // match.
 pub spec fn means(name: Str, participant: Str, listed: Set<Text>) -> Bool {
+  opaque
+
+  claim if result { listed.has(participant) }
+
   plain = names.without_rank(name)
   if listed.has(name) { return participant == name }
   if listed.has(plain) { return participant == plain }
@@ -73,6 +77,14 @@ pub fn Roster.new(participants: [Text]) -> Roster {
 pub fn Roster.find(self, name: Str) -> Text? {
   claim if result is some(participant) { @listed.has(participant) }
   claim every participant: Text { (result == participant) == means(name, participant, @listed) }
+
+  // Nobody is given a header that isn't in their name if it could be someone else's.
+  spec keys = [names.key(name), names.key(names.without_rank(name))]
+  claim if result is some(participant) and not keys.has(names.key(participant)) {
+    names.initials(participant) is some(initials) and every other in @listed {
+      other == participant or (not keys.has(names.key(other)) and names.initials(other) != initials)
+    }
+  }
 
   if @listed.has(name) { return name }
   plain = names.without_rank(name)
