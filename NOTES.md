@@ -42,10 +42,8 @@
 - Without a list, a speaker is spelled as in each header, so ANN and Ann aren't merged. Only an IRC rank is dropped, which is an `@` or a `+` before a letter, or before a mark that a nickname may start with, such as `_`.
 - A name with a rank is looked up in the list with it, and then without it. An exact match of either comes first.
 - A name that matches two participants, and neither exactly, is unknown. An empty list makes everyone unknown.
-- Initials are looked up last, without any rank, and only if the name matches no listed name. Initials that two participants share are unknown.
-- An initial keeps its accents, however they're encoded, so `EZ` isn't Émile Zola. A hyphen is `-`, U+2010 or U+2011, and no dash.
-- Initials that are spelled like a label, such as `PS`, name their participant. Those that a time takes in, such as `PM`, stay in the time (rule 7).
-- If lines such as `9:41 EST - Ann: hi` have a participant after the zone, it doesn't make EST a speaker that those are someone's initials (rule 7).
+- An initial's accents count however they're encoded. A hyphen between a name's words is `-`, U+2010 or U+2011, and no dash.
+- If lines such as `9:41 EST - Ann: hi` read both ways, and EST is a participant's initials, EST can speak if the other reading has no participant, or if a participant's header has someone else in the zone's place.
 - Three numbers are a date only if two neighbors among them can be a month and a day, so `555-12-3456` is none.
 - A line with no time is set apart as a notice, a divider or an aside only if no more of the turn's text follows it.
 - A notice that has a time but no date is flagged, unless it has an ornament such as `***`, or is a plain arrival or departure such as `Cy left the room`.

@@ -46,7 +46,7 @@ To try a file of your own, build the demo. Its arguments are the participants, a
 | `doubts` | The lines that could have been read another way, in order, each with one `reason`. |
 | `is_subtitles` | Whether the text was read as [subtitles](#subtitles). |
 
-A speaker is `:named(name)`, or `:unknown(name)` if you gave a list that doesn't have the name. A name matches the list whatever its case and spacing. Times and days are given as they're written, since a file doesn't say whether 03/04 is in March or April. A turn's `text` includes asides such as `[laughs]`: `parts()` splits them from the words, and `spoken()` leaves them out.
+A speaker is `:named(name)`, or `:unknown(name)` if you gave a list that doesn't have the name. A name matches the list whatever its case and spacing, and so do a participant's [initials](#initials). Times and days are given as they're written, since a file doesn't say whether 03/04 is in March or April. A turn's `text` includes asides such as `[laughs]`: `parts()` splits them from the words, and `spoken()` leaves them out.
 
 | Reason | The line |
 |-|-|
@@ -60,6 +60,21 @@ A speaker is `:named(name)`, or `:unknown(name)` if you gave a list that doesn't
 | `:no_layout` | is the first of a text in which no layout was found |
 
 A line with no time that ends a message and starts with an ornament, such as `!!! wow` or `--> go left`, is a notice, unless the headers have dates. A notice with no time is flagged as `:doubtful_notice` if it has a letter or a digit, and its line has no other doubt. In a layout with `<NAME>`, as in IRC, one with an ornament isn't flagged.
+
+## Initials
+If Mara Quinn is in your list, `MQ: We moved.` is her turn, with no doubt, and its speaker is spelled as in the list. Her full name needn't be in the file, and one use is enough, also for choosing the layout. That goes for every layout, inferred or passed, and for subtitles, where cues under her name and her initials run together. A recipient, a turn's words and an entry's `source` stay as they're written. Without a list, `MQ` is a name like any other.
+
+- **A listed name's initials** are the first letter of each of its words, in capitals, with any accents. Blanks and hyphens part the words, so Anne-Marie Cole is AMC, Maria de Souza is MDS, and Sam O'Neil is SO. A name of one word has none. Nor has one with a word that starts with anything but a capital or small letter, such as Speaker 2 or 张 三.
+- **In a header,** they're the whole name, apart from an IRC rank, in capitals and with no blanks. They're bare, as in `MQ`, or have a period after every letter, as in `M.Q.` So `Mq`, `M.Q`, `M Q` and `MQ (host)` aren't initials.
+
+The limits are:
+- Initials that two participants share are unknown, and flagged, even if only one of the two is in the file.
+- A listed name comes first. If Al and Ann Lee are listed, `AL` is Al, with no doubt, and `A.L.` is Ann Lee.
+- Every word counts, so Dr. Ann Lee is DAL and not AL.
+- Whatever is spelled like a participant's initials is taken for them, with no doubt. That may be a stranger's initials, or `PS: bring a coat` if Paul Smith is listed. With Olga Kim listed, a line of just `OK` is enough for the layout `NAME`.
+- In `NAME. TEXT`, the last period of `M.Q. We moved.` is the layout's, so the speaker is the unknown `M.Q`. If all of the headers are like that, pass `NAME TEXT`, though any line that starts with a word in capitals fits it.
+- A time keeps its `AM`, `PM`, `UTC` or `GMT`, so `0:04 PM: hi` is flagged, and is no turn of Paul Miller's. `[0:04] PM: hi` is one.
+- Initials that are spelled like another zone speak in `0:04 JST: Where?`. But if most of a file's headers are like `9:41 EST - Ann: hi`, and Ann is listed too, she speaks. Pass the layout if it's EST who does.
 
 ## Layouts
 Layouts are put together from what the text shows, so these are only examples.
@@ -198,6 +213,7 @@ No call of the package panics, and every loop ends, whatever the text, the list 
 - Its `time` and `recipient` are those that the matcher found in its own header. Its `day` is that of the last day divider above it, or none if there's none.
 - With no participant list, its speaker is the name in its own header, from which at most a leading `@` or `+` is dropped.
 - With a list, its speaker is the participant that this name means, and so is in the list. It's `:unknown` only if the name matches nobody, or matches several and none exactly, and then the turn is flagged.
+- A name that matches no listed name means the participant whose initials it is, if just one has them. Initials never give someone a header that has another participant's name, or initials that another shares. This holds in subtitles too. Working out a name's initials, and recognizing them in a header, is only tested.
 - A line that fits the layout and names a participant always starts a turn, unless its header ends with the invisible mark that WhatsApp puts before a text of its own.
 
 **Subtitles**
@@ -220,5 +236,6 @@ These take as given which lines are a cue's words, and what's left of each witho
 - In subtitles: recognizing the file, its timing lines, labels and blocks, dropping tags and decoding, which line a turn starts at, how its words are shared among its cues and what their times are, and which unnamed lines are flagged. Drawn files are read back and compared with the cues that they were written from. These samples were written by hand too.
 - That a header in another layout is flagged, on every mix of two out of 10 layouts. A stranger's single line can pass unflagged, as `Cy - yes` is no different from `Paris - France`.
 - Which spellings differ only in case or spacing, and so count as one name, and when an `@` or a `+` is a rank.
+- What a name's initials are, which spellings in a header are initials, and that they count in choosing the layout. Generated conversations in 16 layouts read the same with initials as with full names.
 - That `spoken()` leaves out only what it should.
 - That odd text doesn't make it slow. A 12 MB chat of 200,000 messages takes about a second, and 18 MB of subtitles with 200,000 cues about two.
