@@ -74,7 +74,7 @@ The limits are:
 - Whatever is spelled like a participant's initials is taken for them, with no doubt. That may be a stranger's initials, or `PS: bring a coat` if Paul Smith is listed. With Olga Kim listed, a line of just `OK` is enough for the layout `NAME`.
 - In `NAME. TEXT`, the last period of `M.Q. We moved.` is the layout's, so the speaker is the unknown `M.Q`. If all of the headers are like that, pass `NAME TEXT`, though any line that starts with a word in capitals fits it.
 - A time keeps its `AM`, `PM`, `UTC` or `GMT`, so `0:04 PM: hi` is flagged, and is no turn of Paul Miller's. `[0:04] PM: hi` is one.
-- Initials that are spelled like another zone speak in `0:04 JST: Where?`. But if most of a file's headers are like `9:41 EST - Ann: hi`, and Ann is listed too, she speaks. Pass the layout if it's EST who does.
+- Initials that are spelled like another zone speak in `0:04 JST: Where?`. But if most of a file's headers are like `9:41 EST - Ann: hi`, hardly anyone else's name stands where the zone does, and Ann is listed too, she speaks. Pass the layout if it's EST who does.
 
 ## Layouts
 Layouts are put together from what the text shows, so these are only examples.
