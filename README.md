@@ -201,10 +201,12 @@ The limits are:
 ## What's proved
 No call of the package panics, and every loop ends, whatever the text, the list or the pattern. That doesn't cover running out of memory, or say how long a call takes. A program of yours that says `must not panic` is still refused if it calls `parse`, as its prover doesn't get all of this proof, so write `must only panic explicitly` there.
 
+The rules below take the matcher's word. That's the code that says which lines fit a layout, and which parts of a header are its name, recipient and time. It's only tested, and so is the choice of layout.
+
 **The lines**
 - The entries' sources, put end to end, are exactly the text. Each is the whole lines from its own `line_number` up to the next entry's.
 - A layout that you pass is the one that's used. The doubts are in order, and no line has two.
-- Outside subtitles, a turn starts only at a line that fits the layout, and every line that fits starts a turn or is flagged. Flagging a header that doesn't fit is only tested.
+- Outside subtitles, a turn starts only at a line that fits the layout, and every line that fits starts a turn or is flagged. Flagging a header that doesn't fit is only tested, and some are missed (see REVIEWS.md).
 - Unless the layout has `<NAME>`, a notice with no `time` is flagged if its first line has a letter or a digit. Which reason it's given is only tested.
 - `turns()` is all of the entries' turns, in order.
 
@@ -213,7 +215,7 @@ No call of the package panics, and every loop ends, whatever the text, the list 
 - Its `time` and `recipient` are those that the matcher found in its own header. Its `day` is that of the last day divider above it, or none if there's none.
 - With no participant list, its speaker is the name in its own header, from which at most a leading `@` or `+` is dropped.
 - With a list, its speaker is the participant that this name means, and so is in the list. It's `:unknown` only if the name matches nobody, or matches several and none exactly, and then the turn is flagged.
-- A name that matches no listed name means the participant whose initials it is, if just one has them. Initials never give someone a header that has another participant's name, or initials that another shares. This holds in subtitles too. Working out a name's initials, and recognizing them in a header, is only tested.
+- If a header's name matches no listed name, and is just one participant's initials, it means that participant. It's never read as initials if it matches a listed name, or if two participants share them. This holds in subtitles too. Working out a name's initials, and recognizing them in a header, is only tested.
 - A line that fits the layout and names a participant always starts a turn, unless its header ends with the invisible mark that WhatsApp puts before a text of its own.
 
 **Subtitles**
@@ -221,18 +223,23 @@ No call of the package panics, and every loop ends, whatever the text, the list 
 These take as given which lines are a cue's words, and what's left of each without its markup.
 - The entries are turns, after at most one preamble. A turn's text is the words of all of its own lines, without their headers, joined in order. It's also its cues' words, joined. So no word is lost from a turn, or is in two.
 - No line that's recognized as a label or a timing line is among those words.
-- A turn has a header, and every header that was taken in it gives its speaker and recipient. None was taken in the preamble, and two turns running never have the same speaker and recipient.
-- If there's a layout, a line of words that has a header in it, or starts with a named voice tag, is taken as a header or is flagged. A stray line, or one with a later voice tag, is always flagged.
+- A turn has at least one accepted header, and each of those gives the turn's speaker and recipient. The preamble has none. Two turns running never have the same speaker and recipient.
+- If there's a layout, a line of words that fits it, or starts with a named voice tag, is accepted as a header or is flagged. That a participant's header is always accepted is only tested.
+- If there's a layout, a line with a voice tag after its start is flagged, and so is a line of text that's outside any cue, label or block. With no layout, the file is all preamble, and these aren't flagged.
 - With a list, only participants are named as speakers, and each header of an unknown speaker is flagged.
 - A turn's `time` runs from the start of the first cue that it lists to the end of the last.
 
 **Layouts**
-- `Layout(pattern)` fails just if the pattern has no `NAME`, if its placeholders are repeated or out of order, or if nothing parts a name from the `RECIPIENT` or `TEXT` after it.
+- `Layout(pattern)` fails in just these cases:
+  - The pattern has no `NAME`, or repeats a placeholder.
+  - It has more than one of `TIME`, `DATE` and `DATETIME`, as `[DATE TIME] NAME: TEXT` does.
+  - `RECIPIENT` comes before `NAME`, or anything comes after `TEXT`, even a space.
+  - Nothing parts `NAME` or `RECIPIENT` from a `RECIPIENT` or `TEXT` after it.
 - When times are taken out of the words, every turn that the inferred layout gave is in the result, with its line and its speaker. This is checked on every call, and the times stay in the words if it wouldn't hold.
 
 ## What's only tested
 - All of the guessing: which layout is chosen, whether timed lines name anybody, whether times are taken out of the words, which lines are just a date and a time, which unlisted names are speakers, and what's a notice, a divider or an aside. So is the text of a notice, and the day that's read from a divider.
-- The matcher: which lines fit a pattern, where the header ends, and which parts of it are the name, the recipient and the time. The proofs take its word for all of that, so that a time is given whole is only tested. It's compared with a plain model of the pattern rules above, on generated patterns and damaged headers with 11 spellings of a date or a time, and one zone. Generated conversations in 16 layouts are read back, and so are generated times with fractions, frames, spans, zones and short years, first words that resemble a time, and names that are spelled like a zone. The samples were written by hand, and not exported from the apps.
+- The matcher: which lines fit a pattern, where the header ends, and which parts of it are the name, the recipient and the time. So it isn't proved that a time is given whole. The matcher is compared with a plain model of the pattern rules above, on generated patterns and damaged headers with 11 spellings of a date or a time, and one zone. Generated conversations in 16 layouts are read back, and so are generated times with fractions, frames, spans, zones and short years, first words that resemble a time, and names that are spelled like a zone. The samples were written by hand, and not exported from the apps.
 - In subtitles: recognizing the file, its timing lines, labels and blocks, dropping tags and decoding, which line a turn starts at, how its words are shared among its cues and what their times are, and which unnamed lines are flagged. Drawn files are read back and compared with the cues that they were written from. These samples were written by hand too.
 - That a header in another layout is flagged, on every mix of two out of 10 layouts. A stranger's single line can pass unflagged, as `Cy - yes` is no different from `Paris - France`.
 - Which spellings differ only in case or spacing, and so count as one name, and when an `@` or a `+` is a rank.
