@@ -1,8 +1,7 @@
 # Notes
 
 ## Open questions about the spec
-- Should `AL` be flagged if both Al and Ann Lee are listed? It's Al's turn, with no doubt, as it was before initials counted.
-- Should `M.Q. We moved.` be Mara Quinn's? In `NAME. TEXT` the last period is the layout's, and `M.Q` isn't initials, so the turn is unknown and flagged.
+None.
 
 ## Rules that must always hold
 1. No line is lost, repeated or moved: the entries, put end to end, are my file.
