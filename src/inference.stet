@@ -122,8 +122,10 @@ fn assess(votes: Tally, roster: Roster?) -> Candidate {
     )
     if points == 0 { continue }
     if candidate.names.is_empty() { candidate.first_line = sighting.first_line }
-    candidate.score += points * sighting.count
+
+    // In the other order, `stet add` would report one of these guards as unproved.
     candidate.headers += sighting.count
+    candidate.score += points * sighting.count
     candidate.names.add(name)
     participant = listed else continue
     candidate.participants.add(participant)
