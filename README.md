@@ -117,6 +117,13 @@ Many tools write a time and then just the words, as in `[00:00:04] In Leeds.` Su
 - A file with no speakers still gets some if most of its lines are like `[0:07] Yeah. We moved.`, or if even one is like `[0:07] Leeds: that's where.`
 - A file of headers like `[0:07] Ann - Hello` or `0:07 Ann` gets no layout if half of the lines that start with such a time name nobody. Pass the layout or the participants then.
 
+A name could end at a period or a dash, or run on to the rest of its header, as in `Dr. Lee: hi`, `J. Porter  0:01` or `Acme - Ann: hi`. The longer names speak if most of the headers that could end there have one that comes more than once. The limits are:
+- If half of those headers or more are of people who speak once, `Dr` may still be the speaker, with no doubt. Pass the layout or the participants then.
+- Words that open most of the headers, and come back, pass for the end of a name, as `Q. Exhibit 1: seen it?` would.
+- That doesn't go for a sentence, or for a label in lower case, as in `Ann - note: no`. Nor does it for a phrase, as in `Ann - the answer: no`, unless prose hardly ever fits the layout, as with `[TIME] NAME: TEXT`.
+- Nor does it if two people open with the same label, or the same word before a period, as in `[0:04] Ann - Yeah. We moved.` So Mr. Page and Mrs. Page may need a list.
+- With a list, the shorter names stay if only they include a participant.
+
 A line that holds nothing but a date with a day number, and a time, such as `March 3, 2024, 2:00PM`, starts no turn. If it fits the layout, it's flagged as `:rejected_name`. `April  0:03` has no day number, so April speaks.
 
 If you know the layout, or the guess is wrong, pass `layout: transcripts.Layout("NAME says: TEXT")`. That fails with a `PatternError` if the pattern is malformed.

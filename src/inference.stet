@@ -24,6 +24,7 @@ data Candidate {
   headers: Size,
   names: Set<Text>,
   first_line: Int,
+  recurring: Set<Text> = Set(),        // the names that come more than once
   participants: Set<Text> = Set(),     // as the list spells them
   by_initials: Set<Text> = Set(),      // those of them whose initials are in a header
   has_sure_participant: Bool = false,  // One is named by more than initials that may be a zone.
@@ -60,8 +61,9 @@ pub fn infer(lines: [Str], roster: Roster? = none, allows_stamps: Bool = true) -
     )
   }
 
-  best = try ranked.first()
-  outer = ranked.first_where(candidate => is_pasted_into(best, candidate)) else return best.layout
+  best = with_whole_names(try ranked.first(), ranked, lines)
+  chat = ranked.first_where(candidate => is_pasted_into(best, candidate)) else return best.layout
+  outer = with_whole_names(chat, ranked, lines)
   if heads_chapters(outer, best, lines) { best.layout } else { outer.layout }
 }
 
@@ -127,6 +129,7 @@ fn assess(votes: Tally, roster: Roster?) -> Candidate {
     candidate.headers += sighting.count
     candidate.score += points * sighting.count
     candidate.names.add(name)
+    if sighting.count > 1 { candidate.recurring.add(name) }
     participant = listed else continue
     candidate.participants.add(participant)
     is_initials = names.are_initials_of(name, participant)
@@ -214,6 +217,74 @@ fn names_participant(layout: Layout, line: Str, roster: Roster?) -> Bool {
     and list.find(header.name) is not none
 }
 
+// The Dr of "Dr. Lee: hi" comes back whenever the whole name does, so it can outvote it. Returns
+// the candidate that has the whole names, which may be this one.
+fn with_whole_names(candidate: Candidate, ranked: [Candidate], lines: [Str]) -> Candidate {
+  var short = candidate
+
+  // "Acme - Dr. Lee" can be cut at each kind of mark.
+  for _ in layouts.weak_marks {
+    // Checking every layout could take quadratic time, and a header votes for only so many.
+    rivals = ranked.filter(other => may_run_on(short, other))
+    short = rivals.first_items(proposals.most_patterns)
+        .first_where(long => mostly_runs_on(short, long, lines))
+      else break
+  }
+
+  short
+}
+
+fn may_run_on(short: Candidate, long: Candidate) -> Bool {
+  long.headers > short.headers / 2
+    and (long.has_participant() or not short.has_participant())
+    and long.names.any(name => cut_within(name, short.layout, long.layout) is not none)
+}
+
+// Returns true if most of the headers of `short` have a name in `long` that comes back, and is the
+// same name or runs on from it.
+fn mostly_runs_on(short: Candidate, long: Candidate, lines: [Str]) -> Bool {
+  var agreeing = 0, starts = Map<Text, Text>()
+  for index, line in lines {
+    header = long.layout.header(line) else continue
+    if not (long.recurring.has(names.without_rank(header.name)) and short.counted(line)) {
+      continue
+    }
+
+    (start, rest) = cut_within(header.name, short.layout, long.layout) else (header.name, "")
+    if short.layout.header(line)?.name != start { continue }
+
+    // What two people open with is their words.
+    if may_open_words(rest, long.layout) and starts.get_or_insert(rest, start) != start {
+      return false
+    }
+
+    // "A. YES" may be a name with a line to itself, but not if another header comes next.
+    has_words = header.size < line.size
+      or (next_text(lines[index + 1..]) is some(next) and not short.counted(next))
+    if has_words { agreeing += 1 }
+  }
+
+  agreeing > short.headers / 2
+}
+
+// Cuts a name in `long` where `short` would end it, unless the rest is likelier to be words, as in
+// "Ann - the answer: no".
+fn cut_within(name: Str, short: Layout, long: Layout) -> (Str, Str)? {
+  from name
+
+  (start, rest) = try short.cut_name(name)
+  look = names.look(name)
+  is_phrase = not names.look(rest).may_be_name() or (rest.has(' ') and not long.is_distinctive())
+  if look.is_proper() or (look.may_be_name() and not is_phrase) { (start, rest) } else { none }
+}
+
+// Returns true for the Note of "Ann - Note: hi", or the Yeah of "Ann - Yeah. We moved".
+fn may_open_words(rest: Str, long: Layout) -> Bool {
+  not rest.is_empty() and (long.pattern.contains("NAME.") or not names.look(rest).may_be_name())
+}
+
+fn next_text(lines: [Str]) -> Str? { lines.first_where(line => not blanks.is_all_blank(line)) }
+
 // A long dialogue that someone pasted into a chat can outvote the chat's own headers. It starts
 // after they do, and is between other people, who aren't the only participants.
 fn is_pasted_into(inner: Candidate, outer: Candidate) -> Bool {
@@ -237,7 +308,7 @@ fn heads_chapters(outer: Candidate, dialogue: Candidate, lines: [Str]) -> Bool {
   var headings = 0
   for index, line in lines {
     if not outer.counted(line) or outer.layout.header_size(line) != line.size { continue }
-    next = lines[index + 1..].first_where(other => not blanks.is_all_blank(other)) else continue
+    next = next_text(lines[index + 1..]) else continue
     if dialogue.counted(next) or outer.counted(next) { headings += 1 }
   }
 

@@ -51,6 +51,9 @@ const placeholders: List<Placeholder> = ["NAME", "RECIPIENT", "TEXT", "DATETIME"
 
 pub const marker_characters = ascii_set("-<>*=!")
 
+// What may close a name, but is common within one too, as in "Dr. Lee" or "Acme - Ann".
+pub const weak_marks: List<Text> = [".", "-", "–", "—"]
+
 // What may take the place of a pattern's TEXT if every turn opens with a time, strictest first.
 const timed_endings: List<Text> = [
   "TIME", "TIME - TEXT", "TIME – TEXT", "TIME — TEXT", "TIME | TEXT", "TIME TEXT",
@@ -349,8 +352,21 @@ internal fn Layout.is_distinctive(self) -> Bool { @landmarks() >= 3 }
 
 // Returns true if a time and a sentence are likely to fit, as "[0:07] Yeah. We moved" does.
 internal fn Layout.fits_timed_speech(self) -> Bool {
-  @has_leading_stamp()
-    and @after_name.all(piece => piece is :mark("." | "-" | "–" | "—") | :gap | :line_end)
+  @has_leading_stamp() and @after_name.all(is_weak)
+}
+
+fn is_weak(piece: Piece) -> Bool {
+  if piece is :mark(mark) { weak_marks.has(mark) } else { piece is :gap | :line_end }
+}
+
+// If a weak mark is all that closes this layout's names, returns the parts of a longer name on each
+// side of it, such as "Dr" and "Lee".
+internal fn Layout.cut_name(self, name: Str) -> (Str, Str)? {
+  from name
+
+  if not (@after_name.all(is_weak) and @after_name.any(piece => piece is :mark(_))) { return none }
+  (first, after) = try read_field(name, @after_name)
+  if after.rest.is_empty() { none } else { (first, after.rest) }
 }
 
 // Returns true if the headers have a time or a date. A DATETIME is spelled with both.
