@@ -1,7 +1,7 @@
 // Lines of a message that start with a day, or a date with no year.
 
 import transcripts { Doubt, Layout, parse }
-import ./helpers { outline, speakers }
+import ./helpers { doubtful_lines, outline, speakers }
 
 test "a plan stays in its message" {
   participants: List<Text>? = each(none, some(["Ann", "Bob"]))
@@ -41,4 +41,83 @@ test "where most headers have no year, a notice needs none" {
   )
   expect outline(transcript)[1] == "notice @ May 5, 9:42> Cy left"
   expect speakers(transcript) == ["Ann", "Bob", "Ann"] and transcript.doubts.is_empty()
+}
+
+table Day     | written: Str {
+  weekday     | "Saturday"
+  shouted     | "SUNDAY,"
+  relative    | "Today"
+  month_first | "May 5,"
+  day_first   | "5th of May"
+  with_day    | "Sat 5 May"
+  numeric     | "1/2"
+}
+
+table FullDate | written: Str {
+  numeric      | "12/31/20,"
+  iso          | "2021-01-05"
+  named        | "May 5, 2021"
+  short_year   | "5 May 21,"
+  dashed       | "05-Jan-21"
+  with_day     | "Saturday, 2 January 2021"
+  chinese      | "2021年1月5日"
+}
+
+table Words | written: Str {
+  plain     | "football"
+  proper    | "Football"
+  arrival   | "Cy has joined"
+  ornament  | "*** party ***"
+  aside     | "[laughs]"
+  label     | "Lunch: at Mum's"
+  sentence  | "so he said: bring boots"
+}
+
+// # stands for a date and a space, and the name or the words follow.
+table Start | template: Str {
+  android   | "#9:41 PM - "
+  iphone    | "[#21:41:05] "
+  pidgin    | "(#21:41) "
+  bare      | "#21:41 "
+}
+
+data Plan { day: Day, words: Words }
+
+type Plans = List<Plan> where it.size <= 3
+
+fn Start.write(self, date: Str, words: Str) -> Text {
+  "{@template.replace("#", "{date} ".trim_start())}{words}\n"
+}
+
+test "whatever is planned, for whatever day, it's its speaker's words and is flagged" (
+  start: Start,
+  date: FullDate?,
+  plans: Plans,
+  has_list: Bool,
+) {
+  usual = date?.written else ""
+  chat = (start.write(usual, "Ann: a") + start.write(usual, "Bob: b")).repeat(2)
+  planned = plans.map(plan => start.write(plan.day.written, plan.words.written)).join("")
+  participants: List<Text>? = if has_list { ["Ann", "Bob"] } else { none }
+
+  transcript = parse("{chat}{planned}Bring boots!\n{chat}", participants)
+  expect transcript.entries.size == 8 and transcript.turns()[3].text == "b\n{planned}Bring boots!"
+  expect doubtful_lines(transcript) == List.filled_by(plans.size, index => 5 + index)
+  for index, plan in plans {
+    reason = transcript.doubts[index].reason
+    expect if plan.words.written.has(':') {
+      reason is :rejected_name(_)
+    } else {
+      reason == :kept_as_text
+    }
+  }
+}
+
+test "a notice is still one if it has a year, or most headers have none" {
+  (start, day, full) = (each(Start.all), each(Day.all).written, each(FullDate.all).written)
+  (usual, own) = each((full, full), (day, full), (day, day), ("Monday", day))
+  chat = start.write(usual, "Ann: a") + start.write(usual, "Bob: b")
+  transcript = parse("{chat}{start.write(own, "Cy left")}{chat}")
+  expect transcript.entries[2].kind is :notice(notice) and notice.text == "Cy left"
+  expect transcript.doubts.is_empty()
 }
