@@ -18,6 +18,7 @@ None.
 12. In subtitles, every word of every cue is in just one turn or the preamble, in order.
 13. In subtitles, words whose header names one speaker never land in another's turn without a doubt.
 14. Without a list, initials are a name like any other.
+15. A line that starts with a day, or a date with no year, never starts a notice, unless most headers have one too.
 
 ## Other rules
 - An unknown name's words get a turn of their own, whose speaker is `:unknown(name)`, since adding them to the turn above would misquote that speaker.
@@ -46,7 +47,8 @@ None.
 - Three numbers are a date only if two neighbors among them can be a month and a day, so `555-12-3456` is none.
 - A line with no time is set apart as a notice, a divider or an aside only if no more of the turn's text follows it.
 - A notice that has a time but no date is flagged, unless it has an ornament such as `***`, or is a plain arrival or departure such as `Cy left the room`.
-- A notice whose only time is a word, as `Today is fine` is in `DATE NAME: TEXT`, is flagged, except in IRC's layouts.
+- Where most headers have no year, a notice whose only time is a word, as `Today is fine` is in `DATE NAME: TEXT`, is flagged, except in IRC's layouts.
+- A line that starts with a day, or a date with no year, and would have been a notice, is flagged as `:kept_as_text` even if it looks like a header in another layout.
 - Lines that follow a timed notice are more of that notice, and aren't flagged.
 - If the headers have dates, a line with none is never a notice or an aside of its own, and a divider is always flagged.
 - Text that WhatsApp on an iPhone marks as its own, such as "This message was deleted", is a flagged notice, even under a participant's name. An attachment is its sender's turn.

@@ -61,6 +61,11 @@ A speaker is `:named(name)`, or `:unknown(name)` if you gave a list that doesn't
 
 A line with no time that ends a message and starts with an ornament, such as `!!! wow` or `--> go left`, is a notice, unless the headers have dates. A notice with no time is flagged as `:doubtful_notice` if it has a letter or a digit, and its line has no other doubt. In a layout with `<NAME>`, as in IRC, one with an ornament isn't flagged.
 
+A line that starts with a day, or a date with no year, such as `Saturday 10:30 - football` or `[May 5, 9:41] tea`, starts no notice, unless more than half of the headers have such a date too. If it would have been one, it stays in the entry above, and is flagged as `:kept_as_text`. If it fits the layout, as `Sunday 14:00 - Lunch: at Mum's` may, it starts a turn only for a participant, or for someone who has another header without such a date. Otherwise it stays, and is flagged as `:rejected_name`. None of this changes what's a divider. The limits are:
+- A line like that `Lunch` one counts among the headers. So if they outnumber a short chat's real ones, they're turns, and the rest may be notices.
+- A date with a year still makes a notice, as in `Saturday, 2 January 2021 10:30 - football`. So does one that follows the time, as in `10:30 1/2 of us can't come`.
+- A name that starts with a day is taken for one, so `Wednesday Addams has left` stays in the entry above, and is flagged.
+
 ## Initials
 If Mara Quinn is in your list, `MQ: We moved.` is her turn, with no doubt, and its speaker is spelled as in the list. Her full name needn't be in the file, and one use is enough, also for choosing the layout. That goes for every layout, inferred or passed, and for subtitles, where cues under her name and her initials run together. A recipient, a turn's words and an entry's `source` stay as they're written. Without a list, `MQ` is a name like any other.
 

@@ -14,8 +14,8 @@ pub type Reason =
   | doubtful_notice
   // It's a day divider, but may be the end of the message above.
   | doubtful_divider
-  // It looks like a notice or a divider, but more text follows, so it stays in the entry above. In
-  // subtitles, it's outside any cue.
+  // It looks like a notice or a divider, but more text follows or it isn't dated like the headers,
+  // so it stays in the entry above. In subtitles, it's outside any cue.
   | kept_as_text
   // It's in subtitles, and some of its words may be another speaker's.
   | doubtful_speaker

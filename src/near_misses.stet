@@ -4,7 +4,7 @@ import ./census { Census }
 import ./layouts { Header, Layout }
 import ./names
 import ./proposals
-import ./rosters { Roster }
+import ./rosters { Roster, is_listed }
 
 // A name that's no speaker's, and the pattern that a line has it in.
 data Stranger { pattern: Text, name: Text }
@@ -66,10 +66,6 @@ fn is_zone_of_notice(header: Header, line: Str, other: Layout, chosen: Layout) -
     and chosen.leading_stamp(line) is some((_, size))
     and not chosen.has_stamp_next_to_name()
     and header.size <= size
-}
-
-fn is_listed(name: Str, roster: Roster?) -> Bool {
-  roster is some(list) and list.find(name) is not none
 }
 
 // People who type a transcript mix layouts, as with "THE COURT:" between "Q." and "A.", or a time

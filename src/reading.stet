@@ -103,10 +103,61 @@ pub fn read(lines: [Str], layout: Layout, roster: Roster?) -> List<Reading> {
 
   census = Census(lines, layout)
   var readings = lines.map(line => read_header(line, layout, census, roster))
+  has_plans = not most_lack_years(readings)
+  if has_plans and layout.has_leading_stamp() { reject_plans(edit readings, lines, layout, roster) }
   timing = timing_of(readings)
   missed = near_misses.find(unread(lines, readings), layout, census, roster, timing == :dated)
-  read_other_lines(edit readings, lines, layout, timing, missed)
+  read_other_lines(edit readings, lines, layout, timing, has_plans, missed)
   readings
+}
+
+// Returns true if most of the turns have a day, or a date with no year. If they don't, the app
+// didn't write a line that starts with one, such as "Saturday 10:30 - football". That's a plan.
+fn most_lack_years(readings: [Reading]) -> Bool {
+  yearless = readings.count(
+    reading => reading.start is some(:turn(_, header))
+      and header.stamp is some(stamp)
+      and stamp.lacks_year()
+  )
+  yearless > readings.count(reading => reading.speaker() is not none) / 2
+}
+
+// Takes back the turns that plans start, unless they're a participant's, or those of someone who
+// has a header that's no plan.
+fn reject_plans(edit readings: List<Reading>, lines: [Str], layout: Layout, roster: Roster?) {
+  require readings.size == lines.size
+  proved require every index, line in lines { readings[index].is_sound(line, layout, roster) }
+  claim readings.size == lines.size
+  claim every index, line in lines { readings[index].is_sound(line, layout, roster) }
+
+  var plans = Set<Size>()
+  for index, line in lines {
+    if readings[index] != Reading {} and stamps.starts_without_year(line) { plans.add(index) }
+  }
+
+  if plans.is_empty() { return }
+  others = speaker_keys(readings, left_out: plans)
+  for index, line in lines {
+    if not plans.has(index) { continue }
+    header = layout.header(line) else continue
+    name = names.without_rank(header.name)
+    is_known = rosters.is_listed(header.name, roster) or others.has(names.key(name))
+    if not (is_known and readings[index].speaker() is not none) {
+      readings[index] = Reading { doubt: :rejected_name(name) }
+    }
+  }
+}
+
+// Returns the keys of the names that turns start with, apart from those on some lines.
+fn speaker_keys(readings: [Reading], left_out: Set<Size> = Set()) -> Set<Text> {
+  var spellings = Set<Text>()
+  for index, reading in readings {
+    if reading.start is some(:turn(_, header)) and not left_out.has(index) {
+      spellings.add(header.name)
+    }
+  }
+
+  Set.of(spellings.map(name => names.key(names.without_rank(name))))
 }
 
 fn unread(lines: [Str], readings: [Reading]) -> List<(Size, Str)> {
@@ -164,6 +215,7 @@ fn read_other_lines(
   lines: [Str],
   layout: Layout,
   timing: Timing,
+  has_plans: Bool,
   missed: Map<Size, Text>,
 ) {
   require readings.size == lines.size
@@ -187,9 +239,16 @@ fn read_other_lines(
 
       near_miss = missed.get(index).map(name => Reason.other_layout(name))
       found = interruptions.read(lines[index], layout, context)
-      readings[index] = Reading {
-        start: found.interruption.map(interruption => Start.interruption(interruption)),
-        doubt: readings[index].doubt else near_miss else found.doubt,
+      is_plan = found.interruption is some(:notice(_, _))
+        and has_plans
+        and stamps.starts_without_year(lines[index])
+      readings[index] = if is_plan {
+        Reading { doubt: readings[index].doubt else :kept_as_text }
+      } else {
+        Reading {
+          start: found.interruption.map(interruption => Start.interruption(interruption)),
+          doubt: readings[index].doubt else near_miss else found.doubt,
+        }
       }
     }
 

@@ -95,3 +95,7 @@ pub fn Roster.find(self, name: Str) -> Text? {
   if @by_key.get(names.key(plain)) is some(found) { return found }
   try @by_initials.get(try names.as_initials(plain))
 }
+
+pub fn is_listed(name: Str, roster: Roster?) -> Bool {
+  roster is some(list) and list.find(name) is not none
+}

@@ -28,6 +28,19 @@ pub data Stamp { text: Str, form: Form, rest: Str }
 
 pub fn Stamp.has_number(self) -> Bool { has_digit(@text) }
 
+// Returns true if it has a day, or a date with no year, before or after any time.
+pub fn Stamp.lacks_year(self) -> Bool {
+  @form != :time and starts_without_year(skip_comma(after_time(@text) else @text))
+}
+
+// Returns true if the line starts with a day, or a date with no year, which may be in brackets.
+pub fn starts_without_year(line: Str) -> Bool {
+  text = unicode.split_prefix_where(line, c => blanks.is_blank(c) or c is '[' | '(').1
+  after_date(text, needs_year: true) is none
+    and after_date(text) is not none
+    and after_short_year_and_time(text, :line_start, weak_zones: true) is none
+}
+
 fn has_digit(text: Str) -> Bool { text.chars.any(c => unicode.is_digit(c)) }
 
 const months: List<Text> = [
@@ -115,7 +128,8 @@ fn read_form(text: Str, place: Place, weak_zones: Bool) -> (Form, Str)? {
 // Reads "5 May 21, 9:41". Only the time tells that year from any other number.
 fn after_short_year_and_time(text: Str, place: Place, weak_zones: Bool) -> Str? {
   if not place.has_short_years { return none }
-  after_time_of_date(skip_at(try after_date(text, year_digits: 2)), place, weak_zones)
+  rest = try after_date(text, year_digits: 2, needs_year: true)
+  after_time_of_date(skip_at(rest), place, weak_zones)
 }
 
 fn may_start_words(text: Str, place: Place) -> Bool {
@@ -252,18 +266,18 @@ fn after_offset(text: Str) -> Str? {
 }
 
 // `year_digits` is the size of a year that follows a day and a month's name.
-fn after_date(text: Str, year_digits: Int = 4) -> Str? {
+fn after_date(text: Str, year_digits: Int = 4, needs_year: Bool = false) -> Str? {
   after_weekday = after_word(text, weekdays)
   day = after_weekday else after_word(text, short_weekdays)
   start = if day is some(rest) { skip_comma(rest.trim_prefix(".")) } else { text }
-  if (after_numeric_date(start)
-        else after_named_date(start, year_digits)
+  if (after_numeric_date(start, needs_year)
+        else after_named_date(start, year_digits, needs_year)
         else after_cjk_date(start))
       is some(rest) {
     return after_trailing_weekday(rest) else rest
   }
 
-  after_weekday else after_word(text, relative_days)
+  if needs_year { none } else { after_weekday else after_word(text, relative_days) }
 }
 
 fn after_trailing_weekday(text: Str) -> Str? {
@@ -299,8 +313,8 @@ fn after_date_separator(text: Str, separator: Str) -> Str? {
   if separator == "." { skip_space(rest) } else { rest }
 }
 
-// Reads January 5th, 2021, 5 Jan 2021 or 05-Jan-21. The year is optional.
-fn after_named_date(text: Str, year_digits: Int) -> Str? {
+// Reads January 5th, 2021, 5 Jan 2021 or 05-Jan-21.
+fn after_named_date(text: Str, year_digits: Int, needs_year: Bool) -> Str? {
   rest = if after_month(text) is some(day) {
     try after_day(skip_space(day))
   } else {
@@ -313,7 +327,8 @@ fn after_named_date(text: Str, year_digits: Int) -> Str? {
     try after_month(skip_space(month.trim_prefix(".")).trim_prefix("of "))
   }
 
-  if read_number(skip_comma(rest), year_digits, year_digits) is some((_, end)) { end } else { rest }
+  if read_number(skip_comma(rest), year_digits, year_digits) is some((_, end)) { return end }
+  if needs_year { none } else { rest }
 }
 
 fn after_month(text: Str) -> Str? { (try after_word(text, months)).trim_prefix(".") }

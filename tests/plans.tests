@@ -121,3 +121,41 @@ test "a notice is still one if it has a year, or most headers have none" {
   expect transcript.entries[2].kind is :notice(notice) and notice.text == "Cy left"
   expect transcript.doubts.is_empty()
 }
+
+const dated = "1/5/21, 9:41 - Ann: a\n1/5/21, 9:42 - Cy: b\n1/5/21, 9:43 - Ann: c\n"
+
+test "such a line starts a turn for a participant, or for someone who has another header" {
+  text = "{dated}Sunday 14:00 - Bob: d\nMay 5, 14:00 - CY: e\n"
+  expect speakers(parse(text)) == ["Ann", "Cy", "Ann", "CY"]
+  expect speakers(parse(text, ["Ann", "Bob"]))
+    == ["Ann", "Cy (unknown)", "Ann", "Bob", "CY (unknown)"]
+}
+
+test "plans don't vouch for each other" {
+  transcript = parse(dated + "Sunday 14:00 - Lunch: d\n".repeat(each(2, 3)))
+  expect speakers(transcript) == ["Ann", "Cy", "Ann"]
+  expect transcript.doubts.all(doubt => doubt.reason == :rejected_name("Lunch"))
+}
+
+test "nor is one a notice for what it says" {
+  line = each("Saturday Club joined the meeting", "Monday has left")
+  transcript = parse("Ann: a\nAnn: b\nAnn: c\n{line}")
+  expect outline(transcript)[2..] == ["Ann> c\n{line}"]
+  expect transcript.doubts == [Doubt { line_number: 4, reason: :kept_as_text }]
+}
+
+test "nor for the mark that an iPhone puts before its own text" {
+  transcript = parse("[1/5/21, 9:41:00] Ann: a\n".repeat(2) + "[May 5, 9:42:00] Cy: \u{200e}b")
+  expect transcript.entries.size == 2
+  expect transcript.doubts == [Doubt { line_number: 3, reason: :rejected_name("Cy") }]
+}
+
+test "a date with no year counts in a header even if it follows the time" {
+  text = "21:41, 31/12 - Ann: a\n21:42, 31/12 - Bob: b\n31/12 21:43 - Cy left"
+  expect outline(parse(text))[2] == "notice @ 31/12 21:43> Cy left"
+}
+
+test "a day with a line to itself is still a divider" {
+  transcript = parse("[9:41] Ann: a\n\nSaturday\n[9:42] Bob: b")
+  expect outline(transcript)[1] == "day> Saturday"
+}
