@@ -1,6 +1,6 @@
 // Headers that don't fit the layout, for a slip in their time.
 
-import transcripts { Doubt, parse }
+import transcripts { Doubt, Layout, parse }
 
 const everyone: List<Text> = ["Jane Porter", "Mara Quinn"]
 
@@ -36,4 +36,81 @@ test "wherever the time stands" {
 test "a sentence after an aside isn't" {
   text = interview("[T] N: ", "laughs").replace("Quinn: In Leeds.", "Quinn knows.")
   expect parse(text, each(none, some(everyone))).doubts.is_empty()
+}
+
+table Style | pattern: Str                        | time: Str      | is_bracketed: Bool {
+  square    | "[TIME] NAME: TEXT"                 | "00:04"        | true
+  round     | "(TIME) NAME - TEXT"                | "9:41 PM"      | true
+  irc       | "[TIME] <NAME> TEXT"                | "21:41"        | true
+  above     | "[TIME] NAME"                       | "9:41 AM"      | true
+  after     | "NAME (TIME): TEXT"                 | "00:01:02"     | true
+  telegram  | "NAME, [DATETIME]"                  | "5.1.21 21:41" | true
+  colon     | "NAME: [TIME] TEXT"                 | "0:04"         | true
+  together  | "[NAME TIME] TEXT"                  | "0:04"         | true
+  inside    | "[TIME NAME] TEXT"                  | "0:04"         | true
+  sent      | "NAME to RECIPIENT (TIME): TEXT"    | "0:04"         | true
+  bare      | "TIME NAME: TEXT"                   | "0:04"         | false
+  android   | "DATETIME - NAME: TEXT"             | "1/5/21, 9:41" | false
+  dated     | "DATE NAME: TEXT"                   | "2021-01-05"   | false
+  tabs      | "TIME\tNAME\tTEXT"                  | "21:41"        | false
+  zoom      | "TIME From NAME to RECIPIENT: TEXT" | "21:41:05"     | false
+  otter     | "NAME TIME"                         | "0:03"         | false
+  dashed    | "NAME TIME - TEXT"                  | "0:03"         | false
+  opening   | "NAME: TIME TEXT"                   | "0:03"         | false
+}
+
+fn Style.write(self, time: Str, name: Str) -> Text {
+  template = @pattern.replace("DATETIME", "TIME").replace("DATE", "TIME")
+  line = template.replace("RECIPIENT", "Everyone").replace("TEXT", "12 of them")
+  "{line.replace("NAME", name).replace("TIME", time)}\n"
+}
+
+table Person | written: Str       | listed: Str {
+  plain      | "Mara Quinn"       | "Mara Quinn"
+  shouted    | "MARA  QUINN"      | "Mara Quinn"
+  initials   | "M.Q."             | "Mara Quinn"
+  numbered   | "Speaker 2"        | "Speaker 2"
+  phone      | "+44 7700 900123"  | "+44 7700 900123"
+  flower     | "🌸"               | "🌸"
+  guest      | "Élodie (guest)"   | "Élodie (guest)"
+  titled     | "Dr. Bob van Dyke" | "Dr. Bob van Dyke"
+}
+
+table Key  | written: Str | needs_brackets: Bool {
+  zero     | "0"          | false
+  seventy  | "70"         | false
+  colon    | ":"          | false
+  spaced   | ": 7"        | false
+  comma    | ", 1"        | false
+  dash     | "1 - 2"      | false
+  period   | "."          | false
+  question | "?"          | false
+  tilde    | "~"          | false
+  letter   | "O"          | true
+  word     | " Edited "   | true
+  nested   | "[sic]"      | true
+  remark   | "(or so)"    | true
+}
+
+type Keys = List<Key> where 1 <= it.size <= 6
+
+test "whatever is typed for a time, a known speaker's line is a turn or is flagged" (
+  style: Style,
+  person: Person,
+  keys: Keys,
+  has_list: Bool,
+) {
+  slip =
+    keys.map(key => if key.needs_brackets and not style.is_bracketed { "9" } else { key.written })
+  line = style.write(slip.join(""), person.written)
+
+  // With a list, they needn't have spoken.
+  above = style.write(style.time, if has_list { "Ann" } else { person.written }).repeat(2)
+  participants: List<Text>? = if has_list { ["Ann", person.listed] } else { none }
+  layout = Layout(style.pattern)
+  transcript = parse("{above}{style.write(style.time, "Ann")}{line}", participants, layout)
+
+  is_turn = transcript.turns().any(turn => turn.line_number == 4)
+  expect layout.fits(line) or not is_turn
+  expect is_turn or transcript.doubts.any(doubt => doubt.line_number == 4)
 }
