@@ -19,6 +19,7 @@ None.
 13. In subtitles, words whose header names one speaker never land in another's turn without a doubt.
 14. Without a list, initials are a name like any other.
 15. A line that starts with a day, or a date with no year, never starts a notice, unless most headers have one too.
+16. A line that would be a participant's header but for a slip in its time, as README.md describes, never joins another's turn without a doubt.
 
 ## Other rules
 - An unknown name's words get a turn of their own, whose speaker is `:unknown(name)`, since adding them to the turn above would misquote that speaker.

@@ -66,6 +66,10 @@ A line that starts with a day, or a date with no year, such as `Saturday 10:30 -
 - A date with a year still makes a notice, as in `Saturday, 2 January 2021 10:30 - football`. So does one that follows the time, as in `10:30 1/2 of us can't come`.
 - A name that starts with a day is taken for one, so `Wednesday Addams has left` stays in the entry above, and is flagged.
 
+A line that only its time keeps from being a header, such as `[00:7] Mara Quinn: In Leeds.`, starts no turn. It's flagged as `:other_layout` if it names a participant or someone who has a turn, unless it already has a doubt. Where the layout's time is in square or round brackets, anything within them may stand for it. Elsewhere, anything with no letters may. The limits are:
+- Outside brackets, a time with a letter in it may pass with no doubt, as in `OO:07 Ann: hi` or `1/5/21, 9:4 PM - Ann: hi`. So may the header of a stranger who has no turn, or one whose name has more than 15 words.
+- Words that are shaped like such a header are flagged too, as `[laughs] Ann` is in `[TIME] NAME`.
+
 ## Initials
 If Mara Quinn is in your list, `MQ: We moved.` is her turn, with no doubt, and its speaker is spelled as in the list. Her full name needn't be in the file, and one use is enough, also for choosing the layout. That goes for every layout, inferred or passed, and for subtitles, where cues under her name and her initials run together. A recipient, a turn's words and an entry's `source` stay as they're written. Without a list, `MQ` is a name like any other.
 

@@ -1,6 +1,8 @@
 // A layout is the arrangement of name, time and punctuation that starts a turn. This module reads
 // one from a pattern, and decides whether a line fits it.
 
+part slips
+
 must only panic explicitly
 
 import unicode

@@ -47,6 +47,17 @@ pub fn find(
   found
 }
 
+// Returns the name in a line that only its time keeps from being a header, if that's a
+// participant's, or has its key among `speakers`.
+pub fn slipped_name(line: Str, layout: Layout, roster: Roster?, speakers: Set<Text>) -> Str? {
+  from line
+
+  found = try layout.names_but_for_time(line).first_where(
+    name => is_listed(name, roster) or speakers.has(names.key(names.without_rank(name)))
+  )
+  names.without_rank(found)
+}
+
 // Returns the name in a header that's in the chosen layout, but for a name that no pattern allows.
 fn unreadable_name(line: Str, layout: Layout, roster: Roster?) -> Str? {
   from line

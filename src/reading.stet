@@ -108,7 +108,24 @@ pub fn read(lines: [Str], layout: Layout, roster: Roster?) -> List<Reading> {
   timing = timing_of(readings)
   missed = near_misses.find(unread(lines, readings), layout, census, roster, timing == :dated)
   read_other_lines(edit readings, lines, layout, timing, has_plans, missed)
+  flag_slips(edit readings, lines, layout, roster)
   readings
+}
+
+// Flags the headers with a slip in them. This comes last, as any other doubt is kept.
+fn flag_slips(edit readings: List<Reading>, lines: [Str], layout: Layout, roster: Roster?) {
+  require readings.size == lines.size
+  proved require every index, line in lines { readings[index].is_sound(line, layout, roster) }
+  claim readings.size == lines.size
+  claim every index, line in lines { readings[index].is_sound(line, layout, roster) }
+
+  if not layout.has_stamp() { return }
+  speakers = speaker_keys(readings)
+  for index, line in lines {
+    if readings[index].speaker() is not none or readings[index].doubt is not none { continue }
+    name = near_misses.slipped_name(line, layout, roster, speakers) else continue
+    readings[index].doubt = :other_layout(name)
+  }
 }
 
 // Returns true if most of the turns have a day, or a date with no year. If they don't, the app

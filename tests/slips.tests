@@ -114,3 +114,39 @@ test "whatever is typed for a time, a known speaker's line is a turn or is flagg
   expect layout.fits(line) or not is_turn
   expect is_turn or transcript.doubts.any(doubt => doubt.line_number == 4)
 }
+
+test "in each of those layouts, the doubt has the whole name" {
+  (style, person) = (each(Style.all), each(Person.all))
+  text = style.write(style.time, "Speaker") + style.write("0:7", person.written)
+  transcript = parse(text, ["Speaker", person.listed], Layout(style.pattern))
+  expect transcript.doubts == [Doubt { line_number: 2, reason: :other_layout(person.written) }]
+}
+
+test "a time may be missing, or have a bracket too many" {
+  (template, slip) = each(("T - N: ", ""), ("[T] N: ", "00:07]"), ("N (T): ", "00:0("))
+  expect_second_flagged(interview(template, slip), everyone)
+}
+
+test "a stranger's line, or one with more wrong than its time, isn't flagged" {
+  (template, line) = each(
+    ("[T] N: ", "[00:7] Cy Young: Hello."),
+    ("[T] N: ", "[laughs] I know [sighs] Mara Quinn: no."),
+    ("T N: ", "about 7 Mara Quinn: no."),
+    ("N  T\n", "Mara Quinn 2 years ago"),
+    ("N  T\n", "Mara Quinn"),
+    ("N T ", "Mara Quinn knows"),
+    ("T From N to Everyone: ", "7 From Mara Quinn to town"),
+  )
+
+  expect parse(interview(template, "00:07") + line).doubts.is_empty()
+}
+
+test "a name that was rejected isn't someone who has a turn" {
+  text = interview("T N: ", "00:07") + "00:15 Note: a\n00:7 Note: b"
+  expect parse(text).doubts == [Doubt { line_number: 5, reason: :rejected_name("Note") }]
+}
+
+test "a line that already has a doubt keeps it" {
+  text = interview("T N: ", "00:07") + "*** Mara Quinn: no"
+  expect parse(text).doubts == [Doubt { line_number: 5, reason: :doubtful_notice }]
+}

@@ -1,0 +1,121 @@
+// Matches a line with a layout more loosely, to find a header that has a slip in it.
+
+part of layouts
+
+// A name is looked for across this many words. Trying them all could take quadratic time.
+const most_words_tried = 16
+
+// The punctuation on each side of a time, and the bracket that closes it if it's in brackets.
+data Slot { before: [Piece], after: [Piece], bracket: u8? }
+
+// Returns the names that the line could have if only its time were right, longest first. Anything
+// with no letters may stand for the time, and in brackets, anything at all.
+internal fn Layout.names_but_for_time(self, line: Str) -> List<Str> {
+  from line
+
+  start = blanks.skip_invisible(line)
+  if @slot_in(@before_name) is some(slot) {
+    opening = read_pieces(start, slot.before) else return []
+    return @names_at(slot.ends(opening.rest))
+  }
+
+  opening = read_pieces(start, @before_name) else return []
+  if @slot_in(@after_name) is some(slot) {
+    // A name with nothing after it has no slip.
+    return fields_before(opening.rest, slot.before).reversed().filter_map(((name, rest)) => {
+      is_header = slot.ends(rest).first() is some(end) and @has_recipient_in(end)
+      if is_header and name != blanks.trim(line) { some(name) } else { none }
+    })
+  }
+
+  closing = @after_recipient else return []
+  slot = @slot_in(closing) else return []
+  (name, after) = read_field(opening.rest, @after_name) else return []
+  recipients = fields_before(after.rest, slot.before)
+  if recipients.all(((_, rest)) => slot.ends(rest).is_empty()) { [] } else { [name] }
+}
+
+fn Layout.slot_in(self, pieces: [Piece]) -> Slot? {
+  from pieces
+
+  for at, piece in pieces {
+    :stamp(_, place) = piece else continue
+    rest = @pattern.cut_text("TIME").1 else @pattern.cut_text("DATE").1 else ""
+    bracket = if place.has_spans { rest.bytes.first_where(byte => byte is ']' | ')') } else { none }
+    return Slot { before: pieces[..at], after: pieces[at + 1..], bracket }
+  }
+
+  none
+}
+
+// Takes the text that starts where the time should. For each place where the time could end,
+// returns what follows its punctuation.
+fn Slot.ends(self, text: Str) -> List<Str> {
+  from text
+
+  no_letters = unicode.split_prefix_where(text, c => not unicode.is_letter(c)).0
+  reach = if @bracket is some(mark) {
+    max(no_letters.size, size_within(text, mark))
+  } else {
+    no_letters.size
+  }
+
+  var ends = List<Str>(), rest = text
+  if read_closing(text, @after) is some(after) { ends.push(after.rest) }
+  while text.size - rest.size < reach and rest.next_char() is some(c) {
+    if not blanks.is_blank(c) and read_closing(rest, @after) is some(after) {
+      ends.push(after.rest)
+    }
+  }
+
+  ends
+}
+
+// Returns how much of the text comes before the bracket that closes it.
+fn size_within(text: Str, closing: u8) -> Size {
+  opening: u8 = if closing == ']' { '[' } else { '(' }
+  var depth = 0
+  for at, byte in text.bytes {
+    if byte == opening { depth += 1 }
+    if byte != closing { continue }
+    if depth == 0 { return at }
+    depth -= 1
+  }
+
+  text.size
+}
+
+// Reads the rest of a header from each of `starts`, which are ever shorter endings of one line.
+fn Layout.names_at(self, starts: [Str]) -> List<Str> {
+  from starts
+
+  var names = List<Str>()
+  for at, start in starts {
+    near = blanks.before(start, starts.get(at + most_words_tried) else "")
+    (name, after) = read_field(near, @after_name) else continue
+    if @has_recipient_in(after.rest) { names.push(name) }
+  }
+
+  names
+}
+
+// Returns true if the text starts with a recipient, or the layout needs none.
+fn Layout.has_recipient_in(self, text: Str) -> Bool {
+  closing = @after_recipient else return true
+  read_field(text, closing) is not none
+}
+
+// As `read_field` does, but returns the longer names too, each with what follows its `closing`.
+fn fields_before(text: Str, closing: [Piece]) -> List<(Str, Str)> {
+  from text
+
+  start = blanks.skip(text)
+  var fields = List<(Str, Str)>(), rest = start
+  while fields.size < most_words_tried and rest.next_char() is some(c) {
+    if not blanks.is_blank(c) and read_closing(rest, closing) is some(after) {
+      fields.push((blanks.before(start, rest), after.rest))
+    }
+  }
+
+  fields
+}
