@@ -44,3 +44,52 @@ test "where words follow the headers, a name is words" {
 
   expect starts(transcript) == [1, 2] and transcript.doubts.is_empty()
 }
+
+// Each of these has its words below it. N stands for the name.
+table Style | template: Str {
+  bare      | "N"
+  colon     | "N:"
+  period    | "N."
+  bracketed | "[N]"
+  bold      | "**N**"
+  otter     | "N  0:03"
+  rev       | "N (00:01:02):"
+  teams     | "[9:41 AM] N"
+  telegram  | "N, [05.01.21 21:41]"
+  discord   | "N — Today at 9:41 PM"
+}
+
+table Person | written: Str       | listed: Str {
+  plain      | "Mara Quinn"       | "Mara Quinn"
+  lower      | "mara  quinn"      | "Mara Quinn"
+  one_word   | "Mara"             | "Mara"
+  label      | "Page"             | "Page"
+  titled     | "Dr. Bob van Dyke" | "Dr. Bob van Dyke"
+  shouted    | "MR. RAY"          | "Mr. Ray"
+  junior     | "Bob Ray Jr."      | "Bob Ray Jr."
+  chinese    | "张三"             | "张三"
+}
+
+// The `line` follows a turn of Jane's, and has to start its own or be flagged.
+fn expect_noticed(turn: Str, line: Str, person: Person, is_subtitles: Bool) {
+  above = "{if is_subtitles { "0:00 --> 0:01\n" } else { "" }}{turn.repeat(2)}"
+  transcript = parse("{above}{line}\nIn Leeds.\n{turn}", ["Jane Porter", person.listed])
+  line_number = above.count("\n") + 1
+  expect transcript.doubts.has(flagged(line_number, person.written))
+    or transcript.turns()
+      .any(found => found.line_number == line_number and found.speaker == :named(person.listed))
+}
+
+test "wherever headers have a line to themselves, a participant's name is a turn or is flagged" {
+  (style, person) = (each(Style.all), each(Person.all))
+  line = "{each("", "  ", "\u{200e}")}{person.written}{each("", " \r")}"
+  is_subtitles = each(false, true) and not style.template.bytes.any(byte => byte.is_digit())
+  turn = "{style.template.replace("N", "JP")}\nWhere?\n"
+  expect_noticed(turn, line, person, is_subtitles)
+}
+
+test "so it is before a period, where that's what closes a name" {
+  person = each(Person.all)
+  line = "{person.written.trim_suffix(".")}.{each("", " Yes.", " Well. No.")}"
+  expect_noticed("JP. Where?\n", line, person, each(false, true))
+}
