@@ -70,6 +70,10 @@ A line that only its time keeps from being a header, such as `[00:7] Mara Quinn:
 - Outside brackets, a time with a letter in it may pass with no doubt, as in `OO:07 Ann: hi` or `1/5/21, 9:4 PM - Ann: hi`. So may the header of a stranger who has no turn, or one whose name has more than 15 words.
 - Words that are shaped like such a header are flagged too, as `[laughs] Ann` is in `[TIME] NAME`.
 
+Where headers have a line to themselves, a line of just a participant's name that starts no turn is flagged as `:other_layout`, unless it already has a doubt. That's in a layout with no `TEXT`, such as `NAME` or `NAME TIME`, or if more than half of the turns have no words on their header's line. In `NAME. TEXT`, so is a line like `Mara Quinn. In Leeds.` The same goes for subtitles. The limits are:
+- It needs a list, and the name as it's listed, apart from case and spacing. So `Mara` alone isn't flagged if Mara Quinn is listed.
+- The words still stay in the entry above. An answer that's just a participant's name is flagged too.
+
 ## Initials
 If Mara Quinn is in your list, `MQ: We moved.` is her turn, with no doubt, and its speaker is spelled as in the list. Her full name needn't be in the file, and one use is enough, also for choosing the layout. That goes for every layout, inferred or passed, and for subtitles, where cues under her name and her initials run together. A recipient, a turn's words and an entry's `source` stay as they're written. Without a list, `MQ` is a name like any other.
 

@@ -1,5 +1,6 @@
 // Finds the lines that don't fit the chosen layout, but may be somebody's header all the same.
 
+import ./blanks
 import ./census { Census }
 import ./layouts { Header, Layout }
 import ./names
@@ -55,6 +56,24 @@ pub fn slipped_name(line: Str, layout: Layout, roster: Roster?, speakers: Set<Te
   found = try layout.names_but_for_time(line).first_where(
     name => is_listed(name, roster) or speakers.has(names.key(names.without_rank(name)))
   )
+  names.without_rank(found)
+}
+
+// Returns true if headers have a line to themselves. `bare` of the file's `headers` have no words
+// there.
+pub fn have_own_lines(layout: Layout, bare: Int, headers: Int) -> Bool {
+  not layout.pattern.ends_with("TEXT") or bare > headers / 2
+}
+
+// Returns the participant's name that stands as a header would, without the capitals or whatever
+// else the layout asks for.
+pub fn plain_name(line: Str, layout: Layout, roster: Roster?, has_own_lines: Bool) -> Str? {
+  from line
+
+  text = blanks.trim(line)
+  if roster is none or text.is_empty() { return none }
+  if has_own_lines and is_listed(text, roster) { return names.without_rank(text) }
+  found = try layout.names_before_period(text).last_where(name => is_listed(name, roster))
   names.without_rank(found)
 }
 

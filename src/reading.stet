@@ -112,20 +112,36 @@ pub fn read(lines: [Str], layout: Layout, roster: Roster?) -> List<Reading> {
   readings
 }
 
-// Flags the headers with a slip in them. This comes last, as any other doubt is kept.
+// Flags the headers with a slip in their time, and participants' plain names. This comes last, as
+// any other doubt is kept.
 fn flag_slips(edit readings: List<Reading>, lines: [Str], layout: Layout, roster: Roster?) {
   require readings.size == lines.size
   proved require every index, line in lines { readings[index].is_sound(line, layout, roster) }
   claim readings.size == lines.size
   claim every index, line in lines { readings[index].is_sound(line, layout, roster) }
 
-  if not layout.has_stamp() { return }
-  speakers = speaker_keys(readings)
+  speakers = if layout.has_stamp() { speaker_keys(readings) } else { Set<Text>() }
+  has_own_lines = have_own_lines(readings, lines, layout)
   for index, line in lines {
     if readings[index].speaker() is not none or readings[index].doubt is not none { continue }
-    name = near_misses.slipped_name(line, layout, roster, speakers) else continue
+    name = near_misses.slipped_name(line, layout, roster, speakers)
+      else near_misses.plain_name(line, layout, roster, has_own_lines)
+      else continue
     readings[index].doubt = :other_layout(name)
   }
+}
+
+fn have_own_lines(readings: [Reading], lines: [Str], layout: Layout) -> Bool {
+  require readings.size == lines.size
+
+  var bare = 0, headers = 0
+  for index, line in lines {
+    some(:turn(_, header)) = readings[index].start else continue
+    headers += 1
+    if header.size == line.size { bare += 1 }
+  }
+
+  near_misses.have_own_lines(layout, bare, headers)
 }
 
 // Returns true if most of the turns have a day, or a date with no year. If they don't, the app

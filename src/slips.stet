@@ -35,6 +35,22 @@ internal fn Layout.names_but_for_time(self, line: Str) -> List<Str> {
   if recipients.all(((_, rest)) => slot.ends(rest).is_empty()) { [] } else { [name] }
 }
 
+// Returns the names that a line could have in "NAME. TEXT", if they needn't be in capitals. The
+// period may be a name's own too, as in "Bob Ray Jr. Hello".
+internal fn Layout.names_before_period(self, line: Str) -> List<Str> {
+  from line
+
+  if not (@needs_capitals() and @after_name.has(:mark("."))) { return [] }
+  start = blanks.skip(line)
+  var names = List<Str>()
+  for (name, _) in fields_before(start, @after_name) {
+    names.push(name)
+    names.push(start.first_bytes(name.size + 1))
+  }
+
+  names
+}
+
 fn Layout.slot_in(self, pieces: [Piece]) -> Slot? {
   from pieces
 

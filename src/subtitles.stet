@@ -112,6 +112,12 @@ pub fn read(sources: [Source], layout: Layout, roster: Roster?) -> List<Line> {
   var lines = sources.map(source => read_line(source, layout, census, roster))
   missed = near_misses.find(unread(sources, lines), layout, census, roster, is_dated: false)
   repeats_names = names_one_speaker_running(lines)
+  has_own_lines = near_misses.have_own_lines(
+    layout,
+    bare: lines.count(line => line.heading is not none and line.words.is_empty()),
+    headers: lines.count(line => line.heading is not none),
+  )
+
   var latest: Timing? = none, is_preamble = true
   for index, source in sources {
     edit line = lines[index]
@@ -125,6 +131,9 @@ pub fn read(sources: [Source], layout: Layout, roster: Roster?) -> List<Line> {
       line.doubt = :kept_as_text
     } else if may_change_speaker(source, line, opens_cue and (is_preamble or repeats_names)) {
       line.doubt = :doubtful_speaker
+    } else if line.heading is none
+        and near_misses.plain_name(source.plain.text, layout, roster, has_own_lines) is some(name) {
+      line.doubt = :other_layout(name)
     }
   }
 

@@ -1,6 +1,6 @@
 // A participant's name, where the layout asks for capitals or a time.
 
-import transcripts { Doubt, Transcript, parse }
+import transcripts { Doubt, Layout, Transcript, parse }
 
 const everyone: List<Text> = ["Jane Porter", "Mara Quinn"]
 
@@ -92,4 +92,23 @@ test "so it is before a period, where that's what closes a name" {
   person = each(Person.all)
   line = "{person.written.trim_suffix(".")}.{each("", " Yes.", " Well. No.")}"
   expect_noticed("JP. Where?\n", line, person, each(false, true))
+}
+
+test "it's flagged even if no line fits the layout that's passed" {
+  expect parse("Jane Porter\nWhere?", everyone, Layout("NAME")).doubts
+    == [flagged(1, "Jane Porter")]
+}
+
+test "a stranger's name isn't, nor a name within a sentence, nor a blank line" {
+  (talk, line) = (
+    each("JP\nWhere?\nMQ\nLeeds.\n", "JP. Where?\nMQ. Leeds.\n"),
+    each("Cy Young", "Cy Young. Yes.", "Mara Quinn knows.", "Ask Mara Quinn. She knows.", "\n"),
+  )
+
+  expect parse(talk + line, everyone + [""]).doubts.is_empty()
+}
+
+test "a name that already has a doubt keeps it" {
+  transcript = parse("Ann  0:03\nWhen?\nAnn  0:09\nSoon.\nWednesday", ["Ann", "Wednesday"])
+  expect transcript.doubts == [Doubt { line_number: 5, reason: :doubtful_divider }]
 }
