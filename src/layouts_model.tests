@@ -137,18 +137,19 @@ fn first_piece(pattern: Str) -> Str {
 }
 
 // The only dates and times that the lines have, longest first. stamps.tests tries the other forms.
-table Stamp   | written: Str    | placeholders: Str {
-  short_year  | "5 May 21 9:41" | "DATETIME TIME"
-  no_year     | "May 21 9:41"   | "DATETIME TIME"
-  dated       | "1/5/21 9:41"   | "DATETIME TIME"
-  span        | "0:03 - 9:41"   | "TIME"
-  with_am     | "9:41 Am"       | "TIME"
-  date        | "1/5/21"        | "DATE"
-  month_first | "May 21"        | "DATE"
-  abbreviated | "5 May."        | "DATE"
-  day         | "5 May"         | "DATE"
-  clock       | "9:41"          | "TIME"
-  offset      | "0:03"          | "TIME"
+table Stamp   | written: Str         | placeholders: Str {
+  evening     | "1/5/21 9:41 abends" | "DATETIME TIME"
+  short_year  | "5 May 21 9:41"      | "DATETIME TIME"
+  no_year     | "May 21 9:41"        | "DATETIME TIME"
+  dated       | "1/5/21 9:41"        | "DATETIME TIME"
+  span        | "0:03 - 9:41"        | "TIME"
+  with_am     | "9:41 Am"            | "TIME"
+  date        | "1/5/21"             | "DATE"
+  month_first | "May 21"             | "DATE"
+  abbreviated | "5 May."             | "DATE"
+  day         | "5 May"              | "DATE"
+  clock       | "9:41"               | "TIME"
+  offset      | "0:03"               | "TIME"
 }
 
 // `closing` is what follows the placeholder in the `whole` pattern.
@@ -160,6 +161,7 @@ fn is_next(stamp: Stamp, line: Str, whole: Str, closing: Str) -> Bool {
       is_after_bracket = before.ends_with("[") or before.ends_with("(")
       after_blanks(before).is_empty() or (is_after_bracket and is_in_brackets(whole, closing))
     }
+    :evening => rest.starts_with(" - ") or rest.starts_with("]")
     :day => not starts_letter(rest)
     :span => is_in_brackets(whole, closing)
     :with_am => not starts_letter(rest) and not is_before_words(whole, closing)

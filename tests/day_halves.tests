@@ -45,3 +45,29 @@ test "after a time with no date, it's words" {
   expect transcript.turns().size == 4 and transcript.doubts.is_empty()
   expect outline(transcript)[1] == "Bob @ 01:04> in the evening - after tea."
 }
+
+const parts: List<Text> = [
+  "π.μ.", "μ.μ.", "da manhã", "da tarde", "da noite", "da madrugada", "morgens", "mittags",
+  "abends", "nachts", "in the morning", "in the afternoon", "in the evening", "at night",
+]
+
+test "each ending is given as part of the time, whatever the date, the clock and the space" {
+  date = each("5/1/21,", "05.01.2021", "5 May 21,", "Today at")
+  (clock, space) = (each("9:41", "12:00:05", "9.41"), each(" ", "\u{a0}", "\u{202f}"))
+  time = "{date} {clock}{space}{each(parts + ["a.{space}m.", "p.{space}m."])}"
+  header = each("{time} - N: ", "[{time}] N: ", "N [{time}]\n")
+  text = "{header.replace("N", "Ann")}a\n{header.replace("N", "Bob")}b\n"
+  expect outline(parse(text.repeat(2)))[..2] == ["Ann @ {time}> a", "Bob @ {time}> b"]
+}
+
+test "with no date before it, or anything else after it, a part of the day stays in the words" {
+  (time, rest) = each(
+    ("9:41", " - yes"),
+    ("5/1/21 9:41", " we left"),
+    ("5/1/21 9:41", "-ish"),
+    ("5/1/21 9:41", ""),
+  )
+  words = "{each(parts)}{rest}"
+  expect outline(parse("Bob {time} {words}", layout: Layout("NAME TIME TEXT")))
+    == ["Bob @ {time}> {words}"]
+}
