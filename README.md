@@ -106,6 +106,10 @@ Layouts are put together from what the text shows, so these are only examples.
 
 A time may have a fraction, as in `00:04.500`, or a frame number, as in `00:00:04:12`. Within a header's square or round brackets it may be a span: two times joined by `-->`, `-` or `–`, with or without spaces. A turn's `time` is all of that, without the brackets. Outside brackets there are no spans, so in `Ann 9:41 - 10:30 suits me` her words start with 10:30.
 
+A time may end with a half of the day, such as `PM`, `p.m.` or the Spanish `p. m.`, whose space may be U+00A0 or U+202F. After a date and a time, these end the time too, if ` - ` or `]` follows: `π.μ.`, `μ.μ.`, `da manhã`, `da tarde`, `da noite`, `da madrugada`, `morgens`, `mittags`, `abends`, `nachts`, `in the morning`, `in the afternoon`, `in the evening` and `at night`. The limits are:
+- Any other may be taken for a name, or part of one, with no doubt. So may one of these with no date before it, or something else after it, as in `9:41 μ.μ. - Ann: hi`.
+- Words that look the same go to the time, so `Bob 5/1/21 9:41 in the evening - after tea` loses `in the evening` from its words. With no date, it keeps them.
+
 A time may end with one zone, which is given as part of it:
 - `UTC` or `GMT`, touching the time or after one space, or `Z` or an offset like `+01:00`, touching it.
 - After one space, as a whole word in capitals: `EST`, `EDT`, `CST`, `CDT`, `MST`, `MDT`, `PST`, `PDT`, `BST`, `CET`, `CEST`, `IST`, `JST`, `AEST` or `AEDT`. `EST2` and `EST-support` are other words.
@@ -152,7 +156,7 @@ If you know the layout, or the guess is wrong, pass `layout: transcripts.Layout(
 
 Lines end with LF or CR LF, or with CR in a text that has no LF. The limit is that a CR alone ends no line in a text that also has an LF. So a file of CRs with one LF at its end is a single line, and with a list it's all the first speaker's turn, with no doubt.
 
-Numeric dates work in any language, but the names of months and days, and the words that give away a label, a notice or an aside, are English.
+Numeric dates work in any language, and the halves of the day in some, but the names of months and days, and the words that give away a label, a notice or an aside, are English.
 
 ## Subtitles
 A WebVTT or SRT file, such as Zoom or Teams writes, is read as whole turns. Each lists its `cues`, with the `start` and `end` as they're written, and this turn's words as their `text`. A turn's `text` is those words joined by spaces, so you can find when a quote was said, even if it runs over several cues:
@@ -259,7 +263,7 @@ These take as given which lines are a cue's words, and what's left of each witho
 
 ## What's only tested
 - All of the guessing: which layout is chosen, whether timed lines name anybody, whether times are taken out of the words, which lines are just a date and a time, which unlisted names are speakers, and what's a notice, a divider or an aside. So is the text of a notice, and the day that's read from a divider.
-- The matcher: which lines fit a pattern, where the header ends, and which parts of it are the name, the recipient and the time. So it isn't proved that a time is given whole. The matcher is compared with a plain model of the pattern rules above, on generated patterns and damaged headers with 11 spellings of a date or a time, and one zone. Generated conversations in 16 layouts are read back, and so are generated times with fractions, frames, spans, zones and short years, first words that resemble a time, and names that are spelled like a zone. The samples were written by hand, and not exported from the apps.
+- The matcher: which lines fit a pattern, where the header ends, and which parts of it are the name, the recipient and the time. So it isn't proved that a time is given whole. The matcher is compared with a plain model of the pattern rules above, on generated patterns and damaged headers with 12 spellings of a date or a time, and one zone. Generated conversations in 16 layouts are read back, and so are generated times with fractions, frames, spans, zones and short years, first words that resemble a time, and names that are spelled like a zone. The samples were written by hand, and not exported from the apps.
 - In subtitles: recognizing the file, its timing lines, labels and blocks, dropping tags and decoding, which line a turn starts at, how its words are shared among its cues and what their times are, and which unnamed lines are flagged. Drawn files are read back and compared with the cues that they were written from. These samples were written by hand too.
 - That a header in another layout is flagged, on every mix of two out of 10 layouts. A stranger's single line can pass unflagged, as `Cy - yes` is no different from `Paris - France`.
 - Which spellings differ only in case or spacing, and so count as one name, and when an `@` or a `+` is a rank.

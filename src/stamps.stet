@@ -84,10 +84,18 @@ const day_halves_after: List<Text> = [
   "p. m.",
   "a.\u{a0}m.",
   "p.\u{a0}m.",
+  "a.\u{202f}m.",
+  "p.\u{202f}m.",
   "vorm.",
   "nachm.",
   "ص",
   "م",
+]
+
+// Most of these may be words too, so they end a time only as a chat export has them.
+const day_parts: List<Text> = [
+  "π.μ.", "μ.μ.", "da manhã", "da tarde", "da noite", "da madrugada", "morgens", "mittags",
+  "abends", "nachts", "in the morning", "in the afternoon", "in the evening", "at night",
 ]
 
 const day_halves_before: List<Text> = [
@@ -164,9 +172,15 @@ fn after_numbered_date(text: Str, year_digits: Int = 4) -> Str? {
 // Only a date before it tells the time 21.41 from a number, or an offset from a phone number.
 fn after_time_of_date(text: Str, place: Place = :elsewhere, weak_zones: Bool = true) -> Str? {
   clock = try (read_clock(text, ":", place) else read_clock(text, ".", place))
+  if after_day_part(clock.rest) is some(rest) { return rest }
   if after_zone(clock.rest, place, weak_zones) is some(rest) { return rest }
   if not (weak_zones and clock.has_seconds) { return clock.rest }
   after_time_offset(clock.rest, place) else clock.rest
+}
+
+fn after_day_part(text: Str) -> Str? {
+  rest = try after_word(skip_space(text), day_parts)
+  if rest.starts_with(" - ") or rest.starts_with("]") { rest } else { none }
 }
 
 fn after_time(text: Str, place: Place = :elsewhere, weak_zones: Bool = true) -> Str? {
