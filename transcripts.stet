@@ -14,9 +14,11 @@ import ./src/inference
 import ./src/interruptions
 import ./src/layouts
 import ./src/lines as line_splitting
+import ./src/near_misses
 import ./src/opening_times
 import ./src/reading { Reading, Start }
 import ./src/rosters { Roster }
+import ./src/stamps
 import ./src/subtitles { Heading, Line }
 
 // `Layout("[TIME] NAME: TEXT")` makes one from a pattern, and `pattern` gives that back.
@@ -138,6 +140,28 @@ pub fn parse(text: Str, participants: List<Text>? = none, layout: Layout? = none
     if not result.is_subtitles and result.layout is some(found) and found.fits(line) {
       result.entries.any(entry => entry.line_number == index + 1 and entry.kind is :turn(_))
         or result.doubts.any(doubt => doubt.line_number == index + 1)
+    }
+  }
+
+  // A participant's header with a slip in its time, or their name where a header would have a line
+  // to itself, never joins another's turn without a doubt.
+  claim every index, line in text_lines {
+    if not result.is_subtitles
+        and result.layout is some(found)
+        and near_misses.owes_doubt(line, found, listed) {
+      starts_turn(result.entries, index + 1)
+        or result.doubts.any(doubt => doubt.line_number == index + 1)
+    }
+  }
+
+  // A notice starts with a day, or a date with no year, only if most turns have one too.
+  claim every entry in result.entries {
+    if entry.kind is :notice(_) {
+      result.layout is some(found)
+        and 1 <= entry.line_number <= text_lines.size
+        and if stamps.starts_without_year(text_lines[entry.line_number - 1]) {
+          reading.most_lack_years(reading.read(text_lines, found, listed))
+        }
     }
   }
 

@@ -48,10 +48,30 @@ pub fn find(
   found
 }
 
+// Returns true for a line that would be a participant's header but for its time, or, in a layout
+// with no TEXT, is just a participant's name.
+pub spec fn owes_doubt(line: Str, layout: Layout, roster: Roster?) -> Bool {
+  has_slip(line, layout, roster)
+    or (not layout.pattern.ends_with("TEXT") and is_plain_name(line, roster))
+}
+
+spec fn has_slip(line: Str, layout: Layout, roster: Roster?) -> Bool {
+  opaque
+
+  roster is some(list) and any name in layout.names_but_for_time(line) { list.knows(name) }
+}
+
+spec fn is_plain_name(line: Str, roster: Roster?) -> Bool {
+  opaque
+
+  roster is some(list) and not blanks.trim(line).is_empty() and list.knows(blanks.trim(line))
+}
+
 // Returns the name in a line that only its time keeps from being a header, if that's a
 // participant's, or has its key among `speakers`.
 pub fn slipped_name(line: Str, layout: Layout, roster: Roster?, speakers: Set<Text>) -> Str? {
   from line
+  claim if has_slip(line, layout, roster) { result is not none }
 
   found = try layout.names_but_for_time(line).first_where(
     name => is_listed(name, roster) or speakers.has(names.key(names.without_rank(name)))
@@ -69,6 +89,7 @@ pub fn have_own_lines(layout: Layout, bare: Int, headers: Int) -> Bool {
 // else the layout asks for.
 pub fn plain_name(line: Str, layout: Layout, roster: Roster?, has_own_lines: Bool) -> Str? {
   from line
+  claim if has_own_lines and is_plain_name(line, roster) { result is not none }
 
   text = blanks.trim(line)
   if roster is none or text.is_empty() { return none }

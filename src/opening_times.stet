@@ -18,7 +18,8 @@ pub fn reread(
   from lines
   require readings.size == lines.size
   claim if result is some((timed, timed_readings)) {
-    timed_readings.size == lines.size
+    timed_readings == reading.read(lines, timed, roster)
+      and timed_readings.size == lines.size
       and every index, line in lines { timed_readings[index].is_sound(line, timed, roster) }
   }
 

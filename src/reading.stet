@@ -96,34 +96,68 @@ pub spec fn owes_turn(line: Str, layout: Layout, roster: Roster?) -> Bool {
     and not line[..header.size].ends_with(": \u{200e}")
 }
 
+pub spec fn Reading.is_noticed(self) -> Bool { @start is some(:turn(_, _)) or @doubt is not none }
+
+pub spec fn Reading.keeps_plan(self, line: Str) -> Bool {
+  not (@start is some(:interruption(:notice(_, _))) and stamps.starts_without_year(line))
+}
+
 pub fn read(lines: [Str], layout: Layout, roster: Roster?) -> List<Reading> {
   from lines
   claim result.size == lines.size
   claim every index, line in lines { result[index].is_sound(line, layout, roster) }
+  claim every index, line in lines {
+    if near_misses.owes_doubt(line, layout, roster) { result[index].is_noticed() }
+  }
+
+  claim most_lack_years(result) or every index, line in lines { result[index].keeps_plan(line) }
 
   census = Census(lines, layout)
   var readings = lines.map(line => read_header(line, layout, census, roster))
+  spec headers = readings
   has_plans = not most_lack_years(readings)
   if has_plans and layout.has_leading_stamp() { reject_plans(edit readings, lines, layout, roster) }
   timing = timing_of(readings)
   missed = near_misses.find(unread(lines, readings), layout, census, roster, timing == :dated)
   read_other_lines(edit readings, lines, layout, timing, has_plans, missed)
   flag_slips(edit readings, lines, layout, roster)
+  proof if not has_plans { same_counts(headers, readings) }
   readings
+}
+
+proof fn same_counts(before: [Reading], after: [Reading]) {
+  require before.size == after.size
+  require every at, reading in before { keeps_turn_and_doubt(reading, after[at]) }
+  claim before.count(is_turn) == after.count(is_turn)
+  claim before.count(is_yearless_turn) == after.count(is_yearless_turn)
+
+  if before.size > 0 {
+    same_counts(before[..before.size - 1], after[..after.size - 1])
+  }
 }
 
 // Flags the headers with a slip in their time, and participants' plain names. This comes last, as
 // any other doubt is kept.
 fn flag_slips(edit readings: List<Reading>, lines: [Str], layout: Layout, roster: Roster?) {
   require readings.size == lines.size
-  proved require every index, line in lines { readings[index].is_sound(line, layout, roster) }
   claim readings.size == lines.size
-  claim every index, line in lines { readings[index].is_sound(line, layout, roster) }
+  claim every index, after in readings {
+    before = (old readings)[index]
+    after.start == before.start and (after == before or not before.is_noticed())
+  }
+
+  claim every index, line in lines {
+    if near_misses.owes_doubt(line, layout, roster) { readings[index].is_noticed() }
+  }
 
   speakers = if layout.has_stamp() { speaker_keys(readings) } else { Set<Text>() }
   has_own_lines = have_own_lines(readings, lines, layout)
   for index, line in lines {
-    if readings[index].speaker() is not none or readings[index].doubt is not none { continue }
+    invariant every at in 0..index {
+      if near_misses.owes_doubt(lines[at], layout, roster) { readings[at].is_noticed() }
+    }
+
+    if is_turn(readings[index]) or readings[index].doubt is not none { continue }
     name = near_misses.slipped_name(line, layout, roster, speakers)
       else near_misses.plain_name(line, layout, roster, has_own_lines)
       else continue
@@ -146,13 +180,14 @@ fn have_own_lines(readings: [Reading], lines: [Str], layout: Layout) -> Bool {
 
 // Returns true if most of the turns have a day, or a date with no year. If they don't, the app
 // didn't write a line that starts with one, such as "Saturday 10:30 - football". That's a plan.
-fn most_lack_years(readings: [Reading]) -> Bool {
-  yearless = readings.count(
-    reading => reading.start is some(:turn(_, header))
-      and header.stamp is some(stamp)
-      and stamp.lacks_year()
-  )
-  yearless > readings.count(reading => reading.speaker() is not none) / 2
+pub fn most_lack_years(readings: [Reading]) -> Bool {
+  readings.count(is_yearless_turn) > readings.count(is_turn) / 2
+}
+
+fn is_turn(reading: Reading) -> Bool { reading.start is some(:turn(_, _)) }
+
+fn is_yearless_turn(reading: Reading) -> Bool {
+  reading.start is some(:turn(_, header)) and header.stamp is some(stamp) and stamp.lacks_year()
 }
 
 // Takes back the turns that plans start, unless they're a participant's, or those of someone who
@@ -162,6 +197,7 @@ fn reject_plans(edit readings: List<Reading>, lines: [Str], layout: Layout, rost
   proved require every index, line in lines { readings[index].is_sound(line, layout, roster) }
   claim readings.size == lines.size
   claim every index, line in lines { readings[index].is_sound(line, layout, roster) }
+  claim every index, after in readings { after == (old readings)[index] or after.start is none }
 
   var plans = Set<Size>()
   for index, line in lines {
@@ -175,7 +211,7 @@ fn reject_plans(edit readings: List<Reading>, lines: [Str], layout: Layout, rost
     header = layout.header(line) else continue
     name = names.without_rank(header.name)
     is_known = rosters.is_listed(header.name, roster) or others.has(names.key(name))
-    if not (is_known and readings[index].speaker() is not none) {
+    if not (is_known and is_turn(readings[index])) {
       readings[index] = Reading { doubt: :rejected_name(name) }
     }
   }
@@ -217,7 +253,7 @@ pub fn read_without_layout(lines: [Str]) -> List<Reading> {
 
 pub fn read_header(line: Str, layout: Layout, census: Census, roster: Roster?) -> Reading {
   from line
-  claim result.is_sound(line, layout, roster)
+  claim result.is_sound(line, layout, roster) and result.start is not some(:interruption(_))
 
   header = layout.header(line) else return Reading {}
   if notices.is_marked_by_app(line, header) { return Reading { doubt: :doubtful_notice } }
@@ -258,6 +294,9 @@ fn read_other_lines(
   claim every index, line in lines { readings[index].cuts_within(line) }
   claim every index, line in lines { readings[index].flags_speech(line, layout) }
   claim every index, after in readings { keeps_turn_and_doubt((old readings)[index], after) }
+  claim every index, line in lines {
+    if has_plans and (old readings)[index].keeps_plan(line) { readings[index].keeps_plan(line) }
+  }
 
   var is_last = true
   for index in reverse 0..lines.size {
