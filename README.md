@@ -64,7 +64,7 @@ A line with no time that ends a message and starts with an ornament, such as `!!
 A line that starts with a day, or a date with no year, such as `Saturday 10:30 - football` or `[May 5, 9:41] tea`, starts no notice, unless more than half of the headers have such a date too. If it would have been one, it stays in the entry above, and is flagged as `:kept_as_text`. If it fits the layout, as `Sunday 14:00 - Lunch: at Mum's` may, it starts a turn only for a participant, or for someone who has another header without such a date. Otherwise it stays, and is flagged as `:rejected_name`. None of this changes what's a divider. The limits are:
 - A line like that `Lunch` one counts among the headers. So if they outnumber a short chat's real ones, they're turns, and the rest may be notices.
 - A date with a year still makes a notice, as in `Saturday, 2 January 2021 10:30 - football`. So does one that follows the time, as in `10:30 1/2 of us can't come`.
-- A name that starts with a day is taken for one, so `Wednesday Addams has left` stays in the entry above, and is flagged.
+- A name that starts with a day is taken for one, so `Wednesday Addams has left` stays in the entry above, and is flagged. But where the name comes first in the layout, as in `NAME TIME` or `NAME: TEXT`, Wednesday may speak like anyone else.
 
 A line that only its time keeps from being a header, such as `[00:7] Mara Quinn: In Leeds.`, starts no turn. It's flagged as `:other_layout` if it names a participant or someone who has a turn, unless it already has a doubt. Where the layout's time is in square or round brackets, anything within them may stand for it. Elsewhere, anything with no letters may. The limits are:
 - Outside brackets, a time with a letter in it may pass with no doubt, as in `OO:07 Ann: hi` or `1/5/21, 9:4 PM - Ann: hi`. So may the header of a stranger who has no turn, or one whose name has more than 15 words.
@@ -230,7 +230,9 @@ The rules below take the matcher's word. That's the code that says which lines f
 **The lines**
 - The entries' sources, put end to end, are exactly the text. Each is the whole lines from its own `line_number` up to the next entry's.
 - A layout that you pass is the one that's used. The doubts are in order, and no line has two.
-- Outside subtitles, a turn starts only at a line that fits the layout, and every line that fits starts a turn or is flagged. Flagging a header that doesn't fit is only tested, and some are missed (see REVIEWS.md).
+- Outside subtitles, a turn starts only at a line that fits the layout, and every line that fits starts a turn or is flagged. Apart from the next rule, flagging a header that doesn't fit is only tested, and some are missed (see REVIEWS.md).
+- Outside subtitles, a line starts a turn or is flagged if it would be a participant's header but for its time, or if it's just a participant's name and the layout has no `TEXT`. Finding the names that such a header could have is the matcher's job, and so is only tested. So is the reason that's given.
+- A line that starts with a day, or a date with no year, starts a notice only if more than half of the turns have such a date. Recognizing those dates is only tested, and so is which of these lines start turns or are flagged as `:kept_as_text`.
 - Unless the layout has `<NAME>`, a notice with no `time` is flagged if its first line has a letter or a digit. Which reason it's given is only tested.
 - `turns()` is all of the entries' turns, in order.
 
@@ -263,9 +265,10 @@ These take as given which lines are a cue's words, and what's left of each witho
 
 ## What's only tested
 - All of the guessing: which layout is chosen, whether timed lines name anybody, whether times are taken out of the words, which lines are just a date and a time, which unlisted names are speakers, and what's a notice, a divider or an aside. So is the text of a notice, and the day that's read from a divider.
-- The matcher: which lines fit a pattern, where the header ends, and which parts of it are the name, the recipient and the time. So it isn't proved that a time is given whole. The matcher is compared with a plain model of the pattern rules above, on generated patterns and damaged headers with 12 spellings of a date or a time, and one zone. Generated conversations in 16 layouts are read back, and so are generated times with fractions, frames, spans, zones and short years, first words that resemble a time, and names that are spelled like a zone. The samples were written by hand, and not exported from the apps.
+- The matcher: which lines fit a pattern, where the header ends, and which parts of it are the name, the recipient and the time. So it isn't proved that a time is given whole. The matcher is compared with a plain model of the pattern rules above, on generated patterns and damaged headers with 12 spellings of a date or a time, and one zone. Generated conversations in 16 layouts are read back, and so are generated times with fractions, frames, spans, zones and short years, first words that resemble a time, parts of the day, and names that are spelled like a zone. The samples were written by hand, and not exported from the apps.
 - In subtitles: recognizing the file, its timing lines, labels and blocks, dropping tags and decoding, which line a turn starts at, how its words are shared among its cues and what their times are, and which unnamed lines are flagged. Drawn files are read back and compared with the cues that they were written from. These samples were written by hand too.
 - That a header in another layout is flagged, on every mix of two out of 10 layouts. A stranger's single line can pass unflagged, as `Cy - yes` is no different from `Paris - France`.
+- That names with a title, an initial or a firm are whole, on drawn conversations in 16 layouts. That a slip in a time is flagged, on drawn slips in 18 layouts, also for someone who isn't listed. That a participant's name is flagged before a period, in subtitles, and among headers like `Ann:` that have their words below.
 - Which spellings differ only in case or spacing, and so count as one name, and when an `@` or a `+` is a rank.
 - What a name's initials are, which spellings in a header are initials, and that they count in choosing the layout. Generated conversations in 16 layouts read the same with initials as with full names.
 - That `spoken()` leaves out only what it should.

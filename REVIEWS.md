@@ -1,4 +1,5 @@
 # Reviews
+Each review describes the code at its own commit. The first one's bug 2 and the second one's bugs 1, 2, 3 and 5 have been fixed since, within the limits that README.md gives.
 
 ## 2027-01-09, at 5a39f85
 I ran about 130 handwritten texts through the demo, and through a caller that passes a layout. They covered chats in the style of WhatsApp, Slack, Discord, Telegram, LINE, IRC and Zoom, depositions, initials in most layouts and several scripts, initials that are also a word or part of a time, and pasted dialogues. The subtitles included files that were cut short or joined end to end. 3,000 jumbled texts caused no panic, and 16 kinds of large or hostile text, of up to 8 MB, each took under a second and grew about linearly. No line was ever lost from the entries.

@@ -96,9 +96,11 @@ pub spec fn owes_turn(line: Str, layout: Layout, roster: Roster?) -> Bool {
     and not line[..header.size].ends_with(": \u{200e}")
 }
 
+// A line is noticed if it starts a turn or is flagged.
 pub spec fn Reading.is_noticed(self) -> Bool { @start is some(:turn(_, _)) or @doubt is not none }
 
-pub spec fn Reading.keeps_plan(self, line: Str) -> Bool {
+// A line that starts with a day, or a date with no year, is kept if it starts no notice.
+spec fn Reading.keeps_plan(self, line: Str) -> Bool {
   not (@start is some(:interruption(:notice(_, _))) and stamps.starts_without_year(line))
 }
 
@@ -125,6 +127,7 @@ pub fn read(lines: [Str], layout: Layout, roster: Roster?) -> List<Reading> {
   readings
 }
 
+// Setting lines apart and flagging them leaves the turns as they were counted.
 proof fn same_counts(before: [Reading], after: [Reading]) {
   require before.size == after.size
   require every at, reading in before { keeps_turn_and_doubt(reading, after[at]) }
@@ -277,8 +280,8 @@ pub fn read_header(line: Str, layout: Layout, census: Census, roster: Roster?) -
   }
 }
 
-// Sets interruptions apart, and flags the `missed` headers. This goes backward, as a line is set
-// apart only if none of the turn's text comes after it.
+// Sets interruptions apart, except for plans, and flags the `missed` headers. This goes backward,
+// as a line is set apart only if none of the turn's text comes after it.
 fn read_other_lines(
   edit readings: List<Reading>,
   lines: [Str],
