@@ -214,6 +214,15 @@ pub fn parse(text: Str, participants: List<Text>? = none, layout: Layout? = none
     every index, line in lines { readings[index].is_sound(line, found, listed) }
   }
 
+  prove every line in readings {
+    if line.start is some(:turn(speaker, _)) and participants is some(list) {
+      match speaker {
+        :named(name) => list.has(name)
+        :unknown(name) => line.doubt == :unknown_name(name)
+      }
+    }
+  }
+
   Transcript {
     layout: chosen,
     entries: gather_entries(lines, readings),
