@@ -71,3 +71,17 @@ test "with no date before it, or anything else after it, a part of the day stays
   expect outline(parse("Bob {time} {words}", layout: Layout("NAME TIME TEXT")))
     == ["Bob @ {time}> {words}"]
 }
+
+test "a German date and time" {
+  transcript = parse("05.01.21 um 9:41 vorm. - Ann: Hallo\n05.01.21 um 1:05 nachm. - Bob: Ja")
+  expect transcript.layout?.pattern == "DATETIME - NAME: TEXT" and transcript.doubts.is_empty()
+  expect outline(transcript)
+    == ["Ann @ 05.01.21 um 9:41 vorm.> Hallo", "Bob @ 05.01.21 um 1:05 nachm.> Ja"]
+}
+
+test "a Korean one, whose half of the day comes first" {
+  transcript = parse("2021년 1월 5일 오후 9:41, Ann : hi\n2021년 1월 5일 오후 9:42, Bob : yo")
+  expect transcript.layout?.pattern == "DATETIME, NAME: TEXT" and transcript.doubts.is_empty()
+  expect outline(transcript)
+    == ["Ann @ 2021년 1월 5일 오후 9:41> hi", "Bob @ 2021년 1월 5일 오후 9:42> yo"]
+}

@@ -52,3 +52,13 @@ test "a phone number is no day, and no part of a time" {
   expect outline(parse("Ann 0:01 a\nBob 0:04 555-12-3456 is mine\nAnn 0:06 c"))[1]
     == "Bob @ 0:04> 555-12-3456 is mine"
 }
+
+test "a hearing's day is a divider too, and is flagged if it's bare" {
+  (line, is_bare) = each(("=== DAY 2 ===", false), ("DAY 2", true))
+  transcript = parse("--- Day changed to 06 Jan 2021\n21:41 <ann> hi\n{line}\n21:42 <bob> yo")
+  expect outline(transcript)
+    == ["day> 06 Jan 2021", "ann @ 21:41> hi", "day> DAY 2", "bob @ 21:42> yo"]
+  expect transcript.turns().map(turn => turn.day else "none") == ["06 Jan 2021", "DAY 2"]
+  expect transcript.doubts
+    == if is_bare { [Doubt { line_number: 3, reason: :doubtful_divider }] } else { [] }
+}

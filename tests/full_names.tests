@@ -1,6 +1,7 @@
 // A participant's name, where the layout asks for capitals or a time.
 
 import transcripts { Doubt, Layout, Transcript, parse }
+import ./helpers { outline }
 
 const everyone: List<Text> = ["Jane Porter", "Mara Quinn"]
 
@@ -43,6 +44,19 @@ test "where words follow the headers, a name is words" {
   )
 
   expect starts(transcript) == [1, 2] and transcript.doubts.is_empty()
+}
+
+test "it's flagged if most of the headers have their words below, and half isn't most" {
+  (last, is_most) = each(("Ann: And?", false), ("Ann:\nAnd?", true))
+  text = "Ann:\nWho came?\nMara Quinn\n{last}"
+  transcript = parse(text, ["Ann", "Mara Quinn"])
+  expect outline(transcript) == ["Ann> Who came?\nMara Quinn", "Ann> And?"]
+  expect transcript.doubts == if is_most { [flagged(3, "Mara Quinn")] } else { [] }
+
+  subtitles = parse("00:01.000 --> 00:02.000\n{text}", ["Ann", "Mara Quinn"])
+  expect subtitles.is_subtitles
+  expect outline(subtitles) == ["Ann @ 00:01.000 --> 00:02.000> Who came? Mara Quinn And?"]
+  expect subtitles.doubts == if is_most { [flagged(4, "Mara Quinn")] } else { [] }
 }
 
 // Each of these has its words below it. N stands for the name.

@@ -43,6 +43,15 @@ test "where most headers have no year, a notice needs none" {
   expect speakers(transcript) == ["Ann", "Bob", "Ann"] and transcript.doubts.is_empty()
 }
 
+test "half of the headers isn't most" {
+  half = "May 5, 9:41 - Ann: a\nMay 5, 9:42 - Cy left\n5/5/21, 9:43 - Ann: b"
+  expect outline(parse(half))[0] == "Ann @ May 5, 9:41> a\nMay 5, 9:42 - Cy left"
+  expect parse(half).doubts == [Doubt { line_number: 2, reason: :kept_as_text }]
+
+  most = parse("{half}\nMay 6, 9:00 - Ann: c")
+  expect outline(most)[1] == "notice @ May 5, 9:42> Cy left" and most.doubts.is_empty()
+}
+
 table Day     | written: Str {
   weekday     | "Saturday"
   shouted     | "SUNDAY,"

@@ -203,6 +203,15 @@ test "a voice is looked up in the list" {
   expect doubts(transcript) == [(14, :unknown_name("Bob"))]
 }
 
+test "an empty list makes every voice unknown" {
+  text = "WEBVTT\n\n00:01.000 --> 00:02.000\n<v Ann>Ready?\n\n00:02.000 --> 00:03.000\n<v Ann>Good."
+  transcript = read(text, [])
+  expect starts(transcript) == [1, 3] and transcript.turns()[0].cues.size == 2
+  expect outline(transcript)
+    == ["preamble> WEBVTT", "Ann (unknown) @ 00:01.000 --> 00:03.000> Ready? Good."]
+  expect doubts(transcript) == [(4, :unknown_name("Ann")), (7, :unknown_name("Ann"))]
+}
+
 test "a voice speaks whatever its name looks like" {
   name = each("Note", "and then he said", "- Ann", "12", "Ann left", "a: b")
   transcript = read(srt(["<v Bob>a", "<v {name}>May 5, 2021, 9:41"]))

@@ -41,3 +41,39 @@ test "an empty text has nothing in it" {
   transcript = parse("")
   expect transcript.entries.is_empty() and doubtful_lines(transcript).is_empty()
 }
+
+test "a chevron or a bar may follow the names, and be among the words too" {
+  (text, pattern, third) = each(
+    ("ann> hi\nbob> hello\nann> lunch? a > b\nbob> yes", "NAME> TEXT", "ann> lunch? a > b"),
+    ("Ann | hi\nBob | hello\nAnn | tea | coffee\nBob | yes", "NAME | TEXT", "Ann> tea | coffee"),
+  )
+
+  transcript = parse(text)
+  expect transcript.layout?.pattern == pattern and transcript.doubts.is_empty()
+  expect transcript.turns().size == 4 and outline(transcript)[2] == third
+}
+
+test "a title, a plan, a slip, initials and a stranger in one chat" {
+  lines = [
+    "5/1/21, 9:41 μ.μ. - Dr. Lee: Plan",
+    "Saturday 10:30 - clinic",
+    "5/1/21, 9:4 - MQ: Yes?",
+    "5/1/21, 9:43 μ.μ. - MQ: Fine",
+    "5/1/21, 9:44 μ.μ. - Dr. Cole: Me too",
+  ]
+
+  ending = each("\n", "\r\n", "\r")
+  transcript = parse(lines.join(ending), ["Dr. Lee", "Mara Quinn"])
+  expect transcript.layout?.pattern == "DATETIME - NAME: TEXT"
+  expect outline(transcript) == [
+    "Dr. Lee @ 5/1/21, 9:41 μ.μ.> Plan{ending}{lines[1]}{ending}{lines[2]}",
+    "Mara Quinn @ 5/1/21, 9:43 μ.μ.> Fine",
+    "Dr. Cole (unknown) @ 5/1/21, 9:44 μ.μ.> Me too",
+  ]
+
+  expect transcript.doubts == [
+    Doubt { line_number: 2, reason: :kept_as_text },
+    Doubt { line_number: 3, reason: :other_layout("MQ") },
+    Doubt { line_number: 5, reason: :unknown_name("Dr. Cole") },
+  ]
+}
