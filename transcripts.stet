@@ -19,7 +19,7 @@ import ./src/opening_times
 import ./src/reading { Reading, Start }
 import ./src/rosters { Roster }
 import ./src/stamps
-import ./src/subtitles { Heading, Line }
+import ./src/subtitles { Attribution, CueReading }
 
 // `Layout("[TIME] NAME: TEXT")` makes one from a pattern, and `pattern` gives that back.
 pub type Layout = layouts.Layout
@@ -268,94 +268,100 @@ fn parse_subtitles(lines: [Str], roster: Roster?, passed: Layout?) -> Transcript
 
   sources = subtitles.prepare(lines)
   layout = passed else subtitles.infer(sources, roster)
-  read = match layout {
+  readings = match layout {
     some(known) => subtitles.read(sources, known, roster)
-    none => reading.read_without_layout(lines).map(line => Line { doubt: line.doubt })
+    none => reading.read_without_layout(lines).map(line => CueReading { doubt: line.doubt })
   }
 
-  prove every line in read {
-    if line.heading?.speaker is some(:named(name)) and roster is some(list) {
+  prove every line in readings {
+    if line.attribution?.speaker is some(:named(name)) and roster is some(list) {
       list.listed.has(name)
     }
   }
 
   Transcript {
     layout,
-    entries: gather_turns(lines, read),
-    doubts: gather_doubts(read.map(line => Reading { doubt: line.doubt })),
+    entries: gather_turns(lines, readings),
+    doubts: gather_doubts(readings.map(line => Reading { doubt: line.doubt })),
     is_subtitles: true,
   }
 }
 
-// Gathers subtitles into a preamble, and a turn for each change of heading.
-fn gather_turns(lines: [Str], read: [Line]) -> List<Entry> {
-  require read.size == lines.size
-  proved require every index, line in read {
+// Gathers subtitles into a preamble, and a turn for each change of attribution.
+fn gather_turns(lines: [Str], readings: [CueReading]) -> List<Entry> {
+  require readings.size == lines.size
+  proved require every index, line in readings {
     if line.cue is some(cue) {
       cue.first_line < index
     } else {
-      line.heading is none and line.words.is_empty()
+      line.attribution is none and line.words.is_empty()
     }
   }
 
   claim result.flat_map(entry => entry.source.bytes) == lines.flat_map(line => line.bytes)
-  claim are_numbered(result, lines) and are_gathered(result, read, lines.size)
+  claim are_numbered(result, lines) and are_gathered(result, readings, lines.size)
 
-  var entries = List<Entry>(), first = 0, heading: Heading? = none, after_words = 0
-  for index, line in read {
+  var entries = List<Entry>(), first = 0, attribution: Attribution? = none, after_words = 0
+  for index, line in readings {
     invariant first <= after_words <= index
-    invariant if heading is none { first == 0 } else { first < after_words }
+    invariant if attribution is none { first == 0 } else { first < after_words }
     invariant entries.flat_map(entry => entry.source.bytes)
       == lines[..first].flat_map(line => line.bytes)
-    invariant are_numbered(entries, lines[..first]) and are_gathered(entries, read, first)
-    invariant is_run(read, first, after_words, heading)
-    invariant every at in after_words..index { read[at].cue is none }
+    invariant are_numbered(entries, lines[..first]) and are_gathered(entries, readings, first)
+    invariant is_run(readings, first, after_words, attribution)
+    invariant every at in after_words..index { readings[at].cue is none }
     invariant if entries.last() is some(above) {
-      heading is not none and heading_of(above) != heading
+      attribution is not none and attribution_of(above) != attribution
     }
 
     cue = line.cue else continue
-    if line.heading is not none and line.heading != heading {
+    if line.attribution is not none and line.attribution != attribution {
       start = if cue.first_line >= after_words { cue.first_line } else { index }
       if start > first {
-        entries.push(subtitled_entry(lines, read, first, start, heading))
+        entries.push(subtitled_entry(lines, readings, first, start, attribution))
       }
 
       first = start
-      heading = line.heading
+      attribution = line.attribution
     }
 
     after_words = index + 1
   }
 
   if first < lines.size {
-    entries.push(subtitled_entry(lines, read, first, lines.size, heading))
+    entries.push(subtitled_entry(lines, readings, first, lines.size, attribution))
   }
 
   entries
 }
 
-fn subtitled_entry(lines: [Str], read: [Line], start: Size, end: Size, heading: Heading?) -> Entry {
-  proved require start < end <= lines.size and read.size == lines.size
-  proved require every line in read {
+fn subtitled_entry(
+  lines: [Str],
+  readings: [CueReading],
+  start: Size,
+  end: Size,
+  attribution: Attribution?,
+) -> Entry {
+  proved require start < end <= lines.size and readings.size == lines.size
+  proved require every line in readings {
     if line.cue is none { line.words.is_empty() }
   }
 
-  claim result.line_number == start + 1 and heading_of(result) == heading
+  claim result.line_number == start + 1 and attribution_of(result) == attribution
   claim result.source.bytes == lines[start..end].flat_map(line => line.bytes)
-  claim has_words(result, read[start..end])
+  claim has_words(result, readings[start..end])
 
   proof joined_bytes(lines[start..end])
   (line_number, source) = (start + 1, lines[start..end].join(""))
-  header = heading else return Entry { line_number, source, kind: :preamble }
-  cues = gather_cues(read[start..end])
+  named = attribution else return Entry { line_number, source, kind: :preamble }
+  cues = gather_cues(readings[start..end])
   var text = ""
   for cue in cues { add_words(edit text, cue.text) }
 
   turn = Turn {
     line_number,
-    speaker: header.speaker,
-    recipient: header.recipient,
+    speaker: named.speaker,
+    recipient: named.recipient,
     time: cues.first().map(opening => "{opening.start} --> {cues[cues.size - 1].end}"),
     day: none,
     text,
@@ -365,15 +371,15 @@ fn subtitled_entry(lines: [Str], read: [Line], start: Size, end: Size, heading: 
   Entry { line_number, source, kind: :turn(turn) }
 }
 
-fn gather_cues(read: [Line]) -> List<Cue> {
-  proved require every line in read {
+fn gather_cues(readings: [CueReading]) -> List<Cue> {
+  proved require every line in readings {
     if line.cue is none { line.words.is_empty() }
   }
 
-  claim words_of_cues(result) == words_of_lines(read)
+  claim words_of_cues(result) == words_of_lines(readings)
 
   var cues = List<Cue>(), latest: Size? = none
-  for line in read {
+  for line in readings {
     cue = line.cue else continue
     if latest == cue.first_line {
       add_words(edit cues[cues.size - 1].text, line.words)
@@ -394,38 +400,41 @@ fn add_words(edit text: Text, words: Str) {
   text.add(words)
 }
 
-spec fn follows_lines(transcript: Transcript, read: [Line]) -> Bool {
-  are_gathered(transcript.entries, read, read.size) and every index, line in read {
+spec fn follows_lines(transcript: Transcript, readings: [CueReading]) -> Bool {
+  are_gathered(transcript.entries, readings, readings.size) and every index, line in readings {
     if line.doubt is some(reason) {
       transcript.doubts.has(Doubt { line_number: index + 1, reason })
     }
   }
 }
 
-// Each entry has the words of its own lines, and one heading, which isn't that of the entry above.
-spec fn are_gathered(entries: [Entry], read: [Line], line_count: Int) -> Bool {
+// Each entry has the words of its own lines, and one attribution, unlike that of the entry above.
+spec fn are_gathered(entries: [Entry], readings: [CueReading], line_count: Int) -> Bool {
   every at, entry in entries {
     (start, end) = (entry.line_number - 1, first_line(entries, at + 1, line_count))
-    0 <= start < end <= read.size
-      and has_words(entry, read[start..end])
-      and is_run(read, start, end, heading_of(entry))
-      and (at == 0 or (entry.kind is :turn(_) and heading_of(entries[at - 1]) != heading_of(entry)))
+    0 <= start < end <= readings.size
+      and has_words(entry, readings[start..end])
+      and is_run(readings, start, end, attribution_of(entry))
+      and (at == 0
+        or (entry.kind is :turn(_) and attribution_of(entries[at - 1]) != attribution_of(entry)))
   }
 }
 
 // Returns true if these lines have no header but this one, and have it unless they're the preamble.
-spec fn is_run(read: [Line], start: Int, end: Int, heading: Heading?) -> Bool {
-  0 <= start <= end <= read.size
-    and (every at in start..end { read[at].heading is none or read[at].heading == heading })
-    and (heading is none or any at in start..end { read[at].heading == heading })
+spec fn is_run(readings: [CueReading], start: Int, end: Int, attribution: Attribution?) -> Bool {
+  0 <= start <= end <= readings.size
+    and (every at in start..end {
+      readings[at].attribution is none or readings[at].attribution == attribution
+    })
+    and (attribution is none or any at in start..end { readings[at].attribution == attribution })
 }
 
-spec fn heading_of(entry: Entry) -> Heading? {
+spec fn attribution_of(entry: Entry) -> Attribution? {
   :turn(turn) = entry.kind else return none
-  Heading { speaker: turn.speaker, recipient: turn.recipient }
+  Attribution { speaker: turn.speaker, recipient: turn.recipient }
 }
 
-spec fn has_words(entry: Entry, read: [Line]) -> Bool {
+spec fn has_words(entry: Entry, readings: [CueReading]) -> Bool {
   :turn(turn) = entry.kind else return entry.kind is :preamble
   turn.line_number == entry.line_number
     and turn.day is none
@@ -434,13 +443,13 @@ spec fn has_words(entry: Entry, read: [Line]) -> Bool {
         and time.bytes
           == turn.cues[0].start.bytes + " --> " + turn.cues[turn.cues.size - 1].end.bytes
     }
-    and turn.text.bytes == words_of_lines(read)
+    and turn.text.bytes == words_of_lines(readings)
     and turn.text.bytes == words_of_cues(turn.cues)
 }
 
-spec fn words_of_lines(read: [Line]) -> [u8] {
-  last = read.last() else return []
-  spaced(words_of_lines(read[..read.size - 1]), last.words.bytes)
+spec fn words_of_lines(readings: [CueReading]) -> [u8] {
+  last = readings.last() else return []
+  spaced(words_of_lines(readings[..readings.size - 1]), last.words.bytes)
 }
 
 spec fn words_of_cues(cues: [Cue]) -> [u8] {

@@ -6,11 +6,11 @@ import unicode
 import ./blanks
 
 // `first_line` is the index of the cue's label, or else of its timing line.
-pub data Timing { first_line: Size, start: Str, end: Str }
+pub data CueTimes { first_line: Size, start: Str, end: Str }
 
 // `cue` is the cue whose words a line is. A stray line is in no cue or block, so it's taken for
 // more of the cue above, if there is one.
-pub data Role { cue: Timing? = none, is_stray: Bool = false }
+pub data Role { cue: CueTimes? = none, is_stray: Bool = false }
 
 // What a line is part of. The frame is a label, or a block that's nobody's words.
 type Block = gap | frame | words | stray
@@ -46,14 +46,14 @@ pub fn read(lines: [Str]) -> List<Role> {
 
   opening = lines.find_where(line => not blanks.is_all_blank(line))
   is_webvtt = are_webvtt(lines)
-  var roles = List<Role>(), cue: Timing? = none, block = Block.gap, label: Size? = none
+  var roles = List<Role>(), cue: CueTimes? = none, block = Block.gap, label: Size? = none
   for index, line in lines {
     invariant roles.size == index and every at, role in roles { role.is_sound(lines, at) }
     invariant if cue is some(above) { above.first_line < index }
     invariant if label is some(at) { at < index }
 
     if read_timing(line) is some((start, end)) {
-      cue = Timing { first_line: label else index, start, end }
+      cue = CueTimes { first_line: label else index, start, end }
       label = none
       block = :words
       roles.push(Role {})

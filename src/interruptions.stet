@@ -16,11 +16,11 @@ pub type Interruption = notice(time: Text?, header_size: Size) | day_divider(Tex
 pub data Finding { interruption: Interruption? = none, doubt: Reason? = none }
 
 // What most of a file's headers say about when they were written.
-pub type Timing = untimed | time_only | dated
+pub type Dating = untimed | time_only | dated
 
 // What's around a line.
 pub data Context {
-  timing: Timing,
+  dating: Dating,
   is_last: Bool,         // Only blank lines come between it and the next entry, or the end.
   is_first_text: Bool,   // It's the first text after a header that has a line to itself.
   is_after_blank: Bool,  // The line above is blank, or there's none.
@@ -44,7 +44,7 @@ pub fn read(line: Str, layout: Layout, context: Context) -> Finding {
   if read_stamped(line, layout) is some(finding) { return finding }
 
   // An app that dates each message dates its notices too, so this is someone's text.
-  if context.timing == :dated { return Finding {} }
+  if context.dating == :dated { return Finding {} }
 
   if notices.is_ornamented(text, layout) {
     if not context.is_last { return Finding { doubt: :kept_as_text } }
@@ -77,7 +77,7 @@ fn read_divider(text: Str, context: Context) -> Finding? {
 
   if context.is_first_text and divider.form != :decorated { return none }
   interruption = Interruption.day_divider(divider.day)
-  match confidence(divider.form, context.timing, context.is_after_blank) {
+  match confidence(divider.form, context.dating, context.is_after_blank) {
     :sure => Finding { interruption }
     :doubtful => Finding { interruption, doubt: :doubtful_divider }
     :unlikely => none
@@ -87,7 +87,7 @@ fn read_divider(text: Str, context: Context) -> Finding? {
 type Confidence = sure | doubtful | unlikely
 
 // People end messages with dates too. A chat needs dividers most when its headers have only a time.
-table confidence(form: dividers.Form, timing: Timing, is_after_blank: Bool) -> Confidence {
+table confidence(form: dividers.Form, dating: Dating, is_after_blank: Bool) -> Confidence {
   :decorated | :dated     | _     => :doubtful
   :decorated | _          | _     => :sure
   :full_date | :time_only | true  => :sure

@@ -3,7 +3,7 @@
 import ./blanks
 import ./census { Census }
 import ./doubts { Reason }
-import ./interruptions { Context, Interruption, Timing }
+import ./interruptions { Context, Interruption, Dating }
 import ./layouts { Header, Layout }
 import ./names
 import ./near_misses
@@ -119,9 +119,9 @@ pub fn read(lines: [Str], layout: Layout, roster: Roster?) -> List<Reading> {
   spec headers = readings
   has_plans = not most_lack_years(readings)
   if has_plans and layout.has_leading_stamp() { reject_plans(edit readings, lines, layout, roster) }
-  timing = timing_of(readings)
-  missed = near_misses.find(unread(lines, readings), layout, census, roster, timing == :dated)
-  read_other_lines(edit readings, lines, layout, timing, has_plans, missed)
+  dating = dating_of(readings)
+  missed = near_misses.find(unread(lines, readings), layout, census, roster, dating == :dated)
+  read_other_lines(edit readings, lines, layout, dating, has_plans, missed)
   flag_slips(edit readings, lines, layout, roster)
   proof if not has_plans { same_counts(headers, readings) }
   readings
@@ -286,7 +286,7 @@ fn read_other_lines(
   edit readings: List<Reading>,
   lines: [Str],
   layout: Layout,
-  timing: Timing,
+  dating: Dating,
   has_plans: Bool,
   missed: Map<Size, Text>,
 ) {
@@ -306,7 +306,7 @@ fn read_other_lines(
     if blanks.is_all_blank(lines[index]) { continue }
     if readings[index].start is none {
       context = Context {
-        timing,
+        dating,
         is_last,
         is_first_text: ends_with_bare_header(lines[..index], readings),
         is_after_blank: index == 0 or blanks.is_all_blank(lines[index - 1]),
@@ -343,7 +343,7 @@ fn ends_with_bare_header(lines: [Str], readings: [Reading]) -> Bool {
   readings[last].start is some(:turn(_, header)) and header.size == lines[last].size
 }
 
-fn timing_of(readings: [Reading]) -> Timing {
+fn dating_of(readings: [Reading]) -> Dating {
   dated = readings.count(
     reading => reading.start is some(:turn(_, header))
       and header.stamp is some(stamp)

@@ -1,7 +1,7 @@
 // Decides who each line of a subtitle file names, what its words are, and whether that's in doubt.
 
 import ./census { Census }
-import ./cues { Role, Timing }
+import ./cues { Role, CueTimes }
 import ./doubts { Reason }
 import ./inference
 import ./layouts { Layout }
@@ -14,13 +14,13 @@ import ./rosters { Roster }
 // A line before any layout is applied. `plain` is empty unless it's among a cue's words.
 pub data Source { role: Role, plain: Plain }
 
-// What a header gives. A turn runs until this changes.
-pub data Heading { speaker: Speaker, recipient: Text? }
+// Who is speaking, and to whom, as a header gives it. A turn runs until this changes.
+pub data Attribution { speaker: Speaker, recipient: Text? }
 
 // `cue` is none unless the line has a header or words.
-pub data Line {
-  cue: Timing? = none,
-  heading: Heading? = none,
+pub data CueReading {
+  cue: CueTimes? = none,
+  attribution: Attribution? = none,
   words: Text = "",
   doubt: Reason? = none,
 }
@@ -59,41 +59,41 @@ fn is_by_voice(layout: Layout) -> Bool { layout.pattern is "<v NAME>TEXT" | "<v 
 fn texts_of(sources: [Source]) -> List<Str> { sources.map(source => source.plain.text[..]) }
 
 // Returns true if a reading of the line keeps all of the rules below.
-pub spec fn Line.is_sound(self, source: Source, layout: Layout, roster: Roster?) -> Bool {
+pub spec fn CueReading.is_sound(self, source: Source, layout: Layout, roster: Roster?) -> Bool {
   if source.role.cue is none {
-    return @cue is none and @heading is none and @words.is_empty()
+    return @cue is none and @attribution is none and @words.is_empty()
   }
 
   @keeps_cue(source) and @follows_header(source.plain, layout, roster)
 }
 
 // A line is left out of its cue just if it has no header and no words.
-spec fn Line.keeps_cue(self, source: Source) -> Bool {
-  @cue == if @heading is none and @words.is_empty() { none } else { source.role.cue }
+spec fn CueReading.keeps_cue(self, source: Source) -> Bool {
+  @cue == if @attribution is none and @words.is_empty() { none } else { source.role.cue }
 }
 
 // The words are all that follows the line's own header. A header that isn't taken is flagged, and
 // so is a voice tag under another layout.
-spec fn Line.follows_header(self, plain: Plain, layout: Layout, roster: Roster?) -> Bool {
-  heading = @heading else {
+spec fn CueReading.follows_header(self, plain: Plain, layout: Layout, roster: Roster?) -> Bool {
+  attribution = @attribution else {
     has_header = plain.voice is not none or (not is_by_voice(layout) and layout.fits(plain.text))
     return @words == plain.text and (@doubt is not none or not has_header)
   }
 
-  if heading.speaker is :unknown(name) and @doubt != :unknown_name(name) { return false }
+  if attribution.speaker is :unknown(name) and @doubt != :unknown_name(name) { return false }
   if is_by_voice(layout) {
     return plain.voice is some(voice)
-      and reading.is_speaker_for(heading.speaker, voice, roster)
+      and reading.is_speaker_for(attribution.speaker, voice, roster)
       and @words == plain.text
   }
 
   layout.header(plain.text) is some(header)
-    and reading.is_speaker_for(heading.speaker, header.name, roster)
-    and heading.recipient == header.recipient
+    and reading.is_speaker_for(attribution.speaker, header.name, roster)
+    and attribution.recipient == header.recipient
     and @words == plain.text[header.size..]
 }
 
-pub fn read(sources: [Source], layout: Layout, roster: Roster?) -> List<Line> {
+pub fn read(sources: [Source], layout: Layout, roster: Roster?) -> List<CueReading> {
   from sources
   claim result.size == sources.size
   claim every index, source in sources { result[index].is_sound(source, layout, roster) }
@@ -109,21 +109,21 @@ pub fn read(sources: [Source], layout: Layout, roster: Roster?) -> List<Line> {
     Census(texts_of(sources), layout)
   }
 
-  var lines = sources.map(source => read_line(source, layout, census, roster))
-  missed = near_misses.find(unread(sources, lines), layout, census, roster, is_dated: false)
-  repeats_names = names_one_speaker_running(lines)
+  var readings = sources.map(source => read_line(source, layout, census, roster))
+  missed = near_misses.find(unread(sources, readings), layout, census, roster, is_dated: false)
+  repeats_names = names_one_speaker_running(readings)
   has_own_lines = near_misses.have_own_lines(
     layout,
-    bare: lines.count(line => line.heading is not none and line.words.is_empty()),
-    headers: lines.count(line => line.heading is not none),
+    bare: readings.count(line => line.attribution is not none and line.words.is_empty()),
+    headers: readings.count(line => line.attribution is not none),
   )
 
-  var latest: Timing? = none, is_preamble = true
+  var latest: CueTimes? = none, is_preamble = true
   for index, source in sources {
-    edit line = lines[index]
+    edit line = readings[index]
     opens_cue = line.cue is not none and line.cue != latest
     if opens_cue { latest = line.cue }
-    if line.heading is not none { is_preamble = false }
+    if line.attribution is not none { is_preamble = false }
     if line.doubt is not none { continue }
     if missed.get(index) is some(name) {
       line.doubt = :other_layout(name)
@@ -131,62 +131,62 @@ pub fn read(sources: [Source], layout: Layout, roster: Roster?) -> List<Line> {
       line.doubt = :kept_as_text
     } else if may_change_speaker(source, line, opens_cue and (is_preamble or repeats_names)) {
       line.doubt = :doubtful_speaker
-    } else if line.heading is none
+    } else if line.attribution is none
         and near_misses.plain_name(source.plain.text, layout, roster, has_own_lines) is some(name) {
       line.doubt = :other_layout(name)
     }
   }
 
-  lines
+  readings
 }
 
-fn may_change_speaker(source: Source, line: Line, should_have_name: Bool) -> Bool {
+fn may_change_speaker(source: Source, line: CueReading, should_have_name: Bool) -> Bool {
   if source.plain.has_other_voice { return true }
-  line.heading is none
+  line.attribution is none
     and (should_have_name or line.words.starts_with("- ") or line.words.starts_with(">>"))
 }
 
 // Returns true if two cues running name the same speaker. Such a file names whoever it can, so a
 // cue with no name may be anyone's.
-fn names_one_speaker_running(lines: [Line]) -> Bool {
-  var latest: Timing? = none, in_previous = Set<Speaker>(), in_latest = Set<Speaker>()
-  for line in lines {
+fn names_one_speaker_running(readings: [CueReading]) -> Bool {
+  var latest: CueTimes? = none, in_previous = Set<Speaker>(), in_latest = Set<Speaker>()
+  for line in readings {
     if line.cue is not none and line.cue != latest {
       latest = line.cue
       in_previous = replace(edit in_latest, Set())
     }
 
-    heading = line.heading else continue
-    if in_previous.has(heading.speaker) { return true }
-    in_latest.add(heading.speaker)
+    attribution = line.attribution else continue
+    if in_previous.has(attribution.speaker) { return true }
+    in_latest.add(attribution.speaker)
   }
 
   false
 }
 
-fn read_line(source: Source, layout: Layout, census: Census, roster: Roster?) -> Line {
+fn read_line(source: Source, layout: Layout, census: Census, roster: Roster?) -> CueReading {
   from source
   claim result.is_sound(source, layout, roster)
 
-  if source.role.cue is none { return Line {} }
+  if source.role.cue is none { return CueReading {} }
   text = source.plain.text[..]
-  var line = Line { cue: source.role.cue, words: text }
+  var line = CueReading { cue: source.role.cue, words: text }
   if not is_by_voice(layout) {
     found = reading.read_header(text, layout, census, roster)
     line.doubt = found.doubt
     if found.start is some(:turn(speaker, header)) {
-      line.heading = Heading { speaker, recipient: header.recipient }
+      line.attribution = Attribution { speaker, recipient: header.recipient }
       line.words = text[header.size..]
     } else if line.doubt is none and source.plain.voice is some(voice) {
       line.doubt = :other_layout(names.without_rank(voice))
     }
   } else if source.plain.voice is some(voice) {
     speaker = speaker_of(voice, roster)
-    line.heading = Heading { speaker, recipient: none }
+    line.attribution = Attribution { speaker, recipient: none }
     if speaker is :unknown(name) { line.doubt = :unknown_name(name) }
   }
 
-  if line.heading is none and text.is_empty() { line.cue = none }
+  if line.attribution is none and text.is_empty() { line.cue = none }
   line
 }
 
@@ -198,13 +198,13 @@ fn speaker_of(voice: Str, roster: Roster?) -> Speaker {
   if list.find(voice) is some(participant) { :named(participant) } else { :unknown(name) }
 }
 
-fn unread(sources: [Source], lines: [Line]) -> List<(Size, Str)> {
+fn unread(sources: [Source], readings: [CueReading]) -> List<(Size, Str)> {
   from sources
-  require lines.size == sources.size
+  require readings.size == sources.size
 
   var found = List<(Size, Str)>()
-  for index, line in lines {
-    if line.cue is not none and line.heading is none and line.doubt is none {
+  for index, line in readings {
+    if line.cue is not none and line.attribution is none and line.doubt is none {
       found.push((index, sources[index].plain.text))
     }
   }

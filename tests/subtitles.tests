@@ -2,7 +2,11 @@ import transcripts { Cue, Layout, Reason, Transcript, Turn, parse }
 import ./helpers { outline }
 
 // Parses a text, which has to read the same with CR LF, apart from its sources.
-fn read(text: Str, participants: List<Text>? = none, layout: Layout? = none) -> Transcript {
+fn parse_subtitles(
+  text: Str,
+  participants: List<Text>? = none,
+  layout: Layout? = none,
+) -> Transcript {
   transcript = parse(text, participants, layout)
   other = parse(text.replace("\n", "\r\n"), participants, layout)
   expect transcript.is_subtitles and other.is_subtitles
@@ -56,7 +60,7 @@ const zoom = """
   """
 
 test "Zoom's cues make whole turns" {
-  transcript = read(zoom)
+  transcript = parse_subtitles(zoom)
   expect transcript.layout?.pattern == "NAME: TEXT" and transcript.doubts.is_empty()
   expect starts(transcript) == [1, 3, 11]
   expect outline(transcript) == [
@@ -72,11 +76,11 @@ test "Zoom's cues make whole turns" {
     Cue { start: "00:00:09.000", end: "00:00:12.000", text: "or so. [laughs]" },
   ]
 
-  expect read(zoom, layout: Layout("NAME: TEXT")) == transcript
+  expect parse_subtitles(zoom, layout: Layout("NAME: TEXT")) == transcript
 }
 
 test "a list flags each header of a stranger" {
-  transcript = read(zoom, ["Ann Lee"])
+  transcript = parse_subtitles(zoom, ["Ann Lee"])
   expect starts(transcript) == [1, 3, 11]
   expect said(transcript) == [
     "Ann Lee> When did you move to Leeds?",
@@ -87,12 +91,13 @@ test "a list flags each header of a stranger" {
 }
 
 test "a list joins the spellings of a name into one turn" {
-  transcript = read(zoom.replace("Ann Lee: to", "ANN LEE: to"), ["Ann Lee", "Bob Stone"])
-  expect transcript.turns() == read(zoom).turns() and transcript.doubts.is_empty()
+  transcript = parse_subtitles(zoom.replace("Ann Lee: to", "ANN LEE: to"), ["Ann Lee", "Bob Stone"])
+  expect transcript.turns() == parse_subtitles(zoom).turns() and transcript.doubts.is_empty()
 }
 
 test "subtitles that name nobody are one flagged preamble" {
-  transcript = read("1\n00:00:01,000 --> 00:00:04,000\nHello there.{each("", "\n\n- Stray.")}")
+  transcript =
+    parse_subtitles("1\n00:00:01,000 --> 00:00:04,000\nHello there.{each("", "\n\n- Stray.")}")
   expect transcript.layout is none and transcript.entries.map(entry => entry.kind) == [:preamble]
   expect doubts(transcript) == [(1, :no_layout)]
 }
@@ -121,20 +126,22 @@ test "nor is a text whose passed layout has a time or a date" {
 }
 
 test "a layout with a time is never inferred" {
-  timed = read(srt(["Ann: 0:01 a", "Bob: 0:02 b", "Ann: 0:03 c", "Bob: 0:04 d"]))
+  timed = parse_subtitles(srt(["Ann: 0:01 a", "Bob: 0:02 b", "Ann: 0:03 c", "Bob: 0:04 d"]))
   expect said(timed) == ["Ann> 0:01 a", "Bob> 0:02 b", "Ann> 0:03 c", "Bob> 0:04 d"]
-  expect read(srt(["[9:41] Ann: a", "[9:42] Bob: b"])).layout is none
+  expect parse_subtitles(srt(["[9:41] Ann: a", "[9:42] Bob: b"])).layout is none
 }
 
 test "only the lines of words vote" {
   notes = "NOTE\nCy - a\nDi - b\nCy - c\nDi - d\n\n"
-  transcript = read("WEBVTT\nKind: captions\nKind: words\n\n{notes}{srt(["Ann: a", "Bob: b"])}")
+  transcript =
+    parse_subtitles("WEBVTT\nKind: captions\nKind: words\n\n{notes}{srt(["Ann: a", "Bob: b"])}")
   expect said(transcript) == ["Ann> a", "Bob> b"]
   expect doubts(transcript) == [(13, :doubtful_name("Ann")), (17, :doubtful_name("Bob"))]
 }
 
 test "a header may be inside tags, or have no words" {
-  transcript = read(srt([" <i>Jos&#233;: a</i>", "José:", "Bob:\n b ", "<i>\n</i>", "Bob:"]))
+  transcript =
+    parse_subtitles(srt([" <i>Jos&#233;: a</i>", "José:", "Bob:\n b ", "<i>\n</i>", "Bob:"]))
   expect outline(transcript) == ["José @ 0:01 --> 0:02.9> a", "Bob @ 0:03 --> 0:05.9> b"]
   expect transcript.turns().map(turn => turn.cues.map(cue => cue.text)) == [["a", ""], ["b", ""]]
   expect transcript.doubts.is_empty()
@@ -142,25 +149,25 @@ test "a header may be inside tags, or have no words" {
 
 test "another recipient starts a turn" {
   text = srt(["Ann to Bob: a", "Ann to Bob: b", "Ann to Cy: c"])
-  turns = read(text, layout: Layout("NAME to RECIPIENT: TEXT")).turns()
+  turns = parse_subtitles(text, layout: Layout("NAME to RECIPIENT: TEXT")).turns()
   expect turns.map(turn => "{turn.recipient else ""}: {turn.text}") == ["Bob: a b", "Cy: c"]
 }
 
 test "there are no notices, dividers or separate asides" {
   others = "*** Cy has left\n--- 5 May 2021 ---\n[laughs]"
-  transcript = read(srt(["Ann: a\n{others}", "Bob: b", "Ann: c", "Bob: d"]))
+  transcript = parse_subtitles(srt(["Ann: a\n{others}", "Bob: b", "Ann: c", "Bob: d"]))
   expect transcript.entries.size == 4 and transcript.doubts.is_empty()
   expect transcript.turns()[0].text == "a {others.replace("\n", " ")}"
 }
 
 test "a header in another layout is flagged" {
-  transcript = read(srt(["Ann: a", "Bob: b", "Ann: c\nBob - d", "Bob: e"]))
+  transcript = parse_subtitles(srt(["Ann: a", "Bob: b", "Ann: c\nBob - d", "Bob: e"]))
   expect said(transcript)[2] == "Ann> c Bob - d"
   expect doubts(transcript) == [(12, :other_layout("Bob"))]
 }
 
 test "a stray line may have a header" {
-  transcript = read(srt(["Ann: a\n\nBob: b\n\nCy: c"]), ["Ann", "Bob"])
+  transcript = parse_subtitles(srt(["Ann: a\n\nBob: b\n\nCy: c"]), ["Ann", "Bob"])
   expect starts(transcript) == [1, 5, 7]
   expect transcript.turns().all(turn => turn.time == "0:01 --> 0:01.9")
   expect doubts(transcript) == [(5, :kept_as_text), (7, :unknown_name("Cy"))]
@@ -184,7 +191,7 @@ const teams = """
   """
 
 test "Teams names its speakers in voice tags" {
-  transcript = read(teams)
+  transcript = parse_subtitles(teams)
   expect transcript.layout?.pattern == "<v NAME>TEXT" and transcript.doubts.is_empty()
   expect starts(transcript) == [1, 3, 12] and transcript.turns()[0].cues.size == 2
   expect outline(transcript) == [
@@ -193,19 +200,19 @@ test "Teams names its speakers in voice tags" {
     "Bob @ 00:00:06.800 --> 00:00:07.400> Fine.",
   ]
 
-  expect read(teams, layout: Layout("<v NAME>TEXT")) == transcript
-  expect read(teams, layout: Layout("<v NAME> TEXT")).entries == transcript.entries
+  expect parse_subtitles(teams, layout: Layout("<v NAME>TEXT")) == transcript
+  expect parse_subtitles(teams, layout: Layout("<v NAME> TEXT")).entries == transcript.entries
 }
 
 test "a voice is looked up in the list" {
-  transcript = read(teams, ["LEE, ANN"])
+  transcript = parse_subtitles(teams, ["LEE, ANN"])
   expect transcript.turns().map(turn => turn.speaker) == [:named("LEE, ANN"), :unknown("Bob")]
   expect doubts(transcript) == [(14, :unknown_name("Bob"))]
 }
 
 test "an empty list makes every voice unknown" {
   text = "WEBVTT\n\n00:01.000 --> 00:02.000\n<v Ann>Ready?\n\n00:02.000 --> 00:03.000\n<v Ann>Good."
-  transcript = read(text, [])
+  transcript = parse_subtitles(text, [])
   expect starts(transcript) == [1, 3] and transcript.turns()[0].cues.size == 2
   expect outline(transcript)
     == ["preamble> WEBVTT", "Ann (unknown) @ 00:01.000 --> 00:03.000> Ready? Good."]
@@ -214,26 +221,26 @@ test "an empty list makes every voice unknown" {
 
 test "a voice speaks whatever its name looks like" {
   name = each("Note", "and then he said", "- Ann", "12", "Ann left", "a: b")
-  transcript = read(srt(["<v Bob>a", "<v {name}>May 5, 2021, 9:41"]))
+  transcript = parse_subtitles(srt(["<v Bob>a", "<v {name}>May 5, 2021, 9:41"]))
   expect said(transcript) == ["Bob> a", "{name}> May 5, 2021, 9:41"]
     and transcript.doubts.is_empty()
 }
 
 test "a layout that's passed comes before voice tags" {
   text = srt(["<v Room>Ann: a", "<v Room>Bob: b", "<v Cy>c", "Ann: d", "Bob: e"])
-  transcript = read(text, layout: Layout("NAME: TEXT"))
+  transcript = parse_subtitles(text, layout: Layout("NAME: TEXT"))
   expect said(transcript) == ["Ann> a", "Bob> b c", "Ann> d", "Bob> e"]
   expect doubts(transcript) == [(11, :other_layout("Cy"))]
 }
 
 test "a name before a colon is flagged among voice tags" {
-  transcript = read(srt(["<v ann>a", "<v Bob>b\nann: c\nCy: d\nNote: e"]))
+  transcript = parse_subtitles(srt(["<v ann>a", "<v Bob>b\nann: c\nCy: d\nNote: e"]))
   expect said(transcript) == ["ann> a", "Bob> b ann: c Cy: d Note: e"]
   expect doubts(transcript) == [(8, :other_layout("ann")), (9, :other_layout("Cy"))]
 }
 
 test "markup, notes, a stray line and an empty cue" {
-  transcript = read("""
+  transcript = parse_subtitles("""
     WEBVTT
     Kind: captions
 
@@ -262,7 +269,7 @@ test "markup, notes, a stray line and an empty cue" {
 }
 
 test "SRT that names a speaker only at a change" {
-  transcript = read("""
+  transcript = parse_subtitles("""
     1
     00:00:01,000 --> 00:00:03,000
     ANN: What did the sign say?
@@ -298,7 +305,7 @@ test "SRT that names a speaker only at a change" {
 }
 
 test "cues with no name, in a file that names whoever it can" {
-  transcript = read("""
+  transcript = parse_subtitles("""
     WEBVTT
 
     00:00.000 --> 00:01.000
@@ -331,7 +338,7 @@ test "cues with no name, in a file that names whoever it can" {
 }
 
 test "two speakers in one cue" {
-  transcript = read("""
+  transcript = parse_subtitles("""
     WEBVTT
 
     00:01.000 --> 00:04.000
@@ -358,14 +365,15 @@ test "two speakers in one cue" {
 
 test "a mark of a new speaker is seen through markup" {
   words = each(">> b", ">>b", "&gt;&gt; b", "<i>- b</i>", "- Bob: b", "b <v Bob>c")
-  transcript = read(srt(["Ann: a\n{words}", "Bob: - c\n-5 it was", "Ann: d", "Bob: e"]))
+  transcript = parse_subtitles(srt(["Ann: a\n{words}", "Bob: - c\n-5 it was", "Ann: d", "Bob: e"]))
   expect doubts(transcript) == [(4, :doubtful_speaker)]
 }
 
 test "a cue with no name is flagged only if two cues running name one speaker" {
-  expect read(srt(["<v Ann>a", "b", "<v Ann>c\n<v Ann>d", "e"])).doubts.is_empty()
-  expect doubts(read(srt(["<v Ann>a", "<i></i>\nb\nc", "<v Bob>d", "<i></i>", "<v Bob>e"])))
-    == [(8, :doubtful_speaker)]
+  expect parse_subtitles(srt(["<v Ann>a", "b", "<v Ann>c\n<v Ann>d", "e"])).doubts.is_empty()
+  expect doubts(parse_subtitles(srt([
+    "<v Ann>a", "<i></i>\nb\nc", "<v Bob>d", "<i></i>", "<v Bob>e",
+  ]))) == [(8, :doubtful_speaker)]
 }
 
 // This is README.md's example.
@@ -384,7 +392,7 @@ fn time_of(quote: Str, turn: Turn) -> Text? {
 }
 
 test "finding a quote's time" {
-  turn = read(srt(["<v Ann>a b", "<v Ann>", "c d", "e"])).turns()[0]
+  turn = parse_subtitles(srt(["<v Ann>a b", "<v Ann>", "c d", "e"])).turns()[0]
   expect time_of(each("a", "b", "a b"), turn) == "0:01 --> 0:01.9"
   expect time_of("b c", turn) == "0:01 --> 0:03.9"
   expect time_of("c d e", turn) == "0:03 --> 0:04.9"
@@ -394,5 +402,5 @@ test "finding a quote's time" {
 test "a mark before every name needs its layout passed" {
   mark = each("-", ">>")
   text = srt(["{mark} Ann: a", "{mark} Bob: b"])
-  expect said(read(text, layout: Layout("{mark} NAME: TEXT"))) == ["Ann> a", "Bob> b"]
+  expect said(parse_subtitles(text, layout: Layout("{mark} NAME: TEXT"))) == ["Ann> a", "Bob> b"]
 }
