@@ -172,7 +172,7 @@ fn has_zone_for_speaker(candidate: Candidate) -> Bool {
     and candidate.names.any(is_zone)
 }
 
-fn is_zone(name: Str) -> Bool { stamps.after_weak_zone(name) == "" }
+fn is_zone(name: Str) -> Bool { stamps.after_ambiguous_zone(name) == "" }
 
 // A colon is sign enough of a name, so the Yeah of "0:04 JST: Yeah. We moved" is no rival to JST.
 fn is_rival(other: Candidate, suspect: Candidate) -> Bool {
@@ -223,7 +223,7 @@ fn with_whole_names(candidate: Candidate, ranked: [Candidate], lines: [Str]) -> 
   var short = candidate
 
   // "Acme - Dr. Lee" can be cut at each kind of mark.
-  for _ in layouts.weak_marks {
+  for _ in layouts.marks_within_names {
     // Checking every layout could take quadratic time, and a header votes for only so many.
     rivals = ranked.filter(other => may_run_on(short, other))
     short = rivals.first_items(proposals.most_patterns)

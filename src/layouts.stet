@@ -8,7 +8,7 @@ must only panic explicitly
 import unicode
 import ./blanks
 import ./grammar { Seen }
-import ./stamps { Form, Place, Stamp }
+import ./stamps { Form, Place, Stamp, Zones }
 import ./vocabulary
 
 type Piece =
@@ -54,7 +54,7 @@ const placeholders: List<Placeholder> = ["NAME", "RECIPIENT", "TEXT", "DATETIME"
 pub const marker_characters = ascii_set("-<>*=!")
 
 // What may close a name, but is common within one too, as in "Dr. Lee" or "Acme - Ann".
-pub const weak_marks: List<Text> = [".", "-", "–", "—"]
+pub const marks_within_names: List<Text> = [".", "-", "–", "—"]
 
 // What may take the place of a pattern's TEXT if every turn opens with a time, strictest first.
 const timed_endings: List<Text> = [
@@ -228,8 +228,7 @@ internal fn Layout.header(self, line: Str) -> Header? {
   from line
   claim if result is some(header) { line.is_boundary(header.size) }
 
-  weak_zones = not @has_zone_for_name(line)
-  opening = try read_pieces(blanks.skip_invisible(line), @before_name, weak_zones)
+  opening = try read_pieces(blanks.skip_invisible(line), @before_name, @zones_in(line))
   if @before_name.is_empty() and blanks.starts_blank(opening.rest) { return none }
   (name, after_name) = try read_field(opening.rest, @after_name)
   if starts_with_marker(name) or (@needs_capitals() and not stands_alone(name)) { return none }
@@ -245,13 +244,18 @@ internal fn Layout.header(self, line: Str) -> Header? {
   Header { name, recipient, stamp, size: blanks.before(line, blanks.skip(rest)).size }
 }
 
-// Returns true if the line would have no name were its time to take a weak zone, as in
+// Returns the zones that the line's leading time may take, and still leave it a name.
+fn Layout.zones_in(self, line: Str) -> Zones {
+  if @has_zone_for_name(line) { :unambiguous } else { :any_kind }
+}
+
+// Returns true if the line would have no name were its time to take an ambiguous zone, as in
 // "0:04 JST: Where?".
 internal fn Layout.has_zone_for_name(self, line: Str) -> Bool {
   if not @has_stamp_next_to_name() { return false }
   start = blanks.skip_invisible(line)
-  opening = read_pieces(start, @before_name, weak_zones: false) else return false
-  rest = stamps.after_weak_zone(opening.rest) else return false
+  opening = read_pieces(start, @before_name, zones: :unambiguous) else return false
+  rest = stamps.after_ambiguous_zone(opening.rest) else return false
   if read_closing(rest, @after_name) is none { return false }
 
   // After a tab, for one, the JST isn't a zone at all.
@@ -278,7 +282,7 @@ internal fn Layout.leading_stamp(self, line: Str) -> (Stamp, Size)? {
   pieces = @before_name[..end]
 
   // The JST of "0:04 JST:hi" is no zone if the layout needs a space after its time.
-  found = try (read_pieces(line, pieces) else read_pieces(line, pieces, weak_zones: false))
+  found = try (read_pieces(line, pieces) else read_pieces(line, pieces, zones: :unambiguous))
   (try found.stamp, blanks.before(line, found.rest).size)
 }
 
@@ -287,7 +291,7 @@ internal fn Layout.after_leading_stamp(self, line: Str) -> Str? {
   from line
 
   at = try @find_leading_stamp()
-  (try read_pieces(line, @before_name[..at + 1], weak_zones: not @has_zone_for_name(line))).rest
+  (try read_pieces(line, @before_name[..at + 1], @zones_in(line))).rest
 }
 
 internal fn Layout.has_leading_stamp(self) -> Bool { @find_leading_stamp() is not none }
@@ -298,7 +302,7 @@ internal fn Layout.name_ending_stamp(self, line: Str) -> Str? {
 
   at = try @find_leading_stamp()
   if not @has_stamp_next_to_name() { return none }
-  found = try read_pieces(line, @before_name[..at + 1], weak_zones: false)
+  found = try read_pieces(line, @before_name[..at + 1], zones: :unambiguous)
   word = try (try found.stamp).text.words().last()
   if not word.chars.all(c => unicode.is_letter(c)) { return none }
   if read_pieces(found.rest, @after_name) is none { none } else { word }
@@ -354,19 +358,22 @@ internal fn Layout.is_distinctive(self) -> Bool { @landmarks() >= 3 }
 
 // Returns true if a time and a sentence are likely to fit, as "[0:07] Yeah. We moved" does.
 internal fn Layout.fits_timed_speech(self) -> Bool {
-  @has_leading_stamp() and @after_name.all(is_weak)
+  @has_leading_stamp() and @after_name.all(may_be_within_name)
 }
 
-fn is_weak(piece: Piece) -> Bool {
-  if piece is :mark(mark) { weak_marks.has(mark) } else { piece is :gap | :line_end }
+fn may_be_within_name(piece: Piece) -> Bool {
+  if piece is :mark(mark) { marks_within_names.has(mark) } else { piece is :gap | :line_end }
 }
 
-// If a weak mark is all that closes this layout's names, returns the parts of a longer name on each
-// side of it, such as "Dr" and "Lee".
+// If a period or a dash is all that closes this layout's names, returns the parts of a longer name
+// on each side of it, such as "Dr" and "Lee".
 internal fn Layout.cut_name(self, name: Str) -> (Str, Str)? {
   from name
 
-  if not (@after_name.all(is_weak) and @after_name.any(piece => piece is :mark(_))) { return none }
+  if not (@after_name.all(may_be_within_name) and @after_name.any(piece => piece is :mark(_))) {
+    return none
+  }
+
   (first, after) = try read_field(name, @after_name)
   if after.rest.is_empty() { none } else { (first, after.rest) }
 }
@@ -448,7 +455,7 @@ fn read_closing(text: Str, closing: [Piece]) -> Progress? {
   read_pieces(if closing.first() is some(:mark(_)) { blanks.skip(text) } else { text }, closing)
 }
 
-fn read_pieces(text: Str, pieces: [Piece], weak_zones: Bool = true) -> Progress? {
+fn read_pieces(text: Str, pieces: [Piece], zones: Zones = :any_kind) -> Progress? {
   from text
 
   var rest = text, stamp: Stamp? = none
@@ -471,7 +478,7 @@ fn read_pieces(text: Str, pieces: [Piece], weak_zones: Bool = true) -> Progress?
       }
       :stamp(wanted, place) => {
         start = blanks.skip_invisible(rest)
-        var found = try stamps.read(start, place, weak_zones)
+        var found = try stamps.read(start, place, zones)
 
         // The 3/4 of "Ann 21:41 3/4 hi" is no word if the pattern needs a date.
         if place == :before_words and not accepts(wanted, found.form) {

@@ -6,7 +6,7 @@ import ./blanks
 import ./grammar
 import ./layouts { Layout }
 import ./names
-import ./stamps { Form, Stamp, is_link }
+import ./stamps { Form, Stamp, Zones, is_link }
 
 // What may enclose a name.
 const enclosures: List<(Text, Text)> = [
@@ -68,9 +68,9 @@ fn zone_as_name(text: Str) -> Text? {
   claim if result is some(pattern) { grammar.is_well_formed(pattern) }
 
   (opening, inside) = split_opening(text)
-  stamp = try stamps.read(inside, layouts.place_after(opening), weak_zones: false)
-  if stamps.after_weak_zone(blanks.skip(stamp.rest)) is none { return none }
-  found = stamp_first(text, weak_zones: false)
+  stamp = try stamps.read(inside, layouts.place_after(opening), zones: :unambiguous)
+  if stamps.after_ambiguous_zone(blanks.skip(stamp.rest)) is none { return none }
+  found = stamp_first(text, zones: :unambiguous)
   try found.first_where(pattern => layout_of(pattern).has_zone_for_name(text))
 }
 
@@ -81,12 +81,12 @@ fn split_opening(text: Str) -> (Str, Str) {
   (blanks.before(text, rest), rest)
 }
 
-fn stamp_first(text: Str, weak_zones: Bool = true) -> List<Text> {
+fn stamp_first(text: Str, zones: Zones = :any_kind) -> List<Text> {
   claim result.size < most_patterns
   claim every pattern in result { grammar.is_well_formed(pattern) }
 
   (opening, inside) = split_opening(text)
-  stamp = read_stamp(opening, inside, weak_zones) else return []
+  stamp = read_stamp(opening, inside, zones) else return []
   (link, rest) = split_link(stamp.rest)
 
   // The `--` of "21:41 -- Ann has left" marks a notice.
@@ -256,17 +256,17 @@ fn overlapping_stamp(text: Str, date: Stamp) -> (Str, Stamp)? {
 }
 
 // Reads a stamp that starts the text, which follows `before` on its line.
-fn read_stamp(before: Str, text: Str, weak_zones: Bool = true) -> Stamp? {
+fn read_stamp(before: Str, text: Str, zones: Zones = :any_kind) -> Stamp? {
   from text
 
   // A day with no number is likelier to be someone's name than part of a header.
-  stamp = try stamps.read(text, :elsewhere, weak_zones)
+  stamp = try stamps.read(text, :elsewhere, zones)
   if not stamp.has_number() { return none }
 
   // Brackets are counted last, as this is tried at each word of a line. With none, only a date can
   // reach any further.
   place = layouts.place_after(before)
-  if place.has_spans or stamp.form == :date { stamps.read(text, place, weak_zones) } else { stamp }
+  if place.has_spans or stamp.form == :date { stamps.read(text, place, zones) } else { stamp }
 }
 
 // Writes each run of blanks as one space, so that alignment doesn't make a layout look new.

@@ -23,6 +23,10 @@ pub table Place | has_spans: Bool | has_short_years: Bool {
   elsewhere     | false           | false
 }
 
+// Which zones a time may end with. UTC, GMT, Z and a touching +01:00 always belong to the time. The
+// others, such as EST or -0500, are ambiguous, as one may be a name, as in "0:04 JST: Where?".
+pub type Zones = any_kind | unambiguous
+
 // A date, a time or both, as they were written.
 pub data Stamp { text: Str, form: Form, rest: Str }
 
@@ -38,7 +42,7 @@ pub fn starts_without_year(line: Str) -> Bool {
   text = unicode.split_prefix_where(line, c => blanks.is_blank(c) or c is '[' | '(').1
   after_date(text, needs_year: true) is none
     and after_date(text) is not none
-    and after_short_year_and_time(text, :line_start, weak_zones: true) is none
+    and after_short_year_and_time(text, :line_start, :any_kind) is none
 }
 
 fn has_digit(text: Str) -> Bool { text.chars.any(c => unicode.is_digit(c)) }
@@ -61,10 +65,9 @@ const short_weekdays: List<Text> = [
 const relative_days: List<Text> = ["today", "yesterday"]
 const ordinal_endings: List<Text> = ["st", "nd", "rd", "th"]
 const words_for_at: List<Text> = ["at", "à", "às", "a las", "um", "om", "kl.", "klo", "-"]
-const zones: List<Text> = ["utc", "gmt"]
+const universal_zones: List<Text> = ["utc", "gmt"]
 
-// These, and offsets such as -0500, are the weak zones, which may be a name or a word instead.
-const weak_zone_names: List<Text> = [
+const ambiguous_zones: List<Text> = [
   "EST", "EDT", "CST", "CDT", "MST", "MDT", "PST", "PDT", "BST", "CET", "CEST", "IST", "JST",
   "AEST", "AEDT",
 ]
@@ -75,7 +78,8 @@ const offset_minutes: List<Text> = ["00", "30", "45"]
 // The arrow has to come before the hyphen, which it starts with.
 const span_joints: List<Text> = ["-->", "-", "–"]
 
-const day_halves_after: List<Text> = [
+// The halves of the day, which may end any time that a 12-hour clock could show.
+const endings_of_any_time: List<Text> = [
   "am",
   "pm",
   "a.m.",
@@ -92,40 +96,42 @@ const day_halves_after: List<Text> = [
   "م",
 ]
 
-// Most of these may be words too, so they end a time only as a chat export has them.
-const day_parts: List<Text> = [
+// Most of these may be words too, so they end a time only as a chat export has them: after a date,
+// and before " - " or "]".
+const endings_of_dated_time: List<Text> = [
   "π.μ.", "μ.μ.", "da manhã", "da tarde", "da noite", "da madrugada", "morgens", "mittags",
   "abends", "nachts", "in the morning", "in the afternoon", "in the evening", "at night",
 ]
 
-const day_halves_before: List<Text> = [
+// Chinese, Japanese and Korean put the part of the day first.
+const openings_of_time: List<Text> = [
   "上午", "下午", "中午", "晚上", "凌晨", "清晨", "早上", "傍晚", "午前", "午後", "오전", "오후",
 ]
 
 // Reads the longest stamp that starts the text, and that its place allows.
-pub fn read(text: Str, place: Place = :elsewhere, weak_zones: Bool = true) -> Stamp? {
-  (form, after_start) = try read_form(text, place, weak_zones)
+pub fn read(text: Str, place: Place = :elsewhere, zones: Zones = :any_kind) -> Stamp? {
+  (form, after_start) = try read_form(text, place, zones)
   var rest = after_start
-  if place.has_spans and form != :date { rest = after_span_end(rest, place, weak_zones) else rest }
+  if place.has_spans and form != :date { rest = after_span_end(rest, place, zones) else rest }
   Stamp { text: blanks.trim(blanks.before(text, rest)), form, rest }
 }
 
 // Reads the " --> 0:04" of "0:00 --> 0:04".
-fn after_span_end(text: Str, place: Place, weak_zones: Bool) -> Str? {
+fn after_span_end(text: Str, place: Place, zones: Zones) -> Str? {
   end = blanks.skip(try after_any(blanks.skip(text), span_joints))
-  (form, rest) = try read_form(end, place, weak_zones)
+  (form, rest) = try read_form(end, place, zones)
   if form == :date { none } else { rest }
 }
 
-fn read_form(text: Str, place: Place, weak_zones: Bool) -> (Form, Str)? {
+fn read_form(text: Str, place: Place, zones: Zones) -> (Form, Str)? {
   if after_date(text) is some(rest) {
-    end = after_time_of_date(skip_at(rest), place, weak_zones)
-      else after_short_year_and_time(text, place, weak_zones)
+    end = after_time_of_date(skip_at(rest), place, zones)
+      else after_short_year_and_time(text, place, zones)
       else return (:date, rest)
     return (:date_and_time, end)
   }
 
-  rest = try after_time(text, place, weak_zones)
+  rest = try after_time(text, place, zones)
   if after_numeric_date(skip_comma(rest), needs_year: may_start_words(rest, place)) is some(end) {
     return (:date_and_time, end)
   }
@@ -134,10 +140,10 @@ fn read_form(text: Str, place: Place, weak_zones: Bool) -> (Form, Str)? {
 }
 
 // Reads "5 May 21, 9:41". Only the time tells that year from any other number.
-fn after_short_year_and_time(text: Str, place: Place, weak_zones: Bool) -> Str? {
+fn after_short_year_and_time(text: Str, place: Place, zones: Zones) -> Str? {
   if not place.has_short_years { return none }
   rest = try after_date(text, year_digits: 2, needs_year: true)
-  after_time_of_date(skip_at(rest), place, weak_zones)
+  after_time_of_date(skip_at(rest), place, zones)
 }
 
 fn may_start_words(text: Str, place: Place) -> Bool {
@@ -170,22 +176,22 @@ fn after_numbered_date(text: Str, year_digits: Int = 4) -> Str? {
 }
 
 // Only a date before it tells the time 21.41 from a number, or an offset from a phone number.
-fn after_time_of_date(text: Str, place: Place = :elsewhere, weak_zones: Bool = true) -> Str? {
+fn after_time_of_date(text: Str, place: Place = :elsewhere, zones: Zones = :any_kind) -> Str? {
   clock = try (read_clock(text, ":", place) else read_clock(text, ".", place))
-  if after_day_part(clock.rest) is some(rest) { return rest }
-  if after_zone(clock.rest, place, weak_zones) is some(rest) { return rest }
-  if not (weak_zones and clock.has_seconds) { return clock.rest }
+  if after_dated_ending(clock.rest) is some(rest) { return rest }
+  if after_zone(clock.rest, place, zones) is some(rest) { return rest }
+  if zones == :unambiguous or not clock.has_seconds { return clock.rest }
   after_time_offset(clock.rest, place) else clock.rest
 }
 
-fn after_day_part(text: Str) -> Str? {
-  rest = try after_word(skip_space(text), day_parts)
+fn after_dated_ending(text: Str) -> Str? {
+  rest = try after_word(skip_space(text), endings_of_dated_time)
   if rest.starts_with(" - ") or rest.starts_with("]") { rest } else { none }
 }
 
-fn after_time(text: Str, place: Place = :elsewhere, weak_zones: Bool = true) -> Str? {
+fn after_time(text: Str, place: Place = :elsewhere, zones: Zones = :any_kind) -> Str? {
   rest = (try read_clock(text, ":", place)).rest
-  after_zone(rest, place, weak_zones) else rest
+  after_zone(rest, place, zones) else rest
 }
 
 // A time, up to its zone.
@@ -194,7 +200,7 @@ data ClockTime { has_seconds: Bool, rest: Str }
 fn read_clock(text: Str, separator: Str, place: Place) -> ClockTime? {
   from text
 
-  start = if after_any(text, day_halves_before) is some(rest) { skip_space(rest) } else { text }
+  start = if after_any(text, openings_of_time) is some(rest) { skip_space(rest) } else { text }
 
   // An offset into a recording may count its minutes past 99.
   (hour, after_hour) = try read_number(start, 1, 3)
@@ -208,7 +214,7 @@ fn read_clock(text: Str, separator: Str, place: Place) -> ClockTime? {
   }
 
   if hour <= 12 and not (may_start_words(rest, place) and skip_space(rest).starts_with("Am")) {
-    rest = after_word(skip_space(rest), day_halves_after) else rest
+    rest = after_word(skip_space(rest), endings_of_any_time) else rest
   }
 
   ClockTime { has_seconds: seconds is not none, rest }
@@ -230,15 +236,15 @@ fn after_fraction(text: Str) -> Str? {
 
 fn after_frame(text: Str) -> Str? { (try read_number(try text.strip_prefix(":"), 2, 2)).1 }
 
-fn after_zone(text: Str, place: Place, weak_zones: Bool) -> Str? {
+fn after_zone(text: Str, place: Place, zones: Zones) -> Str? {
   if text.strip_prefix("+") is some(offset) {
     return after_sixtieths((try read_number(offset, 2, 2)).1, ":")
   }
 
   name = skip_space(text)
-  if (after_word(text, ["z"]) else after_word(name, zones)) is some(rest) { return rest }
-  if not weak_zones or name.size == text.size or may_start_words(text, place) { return none }
-  after_weak_zone_name(name, place)
+  if (after_word(text, ["z"]) else after_word(name, universal_zones)) is some(rest) { return rest }
+  if zones == :unambiguous or name.size == text.size or may_start_words(text, place) { return none }
+  after_zone_name(name, place)
 }
 
 fn after_time_offset(text: Str, place: Place) -> Str? {
@@ -250,14 +256,14 @@ fn after_time_offset(text: Str, place: Place) -> Str? {
   if place.has_spans and end.size < rest.size { none } else { rest }
 }
 
-// Reads a weak zone, whatever comes before it.
-pub fn after_weak_zone(text: Str) -> Str? { after_weak_zone_name(text) else after_offset(text) }
+// Reads an ambiguous zone, whatever comes before it.
+pub fn after_ambiguous_zone(text: Str) -> Str? { after_zone_name(text) else after_offset(text) }
 
 // Reads the EST of "EST: hi", but not of "ESTHER", "EST2" or "EST-support".
-fn after_weak_zone_name(text: Str, place: Place = :elsewhere) -> Str? {
+fn after_zone_name(text: Str, place: Place = :elsewhere) -> Str? {
   rest = text.trim_start_chars(capitals)
   name = blanks.before(text, rest)
-  if name.size < 3 or not weak_zone_names.has(name) { return none }
+  if name.size < 3 or not ambiguous_zones.has(name) { return none }
   var ahead = rest
   c = ahead.next_char() else return rest
   may_join =
