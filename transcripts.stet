@@ -18,6 +18,7 @@ import ./src/near_misses
 import ./src/opening_times
 import ./src/reading { Reading, Start }
 import ./src/rosters { Roster }
+import ./src/speakers
 import ./src/stamps
 import ./src/subtitles { Attribution, CueReading }
 
@@ -26,7 +27,7 @@ pub type Layout = layouts.Layout
 pub type Part = asides.Part
 pub type PatternError = layouts.PatternError
 pub type Reason = reasons.Reason
-pub type Speaker = reading.Speaker
+pub type Speaker = speakers.Speaker
 
 pub data Transcript {
   layout: Layout?,  // This is none if no layout was given and none recurs.
@@ -98,7 +99,7 @@ pub fn parse(text: Str, participants: List<Text>? = none, layout: Layout? = none
       result.layout is some(found)
         and 1 <= turn.line_number <= text_lines.size
         and found.name_in(text_lines[turn.line_number - 1]) is some(name)
-        and reading.is_speaker_for(turn.speaker, name, listed)
+        and speakers.is_speaker_for(turn.speaker, name, listed)
         and turn.recipient == found.recipient_in(text_lines[turn.line_number - 1])
         and turn.time == found.time_in(text_lines[turn.line_number - 1])
     }

@@ -9,21 +9,8 @@ import ./names
 import ./near_misses
 import ./notices
 import ./rosters { Roster }
+import ./speakers { Speaker }
 import ./stamps
-
-pub type Speaker =
-  | named(Text)    // spelled as in the participant list, or as in the header if there's no list
-  | unknown(Text)  // a name that the participant list doesn't have
-
-// An unknown speaker is marked even in print, so that it can't pass for a participant.
-pub Speaker is Shown {
-  fn text(self) -> Text {
-    match self {
-      :named(name) => name
-      :unknown(name) => "{name} (unknown)"
-    }
-  }
-}
 
 pub type Start = turn(Speaker, Header) | interruption(Interruption) | preamble
 
@@ -69,22 +56,10 @@ spec fn Reading.flags_speech(self, line: Str, layout: Layout) -> Bool {
     or not interruptions.may_be_speech(line, layout)
 }
 
-// Returns true if this is the speaker of a header that has the `written` name.
-pub spec fn is_speaker_for(speaker: Speaker, written: Str, roster: Roster?) -> Bool {
-  opaque
-
-  plain = names.without_rank(written)
-  list = roster else return speaker is :named(name) and name == plain
-  match speaker {
-    :named(name) => rosters.means(written, name, list.listed)
-    :unknown(name) => name == plain and not list.knows(written)
-  }
-}
-
 // A turn is that of whoever its header names, and an unknown speaker's is flagged.
 spec fn Reading.follows_roster(self, roster: Roster?) -> Bool {
   some(:turn(speaker, header)) = @start else return true
-  is_speaker_for(speaker, header.name, roster)
+  speakers.is_speaker_for(speaker, header.name, roster)
     and if speaker is :unknown(name) { @doubt == :unknown_name(name) }
 }
 
@@ -153,7 +128,7 @@ fn flag_slips(edit readings: List<Reading>, lines: [Str], layout: Layout, roster
     if near_misses.owes_doubt(line, layout, roster) { readings[index].is_noticed() }
   }
 
-  speakers = if layout.has_stamp() { speaker_keys(readings) } else { Set<Text>() }
+  keys = if layout.has_stamp() { speaker_keys(readings) } else { Set<Text>() }
   has_own_lines = have_own_lines(readings, lines, layout)
   for index, line in lines {
     invariant every at in 0..index {
@@ -161,7 +136,7 @@ fn flag_slips(edit readings: List<Reading>, lines: [Str], layout: Layout, roster
     }
 
     if is_turn(readings[index]) or readings[index].doubt is not none { continue }
-    name = near_misses.slipped_name(line, layout, roster, speakers)
+    name = near_misses.slipped_name(line, layout, roster, keys)
       else near_misses.plain_name(line, layout, roster, has_own_lines)
       else continue
     readings[index].doubt = :other_layout(name)
@@ -260,8 +235,11 @@ pub fn read_header(line: Str, layout: Layout, census: Census, roster: Roster?) -
 
   header = layout.header(line) else return Reading {}
   if notices.is_marked_by_app(line, header) { return Reading { doubt: :doubtful_notice } }
-  if roster is some(list) and list.find(header.name) is some(participant) {
-    return Reading { start: :turn(:named(participant), header) }
+  speaker = speakers.identify(header.name, roster)
+
+  // A participant speaks whatever their name looks like.
+  if roster is not none and speaker is :named(_) {
+    return Reading { start: :turn(speaker, header) }
   }
 
   name = names.without_rank(header.name)
@@ -270,14 +248,9 @@ pub fn read_header(line: Str, layout: Layout, census: Census, roster: Roster?) -
     return Reading { doubt: :rejected_name(name) }
   }
 
-  if roster is not none {
-    return Reading { start: :turn(:unknown(name), header), doubt: :unknown_name(name) }
-  }
-
-  Reading {
-    start: :turn(:named(name), header),
-    doubt: if standing == :doubtful { :doubtful_name(name) } else { none },
-  }
+  doubt = speakers.doubt_about(speaker)
+    else if standing == :doubtful { :doubtful_name(name) } else { none }
+  Reading { start: :turn(speaker, header), doubt }
 }
 
 // Sets interruptions apart, except for plans, and flags the `missed` headers. This goes backward,

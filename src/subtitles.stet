@@ -8,8 +8,9 @@ import ./layouts { Layout }
 import ./markup { Plain }
 import ./names
 import ./near_misses
-import ./reading { Speaker }
+import ./reading
 import ./rosters { Roster }
+import ./speakers { Speaker }
 
 // A line before any layout is applied. `plain` is empty unless it's among a cue's words.
 pub data Source { role: Role, plain: Plain }
@@ -83,12 +84,12 @@ spec fn CueReading.follows_header(self, plain: Plain, layout: Layout, roster: Ro
   if attribution.speaker is :unknown(name) and @doubt != :unknown_name(name) { return false }
   if is_by_voice(layout) {
     return plain.voice is some(voice)
-      and reading.is_speaker_for(attribution.speaker, voice, roster)
+      and speakers.is_speaker_for(attribution.speaker, voice, roster)
       and @words == plain.text
   }
 
   layout.header(plain.text) is some(header)
-    and reading.is_speaker_for(attribution.speaker, header.name, roster)
+    and speakers.is_speaker_for(attribution.speaker, header.name, roster)
     and attribution.recipient == header.recipient
     and @words == plain.text[header.size..]
 }
@@ -181,21 +182,13 @@ fn read_line(source: Source, layout: Layout, census: Census, roster: Roster?) ->
       line.doubt = :other_layout(names.without_rank(voice))
     }
   } else if source.plain.voice is some(voice) {
-    speaker = speaker_of(voice, roster)
+    speaker = speakers.identify(voice, roster)
     line.attribution = Attribution { speaker, recipient: none }
-    if speaker is :unknown(name) { line.doubt = :unknown_name(name) }
+    line.doubt = speakers.doubt_about(speaker)
   }
 
   if line.attribution is none and text.is_empty() { line.cue = none }
   line
-}
-
-fn speaker_of(voice: Str, roster: Roster?) -> Speaker {
-  claim reading.is_speaker_for(result, voice, roster)
-
-  name = names.without_rank(voice)
-  list = roster else return :named(name)
-  if list.find(voice) is some(participant) { :named(participant) } else { :unknown(name) }
 }
 
 fn unread(sources: [Source], readings: [CueReading]) -> List<(Size, Str)> {
