@@ -16,6 +16,7 @@ import ./src/layouts
 import ./src/lines as line_splitting
 import ./src/near_misses
 import ./src/opening_times
+import ./src/plans
 import ./src/reading { Reading, Start }
 import ./src/rosters { Roster }
 import ./src/speakers
@@ -161,7 +162,7 @@ pub fn parse(text: Str, participants: List<Text>? = none, layout: Layout? = none
       result.layout is some(found)
         and 1 <= entry.line_number <= text_lines.size
         and if stamps.starts_without_year(text_lines[entry.line_number - 1]) {
-          reading.most_lack_years(reading.read(text_lines, found, listed))
+          plans.most_lack_years(reading.read(text_lines, found, listed))
         }
     }
   }

@@ -8,6 +8,7 @@ import ./layouts { Header, Layout }
 import ./names
 import ./near_misses
 import ./notices
+import ./plans
 import ./rosters { Roster }
 import ./speakers { Speaker }
 import ./stamps
@@ -16,6 +17,8 @@ pub type Start = turn(Speaker, Header) | interruption(Interruption) | preamble
 
 // A line with no `start` continues the entry above it.
 pub data Reading { start: Start? = none, doubt: Reason? = none }
+
+pub fn Reading.is_turn(self) -> Bool { @start is some(:turn(_, _)) }
 
 // Returns whose turn the line starts, if it starts one.
 pub fn Reading.speaker(self) -> read Speaker? {
@@ -74,11 +77,6 @@ pub spec fn owes_turn(line: Str, layout: Layout, roster: Roster?) -> Bool {
 // A line is noticed if it starts a turn or is flagged.
 pub spec fn Reading.is_noticed(self) -> Bool { @start is some(:turn(_, _)) or @doubt is not none }
 
-// A line that starts with a day, or a date with no year, is kept if it starts no notice.
-spec fn Reading.keeps_plan(self, line: Str) -> Bool {
-  not (@start is some(:interruption(:notice(_, _))) and stamps.starts_without_year(line))
-}
-
 pub fn read(lines: [Str], layout: Layout, roster: Roster?) -> List<Reading> {
   from lines
   claim result.size == lines.size
@@ -87,31 +85,20 @@ pub fn read(lines: [Str], layout: Layout, roster: Roster?) -> List<Reading> {
     if near_misses.owes_doubt(line, layout, roster) { result[index].is_noticed() }
   }
 
-  claim most_lack_years(result) or every index, line in lines { result[index].keeps_plan(line) }
+  claim plans.most_lack_years(result)
+    or every index, line in lines { plans.is_kept(line, result[index]) }
 
   census = Census(lines, layout)
   var readings = lines.map(line => read_header(line, layout, census, roster))
   spec headers = readings
-  has_plans = not most_lack_years(readings)
-  if has_plans and layout.has_leading_stamp() { reject_plans(edit readings, lines, layout, roster) }
+  may_have_plans = not plans.most_lack_years(readings)
+  if may_have_plans { plans.reject_turns(edit readings, lines, layout, roster) }
   dating = dating_of(readings)
   missed = near_misses.find(unread(lines, readings), layout, census, roster, dating == :dated)
-  read_other_lines(edit readings, lines, layout, dating, has_plans, missed)
+  read_other_lines(edit readings, lines, layout, dating, may_have_plans, missed)
   flag_slips(edit readings, lines, layout, roster)
-  proof if not has_plans { same_counts(headers, readings) }
+  proof if not may_have_plans { plans.same_counts(headers, readings) }
   readings
-}
-
-// Setting lines apart and flagging them leaves the turns as they were counted.
-proof fn same_counts(before: [Reading], after: [Reading]) {
-  require before.size == after.size
-  require every at, reading in before { keeps_turn_and_doubt(reading, after[at]) }
-  claim before.count(is_turn) == after.count(is_turn)
-  claim before.count(is_yearless_turn) == after.count(is_yearless_turn)
-
-  if before.size > 0 {
-    same_counts(before[..before.size - 1], after[..after.size - 1])
-  }
 }
 
 // Flags the headers with a slip in their time, and participants' plain names. This comes last, as
@@ -135,7 +122,7 @@ fn flag_slips(edit readings: List<Reading>, lines: [Str], layout: Layout, roster
       if near_misses.owes_doubt(lines[at], layout, roster) { readings[at].is_noticed() }
     }
 
-    if is_turn(readings[index]) or readings[index].doubt is not none { continue }
+    if readings[index].is_turn() or readings[index].doubt is not none { continue }
     name = near_misses.slipped_name(line, layout, roster, keys)
       else near_misses.plain_name(line, layout, roster, has_own_lines)
       else continue
@@ -156,47 +143,8 @@ fn have_own_lines(readings: [Reading], lines: [Str], layout: Layout) -> Bool {
   near_misses.have_own_lines(layout, bare, headers)
 }
 
-// Returns true if most of the turns have a day, or a date with no year. If they don't, the app
-// didn't write a line that starts with one, such as "Saturday 10:30 - football". That's a plan.
-pub fn most_lack_years(readings: [Reading]) -> Bool {
-  readings.count(is_yearless_turn) > readings.count(is_turn) / 2
-}
-
-fn is_turn(reading: Reading) -> Bool { reading.start is some(:turn(_, _)) }
-
-fn is_yearless_turn(reading: Reading) -> Bool {
-  reading.start is some(:turn(_, header)) and header.stamp is some(stamp) and stamp.lacks_year()
-}
-
-// Takes back the turns that plans start, unless they're a participant's, or those of someone who
-// has a header that's no plan.
-fn reject_plans(edit readings: List<Reading>, lines: [Str], layout: Layout, roster: Roster?) {
-  require readings.size == lines.size
-  proved require every index, line in lines { readings[index].is_sound(line, layout, roster) }
-  claim readings.size == lines.size
-  claim every index, line in lines { readings[index].is_sound(line, layout, roster) }
-  claim every index, after in readings { after == (old readings)[index] or after.start is none }
-
-  var plans = Set<Size>()
-  for index, line in lines {
-    if readings[index] != Reading {} and stamps.starts_without_year(line) { plans.add(index) }
-  }
-
-  if plans.is_empty() { return }
-  others = speaker_keys(readings, left_out: plans)
-  for index, line in lines {
-    if not plans.has(index) { continue }
-    header = layout.header(line) else continue
-    name = names.without_rank(header.name)
-    is_known = rosters.is_listed(header.name, roster) or others.has(names.key(name))
-    if not (is_known and is_turn(readings[index])) {
-      readings[index] = Reading { doubt: :rejected_name(name) }
-    }
-  }
-}
-
 // Returns the keys of the names that turns start with, apart from those on some lines.
-fn speaker_keys(readings: [Reading], left_out: Set<Size> = Set()) -> Set<Text> {
+pub fn speaker_keys(readings: [Reading], left_out: Set<Size> = Set()) -> Set<Text> {
   var spellings = Set<Text>()
   for index, reading in readings {
     if reading.start is some(:turn(_, header)) and not left_out.has(index) {
@@ -260,7 +208,7 @@ fn read_other_lines(
   lines: [Str],
   layout: Layout,
   dating: Dating,
-  has_plans: Bool,
+  may_have_plans: Bool,
   missed: Map<Size, Text>,
 ) {
   require readings.size == lines.size
@@ -271,7 +219,9 @@ fn read_other_lines(
   claim every index, line in lines { readings[index].flags_speech(line, layout) }
   claim every index, after in readings { keeps_turn_and_doubt((old readings)[index], after) }
   claim every index, line in lines {
-    if has_plans and (old readings)[index].keeps_plan(line) { readings[index].keeps_plan(line) }
+    if may_have_plans and plans.is_kept(line, (old readings)[index]) {
+      plans.is_kept(line, readings[index])
+    }
   }
 
   var is_last = true
@@ -287,10 +237,7 @@ fn read_other_lines(
 
       near_miss = missed.get(index).map(name => Reason.other_layout(name))
       found = interruptions.read(lines[index], layout, context)
-      is_plan = found.interruption is some(:notice(_, _))
-        and has_plans
-        and stamps.starts_without_year(lines[index])
-      readings[index] = if is_plan {
+      readings[index] = if may_have_plans and plans.passes_for_notice(lines[index], found) {
         Reading { doubt: readings[index].doubt else :kept_as_text }
       } else {
         Reading {
@@ -304,7 +251,7 @@ fn read_other_lines(
   }
 }
 
-spec fn keeps_turn_and_doubt(before: Reading, after: Reading) -> Bool {
+pub spec fn keeps_turn_and_doubt(before: Reading, after: Reading) -> Bool {
   if before.start is not none { return after == before }
   after.start is not some(:turn(_, _)) and (before.doubt is none or after.doubt == before.doubt)
 }
