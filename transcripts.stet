@@ -228,7 +228,7 @@ pub fn parse(text: Str, participants: List<Text>? = none, layout: Layout? = none
   Transcript {
     layout: chosen,
     entries: gather_entries(lines, readings),
-    doubts: gather_doubts(readings),
+    doubts: gather_doubts(readings, line => line.doubt),
   }
 }
 
@@ -284,7 +284,7 @@ fn parse_subtitles(lines: [Str], roster: Roster?, passed: Layout?) -> Transcript
   Transcript {
     layout,
     entries: gather_turns(lines, readings),
-    doubts: gather_doubts(readings.map(line => Reading { doubt: line.doubt })),
+    doubts: gather_doubts(readings, line => line.doubt),
     is_subtitles: true,
   }
 }
@@ -591,15 +591,15 @@ fn text_after(source: Str, header_size: Size) -> Str {
   source[header_size..].trim()
 }
 
-fn gather_doubts(readings: [Reading]) -> List<Doubt> {
+fn gather_doubts<T>(readings: [T], reason_of: pure fn(T) -> Reason?) -> List<Doubt> {
   claim are_in_order(result, readings.size)
   claim every index, line in readings {
-    if line.doubt is some(reason) { result.has(Doubt { line_number: index + 1, reason }) }
+    if reason_of(line) is some(reason) { result.has(Doubt { line_number: index + 1, reason }) }
   }
 
   var doubts = List<Doubt>()
   for index, line in readings {
-    if line.doubt is some(reason) { doubts.push(Doubt { line_number: index + 1, reason }) }
+    if reason_of(line) is some(reason) { doubts.push(Doubt { line_number: index + 1, reason }) }
   }
 
   doubts

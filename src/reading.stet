@@ -3,10 +3,10 @@
 import ./blanks
 import ./census { Census }
 import ./doubts { Reason }
-import ./interruptions { Context, Interruption, Dating }
+import ./interruptions { Context, Interruption, Dating, Finding }
 import ./layouts { Header, Layout }
 import ./names
-import ./near_misses
+import ./near_misses { Fit, Matched, NearMisses }
 import ./notices
 import ./plans
 import ./rosters { Roster }
@@ -17,6 +17,13 @@ pub type Start = turn(Speaker, Header) | interruption(Interruption) | preamble
 
 // A line with no `start` continues the entry above it.
 pub data Reading { start: Start? = none, doubt: Reason? = none }
+
+pub Reading is Matched {
+  fn fit(self, line: Str) -> Fit {
+    if @start is some(:turn(_, header)) { return :header(is_bare: header.size == line.size) }
+    if @doubt is none { :misfit } else { :ruled_out }
+  }
+}
 
 pub fn Reading.is_turn(self) -> Bool { @start is some(:turn(_, _)) }
 
@@ -77,6 +84,7 @@ pub spec fn owes_turn(line: Str, layout: Layout, roster: Roster?) -> Bool {
 // A line is noticed if it starts a turn or is flagged.
 pub spec fn Reading.is_noticed(self) -> Bool { @start is some(:turn(_, _)) or @doubt is not none }
 
+// The turns are settled first, since every other line is judged by what they have in common.
 pub fn read(lines: [Str], layout: Layout, roster: Roster?) -> List<Reading> {
   from lines
   claim result.size == lines.size
@@ -93,78 +101,10 @@ pub fn read(lines: [Str], layout: Layout, roster: Roster?) -> List<Reading> {
   spec headers = readings
   may_have_plans = not plans.most_lack_years(readings)
   if may_have_plans { plans.reject_turns(edit readings, lines, layout, roster) }
-  dating = dating_of(readings)
-  missed = near_misses.find(unread(lines, readings), layout, census, roster, dating == :dated)
-  read_other_lines(edit readings, lines, layout, dating, may_have_plans, missed)
-  flag_slips(edit readings, lines, layout, roster)
+
+  read_other_lines(edit readings, lines, layout, census, roster, may_have_plans)
   proof if not may_have_plans { plans.same_counts(headers, readings) }
   readings
-}
-
-// Flags the headers with a slip in their time, and participants' plain names. This comes last, as
-// any other doubt is kept.
-fn flag_slips(edit readings: List<Reading>, lines: [Str], layout: Layout, roster: Roster?) {
-  require readings.size == lines.size
-  claim readings.size == lines.size
-  claim every index, after in readings {
-    before = (old readings)[index]
-    after.start == before.start and (after == before or not before.is_noticed())
-  }
-
-  claim every index, line in lines {
-    if near_misses.owes_doubt(line, layout, roster) { readings[index].is_noticed() }
-  }
-
-  keys = if layout.has_stamp() { speaker_keys(readings) } else { Set<Text>() }
-  has_own_lines = have_own_lines(readings, lines, layout)
-  for index, line in lines {
-    invariant every at in 0..index {
-      if near_misses.owes_doubt(lines[at], layout, roster) { readings[at].is_noticed() }
-    }
-
-    if readings[index].is_turn() or readings[index].doubt is not none { continue }
-    name = near_misses.slipped_name(line, layout, roster, keys)
-      else near_misses.plain_name(line, layout, roster, has_own_lines)
-      else continue
-    readings[index].doubt = :other_layout(name)
-  }
-}
-
-fn have_own_lines(readings: [Reading], lines: [Str], layout: Layout) -> Bool {
-  require readings.size == lines.size
-
-  var bare = 0, headers = 0
-  for index, line in lines {
-    some(:turn(_, header)) = readings[index].start else continue
-    headers += 1
-    if header.size == line.size { bare += 1 }
-  }
-
-  near_misses.have_own_lines(layout, bare, headers)
-}
-
-// Returns the keys of the names that turns start with, apart from those on some lines.
-pub fn speaker_keys(readings: [Reading], left_out: Set<Size> = Set()) -> Set<Text> {
-  var spellings = Set<Text>()
-  for index, reading in readings {
-    if reading.start is some(:turn(_, header)) and not left_out.has(index) {
-      spellings.add(header.name)
-    }
-  }
-
-  Set.of(spellings.map(name => names.key(names.without_rank(name))))
-}
-
-fn unread(lines: [Str], readings: [Reading]) -> List<(Size, Str)> {
-  from lines
-  require readings.size == lines.size
-
-  var found = List<(Size, Str)>()
-  for index, line in lines {
-    if readings[index] == Reading {} { found.push((index, line)) }
-  }
-
-  found
 }
 
 // Reads a text that has no layout. Only its first line of text is flagged.
@@ -177,9 +117,10 @@ pub fn read_without_layout(lines: [Str]) -> List<Reading> {
   })
 }
 
+// Decides whether a line starts a turn. One that doesn't fit the layout gets an empty reading.
 pub fn read_header(line: Str, layout: Layout, census: Census, roster: Roster?) -> Reading {
   from line
-  claim result.is_sound(line, layout, roster) and result.start is not some(:interruption(_))
+  claim result.is_sound(line, layout, roster) and result.start is none | some(:turn(_, _))
 
   header = layout.header(line) else return Reading {}
   if notices.is_marked_by_app(line, header) { return Reading { doubt: :doubtful_notice } }
@@ -201,53 +142,62 @@ pub fn read_header(line: Str, layout: Layout, census: Census, roster: Roster?) -
   Reading { start: :turn(speaker, header), doubt }
 }
 
-// Sets interruptions apart, except for plans, and flags the `missed` headers. This goes backward,
-// as a line is set apart only if none of the turn's text comes after it.
+// Sets interruptions apart, and flags near misses. This goes backward, as a line is set apart only
+// if none of the turn's text comes after it.
 fn read_other_lines(
   edit readings: List<Reading>,
   lines: [Str],
   layout: Layout,
-  dating: Dating,
+  census: Census,
+  roster: Roster?,
   may_have_plans: Bool,
-  missed: Map<Size, Text>,
 ) {
   require readings.size == lines.size
   proved require every index, line in lines { readings[index].cuts_within(line) }
   proved require every index, line in lines { readings[index].flags_speech(line, layout) }
+  proved require every reading in readings { reading.start is none | some(:turn(_, _)) }
   claim readings.size == lines.size
   claim every index, line in lines { readings[index].cuts_within(line) }
   claim every index, line in lines { readings[index].flags_speech(line, layout) }
   claim every index, after in readings { keeps_turn_and_doubt((old readings)[index], after) }
   claim every index, line in lines {
-    if may_have_plans and plans.is_kept(line, (old readings)[index]) {
-      plans.is_kept(line, readings[index])
-    }
+    if near_misses.owes_doubt(line, layout, roster) { readings[index].is_noticed() }
   }
 
+  claim every index, line in lines {
+    if may_have_plans { plans.is_kept(line, readings[index]) }
+  }
+
+  dating = dating_of(readings)
+  keys = if layout.has_stamp() { speaker_keys(readings) } else { Set<Text>() }
+  missed = NearMisses(lines, readings, layout, census, roster, keys, is_dated: dating == :dated)
   var is_last = true
-  for index in reverse 0..lines.size {
-    if blanks.is_all_blank(lines[index]) { continue }
+  for index, line in reverse lines {
+    is_blank = blanks.is_all_blank(line)
     if readings[index].start is none {
-      context = Context {
-        dating,
-        is_last,
-        is_first_text: ends_with_bare_header(lines[..index], readings),
-        is_after_blank: index == 0 or blanks.is_all_blank(lines[index - 1]),
+      found = if is_blank {
+        Finding {}
+      } else {
+        interruptions.read(line, layout, Context {
+          dating,
+          is_last,
+          is_first_text: ends_with_bare_header(lines[..index], readings),
+          is_after_blank: index == 0 or blanks.is_all_blank(lines[index - 1]),
+        })
       }
 
-      near_miss = missed.get(index).map(name => Reason.other_layout(name))
-      found = interruptions.read(lines[index], layout, context)
-      readings[index] = if may_have_plans and plans.passes_for_notice(lines[index], found) {
+      // A header that was rejected keeps that doubt, whatever else its line turns out to be.
+      readings[index] = if may_have_plans and plans.passes_for_notice(line, found) {
         Reading { doubt: readings[index].doubt else :kept_as_text }
       } else {
         Reading {
           start: found.interruption.map(interruption => Start.interruption(interruption)),
-          doubt: readings[index].doubt else near_miss else found.doubt,
+          doubt: readings[index].doubt else missed.doubt(index, line, layout, roster, found.doubt),
         }
       }
     }
 
-    is_last = readings[index].start is not none
+    if not is_blank { is_last = readings[index].start is not none }
   }
 }
 
@@ -260,7 +210,7 @@ fn ends_with_bare_header(lines: [Str], readings: [Reading]) -> Bool {
   require lines.size <= readings.size
 
   last = lines.find_last_where(line => not blanks.is_all_blank(line)) else return false
-  readings[last].start is some(:turn(_, header)) and header.size == lines[last].size
+  readings[last].fit(lines[last]) == :header(is_bare: true)
 }
 
 fn dating_of(readings: [Reading]) -> Dating {
@@ -273,4 +223,16 @@ fn dating_of(readings: [Reading]) -> Dating {
     reading => reading.start is some(:turn(_, header)) and header.stamp?.form == :time
   )
   if dated > time_only { :dated } else if time_only > 0 { :time_only } else { :untimed }
+}
+
+// Returns the keys of the names that turns start with, apart from those on some lines.
+pub fn speaker_keys(readings: [Reading], left_out: Set<Size> = Set()) -> Set<Text> {
+  var spellings = Set<Text>()
+  for index, reading in readings {
+    if reading.start is some(:turn(_, header)) and not left_out.has(index) {
+      spellings.add(header.name)
+    }
+  }
+
+  Set.of(spellings.map(name => names.key(names.without_rank(name))))
 }

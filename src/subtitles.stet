@@ -7,7 +7,7 @@ import ./inference
 import ./layouts { Layout }
 import ./markup { Plain }
 import ./names
-import ./near_misses
+import ./near_misses { Fit, Matched, NearMisses }
 import ./reading
 import ./rosters { Roster }
 import ./speakers { Speaker }
@@ -24,6 +24,13 @@ pub data CueReading {
   attribution: Attribution? = none,
   words: Text = "",
   doubt: Reason? = none,
+}
+
+pub CueReading is Matched {
+  fn fit(self, _line: Str) -> Fit {
+    if @attribution is not none { return :header(is_bare: @words.is_empty()) }
+    if @cue is none or @doubt is not none { :ruled_out } else { :misfit }
+  }
 }
 
 const voice_layout: Layout = Layout("<v NAME>TEXT")
@@ -104,20 +111,16 @@ pub fn read(sources: [Source], layout: Layout, roster: Roster?) -> List<CueReadi
     if source.role.is_stray or source.plain.has_other_voice { result[index].doubt is not none }
   }
 
+  texts = texts_of(sources)
   census = if is_by_voice(layout) {
     Census.of_voices(sources.filter_map(source => source.plain.voice))
   } else {
-    Census(texts_of(sources), layout)
+    Census(texts, layout)
   }
 
   var readings = sources.map(source => read_line(source, layout, census, roster))
-  missed = near_misses.find(unread(sources, readings), layout, census, roster, is_dated: false)
+  missed = NearMisses(texts, readings, layout, census, roster)
   repeats_names = names_one_speaker_running(readings)
-  has_own_lines = near_misses.have_own_lines(
-    layout,
-    bare: readings.count(line => line.attribution is not none and line.words.is_empty()),
-    headers: readings.count(line => line.attribution is not none),
-  )
 
   var latest: CueTimes? = none, is_preamble = true
   for index, source in sources {
@@ -126,43 +129,13 @@ pub fn read(sources: [Source], layout: Layout, roster: Roster?) -> List<CueReadi
     if opens_cue { latest = line.cue }
     if line.attribution is not none { is_preamble = false }
     if line.doubt is not none { continue }
-    if missed.get(index) is some(name) {
-      line.doubt = :other_layout(name)
-    } else if source.role.is_stray {
-      line.doubt = :kept_as_text
-    } else if may_change_speaker(source, line, opens_cue and (is_preamble or repeats_names)) {
-      line.doubt = :doubtful_speaker
-    } else if line.attribution is none
-        and near_misses.plain_name(source.plain.text, layout, roster, has_own_lines) is some(name) {
-      line.doubt = :other_layout(name)
+    line.doubt = doubt_about_words(source, line, opens_cue and (is_preamble or repeats_names))
+    if line.cue is not none and line.attribution is none {
+      line.doubt = missed.doubt(index, texts[index], layout, roster, line.doubt)
     }
   }
 
   readings
-}
-
-fn may_change_speaker(source: Source, line: CueReading, should_have_name: Bool) -> Bool {
-  if source.plain.has_other_voice { return true }
-  line.attribution is none
-    and (should_have_name or line.words.starts_with("- ") or line.words.starts_with(">>"))
-}
-
-// Returns true if two cues running name the same speaker. Such a file names whoever it can, so a
-// cue with no name may be anyone's.
-fn names_one_speaker_running(readings: [CueReading]) -> Bool {
-  var latest: CueTimes? = none, in_previous = Set<Speaker>(), in_latest = Set<Speaker>()
-  for line in readings {
-    if line.cue is not none and line.cue != latest {
-      latest = line.cue
-      in_previous = replace(edit in_latest, Set())
-    }
-
-    attribution = line.attribution else continue
-    if in_previous.has(attribution.speaker) { return true }
-    in_latest.add(attribution.speaker)
-  }
-
-  false
 }
 
 fn read_line(source: Source, layout: Layout, census: Census, roster: Roster?) -> CueReading {
@@ -191,16 +164,27 @@ fn read_line(source: Source, layout: Layout, census: Census, roster: Roster?) ->
   line
 }
 
-fn unread(sources: [Source], readings: [CueReading]) -> List<(Size, Str)> {
-  from sources
-  require readings.size == sources.size
+fn doubt_about_words(source: Source, line: CueReading, should_have_name: Bool) -> Reason? {
+  if source.role.is_stray { return :kept_as_text }
+  is_unnamed_speaker = line.attribution is none
+    and (should_have_name or line.words.starts_with("- ") or line.words.starts_with(">>"))
+  if source.plain.has_other_voice or is_unnamed_speaker { :doubtful_speaker } else { none }
+}
 
-  var found = List<(Size, Str)>()
-  for index, line in readings {
-    if line.cue is not none and line.attribution is none and line.doubt is none {
-      found.push((index, sources[index].plain.text))
+// Returns true if two cues running name the same speaker. Such a file names whoever it can, so a
+// cue with no name may be anyone's.
+fn names_one_speaker_running(readings: [CueReading]) -> Bool {
+  var latest: CueTimes? = none, in_previous = Set<Speaker>(), in_latest = Set<Speaker>()
+  for line in readings {
+    if line.cue is not none and line.cue != latest {
+      latest = line.cue
+      in_previous = replace(edit in_latest, Set())
     }
+
+    attribution = line.attribution else continue
+    if in_previous.has(attribution.speaker) { return true }
+    in_latest.add(attribution.speaker)
   }
 
-  found
+  false
 }
