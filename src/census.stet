@@ -4,6 +4,7 @@
 import unicode
 import ./layouts { Layout }
 import ./names { Look }
+import ./typography
 
 pub type Standing = regular | doubtful | rejected
 
@@ -109,7 +110,7 @@ fn judge_strictly(name: Str, totals: Totals) -> Standing {
   count = totals.count(name)
   if not look.may_be_name() {
     // PS is a postscript, unless it has enough of the turns to be someone's initials.
-    is_initials = name.size == 2 and layouts.is_in_capitals(name)
+    is_initials = name.size == 2 and typography.is_in_capitals(name)
     return if is_initials and count >= often and count >= totals.headers / 4 {
       :regular
     } else {

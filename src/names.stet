@@ -4,7 +4,7 @@ must only panic explicitly
 
 import unicode
 import ./blanks
-import ./layouts
+import ./typography
 import ./vocabulary
 
 pub type Look =
@@ -27,7 +27,7 @@ pub fn look(name: Str) -> Look {
     return :prose
   }
 
-  if layouts.is_in_capitals(core) { return :capitals }
+  if typography.is_in_capitals(core) { return :capitals }
   starts_lower = is_lower_word(core)
   if not starts_lower
       and words.all(word => not is_lower_word(word) or vocabulary.name_words.has(word)) {
@@ -124,7 +124,7 @@ pub fn initials(name: Str) -> Text? {
 // Spells a header's name as `initials` would, so that MQ and M.Q. are both "M.Q.". Only a
 // comparison with someone's initials shows whether that's what it is.
 pub fn as_initials(written: Str) -> Text? {
-  if not layouts.is_in_capitals(written) { return none }
+  if not typography.is_in_capitals(written) { return none }
   if written.has('.') { unicode.nfc(written) } else { with_periods(written) }
 }
 

@@ -11,6 +11,7 @@ import ./layouts { Header, Layout }
 import ./names
 import ./proposals
 import ./rosters { Roster, is_listed }
+import ./typography
 
 // How a line came out when it was matched with the layout.
 pub type Fit =
@@ -176,7 +177,7 @@ fn unreadable_name(line: Str, layout: Layout, roster: Roster?) -> Str? {
   name = try layout.ornamented_name(line)
 
   // Where prose can fit, "- Eggs: 2" is an item in a list.
-  plain = name.trim_chars(layouts.marker_characters).trim()
+  plain = name.trim_chars(typography.marker_characters).trim()
   is_contact = layout.is_distinctive() and names.look(plain).is_proper()
   if is_contact or is_listed(name, roster) { name } else { none }
 }

@@ -4,6 +4,7 @@ must only panic explicitly
 
 import ./layouts { Header, Layout }
 import ./names
+import ./typography
 import ./vocabulary
 
 const arrivals_and_departures: List<Text> = [
@@ -14,7 +15,7 @@ const places: List<Text> = ["meeting", "call", "chat", "channel", "group", "room
 
 // Returns true for "*** ann has quit" or "-----".
 pub fn is_ornamented(text: Str, layout: Layout) -> Bool {
-  if not layouts.starts_with_marker(text) { return false }
+  if not typography.starts_with_marker(text) { return false }
 
   // IRC writes an action as "* ann waves". Elsewhere, a short marker is a bullet or a dash.
   (text.starts_with("* ") and layout.is_irc()) or text.cut(' ').0.size >= 3
@@ -50,6 +51,6 @@ pub fn is_arrival_or_departure(text: Str) -> Bool {
 // Returns true if a line that has a time but no speaker reads like a notice. Speech may too, as in
 // "and then my father left".
 pub fn is_announcement(text: Str) -> Bool {
-  layouts.starts_with_marker(text)
+  typography.starts_with_marker(text)
     or text.words().any(word => vocabulary.event_words.has(word.trim_suffix(".")))
 }

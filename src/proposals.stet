@@ -7,6 +7,7 @@ import ./grammar
 import ./layouts { Layout }
 import ./names
 import ./stamps { Form, Stamp, Zones, is_link }
+import ./typography
 
 // What may enclose a name.
 const enclosures: List<(Text, Text)> = [
@@ -68,7 +69,7 @@ fn zone_as_name(text: Str) -> Text? {
   claim if result is some(pattern) { grammar.is_well_formed(pattern) }
 
   (opening, inside) = split_opening(text)
-  stamp = try stamps.read(inside, layouts.place_after(opening), zones: :unambiguous)
+  stamp = try stamps.read(inside, stamps.place_after(opening), zones: :unambiguous)
   if stamps.after_ambiguous_zone(blanks.skip(stamp.rest)) is none { return none }
   found = stamp_first(text, zones: :unambiguous)
   try found.first_where(pattern => layout_of(pattern).has_zone_for_name(text))
@@ -225,7 +226,7 @@ fn colon_patterns(text: Str) -> List<Text> {
   (before, after) = text.cut(':')
   rest = after else return []
   if rest.is_empty() or blanks.starts_blank(rest) { return ["NAME: TEXT"] }
-  if layouts.is_inner_colon(before, rest) { [] } else { ["NAME:TEXT"] }
+  if typography.is_inner_colon(before, rest) { [] } else { ["NAME:TEXT"] }
 }
 
 // Finds the first stamp that starts a word, and returns it with the text before it.
@@ -265,7 +266,7 @@ fn read_stamp(before: Str, text: Str, zones: Zones = :any_kind) -> Stamp? {
 
   // Brackets are counted last, as this is tried at each word of a line. With none, only a date can
   // reach any further.
-  place = layouts.place_after(before)
+  place = stamps.place_after(before)
   if place.has_spans or stamp.form == :date { stamps.read(text, place, zones) } else { stamp }
 }
 

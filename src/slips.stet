@@ -1,4 +1,5 @@
-// Matches a line with a layout more loosely, to find a header that has a slip in it.
+// Matches a line with a layout more loosely, to find a header that has a slip in its time, or a
+// name that the layout doesn't allow.
 
 part of layouts
 
@@ -49,6 +50,27 @@ internal fn Layout.names_before_period(self, line: Str) -> List<Str> {
   }
 
   names
+}
+
+// Returns the PM of "0:04 PM: hi", where the last word of the time stands as the name should.
+internal fn Layout.name_ending_stamp(self, line: Str) -> Str? {
+  from line
+
+  at = try @find_leading_stamp()
+  if not @has_stamp_next_to_name() { return none }
+  found = try read_pieces(line, @before_name[..at + 1], zones: :unambiguous)
+  word = try (try found.stamp).text.words().last()
+  if not word.chars.all(c => unicode.is_letter(c)) { return none }
+  if read_pieces(found.rest, @after_name) is none { none } else { word }
+}
+
+// Returns the name in a line that fits but for its bullet or ornament, as "* Mum *: hi" may.
+internal fn Layout.ornamented_name(self, line: Str) -> Str? {
+  from line
+
+  opening = try read_pieces(blanks.skip_invisible(line), @before_name)
+  (name, _) = try read_field(opening.rest, @after_name)
+  if typography.starts_with_marker(name) { name } else { none }
 }
 
 fn Layout.slot_in(self, pieces: [Piece]) -> Slot? {

@@ -8,6 +8,7 @@ must only panic explicitly
 
 import unicode
 import ./blanks
+import ./typography
 
 pub type Form = time | date | date_and_time
 
@@ -21,6 +22,17 @@ pub table Place | has_spans: Bool | has_short_years: Bool {
   in_brackets   | true            | false
   before_words  | false           | false
   elsewhere     | false           | false
+}
+
+// Returns the place of a stamp that follows this much of a line or a pattern. `is_closed` is true
+// if a bracket closes after the stamp.
+pub fn place_after(before: Str, is_closed: Bool = false) -> Place {
+  is_first = blanks.is_all_blank(before)
+  if typography.open_brackets(before) <= 0 and not is_closed {
+    return if is_first { :line_start } else { :elsewhere }
+  }
+
+  if is_first or before.bytes.last() is some('[' | '(') { :after_bracket } else { :in_brackets }
 }
 
 // Which zones a time may end with. UTC, GMT, Z and a touching +01:00 always belong to the time. The
