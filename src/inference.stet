@@ -38,7 +38,7 @@ pub fn infer(lines: [Str], roster: Roster? = none, allows_stamps: Bool = true) -
     .values()
     .map(votes => assess(votes, roster))
     .filter(
-      candidate => is_credible(candidate) and (allows_stamps or not candidate.layout.has_stamp())
+      candidate => is_credible(candidate) and (allows_stamps or not candidate.layout.has_stamp)
     )
 
   // The first of equals wins, so they stay in the order in which they were proposed.
@@ -280,7 +280,7 @@ fn cut_within(name: Str, short: Layout, long: Layout) -> (Str, Str)? {
 
 // Returns true for the Note of "Ann - Note: hi", or the Yeah of "Ann - Yeah. We moved".
 fn may_open_words(rest: Str, long: Layout) -> Bool {
-  not rest.is_empty() and (long.pattern.contains("NAME.") or not names.look(rest).may_be_name())
+  not rest.is_empty() and (long.closes_name_with_period() or not names.look(rest).may_be_name())
 }
 
 fn next_text(lines: [Str]) -> Str? { lines.first_where(line => not blanks.is_all_blank(line)) }

@@ -51,7 +51,7 @@ pub fn read(line: Str, layout: Layout, context: Context) -> Finding {
 
     // People start their words with "!!!" or "-->" too, but IRC puts a name on each of their lines.
     has_words = line.chars.any(c => unicode.is_letter(c) or unicode.is_digit(c))
-    doubt: Reason? = if has_words and not layout.is_irc() { :doubtful_notice } else { none }
+    doubt: Reason? = if has_words and not layout.is_irc { :doubtful_notice } else { none }
     return Finding { interruption: :notice(none, 0), doubt }
   }
 
@@ -103,7 +103,7 @@ fn read_stamped(line: Str, layout: Layout) -> Finding? {
   text = blanks.trim(line.last_bytes(line.size - size))
 
   // The "Today" of "Today is fine" passes for a date, but may be someone's first word.
-  if not (stamp.has_number() or layout.is_irc()) {
+  if not (stamp.has_number() or layout.is_irc) {
     return Finding { interruption: notice, doubt: :doubtful_notice }
   }
 

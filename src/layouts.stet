@@ -21,12 +21,21 @@ type Piece =
   | stamp(Form, Place)
   | line_end
 
+// The pattern's text is read once, by `Layout.new`. Every question about a layout is answered from
+// the other fields, and has its name here.
 pub type Layout {
   pub readonly pattern: Text,
   before_name: List<Piece>,
   after_name: List<Piece>,
   after_recipient: List<Piece>?,
+  internal readonly has_stamp: Bool,  // The headers have a time or a date.
+  internal readonly has_text: Bool,   // Words may follow on a header's line.
+  internal readonly is_irc: Bool,     // The name is in angle brackets.
+  is_zoom: Bool,                      // The name follows "From".
+  bracket_after_stamp: u8?,           // the first square or round one that closes
 }
+  claim @has_text == @pattern.ends_with("TEXT")
+  claim @is_irc == @pattern.contains("<NAME>")
 
 Layout is Equal
 
@@ -96,22 +105,32 @@ fn may_be_within_name(piece: Piece) -> Bool {
   if piece is :mark(mark) { marks_within_names.has(mark) } else { piece is :gap | :line_end }
 }
 
-// Returns true if the headers have a time or a date. A DATETIME is spelled with both.
-internal fn Layout.has_stamp(self) -> Bool {
-  @pattern.contains("TIME") or @pattern.contains("DATE")
+// Returns true if a header has a colon anywhere, apart from a full-width one or those of its time.
+internal fn Layout.has_colon(self) -> Bool {
+  has_mark(@before_name, ":") or @has_mark_after_name(":")
 }
 
-internal fn Layout.is_irc(self) -> Bool { @pattern.contains("<NAME>") }
-
+// Here a full-width colon counts too.
 internal fn Layout.has_colon_after_name(self) -> Bool {
-  @pattern.cut_text("NAME").1 is some(rest) and rest.chars.any(c => c is ':' | '\u{ff1a}')
+  @has_mark_after_name(":") or @has_mark_after_name("\u{ff1a}")
+}
+
+internal fn Layout.closes_name_with_period(self) -> Bool {
+  @after_name.first() is some(:mark(mark)) and mark.starts_with(".")
+}
+
+fn Layout.has_mark_after_name(self, wanted: Str) -> Bool {
+  has_mark(@after_name, wanted) or (@after_recipient is some(closing) and has_mark(closing, wanted))
+}
+
+fn has_mark(pieces: [Piece], wanted: Str) -> Bool {
+  pieces.any(piece => piece is :mark(mark) and mark.contains(wanted))
 }
 
 // Zoom may give a recipient in only some headers. Returns true for the name that this layout finds
 // in one of the other kind, as in "From Ann to Bob: hi" or "From Ann: off to town: bye".
 internal fn Layout.overruns_sender(self, name: Str) -> Bool {
-  @pattern.contains("From NAME")
-    and (name.contains(" to ") or name.contains(" To ") or name.has(':'))
+  @is_zoom and (name.contains(" to ") or name.contains(" To ") or name.has(':'))
 }
 
 // Every sentence ends with a period, and every line ends. So if nothing else marks a name, it has

@@ -62,6 +62,20 @@ test "a tab needs a tab at the start of a pattern too" {
   expect not layout.fits(each("Ann: hi", "  Ann: hi"))
 }
 
+test "a placeholder that's spelled across the end of another is punctuation, yet counts as there" {
+  expect Layout("NAME RECIPIENTIME: TEXT").has_stamp and Layout("NAME DATEXT").has_text
+  expect fields("NAME DATEXT", "Ann 1/5/21XT") == ("Ann", "1/5/21", "")
+}
+
+test "what's asked about a layout's colons and periods" {
+  expect Layout(each("NAME: TEXT", "TIME: NAME - TEXT", "NAME to RECIPIENT: TEXT")).has_colon()
+  expect not Layout(each("TIME NAME", "NAME\u{ff1a}TEXT")).has_colon()
+  expect Layout(each("**NAME:** TEXT", "NAME to RECIPIENT\u{ff1a}TEXT")).has_colon_after_name()
+  expect not Layout("TIME: NAME - TEXT").has_colon_after_name()
+  expect Layout("[TIME] NAME. TEXT").closes_name_with_period()
+  expect not Layout(each("NAME . TEXT", "NAME: TEXT")).closes_name_with_period()
+}
+
 test "patterns that are refused" {
   expect Layout(each("", "TIME: TEXT")) fails :no_name
   expect Layout("NAME NAME: TEXT") fails :misplaced("NAME")

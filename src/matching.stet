@@ -104,11 +104,20 @@ fn read_field(text: Str, closing: [Piece]) -> (Str, Progress)? {
   from text
 
   start = blanks.skip(text)
-  var rest = start
+  (end, after) = try find_closing(start, closing)
+  (blanks.before(start, end), after)
+}
+
+// Finds the first character that isn't blank and has `closing` after it. Returns the text after
+// that character, and the closing as it was read.
+inline fn find_closing(text: Str, closing: [Piece]) -> (Str, Progress)? {
+  from text
+
+  var rest = text
   while rest.next_char() is some(c) {
     // Trying again inside a run of blanks would take quadratic time.
     if blanks.is_blank(c) { continue }
-    if read_closing(rest, closing) is some(after) { return (blanks.before(start, rest), after) }
+    if read_closing(rest, closing) is some(after) { return (rest, after) }
   }
 
   none

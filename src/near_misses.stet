@@ -76,7 +76,7 @@ pub fn NearMisses.doubt(
 
   if @in_other_layouts.get(index) is some(name) { return :other_layout(name) }
   if other is not none { return other }
-  have_own_lines = not layout.pattern.ends_with("TEXT") or @are_most_headers_bare
+  have_own_lines = not layout.has_text or @are_most_headers_bare
   :other_layout(
     try (slipped_name(line, layout, roster, @speaker_keys)
       else plain_name(line, layout, roster, have_own_lines))
@@ -139,7 +139,7 @@ fn find_other_layouts(
   roster: Roster?,
   is_dated: Bool,
 ) -> Map<Size, Text> {
-  var found = Map<Size, Text>(), first_lines = Map<Stranger, Size>()
+  var found = Map<Size, Text>(), first_lines = Map<Stranger, Size>(), proposed = Map<Text, Layout>()
   for (index, line) in misfits {
     if unreadable_name(line, layout, roster) is some(name) {
       found[index] = name
@@ -147,7 +147,7 @@ fn find_other_layouts(
     }
 
     for pattern in proposals.patterns(line) {
-      other = proposals.layout_of(pattern)
+      other = proposed.get_or_insert_by(pattern, () => proposals.layout_of(pattern))
       header = other.header(line) else continue
       if is_zone_of_notice(header, line, other, layout) { continue }
       name = names.without_rank(header.name)
@@ -194,8 +194,7 @@ fn is_zone_of_notice(header: Header, line: Str, other: Layout, chosen: Layout) -
 // for the host alone. An app that dates each message doesn't.
 fn is_convincing(name: Str, other: Layout, chosen: Layout, is_dated: Bool) -> Bool {
   is_export = is_dated and chosen.is_distinctive()
-  (other.is_distinctive() or (other.pattern.has(':') and not is_export))
-    and names.look(name).is_proper()
+  (other.is_distinctive() or (other.has_colon() and not is_export)) and names.look(name).is_proper()
 }
 
 // Returns true for what's a header if it comes back, as "Cy - yes" is, and "Paris - France" won't.
@@ -203,5 +202,5 @@ fn may_be_stranger(header: Header, line: Str, other: Layout) -> Bool {
   // A line such as "[BEEP]" or "LOL" comes back too.
   if header.size == line.size and header.stamp is none { return false }
   look = names.look(header.name)
-  look.is_proper() or (look.may_be_name() and other.pattern.has(':'))
+  look.is_proper() or (look.may_be_name() and other.has_colon())
 }

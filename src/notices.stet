@@ -18,7 +18,7 @@ pub fn is_ornamented(text: Str, layout: Layout) -> Bool {
   if not typography.starts_with_marker(text) { return false }
 
   // IRC writes an action as "* ann waves". Elsewhere, a short marker is a bullet or a dash.
-  (text.starts_with("* ") and layout.is_irc()) or text.cut(' ').0.size >= 3
+  (text.starts_with("* ") and layout.is_irc) or text.cut(' ').0.size >= 3
 }
 
 // Returns true if WhatsApp on an iPhone wrote this under someone's name. It puts a left-to-right

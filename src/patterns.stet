@@ -17,7 +17,8 @@ pub fn Layout.new(pattern: Str) -> Layout fails PatternError {
   claim succeeds == grammar.is_well_formed(pattern)
 
   var before_name: List<Piece>? = none, after_name: List<Piece>? = none
-  var pieces = List<Piece>(), has_stamp = false, has_text = false, rest = pattern
+  var pieces = List<Piece>(), has_stamp = false, has_text = false, is_zoom = false
+  var rest = pattern
   while not rest.is_empty() {
     spec seen = Seen {
       name: before_name is not none,
@@ -40,6 +41,7 @@ pub fn Layout.new(pattern: Str) -> Layout fails PatternError {
       "NAME" => {
         if before_name is not none { fail :misplaced(token) }
         before_name = replace(edit pieces, [])
+        is_zoom = blanks.before(pattern, rest).ends_with("From ")
       }
       "RECIPIENT" => {
         if before_name is none or after_name is not none or is_touching_name {
@@ -65,14 +67,22 @@ pub fn Layout.new(pattern: Str) -> Layout fails PatternError {
 
   opening = before_name else fail :no_name
   if not has_text { pieces.push(:line_end) }
-  match after_name {
-    some(link) => Layout {
-      pattern,
-      before_name: opening,
-      after_name: link,
-      after_recipient: pieces,
-    }
-    none => Layout { pattern, before_name: opening, after_name: pieces, after_recipient: none }
+
+  // What's been read last closes the recipient if there is one, and otherwise the name.
+  after_recipient = if after_name is none { none } else { some(replace(edit pieces, [])) }
+
+  // These go by the spelling alone, so even "NAME DATEXT" ends with TEXT.
+  after_stamp = pattern.cut_text("TIME").1 else pattern.cut_text("DATE").1
+  Layout {
+    pattern,
+    before_name: opening,
+    after_name: after_name else pieces,
+    after_recipient,
+    has_stamp: after_stamp is not none,
+    has_text: pattern.ends_with("TEXT"),
+    is_irc: pattern.contains("<NAME>"),
+    is_zoom,
+    bracket_after_stamp: (after_stamp else "").bytes.first_where(byte => byte is ']' | ')'),
   }
 }
 

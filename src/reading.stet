@@ -169,7 +169,7 @@ fn read_other_lines(
   }
 
   dating = dating_of(readings)
-  keys = if layout.has_stamp() { speaker_keys(readings) } else { Set<Text>() }
+  keys = if layout.has_stamp { speaker_keys(readings) } else { Set<Text>() }
   missed = NearMisses(lines, readings, layout, census, roster, keys, is_dated: dating == :dated)
   var is_last = true
   for index, line in reverse lines {

@@ -14,6 +14,7 @@ data Slot { before: [Piece], after: [Piece], bracket: u8? }
 internal fn Layout.names_but_for_time(self, line: Str) -> List<Str> {
   from line
 
+  if not @has_stamp { return [] }
   start = blanks.skip_invisible(line)
   if @slot_in(@before_name) is some(slot) {
     opening = read_pieces(start, slot.before) else return []
@@ -23,7 +24,7 @@ internal fn Layout.names_but_for_time(self, line: Str) -> List<Str> {
   opening = read_pieces(start, @before_name) else return []
   if @slot_in(@after_name) is some(slot) {
     // A name with nothing after it has no slip.
-    return fields_before(opening.rest, slot.before).reversed().filter_map(((name, rest)) => {
+    return read_fields(opening.rest, slot.before).reversed().filter_map(((name, rest)) => {
       is_header = slot.ends(rest).first() is some(end) and @has_recipient_in(end)
       if is_header and name != blanks.trim(line) { some(name) } else { none }
     })
@@ -32,7 +33,7 @@ internal fn Layout.names_but_for_time(self, line: Str) -> List<Str> {
   closing = @after_recipient else return []
   slot = @slot_in(closing) else return []
   (name, after) = read_field(opening.rest, @after_name) else return []
-  recipients = fields_before(after.rest, slot.before)
+  recipients = read_fields(after.rest, slot.before)
   if recipients.all(((_, rest)) => slot.ends(rest).is_empty()) { [] } else { [name] }
 }
 
@@ -44,7 +45,7 @@ internal fn Layout.names_before_period(self, line: Str) -> List<Str> {
   if not (@needs_capitals() and @after_name.has(:mark("."))) { return [] }
   start = blanks.skip(line)
   var names = List<Str>()
-  for (name, _) in fields_before(start, @after_name) {
+  for (name, _) in read_fields(start, @after_name) {
     names.push(name)
     names.push(start.first_bytes(name.size + 1))
   }
@@ -78,8 +79,7 @@ fn Layout.slot_in(self, pieces: [Piece]) -> Slot? {
 
   for at, piece in pieces {
     :stamp(_, place) = piece else continue
-    rest = @pattern.cut_text("TIME").1 else @pattern.cut_text("DATE").1 else ""
-    bracket = if place.has_spans { rest.bytes.first_where(byte => byte is ']' | ')') } else { none }
+    bracket = if place.has_spans { @bracket_after_stamp } else { none }
     return Slot { before: pieces[..at], after: pieces[at + 1..], bracket }
   }
 
@@ -143,16 +143,16 @@ fn Layout.has_recipient_in(self, text: Str) -> Bool {
   read_field(text, closing) is not none
 }
 
-// As `read_field` does, but returns the longer names too, each with what follows its `closing`.
-fn fields_before(text: Str, closing: [Piece]) -> List<(Str, Str)> {
+// Returns the names that `closing` follows, shortest first, each with what comes after that.
+fn read_fields(text: Str, closing: [Piece]) -> List<(Str, Str)> {
   from text
 
   start = blanks.skip(text)
   var fields = List<(Str, Str)>(), rest = start
-  while fields.size < most_words_tried and rest.next_char() is some(c) {
-    if not blanks.is_blank(c) and read_closing(rest, closing) is some(after) {
-      fields.push((blanks.before(start, rest), after.rest))
-    }
+  for _ in 0..most_words_tried {
+    (end, after) = find_closing(rest, closing) else break
+    fields.push((blanks.before(start, end), after.rest))
+    rest = end
   }
 
   fields

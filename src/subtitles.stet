@@ -37,7 +37,7 @@ const voice_layout: Layout = Layout("<v NAME>TEXT")
 
 // A layout that's passed with a time or a date says that the text has no cues.
 pub fn applies(lines: [Str], passed: Layout?) -> Bool {
-  cues.are_subtitles(lines) and not (passed is some(layout) and layout.has_stamp())
+  cues.are_subtitles(lines) and not (passed is some(layout) and layout.has_stamp)
 }
 
 pub fn prepare(lines: [Str]) -> List<Source> {
