@@ -24,6 +24,9 @@ pub fn trim(text: Str) -> Str { unicode.trim_where(text, is_blank) }
 
 pub fn is_all_blank(text: Str) -> Bool { skip(text).is_empty() }
 
+// Returns the first line that isn't blank.
+pub fn first_text(lines: [Str]) -> Str? { lines.first_where(line => not is_all_blank(line)) }
+
 pub fn starts_blank(text: Str) -> Bool { first_char(text) is some(c) and is_blank(c) }
 
 pub fn first_char(text: Str) -> Char? {

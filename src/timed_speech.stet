@@ -9,6 +9,7 @@ import ./layouts { Header, Layout }
 import ./names
 import ./notices
 import ./stamps
+import ./voting { Candidate }
 
 // Returns true if the next timed line, or the end, comes before any words of this header's. So
 // "[0:04] In Leeds." may well be words itself. A colon is sign enough of a name.
@@ -17,12 +18,23 @@ pub fn is_wordless(layout: Layout, header: Header, line: Str, later: [Str]) -> B
     return false
   }
 
-  next = later.first_where(other => not blanks.is_all_blank(other)) else return true
+  next = blanks.first_text(later) else return true
   layout.after_leading_stamp(next) is not none
 }
 
+// Corrects the vote where the timed lines name nobody, by removing the layouts that such lines fit,
+// unless they have a participant.
+pub fn rule_out(edit ranked: List<Candidate>, lines: [Str]) {
+  // The best such layout stands for them all, as checking each one could take quadratic time.
+  suspect = ranked.first_where(candidate => candidate.layout.fits_timed_speech()) else return
+  if not prevails(lines, suspect.layout, suspect.names) { return }
+  ranked.retain(
+    candidate => candidate.has_participant() or not candidate.layout.fits_timed_speech()
+  )
+}
+
 // Returns true unless the headers of `speakers` that have words outnumber the timed sentences.
-pub fn prevails(lines: [Str], layout: Layout, speakers: Set<Text>) -> Bool {
+fn prevails(lines: [Str], layout: Layout, speakers: Set<Text>) -> Bool {
   var headers = 0, sentences = 0
   for index, line in lines {
     rest = layout.after_leading_stamp(line) else continue
