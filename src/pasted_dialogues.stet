@@ -3,31 +3,49 @@
 
 import ./blanks
 import ./layouts { Layout }
+import ./names
 import ./voting { Candidate }
 import ./whole_names
 
+// A dialogue's participants, and for each, whether one of its headers has their initials.
+type Cast = Map<Text, Bool>
+
 // Returns the layout of the chat that the vote's winner was pasted into, if there is one.
 pub fn chat_around(winner: Candidate, ranked: [Candidate], lines: [Str]) -> Layout? {
-  found = try ranked.first_where(candidate => is_pasted_into(winner, candidate))
+  cast = cast_of(winner)
+  found = try ranked.first_where(candidate => is_pasted_into(winner, cast, candidate))
   chat = whole_names.prefer(found, ranked, lines)
   if heads_chapters(chat, winner, lines) { none } else { chat.layout }
 }
 
 // A pasted dialogue starts after the chat does, and is between other people, who aren't the only
 // participants.
-fn is_pasted_into(inner: Candidate, outer: Candidate) -> Bool {
+fn is_pasted_into(inner: Candidate, cast: Cast, outer: Candidate) -> Bool {
   outer.layout.is_distinctive()
     and not inner.layout.is_distinctive()
     and outer.headers >= 2
     and outer.first_line < inner.first_line
-    and not share_a_speaker(outer, inner)
+    and not outer.names.has_any(inner.names)
+    and not shares_initials(outer, cast)
     and (outer.has_participant() or not inner.has_participant())
 }
 
-fn share_a_speaker(a: Candidate, b: Candidate) -> Bool {
-  a.names.has_any(b.names)
-    or a.by_initials.has_any(b.participants)
-    or a.participants.has_any(b.by_initials)
+fn cast_of(dialogue: Candidate) -> Cast {
+  var cast = Map<Text, Bool>()
+  for name, participant in dialogue.participants {
+    edit has_initials = cast.get_or_insert(participant, false)
+    if names.are_initials_of(name, participant) { has_initials = true }
+  }
+
+  cast
+}
+
+// Returns true if a participant speaks in both, and goes by their initials in either.
+fn shares_initials(chat: Candidate, cast: Cast) -> Bool {
+  chat.participants.any(
+    (name, participant) => cast.get(participant) is some(has_initials)
+      and (has_initials or names.are_initials_of(name, participant))
+  )
 }
 
 // Returns true if most of a candidate's headers have no words of their own, as "Childhood (05:00)"

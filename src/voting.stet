@@ -6,7 +6,6 @@ import ./names { Look }
 import ./proposals
 import ./rosters { Roster }
 import ./timed_speech
-import ./zone_speakers
 
 // `written` is the name as its first header has it, with any rank.
 data Sighting { first_line: Size, written: Text, count: Size }
@@ -15,17 +14,15 @@ data Tally { layout: Layout, sightings: Map<Text, Sighting> }
 
 spec fn Tally.total(self) -> Int { @sightings.values().sum(sighting => sighting.count) }
 
-// What speaks for one layout. `headers`, `names` and `first_line` cover the votes that counted.
+// What speaks for one layout. Apart from the layout, it covers just the votes that counted.
 pub data Candidate {
   layout: Layout,
   score: Size,
   headers: Size,
   names: Set<Text>,
   first_line: Int,
-  recurring: Set<Text> = Set(),        // the names that come more than once
-  participants: Set<Text> = Set(),     // as the list spells them
-  by_initials: Set<Text> = Set(),      // those of them whose initials are in a header
-  has_sure_participant: Bool = false,  // One is named by more than initials that may be a zone.
+  recurring: Set<Text> = Set(),           // the names that come more than once
+  participants: Map<Text, Text> = Map(),  // the names that mean a participant, and who each means
 }
 
 pub fn Candidate.has_participant(self) -> Bool { not @participants.is_empty() }
@@ -90,19 +87,19 @@ fn assess(votes: Tally, roster: Roster?) -> Candidate {
   }
 
   for name, sighting in votes.sightings {
-    invariant candidate.score <= 6 * candidate.headers
+    invariant candidate.score <= Evidence.participant.points * candidate.headers
     invariant candidate.headers + _rest.entry_list().sum(later => later.value.count)
       <= votes.total()
 
     listed = if roster is some(list) { list.find(sighting.written) } else { none }
     look = names.look(name)
-    points = points_for(
+    points = evidence_of(
       listed is not none,
       look,
       is_fragment(name, look),
       sighting.count > 1,
       votes.layout.is_distinctive(),
-    )
+    ).points
     if points == 0 { continue }
     if candidate.names.is_empty() { candidate.first_line = sighting.first_line }
 
@@ -111,35 +108,47 @@ fn assess(votes: Tally, roster: Roster?) -> Candidate {
     candidate.score += points * sighting.count
     candidate.names.add(name)
     if sighting.count > 1 { candidate.recurring.add(name) }
-    participant = listed else continue
-    candidate.participants.add(participant)
-    is_initials = names.are_initials_of(name, participant)
-    if is_initials { candidate.by_initials.add(participant) }
-    if not (is_initials and zone_speakers.is_zone(name)) { candidate.has_sure_participant = true }
+    if listed is some(participant) { candidate.participants[name] = participant }
   }
 
   candidate
 }
 
-// Sentences start alike too, so "the answer" is no likelier a name for coming back.
-pub fn is_fragment(name: Str, look: Look) -> Bool { not look.is_proper() and name.has(' ') }
+// How much a header says for its layout.
+table Evidence | points: Int {
+  // The caller's list counts for two headers with a name that comes back.
+  participant  | 6
+  // This beats two names that are used once, as a stray colon or dash seldom has the same words
+  // before it twice.
+  recurring    | 3
+  // It may be a name, or be there by chance.
+  slight       | 1
+  nothing      | 0
+}
 
-table points_for(
+table evidence_of(
   is_listed: Bool,
   look: Look,
   is_fragment: Bool,
   recurs: Bool,
   is_distinctive: Bool,
-) -> Int {
-  true | _       | _    | _     | _     => 6
-  _    | :event  | _    | _     | _     => 0
-  _    | :prose  | _    | true  | true  => 1
-  _    | :prose  | _    | _     | _     => 0
-  _    | _       | true | true  | false => 1
-  _    | _       | _    | true  | _     => 3
-  _    | :phrase | _    | false | false => 0
-  _    | _       | _    | false | _     => 1
+) -> Evidence {
+  true | _       | _    | _     | _     => :participant
+  // "Ann changed the subject to" starts a notice.
+  _    | :event  | _    | _     | _     => :nothing
+  // People give their contacts any name, so prose counts if it comes back where only an app writes.
+  _    | :prose  | _    | true  | true  => :slight
+  _    | :prose  | _    | _     | _     => :nothing
+  // Where prose can fit, sentences start alike too, so "the answer" gains nothing by coming back.
+  _    | _       | true | true  | false => :slight
+  _    | _       | _    | true  | _     => :recurring
+  // There, a single "Two things" is just the start of a sentence.
+  _    | :phrase | _    | false | false => :nothing
+  _    | _       | _    | false | _     => :slight
 }
+
+// Returns true for several words that aren't written as a proper name is.
+pub fn is_fragment(name: Str, look: Look) -> Bool { not look.is_proper() and name.has(' ') }
 
 // One line with a colon doesn't make a transcript, but one line of a chat export does.
 fn is_credible(candidate: Candidate) -> Bool {

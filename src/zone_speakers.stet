@@ -21,11 +21,16 @@ pub fn rule_out(edit ranked: List<Candidate>, lines: [Str], roster: Roster?) {
 
 fn has_zone_for_speaker(candidate: Candidate) -> Bool {
   candidate.layout.has_stamp_next_to_name()
-    and not candidate.has_sure_participant
     and candidate.names.any(is_zone)
+    and candidate.participants.all((name, participant) => is_zone_as_initials(name, participant))
 }
 
-pub fn is_zone(name: Str) -> Bool { stamps.after_ambiguous_zone(name) == "" }
+// A participant who's named in any other way shows that the layout is right.
+fn is_zone_as_initials(name: Str, participant: Str) -> Bool {
+  is_zone(name) and names.are_initials_of(name, participant)
+}
+
+fn is_zone(name: Str) -> Bool { stamps.after_ambiguous_zone(name) == "" }
 
 // A colon is sign enough of a name, so the Yeah of "0:04 JST: Yeah. We moved" is no rival to JST.
 fn is_rival(other: Candidate, suspect: Candidate) -> Bool {
