@@ -10,6 +10,8 @@ must terminate
 
 import ./src/asides
 import ./src/doubts as reasons
+import ./src/gathering
+import ./src/guarantees { are_in_order, are_numbered, has_turn, have_days, starts_turn }
 import ./src/inference
 import ./src/interruptions
 import ./src/layouts
@@ -17,11 +19,12 @@ import ./src/lines as line_splitting
 import ./src/near_misses
 import ./src/opening_times
 import ./src/plans
-import ./src/reading { Reading, Start }
+import ./src/reading
 import ./src/rosters { Roster }
 import ./src/speakers
 import ./src/stamps
-import ./src/subtitles { Attribution, CueReading }
+import ./src/subtitle_turns
+import ./src/subtitles
 
 // `Layout("[TIME] NAME: TEXT")` makes one from a pattern, and `pattern` gives that back.
 pub type Layout = layouts.Layout
@@ -110,8 +113,10 @@ pub fn parse(text: Str, participants: List<Text>? = none, layout: Layout? = none
   // `subtitles.read` makes its own claims about.
   claim if result.is_subtitles {
     match result.layout {
-      some(found) =>
-        follows_lines(result, subtitles.read(subtitles.prepare(text_lines), found, listed))
+      some(found) => subtitle_turns.follows_lines(
+        result,
+        subtitles.read(subtitles.prepare(text_lines), found, listed),
+      )
       none => every entry in result.entries { entry.kind is :preamble }
     }
   }
@@ -198,7 +203,7 @@ pub fn parse(text: Str, participants: List<Text>? = none, layout: Layout? = none
   lines = line_splitting.split(text)
   roster = participants.map(list => Roster(list))
   prove identical(roster, listed)
-  if subtitles.applies(lines, layout) { return parse_subtitles(lines, roster, layout) }
+  if subtitles.applies(lines, layout) { return subtitle_turns.parse(lines, roster, layout) }
   var chosen = layout else inference.infer(lines, roster)
   var readings = match chosen {
     some(known) => reading.read(lines, known, roster)
@@ -227,8 +232,8 @@ pub fn parse(text: Str, participants: List<Text>? = none, layout: Layout? = none
 
   Transcript {
     layout: chosen,
-    entries: gather_entries(lines, readings),
-    doubts: gather_doubts(readings, line => line.doubt),
+    entries: gathering.gather_entries(lines, readings),
+    doubts: gathering.gather_doubts(readings, line => line.doubt),
   }
 }
 
@@ -250,364 +255,3 @@ pub fn Turn.parts(self) -> List<Part> {
 
 // Returns the text without its asides.
 pub fn Turn.spoken(self) -> Text { asides.remove(@text) }
-
-fn parse_subtitles(lines: [Str], roster: Roster?, passed: Layout?) -> Transcript {
-  claim result.is_subtitles and if passed is not none { result.layout == passed }
-  claim result.entries.flat_map(entry => entry.source.bytes) == lines.flat_map(line => line.bytes)
-  claim are_numbered(result.entries, lines) and have_days(result.entries)
-  claim are_in_order(result.doubts, lines.size)
-  claim every entry in result.entries { entry.kind is :turn(_) | :preamble }
-  claim every entry in result.entries {
-    if entry.kind is :turn(turn) and turn.speaker is :named(name) and roster is some(list) {
-      list.listed.has(name)
-    }
-  }
-
-  claim match result.layout {
-    some(found) => follows_lines(result, subtitles.read(subtitles.prepare(lines), found, roster))
-    none => every entry in result.entries { entry.kind is :preamble }
-  }
-
-  sources = subtitles.prepare(lines)
-  layout = passed else subtitles.infer(sources, roster)
-  readings = match layout {
-    some(known) => subtitles.read(sources, known, roster)
-    none => reading.read_without_layout(lines).map(line => CueReading { doubt: line.doubt })
-  }
-
-  prove every line in readings {
-    if line.attribution?.speaker is some(:named(name)) and roster is some(list) {
-      list.listed.has(name)
-    }
-  }
-
-  Transcript {
-    layout,
-    entries: gather_turns(lines, readings),
-    doubts: gather_doubts(readings, line => line.doubt),
-    is_subtitles: true,
-  }
-}
-
-// Gathers subtitles into a preamble, and a turn for each change of attribution.
-fn gather_turns(lines: [Str], readings: [CueReading]) -> List<Entry> {
-  require readings.size == lines.size
-  proved require every index, line in readings {
-    if line.cue is some(cue) {
-      cue.first_line < index
-    } else {
-      line.attribution is none and line.words.is_empty()
-    }
-  }
-
-  claim result.flat_map(entry => entry.source.bytes) == lines.flat_map(line => line.bytes)
-  claim are_numbered(result, lines) and are_gathered(result, readings, lines.size)
-
-  var entries = List<Entry>(), first = 0, attribution: Attribution? = none, after_words = 0
-  for index, line in readings {
-    invariant first <= after_words <= index
-    invariant if attribution is none { first == 0 } else { first < after_words }
-    invariant entries.flat_map(entry => entry.source.bytes)
-      == lines[..first].flat_map(line => line.bytes)
-    invariant are_numbered(entries, lines[..first]) and are_gathered(entries, readings, first)
-    invariant is_run(readings, first, after_words, attribution)
-    invariant every at in after_words..index { readings[at].cue is none }
-    invariant if entries.last() is some(above) {
-      attribution is not none and attribution_of(above) != attribution
-    }
-
-    cue = line.cue else continue
-    if line.attribution is not none and line.attribution != attribution {
-      start = if cue.first_line >= after_words { cue.first_line } else { index }
-      if start > first {
-        entries.push(subtitled_entry(lines, readings, first, start, attribution))
-      }
-
-      first = start
-      attribution = line.attribution
-    }
-
-    after_words = index + 1
-  }
-
-  if first < lines.size {
-    entries.push(subtitled_entry(lines, readings, first, lines.size, attribution))
-  }
-
-  entries
-}
-
-fn subtitled_entry(
-  lines: [Str],
-  readings: [CueReading],
-  start: Size,
-  end: Size,
-  attribution: Attribution?,
-) -> Entry {
-  proved require start < end <= lines.size and readings.size == lines.size
-  proved require every line in readings {
-    if line.cue is none { line.words.is_empty() }
-  }
-
-  claim result.line_number == start + 1 and attribution_of(result) == attribution
-  claim result.source.bytes == lines[start..end].flat_map(line => line.bytes)
-  claim has_words(result, readings[start..end])
-
-  proof joined_bytes(lines[start..end])
-  (line_number, source) = (start + 1, lines[start..end].join(""))
-  named = attribution else return Entry { line_number, source, kind: :preamble }
-  cues = gather_cues(readings[start..end])
-  var text = ""
-  for cue in cues { add_words(edit text, cue.text) }
-
-  turn = Turn {
-    line_number,
-    speaker: named.speaker,
-    recipient: named.recipient,
-    time: cues.first().map(opening => "{opening.start} --> {cues[cues.size - 1].end}"),
-    day: none,
-    text,
-    cues,
-  }
-
-  Entry { line_number, source, kind: :turn(turn) }
-}
-
-fn gather_cues(readings: [CueReading]) -> List<Cue> {
-  proved require every line in readings {
-    if line.cue is none { line.words.is_empty() }
-  }
-
-  claim words_of_cues(result) == words_of_lines(readings)
-
-  var cues = List<Cue>(), latest: Size? = none
-  for line in readings {
-    cue = line.cue else continue
-    if latest == cue.first_line {
-      add_words(edit cues[cues.size - 1].text, line.words)
-    } else {
-      cues.push(Cue { start: cue.start, end: cue.end, text: line.words })
-    }
-
-    latest = cue.first_line
-  }
-
-  cues
-}
-
-fn add_words(edit text: Text, words: Str) {
-  claim text.bytes == spaced((old text).bytes, words.bytes)
-
-  if not (text.is_empty() or words.is_empty()) { text.add(" ") }
-  text.add(words)
-}
-
-spec fn follows_lines(transcript: Transcript, readings: [CueReading]) -> Bool {
-  are_gathered(transcript.entries, readings, readings.size) and every index, line in readings {
-    if line.doubt is some(reason) {
-      transcript.doubts.has(Doubt { line_number: index + 1, reason })
-    }
-  }
-}
-
-// Each entry has the words of its own lines, and one attribution, unlike that of the entry above.
-spec fn are_gathered(entries: [Entry], readings: [CueReading], line_count: Int) -> Bool {
-  every at, entry in entries {
-    (start, end) = (entry.line_number - 1, first_line(entries, at + 1, line_count))
-    0 <= start < end <= readings.size
-      and has_words(entry, readings[start..end])
-      and is_run(readings, start, end, attribution_of(entry))
-      and (at == 0
-        or (entry.kind is :turn(_) and attribution_of(entries[at - 1]) != attribution_of(entry)))
-  }
-}
-
-// Returns true if these lines have no header but this one, and have it unless they're the preamble.
-spec fn is_run(readings: [CueReading], start: Int, end: Int, attribution: Attribution?) -> Bool {
-  0 <= start <= end <= readings.size
-    and (every at in start..end {
-      readings[at].attribution is none or readings[at].attribution == attribution
-    })
-    and (attribution is none or any at in start..end { readings[at].attribution == attribution })
-}
-
-spec fn attribution_of(entry: Entry) -> Attribution? {
-  :turn(turn) = entry.kind else return none
-  Attribution { speaker: turn.speaker, recipient: turn.recipient }
-}
-
-spec fn has_words(entry: Entry, readings: [CueReading]) -> Bool {
-  :turn(turn) = entry.kind else return entry.kind is :preamble
-  turn.line_number == entry.line_number
-    and turn.day is none
-    and if turn.cues.size > 0 {
-      turn.time is some(time)
-        and time.bytes
-          == turn.cues[0].start.bytes + " --> " + turn.cues[turn.cues.size - 1].end.bytes
-    }
-    and turn.text.bytes == words_of_lines(readings)
-    and turn.text.bytes == words_of_cues(turn.cues)
-}
-
-spec fn words_of_lines(readings: [CueReading]) -> [u8] {
-  last = readings.last() else return []
-  spaced(words_of_lines(readings[..readings.size - 1]), last.words.bytes)
-}
-
-spec fn words_of_cues(cues: [Cue]) -> [u8] {
-  last = cues.last() else return []
-  spaced(words_of_cues(cues[..cues.size - 1]), last.text.bytes)
-}
-
-spec fn spaced(before: [u8], after: [u8]) -> [u8] {
-  if before.is_empty() or after.is_empty() { before + after } else { before + " " + after }
-}
-
-fn gather_entries(lines: [Str], readings: [Reading]) -> List<Entry> {
-  require readings.size == lines.size
-  proved require every index, line in lines { readings[index].cuts_within(line) }
-  claim result.flat_map(entry => entry.source.bytes) == lines.flat_map(line => line.bytes)
-  claim are_numbered(result, lines) and have_days(result)
-  claim every entry in result { follows_reading(entry, lines, readings) }
-  claim every entry in result { is_notice_as_read(entry, readings) }
-  claim every index in 0..lines.size {
-    if readings[index].start is some(:turn(_, _)) { starts_turn(result, index + 1) }
-  }
-
-  var entries = List<Entry>(), first = 0, day: Text? = none
-  for last in 0..lines.size {
-    invariant first <= last and (last < lines.size or first == last)
-    invariant entries.flat_map(entry => entry.source.bytes)
-      == lines[..first].flat_map(line => line.bytes)
-
-    invariant are_numbered(entries, lines[..first])
-    invariant have_days(entries) and day == last_day(entries)
-    invariant every index in first + 1..min(last + 1, lines.size) { readings[index].start is none }
-    invariant every index in 0..first {
-      if readings[index].start is some(:turn(_, _)) { starts_turn(entries, index + 1) }
-    }
-
-    if last + 1 < lines.size and readings[last + 1].start is none { continue }
-    start = readings[first].start else :preamble
-    if start is :interruption(:day_divider(date)) { day = date }
-    proof joined_bytes(lines[first..last + 1])
-    proof utf8_match(lines[first..last + 1].join(""), lines[first], 0)
-    entries.push(new_entry(first + 1, lines[first..last + 1].join(""), start, day))
-    first = last + 1
-  }
-
-  entries
-}
-
-spec fn are_numbered(entries: [Entry], lines: [Str]) -> Bool {
-  first_line(entries, 0, lines.size) == 0 and every at, entry in entries {
-    (start, end) = (entry.line_number - 1, first_line(entries, at + 1, lines.size))
-    0 <= start < end <= lines.size
-      and entry.source.bytes == lines[start..end].flat_map(line => line.bytes)
-  }
-}
-
-// Returns the index of the line that starts an entry, or `line_count` if there's no such entry.
-spec fn first_line(entries: [Entry], at: Int, line_count: Int) -> Int {
-  if entries.get(at) is some(entry) { entry.line_number - 1 } else { line_count }
-}
-
-spec fn have_days(entries: [Entry]) -> Bool {
-  every at, entry in entries {
-    if entry.kind is :turn(turn) { turn.day == last_day(entries[..at]) }
-  }
-}
-
-spec fn last_day(entries: [Entry]) -> Str? {
-  last = try entries.last()
-  if last.kind is :day_divider(day) { day } else { last_day(entries[..entries.size - 1]) }
-}
-
-spec fn follows_reading(entry: Entry, lines: [Str], readings: [Reading]) -> Bool {
-  :turn(turn) = entry.kind else return true
-  index = entry.line_number - 1
-  0 <= index < min(lines.size, readings.size)
-    and turn.line_number == entry.line_number
-    and entry.source.starts_with(lines[index])
-    and readings[index].start is some(:turn(speaker, header))
-    and turn.speaker == speaker
-    and turn.recipient == header.recipient
-    and turn.time == header.stamp?.text
-    and entry.source.is_boundary(header.size)
-    and turn.text == entry.source[header.size..].trim()
-    and turn.cues.is_empty()
-}
-
-spec fn is_notice_as_read(entry: Entry, readings: [Reading]) -> Bool {
-  :notice(notice) = entry.kind else return true
-  1 <= entry.line_number <= readings.size
-    and readings[entry.line_number - 1].start is some(:interruption(:notice(time, _)))
-    and notice.time == time
-}
-
-spec fn has_turn(entries: [Entry], line_number: Int, speaker: Speaker) -> Bool {
-  entries.any(
-    entry => entry.line_number == line_number
-      and entry.kind is :turn(turn)
-      and turn.speaker == speaker
-  )
-}
-
-spec fn starts_turn(entries: [Entry], line_number: Int) -> Bool {
-  entries.any(entry => entry.line_number == line_number and entry.kind is :turn(_))
-}
-
-proof fn joined_bytes(lines: [Str]) {
-  claim lines.join("").bytes == lines.flat_map(line => line.bytes)
-  claim if lines.size > 0 { lines.join("").starts_with(lines[0]) }
-
-  if lines.size > 0 { joined_bytes(lines[..lines.size - 1]) }
-}
-
-fn new_entry(line_number: Int, take source: Text, start: Start, day: Text?) -> Entry {
-  proved require Reading { start }.cuts_within(source)
-
-  kind: Kind = match start {
-    :turn(speaker, header) => :turn(Turn {
-      line_number,
-      speaker,
-      recipient: header.recipient,
-      time: header.stamp?.text,
-      day,
-      text: text_after(source, header.size),
-    })
-    :interruption(:notice(time, size)) => :notice(Notice { time, text: text_after(source, size) })
-    :interruption(:day_divider(date)) => :day_divider(date)
-    :interruption(:aside) => :aside(source.trim())
-    :preamble => :preamble
-  }
-
-  Entry { line_number, source, kind }
-}
-
-fn text_after(source: Str, header_size: Size) -> Str {
-  proved require source.is_boundary(header_size)
-
-  source[header_size..].trim()
-}
-
-fn gather_doubts<T>(readings: [T], reason_of: pure fn(T) -> Reason?) -> List<Doubt> {
-  claim are_in_order(result, readings.size)
-  claim every index, line in readings {
-    if reason_of(line) is some(reason) { result.has(Doubt { line_number: index + 1, reason }) }
-  }
-
-  var doubts = List<Doubt>()
-  for index, line in readings {
-    if reason_of(line) is some(reason) { doubts.push(Doubt { line_number: index + 1, reason }) }
-  }
-
-  doubts
-}
-
-spec fn are_in_order(doubts: [Doubt], line_count: Int) -> Bool {
-  every at, doubt in doubts {
-    1 <= doubt.line_number <= line_count
-      and (at == 0 or doubts[at - 1].line_number < doubt.line_number)
-  }
-}
