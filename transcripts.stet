@@ -11,9 +11,8 @@ must terminate
 import ./src/asides
 import ./src/doubts as reasons
 import ./src/gathering
-import ./src/guarantees { are_in_order, are_numbered, has_turn, have_days, starts_turn }
+import ./src/guarantees { has_turn, is_flagged, starts_turn }
 import ./src/inference
-import ./src/interruptions
 import ./src/layouts
 import ./src/lines as line_splitting
 import ./src/near_misses
@@ -71,97 +70,83 @@ pub data Notice { time: Text?, text: Text }
 
 pub data Doubt { line_number: Int, reason: Reason }
 
+// Returns the turns in their order, without the other entries.
+pub fn Transcript.turns(self) -> List<Turn> {
+  spec kinds = @entries.map(entry => entry.kind).filter(kind => kind is :turn(_))
+  claim result.size == kinds.size
+    and every at, kind in kinds { kind is :turn(turn) and result[at] == turn }
+
+  @entries.filter_map(entry => if entry.kind is :turn(turn) { some(turn) } else { none })
+}
+
+// Splits the text into the speaker's words and bracketed asides, such as "[laughs]".
+pub fn Turn.parts(self) -> List<Part> {
+  claim result.flat_map(part => part.text().bytes) == @text.bytes
+
+  asides.split(@text)
+}
+
+// Returns the text without its asides.
+pub fn Turn.spoken(self) -> Text { asides.remove(@text) }
+
 // Splits a text into entries. With `participants`, only those people are named as speakers. If you
 // know the layout, pass it, and it won't be inferred.
 pub fn parse(text: Str, participants: List<Text>? = none, layout: Layout? = none) -> Transcript {
-  // No line is lost, repeated or moved.
-  claim result.entries.flat_map(entry => entry.source.bytes) == text.bytes
-
-  // Each entry is the lines from its own number up to the next entry's.
   spec text_lines = line_splitting.split(text)
-  claim are_numbered(result.entries, text_lines)
-
-  claim result.is_subtitles == subtitles.applies(text_lines, layout)
-
-  // A turn starts only at a line that fits the layout, and has all the words after its header.
-  claim every entry in result.entries {
-    if not result.is_subtitles and entry.kind is :turn(turn) {
-      turn.line_number == entry.line_number
-        and 1 <= turn.line_number <= text_lines.size
-        and entry.source.starts_with(text_lines[turn.line_number - 1])
-        and result.layout is some(found)
-        and found.header_size(text_lines[turn.line_number - 1]) is some(size)
-        and turn.text == entry.source[size..].trim()
-        and turn.cues.is_empty()
-    }
-  }
-
-  // A turn's speaker, recipient and time are those in its own header.
   spec listed = participants.map(list => Roster(list))
-  claim every entry in result.entries {
-    if not result.is_subtitles and entry.kind is :turn(turn) {
-      result.layout is some(found)
-        and 1 <= turn.line_number <= text_lines.size
-        and found.name_in(text_lines[turn.line_number - 1]) is some(name)
-        and speakers.is_speaker_for(turn.speaker, name, listed)
-        and turn.recipient == found.recipient_in(text_lines[turn.line_number - 1])
-        and turn.time == found.time_in(text_lines[turn.line_number - 1])
+
+  // The claims follow the numbered rules of NOTES.md, and src/guarantees.stet defines their terms.
+  // Rule 7 is only tested, and rule 11 is the `must` lines at the top of this file.
+
+  // Rule 1: no line is lost, repeated or moved.
+  claim result.entries.flat_map(entry => entry.source.bytes) == text.bytes
+  claim guarantees.are_numbered(result.entries, text_lines)
+
+  // Rules 2 and 3: a turn starts only at a line that fits the layout, and has all the words after
+  // its header.
+  claim result.is_subtitles
+    or every entry in result.entries { guarantees.has_own_words(entry, text_lines, result.layout) }
+
+  // Rule 4: a turn's speaker, recipient and time are those in its own header, and a participant's
+  // header starts a turn.
+  claim result.is_subtitles or every entry in result.entries {
+    guarantees.has_own_header(entry, text_lines, result.layout, listed)
+  }
+
+  claim if not result.is_subtitles and result.layout is some(found) {
+    every index, line in text_lines {
+      if reading.owes_turn(line, found, listed) { starts_turn(result.entries, index + 1) }
     }
   }
 
-  // In subtitles, the entries and the doubts follow from how each line was read, which
-  // `subtitles.read` makes its own claims about.
-  claim if result.is_subtitles {
-    match result.layout {
-      some(found) => subtitle_turns.follows_lines(
-        result,
-        subtitles.read(subtitles.prepare(text_lines), found, listed),
-      )
-      none => every entry in result.entries { entry.kind is :preamble }
-    }
+  // Rule 5: only participants are named as speakers, and each turn of anyone else is flagged.
+  claim if participants is some(list) {
+    every entry in result.entries { guarantees.is_listed_or_flagged(entry, list, result) }
   }
 
-  // Only participants are named as speakers, and each turn of anyone else is flagged. In subtitles
-  // that's on the line with the name, which the claim above covers.
-  claim every entry in result.entries {
-    if entry.kind is :turn(turn) and participants is some(list) {
-      match turn.speaker {
-        :named(name) => list.has(name)
-        :unknown(name) => result.is_subtitles
-          or result.doubts.has(Doubt { line_number: turn.line_number, reason: :unknown_name(name) })
+  // Rule 6: a line starts a turn or is flagged if it fits the layout, is a participant's header
+  // with a slip in its time, or is their name where a header would have a line to itself.
+  claim if not result.is_subtitles and result.layout is some(found) {
+    every index, line in text_lines {
+      if found.fits(line) or near_misses.owes_doubt(line, found, listed) {
+        starts_turn(result.entries, index + 1) or is_flagged(result.doubts, index + 1)
       }
     }
   }
 
-  // A participant's header starts a turn.
-  claim every index, line in text_lines {
-    if not result.is_subtitles
-        and result.layout is some(found)
-        and reading.owes_turn(line, found, listed) {
-      starts_turn(result.entries, index + 1)
+  // Rule 8: taking the times out of the words costs nobody a turn that the inferred layout gives.
+  claim if not result.is_subtitles
+      and layout is none
+      and inference.infer(text_lines, listed) is some(inferred) {
+    every index, before in reading.read(text_lines, inferred, listed) {
+      if before.speaker() is some(speaker) { has_turn(result.entries, index + 1, speaker) }
     }
   }
 
-  // A line that fits the layout starts a turn, or is flagged.
-  claim every index, line in text_lines {
-    if not result.is_subtitles and result.layout is some(found) and found.fits(line) {
-      result.entries.any(entry => entry.line_number == index + 1 and entry.kind is :turn(_))
-        or result.doubts.any(doubt => doubt.line_number == index + 1)
-    }
-  }
+  // Rule 9: a notice with no time is flagged if it could be someone's words.
+  claim every entry in result.entries { guarantees.flags_untimed_notice(entry, text_lines, result) }
 
-  // A participant's header with a slip in its time, or their name where a header would have a line
-  // to itself, never joins another's turn without a doubt.
-  claim every index, line in text_lines {
-    if not result.is_subtitles
-        and result.layout is some(found)
-        and near_misses.owes_doubt(line, found, listed) {
-      starts_turn(result.entries, index + 1)
-        or result.doubts.any(doubt => doubt.line_number == index + 1)
-    }
-  }
-
-  // A notice starts with a day, or a date with no year, only if most turns have one too.
+  // Rule 10: a notice starts with a day, or a date with no year, only if most turns have one too.
   claim every entry in result.entries {
     if entry.kind is :notice(_) {
       result.layout is some(found)
@@ -172,33 +157,23 @@ pub fn parse(text: Str, participants: List<Text>? = none, layout: Layout? = none
     }
   }
 
-  // A notice with no time is flagged if it could be someone's words.
-  claim every entry in result.entries {
-    if entry.kind is :notice(notice) and notice.time is none {
-      result.layout is some(found)
-        and 1 <= entry.line_number <= text_lines.size
-        and if interruptions.may_be_speech(text_lines[entry.line_number - 1], found) {
-          result.doubts.any(doubt => doubt.line_number == entry.line_number)
-        }
+  // Rules 1 to 6 in subtitles: the entries and the doubts follow from how each line was read, which
+  // `subtitles.read` makes its own claims about.
+  claim result.is_subtitles == subtitles.applies(text_lines, layout)
+  claim if result.is_subtitles {
+    match result.layout {
+      some(found) => subtitle_turns.follows_lines(
+        result,
+        subtitles.read(subtitles.prepare(text_lines), found, listed),
+      )
+      none => every entry in result.entries { entry.kind is :preamble }
     }
   }
 
-  // Taking the times out of the words costs nobody a turn that the inferred layout gives them.
-  claim if not result.is_subtitles
-      and layout is none
-      and inference.infer(text_lines, listed) is some(inferred) {
-    every index, before in reading.read(text_lines, inferred, listed) {
-      if before.speaker() is some(speaker) { has_turn(result.entries, index + 1, speaker) }
-    }
-  }
-
-  // A turn's day is that of the last divider above it.
-  claim have_days(result.entries)
-
-  // The doubts are about lines of the text, in order, and no line has two.
-  claim are_in_order(result.doubts, text_lines.size)
-
+  // A layout that's passed is used, turns have their divider's day, and the doubts are in order.
   claim if layout is not none { result.layout == layout }
+  claim guarantees.have_days(result.entries)
+  claim guarantees.are_in_order(result.doubts, text_lines.size)
 
   lines = line_splitting.split(text)
   roster = participants.map(list => Roster(list))
@@ -236,22 +211,3 @@ pub fn parse(text: Str, participants: List<Text>? = none, layout: Layout? = none
     doubts: gathering.gather_doubts(readings, line => line.doubt),
   }
 }
-
-// Returns the turns in their order, without the other entries.
-pub fn Transcript.turns(self) -> List<Turn> {
-  spec kinds = @entries.map(entry => entry.kind).filter(kind => kind is :turn(_))
-  claim result.size == kinds.size
-    and every at, kind in kinds { kind is :turn(turn) and result[at] == turn }
-
-  @entries.filter_map(entry => if entry.kind is :turn(turn) { some(turn) } else { none })
-}
-
-// Splits the text into the speaker's words and bracketed asides, such as "[laughs]".
-pub fn Turn.parts(self) -> List<Part> {
-  claim result.flat_map(part => part.text().bytes) == @text.bytes
-
-  asides.split(@text)
-}
-
-// Returns the text without its asides.
-pub fn Turn.spoken(self) -> Text { asides.remove(@text) }
