@@ -1,9 +1,8 @@
 // Telling a new speaker from a line that merely contains a colon.
 
 import transcripts { Doubt, Layout, parse }
-import ./helpers { doubtful_lines, speakers }
+import ./helpers { doubtful_lines, speakers, talk }
 
-const talk = "Ann: a\nBob: b\nAnn: c\nBob: d\n"
 const chat = "1/5/21, 9:41 - Ann: a\n1/5/21, 9:42 - Bob: b\n"
 
 test "text before a colon stays in its turn, and is flagged" {

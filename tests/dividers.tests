@@ -1,8 +1,7 @@
 import transcripts { Doubt, parse }
-import ./helpers { outline }
+import ./helpers { outline, talk }
 
 const timed = "[9:41] Ann: a\n[9:42] Bob: b\n"
-const untimed = "Ann: a\nBob: b\nAnn: c\nBob: d\n"
 const dated = "1/5/21, 9:41 - Ann: a\n1/5/21, 9:42 - Bob: b\n"
 
 test "a divider gives its day to the turns below it" {
@@ -21,7 +20,7 @@ test "a divider gives its day to the turns below it" {
 }
 
 test "a date that may end a message is flagged" {
-  (before, line_number) = each((timed, 3), (untimed + "\n", 6), (dated + "\n", 4))
+  (before, line_number) = each((timed, 3), (talk + "\n", 6), (dated + "\n", 4))
   transcript = parse("{before}5 May 2021")
   expect outline(transcript).last() == "day> 5 May 2021"
   expect transcript.doubts == [Doubt { line_number, reason: :doubtful_divider }]
@@ -29,7 +28,7 @@ test "a date that may end a message is flagged" {
 
 test "a date that's part of a message stays there" {
   text = each(
-    untimed + "5 May 2021",
+    talk + "5 May 2021",
     dated + "5 May 2021",
     timed + "Monday\nor later",
     timed + "- Monday",

@@ -1,11 +1,9 @@
 // A participant's name, where the layout asks for capitals or a time.
 
-import transcripts { Doubt, Layout, Transcript, parse }
-import ./helpers { outline }
+import transcripts { Doubt, Layout, parse }
+import ./helpers { outline, turn_lines }
 
 const everyone: List<Text> = ["Jane Porter", "Mara Quinn"]
-
-fn starts(transcript: Transcript) -> List<Int> { transcript.turns().map(turn => turn.line_number) }
 
 fn flagged(line_number: Int, name: Str) -> Doubt {
   Doubt { line_number, reason: :other_layout(name) }
@@ -18,13 +16,13 @@ test "a full name among initials is flagged" {
     everyone,
   )
 
-  expect transcript.layout?.pattern == "NAME" and starts(transcript) == [3, 7, 9]
+  expect transcript.layout?.pattern == "NAME" and turn_lines(transcript) == [3, 7, 9]
   expect transcript.doubts == [flagged(1, "Jane Porter"), flagged(5, "Mara Quinn")]
 }
 
 test "so is one before a period" {
   transcript = parse("JP. Where?\nMara Quinn. In Leeds.\nJP. And then?\nMQ. We moved.", everyone)
-  expect starts(transcript) == [1, 3, 4] and transcript.doubts == [flagged(2, "Mara Quinn")]
+  expect turn_lines(transcript) == [1, 3, 4] and transcript.doubts == [flagged(2, "Mara Quinn")]
 }
 
 test "so is one that lacks its time, but not one that starts a sentence" {
@@ -34,7 +32,7 @@ test "so is one that lacks its time, but not one that starts a sentence" {
     everyone,
   )
 
-  expect starts(transcript) == [1, 5, 7] and transcript.doubts == [flagged(3, "Mara Quinn")]
+  expect turn_lines(transcript) == [1, 5, 7] and transcript.doubts == [flagged(3, "Mara Quinn")]
 }
 
 test "where words follow the headers, a name is words" {
@@ -43,7 +41,7 @@ test "where words follow the headers, a name is words" {
     everyone,
   )
 
-  expect starts(transcript) == [1, 2] and transcript.doubts.is_empty()
+  expect turn_lines(transcript) == [1, 2] and transcript.doubts.is_empty()
 }
 
 test "it's flagged if most of the headers have their words below, and half isn't most" {

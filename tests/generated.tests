@@ -1,6 +1,7 @@
 // Writes conversations as different apps do, and expects to read them back.
 
 import transcripts { Speaker, parse }
+import ./helpers { rejoined }
 
 table Person | display_name: Str {
   ann        | "Ann"
@@ -139,7 +140,7 @@ fn expect_same_as_full_names(app: App, messages: [Signed]) {
   expect found.turns() == wanted.turns()
   expect found.turns().map(turn => turn.speaker)
     == messages.map(signed => Speaker.named(signed.signature.meant))
-  expect found.entries.map(entry => entry.source).join("") == short
+  expect rejoined(found) == short
 }
 
 test "initials are read as the full names would be" (app: App, first: Signature, later: [Signed]) {

@@ -1,6 +1,7 @@
 // Writes subtitle files from drawn cues, and works out from those cues what has to be read back.
 
 import transcripts { Cue, Doubt, Layout, Reason, Speaker, Turn, parse }
+import ./helpers { rejoined }
 
 // Cy isn't in the list.
 table Person | display_name: Str {
@@ -133,7 +134,7 @@ test "drawn cues are read back as turns" (first: Drawn, later: [Drawn], style: S
   expect transcript.is_subtitles
   expect transcript.turns() == script.turns
   expect transcript.doubts == script.doubts
-  expect transcript.entries.map(entry => entry.source).join("") == text
+  expect rejoined(transcript) == text
 
   if script.turns.any(turn => turn.speaker is :named(_)) {
     expect parse(text, participants) == transcript
@@ -184,7 +185,7 @@ test "the rules hold for jumbled subtitles" (picks: [Fragment], has_voices: Bool
 
   layout = Layout(if has_voices { "<v NAME>TEXT" } else { "NAME: TEXT" })
   transcript = parse(text, if has_list { ["Ann", "Bob"] } else { none }, layout)
-  expect transcript.entries.map(entry => entry.source).join("") == text
+  expect rejoined(transcript) == text
 
   // A word that comes before a colon may have been taken for a name.
   var found = List<Text>()

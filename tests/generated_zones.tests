@@ -1,7 +1,7 @@
 // Writes every zone that README.md lists, both as the end of a time and as a name or a word.
 
 import transcripts { Layout, parse }
-import ./helpers { doubtful_lines, outline }
+import ./helpers { doubtful_lines, outline, turn_lines, write }
 import ./recordings { Timestamp }
 
 const zone_names: List<Text> = [
@@ -62,10 +62,6 @@ table Style | template: Str {
   colon     | "NAME: [TIME] "
   otter     | "NAME  TIME\n"
   closed    | "NAME TIME - "
-}
-
-fn write(template: Str, time: Str, name: Str, words: Str) -> Text {
-  "{template.replace("TIME", time).replace("NAME", name)}{words}\n"
 }
 
 fn expect_times_whole(style: Style, times: [Text], has_list: Bool) {
@@ -235,5 +231,5 @@ test "a zone after a space is a word just where Am is" (zoned: Zoned) {
 
 test "a meeting's date line may have a zone" (zoned: Zoned) {
   transcript = parse("Weekly sync\n{zoned.text()}\n\n{"Ann  0:03\nhi\nBob  0:09\nho\n".repeat(2)}")
-  expect transcript.turns().map(turn => turn.line_number) == [4, 6, 8, 10]
+  expect turn_lines(transcript) == [4, 6, 8, 10]
 }

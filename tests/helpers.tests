@@ -1,4 +1,14 @@
-import transcripts { Entry, Transcript }
+// What the tests share for writing a text and describing its result. There are no tests here.
+
+import transcripts { Entry, Reason, Transcript }
+
+// Enough turns for the layout "NAME: TEXT", and for both names to be sure.
+pub const talk = "Ann: a\nBob: b\nAnn: c\nBob: d\n"
+
+// In a template, TIME and NAME are filled in, and the words follow.
+pub fn write(template: Str, time: Str, name: Str, words: Str) -> Text {
+  "{template.replace("TIME", time).replace("NAME", name)}{words}\n"
+}
 
 // Describes each entry in a few words, as in "Ann @ 9:41> hello".
 pub fn outline(transcript: Transcript) -> List<Text> { transcript.entries.map(describe) }
@@ -23,4 +33,23 @@ fn at(time: Text?) -> Text {
 
 pub fn doubtful_lines(transcript: Transcript) -> List<Int> {
   transcript.doubts.map(doubt => doubt.line_number)
+}
+
+pub fn doubts(transcript: Transcript) -> List<(Int, Reason)> {
+  transcript.doubts.map(doubt => (doubt.line_number, doubt.reason))
+}
+
+// Returns the numbers of the lines at which turns start.
+pub fn turn_lines(transcript: Transcript) -> List<Int> {
+  transcript.turns().map(turn => turn.line_number)
+}
+
+// Returns the numbers of the lines at which entries of any kind start.
+pub fn entry_lines(transcript: Transcript) -> List<Int> {
+  transcript.entries.map(entry => entry.line_number)
+}
+
+// Puts the entries' sources end to end, which should give the text that was parsed.
+pub fn rejoined(transcript: Transcript) -> Text {
+  transcript.entries.map(entry => entry.source).join("")
 }

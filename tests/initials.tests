@@ -1,11 +1,7 @@
-import transcripts { Cue, Doubt, Layout, Reason, Speaker, Transcript, parse }
-import ./helpers { outline, speakers }
+import transcripts { Cue, Layout, Speaker, parse }
+import ./helpers { doubts, outline, rejoined, speakers, turn_lines }
 
 const pair: List<Text> = ["Jane Porter", "Mara Quinn"]
-
-fn doubts(transcript: Transcript) -> List<(Int, Reason)> {
-  transcript.doubts.map(doubt => (doubt.line_number, doubt.reason))
-}
 
 const history = """
   Jane Porter: Where did you grow up?
@@ -25,8 +21,8 @@ test "an oral history gives each name once, and then initials" {
     "Mara Quinn> We moved.\nAsk JP, she knows.",
   ]
 
-  expect transcript.turns().map(turn => turn.line_number) == [1, 2, 3, 4]
-  expect transcript.entries.map(entry => entry.source).join("") == history
+  expect turn_lines(transcript) == [1, 2, 3, 4]
+  expect rejoined(transcript) == history
   expect parse(history, pair, Layout("NAME: TEXT")) == transcript
 }
 
@@ -107,7 +103,7 @@ test "cues under a name and under its initials are one turn" {
     "Jane Porter @ 00:05.000 --> 00:06.000> Why?",
   ]
 
-  expect transcript.turns().map(turn => turn.line_number) == [3, 9]
+  expect turn_lines(transcript) == [3, 9]
   expect transcript.turns()[0].cues == [
     Cue { start: "00:01.000", end: "00:03.000", text: "We moved" },
     Cue { start: "00:03.000", end: "00:05.000", text: "in 1968." },

@@ -1,9 +1,7 @@
 // Lines that look like headers, but aren't in the chosen layout.
 
 import transcripts { Doubt, parse }
-import ./helpers { doubtful_lines, outline, speakers }
-
-const talk = "Ann: a\nBob: b\nAnn: c\nBob: d\n"
+import ./helpers { doubtful_lines, outline, speakers, talk }
 
 test "a speaker's name in another layout is flagged, and starts no turn" {
   line = each("Ann:e", "  Ann: e", "Ann - e", "[0:05] Ann - e", "Ann  0:05", "**Ann** e")

@@ -1,5 +1,5 @@
 import transcripts { Doubt, parse }
-import ./helpers { doubtful_lines, outline }
+import ./helpers { doubtful_lines, outline, talk }
 
 test "a timed line with no speaker is a notice, and keeps its own further lines" {
   transcript =
@@ -43,8 +43,6 @@ test "IRC's notices and actions" {
   expect outline(parse("<ann> a\n* bob waves\n<bob> b"))[1] == "notice> * bob waves"
   expect outline(parse("<ann> a\n- eggs\n<bob> b"))[0] == "ann> a\n- eggs"
 }
-
-const talk = "Ann: a\nBob: b\nAnn: c\nBob: d\n"
 
 test "an arrival with no time is a doubtful notice" {
   line = each("Cy Young joined the meeting.", "Ann has left")

@@ -1,7 +1,7 @@
 // Lines of a message that start with a day, or a date with no year.
 
 import transcripts { Doubt, Layout, parse }
-import ./helpers { doubtful_lines, outline, speakers }
+import ./helpers { doubtful_lines, entry_lines, outline, speakers }
 
 test "a plan stays in its message" {
   participants: List<Text>? = each(none, some(["Ann", "Bob"]))
@@ -16,7 +16,7 @@ test "a plan stays in its message" {
 
   transcript = parse(text, participants, each(none, some(Layout("DATETIME - NAME: TEXT"))))
   expect transcript.layout?.pattern == "DATETIME - NAME: TEXT"
-  expect transcript.entries.map(entry => entry.line_number) == [1, 5, 6]
+  expect entry_lines(transcript) == [1, 5, 6]
   expect speakers(transcript) == ["Ann", "Bob"]
   expect outline(transcript)[1..]
     == ["notice @ 12/31/20, 9:42 PM> Cy left", "Bob @ 12/31/20, 9:43 PM> Fine"]

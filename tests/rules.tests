@@ -1,6 +1,7 @@
 // Tries the rules of NOTES.md on texts that are jumbled together from the pieces of transcripts.
 
-import transcripts { Layout, Speaker, Transcript, parse }
+import transcripts { Layout, Transcript, parse }
+import ./helpers { doubtful_lines, rejoined, turn_lines }
 
 const fragments: List<Text> = [
   "\n",
@@ -47,10 +48,10 @@ type Fragment = Int where 0 <= it < fragments.size
 fn jumble(picks: [Fragment]) -> Text { picks.map(pick => fragments[pick]).join("") }
 
 fn expect_rules(text: Str, transcript: Transcript, participants: List<Text>?) {
-  expect transcript.entries.map(entry => entry.source).join("") == text
+  expect rejoined(transcript) == text
 
   lines = text.split_inclusive(if text.has('\n') { '\n' } else { '\r' })
-  flagged = transcript.doubts.map(doubt => doubt.line_number)
+  flagged = doubtful_lines(transcript)
   expect flagged.is_sorted() and Set.of(flagged).size == flagged.size
 
   for entry in transcript.entries {
@@ -67,9 +68,9 @@ fn expect_rules(text: Str, transcript: Transcript, participants: List<Text>?) {
   }
 
   layout = transcript.layout else return
-  starts = transcript.turns().map(turn => turn.line_number)
+  turns = turn_lines(transcript)
   for index, line in lines {
-    if layout.fits(line) { expect starts.has(index + 1) or flagged.has(index + 1) }
+    if layout.fits(line) { expect turns.has(index + 1) or flagged.has(index + 1) }
   }
 }
 

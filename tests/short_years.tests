@@ -1,7 +1,7 @@
 // Dates with a month's name and a year of two digits.
 
 import transcripts { parse }
-import ./helpers { outline }
+import ./helpers { outline, turn_lines }
 
 test "two digits between a month and a time are the year" {
   (header, pattern) = each(
@@ -110,7 +110,7 @@ test "a date that starts its line or its brackets is given whole" (
 test "a line with nothing but such a date and a time starts no turn" (date: Written) {
   (header, line) = each(("NAME  0:03", date.text()), ("NAME (0:03)", "[{date.text()}]"))
   talk = "{header.replace("NAME", "Ann")}\nhi\n{header.replace("NAME", "Bob")}\nho\n"
-  expect parse("{line}\n{talk}{line}\n{talk}").turns().map(turn => turn.line_number) == [2, 4, 7, 9]
+  expect turn_lines(parse("{line}\n{talk}{line}\n{talk}")) == [2, 4, 7, 9]
 }
 
 test "a name keeps the number that it ends with" (number: Day, day: Day) {

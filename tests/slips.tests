@@ -1,6 +1,7 @@
 // Headers that don't fit the layout, for a slip in their time.
 
 import transcripts { Doubt, Layout, parse }
+import ./helpers { turn_lines }
 
 const everyone: List<Text> = ["Jane Porter", "Mara Quinn"]
 
@@ -20,7 +21,7 @@ fn interview(template: Str, slip: Str) -> Text {
 
 fn expect_second_flagged(text: Str, participants: List<Text>?) {
   transcript = parse(text, participants)
-  expect transcript.turns().map(turn => turn.line_number) == [1, 3, 4]
+  expect turn_lines(transcript) == [1, 3, 4]
   expect transcript.doubts == [Doubt { line_number: 2, reason: :other_layout("Mara Quinn") }]
 }
 

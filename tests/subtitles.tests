@@ -1,5 +1,5 @@
-import transcripts { Cue, Layout, Reason, Transcript, Turn, parse }
-import ./helpers { outline }
+import transcripts { Cue, Layout, Transcript, Turn, parse }
+import ./helpers { doubts, entry_lines, outline, rejoined }
 
 // Parses a text, which has to read the same with CR LF, apart from its sources.
 fn parse_subtitles(
@@ -10,18 +10,10 @@ fn parse_subtitles(
   transcript = parse(text, participants, layout)
   other = parse(text.replace("\n", "\r\n"), participants, layout)
   expect transcript.is_subtitles and other.is_subtitles
-  expect transcript.entries.map(entry => entry.source).join("") == text
+  expect rejoined(transcript) == text
   expect other.layout == transcript.layout and other.doubts == transcript.doubts
-  expect other.turns() == transcript.turns() and starts(other) == starts(transcript)
+  expect other.turns() == transcript.turns() and entry_lines(other) == entry_lines(transcript)
   transcript
-}
-
-fn starts(transcript: Transcript) -> List<Int> {
-  transcript.entries.map(entry => entry.line_number)
-}
-
-fn doubts(transcript: Transcript) -> List<(Int, Reason)> {
-  transcript.doubts.map(doubt => (doubt.line_number, doubt.reason))
 }
 
 fn said(transcript: Transcript) -> List<Text> {
@@ -62,7 +54,7 @@ const zoom = """
 test "Zoom's cues make whole turns" {
   transcript = parse_subtitles(zoom)
   expect transcript.layout?.pattern == "NAME: TEXT" and transcript.doubts.is_empty()
-  expect starts(transcript) == [1, 3, 11]
+  expect entry_lines(transcript) == [1, 3, 11]
   expect outline(transcript) == [
     "preamble> WEBVTT",
     "Ann Lee @ 00:00:01.000 --> 00:00:06.000> When did you move to Leeds?",
@@ -81,7 +73,7 @@ test "Zoom's cues make whole turns" {
 
 test "a list flags each header of a stranger" {
   transcript = parse_subtitles(zoom, ["Ann Lee"])
-  expect starts(transcript) == [1, 3, 11]
+  expect entry_lines(transcript) == [1, 3, 11]
   expect said(transcript) == [
     "Ann Lee> When did you move to Leeds?",
     "Bob Stone (unknown)> It was in 1968 or so. [laughs]",
@@ -168,7 +160,7 @@ test "a header in another layout is flagged" {
 
 test "a stray line may have a header" {
   transcript = parse_subtitles(srt(["Ann: a\n\nBob: b\n\nCy: c"]), ["Ann", "Bob"])
-  expect starts(transcript) == [1, 5, 7]
+  expect entry_lines(transcript) == [1, 5, 7]
   expect transcript.turns().all(turn => turn.time == "0:01 --> 0:01.9")
   expect doubts(transcript) == [(5, :kept_as_text), (7, :unknown_name("Cy"))]
 }
@@ -193,7 +185,7 @@ const teams = """
 test "Teams names its speakers in voice tags" {
   transcript = parse_subtitles(teams)
   expect transcript.layout?.pattern == "<v NAME>TEXT" and transcript.doubts.is_empty()
-  expect starts(transcript) == [1, 3, 12] and transcript.turns()[0].cues.size == 2
+  expect entry_lines(transcript) == [1, 3, 12] and transcript.turns()[0].cues.size == 2
   expect outline(transcript) == [
     "preamble> WEBVTT",
     "Lee, Ann @ 00:00:03.120 --> 00:00:07.000> Thanks for joining, both of you. One thing: we record.",
@@ -213,7 +205,7 @@ test "a voice is looked up in the list" {
 test "an empty list makes every voice unknown" {
   text = "WEBVTT\n\n00:01.000 --> 00:02.000\n<v Ann>Ready?\n\n00:02.000 --> 00:03.000\n<v Ann>Good."
   transcript = parse_subtitles(text, [])
-  expect starts(transcript) == [1, 3] and transcript.turns()[0].cues.size == 2
+  expect entry_lines(transcript) == [1, 3] and transcript.turns()[0].cues.size == 2
   expect outline(transcript)
     == ["preamble> WEBVTT", "Ann (unknown) @ 00:01.000 --> 00:03.000> Ready? Good."]
   expect doubts(transcript) == [(4, :unknown_name("Ann")), (7, :unknown_name("Ann"))]
@@ -259,7 +251,7 @@ test "markup, notes, a stray line and an empty cue" {
     <v Bob>Write <00:04.500>&amp;lt; there.</v>
     """)
 
-  expect starts(transcript) == [1, 6, 15] and transcript.turns()[0].cues.size == 1
+  expect entry_lines(transcript) == [1, 6, 15] and transcript.turns()[0].cues.size == 1
   expect outline(transcript)[1..] == [
     "José @ 00:01.000 --> 00:03.000> Q&A is now, if a < b <laughs> still me",
     "Bob @ 00:04.000 --> 00:05.000> Write &lt; there.",
@@ -293,7 +285,7 @@ test "SRT that names a speaker only at a change" {
     - Really?
     """)
 
-  expect starts(transcript) == [1, 5, 14, 18]
+  expect entry_lines(transcript) == [1, 5, 14, 18]
   expect outline(transcript) == [
     "ANN @ 00:00:01,000 --> 00:00:03,000> What did the sign say?",
     "BOB @ 00:00:03,000 --> 00:00:07,000> It said Note: keep out. So we left.",
@@ -327,7 +319,7 @@ test "cues with no name, in a file that names whoever it can" {
     Bob: Please.
     """)
 
-  expect starts(transcript) == [1, 6, 15] and transcript.turns()[0].cues.size == 3
+  expect entry_lines(transcript) == [1, 6, 15] and transcript.turns()[0].cues.size == 3
   expect outline(transcript) == [
     "preamble> WEBVTT\n\n00:00.000 --> 00:01.000\nTesting.",
     "Ann @ 00:01.000 --> 00:04.000> Ready? Good. Yeah.",
@@ -352,7 +344,7 @@ test "two speakers in one cue" {
     <v Ann>First question.</v>
     """)
 
-  expect starts(transcript) == [1, 3, 5, 10]
+  expect entry_lines(transcript) == [1, 3, 5, 10]
   expect outline(transcript)[1..] == [
     "Ann @ 00:01.000 --> 00:04.000> Ready?",
     "Bob @ 00:01.000 --> 00:06.000> Yes. Go on. Right.",

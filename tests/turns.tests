@@ -1,10 +1,10 @@
 import transcripts { Doubt, Layout, parse }
-import ./helpers { doubtful_lines, outline }
+import ./helpers { doubtful_lines, outline, rejoined, talk, turn_lines }
 
 test "a turn runs until the next header" {
   transcript = parse("A talk\n\nAnn: one\n  two\n\nthree\n\nBob:\nfour: 4 \nAnn: five\nBob:")
   expect transcript.layout?.pattern == "NAME: TEXT"
-  expect transcript.turns().map(turn => turn.line_number).first_items(2) == [3, 8]
+  expect turn_lines(transcript).first_items(2) == [3, 8]
   expect outline(transcript).first_items(2) == ["preamble> A talk", "Ann> one\n  two\n\nthree"]
   expect transcript.turns().last()?.text == ""
 }
@@ -14,7 +14,7 @@ test "any line ending, and a byte-order mark" {
   text = "\u{feff}" + ["Ann: a", "b", "Bob: c", "Ann: d", "Bob: e", ""].join(ending)
   transcript = parse(text)
   expect outline(transcript) == ["Ann> a{ending}b", "Bob> c", "Ann> d", "Bob> e"]
-  expect transcript.entries.map(entry => entry.source).join("") == text
+  expect rejoined(transcript) == text
 }
 
 test "a line in another layout starts no turn" {

@@ -1,12 +1,7 @@
 // Times that end with a zone, and names and words that are spelled like one.
 
 import transcripts { Doubt, Layout, parse }
-import ./helpers { outline }
-
-// In a template, TIME and NAME are filled in, and the words follow.
-fn write(template: Str, time: Str, name: Str, words: Str) -> Text {
-  "{template.replace("TIME", time).replace("NAME", name)}{words}\n"
-}
+import ./helpers { outline, write }
 
 test "a zone ends the time" {
   (template, date, pattern) = each(
