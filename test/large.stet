@@ -1,28 +1,7 @@
 // Parses long transcripts, and texts that would make a careless parser take quadratic time.
 
 import transcripts { Layout }
-
-fn check(
-  label: Str,
-  text: Str,
-  turn_count: Int,
-  participants: List<Text>? = none,
-  layout: Layout? = none,
-) {
-  start = Clock.monotonic()
-  transcript = transcripts.parse(text, participants, layout)
-  turns = transcript.turns()
-  parts = turns.sum(turn => turn.parts().size)
-  elapsed = Clock.monotonic() - start
-  Console.print("{label}: {text.size} bytes, {turns.size} turns, {parts} parts in {elapsed}")
-
-  if turns.size != turn_count { panic("{label}: expected {turn_count} turns") }
-  if transcript.entries.map(entry => entry.source).join("") != text {
-    panic("{label}: the text changed")
-  }
-
-  if elapsed > 60s { panic("{label}: too slow") }
-}
+import ./checks { check }
 
 fn chat(messages: Int) -> Text {
   var text = ""
@@ -81,19 +60,19 @@ fn subtitles(cues: Int, run: Int, opening: Str, closing: Str) -> Text {
 }
 
 fn main() {
-  check("chat", chat(200_000), 200_000)
-  check("long list", chat(200_000), 200_000, List.filled_by(100_000, n => "MEMBER {n}"))
-  check("chat with a zone", chat(200_000).replace(" PM", " PM EST"), 200_000)
-  check("interview", interview(50_000), 100_000)
-  check("timed interview", timed_interview(100_000), 200_000)
-  check("timed speech", timed_speech(50_000), 0)
-  check("Zoom", subtitles(200_000, 4, "", ": "), 50_000)
-  check("Teams", subtitles(200_000, 4, "<v ", ">"), 50_000)
-  check("one long turn", subtitles(200_000, 200_000, "<v ", ">"), 1)
+  check("chat", chat(200_000), turns: 200_000)
+  check("long list", chat(200_000), List.filled_by(100_000, n => "MEMBER {n}"), turns: 200_000)
+  check("chat with a zone", chat(200_000).replace(" PM", " PM EST"), turns: 200_000)
+  check("interview", interview(50_000), turns: 100_000)
+  check("timed interview", timed_interview(100_000), turns: 200_000)
+  check("timed speech", timed_speech(50_000), turns: 0)
+  check("Zoom", subtitles(200_000, 4, "", ": "), turns: 50_000)
+  check("Teams", subtitles(200_000, 4, "<v ", ">"), turns: 50_000)
+  check("one long turn", subtitles(200_000, 200_000, "<v ", ">"), turns: 1)
 
   cue = "0:00 --> 0:01\n"
-  check("one long cue", cue + "<v Ann>a\n<v Bob>b\n".repeat(100_000), 200_000)
-  check("long time", "{cue}0:00.{"1".repeat(300_000)} --> 0:01\n{interview(20_000)}", 40_000)
+  check("one long cue", cue + "<v Ann>a\n<v Bob>b\n".repeat(100_000), turns: 200_000)
+  check("long time", "{cue}0:00.{"1".repeat(300_000)} --> 0:01\n{interview(20_000)}", turns: 40_000)
   for filler in [
     "<",
     "<v ",
@@ -110,13 +89,21 @@ fn main() {
     cue,
   ] {
     long = filler.repeat(300_000)
-    check("in a cue {filler.percent_encode()}", "{cue}<v Ann>a\nx{long}", 1)
-    check("after a timing {filler.percent_encode()}", "{cue}<v Ann>a\n0:01 --> 0:02{long}", 1)
+    check("in a cue {filler.percent_encode()}", "{cue}<v Ann>a\nx{long}", turns: 1)
+    check(
+      "after a timing {filler.percent_encode()}",
+      "{cue}<v Ann>a\n0:01 --> 0:02{long}",
+      turns: 1,
+    )
   }
 
-  check("long divider", "--- 5{"\u{200f}".repeat(300_000)}/1/21 ---\n{interview(20_000)}", 40_000)
+  check(
+    "long divider",
+    "--- 5{"\u{200f}".repeat(300_000)}/1/21 ---\n{interview(20_000)}",
+    turns: 40_000,
+  )
 
-  check("long separator", "9:41{", ".repeat(100_000)}Ann: a\n{"text\n".repeat(100_000)}", 0)
+  check("long separator", "9:41{", ".repeat(100_000)}Ann: a\n{"text\n".repeat(100_000)}", turns: 0)
 
   talk = "Ann: a\nBob: b\nAnn: "
   for filler in [
@@ -137,9 +124,13 @@ fn main() {
     "-\n",
   ] {
     long = filler.repeat(300_000)
-    check("in a turn {filler.percent_encode()}", "{talk}{long}x", 3)
-    check("after a time {filler.percent_encode()}", "{timed_interview(2)}Ann Lee: 0:09 {long}x", 5)
-    check("in a name {filler.percent_encode()}", "{talk}c\nx{long}x: d", 3)
+    check("in a turn {filler.percent_encode()}", "{talk}{long}x", turns: 3)
+    check(
+      "after a time {filler.percent_encode()}",
+      "{timed_interview(2)}Ann Lee: 0:09 {long}x",
+      turns: 5,
+    )
+    check("in a name {filler.percent_encode()}", "{talk}c\nx{long}x: d", turns: 3)
 
     // A pattern that's passed is tried at each character of a line, even one that never fits.
     for pattern in [
@@ -148,7 +139,12 @@ fn main() {
       "NAME (TIME);TEXT",
       "NAME RECIPIENT\t;TEXT",
     ] {
-      check("against {pattern} {filler.percent_encode()}", "X{long}x", 0, layout: Layout(pattern))
+      check(
+        "against {pattern} {filler.percent_encode()}",
+        "X{long}x",
+        layout: Layout(pattern),
+        turns: 0,
+      )
     }
   }
 }

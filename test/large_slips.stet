@@ -2,24 +2,13 @@
 // for a slip take quadratic time.
 
 import transcripts { Layout }
+import ./checks { check }
 
 const everyone: List<Text> = ["Ann", "Bob", "+44 20"]
 
-fn check(label: Str, text: Str, turn_count: Int, doubt_count: Int, layout: Layout? = none) {
-  start = Clock.monotonic()
-  transcript = transcripts.parse(text, if layout is none { none } else { everyone }, layout)
-  (turns, doubts) = (transcript.turns().size, transcript.doubts.size)
-  elapsed = Clock.monotonic() - start
-  Console.print("{label}: {text.size} bytes, {turns} turns, {doubts} doubts in {elapsed}")
-
-  if turns != turn_count { panic("{label}: expected {turn_count} turns") }
-  if doubts != doubt_count { panic("{label}: expected {doubt_count} doubts") }
-  if elapsed > 60s { panic("{label}: too slow") }
-}
-
 fn main() {
   titled = "[0:01] Acme - Dr. Lee: Any pain?\n[0:04] Acme - Mr. Ray: No.\n".repeat(100_000)
-  check("titles", "{titled}[0:09] Acme - Dr. Cole: Hm.", 200_001, 0)
+  check("titles", "{titled}[0:09] Acme - Dr. Cole: Hm.", turns: 200_001, doubts: 0)
 
   // Each pair of lines has punctuation of its own, and so proposes new layouts.
   linked = List.filled_by(20_000, n => {
@@ -27,17 +16,18 @@ fn main() {
     "[0:04]{link} Dr. Lee: a\n".repeat(2)
   })
 
-  check("many layouts", linked.join(""), 2, 39_998)
+  check("many layouts", linked.join(""), turns: 2, doubts: 39_998)
 
   plans = "1/5/21, 9:41 - Ann: a\nMay 5, 9:00 - tea\n1/5/21, 9:42 - Bob: b\nToday 9:00 - Tea: c\n"
-  check("plans", plans.repeat(50_000), 100_000, 100_000)
-  check("slips", "[0:01] Ann: a\n[0:7] Ann: b\n".repeat(100_000), 100_000, 100_000)
+  check("plans", plans.repeat(50_000), turns: 100_000, doubts: 100_000)
+  check("slips", "[0:01] Ann: a\n[0:7] Ann: b\n".repeat(100_000), turns: 100_000, doubts: 100_000)
   check(
     "names",
     "Ann  0:01\nHello there.\nBob\nHi.\n".repeat(50_000),
-    50_000,
-    50_000,
+    everyone,
     Layout("NAME TIME"),
+    turns: 50_000,
+    doubts: 50_000,
   )
 
   for filler in [
@@ -65,7 +55,14 @@ fn main() {
       ("NAME (TIME);TEXT", "x ({long}x"),
       ("NAME. TEXT", "x{long}x"),
     ] {
-      check("against {pattern} {filler.percent_encode()}", line, 0, 0, Layout(pattern))
+      check(
+        "against {pattern} {filler.percent_encode()}",
+        line,
+        everyone,
+        Layout(pattern),
+        turns: 0,
+        doubts: 0,
+      )
     }
   }
 }
