@@ -1,7 +1,7 @@
 // Interviews with timed chapter headings, which look like a chat that a dialogue was pasted into.
 
 import transcripts { parse }
-import ./helpers { doubtful_lines, speakers }
+import ./helpers { doubtful_lines, speakers, write }
 
 const exchange = "Host: Where did you grow up?\nMara: In Leeds.\n"
 
@@ -29,7 +29,7 @@ data Chapter { title: Title, is_long: Bool }
 const bare_headers: List<Text> = ["NAME (TIME)", "[TIME] NAME", "NAME [TIME]", "(TIME) NAME"]
 
 fn bare_header(pattern: Str, name: Str, minute: Int) -> Text {
-  pattern.replace("TIME", "{minute % 60}:00").replace("NAME", name) + "\n"
+  write(pattern, "{minute % 60}:00", name)
 }
 
 test "headings change nobody's turns" (later: [Chapter], has_contents: Bool, has_list: Bool) {

@@ -1,7 +1,7 @@
 // Telling a new speaker from a line that merely contains a colon.
 
 import transcripts { Doubt, Layout, parse }
-import ./helpers { doubtful_lines, speakers, talk }
+import ./helpers { doubtful_lines, fill, speakers, talk }
 
 const chat = "1/5/21, 9:41 - Ann: a\n1/5/21, 9:42 - Bob: b\n"
 
@@ -94,7 +94,7 @@ test "what encloses the names changes neither who speaks nor what's doubted" (le
   gap = each(" ", "")
   written = ["Ann", "Bob", "Ann"] + leads.map(lead => lead.written)
   plain = parse(written.map(name => "{name}:{gap}hi\n").join(""))
-  enclosed = parse(written.map(name => "{header.replace("NAME", name)}{gap}hi\n").join(""))
+  enclosed = parse(written.map(name => "{fill(header, name: name)}{gap}hi\n").join(""))
   expect enclosed.layout?.pattern == "{header}{gap}TEXT"
   expect speakers(enclosed) == speakers(plain) and enclosed.doubts == plain.doubts
 }
@@ -122,16 +122,16 @@ test "a colon within a link or a number makes no speaker, in any layout" (
   lines: [Inner],
   has_list: Bool,
 ) {
-  header = each("NAME:", "NAME: ", "NAME\u{ff1a}", "9:41 NAME:")
+  pattern = each("NAME:TEXT", "NAME: TEXT", "NAME\u{ff1a}TEXT", "TIME NAME:TEXT")
 
   // The last header's own colon is between digits.
   turns = [("Ann", "a"), ("Speaker 2", "b"), ("Ann", "c"), ("Speaker 2", "12 of them")]
   more = lines.map(inner => "\n{inner.line}").join("")
-  text = turns.map(((name, words)) => "{header.replace("NAME", name)}{words}{more}").join("\n")
+  text = turns.map(((name, words)) => fill(pattern, "9:41", name, "{words}{more}")).join("\n")
   participants: List<Text>? = if has_list { ["Ann", "Speaker 2"] } else { none }
 
   // The layout is passed, since enough lines like "Lunch 12:30" are rightly a vote for NAME TIME.
-  layout = Layout("{header.replace("9:41", "TIME")}TEXT")
+  layout = Layout(pattern)
   expect parse(text, participants, layout).turns().map(turn => ("{turn.speaker}", turn.text))
     == turns.map(((name, words)) => ("{name}", "{words}{more}"))
 }

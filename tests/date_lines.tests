@@ -1,7 +1,7 @@
 // Lines that hold nothing but a date and a time, as under a meeting's title.
 
 import transcripts { Doubt, parse }
-import ./helpers { doubtful_lines, outline, speakers }
+import ./helpers { doubtful_lines, fill, fill_date, outline, speakers }
 
 test "a meeting's date belongs to the preamble" {
   preamble = "Weekly sync\nMarch 3, 2024, 2:00PM\n32m 4s\n\n"
@@ -11,18 +11,17 @@ test "a meeting's date belongs to the preamble" {
   expect transcript.doubts[0] == Doubt { line_number: 2, reason: :rejected_name("March 3, 2024,") }
 }
 
-// # stands for the day's number.
 table DateForm | template: Str {
-  american     | "March #, 2024"
-  british      | "# May 2024"
-  no_year      | "April #"
-  ordinal      | "June #th"
-  weekday      | "Sunday, March #, 2024"
-  short        | "Sun Mar # 2024"
-  capitals     | "MARCH # 2024"
-  dashed       | "#-Mar-24"
-  numeric      | "#/3/2024"
-  chinese      | "2024年3月#日"
+  american     | "March DAY, 2024"
+  british      | "DAY May 2024"
+  no_year      | "April DAY"
+  ordinal      | "June DAYth"
+  weekday      | "Sunday, March DAY, 2024"
+  short        | "Sun Mar DAY 2024"
+  capitals     | "MARCH DAY 2024"
+  dashed       | "DAY-Mar-24"
+  numeric      | "DAY/3/2024"
+  chinese      | "2024年3月DAY日"
 }
 
 table TimeOfDay | written: Str {
@@ -51,14 +50,14 @@ test "a date and a time start no turn, even where a name would" (
     "[NAME] [TIME]",
     "[TIME] NAME",
     "TIME - NAME",
-  ).replace("TIME", time.written)
+  )
 
-  date_line = header.replace("NAME", form.template.replace("#", "{day}"))
+  date_line = fill(header, time.written, fill_date(form.template, day))
   opening = "Weekly sync\n{date_line}\n32m 4s\n"
-  talk = "{header.replace("NAME", "Ann")}\nhello\n{header.replace("NAME", "May")}\nhi\n"
+  turns = "{fill(header, time.written, "Ann")}\nhello\n{fill(header, time.written, "May")}\nhi\n"
   participants: List<Text>? = if has_list { ["Ann", "May"] } else { none }
 
-  transcript = parse("{opening}{talk}{date_line}\n{talk}", participants)
+  transcript = parse("{opening}{turns}{date_line}\n{turns}", participants)
   expect speakers(transcript) == ["Ann", "May", "Ann", "May"]
   if (try transcript.layout).fits(date_line) {
     expect doubtful_lines(transcript).has(2) and doubtful_lines(transcript).has(8)
@@ -71,8 +70,8 @@ test "a date and a time start no turn, even where a name would" (
 test "people who are named like a month or a day still speak" {
   name = each("May", "June", "April", "Theresa May", "Jan", "Sun", "Wednesday")
   time = each("0:03", "10:30", "1:02:03", "12:04.500", "9:41 PM")
-  header = each("NAME {time}", "NAME  {time}", "NAME ({time})", "[{time}] NAME")
-  text = "{header.replace("NAME", "Ann")}\nhello\n{header.replace("NAME", name)}\nhi\n"
+  header = each("NAME TIME", "NAME  TIME", "NAME (TIME)", "[TIME] NAME")
+  text = "{fill(header, time, "Ann")}\nhello\n{fill(header, time, name)}\nhi\n"
   expect speakers(parse(text.repeat(2))) == ["Ann", name, "Ann", name]
 }
 
@@ -98,7 +97,7 @@ test "a header's name and date come back whole, whatever the name ends with" (
   day: Day,
 ) {
   name = each("Ann", "Speaker 2", "Guest 31", "Theresa May", "Mary Jan")
-  date = form.template.replace("#", "{day}")
+  date = fill_date(form.template, day)
   (time, gap) = each(("{date} 9:41", "\n"), ("{date}, 2:00PM", " "), (date, "\n"))
   expect outline(parse("{name} {time}{gap}hello\n".repeat(2)))
     == List.filled(2, "{name} @ {time}> hello")

@@ -1,7 +1,7 @@
 // Times that end with "p.m.", or a part of the day, as other languages and phones write it.
 
 import transcripts { Layout, parse }
-import ./helpers { outline }
+import ./helpers { outline, write }
 
 fn expect_chat(opening: Str, closing: Str, early: Str, late: Str) {
   lines = [
@@ -55,8 +55,8 @@ test "each ending is given as part of the time, whatever the date, the clock and
   date = each("5/1/21,", "05.01.2021", "5 May 21,", "Today at")
   (clock, space) = (each("9:41", "12:00:05", "9.41"), each(" ", "\u{a0}", "\u{202f}"))
   time = "{date} {clock}{space}{each(parts + ["a.{space}m.", "p.{space}m."])}"
-  header = each("{time} - N: ", "[{time}] N: ", "N [{time}]\n")
-  text = "{header.replace("N", "Ann")}a\n{header.replace("N", "Bob")}b\n"
+  header = each("TIME - NAME: TEXT", "[TIME] NAME: TEXT", "NAME [TIME]\nTEXT")
+  text = write(header, time, "Ann", "a") + write(header, time, "Bob", "b")
   expect outline(parse(text.repeat(2)))[..2] == ["Ann @ {time}> a", "Bob @ {time}> b"]
 }
 

@@ -1,7 +1,7 @@
 // First words that could pass for the end of the header's time.
 
 import transcripts { Layout, parse }
-import ./helpers { outline }
+import ./helpers { outline, write }
 import ./recordings { Speech, Timestamp }
 
 test "Am and a fraction are the speaker's words" {
@@ -50,15 +50,15 @@ test "a date in brackets needs no year" {
 test "a time is read whole if more than blanks parts it from the words" {
   time = each("9:41 Am", "21:41 3/4")
   header = each(
-    "[{time}] NAME: ",
-    "{time} NAME: ",
-    "NAME ({time}) ",
-    "NAME {time}: ",
-    "NAME {time} - ",
-    "NAME {time}\n",
+    "[TIME] NAME: TEXT",
+    "TIME NAME: TEXT",
+    "NAME (TIME) TEXT",
+    "NAME TIME: TEXT",
+    "NAME TIME - TEXT",
+    "NAME TIME\nTEXT",
   )
 
-  text = "{header.replace("NAME", "Ann")}Hello.\n{header.replace("NAME", "Bob")}Hi.\n"
+  text = write(header, time, "Ann", "Hello.") + write(header, time, "Bob", "Hi.")
   expect outline(parse(text.repeat(2)))[..2] == ["Ann @ {time}> Hello.", "Bob @ {time}> Hi."]
 }
 
@@ -74,19 +74,18 @@ test "a time is the header's alone, and all that follows it is the speaker's" (
   second: (Timestamp, Speech),
 ) {
   (template, pattern) = each(
-    ("NAME TIME ", "NAME TIME TEXT"),
-    ("NAME   TIME\u{a0}", "NAME TIME TEXT"),
-    ("NAME TIME\t", "NAME TIME TEXT"),
-    ("NAME | TIME ", "NAME | TIME TEXT"),
-    ("[NAME] TIME ", "[NAME] TIME TEXT"),
-    ("**NAME** TIME ", "**NAME** TIME TEXT"),
+    ("NAME TIME TEXT", "NAME TIME TEXT"),
+    ("NAME   TIME\u{a0}TEXT", "NAME TIME TEXT"),
+    ("NAME TIME\tTEXT", "NAME TIME TEXT"),
+    ("NAME | TIME TEXT", "NAME | TIME TEXT"),
+    ("[NAME] TIME TEXT", "[NAME] TIME TEXT"),
+    ("**NAME** TIME TEXT", "**NAME** TIME TEXT"),
   )
 
   var text = "", expected = List<Text>()
   for (name, (time, speech)) in [("Ann", first), ("Speaker 2", second)] {
-    header = template.replace("TIME", time.text()).replace("NAME", name)
     for words in ["Well.", speech.text(), "So."] {
-      text.add("{header}{words}\n")
+      text.add(write(template, time.text(), name, words))
       expected.push("{name} @ {time.text()}> {words}")
     }
   }

@@ -1,7 +1,7 @@
 // A participant's name, where the layout asks for capitals or a time.
 
 import transcripts { Doubt, Layout, parse }
-import ./helpers { outline, turn_lines }
+import ./helpers { fill, outline, turn_lines }
 
 const everyone: List<Text> = ["Jane Porter", "Mara Quinn"]
 
@@ -57,18 +57,18 @@ test "it's flagged if most of the headers have their words below, and half isn't
   expect subtitles.doubts == if is_most { [flagged(4, "Mara Quinn")] } else { [] }
 }
 
-// Each of these has its words below it. N stands for the name.
+// Each of these has its words below it.
 table Style | template: Str {
-  bare      | "N"
-  colon     | "N:"
-  period    | "N."
-  bracketed | "[N]"
-  bold      | "**N**"
-  otter     | "N  0:03"
-  rev       | "N (00:01:02):"
-  teams     | "[9:41 AM] N"
-  telegram  | "N, [05.01.21 21:41]"
-  discord   | "N — Today at 9:41 PM"
+  bare      | "NAME"
+  colon     | "NAME:"
+  period    | "NAME."
+  bracketed | "[NAME]"
+  bold      | "**NAME**"
+  otter     | "NAME  0:03"
+  rev       | "NAME (00:01:02):"
+  teams     | "[9:41 AM] NAME"
+  telegram  | "NAME, [05.01.21 21:41]"
+  discord   | "NAME — Today at 9:41 PM"
 }
 
 table Person | written: Str       | listed: Str {
@@ -96,7 +96,7 @@ test "wherever headers have a line to themselves, a participant's name is a turn
   (style, person) = (each(Style.all), each(Person.all))
   line = "{each("", "  ", "\u{200e}")}{person.written}{each("", " \r")}"
   is_subtitles = each(false, true) and not style.template.bytes.any(byte => byte.is_digit())
-  turn = "{style.template.replace("N", "JP")}\nWhere?\n"
+  turn = "{fill(style.template, name: "JP")}\nWhere?\n"
   expect_noticed(turn, line, person, is_subtitles)
 }
 

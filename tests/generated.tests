@@ -1,7 +1,7 @@
 // Writes conversations as different apps do, and expects to read them back.
 
 import transcripts { Speaker, parse }
-import ./helpers { rejoined }
+import ./helpers { fill, rejoined }
 
 table Person | display_name: Str {
   ann        | "Ann"
@@ -33,50 +33,38 @@ table Sequel | words: Str {
   list       | "\n- eggs: 2"
 }
 
-// N stands for the name, T for the time and W for the words.
-table App   | template: Str             | time: Str {
-  android   | "T - N: W"                | "12/31/20, 9:41\u{202f}PM"
-  iphone    | "[T] N: W"                | "31.12.20, 21:41:05"
-  irc       | "T <N> W"                 | "21:41"
-  weechat   | "T\tN\tW"                 | "2021-01-05 21:41:05"
-  line      | "T\tN\tW"                 | "21:41"
-  pidgin    | "(T) N: W"                | "09:41:05 PM"
-  zoom      | "T From N to Everyone: W" | "21:41:05"
-  telegram  | "N, [T]\nW\n"             | "05.01.21 21:41"
-  discord   | "N — T\nW"                | "Today at 9:41 PM"
-  teams     | "[T] N\nW"                | "9:41 AM"
-  kakao     | "[N] [T] W"               | "오후 9:41"
-  otter     | "N  T\nW\n"               | "0:03"
-  rev       | "N (T):\nW\n"             | "00:01:02"
-  interview | "N: W"                    | ""
-  markdown  | "**N:** W\n"              | ""
-  dashed    | "N – W"                   | ""
+table App   | template: Str                      | time: Str {
+  android   | "TIME - NAME: TEXT"                | "12/31/20, 9:41\u{202f}PM"
+  iphone    | "[TIME] NAME: TEXT"                | "31.12.20, 21:41:05"
+  irc       | "TIME <NAME> TEXT"                 | "21:41"
+  weechat   | "TIME\tNAME\tTEXT"                 | "2021-01-05 21:41:05"
+  line      | "TIME\tNAME\tTEXT"                 | "21:41"
+  pidgin    | "(TIME) NAME: TEXT"                | "09:41:05 PM"
+  zoom      | "TIME From NAME to Everyone: TEXT" | "21:41:05"
+  telegram  | "NAME, [TIME]\nTEXT\n"             | "05.01.21 21:41"
+  discord   | "NAME — TIME\nTEXT"                | "Today at 9:41 PM"
+  teams     | "[TIME] NAME\nTEXT"                | "9:41 AM"
+  kakao     | "[NAME] [TIME] TEXT"               | "오후 9:41"
+  otter     | "NAME  TIME\nTEXT\n"               | "0:03"
+  rev       | "NAME (TIME):\nTEXT\n"             | "00:01:02"
+  interview | "NAME: TEXT"                       | ""
+  markdown  | "**NAME:** TEXT\n"                 | ""
+  dashed    | "NAME – TEXT"                      | ""
 }
 
 data Message { person: Person, opening: Opening, sequel: Sequel? }
 
 fn Message.words(self) -> Text { "{@opening.words}{@sequel?.words else ""}" }
 
-fn App.write(self, message: Message) -> Text {
-  var written = ""
-  for c in @template.chars {
-    match c {
-      'N' => written.add(message.person.display_name)
-      'T' => written.add(@time)
-      'W' => written.add(message.words())
-      else => written.push_char(c)
-    }
-  }
-
-  written
-}
+fn App.message(self, name: Str, words: Str) -> Text { fill(@template, @time, name, words) }
 
 // A layout has to recur in order to be found, so each conversation starts with two greetings.
 fn expect_read_back(app: App, later: [Message], has_list: Bool) {
   greetings =
     [Person.ann, Person.doctor].map(person => Message { person, opening: :plain, sequel: none })
   messages = greetings + later
-  text = messages.map(message => app.write(message)).join("\n")
+  text =
+    messages.map(message => app.message(message.person.display_name, message.words())).join("\n")
   everyone: List<Text> = Person.all.map(person => "{person.display_name}")
   turns = parse(text, participants: if has_list { everyone } else { none }).turns()
 
@@ -129,9 +117,9 @@ data Signed { signature: Signature, opening: Opening, sequel: Sequel? }
 fn expect_same_as_full_names(app: App, messages: [Signed]) {
   var short = "", full = ""
   for signed in messages {
-    line = app.write(Message { person: :ann, opening: signed.opening, sequel: signed.sequel })
-    short.add(line.replace("Ann", signed.signature.written) + "\n")
-    full.add(line.replace("Ann", signed.signature.meant) + "\n")
+    words = "{signed.opening.words}{signed.sequel?.words else ""}"
+    short.add(app.message(signed.signature.written, words) + "\n")
+    full.add(app.message(signed.signature.meant, words) + "\n")
   }
 
   everyone: List<Text> = Signature.all.map(signature => "{signature.meant}")
@@ -179,11 +167,7 @@ fn expect_whole_names(app: App, first: Prefix, second: Prefix, remarks: Remarks)
     messages.insert(2 * index, ("{prefix.written}Cole{"s".repeat(index)}", opening))
   }
 
-  lines = messages.map(
-    ((name, opening)) => app.write(Message { person: :ann, opening, sequel: none })
-      .replace("Ann", name)
-  )
-
+  lines = messages.map(((name, opening)) => app.message(name, opening.words))
   expect parse(lines.join("\n")).turns().map(turn => (turn.speaker, turn.text))
     == messages.map(((name, opening)) => (Speaker.named(name), "{opening.words}"))
 }

@@ -1,7 +1,7 @@
 // Writes every zone that README.md lists, both as the end of a time and as a name or a word.
 
 import transcripts { Layout, parse }
-import ./helpers { doubtful_lines, outline, turn_lines, write }
+import ./helpers { doubtful_lines, fill, outline, turn_lines, write }
 import ./recordings { Timestamp }
 
 const zone_names: List<Text> = [
@@ -43,25 +43,24 @@ fn Zoned.text(self) -> Text {
   }
 }
 
-// In a template, TIME and NAME are filled in, and the words follow.
 table Style | template: Str {
-  bare      | "TIME NAME: "
-  dashed    | "TIME - NAME: "
-  dashes    | "TIME – NAME – "
-  bar       | "TIME | NAME: "
-  colons    | "TIME: NAME: "
-  comma     | "TIME, NAME: "
-  tabs      | "TIME\tNAME\t"
-  tab       | "TIME\tNAME: "
-  irc       | "TIME <NAME> "
-  zoom      | "TIME From NAME to Everyone: "
-  above     | "TIME NAME\n"
-  heading   | "TIME - NAME\n"
-  square    | "[TIME] NAME: "
-  after     | "NAME (TIME): "
-  colon     | "NAME: [TIME] "
-  otter     | "NAME  TIME\n"
-  closed    | "NAME TIME - "
+  bare      | "TIME NAME: TEXT"
+  dashed    | "TIME - NAME: TEXT"
+  dashes    | "TIME – NAME – TEXT"
+  bar       | "TIME | NAME: TEXT"
+  colons    | "TIME: NAME: TEXT"
+  comma     | "TIME, NAME: TEXT"
+  tabs      | "TIME\tNAME\tTEXT"
+  tab       | "TIME\tNAME: TEXT"
+  irc       | "TIME <NAME> TEXT"
+  zoom      | "TIME From NAME to Everyone: TEXT"
+  above     | "TIME NAME\nTEXT"
+  heading   | "TIME - NAME\nTEXT"
+  square    | "[TIME] NAME: TEXT"
+  after     | "NAME (TIME): TEXT"
+  colon     | "NAME: [TIME] TEXT"
+  otter     | "NAME  TIME\nTEXT"
+  closed    | "NAME TIME - TEXT"
 }
 
 fn expect_times_whole(style: Style, times: [Text], has_list: Bool) {
@@ -112,8 +111,8 @@ test "a chat with a zone has the entries and the doubts that it has with UTC" (
     + ([Line.ann, Line.bob] + lines).map(line => "{line.template}\n").join("")
 
   zone = zone_names[name]
-  zoned = parse(template.replace("TIME", "{time} {zone}"))
-  plain = parse(template.replace("TIME", "{time} UTC"))
+  zoned = parse(fill(template, "{time} {zone}"))
+  plain = parse(fill(template, "{time} UTC"))
   expect outline(zoned) == outline(plain).map(entry => entry.replace("UTC", zone))
   expect zoned.doubts == plain.doubts
 }
@@ -170,8 +169,8 @@ table Remark | words: Str {
 
 // These put nothing but a space between the time and the name.
 const spaced_templates: List<Text> = [
-  "TIME NAME: ", "TIME NAME : ", "TIME NAME:", "TIME NAME - ", "TIME NAME – ", "TIME NAME | ",
-  "TIME NAME. ", "TIME NAME\t", "TIME NAME\n", "TIME NAME:\n",
+  "TIME NAME: TEXT", "TIME NAME : TEXT", "TIME NAME:TEXT", "TIME NAME - TEXT", "TIME NAME – TEXT",
+  "TIME NAME | TEXT", "TIME NAME. TEXT", "TIME NAME\tTEXT", "TIME NAME\nTEXT", "TIME NAME:\nTEXT",
 ]
 
 // Describes the turns of the two who speak, and says which are flagged.
@@ -221,7 +220,7 @@ test "a zone after a space is a word just where Am is" (zoned: Zoned) {
   time = zoned.text()
   text = each("Ann TIME hi\nBob TIME ho\n", "Ann: TIME hi\nBob: TIME ho\n").repeat(2)
   (start, zone) = time.cut_last(' ')
-  expect outline(parse(text.replace("TIME", time)))[0]
+  expect outline(parse(fill(text, time)))[0]
     == if zoned is :offset(_, _, true) {
       "Ann @ {time}> hi"
     } else {

@@ -5,9 +5,25 @@ import transcripts { Entry, Reason, Transcript }
 // Enough turns for the layout "NAME: TEXT", and for both names to be sure.
 pub const talk = "Ann: a\nBob: b\nAnn: c\nBob: d\n"
 
-// In a template, TIME and NAME are filled in, and the words follow.
-pub fn write(template: Str, time: Str, name: Str, words: Str) -> Text {
-  "{template.replace("TIME", time).replace("NAME", name)}{words}\n"
+// Fills in a template, which has the placeholders of a layout's pattern.
+pub fn fill(template: Str, time: Str = "", name: Str = "", words: Str = "") -> Text {
+  template
+    .replace("DATETIME", time)
+    .replace("DATE", time)
+    .replace("TIME", time)
+    .replace("RECIPIENT", "Everyone")
+    .replace("NAME", name)
+    .replace("TEXT", words)
+}
+
+// Fills in a template, and ends the line.
+pub fn write(template: Str, time: Str = "", name: Str = "", words: Str = "") -> Text {
+  "{fill(template, time, name, words)}\n"
+}
+
+// Fills in the DAY and the two-digit YEAR of a date's template.
+pub fn fill_date(template: Str, day: Int, year: Int = 0) -> Text {
+  template.replace("DAY", "{day}").replace("YEAR", year.zero_pad(2))
 }
 
 // Describes each entry in a few words, as in "Ann @ 9:41> hello".

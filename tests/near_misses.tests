@@ -1,7 +1,7 @@
 // Lines that look like headers, but aren't in the chosen layout.
 
 import transcripts { Doubt, parse }
-import ./helpers { doubtful_lines, outline, speakers, talk }
+import ./helpers { doubtful_lines, outline, speakers, talk, write }
 
 test "a speaker's name in another layout is flagged, and starts no turn" {
   line = each("Ann:e", "  Ann: e", "Ann - e", "[0:05] Ann - e", "Ann  0:05", "**Ann** e")
@@ -66,29 +66,26 @@ test "so is a contact whose name starts with an ornament" {
   expect transcript.doubts == [Doubt { line_number: 2, reason: :other_layout("* Mum *") }]
 }
 
-// N stands for the name and W for the words.
 table Style | template: Str {
-  plain     | "N: W"
-  tight     | "N:W"
-  dashed    | "N - W"
-  bold      | "**N:** W"
-  bracketed | "[0:04] N: W"
-  timed     | "0:04 N: W"
-  rev       | "N (0:04): W"
-  otter     | "N  0:04\nW"
-  irc       | "21:41 <N> W"
-  android   | "1/5/21, 21:41 - N: W"
-}
-
-fn Style.write(self, name: Str, words: Str) -> Text {
-  (before, after) = @template.cut('N')
-  "{before}{name}{(after else "").replace("W", words)}\n"
+  plain     | "NAME: TEXT"
+  tight     | "NAME:TEXT"
+  dashed    | "NAME - TEXT"
+  bold      | "**NAME:** TEXT"
+  bracketed | "[0:04] NAME: TEXT"
+  timed     | "0:04 NAME: TEXT"
+  rev       | "NAME (0:04): TEXT"
+  otter     | "NAME  0:04\nTEXT"
+  irc       | "21:41 <NAME> TEXT"
+  android   | "1/5/21, 21:41 - NAME: TEXT"
 }
 
 // A guest speaks twice, and each time has to get a turn or a doubt.
 fn expect_noticed(usual: Style, own: Style, guest: Str, words: Str, participants: List<Text>?) {
-  hosts = (usual.write("Ann", "hello") + usual.write("Bob", "hello")).repeat(3)
-  aside = own.write(guest, words)
+  hosts = (
+    write(usual.template, name: "Ann", words: "hello")
+      + write(usual.template, name: "Bob", words: "hello")
+  ).repeat(3)
+  aside = write(own.template, name: guest, words: words)
   transcript = parse("{hosts}{aside}{hosts}{aside}", participants)
   for before in [hosts, "{hosts}{aside}{hosts}"] {
     line_number = before.count("\n") + 1

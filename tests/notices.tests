@@ -1,5 +1,5 @@
 import transcripts { Doubt, parse }
-import ./helpers { doubtful_lines, outline, talk }
+import ./helpers { doubtful_lines, outline, talk, write }
 
 test "a timed line with no speaker is a notice, and keeps its own further lines" {
   transcript =
@@ -135,9 +135,16 @@ table Opening | written: Str {
 }
 
 test "a last line of words is in its turn, or else flagged" (opening: Opening, word: Word) {
-  header = each("N: ", "N - ", "[9:41] N: ", "N  0:03\n", "1/5/21, 9:41 - N: ", "2021-01-05 N: ")
+  header = each(
+    "NAME: TEXT",
+    "NAME - TEXT",
+    "[9:41] NAME: TEXT",
+    "NAME  0:03\nTEXT",
+    "1/5/21, 9:41 - NAME: TEXT",
+    "2021-01-05 NAME: TEXT",
+  )
   line = "{opening.written}{word.written} {each("now", "42", "好", "٤٢", "has left")}"
-  chat = "{header.replace("N", "Ann")}a\n{header.replace("N", "Bob")}b\n".repeat(2)
+  chat = (write(header, name: "Ann", words: "a") + write(header, name: "Bob", words: "b")).repeat(2)
   transcript = parse("{chat}{line}\n{chat}")
   expect doubtful_lines(transcript).has(chat.count("\n") + 1)
     or transcript.turns()[3].text == "b\n{line}"

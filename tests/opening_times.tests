@@ -1,7 +1,7 @@
 // Times that have no brackets, and stand where a turn's words would start.
 
 import transcripts { Doubt, Layout, parse }
-import ./helpers { outline, speakers }
+import ./helpers { fill, outline, speakers }
 import ./recordings { Speech, Timestamp }
 
 const interview = """
@@ -130,7 +130,7 @@ table Style | template: Str     | pattern: Str {
   indented  | "  NAME: "        | " NAME: TEXT"
 }
 
-fn Style.header(self, name: Str) -> Text { @template.replace("NAME", name) }
+fn Style.header(self, name: Str) -> Text { fill(@template, name: name) }
 
 // What comes between a time and the words.
 table Gap | blanks: Str {

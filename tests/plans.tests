@@ -1,7 +1,7 @@
 // Lines of a message that start with a day, or a date with no year.
 
 import transcripts { Doubt, Layout, parse }
-import ./helpers { doubtful_lines, entry_lines, outline, speakers }
+import ./helpers { doubtful_lines, entry_lines, outline, speakers, write }
 
 test "a plan stays in its message" {
   participants: List<Text>? = each(none, some(["Ann", "Bob"]))
@@ -82,20 +82,20 @@ table Words | written: Str {
   sentence  | "so he said: bring boots"
 }
 
-// # stands for a date and a space, and the name or the words follow.
-table Start | template: Str {
-  android   | "#9:41 PM - "
-  iphone    | "[#21:41:05] "
-  pidgin    | "(#21:41) "
-  bare      | "#21:41 "
+// The TEXT may start with a name.
+table Start | template: Str | clock: Str {
+  android   | "TIME - TEXT" | "9:41 PM"
+  iphone    | "[TIME] TEXT" | "21:41:05"
+  pidgin    | "(TIME) TEXT" | "21:41"
+  bare      | "TIME TEXT"   | "21:41"
 }
 
 data Plan { day: Day, words: Words }
 
 type Plans = List<Plan> where it.size <= 3
 
-fn Start.write(self, date: Str, words: Str) -> Text {
-  "{@template.replace("#", "{date} ".trim_start())}{words}\n"
+fn Start.line(self, date: Str, words: Str) -> Text {
+  write(@template, "{date} {@clock}".trim_start(), words: words)
 }
 
 test "whatever is planned, for whatever day, it's its speaker's words and is flagged" (
@@ -105,8 +105,8 @@ test "whatever is planned, for whatever day, it's its speaker's words and is fla
   has_list: Bool,
 ) {
   usual = date?.written else ""
-  chat = (start.write(usual, "Ann: a") + start.write(usual, "Bob: b")).repeat(2)
-  planned = plans.map(plan => start.write(plan.day.written, plan.words.written)).join("")
+  chat = (start.line(usual, "Ann: a") + start.line(usual, "Bob: b")).repeat(2)
+  planned = plans.map(plan => start.line(plan.day.written, plan.words.written)).join("")
   participants: List<Text>? = if has_list { ["Ann", "Bob"] } else { none }
 
   transcript = parse("{chat}{planned}Bring boots!\n{chat}", participants)
@@ -125,8 +125,8 @@ test "whatever is planned, for whatever day, it's its speaker's words and is fla
 test "a notice is still one if it has a year, or most headers have none" {
   (start, day, full) = (each(Start.all), each(Day.all).written, each(FullDate.all).written)
   (usual, own) = each((full, full), (day, full), (day, day), ("Monday", day))
-  chat = start.write(usual, "Ann: a") + start.write(usual, "Bob: b")
-  transcript = parse("{chat}{start.write(own, "Cy left")}{chat}")
+  chat = start.line(usual, "Ann: a") + start.line(usual, "Bob: b")
+  transcript = parse("{chat}{start.line(own, "Cy left")}{chat}")
   expect transcript.entries[2].kind is :notice(notice) and notice.text == "Cy left"
   expect transcript.doubts.is_empty()
 }

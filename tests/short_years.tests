@@ -1,13 +1,13 @@
 // Dates with a month's name and a year of two digits.
 
 import transcripts { parse }
-import ./helpers { outline, turn_lines }
+import ./helpers { fill, fill_date, outline, turn_lines, write }
 
 test "two digits between a month and a time are the year" {
   (header, pattern) = each(
-    ("[TIME] NAME: ", "[DATETIME] NAME: TEXT"),
-    ("TIME - NAME: ", "DATETIME - NAME: TEXT"),
-    ("NAME (TIME): ", "NAME (TIME): TEXT"),
+    ("[TIME] NAME: TEXT", "[DATETIME] NAME: TEXT"),
+    ("TIME - NAME: TEXT", "DATETIME - NAME: TEXT"),
+    ("NAME (TIME): TEXT", "NAME (TIME): TEXT"),
   )
 
   var text = "", expected = List<Text>()
@@ -17,7 +17,7 @@ test "two digits between a month and a time are the year" {
     ("6 May 21, 9:43", "Ann", "lunch?"),
     ("6 May 21, 9:44", "Bob", "yes"),
   ] {
-    text.add("{header.replace("TIME", time).replace("NAME", name)}{words}\n")
+    text.add(write(header, time, name, words))
     expected.push("{name} @ {time}> {words}")
   }
 
@@ -46,14 +46,13 @@ test "after a bare name, they're the day" {
   expect transcript.turns().size == 4 and outline(transcript)[0] == "Speaker 1 @ May 15 9:41> hi"
 }
 
-// # stands for the day's number, and YY for the year.
 table DateForm | template: Str {
-  british      | "# May YY"
-  ordinal      | "#th of September, YY"
-  german       | "#. Jan. YY"
-  weekday      | "Wed, # MAR YY"
-  trailing     | "# May YY (Wed)"
-  american     | "May #, YY"
+  british      | "DAY May YEAR"
+  ordinal      | "DAYth of September, YEAR"
+  german       | "DAY. Jan. YEAR"
+  weekday      | "Wed, DAY MAR YEAR"
+  trailing     | "DAY May YEAR (Wed)"
+  american     | "May DAY, YEAR"
 }
 
 table TimeOfDay | written: Str {
@@ -71,33 +70,31 @@ type Year = Int where 0 <= it < 100
 
 data Written { form: DateForm, day: Day, year: Year, time: TimeOfDay }
 
-fn Written.text(self) -> Text {
-  @form.template.replace("#", "{@day}").replace("YY", @year.zero_pad(2)) + @time.written
-}
+fn Written.text(self) -> Text { fill_date(@form.template, @day, @year) + @time.written }
 
 test "a date that starts its line or its brackets is given whole" (
   first: Written,
   second: Written,
 ) {
   header = each(
-    "TIME NAME: ",
-    "  TIME NAME: ",
-    "TIME - NAME: ",
-    "TIME\tNAME\t",
-    "TIME <NAME> ",
-    "TIME NAME\n",
-    "[TIME] NAME: ",
-    "(TIME) NAME - ",
-    "[TIME - TIME] NAME: ",
-    "NAME (TIME): ",
-    "NAME, [TIME]\n",
-    "NAME: [TIME] ",
-    "[NAME] [TIME] ",
+    "TIME NAME: TEXT",
+    "  TIME NAME: TEXT",
+    "TIME - NAME: TEXT",
+    "TIME\tNAME\tTEXT",
+    "TIME <NAME> TEXT",
+    "TIME NAME\nTEXT",
+    "[TIME] NAME: TEXT",
+    "(TIME) NAME - TEXT",
+    "[TIME - TIME] NAME: TEXT",
+    "NAME (TIME): TEXT",
+    "NAME, [TIME]\nTEXT",
+    "NAME: [TIME] TEXT",
+    "[NAME] [TIME] TEXT",
   )
 
   var text = "", expected = List<Text>()
   for (name, time) in [("Ann", first.text()), ("Speaker 2", second.text())] {
-    text.add("{header.replace("TIME", time).replace("NAME", name)}10:30 suits me\n")
+    text.add(write(header, time, name, "10:30 suits me"))
     whole = if header.count("TIME") == 2 { "{time} - {time}" } else { time }
     expected.push("{name} @ {whole}> 10:30 suits me")
   }
@@ -109,13 +106,13 @@ test "a date that starts its line or its brackets is given whole" (
 
 test "a line with nothing but such a date and a time starts no turn" (date: Written) {
   (header, line) = each(("NAME  0:03", date.text()), ("NAME (0:03)", "[{date.text()}]"))
-  talk = "{header.replace("NAME", "Ann")}\nhi\n{header.replace("NAME", "Bob")}\nho\n"
-  expect turn_lines(parse("{line}\n{talk}{line}\n{talk}")) == [2, 4, 7, 9]
+  turns = "{fill(header, name: "Ann")}\nhi\n{fill(header, name: "Bob")}\nho\n"
+  expect turn_lines(parse("{line}\n{turns}{line}\n{turns}")) == [2, 4, 7, 9]
 }
 
 test "a name keeps the number that it ends with" (number: Day, day: Day) {
-  header = each("NAME TIME\n", "NAME TIME - ", "[NAME TIME] ", "NAME (host) TIME\n")
+  header = each("NAME TIME\nTEXT", "NAME TIME - TEXT", "[NAME TIME] TEXT", "NAME (host) TIME\nTEXT")
   (name, time) = ("Speaker {number}", "May {day.zero_pad(2)} 9:41")
-  turns = parse("{header.replace("TIME", time).replace("NAME", name)}hi\n".repeat(2)).turns()
+  turns = parse(write(header, time, name, "hi").repeat(2)).turns()
   expect turns.size == 2 and turns[0].time == time and "{turns[0].speaker}".starts_with(name)
 }

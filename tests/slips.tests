@@ -1,11 +1,11 @@
 // Headers that don't fit the layout, for a slip in their time.
 
 import transcripts { Doubt, Layout, parse }
-import ./helpers { turn_lines }
+import ./helpers { turn_lines, write }
 
 const everyone: List<Text> = ["Jane Porter", "Mara Quinn"]
 
-// Writes an interview whose second header has the `slip`. T stands for the time and N for the name.
+// Writes an interview whose second header has the `slip`.
 fn interview(template: Str, slip: Str) -> Text {
   turns = [
     ("00:04", "Jane Porter", "Where?"),
@@ -14,9 +14,7 @@ fn interview(template: Str, slip: Str) -> Text {
     ("00:12", "Mara Quinn", "We moved."),
   ]
 
-  turns
-    .map(((time, name, words)) => "{template.replace("N", name).replace("T", time)}{words}\n")
-    .join("")
+  turns.map(((time, name, words)) => write(template, time, name, words)).join("")
 }
 
 fn expect_second_flagged(text: Str, participants: List<Text>?) {
@@ -27,15 +25,15 @@ fn expect_second_flagged(text: Str, participants: List<Text>?) {
 
 test "a header with a slip in its time starts no turn, and is flagged" {
   slip = each("00:7", "00:60", "00;07", "00: 07", "??:??", "00:07 | Edited 00:08")
-  expect_second_flagged(interview("[T] N: ", slip), each(none, some(everyone)))
+  expect_second_flagged(interview("[TIME] NAME: TEXT", slip), each(none, some(everyone)))
 }
 
 test "wherever the time stands" {
-  expect_second_flagged(interview(each("N (T): ", "T N: "), "00:7"), everyone)
+  expect_second_flagged(interview(each("NAME (TIME): TEXT", "TIME NAME: TEXT"), "00:7"), everyone)
 }
 
 test "a sentence after an aside isn't" {
-  text = interview("[T] N: ", "laughs").replace("Quinn: In Leeds.", "Quinn knows.")
+  text = interview("[TIME] NAME: TEXT", "laughs").replace("Quinn: In Leeds.", "Quinn knows.")
   expect parse(text, each(none, some(everyone))).doubts.is_empty()
 }
 
@@ -60,11 +58,7 @@ table Style | pattern: Str                        | time: Str      | is_brackete
   opening   | "NAME: TIME TEXT"                   | "0:03"         | false
 }
 
-fn Style.write(self, time: Str, name: Str) -> Text {
-  template = @pattern.replace("DATETIME", "TIME").replace("DATE", "TIME")
-  line = template.replace("RECIPIENT", "Everyone").replace("TEXT", "12 of them")
-  "{line.replace("NAME", name).replace("TIME", time)}\n"
-}
+fn Style.line(self, time: Str, name: Str) -> Text { write(@pattern, time, name, "12 of them") }
 
 table Person | written: Str       | listed: Str {
   plain      | "Mara Quinn"       | "Mara Quinn"
@@ -103,13 +97,13 @@ test "whatever is typed for a time, a known speaker's line is a turn or is flagg
 ) {
   slip =
     keys.map(key => if key.needs_brackets and not style.is_bracketed { "9" } else { key.written })
-  line = style.write(slip.join(""), person.written)
+  line = style.line(slip.join(""), person.written)
 
   // With a list, they needn't have spoken.
-  above = style.write(style.time, if has_list { "Ann" } else { person.written }).repeat(2)
+  above = style.line(style.time, if has_list { "Ann" } else { person.written }).repeat(2)
   participants: List<Text>? = if has_list { ["Ann", person.listed] } else { none }
   layout = Layout(style.pattern)
-  transcript = parse("{above}{style.write(style.time, "Ann")}{line}", participants, layout)
+  transcript = parse("{above}{style.line(style.time, "Ann")}{line}", participants, layout)
 
   is_turn = transcript.turns().any(turn => turn.line_number == 4)
   expect layout.fits(line) or not is_turn
@@ -118,36 +112,37 @@ test "whatever is typed for a time, a known speaker's line is a turn or is flagg
 
 test "in each of those layouts, the doubt has the whole name" {
   (style, person) = (each(Style.all), each(Person.all))
-  text = style.write(style.time, "Speaker") + style.write("0:7", person.written)
+  text = style.line(style.time, "Speaker") + style.line("0:7", person.written)
   transcript = parse(text, ["Speaker", person.listed], Layout(style.pattern))
   expect transcript.doubts == [Doubt { line_number: 2, reason: :other_layout(person.written) }]
 }
 
 test "a time may be missing, or have a bracket too many" {
-  (template, slip) = each(("T - N: ", ""), ("[T] N: ", "00:07]"), ("N (T): ", "00:0("))
+  (template, slip) =
+    each(("TIME - NAME: TEXT", ""), ("[TIME] NAME: TEXT", "00:07]"), ("NAME (TIME): TEXT", "00:0("))
   expect_second_flagged(interview(template, slip), everyone)
 }
 
 test "a stranger's line, or one with more wrong than its time, isn't flagged" {
   (template, line) = each(
-    ("[T] N: ", "[00:7] Cy Young: Hello."),
-    ("[T] N: ", "[laughs] I know [sighs] Mara Quinn: no."),
-    ("T N: ", "about 7 Mara Quinn: no."),
-    ("N  T\n", "Mara Quinn 2 years ago"),
-    ("N  T\n", "Mara Quinn"),
-    ("N T ", "Mara Quinn knows"),
-    ("T From N to Everyone: ", "7 From Mara Quinn to town"),
+    ("[TIME] NAME: TEXT", "[00:7] Cy Young: Hello."),
+    ("[TIME] NAME: TEXT", "[laughs] I know [sighs] Mara Quinn: no."),
+    ("TIME NAME: TEXT", "about 7 Mara Quinn: no."),
+    ("NAME  TIME\nTEXT", "Mara Quinn 2 years ago"),
+    ("NAME  TIME\nTEXT", "Mara Quinn"),
+    ("NAME TIME TEXT", "Mara Quinn knows"),
+    ("TIME From NAME to Everyone: TEXT", "7 From Mara Quinn to town"),
   )
 
   expect parse(interview(template, "00:07") + line).doubts.is_empty()
 }
 
 test "a name that was rejected isn't someone who has a turn" {
-  text = interview("T N: ", "00:07") + "00:15 Note: a\n00:7 Note: b"
+  text = interview("TIME NAME: TEXT", "00:07") + "00:15 Note: a\n00:7 Note: b"
   expect parse(text).doubts == [Doubt { line_number: 5, reason: :rejected_name("Note") }]
 }
 
 test "a line that already has a doubt keeps it" {
-  text = interview("T N: ", "00:07") + "*** Mara Quinn: no"
+  text = interview("TIME NAME: TEXT", "00:07") + "*** Mara Quinn: no"
   expect parse(text).doubts == [Doubt { line_number: 5, reason: :doubtful_notice }]
 }

@@ -1,7 +1,7 @@
 // Lines that have a time, and then words with no name.
 
 import transcripts { Doubt, Layout, parse }
-import ./helpers { outline, speakers }
+import ./helpers { fill, outline, speakers, write }
 import ./recordings { Time }
 
 const interview: List<Text> = [
@@ -22,10 +22,10 @@ fn expect_no_speakers(text: Str) {
 }
 
 test "timed lines that name nobody have no layout" {
-  time = each("00:00:SS", "00:SS.500", "00:SS.000 --> 00:SS.900")
+  template = each("[00:TIME] TEXT", "[TIME.500] TEXT", "[TIME.000 --> TIME.900] TEXT")
   var text = ""
   for index, seconds in ["00", "04", "06", "07", "11", "12"] {
-    text.add("[{time.replace("SS", seconds)}] {interview[index]}\n")
+    text.add(write(template, "00:{seconds}", words: interview[index]))
   }
 
   expect_no_speakers(text)
@@ -53,18 +53,18 @@ table Remark   | words: Str {
 
 fn timed_line(template: Str, time: Time, words: Str) -> Text {
   written = if template.starts_with("TIME") { time.start.text() } else { time.in_brackets() }
-  template.replace("TIME", written).replace("WORDS", words)
+  fill(template, written, words: words)
 }
 
 // README.md's limit is a file in which most lines look like headers, so each remark is an answer.
 test "nobody speaks in a timed text that names nobody" (exchanges: [(Time, Remark)]) {
   template = each(
-    "[TIME] WORDS\n",
-    "[TIME]   WORDS\r\n\r\n",
-    "(TIME): WORDS\n",
-    "TIME WORDS\n",
-    "TIME\tWORDS\n",
-    "[2024-03-03 TIME] WORDS\n",
+    "[TIME] TEXT\n",
+    "[TIME]   TEXT\r\n\r\n",
+    "(TIME): TEXT\n",
+    "TIME TEXT\n",
+    "TIME\tTEXT\n",
+    "[2024-03-03 TIME] TEXT\n",
   )
 
   var text = ""

@@ -5,11 +5,11 @@ import ./helpers { outline, write }
 
 test "a zone ends the time" {
   (template, date, pattern) = each(
-    ("TIME NAME: ", "", "TIME NAME: TEXT"),
-    ("[TIME] NAME: ", "", "[TIME] NAME: TEXT"),
-    ("NAME (TIME): ", "", "NAME (TIME): TEXT"),
-    ("NAME  TIME\n", "", "NAME TIME"),
-    ("TIME - NAME: ", "1/5/21, ", "DATETIME - NAME: TEXT"),
+    ("TIME NAME: TEXT", "", "TIME NAME: TEXT"),
+    ("[TIME] NAME: TEXT", "", "[TIME] NAME: TEXT"),
+    ("NAME (TIME): TEXT", "", "NAME (TIME): TEXT"),
+    ("NAME  TIME\nTEXT", "", "NAME TIME"),
+    ("TIME - NAME: TEXT", "1/5/21, ", "DATETIME - NAME: TEXT"),
   )
 
   var text = "", expected = List<Text>()
