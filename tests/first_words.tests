@@ -2,7 +2,7 @@
 
 import transcripts { Layout, parse }
 import ./helpers { outline, write }
-import ./recordings { Speech, Timestamp }
+import ./time_helpers { Speech, Timestamp }
 
 test "Am and a fraction are the speaker's words" {
   text =

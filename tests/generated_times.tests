@@ -2,7 +2,7 @@
 
 import transcripts { Layout, parse }
 import ./helpers { outline, write }
-import ./recordings { Time }
+import ./time_helpers { Time }
 
 table Style | template: Str        | pattern: Str         | has_spans: Bool {
   square    | "[TIME] NAME: TEXT"  | "[TIME] NAME: TEXT"  | true

@@ -2,7 +2,7 @@
 
 import transcripts { Layout, parse }
 import ./helpers { doubtful_lines, fill, outline, turn_lines, write }
-import ./recordings { Timestamp }
+import ./time_helpers { Timestamp }
 
 const zone_names: List<Text> = [
   "EST", "EDT", "CST", "CDT", "MST", "MDT", "PST", "PDT", "BST", "CET", "CEST", "IST", "JST",

@@ -2,7 +2,7 @@
 
 import transcripts { Doubt, Layout, parse }
 import ./helpers { fill, outline, speakers }
-import ./recordings { Speech, Timestamp }
+import ./time_helpers { Speech, Timestamp }
 
 const interview = """
   Ann Lee: 00:00 So where did you grow up?

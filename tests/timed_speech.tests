@@ -2,7 +2,7 @@
 
 import transcripts { Doubt, Layout, parse }
 import ./helpers { fill, outline, speakers, write }
-import ./recordings { Time }
+import ./time_helpers { Time }
 
 const interview: List<Text> = [
   "So where did you grow up?",

@@ -1,5 +1,5 @@
 // The times that speech-to-text and meeting tools write, and the words that may follow them, as
-// types that tests can draw.
+// types that tests can draw. There are no tests here.
 
 type Sixtieths = Int where 0 <= it < 60
 type TwoDigits = Int where 0 <= it < 100
