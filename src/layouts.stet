@@ -21,8 +21,8 @@ type Piece =
   | stamp(Form, Place)
   | line_end
 
-// The pattern's text is read once, by `Layout.new`. Every question about a layout is answered from
-// the other fields, and has its name here.
+// No rule searches the pattern's text. `Layout.new` reads it into the other fields, and a question
+// about a layout has a name in this file, and is answered from those.
 pub type Layout {
   pub readonly pattern: Text,
   before_name: List<Piece>,

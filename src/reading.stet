@@ -3,7 +3,7 @@
 import ./blanks
 import ./census { Census }
 import ./doubts { Reason }
-import ./interruptions { Context, Interruption, Dating, Finding }
+import ./interruptions { Context, Dating, Finding, Interruption }
 import ./layouts { Header, Layout }
 import ./names
 import ./near_misses { Fit, Matched, NearMisses }
