@@ -28,7 +28,7 @@ None.
 
 ### Names
 - An unknown name's words get a turn of their own, since adding them to the turn above would misquote that speaker. But an unlisted name that doesn't look like a speaker stays in the entry above, or becomes a notice if its line starts with the layout's time, and is flagged as `:rejected_name`.
-- In a layout that isn't distinctive, a name that's used once starts a flagged turn if it's written like the other names. Labels such as "Note" and pieces of sentences start none, unless they're in the participant list. So someone called Page or Link needs a list, while a word that isn't known as a label, as in `Ingredients: eggs`, is an unflagged speaker once it comes twice.
+- In a layout that isn't distinctive, a name that's used once starts a flagged turn if it's written like the other names. Labels such as "Note", and pieces of sentences that aren't in capitals, start none unless they're in the participant list. So someone called Page or Link needs a list.
 - The pattern alone parts a name from its time and its words, whatever the list says. So `Lee Sun 1/5/21 9:41` is a turn of Lee, `0:08 PM Smith: hi` one of Smith, and `Mum: Home: hi` one of Mum, who are flagged as unknown even if the whole name is listed.
 - `0:04 PM: hi` and `* Mum *: hi` start no turn. The first is flagged as `:other_layout`, with or without a list. So is the second, if it names a participant, or has a proper name in a distinctive layout.
 - In `NAME:TEXT`, a colon before `//` or `\`, or between two digits, is no sign of a name. Such a line starts a turn only for a participant, or for someone who has another header.
@@ -52,7 +52,7 @@ None.
 - Where most headers have no year, a notice whose only time is a word, as `Today is fine` is in `DATE NAME: TEXT`, is flagged, except in IRC's layouts.
 - A line that starts with a day, or a date with no year, and would have been a notice, is flagged as `:kept_as_text` even if it looks like a header in another layout.
 - Text that WhatsApp on an iPhone marks as its own, such as "This message was deleted", is a flagged notice, even under a participant's name. An attachment is its sender's turn.
-- Square brackets are an aside, except in `grid[i][j]`, a Markdown link such as `[text](url)`, or a list of numbers. A cue is one even where it touches a word. Parentheses and angle brackets are one only around a cue such as "laughs". A time in parentheses is one if it starts a line. A span such as `[9:00-17:00]` among a speaker's words is theirs.
+- Square brackets are an aside, except in `grid[i][j]`, a Markdown link such as `[text](url)`, or a list of numbers. A cue is one even where it touches a word. Parentheses and angle brackets are one only around a cue, which is up to four words that start with one such as "laughs", or end with one and aren't a sentence. A time in parentheses is one if it starts a line. A span such as `[9:00-17:00]` among a speaker's words is theirs.
 
 ### In subtitles
 - `WEBVTT` and `NOTE` count only as whole words, and `STYLE` and `REGION` only with a line to themselves. The `WEBVTT` line is never a label, and a timing line ends any block.

@@ -66,7 +66,7 @@ If the guess is wrong, pass the participants, which help to choose the layout, o
 
 ## What's proved, and what's only tested
 These things are proved for every text:
-- No call panics, and every loop ends.
+- No call panics, unless memory runs out, and every loop ends.
 - No line is lost, repeated or moved.
 - A turn starts only with a header that fits the layout, and has all of the words after it. If there's a layout, a line that fits it is taken as a header or is flagged. In subtitles, that's about the lines of a cue's words.
 - If you give a list, only its participants are named as speakers, and each turn of anyone else is flagged.
@@ -104,6 +104,11 @@ Layouts are put together from what the text shows, so these are only examples.
 | `**Ann:** hi` | `**NAME:** TEXT` |
 | `Q. Where were you?` | `NAME. TEXT` |
 
+Each line votes for the layouts that it could be a header in, and counts for more if its name comes back or is a participant's. The limits are:
+- Words in capitals pass for names, so the answer `OK.` is a speaker with no doubt once it has a line to itself twice. Such lines can outvote the real headers, which are then flagged.
+- A list can make the choice worse. With Ann Lee listed, a few lines like `AL: Yankees` in one message can take over a short chat. The real headers are flagged.
+- With no list, lines of contents above an interview, such as `[05:00] Work: the mill`, can make all of it one turn of Work. The real headers are flagged.
+
 Many tools write a time and then just the words, as in `[00:00:04] In Leeds.` Such a file has no layout. A name that follows a time has to have words, on its line or below, or else a colon. If only a period, a dash or the end of the line closes the name, those headers must also outnumber the other timed sentences, unless one names a participant. The text can't always settle this, so the rule has limits:
 - A file with no speakers still gets some if most of its lines are like `[0:07] Yeah. We moved.`, or if even one is like `[0:07] Leeds: that's where.`
 - A file of headers like `[0:07] Ann - Hello` or `0:07 Ann` gets no layout if half of the lines that start with such a time name nobody. Pass the layout or the participants then.
@@ -115,13 +120,16 @@ Many tools write a time and then just the words, as in `[00:00:04] In Leeds.` Su
 - A space matches any blanks, or the end of the line. A tab needs a tab. A space at the start lets headers be indented. Anything else matches itself.
 - A name or a recipient is the shortest that the rest of its punctuation follows, without the blanks around it. A time is the longest that's there.
 - Invisible marks, such as those for the direction of text, count as blanks, and may also come before a time or a run of punctuation.
-- A name doesn't start with a bullet or an ornament, such as `-` or `***`.
+- A name's first word isn't made of just `-`, `*`, `=`, `!`, `<` and `>`, as in `- Eggs: two` or `*** Joins: Cy`. The limit is that any other bullet, or one that touches the name, is part of it. So `• Eggs` and `-Ann` are speakers, with no doubt once they come twice.
 - If nothing but a period, a space or the end of the line marks a name, the name has to be in capitals, and not end with a title such as `MR`.
 
 `layout.fits(line)` says whether a line starts with such a header, and `layout.header_size(line)` how many bytes that takes, with the blanks after it.
 
 ### Names
-A name matches the list whatever its case and spacing, and so do a participant's [initials](#initials).
+A name matches the list whatever its case and spacing, and so do a participant's [initials](#initials). A label such as `Note:` starts no turn unless it's listed. The limits are:
+- `Sam O’Neil` with a curly apostrophe isn't the listed `Sam O'Neil`, and the Turkish `IŞIK` isn't the listed `Işık`. Both are flagged as unknown.
+- With no list, a label that the package doesn't know, as in `Ingredients: eggs`, is a speaker with no doubt once it comes twice.
+- Whatever stands with a name is part of it. So `Ann (laughing)` isn't Ann, and in a deposition with numbered lines, `1  Q` and `3  Q` are two speakers. With no list, neither is flagged once it comes twice.
 
 A name could end at a period or a dash, or run on to the rest of its header, as in `Dr. Lee: hi`, `J. Porter  0:01` or `Acme - Ann: hi`. The longer names speak if most of the headers that could end there have one that comes more than once. The limits are:
 - If half of those headers or more are of people who speak once, `Dr` may still be the speaker, with no doubt. Pass the layout or the participants then.
@@ -142,11 +150,14 @@ The limits are:
 - Every word counts, so Dr. Ann Lee is DAL and not AL.
 - Whatever is spelled like a participant's initials is taken for them, with no doubt. That may be a stranger's initials, or `PS: bring a coat` if Paul Smith is listed. With Olga Kim listed, a line of just `OK` is enough for the layout `NAME`.
 - In `NAME. TEXT`, the last period of `M.Q. We moved.` is the layout's, so the speaker is the unknown `M.Q`. If all of the headers are like that, pass `NAME TEXT`, though any line that starts with a word in capitals fits it.
-- A time keeps its `AM`, `PM`, `UTC` or `GMT`, so `0:04 PM: hi` is flagged, and is no turn of Paul Miller's. `[0:04] PM: hi` is one.
+- A time keeps its `AM`, `PM`, `UTC` or `GMT`, so `0:04 PM: hi` is flagged, and is no turn of Paul Miller's. `[0:04] PM: hi` is one. `0:04 P.M.: hi` starts no turn either, and unless those are a participant's initials, it may join the turn above with no doubt.
 - Initials that are spelled like another zone speak in `0:04 JST: Where?`. But if most of a file's headers are like `9:41 EST - Ann: hi`, hardly anyone else's name stands where the zone does, and Ann is listed too, she speaks. Pass the layout if it's EST who does.
 
 ### Times and dates
-A time may have a fraction, as in `00:04.500`, or a frame number, as in `00:00:04:12`. Within a header's square or round brackets it may be a span: two times joined by `-->`, `-` or `–`, with or without spaces. A turn's `time` is all of that, without the brackets. Outside brackets there are no spans, so in `Ann 9:41 - 10:30 suits me` her words start with 10:30.
+A time may have a fraction, as in `00:04.500`, or a frame number, as in `00:00:04:12`. Within a header's square or round brackets it may be a span: two times joined by `-->`, `-` or `–`, with or without spaces. A turn's `time` is all of that, without the brackets. Outside brackets there are no spans, so in `Ann 9:41 - 10:30 suits me` her words start with 10:30. The limits are:
+- A frame number needs a colon, so `[00:00:04;12] Ann: hi` isn't read as a time and a name. In a file of such headers, the speaker is `;12] Ann`.
+- A year after the time goes to the name, so the speaker of `[Tue Jan 05 09:41:00 2021] Ann: hi` is `2021] Ann`.
+- A short weekday isn't a date by itself. So with no list, headers like `Sat 10:30 - Ann: hi` make a speaker of Sat, with no doubt. With a list, Sat is flagged as unknown, and Ann still has no turns.
 
 A time may end with a half of the day, such as `PM`, `p.m.` or the Spanish `p. m.`, whose space may be U+00A0 or U+202F. After a date and a time, these end the time too, if ` - ` or `]` follows: `π.μ.`, `μ.μ.`, `da manhã`, `da tarde`, `da noite`, `da madrugada`, `morgens`, `mittags`, `abends`, `nachts`, `in the morning`, `in the afternoon`, `in the evening` and `at night`. The limits are:
 - Any other may be taken for a name, or part of one, with no doubt. So may one of these with no date before it, or something else after it, as in `9:41 μ.μ. - Ann: hi`.
@@ -181,6 +192,8 @@ A notice is a line that an app wrote, such as `[9:42] *** Cy has joined`.
 
 A line with no time that ends a message and starts with an ornament, such as `!!! wow` or `--> go left`, is a notice, unless the headers have dates. A notice with no time is flagged as `:doubtful_notice` if it has a letter or a digit, and its line has no other doubt. In a layout with `<NAME>`, as in IRC, one with an ornament isn't flagged.
 
+The limit is that the message of a contact whose name starts with an ornament may be a notice with no doubt, as `1/5/21, 9:43 - * mum *: call me` is.
+
 ### Plans
 A line that starts with a day, or a date with no year, such as `Saturday 10:30 - football` or `[May 5, 9:41] tea`, starts no notice, unless more than half of the headers have such a date too. If it would have been one, it stays in the entry above, and is flagged as `:kept_as_text`. If it fits the layout, as `Sunday 14:00 - Lunch: at Mum's` may, it starts a turn only for a participant, or for someone who has another header without such a date. Otherwise it stays, and is flagged as `:rejected_name`. None of this changes what's a divider. The limits are:
 - A line like that `Lunch` one counts among the headers. So if they outnumber a short chat's real ones, they're turns, and the rest may be notices.
@@ -188,10 +201,16 @@ A line that starts with a day, or a date with no year, such as `Saturday 10:30 -
 - A name that starts with a day is taken for one, so `Wednesday Addams has left` stays in the entry above, and is flagged. But where the name comes first in the layout, as in `NAME TIME` or `NAME: TEXT`, Wednesday may speak like anyone else.
 
 ### Day dividers
-A line of just a day, such as `--- Monday ---` or `DAY 2`, is a divider, and gives its `day` to the turns below it.
+A line of just a day, such as `--- Monday ---` or `DAY 2`, may be a divider, which gives its `day` to the turns below it. The limits are:
+- Unless the headers have dates, a message's last line that looks like a decorated day, such as `*Friday*`, `#friday` or `**9/10**`, is a divider with no doubt. That goes even if it's the whole message.
+- Among headers with only a time, so is a full date such as `5 June 2027` that ends a message after a blank line.
+- If a line that isn't set apart, such as `Bob joined #general`, comes between a plain date and the next header, the date stays in the turn above with no doubt. The turns below keep the earlier day.
 
 ### Asides
-An aside is what a transcriber or an app put in brackets, such as `[laughs]` or `(long pause)`. One that has a line to itself between turns is an entry of its own, unless the headers have dates.
+An aside is what a transcriber or an app put in brackets, such as `[laughs]` or `(long pause)`. One that has a line to itself between turns is an entry of its own, unless the headers have dates. A turn's `text` is always whole, but `spoken()` has limits:
+- It drops a short remark in parentheses that starts or ends with a word like "music" or "attached", as in `Bring your violin (music lessons start Monday)`.
+- It drops words between any two square brackets, so `I did [not] say that` gives `I did say that`, and `:[ but then :]` loses its words too.
+- It adds no space, so `we went[inaudible]there` gives `we wentthere`.
 
 ### Headers that don't fit
 A line that only its time keeps from being a header, such as `[00:7] Mara Quinn: In Leeds.`, starts no turn. It's flagged as `:other_layout` if it names a participant or someone who has a turn, unless it already has a doubt. Where the layout's time is in square or round brackets, anything within them may stand for it. Elsewhere, anything with no letters may. The limits are:
@@ -260,9 +279,11 @@ The limits are:
 - A quote's time is only as exact as its cues. Speakers who share a cue each get all of its time, and cues stay in the file's order, whatever their times.
 - A line has one speaker. The words after a second voice tag stay with the first, and are flagged. A second name, as in `Ann: Ready? Bob: Yes.`, is just words, with no doubt.
 - `- Bob: hi` and `>> Bob: hi` name nobody. If all of the headers are like that, pass `- NAME: TEXT` or `>> NAME: TEXT`.
-- In a file that names a speaker only at a change, a change that it doesn't mark has no doubt. If a file names nobody, it's one preamble, so it has no cues to search.
-- Where no blank line parts two cues, the second one's number is among the first one's words. In WebVTT, any line between a blank line and a timing line is a label, even if it was meant as words.
-- Other markup stays in the words, such as `<ruby>`, `<I>` in capitals, `&nbsp;` and `{\an8}`. Words that rolling captions repeat are repeated.
+- In a file that names a speaker only at a change, a change that it doesn't mark has no doubt. Nor has one that's marked by an en dash, or by a hyphen with no space, as in `-Yes.`
+- If no layout is found, the file is one preamble, so it has no cues to search. But a file that names nobody may still get speakers, such as an `OK.` or a `[Phone Rings]` that comes twice, and then there's no doubt.
+- In captions that are all in capitals, short lines of words can outvote headers like `ANN:`, and become speakers who say nothing. Those lines are flagged unless they come twice.
+- Where no blank line parts two cues, the second one's number is among the first one's words. In WebVTT, any line between a blank line and a timing line is a label, even if it was meant as words, and `NOTE that we moved.` after a blank line is a note. Two WebVTT files that are joined with no blank line put `WEBVTT` in a turn's words.
+- Other markup stays in the words, such as `<ruby>`, `<I>` in capitals, `&nbsp;` and `{\an8}`, or in the name, so `{\an8}Ann` isn't Ann. Words that rolling captions repeat are repeated.
 - Except for `<v NAME>TEXT`, a pattern is matched after the tags are dropped, so it can't ask for one. `layout.fits(line)` knows nothing of that, or of classes such as `.loud`.
 - A time with a frame number, or of more than 64 bytes, makes no timing line.
 
@@ -276,7 +297,7 @@ The rules below take the matcher's word. That's the code that says which lines f
 **The lines**
 - The entries' sources, put end to end, are exactly the text. Each is the whole lines from its own `line_number` up to the next entry's.
 - A layout that you pass is the one that's used. The doubts are in order, and no line has two.
-- Outside subtitles, a turn starts only at a line that fits the layout, and every line that fits starts a turn or is flagged. Apart from the next rule, flagging a header that doesn't fit is only tested, and some are missed (see REVIEWS.md).
+- Outside subtitles, a turn starts only at a line that fits the layout, and every line that fits starts a turn or is flagged. Apart from the next rule, flagging a header that doesn't fit is only tested, and some are missed, as the limits above say.
 - Outside subtitles, a line starts a turn or is flagged if it would be a participant's header but for its time, or if it's just a participant's name and the layout has no `TEXT`. Finding the names that such a header could have is the matcher's job, and so is only tested. So is the reason that's given.
 - A line that starts with a day, or a date with no year, starts a notice only if more than half of the turns have such a date. Recognizing those dates is only tested, and so is which of these lines start turns or are flagged as `:kept_as_text`.
 - Unless the layout has `<NAME>`, a notice with no `time` is flagged if its first line has a letter or a digit. Which reason it's given is only tested.
