@@ -4,7 +4,7 @@
 import transcripts { Layout }
 import ./checks { check }
 
-const everyone: List<Text> = ["Ann", "Bob", "+44 20"]
+const everyone: List<Text>? = ["Ann", "Bob", "+44 20"]
 
 fn main() {
   titled = "[0:01] Acme - Dr. Lee: Any pain?\n[0:04] Acme - Mr. Ray: No.\n".repeat(100_000)
