@@ -31,6 +31,8 @@ Cy (unknown) said: On my way
 line 4: "Cy" isn't a participant
 ```
 
+For now, a program that calls `parse` can be run, tested and built, but its own `stet prove` and `stet release` [stop at one of this package's claims](#whats-proved).
+
 To try a file of your own, build the demo. Its arguments are the participants, and are optional.
 
     stet build demo/main.stet -o tmp/demo
@@ -290,7 +292,7 @@ The limits are:
 ## The proofs and tests in detail
 
 ### What's proved
-No call of the package panics, and every loop ends, whatever the text, the list or the pattern. That doesn't cover running out of memory, or say how long a call takes. A program of yours that says `must not panic` is still refused if it calls `parse`, as its prover doesn't get all of this proof, so write `must only panic explicitly` there.
+No call of the package panics, and every loop ends, whatever the text, the list or the pattern. That doesn't cover running out of memory, or say how long a call takes. It's proved in this folder, but the prover of a program that calls `parse` doesn't get all of this proof, and stops at one of the package's claims, whatever `must` lines the program has.
 
 The rules below take the matcher's word. That's the code that says which lines fit a layout, and which parts of a header are its name, recipient and time. It's only tested, and so is the choice of layout.
 
